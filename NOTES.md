@@ -1,0 +1,56 @@
+# Notes
+
+## Open questions
+The brief leaves these open. Each says what the app does today.
+
+1. **What does a signing limit have to cover?** The whole day's total, and not just the part over
+   the allowance, since the manager signs for every line of that day. A manager may also reduce a
+   day to less than its allowance.
+2. **Is an exception a line or a day?** A day. If lines went up one by one, a large bill could be
+   split to stay under a limit, and a boss who shared the dinner could sign for the taxi that the
+   dinner pushed over the allowance.
+3. **Who decides when nobody up the chain can?** Nobody. The day stays pending, and finance is shown
+   it until they change a boss or a limit. So the person at the top needs someone above them, such as
+   a board member, before their own exceptions can be decided.
+4. **Do hotels and fares count against the allowance?** Yes, every line does.
+5. **Can a forgotten receipt be claimed later?** Only by taking the report back before anyone has
+   decided or repaid it. A second report for the same day is refused, since it could dodge a limit.
+
+## Who may see and do what
+- **An employee** writes, submits and takes back their own reports. They see the rates, their
+  colleagues' names, and the bosses and limits above them. Everyone with an account is an employee.
+- **A manager** is an employee with a signing limit. Of other people's reports, they see only the
+  days that wait for them or in which they've decided a line, with the trip's purpose, place and dates.
+- **A finance officer** sets the rates and everyone's boss and limit, including their own. They
+  invite and disable employees, see every submitted report, and record repayments. The role gives no
+  right to decide a line.
+- **An admin** is a finance officer who also gives out roles.
+- **A visitor** sees nothing, and can only join by invitation.
+
+## Rules that always hold
+- Approved, refused and pending amounts add up to the claim, to the cent, and none is negative.
+- A day's allowance is the daily rate less each provided meal's deduction, and never below zero.
+- A day that's within its allowance, or exactly at it, is approved in full, and no manager sees it.
+- Nothing on a day that's over its allowance is approved until a manager approves it.
+- An exception goes to the nearest manager up the chain whose limit covers it, skipping anyone who
+  shared one of that day's meals, and anyone who has left. Only that manager can decide it.
+- Nobody decides their own claim.
+- A manager never approves more than a line claims, and gives a reason for approving less.
+- A decision is final.
+- Only its owner changes what a report claims, and only while it's a draft.
+- Nobody claims the same day in two reports.
+- Nobody else sees a draft.
+- Only finance changes the rates, a boss or a limit.
+- Nobody is their own boss, directly or through others.
+- Only finance records a repayment, once, and only when nothing in the report is pending.
+
+## Other rules
+- All amounts are in US dollars. A line, a rate or a limit is at most $1,000,000.
+- Rates have a first day, and each day of a trip uses the rates that applied on it. A report keeps
+  the rates that it was submitted with, unless it's taken back.
+- A pending day follows the chain as it is now, so a new boss or limit moves it at once.
+- A trip is at most 92 days long, and a day has at most 50 lines.
+- A report can be written during a trip, but is only submitted once its last day has begun somewhere
+  on Earth. It needs at least one expense, and rates for each day that has one.
+- A report can be taken back until a manager has decided a line of it, or finance has repaid it.
+- Only a breakfast, a lunch or a dinner can be shared. Sharing doesn't raise the allowance.
