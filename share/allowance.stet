@@ -1,0 +1,28 @@
+// How much may be spent in a day without asking a manager.
+import fields
+import json { Json }
+import time { Date }
+import ./money { Amount }
+
+// The daily allowance, and the deduction for each provided meal.
+pub data Rates { daily: Amount, breakfast: Amount, lunch: Amount, dinner: Amount }
+
+// These are sent just as they're saved, since everyone may read all of them.
+pub Rates is Json
+
+// Rates apply from the day that they start until the next ones do.
+pub data Period { starts: Date, rates: Rates }
+
+pub Period is fields.Fields
+
+// Returns none for a day that comes before every period.
+pub fn period_on(periods: [Period], date: Date) -> Period? {
+  claim (result is none) == every period in periods { date < period.starts }
+  claim if result is some(found) {
+    periods.has(found)
+      and found.starts <= date
+      and every other in periods { other.starts <= found.starts or date < other.starts }
+  }
+
+  periods.filter(period => period.starts <= date).max_by(period => period.starts)
+}

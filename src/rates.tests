@@ -1,0 +1,47 @@
+import test_tabs { css }
+import server/scenarios { anonymous }
+import ../share/allowance { february, usual_rates }
+import ./account { joined, signed_in }
+import ./main { play }
+
+with scenarios
+
+test "finance sets rates, and an employee sees today's" with test_tabs {
+  play(() => {
+    (office, ann) = (signed_in("admin").open_tab("/allowance"), joined("ann"))
+    expect office.is_visible("Finance hasn't set an allowance for today.")
+    for (starts, daily) in [("2027-06-01", "230"), ("2027-01-01", "200.50")] {
+      office.click("Set new rates")
+      office.type("For travel from", starts)
+      office.type("Daily allowance", daily)
+      office.type("For breakfast", "15")
+      office.type("For lunch", "20")
+      office.type("For dinner", "40")
+      office.click("Save rates")
+    }
+
+    tab = ann.open_tab("/allowance")
+    expect tab.texts(css(".stats dd")) == ["$200.50", "−$15.00", "−$20.00", "−$40.00"]
+    expect tab.texts(css("tbody td")) == [
+      "Jun 1, 2027", "$230.00", "−$15.00", "−$20.00", "−$40.00",
+      "Jan 1, 2027 Current", "$200.50", "−$15.00", "−$20.00", "−$40.00",
+    ]
+    expect not tab.is_visible("Set new rates")
+
+    office.click("Remove the rates from Jun 1, 2027")
+    office.click("Remove")
+    expect ann.send(Server.rates.list()).map(period => period.starts.month) == [1]
+  })
+}
+
+test "only finance changes the rates, and new ones never overwrite a colleague's" {
+  play(() => {
+    (admin, ann) = (signed_in("admin"), joined("ann"))
+    period = Period { starts: february(1), rates: usual_rates }
+    expect ann.send(Server.rates.add(period)) fails e and e.kind is :forbidden
+    admin.send(Server.rates.add(period))
+    expect admin.send(Server.rates.add(period)) fails e and e.message.contains("already start")
+    expect ann.send(Server.rates.remove(Seen.of(period))) fails e and e.kind is :forbidden
+    expect anonymous().send(Server.rates.list()) fails e and e.kind is :signed_out
+  })
+}
