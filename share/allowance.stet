@@ -2,7 +2,7 @@
 import fields
 import json { Json }
 import time { Date }
-import ./money { Amount }
+import ./money { Amount, Money }
 
 // The daily allowance, and the deduction for each provided meal.
 pub data Rates { daily: Amount, breakfast: Amount, lunch: Amount, dinner: Amount }
@@ -25,4 +25,32 @@ pub fn period_on(periods: [Period], date: Date) -> Period? {
   }
 
   periods.filter(period => period.starts <= date).max_by(period => period.starts)
+}
+
+pub table Meal | label: Str {
+  breakfast    | "Breakfast"
+  lunch        | "Lunch"
+  dinner       | "Dinner"
+}
+
+pub fn Rates.deduction(self, meal: Meal) -> Amount {
+  match meal {
+    :breakfast => @breakfast
+    :lunch => @lunch
+    :dinner => @dinner
+  }
+}
+
+pub fn Rates.allowance(self, provided: [Meal]) -> Money {
+  spec deducted = (if provided.has(:breakfast) { @breakfast.units } else { 0 })
+    + (if provided.has(:lunch) { @lunch.units } else { 0 })
+    + (if provided.has(:dinner) { @dinner.units } else { 0 })
+  claim result.units == max(0, @daily.units - deducted)
+  claim 0 <= result <= @daily
+
+  var left: Money = @daily
+  if provided.has(:breakfast) { left -= @breakfast }
+  if provided.has(:lunch) { left -= @lunch }
+  if provided.has(:dinner) { left -= @dinner }
+  max(left, 0)
 }

@@ -10,3 +10,9 @@ test "a day uses the latest rates that have started, in whatever order they're l
   expect period_on(periods, february(10))?.starts == february(10)
   expect period_on(periods, february(28))?.starts == february(20)
 }
+
+test "each provided meal is deducted once, down to zero" {
+  expect usual_rates.allowance([]) == 200
+  expect usual_rates.allowance([:dinner, :breakfast, :dinner]) == 145
+  expect Rates { ..usual_rates, daily: 50 }.allowance([:lunch, :dinner]) == 0
+}

@@ -9,7 +9,7 @@
 .lobby .brand { display: flex; justify-content: center; align-items: center; gap: .5rem; font-size: 1.5rem; font-weight: 650; text-decoration: none }
 
 /* Forms */
-.fields { display: grid; grid-template-columns: repeat(auto-fit, minmax(8rem, 1fr)); gap: 1rem; align-items: start }
+.fields { display: grid; grid-template-columns: repeat(auto-fit, minmax(7rem, 1fr)); gap: 1rem; align-items: start }
 
 /* Signing in */
 .sign-in { width: 100%; max-width: 24rem; margin-inline: auto }

@@ -105,6 +105,7 @@ view RemoveButton(period: Period) {
 
 view NewRates(today: Date, latest: Rates?, on.close) {
   <dialog.Dialog aria-label="New rates" on.close={on.close()}>
+    // allow(unchecked-edit): This only adds rates, and the latest ones are just a suggestion.
     <form
       on.submit={
         await Server.rates.add(form)

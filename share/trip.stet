@@ -1,0 +1,28 @@
+// What an employee enters about a trip. A form shows the message that follows each `where`.
+import time { Date }
+import ./money { Money }
+
+pub type Label = Text
+  where not it.is_blank() and it.char_count() <= 120, "Enter up to 120 characters."
+
+pub type Reason = Text where it.char_count() <= 500, "Keep it to 500 characters."
+pub type Cost = Money where 0 < it <= 1_000_000, "Enter an amount from 0.01 to 1,000,000."
+
+pub data Trip { purpose: Label, destination: Label, first_day: Date, last_day: Date }
+
+pub table Category | label: Str  | is_meal: Bool {
+  breakfast        | "Breakfast" | true
+  lunch            | "Lunch"     | true
+  dinner           | "Dinner"    | true
+  lodging          | "Lodging"   | false
+  transport        | "Transport" | false
+  other            | "Other"     | false
+}
+
+// `shared_with` has the ids of the colleagues who were at a meal.
+pub data Expense {
+  category: Category,
+  description: Label,
+  amount: Cost,
+  shared_with: List<Text> = [],
+}

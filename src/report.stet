@@ -1,0 +1,76 @@
+// A report as it's saved, and what has become of each cent that it claims.
+import time { Date }
+import ../share/allowance { Meal, Rates }
+import ../share/money { Amount, Money, Totals }
+import ../share/trip { Expense, Reason, Trip }
+
+pub data Decision { manager_id: Text, approved: Amount, reason: Reason, at: Moment }
+
+// A manager never approves more than was claimed, and gives a reason for approving less.
+pub data Line { id: Text, expense: Expense, decision: Decision? = none }
+  where if decision is some(made) {
+    made.approved == expense.amount
+      or (made.approved < expense.amount and not made.reason.is_blank())
+  }
+
+// `rates` is none if finance has set none for that date.
+pub data Day { date: Date, rates: Rates? = none, provided: List<Meal> = [], lines: List<Line> = [] }
+
+// `revision` goes up with each change that the owner makes, so nobody acts on a report that isn't
+// the one that they saw.
+pub data Report { trip: Trip, days: List<Day>, revision: Int = 1 }
+
+pub fn Day.spent(self) -> Money { @lines.sum(line => line.expense.amount) }
+
+pub fn Day.allowance(self) -> Money { @rates?.allowance(@provided) else 0 }
+
+pub fn Day.is_exception(self) -> Bool { @spent() > @allowance() }
+
+spec fn adds_up(totals: Totals) -> Bool {
+  totals.approved + totals.refused + totals.pending == totals.claimed
+    and totals.approved >= 0
+    and totals.refused >= 0
+    and totals.pending >= 0
+}
+
+pub fn Line.totals(self, is_exception: Bool) -> Totals {
+  claim adds_up(result) and result.claimed == @expense.amount
+
+  claimed = @expense.amount
+  if not is_exception { return Totals { claimed, approved: claimed } }
+  decision = @decision else return Totals { claimed, pending: claimed }
+  Totals { claimed, approved: decision.approved, refused: claimed - decision.approved }
+}
+
+pub fn Day.totals(self) -> Totals {
+  claim adds_up(result) and result.claimed == @lines.sum(line => line.expense.amount)
+
+  // A day within its allowance is approved in full. Any other gets just what managers approved.
+  claim if result.claimed <= @allowance() {
+    result.approved == result.claimed
+  } else {
+    result.approved == @lines.sum(line => line.decision?.approved else 0)
+  }
+
+  is_exception = @is_exception()
+  sum(@lines.map(line => line.totals(is_exception)))
+}
+
+pub fn Report.totals(self) -> Totals {
+  claim adds_up(result)
+  claim result.claimed == @days.sum(day => day.spent())
+  claim result.approved == @days.sum(day => day.totals().approved)
+
+  sum(@days.map(day => day.totals()))
+}
+
+fn sum(parts: [Totals]) -> Totals {
+  claim if every part in parts { adds_up(part) } { adds_up(result) }
+
+  Totals {
+    claimed: parts.sum(part => part.claimed),
+    approved: parts.sum(part => part.approved),
+    refused: parts.sum(part => part.refused),
+    pending: parts.sum(part => part.pending),
+  }
+}

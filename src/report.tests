@@ -1,0 +1,42 @@
+import ../share/allowance { february, usual_rates }
+import ../share/trip { Cost }
+
+pub fn trip_on(first: Int, last: Int, purpose: Str = "Trade fair") -> Trip {
+  Trip { purpose, destination: "Chicago", first_day: february(first), last_day: february(last) }
+}
+
+pub fn dinner(amount: Cost, shared_with: List<Text> = []) -> Expense {
+  Expense { category: :dinner, description: "Steakhouse", amount, shared_with }
+}
+
+pub fn taxi(amount: Cost) -> Expense {
+  Expense { category: :transport, description: "Taxi", amount }
+}
+
+// Its allowance is $200.
+pub fn day_of(expenses: [Expense]) -> Day {
+  lines = List.filled_by(expenses.size, i => Line { id: "{i}", expense: expenses[i] })
+  Day { date: february(1), rates: usual_rates, lines }
+}
+
+pub fn decided_by(manager_id: Str, approved: Amount) -> Decision {
+  Decision { manager_id, approved, reason: "No wine", at: Moment.epoch() }
+}
+
+test "a day passes at exactly its allowance, and one more cent holds all of it back" {
+  expect day_of([]).totals() == Totals { claimed: 0 }
+  expect day_of([dinner(150), taxi(50)]).totals() == Totals { claimed: 200, approved: 200 }
+  expect day_of([dinner(150), taxi(50.01)]).totals() == Totals { claimed: 200.01, pending: 200.01 }
+}
+
+test "a provided meal can make a day an exception" {
+  expect Day { ..day_of([taxi(190)]), provided: [:breakfast] }.is_exception()
+}
+
+test "a report adds up its days, and a cheap day doesn't pay for a dear one" {
+  var dear = day_of([dinner(180.10), taxi(30.05)])
+  dear.lines[0].decision = decided_by("bo", 120.03)
+  report = Report { trip: trip_on(1, 2), days: [day_of([taxi(10.50)]), dear] }
+  expect report.totals()
+    == Totals { claimed: 220.65, approved: 130.53, refused: 60.07, pending: 30.05 }
+}
