@@ -1,0 +1,90 @@
+// Which manager an exception goes to.
+import server/store
+import ../share/money { Amount }
+import ./report { Day }
+
+// Someone's place in the chain. Anyone who has a limit is a manager.
+pub data Position { boss_id: Text? = none, limit: Amount? = none, has_left: Bool = false }
+
+pub type Positions = store.Table<Text, Position>  // by user id
+
+pub data Superior { id: Text, position: Position }
+
+// Why someone up the chain is passed over.
+pub type Obstacle = own_claim | has_left | shared_meal | no_limit | limit_too_low(Amount)
+
+pub fn position_of(positions: Positions, id: Str) -> Position { positions.get(id) else Position {} }
+
+// Returns this person's boss, then that boss's boss, and so on to the top. Bosses who form a circle
+// are each listed once, which is how a circle is found and refused.
+pub fn chain_above(positions: Positions, id: Str) -> List<Superior> {
+  claim is_chain(positions, id, result)
+  claim if next_boss(positions, id, result) is some(next) { result.any(seen => seen.id == next) }
+
+  var chain = List<Superior>()
+  var boss_id = position_of(positions, id).boss_id
+  while boss_id is some(next) and not chain.any(seen => seen.id == next) {
+    invariant is_chain(positions, id, chain) and boss_id == next_boss(positions, id, chain)
+
+    position = position_of(positions, next)
+    chain.push(Superior { id: next, position })
+    boss_id = position.boss_id
+  }
+
+  chain
+}
+
+spec fn next_boss(positions: Positions, id: Str, chain: [Superior]) -> Text? {
+  if chain.last() is some(top) { top.position.boss_id } else { positions.row(id)?.boss_id }
+}
+
+spec fn is_chain(positions: Positions, id: Str, chain: [Superior]) -> Bool {
+  every i in 0..chain.size {
+    next_boss(positions, id, chain[..i]) == chain[i].id
+      and chain[i].position == (positions.row(chain[i].id) else Position {})
+  }
+}
+
+pub fn obstacle(superior: Superior, claimant_id: Str, day: Day) -> Obstacle? {
+  claim (result is none) == may_sign(superior, claimant_id, day)
+
+  if superior.id == claimant_id { return :own_claim }
+  if superior.position.has_left { return :has_left }
+  if day.lines.any(line => line.expense.shared_with.has(superior.id)) { return :shared_meal }
+  limit = superior.position.limit else return :no_limit
+  if limit < day.spent() { :limit_too_low(limit) } else { none }
+}
+
+spec fn may_sign(superior: Superior, claimant_id: Str, day: Day) -> Bool {
+  superior.id != claimant_id
+    and not superior.position.has_left
+    and (every line in day.lines { not line.expense.shared_with.has(superior.id) })
+    and superior.position.limit is some(limit)
+    and day.lines.sum(line => line.expense.amount) <= limit
+}
+
+// Returns the id of the one manager who may decide this day, or none if nobody up the chain can.
+pub fn approver(positions: Positions, claimant_id: Str, day: Day) -> Text? {
+  // It's the nearest one who may sign.
+  spec chain = chain_above(positions, claimant_id)
+  claim (result is none) == every superior in chain { not may_sign(superior, claimant_id, day) }
+  claim if result is some(id) {
+    any i in 0..chain.size {
+      chain[i].id == id
+        and may_sign(chain[i], claimant_id, day)
+        and every j in 0..i { not may_sign(chain[j], claimant_id, day) }
+    }
+  }
+
+  // Whatever the chain is, nobody signs for their own claim, their own meal or more than their
+  // limit.
+  claim result != claimant_id
+  claim if result is some(id) {
+    (every line in day.lines { not line.expense.shared_with.has(id) })
+      and positions.row(id)?.limit is some(limit)
+      and day.spent() <= limit
+  }
+
+  chain_above(positions, claimant_id)
+    .first_where(superior => obstacle(superior, claimant_id, day) is none)?.id
+}

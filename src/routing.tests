@@ -1,0 +1,51 @@
+import ../share/trip { Expense }
+import ./report { day_of, dinner, taxi }
+
+// Ann reports to Bo, who signs for $300. Above him are Cy, with $1,000, and Di, with $5,000.
+pub fn usual_positions() -> Positions {
+  var positions = Positions()
+  positions.put("ann", Position { boss_id: "bo" })
+  positions.put("bo", Position { boss_id: "cy", limit: 300 })
+  positions.put("cy", Position { boss_id: "di", limit: 1_000 })
+  positions.put("di", Position { limit: 5_000 })
+  positions
+}
+
+fn anns_approver(expenses: [Expense]) -> Text? {
+  approver(usual_positions(), "ann", day_of(expenses))
+}
+
+test "a day goes to the nearest manager whose limit covers it, to the cent" {
+  expect anns_approver([dinner(300)]) == "bo"
+  expect anns_approver([dinner(300.01)]) == "cy"
+  expect anns_approver([dinner(5_000)]) == "di"
+  expect anns_approver([dinner(5_000.01)]) is none
+}
+
+test "splitting a bill doesn't keep it under a limit" {
+  expect anns_approver([dinner(250), dinner(250)]) == "cy"
+}
+
+test "anyone who shared any of the day's meals is skipped" {
+  expect anns_approver([dinner(20, shared_with: ["bo"]), taxi(230)]) == "cy"
+  expect anns_approver([dinner(120, shared_with: ["cy"]), dinner(130, shared_with: ["bo"])]) == "di"
+  expect anns_approver([dinner(250, shared_with: ["cy"])]) == "bo"
+  expect anns_approver([dinner(250, shared_with: ["di", "bo", "cy"])]) is none
+}
+
+test "a boss who has left, or has no limit, is skipped" {
+  var positions = usual_positions()
+  positions.put(
+    "bo",
+    each(Position { boss_id: "cy" }, Position { boss_id: "cy", limit: 300, has_left: true }),
+  )
+  expect approver(positions, "ann", day_of([dinner(250)])) == "cy"
+}
+
+test "a manager's own claim never comes back to them, even if the chain is a circle" {
+  var positions = usual_positions()
+  expect approver(positions, "bo", day_of([dinner(250)])) == "cy"
+  expect approver(positions, each("di", "a newcomer"), day_of([dinner(250)])) is none
+  positions.put("di", Position { boss_id: "ann", limit: 5_000 })
+  expect approver(positions, "di", day_of([dinner(2_000)])) is none
+}
