@@ -11,6 +11,14 @@
 /* Forms */
 .fields { display: grid; grid-template-columns: repeat(auto-fit, minmax(7rem, 1fr)); gap: 1rem; align-items: start }
 
+/* The chain */
+.chain { align-items: start }
+.chain [role=tree] { max-height: 70vh }
+.signers { display: flex; flex-wrap: wrap; gap: .75rem; margin: 0; padding: 0; list-style: none }
+.signers li { display: flex; align-items: center; gap: .5rem; margin: 0 }
+.signers li:not(:last-child)::after { content: "→"; margin-inline-start: .25rem; color: var(--muted-foreground) }
+.signers small { display: block; color: var(--muted-foreground) }
+
 /* Signing in */
 .sign-in { width: 100%; max-width: 24rem; margin-inline: auto }
 .signed-out { visibility: hidden }

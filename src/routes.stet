@@ -1,6 +1,7 @@
 // The server's routes.
 import server/backend
 import server/http
+import ./chain
 import ./account
 import ./account_mail
 import ./rates
@@ -18,6 +19,7 @@ pub fn config() -> http.Config {
 // A file's add_routes serves its queries and mutations.
 pub fn add(edit router: backend.Router) {
   account.add_routes(edit router)
+  chain.add_routes(edit router)
   rates.add_routes(edit router)
   people.add_routes(edit router)
   reset.add_routes(edit router)

@@ -34,6 +34,10 @@ pub fn chain_above(positions: Positions, id: Str) -> List<Superior> {
   chain
 }
 
+pub fn is_own_boss(positions: Positions, id: Str) -> Bool {
+  chain_above(positions, id).any(superior => superior.id == id)
+}
+
 spec fn next_boss(positions: Positions, id: Str, chain: [Superior]) -> Text? {
   if chain.last() is some(top) { top.position.boss_id } else { positions.row(id)?.boss_id }
 }

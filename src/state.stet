@@ -4,6 +4,7 @@ import time { Date }
 import server/members
 import server/saved_state
 import server/store
+import ./routing { Positions }
 import ../share/allowance { Period, Rates }
 import ./roles { Role }
 
@@ -14,6 +15,7 @@ pub type UserName = Text
 pub type State {
   // By user id. Show these to others, and not email addresses.
   pub names: store.Table<Text, UserName> = store.Table(),
+  pub positions: Positions = store.Table(),
   pub rates: store.Table<Date, Rates> = store.Table(),  // by the day that they start
 }
 
@@ -45,7 +47,7 @@ pub State is saved_state.Stored {
   // This runs after every change, and if a rule is broken, nothing is saved. Each `proved require`
   // shows that no mutation can break its rule.
   fn rules(before: State, after: State, edit tx: saved_state.Tx) {
-    State { names, rates } = after
+    State { names, positions, rates } = after
     is_finance = tx.role >= Role.finance.rank()
 
     only_own_name = names.all_changes(before.names, (member_id, _, _) => member_id == tx.user_id)
@@ -54,5 +56,16 @@ pub State is saved_state.Stored {
     same_rates = rates.all_changes(before.rates, (_, _, _) => false)
     kept_rates = tx.keeps_rule("only finance changes the rates", is_finance or same_rates)
     proved require kept_rates
+
+    same_chain = positions.all_changes(before.positions, (_, _, _) => false)
+    kept_chain = tx.keeps_rule("only finance changes a boss or a limit", is_finance or same_chain)
+    proved require kept_chain
+
+    no_circle = positions.all_changes(before.positions, (id, was, now) => {
+      was?.boss_id == now?.boss_id or not routing.is_own_boss(positions, id)
+    })
+
+    kept_no_circle = tx.keeps_rule("nobody is their own boss", no_circle)
+    proved require kept_no_circle
   }
 }

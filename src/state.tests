@@ -1,5 +1,6 @@
 // These tests break each rule in `State.rules` on purpose. The mutations never do, so nothing else
 // would notice if a rule were weakened or removed. The same works for a rule that you add.
+import ./routing { Position, usual_positions }
 import ../share/allowance { february, usual_rates }
 
 // Returns the name of the rule that this edit breaks, if any. Fay works in finance.
@@ -19,4 +20,17 @@ test "only finance sets someone else's name" {
 test "only finance changes the rates" {
   expect broken_rule(State {}, "fay", db => db.rates.put(february(1), usual_rates)) is none
   expect broken_rule(State {}, "ann", db => db.rates.put(february(1), usual_rates)) is not none
+}
+
+test "only finance changes a boss or a limit" {
+  promoted = Position { limit: 900 }
+  expect broken_rule(State {}, "fay", db => db.positions.put("bo", promoted)) is none
+  expect broken_rule(State {}, "bo", db => db.positions.put("bo", promoted)) is not none
+}
+
+test "nobody is their own boss" {
+  (before, circular) =
+    (State { positions: usual_positions() }, Position { boss_id: each("ann", "di") })
+  expect broken_rule(before, "fay", db => db.positions.put("di", circular))
+    == "nobody is their own boss"
 }

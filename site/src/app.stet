@@ -2,6 +2,7 @@
 // import that file here.
 import calls { CallError }
 import site
+import ./chain_screen
 import ./layout { Lobby }
 import ./account_screen
 import ./allowance_screen

@@ -46,6 +46,9 @@ pub view Shell(children: view()) in Layout {
           <Icon name={icons.utensils}/>"Allowance"
         </a>
         if @is_finance {
+          <a href="/chain" aria-current={current_if("chain")}>
+            <Icon name={icons.network}/>"Chain"
+          </a>
           <a href="/people" aria-current={current_if("people")}>
             <Icon name={icons.users}/>"People"
           </a>

@@ -1,0 +1,28 @@
+// The people above someone, nearest first, with what each can sign for.
+import avatar { Avatar }
+import ../../src/chain { Member }
+import ./format { dollars }
+
+pub view Signers(members: List<Member>) {
+  if members.is_empty() {
+    <p class="alert warning">
+      "No boss is set, so nobody can decide a day that's over the allowance."
+    </p>
+  }
+  <ol class="signers">
+    for member in members {
+      <li>
+        <Avatar name={member.name} aria-hidden="true"/>
+        <div>
+          <strong>{member.name}</strong>
+          <small>{authority_text(member) else "No signing limit"}</small>
+        </div>
+      </li>
+    }
+  </ol>
+}
+
+pub fn authority_text(member: Member) -> Text? {
+  if member.has_left { return "Has left" }
+  "Signs up to {dollars(try member.authority.limit)}"
+}

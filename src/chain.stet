@@ -1,0 +1,54 @@
+// Everyone's boss and signing limit.
+import calls { Edit }
+import server/backend { Staff, User }
+import ../share/money { Amount }
+import ./account { name_of }
+import ./routing { chain_above, Position, position_of }
+import ./state { State }
+
+// The part of someone's position that finance edits.
+pub data Authority { boss_id: Text?, limit: Amount? }
+
+pub data Member { key id: Text, name: Text, authority: Authority, has_left: Bool }
+
+fn member(db: State, id: Str) -> Member {
+  Position { boss_id, limit, has_left } = position_of(db.positions, id)
+  Member { id, name: name_of(db, id), authority: Authority { boss_id, limit }, has_left }
+}
+
+// Someone who has left is listed only while they're still somebody's boss.
+export query everyone(_: Staff, db: State) -> List<Member> {
+  bosses = Set.of(db.positions.all().values().filter_map(position => position.boss_id))
+  members = db.names.all().keys().map(id => member(db, id))
+  members.filter(it => not it.has_left or bosses.has(it.id)).sorted_by(it => it.name[..])
+}
+
+// Gives the nearest first.
+export query above_me(user: User, db: State) -> List<Member> {
+  chain_above(db.positions, user.id).map(superior => member(db, superior.id))
+}
+
+export query above(_: Staff, db: State, id: Text) -> List<Member> {
+  chain_above(db.positions, id).map(superior => member(db, superior.id))
+}
+
+export mutation set_authority(
+  _: Staff,
+  edit db: State,
+  id: Text,
+  change: Edit<Authority>,
+) -> Authority {
+  if not db.names.has(id) { fail calls.not_found("That person has no account.") }
+  saved = member(db, id)
+  Authority { boss_id, limit } = change.over(saved.authority)
+  if boss_id is some(boss) and not db.names.has(boss) {
+    fail calls.invalid("Choose a boss from the list.", field: "boss_id")
+  }
+
+  db.positions.put(id, Position { boss_id, limit, has_left: saved.has_left })
+  if routing.is_own_boss(db.positions, id) {
+    fail calls.invalid("That would put {saved.name} above themselves.", field: "boss_id")
+  }
+
+  Authority { boss_id, limit }
+}

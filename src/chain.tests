@@ -1,0 +1,66 @@
+import tasks
+import test_tabs { css }
+import server/scenarios
+import ./company { Company, hire, usual_company }
+import ./main { play }
+import ./people
+
+with scenarios
+
+fn first_boss(boss_id: Str) -> Edit<Authority> {
+  Edit.of(Authority { boss_id: none, limit: none }, Authority { boss_id, limit: none })
+}
+
+test "finance gives someone a boss and a limit, but can't make a circle" with test_tabs {
+  play(() => {
+    Company { ann, cy, fay, .. } = usual_company()
+    tab = fay.client.open_tab("/chain?person={ann.id}")
+    expect tab.texts(css(".signers strong")) == ["bo", "cy"]
+    expect tab.texts(css(".signers small")) == ["Signs up to $300.00", "Signs up to $1,000.00"]
+
+    tab.type("Boss", "cy")
+    tab.type("Signing limit", "75.50")
+    tab.click("Save")
+    expect tab.texts(css(".signers strong")) == ["cy"] and tab.is_visible("Signs up to $75.50")
+
+    tab.visit("/chain?person={cy.id}")
+    tab.type("Boss", "ann")
+    tab.click("Save")
+    expect tab.is_visible("That would put cy above themselves.")
+    expect cy.client.send(Server.chain.above_me()).is_empty()
+  })
+}
+
+test "a manager can't read or change the chain, and a boss has to exist" {
+  play(() => {
+    Company { bo, fay, .. } = usual_company()
+    expect bo.client.send(Server.chain.everyone()) fails e and e.kind is :forbidden
+    expect bo.client.send(Server.chain.set_authority(fay.id, first_boss(bo.id))) fails e
+      and e.kind is :forbidden
+    expect fay.client.send(Server.chain.set_authority(fay.id, first_boss("nobody"))) fails e
+      and e.message == "Choose a boss from the list."
+  })
+}
+
+test "of two changes at once that would make a circle, one is refused" {
+  play(() => simulate(only: [], () => {
+    (fay, pair) = (hire("fay", :finance), [hire("ann"), hire("bo")])
+    replies = tasks.map_index(2, i => {
+      fay.client.post_call(Server.chain.set_authority(pair[i].id, first_boss(pair[1 - i].id)))
+    })
+
+    expect replies.count(reply => reply.status() == 200) == 1
+    expect replies.count(reply => reply.contains("above themselves")) == 1
+  }))
+}
+
+test "a disabled boss has left until they're enabled, even if their limit is edited" {
+  play(() => {
+    Company { ann, bo, cy, fay } = usual_company()
+    fay.client.send(Server.people.set_disabled(bo.id, true))
+    fay.place(bo, boss_id: cy.id, limit: 400)
+    expect ann.client.send(Server.chain.above_me()).map(it => it.has_left) == [true, false]
+    fay.client.send(Server.people.set_disabled(bo.id, false))
+    expect ann.client.send(Server.chain.above_me()).map(it => it.has_left) == [false, false]
+  })
+}

@@ -1,0 +1,35 @@
+// The people in most scenes.
+import calls { Edit }
+import server/scenarios { TestClient }
+import ../share/allowance { february, Period, usual_rates }
+import ../share/money { Amount }
+import ./chain { Authority }
+import ./people { invited }
+import ./rates
+import ./roles { Role }
+
+pub data Person { client: TestClient, id: Text }
+
+// Ann reports to Bo, who signs for $300. Above him is Cy, with $1,000. Fay works in finance, and
+// has set the allowance to $200 from February 1.
+pub data Company { ann: Person, bo: Person, cy: Person, fay: Person }
+
+pub fn hire(name: Str, role: Role = :employee) -> Person {
+  (client, id) = invited(name, role)
+  Person { client, id }
+}
+
+pub fn usual_company() -> Company {
+  (ann, bo, cy, fay) = (hire("ann"), hire("bo"), hire("cy"), hire("fay", :finance))
+  fay.client.send(Server.rates.add(Period { starts: february(1), rates: usual_rates }))
+  fay.place(ann, boss_id: bo.id)
+  fay.place(bo, boss_id: cy.id, limit: 300)
+  fay.place(cy, limit: 1_000)
+  Company { ann, bo, cy, fay }
+}
+
+pub fn Person.place(self, other: Person, boss_id: Text? = none, limit: Amount? = none) {
+  saved = @client.send(Server.chain.everyone()).first_where(it => it.id == other.id)?.authority
+  change = Edit.of(saved else panic("they aren't listed"), Authority { boss_id, limit })
+  _ = @client.send(Server.chain.set_authority(other.id, change))
+}
