@@ -1,6 +1,10 @@
 // The people in most scenes.
 import calls { Edit }
 import server/scenarios { TestClient }
+import ./expenses { Entry }
+import ./reports { ShownReport }
+import ./report { trip_on }
+import ../share/trip { Expense }
 import ../share/allowance { february, Period, usual_rates }
 import ../share/money { Amount }
 import ./chain { Authority }
@@ -33,3 +37,15 @@ pub fn Person.place(self, other: Person, boss_id: Text? = none, limit: Amount? =
   change = Edit.of(saved else panic("they aren't listed"), Authority { boss_id, limit })
   _ = @client.send(Server.chain.set_authority(other.id, change))
 }
+
+// Writes a report for one day of February, and returns its id.
+pub fn Person.draft(self, day: Int, spent: [Expense], purpose: Str = "Trade fair") -> Text {
+  id = @client.send(Server.reports.start(trip_on(day, day, purpose)))
+  for expense in spent {
+    _ = @client.send(Server.expenses.add(id, Entry { date: february(day), expense }))
+  }
+
+  id
+}
+
+pub fn Person.open(self, id: Str) -> ShownReport { @client.send(Server.reports.one(id)) }

@@ -1,4 +1,5 @@
 // A report as it's saved, and what has become of each cent that it claims.
+import calls
 import time { Date }
 import ../share/allowance { Meal, Rates }
 import ../share/money { Amount, Money, Totals }
@@ -19,6 +20,20 @@ pub data Day { date: Date, rates: Rates? = none, provided: List<Meal> = [], line
 // `revision` goes up with each change that the owner makes, so nobody acts on a report that isn't
 // the one that they saw.
 pub data Report { trip: Trip, days: List<Day>, revision: Int = 1 }
+
+pub fn Report.find_day(self, date: Date) -> Size {
+  @days.find_where(day => day.date == date)
+    else fail calls.invalid("That day isn't part of this trip.")
+}
+
+// Returns the position of the line's day, and its position in that day.
+pub fn Report.find_line(self, id: Str) -> (Size, Size) {
+  for day_at, day in @days {
+    if day.lines.find_where(line => line.id == id) is some(line_at) { return (day_at, line_at) }
+  }
+
+  fail calls.not_found("That expense has been removed.")
+}
 
 pub fn Day.spent(self) -> Money { @lines.sum(line => line.expense.amount) }
 

@@ -1,6 +1,8 @@
 // The server's routes.
 import server/backend
 import server/http
+import ./expenses
+import ./reports
 import ./chain
 import ./account
 import ./account_mail
@@ -20,8 +22,10 @@ pub fn config() -> http.Config {
 pub fn add(edit router: backend.Router) {
   account.add_routes(edit router)
   chain.add_routes(edit router)
-  rates.add_routes(edit router)
+  expenses.add_routes(edit router)
   people.add_routes(edit router)
+  rates.add_routes(edit router)
+  reports.add_routes(edit router)
   reset.add_routes(edit router)
   backend.add_sign_out(edit router, database)
   router.background(() => account_mail.send_codes(database))

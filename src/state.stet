@@ -2,8 +2,10 @@
 // synced to a log on disk before the reply is sent.
 import time { Date }
 import server/members
+import server/private_rows { Private }
 import server/saved_state
 import server/store
+import ./report { Report }
 import ./routing { Positions }
 import ../share/allowance { Period, Rates }
 import ./roles { Role }
@@ -17,9 +19,21 @@ pub type State {
   pub names: store.Table<Text, UserName> = store.Table(),
   pub positions: Positions = store.Table(),
   pub rates: store.Table<Date, Rates> = store.Table(),  // by the day that they start
+  pub reports: store.Table<Text, Private<Report>, store.InMemory, ReportIndexes> = store.Table(),
 }
 
 pub State is store.Tables
+
+pub data ReportIndexes { owner: store.Index<Text> }
+
+pub ReportIndexes is store.Indexes<Text, Private<Report>> {
+  fn add_keys(edit self, _id: Text, stored: Private<Report>) { @owner.add(stored.owner) }
+}
+
+// Saves an owner's change to their report.
+pub fn State.revise(edit self, owner_id: Str, id: Str, changed: Report) {
+  @reports.put(id, Private(owner_id, Report { ..changed, revision: changed.revision + 1 }))
+}
 
 // Gives the earliest first.
 pub fn State.periods(self) -> List<Period> {
@@ -47,7 +61,7 @@ pub State is saved_state.Stored {
   // This runs after every change, and if a rule is broken, nothing is saved. Each `proved require`
   // shows that no mutation can break its rule.
   fn rules(before: State, after: State, edit tx: saved_state.Tx) {
-    State { names, positions, rates } = after
+    State { names, positions, rates, reports } = after
     is_finance = tx.role >= Role.finance.rank()
 
     only_own_name = names.all_changes(before.names, (member_id, _, _) => member_id == tx.user_id)
@@ -67,5 +81,12 @@ pub State is saved_state.Stored {
 
     kept_no_circle = tx.keeps_rule("nobody is their own boss", no_circle)
     proved require kept_no_circle
+
+    only_owners = reports.all_changes(before.reports, (_, was, now) => {
+      (was?.owner else tx.user_id) == tx.user_id and (now?.owner else tx.user_id) == tx.user_id
+    })
+
+    kept_owners = tx.keeps_rule("only its owner changes a report", only_owners)
+    proved require kept_owners
   }
 }

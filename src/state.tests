@@ -1,5 +1,6 @@
 // These tests break each rule in `State.rules` on purpose. The mutations never do, so nothing else
 // would notice if a rule were weakened or removed. The same works for a rule that you add.
+import ./report { day_of, dinner, trip_on }
 import ./routing { Position, usual_positions }
 import ../share/allowance { february, usual_rates }
 
@@ -33,4 +34,10 @@ test "nobody is their own boss" {
     (State { positions: usual_positions() }, Position { boss_id: each("ann", "di") })
   expect broken_rule(before, "fay", db => db.positions.put("di", circular))
     == "nobody is their own boss"
+}
+
+test "only its owner changes a report" {
+  anns = Private("ann", Report { trip: trip_on(1, 1), days: [day_of([dinner(250)])] })
+  expect broken_rule(State {}, "ann", db => db.reports.put("1", anns)) is none
+  expect broken_rule(State {}, each("bo", "fay"), db => db.reports.put("1", anns)) is not none
 }

@@ -1,0 +1,101 @@
+// What an employee enters in a draft: the expenses, and the meals that were provided.
+import calls { Edit, Seen }
+import time { Date }
+import server/backend { Tx, User }
+import ../share/allowance { Meal }
+import ../share/trip { Expense }
+import ./access
+import ./report { Line, Report }
+import ./routing { position_of }
+import ./shown { Colleague }
+import ./state { State }
+
+const max_lines_a_day = 50
+
+pub data Entry { date: Date, expense: Expense }
+
+// The people whom the user can list as sharing a meal.
+export query colleagues(user: User, db: State) -> List<Colleague> {
+  everyone = db.names.all().map(row => Colleague { id: row.key(), name: row.value() })
+  everyone
+    .filter(it => it.id != user.id and not position_of(db.positions, it.id).has_left)
+    .sorted_by(it => it.name[..])
+}
+
+export mutation add(user: User, edit db: State, edit tx: Tx, id: Text, entry: Entry) -> Text {
+  var draft = access.own_report(db, user, id)
+  check_sharing(db, user, entry.expense)
+  line_id = tx.new_id()
+  add_line(edit draft, entry.date, Line { id: line_id, expense: entry.expense })
+  db.revise(user.id, id, draft)
+  line_id
+}
+
+export mutation update(
+  user: User,
+  edit db: State,
+  id: Text,
+  line_id: Text,
+  change: Edit<Entry>,
+) -> Entry {
+  var draft = access.own_report(db, user, id)
+  (day_at, line_at) = draft.find_line(line_id)
+  (date, line) = (draft.days[day_at].date, draft.days[day_at].lines[line_at])
+  entry = change.over(Entry { date, expense: line.expense })
+  check_sharing(db, user, entry.expense)
+
+  edited = Line { ..line, expense: entry.expense }
+  if entry.date == date {
+    draft.days[day_at].lines[line_at] = edited
+  } else {
+    _ = draft.days[day_at].lines.remove(line_at)
+    add_line(edit draft, entry.date, edited)
+  }
+
+  db.revise(user.id, id, draft)
+  entry
+}
+
+export mutation remove(user: User, edit db: State, id: Text, line_id: Text, seen: Seen<Expense>) {
+  var draft = access.own_report(db, user, id)
+  (day_at, line_at) = draft.find_line(line_id)
+  seen.check_unchanged(draft.days[day_at].lines[line_at].expense)
+  _ = draft.days[day_at].lines.remove(line_at)
+  db.revise(user.id, id, draft)
+}
+
+export mutation set_provided(
+  user: User,
+  edit db: State,
+  id: Text,
+  date: Date,
+  meal: Meal,
+  is_provided: Bool,
+) {
+  var draft = access.own_report(db, user, id)
+  day_at = draft.find_day(date)
+  edit provided = draft.days[day_at].provided
+  provided.retain(other => other != meal)
+  if is_provided { provided.push(meal) }
+  db.revise(user.id, id, draft)
+}
+
+fn add_line(edit draft: Report, date: Date, line: Line) {
+  day_at = draft.find_day(date)
+  if draft.days[day_at].lines.size >= max_lines_a_day {
+    fail calls.invalid("A day can have at most {max_lines_a_day} expenses.")
+  }
+
+  draft.days[day_at].lines.push(line)
+}
+
+fn check_sharing(db: State, user: User, expense: Expense) {
+  ids = expense.shared_with
+  if not ids.is_empty() and not expense.category.is_meal {
+    fail calls.invalid("Only a meal can be shared.")
+  }
+
+  if Set.of(ids).size < ids.size or ids.any(id => id == user.id or not db.names.has(id)) {
+    fail calls.invalid("Choose each colleague once, from the list.")
+  }
+}

@@ -1,0 +1,66 @@
+// An employee's reports. What's in each day is edited through expenses.stet.
+import calls { Edit, Seen }
+import time
+import server/backend { Tx, User }
+import server/private_rows { Private }
+import ../share/trip { Trip }
+import ./access
+import ./report { Day, Report }
+import ./shown { ShownDay, Summary }
+import ./state { State }
+
+const max_trip_days = 92
+
+pub data ShownReport { summary: Summary, days: List<ShownDay> }
+
+export query mine(user: User, db: State) -> List<Summary> {
+  ids = db.reports.all_with_key(it => it.owner, user.id).keys()
+  ids.map(id => Summary(db, id, user.id, access.own_report(db, user, id)))
+}
+
+export query one(user: User, db: State, id: Text) -> ShownReport {
+  saved = access.own_report(db, user, id)
+  ShownReport {
+    summary: Summary(db, id, user.id, saved),
+    days: saved.days.map(day => ShownDay(db, day)),
+  }
+}
+
+export mutation start(user: User, edit db: State, edit tx: Tx, trip: Trip) -> Text {
+  id = tx.new_id()
+  db.reports.insert(id, Private(user.id, Report { trip, days: days_of(trip, []) }))
+  id
+}
+
+export mutation change_trip(user: User, edit db: State, id: Text, change: Edit<Trip>) -> Trip {
+  var draft = access.own_report(db, user, id)
+  draft.trip = change.over(draft.trip)
+  draft.days = days_of(draft.trip, draft.days)
+  db.revise(user.id, id, draft)
+  draft.trip
+}
+
+export mutation delete(user: User, edit db: State, seen: Seen<Summary>) {
+  id = seen.value.id
+  seen.check_unchanged(Summary(db, id, user.id, access.own_report(db, user, id)))
+  db.reports.remove(id)
+}
+
+// Returns a day for each date of the trip, and keeps what has been entered for it.
+fn days_of(trip: Trip, entered: [Day]) -> List<Day> {
+  if trip.last_day < trip.first_day {
+    fail calls.invalid("A trip can't end before it begins.", field: "last_day")
+  }
+
+  if time.days_between(trip.first_day, trip.last_day) >= max_trip_days {
+    fail calls.invalid("A report covers at most {max_trip_days} days.", field: "last_day")
+  }
+
+  dates = trip.first_day.through(trip.last_day)
+  if entered.first_where(day => not day.lines.is_empty() and not dates.has(day.date))
+      is some(lost) {
+    fail calls.invalid("You have expenses on {lost.date}. Move or remove them first.")
+  }
+
+  dates.map(date => entered.first_where(day => day.date == date) else Day { date })
+}
