@@ -11,6 +11,44 @@
 /* Forms */
 .fields { display: grid; grid-template-columns: repeat(auto-fit, minmax(7rem, 1fr)); gap: 1rem; align-items: start }
 
+/* A report's totals */
+.totals { display: grid; gap: 1rem }
+.bar { display: flex; gap: 2px; height: .6rem; border-radius: 1rem; overflow: hidden; background: var(--muted) }
+.bar span { min-width: 3px }
+.bar .approved { background: var(--success) }
+.bar .refused { background: var(--destructive) }
+.bar .pending { background: var(--warning) }
+
+/* A day and its lines */
+.day { display: grid; grid-template-columns: 17.5rem minmax(0, 1fr); gap: 0; padding: 0; overflow: hidden; font-variant-numeric: tabular-nums; break-inside: avoid }
+.day :is(h3, p, ul, li) { margin-block: 0 }
+.allowance { display: flex; flex-direction: column; gap: .35rem; padding: 1rem 1.25rem; background: var(--muted) }
+.allowance h3 { padding-bottom: .25rem }
+.allowance p { display: flex; justify-content: space-between; align-items: center; gap: .5rem }
+.allowance label { font-weight: inherit }
+.allowance .sum { padding-top: .4rem; border-top: 1px solid var(--input); font-weight: 600 }
+.spending { display: flex; flex-direction: column; gap: .6rem; padding: 1rem 1.25rem }
+.spending > footer { margin-top: auto }
+.lines { padding: 0; list-style: none }
+.lines > li { display: flex; align-items: center; gap: .25rem .75rem; padding-block: .5rem; border-bottom: 1px solid var(--border); outline: none }
+.lines > li:first-child { padding-top: 0 }
+.category { display: grid; flex: none; place-items: center; width: 2rem; height: 2rem; border-radius: 50%; background: var(--muted); color: var(--primary-text) }
+.what { flex: 1; min-width: 0; overflow-wrap: anywhere }
+.what strong { font-weight: 500 }
+.detail { display: block; color: var(--muted-foreground) }
+.actions { --gap: .35rem }
+.amount, .spent strong { min-width: 4.5rem; text-align: end }
+.spent { display: flex; align-items: center; gap: .75rem }
+
+@media (max-width: 60rem) {
+  .day { grid-template-columns: minmax(0, 1fr) }
+}
+
+@media (max-width: 32rem) {
+  .lines > li { flex-wrap: wrap }
+  .actions { order: 1; width: 100%; justify-content: end }
+}
+
 /* The chain */
 .chain { align-items: start }
 .chain [role=tree] { max-height: 70vh }

@@ -1,4 +1,5 @@
 // A report as the page is sent it. The callers have already asked access.stet for what they pass.
+import fields
 import time { Date }
 import ../share/allowance { Meal, Rates }
 import ../share/money { Money, Totals }
@@ -8,6 +9,8 @@ import ./report { Day, Line, Report }
 import ./state { State }
 
 pub data Summary { key id: Text, revision: Int, employee: Text, trip: Trip, totals: Totals }
+
+pub Summary is fields.Fields
 
 pub data Colleague { key id: Text, name: Text }
 

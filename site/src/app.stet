@@ -6,7 +6,8 @@ import ./chain_screen
 import ./layout { Lobby }
 import ./account_screen
 import ./allowance_screen
-import ./home_screen
+import ./report_screen
+import ./reports_screen
 import ./people_screen
 import ./reset_screens
 import ./sign_in { SignInForm }

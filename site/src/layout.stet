@@ -42,6 +42,9 @@ pub view Shell(children: view()) in Layout {
     <header>
       <Brand/>
       <nav>
+        <a href="/" aria-current={current_if("reports")}>
+          <Icon name={icons.receipt_text}/>"Reports"
+        </a>
         <a href="/allowance" aria-current={current_if("allowance")}>
           <Icon name={icons.utensils}/>"Allowance"
         </a>

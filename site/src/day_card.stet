@@ -1,0 +1,68 @@
+// One day of a trip: how its allowance is worked out, and the lines that are checked against it.
+import ../../share/allowance { Meal, Rates }
+import ../../src/expenses
+import ../../src/shown { ShownDay }
+import ./format { day_name, dollars }
+import ./line_row { LineRow }
+
+pub view DayCard(report_id: Text, day: ShownDay) {
+  <article class="card day" aria-label={day_name(day.date)}>
+    <div class="allowance">
+      <h3>{day_name(day.date)}</h3>
+      if day.rates is some(rates) {
+        <p><span>"Daily rate"</span><span>{dollars(rates.daily)}</span></p>
+        for meal in Meal.all {
+          <MealBox report_id={report_id} day={day} meal={meal} rates={rates}/>
+        }
+        <p class="sum"><span>"Allowance"</span><span>{dollars(day.allowance)}</span></p>
+      } else {
+        <p class="muted">"Finance hasn't set an allowance for this day."</p>
+      }
+    </div>
+    <div class="spending">
+      if day.lines.is_empty() {
+        <p class="muted">"Nothing is claimed for this day."</p>
+      } else {
+        <ul class="lines">
+          for line in day.lines { <LineRow line={line}/> }
+        </ul>
+      }
+      <footer class="row">
+        if not day.lines.is_empty() { <Spent day={day}/> }
+      </footer>
+    </div>
+  </article>
+}
+
+// A tick shows at once, and goes back if it can't be saved.
+view MealBox(report_id: Text, day: ShownDay, meal: Meal, rates: Rates) {
+  live saving = Server.expenses.set_provided.pending.last_where(call => {
+    call.args.id == report_id and call.args.date == day.date and call.args.meal == meal
+  })
+
+  live is_provided = @saving?.args.is_provided else day.provided.has(meal)
+
+  <p>
+    <label>
+      <input
+        type="checkbox"
+        aria-label="{meal.label} provided on {day_name(day.date)}"
+        checked={@is_provided}
+        on.change={Server.expenses.set_provided(report_id, day.date, meal, checked)}
+      />
+      "{meal.label} provided"
+    </label>
+    if @is_provided { <span>"−{dollars(rates.deduction(meal))}"</span> }
+  </p>
+}
+
+view Spent(day: ShownDay) {
+  <p class="spent end">
+    if day.is_exception {
+      <span class="badge warning">"{dollars(day.totals.claimed - day.allowance)} over"</span>
+    } else {
+      <span class="badge success">"Within allowance"</span>
+    }
+    <strong>{dollars(day.totals.claimed)}</strong>
+  </p>
+}

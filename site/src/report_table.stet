@@ -1,0 +1,30 @@
+// A table of reports, in which each row opens its report.
+import extra/data_table
+import ../../src/shown { Summary }
+import ./format { dollars, trip_dates }
+
+pub view ReportTable(summaries: List<Summary>, empty: Str) {
+  live columns = [
+    data_table.column("trip.purpose", "Trip", cell_class: "wrap", also_shows: ["trip.destination"]),
+    data_table.column("trip.first_day", "Dates"),
+    data_table.column("totals.claimed", "Claimed"),
+  ]
+  live table =
+    data_table.table(summaries, summary => summary.id, @columns, default_sort: "-trip.first_day")
+
+  <data_table.Table table={@table} label="Reports" empty={empty}>
+    view cell(summary, field) { <Cell summary={summary} field={field}/> }
+  </data_table.Table>
+  if @table.page_count > 1 { <data_table.Footer table={@table}/> }
+}
+
+view Cell(summary: Summary, field: Str) {
+  match field {
+    "trip.purpose" => {
+      <a class="row-link" href="/reports/{summary.id}">{summary.trip.purpose}</a>
+      <small class="detail">{summary.trip.destination}</small>
+    }
+    "trip.first_day" => "{trip_dates(summary.trip)}"
+    else => "{dollars(summary.totals.claimed)}"
+  }
+}

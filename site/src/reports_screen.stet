@@ -1,0 +1,35 @@
+// The first screen: the user's own reports, and who signs for them.
+import icons { Icon }
+import ../../src/chain
+import ../../src/reports
+import ./layout { Shell }
+import ./report_table { ReportTable }
+import ./signers { Signers }
+import ./trip_forms { NewTrip }
+
+view ReportsScreen() at "/" in Shell {
+  live mine = await Server.reports.mine()
+  live above = await Server.chain.above_me()
+  var is_adding = false
+
+  <title>"My reports"</title>
+  <header>
+    <hgroup>
+      <h1>"My reports"</h1>
+      <p>"What you've claimed for each trip, and what you'll get back."</p>
+    </hgroup>
+    <button class="primary" on.click={@is_adding = true}>
+      <Icon name={icons.plus}/>"New report"
+    </button>
+  </header>
+  <ReportTable summaries={@mine} empty="Back from a trip? Start a report to claim your expenses."/>
+  <section>
+    <h2>"Who signs for you"</h2>
+    <p class="muted">
+      "A day over the " <a href="/allowance">"allowance"</a>
+      " goes to the first of these whose limit covers it, unless they shared one of its meals."
+    </p>
+    <Signers members={@above}/>
+  </section>
+  if @is_adding { <NewTrip on.close={@is_adding = false}/> }
+}
