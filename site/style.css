@@ -10,6 +10,7 @@
 
 /* Forms */
 .fields { display: grid; grid-template-columns: repeat(auto-fit, minmax(7rem, 1fr)); gap: 1rem; align-items: start }
+.shared-with { display: grid; gap: .35rem }
 
 /* A report's totals */
 .totals { display: grid; gap: 1rem }

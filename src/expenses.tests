@@ -1,8 +1,10 @@
+import test_tabs { css }
 import server/scenarios { kill, start }
 import ../share/allowance { february }
 import ./company { Company, hire, usual_company }
 import ./main { play }
-import ./report { dinner, taxi }
+import ./report { dinner, taxi, trip_on }
+import ./reports
 
 with scenarios
 
@@ -33,5 +35,48 @@ test "an expense has to be on the trip, and only a meal is shared, with real col
     }
 
     expect ann.draft(2, List.filled(51, taxi(1))) fails e and e.message.contains("at most 50")
+  })
+}
+
+test "an employee adds a shared meal, corrects it, and removes it" with test_tabs {
+  play(() => {
+    ann = usual_company().ann
+    tab = ann.client.open_tab("/reports/{ann.draft(2, [taxi(30)])}")
+    tab.click("Add an expense on Tuesday, Feb 2")
+    tab.type("Description", "Pizzeria")
+    tab.type("Kind", "dinner")
+    tab.type("Shared with", "bo")
+    tab.click(css("[role=option]", text: "bo"))
+    tab.type("Amount", "0")
+    tab.click("Save expense")
+    expect tab.is_visible("Enter an amount from 0.01 to 1,000,000.")
+    tab.type("Amount", "64.10")
+    tab.click("Save expense")
+    expect tab.texts(css(".lines .detail")) == ["Transport", "Dinner with bo"]
+    expect tab.texts(css(".amount")) == ["$30.00", "$64.10"]
+
+    tab.click("Edit Pizzeria")
+    tab.type("Kind", "other")
+    tab.type("Amount", "46.10")
+    tab.click("Save expense")
+    expect tab.texts(css(".lines .detail")) == ["Transport", "Other"]
+    expect tab.texts(css(".spent strong")) == ["$76.10"]
+
+    tab.click("Remove Pizzeria")
+    tab.click("Remove expense")
+    expect tab.texts(css(".what strong")) == ["Taxi"]
+  })
+}
+
+test "an expense can be moved to another day of the trip" with test_tabs {
+  play(() => {
+    ann = usual_company().ann
+    id = ann.draft(2, [taxi(30), dinner(50)])
+    _ = ann.client.send(Server.reports.change_trip(id, Edit.of(trip_on(2, 2), trip_on(2, 3))))
+    tab = ann.client.open_tab("/reports/{id}")
+    tab.click("Edit Taxi")
+    tab.type("Day", "2027-02-03")
+    tab.click("Save expense")
+    expect tab.texts(css(".spent strong")) == ["$50.00", "$30.00"]
   })
 }

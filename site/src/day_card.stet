@@ -1,18 +1,19 @@
 // One day of a trip: how its allowance is worked out, and the lines that are checked against it.
+import ./expense_forms { AddExpenseButton, EditButtons }
 import ../../share/allowance { Meal, Rates }
 import ../../src/expenses
-import ../../src/shown { ShownDay }
+import ../../src/shown { ShownDay, Summary }
 import ./format { day_name, dollars }
 import ./line_row { LineRow }
 
-pub view DayCard(report_id: Text, day: ShownDay) {
+pub view DayCard(summary: Summary, day: ShownDay) {
   <article class="card day" aria-label={day_name(day.date)}>
     <div class="allowance">
       <h3>{day_name(day.date)}</h3>
       if day.rates is some(rates) {
         <p><span>"Daily rate"</span><span>{dollars(rates.daily)}</span></p>
         for meal in Meal.all {
-          <MealBox report_id={report_id} day={day} meal={meal} rates={rates}/>
+          <MealBox report_id={summary.id} day={day} meal={meal} rates={rates}/>
         }
         <p class="sum"><span>"Allowance"</span><span>{dollars(day.allowance)}</span></p>
       } else {
@@ -24,10 +25,15 @@ pub view DayCard(report_id: Text, day: ShownDay) {
         <p class="muted">"Nothing is claimed for this day."</p>
       } else {
         <ul class="lines">
-          for line in day.lines { <LineRow line={line}/> }
+          for line in day.lines {
+            <LineRow line={line}>
+              <EditButtons summary={summary} date={day.date} line={line}/>
+            </LineRow>
+          }
         </ul>
       }
       <footer class="row">
+        <AddExpenseButton summary={summary} date={day.date}/>
         if not day.lines.is_empty() { <Spent day={day}/> }
       </footer>
     </div>

@@ -25,7 +25,7 @@ view ReportScreen(id: Text) at "/reports/{id}" in Shell {
   </header>
   <TotalsBar totals={@summary.totals}/>
   <div class="stack">
-    for day in @report.days { <DayCard report_id={id} day={day}/> }
+    for day in @report.days { <DayCard summary={@summary} day={day}/> }
   </div>
 }
 

@@ -1,0 +1,74 @@
+// The fields of an expense, whether it's new or being edited.
+import editing { Draft }
+import text_search
+import widgets/combobox { Option }
+import ../../share/trip { Category, Trip }
+import ../../src/expenses { Entry }
+import ../../src/shown { Colleague }
+import ./format { day_name }
+import ./layout { Field, MoneyField }
+
+// `listed` has those who are already saved as sharing it, since they may have left since.
+pub view ExpenseFields(edit entry: Draft<Entry>, trip: Trip, listed: List<Colleague>, on.cancel) {
+  live is_meal = @entry.expense.category.value()?.is_meal == true
+
+  <Field
+    label="Description"
+    value={edit @entry.expense.description}
+    placeholder="Taxi from the airport"
+    required
+    autofocus
+  />
+  <div class="fields">
+    <MoneyField label="Amount" value={edit @entry.expense.amount} required/>
+    <label>
+      "Kind"
+      <select
+        value={edit @entry.expense.category}
+        on.change={if not @is_meal { @entry.expense.shared_with.set([]) }}
+      >
+        for category in Category.all { <option value={category.name}>{category.label}</option> }
+      </select>
+    </label>
+  </div>
+  if @is_meal {
+    <SharedWith ids={edit @entry.expense.shared_with} listed={listed}/>
+  }
+  <label>
+    "Day"
+    <select value={edit @entry.date}>
+      for date in trip.first_day.through(trip.last_day) key date {
+        <option value={date}>{day_name(date)}</option>
+      }
+    </select>
+  </label>
+  <footer>
+    <button type="button" on.click={on.cancel()}>"Cancel"</button>
+    <button class="primary">"Save expense"</button>
+  </footer>
+}
+
+view SharedWith(edit ids: Draft<List<Text>>, listed: List<Colleague>) {
+  live colleagues = Server.expenses.colleagues()
+  var search = ""
+  live known = listed + (@colleagues else [])
+  live chosen =
+    (@ids.value() else []).filter_map(id => @known.first_where(it => it.id == id).map(option))
+  live matching = @colleagues?.filter(it => text_search.contains(it.name, @search)).map(option)
+
+  <div class="shared-with">
+    <label for="shared-with">"Shared with"</label>
+    <combobox.MultiSelect
+      id="shared-with"
+      chosen={@chosen}
+      options={@matching}
+      on.search={@search = value}
+      on.change={@ids.set(value.map(it => it.value))}
+    />
+    <small class="muted">
+      "List every colleague at the table. None of them can decide this day."
+    </small>
+  </div>
+}
+
+fn option(colleague: Colleague) -> Option { Option { value: colleague.id, label: colleague.name } }
