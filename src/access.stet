@@ -10,17 +10,37 @@ import ./roles { Role }
 
 pub fn is_finance(user: User) -> Bool { user.role >= Role.finance.rank() }
 
-// Returns none if the user may not read this report.
+// Returns none unless it's the user's own report, or they work in finance and it's been submitted.
 pub fn read_whole(user: User, stored: Private<Report>) -> read Report? {
   from stored
-  claim (result is not none) == (stored.owner == user.id)
+  claim if result is some(saved) {
+    stored.owner == user.id or (user.role >= Role.finance.rank() and saved.submitted_at is not none)
+  }
 
-  stored.read(private_rows.read_as(user.id))
+  saved = try stored.read(private_rows.read_as(stored.owner))
+  if stored.owner == user.id or (is_finance(user) and not saved.is_draft()) { saved } else { none }
+}
+
+// Returns the owner's id, and their report.
+pub fn whole_report(db: State, user: User, id: Str) -> (Text, Report) {
+  stored = db.reports.get(id) else fail no_such_report()
+  saved = read_whole(user, stored) else fail no_such_report()
+  (stored.owner, if saved.is_draft() { with_current_rates(db, saved) } else { saved })
 }
 
 pub fn own_report(db: State, user: User, id: Str) -> Report {
-  stored = db.reports.get(id) else fail no_such_report()
-  with_current_rates(db, read_whole(user, stored) else fail no_such_report())
+  (owner_id, saved) = whole_report(db, user, id)
+  if owner_id != user.id { fail no_such_report() }
+  saved
+}
+
+pub fn own_draft(db: State, user: User, id: Str) -> Report {
+  saved = own_report(db, user, id)
+  if not saved.is_draft() {
+    fail calls.invalid("This report has been submitted, so it can't be changed.")
+  }
+
+  saved
 }
 
 // A draft follows the rates as finance changes them.

@@ -1,6 +1,13 @@
+import calls { Edit, Seen }
 import server/access_test { Customer }
 import server/scenarios { anonymous }
 import server/two_worlds
+import ./submitting
+import ./company { hire, Person }
+import ./report { dinner, taxi }
+import ./expenses { Entry }
+import ../share/allowance { february, Period, usual_rates }
+import ./rates
 import ./account { joined, signed_in }
 import ./main { play }
 import ./people { invited }
@@ -41,12 +48,14 @@ const only_for_admins = """
 // This is called for each of two users, on one server. If the test can't make an export work, it
 // prints a line to add here, and a release waits for that.
 fn set_up_users(name: Str) -> Customer {
-  (user, signed_out, admin) = (joined(name), joined("old-{name}"), signed_in("admin"))
+  (user, signed_out, admin) = (hire(name), joined("old-{name}"), signed_in("admin"))
   expect signed_out.post("/_calls/sign_out", "").status() == 204
   ((clerk, _), (leaver, leaver_id)) =
     (invited("clerk-{name}", :finance), invited("left-{name}", :finance))
+  admin.send(Server.rates.add(Period { starts: february(name.size), rates: usual_rates }))
+  write_reports(user, name)
   Customer {
-    people: [user],
+    people: [user.client],
     staff: [copy admin, copy clerk],  // They may see every user's data.
     staff_only: [
       "/_calls/people/*", "/_calls/rates/add", "/_calls/rates/remove", "/_calls/chain/everyone",
@@ -55,4 +64,15 @@ fn set_up_users(name: Str) -> Customer {
     refused: [(signed_out, "/_calls/account/my_name"), (clerk, only_for_admins)],
     leavers: [(leaver, admin.new_call(Server.people.set_disabled(leaver_id, true)))],
   }
+}
+
+fn write_reports(user: Person, name: Str) {
+  id = user.draft(20, [taxi(30), taxi(40)], "{name}'s draft")
+  lines = user.open(id).days[0].lines
+  entry = Entry { date: february(20), expense: taxi(30) }
+  _ = user.client.send(Server.expenses.update(id, lines[0].id, Edit.of(entry, entry)))
+  user.client.send(Server.expenses.remove(id, lines[1].id, Seen.of(taxi(40))))
+  user.submit(id)
+  user.client.send(Server.submitting.take_back(Seen.of(user.open(id).summary)))
+  _ = user.claim_for(21, [dinner(250)], "{name}'s trip")
 }

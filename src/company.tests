@@ -1,6 +1,7 @@
 // The people in most scenes.
-import calls { Edit }
+import calls { Edit, Seen }
 import server/scenarios { TestClient }
+import ./submitting
 import ./expenses { Entry }
 import ./reports { ShownReport }
 import ./report { trip_on }
@@ -49,3 +50,14 @@ pub fn Person.draft(self, day: Int, spent: [Expense], purpose: Str = "Trade fair
 }
 
 pub fn Person.open(self, id: Str) -> ShownReport { @client.send(Server.reports.one(id)) }
+
+pub fn Person.submit(self, id: Str) {
+  @client.send(Server.submitting.submit(Seen.of(@open(id).summary)))
+}
+
+// Writes a report and submits it.
+pub fn Person.claim_for(self, day: Int, spent: [Expense], purpose: Str = "Trade fair") -> Text {
+  id = @draft(day, spent, purpose)
+  @submit(id)
+  id
+}

@@ -23,7 +23,7 @@ export query colleagues(user: User, db: State) -> List<Colleague> {
 }
 
 export mutation add(user: User, edit db: State, edit tx: Tx, id: Text, entry: Entry) -> Text {
-  var draft = access.own_report(db, user, id)
+  var draft = access.own_draft(db, user, id)
   check_sharing(db, user, entry.expense)
   line_id = tx.new_id()
   add_line(edit draft, entry.date, Line { id: line_id, expense: entry.expense })
@@ -38,7 +38,7 @@ export mutation update(
   line_id: Text,
   change: Edit<Entry>,
 ) -> Entry {
-  var draft = access.own_report(db, user, id)
+  var draft = access.own_draft(db, user, id)
   (day_at, line_at) = draft.find_line(line_id)
   (date, line) = (draft.days[day_at].date, draft.days[day_at].lines[line_at])
   entry = change.over(Entry { date, expense: line.expense })
@@ -57,7 +57,7 @@ export mutation update(
 }
 
 export mutation remove(user: User, edit db: State, id: Text, line_id: Text, seen: Seen<Expense>) {
-  var draft = access.own_report(db, user, id)
+  var draft = access.own_draft(db, user, id)
   (day_at, line_at) = draft.find_line(line_id)
   seen.check_unchanged(draft.days[day_at].lines[line_at].expense)
   _ = draft.days[day_at].lines.remove(line_at)
@@ -72,7 +72,7 @@ export mutation set_provided(
   meal: Meal,
   is_provided: Bool,
 ) {
-  var draft = access.own_report(db, user, id)
+  var draft = access.own_draft(db, user, id)
   day_at = draft.find_day(date)
   edit provided = draft.days[day_at].provided
   provided.retain(other => other != meal)

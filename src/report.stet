@@ -19,7 +19,10 @@ pub data Day { date: Date, rates: Rates? = none, provided: List<Meal> = [], line
 
 // `revision` goes up with each change that the owner makes, so nobody acts on a report that isn't
 // the one that they saw.
-pub data Report { trip: Trip, days: List<Day>, revision: Int = 1 }
+pub data Report { trip: Trip, days: List<Day>, revision: Int = 1, submitted_at: Moment? = none }
+  where submitted_at is not none or not days.any(day => day.has_decisions())
+
+pub fn Report.is_draft(self) -> Bool { @submitted_at is none }
 
 pub fn Report.find_day(self, date: Date) -> Size {
   @days.find_where(day => day.date == date)
@@ -40,6 +43,8 @@ pub fn Day.spent(self) -> Money { @lines.sum(line => line.expense.amount) }
 pub fn Day.allowance(self) -> Money { @rates?.allowance(@provided) else 0 }
 
 pub fn Day.is_exception(self) -> Bool { @spent() > @allowance() }
+
+pub fn Day.has_decisions(self) -> Bool { @lines.any(line => line.decision is not none) }
 
 spec fn adds_up(totals: Totals) -> Bool {
   totals.approved + totals.refused + totals.pending == totals.claimed

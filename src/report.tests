@@ -36,7 +36,12 @@ test "a provided meal can make a day an exception" {
 test "a report adds up its days, and a cheap day doesn't pay for a dear one" {
   var dear = day_of([dinner(180.10), taxi(30.05)])
   dear.lines[0].decision = decided_by("bo", 120.03)
-  report = Report { trip: trip_on(1, 2), days: [day_of([taxi(10.50)]), dear] }
+  report = Report {
+    trip: trip_on(1, 2),
+    days: [day_of([taxi(10.50)]), dear],
+    submitted_at: Moment.epoch(),
+  }
+
   expect report.totals()
     == Totals { claimed: 220.65, approved: 130.53, refused: 60.07, pending: 30.05 }
 }

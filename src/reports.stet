@@ -19,9 +19,9 @@ export query mine(user: User, db: State) -> List<Summary> {
 }
 
 export query one(user: User, db: State, id: Text) -> ShownReport {
-  saved = access.own_report(db, user, id)
+  (owner_id, saved) = access.whole_report(db, user, id)
   ShownReport {
-    summary: Summary(db, id, user.id, saved),
+    summary: Summary(db, id, owner_id, saved),
     days: saved.days.map(day => ShownDay(db, day)),
   }
 }
@@ -33,7 +33,7 @@ export mutation start(user: User, edit db: State, edit tx: Tx, trip: Trip) -> Te
 }
 
 export mutation change_trip(user: User, edit db: State, id: Text, change: Edit<Trip>) -> Trip {
-  var draft = access.own_report(db, user, id)
+  var draft = access.own_draft(db, user, id)
   draft.trip = change.over(draft.trip)
   draft.days = days_of(draft.trip, draft.days)
   db.revise(user.id, id, draft)
@@ -42,7 +42,7 @@ export mutation change_trip(user: User, edit db: State, id: Text, change: Edit<T
 
 export mutation delete(user: User, edit db: State, seen: Seen<Summary>) {
   id = seen.value.id
-  seen.check_unchanged(Summary(db, id, user.id, access.own_report(db, user, id)))
+  seen.check_unchanged(Summary(db, id, user.id, access.own_draft(db, user, id)))
   db.reports.remove(id)
 }
 

@@ -1,6 +1,7 @@
 // The server's routes.
 import server/backend
 import server/http
+import ./submitting
 import ./expenses
 import ./reports
 import ./chain
@@ -27,6 +28,7 @@ pub fn add(edit router: backend.Router) {
   rates.add_routes(edit router)
   reports.add_routes(edit router)
   reset.add_routes(edit router)
+  submitting.add_routes(edit router)
   backend.add_sign_out(edit router, database)
   router.background(() => account_mail.send_codes(database))
   router.background(() => account_mail.send_links(database))

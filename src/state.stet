@@ -5,6 +5,7 @@ import server/members
 import server/private_rows { Private }
 import server/saved_state
 import server/store
+import ./report_rules { ReportChange }
 import ./report { Report }
 import ./routing { Positions }
 import ../share/allowance { Period, Rates }
@@ -24,10 +25,20 @@ pub type State {
 
 pub State is store.Tables
 
-pub data ReportIndexes { owner: store.Index<Text> }
+pub data ReportIndexes {
+  owner: store.Index<Text>,
+  claimed_day: store.Index<(Text, Date)>,  // This is unique, so nobody claims a day twice.
+}
 
 pub ReportIndexes is store.Indexes<Text, Private<Report>> {
-  fn add_keys(edit self, _id: Text, stored: Private<Report>) { @owner.add(stored.owner) }
+  fn add_keys(edit self, _id: Text, stored: Private<Report>) {
+    @owner.add(stored.owner)
+    saved = stored.read_for_index(@claimed_day)
+    if saved.is_draft() { return }
+    for day in saved.days {
+      if not day.lines.is_empty() { @claimed_day.add_unique((stored.owner, day.date)) }
+    }
+  }
 }
 
 // Saves an owner's change to their report.
@@ -82,11 +93,32 @@ pub State is saved_state.Stored {
     kept_no_circle = tx.keeps_rule("nobody is their own boss", no_circle)
     proved require kept_no_circle
 
-    only_owners = reports.all_changes(before.reports, (_, was, now) => {
-      (was?.owner else tx.user_id) == tx.user_id and (now?.owner else tx.user_id) == tx.user_id
+    same_owner = reports.all_changes(before.reports, (_, was, now) => {
+      was is none or now is none or was?.owner == now?.owner
     })
 
-    kept_owners = tx.keeps_rule("only its owner changes a report", only_owners)
-    proved require kept_owners
+    kept_owner = tx.keeps_rule("a report never changes hands", same_owner)
+    proved require kept_owner
+
+    same_claim = reports.all_changes(before.reports, (_, was, now) => {
+      opened(tx.user_id, was, now).keeps_claim()
+    })
+
+    kept_claim = tx.keeps_rule("only its owner changes a claim, and only in a draft", same_claim)
+    proved require kept_claim
+
+    by_owner = reports.all_changes(before.reports, (_, was, now) => {
+      opened(tx.user_id, was, now).is_submitted_by_owner()
+    })
+
+    kept_by_owner = tx.keeps_rule("only its owner submits a report or takes it back", by_owner)
+    proved require kept_by_owner
   }
+}
+
+// This looks inside anyone's report, so main.stet lets only the rules use it.
+fn opened(user_id: Str, was: Private<Report>?, now: Private<Report>?) -> ReportChange {
+  owner_id = was?.owner else now?.owner else ""
+  reader = private_rows.read_as(owner_id)
+  ReportChange { user_id, owner_id, was: was?.read(reader), now: now?.read(reader) }
 }

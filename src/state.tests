@@ -1,6 +1,6 @@
 // These tests break each rule in `State.rules` on purpose. The mutations never do, so nothing else
 // would notice if a rule were weakened or removed. The same works for a rule that you add.
-import ./report { day_of, dinner, trip_on }
+import ./report { Day, day_of, dinner, trip_on }
 import ./routing { Position, usual_positions }
 import ../share/allowance { february, usual_rates }
 
@@ -36,8 +36,53 @@ test "nobody is their own boss" {
     == "nobody is their own boss"
 }
 
-test "only its owner changes a report" {
-  anns = Private("ann", Report { trip: trip_on(1, 1), days: [day_of([dinner(250)])] })
-  expect broken_rule(State {}, "ann", db => db.reports.put("1", anns)) is none
-  expect broken_rule(State {}, each("bo", "fay"), db => db.reports.put("1", anns)) is not none
+// Ann's dinner is over the allowance, and Bo is the nearest manager who can sign for it.
+fn draft() -> Report {
+  Report { trip: trip_on(1, 1), days: [day_of([dinner(250)])] }
+}
+
+fn submitted() -> Report { Report { ..draft(), submitted_at: Moment.epoch() } }
+
+// Returns the rule that's broken if this user changes Ann's report from `was` to `now`.
+fn rule_against(user_id: Str, was: Report?, now: Report?) -> Text? {
+  var before = State { positions: usual_positions() }
+  set_report(edit before, was)
+  broken_rule(before, user_id, db => set_report(edit db, now))
+}
+
+fn set_report(edit db: State, anns: Report?) {
+  if anns is some(saved) {
+    db.reports.put("1", Private("ann", saved))
+  } else {
+    db.reports.remove("1")
+  }
+}
+
+test "a report never changes hands" {
+  var before = State {}
+  set_report(edit before, draft())
+  expect broken_rule(before, each("ann", "bo"), db => db.reports.put("1", Private("bo", draft())))
+    == "a report never changes hands"
+}
+
+test "only its owner changes a claim, and only in a draft" {
+  rule = "only its owner changes a claim, and only in a draft"
+  expect rule_against("ann", each(none, some(draft())), submitted()) is none
+  expect rule_against(each("bo", "fay"), none, draft()) == rule
+  expect rule_against("ann", submitted(), none) == rule
+
+  usual = day_of([dinner(250)])
+  for day in [
+    day_of([dinner(20)]),
+    Day { ..usual, rates: none },
+    Day { ..usual, provided: [:lunch] },
+  ] {
+    expect rule_against("ann", submitted(), Report { ..submitted(), days: [day] }) == rule
+  }
+}
+
+test "only its owner submits a report or takes it back" {
+  expect rule_against("ann", submitted(), draft()) is none
+  expect rule_against("fay", submitted(), draft()) is not none
+  expect rule_against("bo", draft(), submitted()) is not none
 }
