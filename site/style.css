@@ -40,6 +40,9 @@
 .actions { --gap: .35rem }
 .amount, .spent strong { min-width: 4.5rem; text-align: end }
 .spent { display: flex; align-items: center; gap: .75rem }
+.route { display: flex; gap: .5rem; padding: .6rem .75rem; border-radius: var(--radius); background: color-mix(in srgb, var(--warning) 12%, transparent) }
+.route.stuck { background: color-mix(in srgb, var(--destructive) 12%, transparent) }
+.route svg { flex: none; margin-top: .15rem }
 
 @media (max-width: 60rem) {
   .day { grid-template-columns: minmax(0, 1fr) }

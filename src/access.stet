@@ -10,6 +10,8 @@ import ./roles { Role }
 
 pub fn is_finance(user: User) -> Bool { user.role >= Role.finance.rank() }
 
+pub fn is_owner(user: User, owner_id: Str) -> Bool { user.id == owner_id }
+
 // Returns none unless it's the user's own report, or they work in finance and it's been submitted.
 pub fn read_whole(user: User, stored: Private<Report>) -> read Report? {
   from stored

@@ -44,6 +44,10 @@ pub fn Day.allowance(self) -> Money { @rates?.allowance(@provided) else 0 }
 
 pub fn Day.is_exception(self) -> Bool { @spent() > @allowance() }
 
+pub fn Day.is_pending(self) -> Bool {
+  @is_exception() and @lines.any(line => line.decision is none)
+}
+
 pub fn Day.has_decisions(self) -> Bool { @lines.any(line => line.decision is not none) }
 
 spec fn adds_up(totals: Totals) -> Bool {

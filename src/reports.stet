@@ -3,6 +3,7 @@ import calls { Edit, Seen }
 import time
 import server/backend { Tx, User }
 import server/private_rows { Private }
+import ./submitting { why_not_take_back }
 import ../share/trip { Trip }
 import ./access
 import ./report { Day, Report }
@@ -11,7 +12,7 @@ import ./state { State }
 
 const max_trip_days = 92
 
-pub data ShownReport { summary: Summary, days: List<ShownDay> }
+pub data ShownReport { summary: Summary, days: List<ShownDay>, may_take_back: Bool }
 
 export query mine(user: User, db: State) -> List<Summary> {
   ids = db.reports.all_with_key(it => it.owner, user.id).keys()
@@ -22,7 +23,8 @@ export query one(user: User, db: State, id: Text) -> ShownReport {
   (owner_id, saved) = access.whole_report(db, user, id)
   ShownReport {
     summary: Summary(db, id, owner_id, saved),
-    days: saved.days.map(day => ShownDay(db, day)),
+    days: saved.days.map(day => ShownDay(db, owner_id, day)),
+    may_take_back: access.is_owner(user, owner_id) and why_not_take_back(saved) is none,
   }
 }
 

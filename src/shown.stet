@@ -1,6 +1,7 @@
 // A report as the page is sent it. The callers have already asked access.stet for what they pass.
 import fields
 import time { Date }
+import ./routing { approver, chain_above, obstacle, Obstacle }
 import ../share/allowance { Meal, Rates }
 import ../share/money { Money, Totals }
 import ../share/trip { Expense, Trip }
@@ -8,13 +9,28 @@ import ./account { name_of }
 import ./report { Day, Line, Report }
 import ./state { State }
 
-pub data Summary { key id: Text, revision: Int, employee: Text, trip: Trip, totals: Totals }
+// A report is `stuck` if it has a pending day that nobody up the chain can decide.
+pub type Status = draft | waiting | stuck | settled
+
+pub data Summary {
+  key id: Text,
+  revision: Int,
+  employee: Text,
+  trip: Trip,
+  status: Status,
+  totals: Totals,
+}
 
 pub Summary is fields.Fields
 
 pub data Colleague { key id: Text, name: Text }
 
 pub data ShownLine { key id: Text, expense: Expense, shared_with: List<Colleague>, totals: Totals }
+
+pub data Skip { name: Text, obstacle: Obstacle }
+
+// The name of the manager who is to decide a day, and the people below them who were passed over.
+pub data Route { approver: Text?, skipped: List<Skip> }
 
 pub data ShownDay {
   key date: Date,
@@ -24,6 +40,7 @@ pub data ShownDay {
   is_exception: Bool,
   totals: Totals,
   lines: List<ShownLine>,
+  route: Route?,  // This is none if nothing is pending.
 }
 
 pub fn Summary.new(db: State, id: Str, owner_id: Str, saved: Report) -> Summary {
@@ -32,11 +49,19 @@ pub fn Summary.new(db: State, id: Str, owner_id: Str, saved: Report) -> Summary 
     revision: saved.revision,
     employee: name_of(db, owner_id),
     trip: saved.trip,
+    status: status_of(db, owner_id, saved),
     totals: saved.totals(),
   }
 }
 
-pub fn ShownDay.new(db: State, day: Day) -> ShownDay {
+fn status_of(db: State, owner_id: Str, saved: Report) -> Status {
+  if saved.is_draft() { return :draft }
+  waiting = saved.days.filter(day => day.is_pending())
+  if waiting.is_empty() { return :settled }
+  if waiting.any(day => approver(db.positions, owner_id, day) is none) { :stuck } else { :waiting }
+}
+
+pub fn ShownDay.new(db: State, owner_id: Str, day: Day) -> ShownDay {
   is_exception = day.is_exception()
   ShownDay {
     date: day.date,
@@ -46,6 +71,7 @@ pub fn ShownDay.new(db: State, day: Day) -> ShownDay {
     is_exception,
     totals: day.totals(),
     lines: day.lines.map(line => ShownLine(db, line, is_exception)),
+    route: if day.is_pending() { Route(db, owner_id, day) } else { none },
   }
 }
 
@@ -56,4 +82,14 @@ fn ShownLine.new(db: State, line: Line, is_exception: Bool) -> ShownLine {
     shared_with: line.expense.shared_with.map(id => Colleague { id, name: name_of(db, id) }),
     totals: line.totals(is_exception),
   }
+}
+
+fn Route.new(db: State, owner_id: Str, day: Day) -> Route {
+  var skipped = List<Skip>()
+  for superior in chain_above(db.positions, owner_id) {
+    reason = obstacle(superior, owner_id, day) else break
+    skipped.push(Skip { name: name_of(db, superior.id), obstacle: reason })
+  }
+
+  Route { approver: approver(db.positions, owner_id, day).map(id => name_of(db, id)), skipped }
 }

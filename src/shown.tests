@@ -1,7 +1,7 @@
 // These read back what the screens say about a report.
 import test_tabs { css }
-import server/scenarios
-import ./company { usual_company }
+import server/scenarios { becomes_true }
+import ./company { Company, usual_company }
 import ./main { play }
 import ./report { dinner, taxi }
 
@@ -51,5 +51,39 @@ test "ticking a provided meal lowers the allowance, and can put the day over it"
 
     tab.click("Breakfast provided on Tuesday, Feb 2")
     expect tab.texts(css(".sum span")) == ["Allowance", "$180.00"]
+  })
+}
+
+test "an employee is told who gets a day, and why anyone nearer is skipped" with test_tabs {
+  play(() => {
+    Company { ann, bo, cy, fay } = usual_company()
+    tab = ann.client.open_tab("/reports/{ann.draft(2, [dinner(220, [bo.id]), taxi(30)])}")
+    expect tab.texts(css(".route")) == ["This day will go to cy. bo shared a meal."]
+    tab.click("Submit")
+    expect tab.texts(css(".route")) == ["Waiting for cy. bo shared a meal."]
+    expect tab.texts(css(".stats dd")) == ["$250.00", "$0.00", "$0.00", "$250.00"]
+    expect tab.is_visible("With a manager") and not tab.is_visible("Edit Taxi")
+
+    fay.place(cy, limit: 249.99)
+    expect becomes_true(15s, () => tab.is_visible("Needs an approver"))
+    expect tab.has_text(css(".route"), "bo shared a meal. cy only signs up to $249.99.")
+
+    tab.reload()
+    tab.click("Take back to edit")
+    expect tab.is_visible("Draft") and tab.is_visible("Edit Taxi")
+  })
+}
+
+test "the list has each of the employee's own reports, with the latest trip first" with test_tabs {
+  play(() => {
+    Company { ann, bo, .. } = usual_company()
+    _ = (ann.claim_for(4, [taxi(200)]), ann.draft(9, [taxi(12)]), ann.claim_for(2, [taxi(200.01)]))
+    _ = bo.claim_for(3, [taxi(5)])
+    tab = ann.client.open_tab("/")
+    expect tab.texts(css("tbody td")).chunks(7).map(row => row[1..].join(" | ")) == [
+      "Feb 9, 2027 | Draft | $12.00 | – | – | –",
+      "Feb 4, 2027 | Decided | $200.00 | $200.00 | – | –",
+      "Feb 2, 2027 | With a manager | $200.01 | – | – | $200.01",
+    ]
   })
 }

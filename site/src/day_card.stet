@@ -1,4 +1,5 @@
 // One day of a trip: how its allowance is worked out, and the lines that are checked against it.
+import ./route_note { RouteNote }
 import ./expense_forms { AddExpenseButton, EditButtons }
 import ../../share/allowance { Meal, Rates }
 import ../../src/expenses
@@ -7,37 +8,47 @@ import ./format { day_name, dollars }
 import ./line_row { LineRow }
 
 pub view DayCard(summary: Summary, day: ShownDay) {
+  live is_draft = summary.status is :draft
+
   <article class="card day" aria-label={day_name(day.date)}>
-    <div class="allowance">
-      <h3>{day_name(day.date)}</h3>
-      if day.rates is some(rates) {
-        <p><span>"Daily rate"</span><span>{dollars(rates.daily)}</span></p>
-        for meal in Meal.all {
-          <MealBox report_id={summary.id} day={day} meal={meal} rates={rates}/>
-        }
-        <p class="sum"><span>"Allowance"</span><span>{dollars(day.allowance)}</span></p>
-      } else {
-        <p class="muted">"Finance hasn't set an allowance for this day."</p>
-      }
-    </div>
+    <Allowance summary={summary} day={day}/>
     <div class="spending">
-      if day.lines.is_empty() {
-        <p class="muted">"Nothing is claimed for this day."</p>
-      } else {
-        <ul class="lines">
-          for line in day.lines {
-            <LineRow line={line}>
+      if day.lines.is_empty() { <p class="muted">"Nothing is claimed for this day."</p> }
+      <ul class="lines">
+        for line in day.lines {
+          <LineRow line={line}>
+            if @is_draft {
               <EditButtons summary={summary} date={day.date} line={line}/>
-            </LineRow>
-          }
-        </ul>
-      }
+            }
+          </LineRow>
+        }
+      </ul>
       <footer class="row">
-        <AddExpenseButton summary={summary} date={day.date}/>
+        if @is_draft { <AddExpenseButton summary={summary} date={day.date}/> }
         if not day.lines.is_empty() { <Spent day={day}/> }
       </footer>
+      if day.route is some(route) { <RouteNote route={route} is_draft={@is_draft}/> }
     </div>
   </article>
+}
+
+view Allowance(summary: Summary, day: ShownDay) {
+  <div class="allowance">
+    <h3>{day_name(day.date)}</h3>
+    if day.rates is some(rates) {
+      <p><span>"Daily rate"</span><span>{dollars(rates.daily)}</span></p>
+      for meal in Meal.all {
+        if summary.status is :draft {
+          <MealBox report_id={summary.id} day={day} meal={meal} rates={rates}/>
+        } else if day.provided.has(meal) {
+          <p>"{meal.label} provided"<span>"−{dollars(rates.deduction(meal))}"</span></p>
+        }
+      }
+      <p class="sum"><span>"Allowance"</span><span>{dollars(day.allowance)}</span></p>
+    } else {
+      <p class="muted">"Finance hasn't set an allowance for this day."</p>
+    }
+  </div>
 }
 
 // A tick shows at once, and goes back if it can't be saved.

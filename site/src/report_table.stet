@@ -1,5 +1,7 @@
 // A table of reports, in which each row opens its report.
 import extra/data_table
+import ./status_badge { StatusBadge }
+import ../../share/money { Money }
 import ../../src/shown { Summary }
 import ./format { dollars, trip_dates }
 
@@ -7,7 +9,11 @@ pub view ReportTable(summaries: List<Summary>, empty: Str) {
   live columns = [
     data_table.column("trip.purpose", "Trip", cell_class: "wrap", also_shows: ["trip.destination"]),
     data_table.column("trip.first_day", "Dates"),
+    data_table.column("status", "Status"),
     data_table.column("totals.claimed", "Claimed"),
+    data_table.column("totals.approved", "Approved"),
+    data_table.column("totals.refused", "Refused"),
+    data_table.column("totals.pending", "Pending"),
   ]
   live table =
     data_table.table(summaries, summary => summary.id, @columns, default_sort: "-trip.first_day")
@@ -25,6 +31,15 @@ view Cell(summary: Summary, field: Str) {
       <small class="detail">{summary.trip.destination}</small>
     }
     "trip.first_day" => "{trip_dates(summary.trip)}"
-    else => "{dollars(summary.totals.claimed)}"
+    "status" => <StatusBadge status={summary.status}/>
+    "totals.claimed" => "{dollars(summary.totals.claimed)}"
+    "totals.approved" => "{outcome(summary, summary.totals.approved)}"
+    "totals.refused" => "{outcome(summary, summary.totals.refused)}"
+    else => "{outcome(summary, summary.totals.pending)}"
   }
+}
+
+// Nothing in a draft is approved or pending yet.
+fn outcome(summary: Summary, amount: Money) -> Text {
+  if summary.status is :draft or amount == 0 { "–" } else { dollars(amount) }
 }

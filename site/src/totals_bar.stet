@@ -2,14 +2,18 @@
 import ../../share/money { Money, Totals }
 import ./format { dollars }
 
-pub view TotalsBar(totals: Totals) {
+pub view TotalsBar(totals: Totals, is_draft: Bool) {
   <div class="totals">
     <dl class="stats">
-      <div><dt>"Claimed"</dt><dd>{dollars(totals.claimed)}</dd></div>
-      <div>
-        <dt class="status success">"Within allowance"</dt><dd>{dollars(totals.approved)}</dd>
-      </div>
-      <div><dt class="status warning">"Needs a manager"</dt><dd>{dollars(totals.pending)}</dd></div>
+      <Figure label="Claimed" amount={totals.claimed}/>
+      if is_draft {
+        <Figure label="Within allowance" amount={totals.approved} class="status success"/>
+        <Figure label="Needs a manager" amount={totals.pending} class="status warning"/>
+      } else {
+        <Figure label="Approved to repay" amount={totals.approved} class="status success"/>
+        <Figure label="Refused" amount={totals.refused} class="status danger"/>
+        <Figure label="Pending" amount={totals.pending} class="status warning"/>
+      }
     </dl>
     <div class="bar" aria-hidden="true">
       <Share amount={totals.approved} class="approved"/>
@@ -17,6 +21,10 @@ pub view TotalsBar(totals: Totals) {
       <Share amount={totals.pending} class="pending"/>
     </div>
   </div>
+}
+
+view Figure(label: Str, amount: Money, ...dt) {
+  <div><dt ...>{label}</dt><dd>{dollars(amount)}</dd></div>
 }
 
 view Share(amount: Money, ...span) {

@@ -1,0 +1,52 @@
+// What can be done to a whole report.
+import calls
+import icons { Icon }
+import router
+import widgets/dialog
+import ../../src/reports
+import ../../src/shown { Summary }
+import ../../src/submitting
+import ./trip_forms { TripEditor }
+
+pub view DraftButtons(summary: Summary) {
+  live decision = calls.deciding_on(summary)
+  var is_editing = false
+
+  <button
+    class="ghost"
+    on.click={
+      if await dialog.confirm(
+        "Delete this report and its expenses?",
+        accept: "Delete report",
+        is_destructive: true,
+      ) {
+        await Server.reports.delete(@decision.seen)
+        router.replace("/")
+      }
+    }
+  >
+    <Icon name={icons.trash_2}/>"Delete"
+  </button>
+  <button class="ghost" on.click={@is_editing = true}>
+    <Icon name={icons.pencil}/>"Edit trip"
+  </button>
+  if @is_editing {
+    <TripEditor id={summary.id} trip={summary.trip} on.close={@is_editing = false}/>
+  }
+}
+
+pub view SubmitButton(summary: Summary) {
+  live decision = calls.deciding_on(summary)
+
+  <button class="primary" on.click={await Server.submitting.submit(@decision.seen)}>
+    <Icon name={icons.send}/>"Submit"
+  </button>
+}
+
+pub view TakeBackButton(summary: Summary) {
+  live decision = calls.deciding_on(summary)
+
+  <button on.click={await Server.submitting.take_back(@decision.seen)}>
+    <Icon name={icons.undo_2}/>"Take back to edit"
+  </button>
+}
