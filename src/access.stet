@@ -1,8 +1,11 @@
 // Who may see and do what. Queries and mutations get their rows from these functions, and don't
 // test the user themselves. An export that takes `Staff` is only for finance officers and admins.
 import calls
+import time { Date }
 import server/backend { User }
 import server/private_rows { Private }
+import ../share/trip { Trip }
+import ./routing { approver }
 import ../share/allowance { period_on }
 import ./report { Day, Report }
 import ./state { State }
@@ -11,6 +14,8 @@ import ./roles { Role }
 pub fn is_finance(user: User) -> Bool { user.role >= Role.finance.rank() }
 
 pub fn is_owner(user: User, owner_id: Str) -> Bool { user.id == owner_id }
+
+// ## Whole reports
 
 // Returns none unless it's the user's own report, or they work in finance and it's been submitted.
 pub fn read_whole(user: User, stored: Private<Report>) -> read Report? {
@@ -56,3 +61,61 @@ fn with_current_rates(db: State, saved: Report) -> Report {
 
 // A stranger gets the same answer whether or not the report exists.
 fn no_such_report() -> calls.CallError { calls.not_found("There's no such report.") }
+
+// ## A manager's days
+
+// All that a manager sees of someone else's report.
+pub data Referral { report_id: Text, owner_id: Text, revision: Int, trip: Trip, day: Day }
+
+pub fn waits_for(db: State, user: User, owner_id: Str, day: Day) -> Bool {
+  day.is_pending() and approver(db.positions, owner_id, day) == user.id
+}
+
+// Returns this report's days that wait for the user, or in which they've decided a line.
+pub fn referrals(db: State, user: User, report_id: Str) -> List<Referral> {
+  claim every it in result {
+    (it.day.is_exception() and approver(db.positions, it.owner_id, it.day) == user.id)
+      or any line in it.day.lines { line.decision?.manager_id == user.id }
+  }
+
+  stored = db.reports.get(report_id) else return []
+  saved = stored.read(private_rows.read_as(stored.owner)) else never
+  if saved.is_draft() { return [] }
+
+  days = saved.days.filter(day => {
+    waits_for(db, user, stored.owner, day)
+      or day.lines.any(line => line.decision?.manager_id == user.id)
+  })
+
+  days.map(day => Referral {
+    report_id,
+    owner_id: stored.owner,
+    revision: saved.revision,
+    trip: saved.trip,
+    day,
+  })
+}
+
+// Returns the owner's id, the report, and the position of the day that waits for the user. The rest
+// of the report is only for saving again, and mustn't be shown.
+pub fn report_to_decide(db: State, user: User, id: Str, date: Date) -> (Text, Report, Size) {
+  claim if succeeds {
+    approver(db.positions, result.0, result.1.days[result.2]) == user.id
+  }
+
+  stored = db.reports.get(id) else fail not_waiting()
+  if stored.owner == user.id { fail calls.forbidden("You can't decide your own claim.") }
+  saved = stored.read(private_rows.read_as(stored.owner)) else never
+  day_at = saved.days.find_where(day => day.date == date) else fail not_waiting()
+  if saved.is_draft() or not waits_for(db, user, stored.owner, saved.days[day_at]) {
+    fail not_waiting()
+  }
+
+  (stored.owner, saved, day_at)
+}
+
+fn not_waiting() -> calls.CallError {
+  calls.not_found(
+    "That day isn't waiting for you. It may have been decided, taken back, or moved to another manager."
+  )
+}

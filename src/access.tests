@@ -2,7 +2,7 @@ import calls { Edit, Seen }
 import server/access_test { Customer }
 import server/scenarios { anonymous }
 import server/two_worlds
-import ./submitting
+import ./approvals { deciding }
 import ./company { hire, Person }
 import ./report { dinner, taxi }
 import ./expenses { Entry }
@@ -53,9 +53,15 @@ fn set_up_users(name: Str) -> Customer {
   ((clerk, _), (leaver, leaver_id)) =
     (invited("clerk-{name}", :finance), invited("left-{name}", :finance))
   admin.send(Server.rates.add(Period { starts: february(name.size), rates: usual_rates }))
+  boss = hire("boss-{name}")
+  office = Person { client: admin, id: "" }
+  office.place(boss, limit: 300)
+  office.place(user, boss_id: boss.id)
   write_reports(user, name)
+  boss.client.send(deciding(boss.inbox()[0], 100, "{name} had wine"))
+  boss.client.send(Server.approvals.accept_rest(Seen.of(boss.inbox()[0].which)))
   Customer {
-    people: [user.client],
+    people: [user.client, boss.client],
     staff: [copy admin, copy clerk],  // They may see every user's data.
     staff_only: [
       "/_calls/people/*", "/_calls/rates/add", "/_calls/rates/remove", "/_calls/chain/everyone",
@@ -73,6 +79,6 @@ fn write_reports(user: Person, name: Str) {
   _ = user.client.send(Server.expenses.update(id, lines[0].id, Edit.of(entry, entry)))
   user.client.send(Server.expenses.remove(id, lines[1].id, Seen.of(taxi(40))))
   user.submit(id)
-  user.client.send(Server.submitting.take_back(Seen.of(user.open(id).summary)))
-  _ = user.claim_for(21, [dinner(250)], "{name}'s trip")
+  user.take_back(id)
+  for day in 21..=24 { _ = user.claim_for(day, [dinner(250)], "{name}'s trip") }
 }

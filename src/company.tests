@@ -1,6 +1,7 @@
 // The people in most scenes.
 import calls { Edit, Seen }
 import server/scenarios { TestClient }
+import ./approvals { Exception }
 import ./submitting
 import ./expenses { Entry }
 import ./reports { ShownReport }
@@ -61,3 +62,9 @@ pub fn Person.claim_for(self, day: Int, spent: [Expense], purpose: Str = "Trade 
   @submit(id)
   id
 }
+
+pub fn Person.take_back(self, id: Str) {
+  @client.send(Server.submitting.take_back(Seen.of(@open(id).summary)))
+}
+
+pub fn Person.inbox(self) -> List<Exception> { @client.send(Server.approvals.waiting()) }

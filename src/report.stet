@@ -38,6 +38,32 @@ pub fn Report.find_line(self, id: Str) -> (Size, Size) {
   fail calls.not_found("That expense has been removed.")
 }
 
+// `decisions` has an item for each of that day's lines. A line that's already decided stays as it
+// is.
+pub fn Report.with_decisions(self, day_at: Size, decisions: [Decision?]) -> Report {
+  claim identical(result, Report { ..self, days: result.days }) and result.days.size == @days.size
+  claim every i in 0..@days.size {
+    identical(result.days[i], Day { ..@days[i], lines: result.days[i].lines })
+      and result.days[i].lines.size == @days[i].lines.size
+  }
+
+  claim every i in 0..@days.size {
+    every j in 0..@days[i].lines.size {
+      line = @days[i].lines[j]
+      decision = if i == day_at and line.decision is none { decisions[j] } else { line.decision }
+      identical(result.days[i].lines[j], Line { ..line, decision })
+    }
+  }
+
+  lines = @days[day_at].lines
+  var changed = copy self
+  changed.days[day_at].lines = List.filled_by(lines.size, i => {
+    if lines[i].decision is none { Line { ..lines[i], decision: decisions[i] } } else { lines[i] }
+  })
+
+  changed
+}
+
 pub fn Day.spent(self) -> Money { @lines.sum(line => line.expense.amount) }
 
 pub fn Day.allowance(self) -> Money { @rates?.allowance(@provided) else 0 }

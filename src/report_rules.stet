@@ -1,5 +1,6 @@
 // How a saved report may change. `State.rules` holds every mutation to these.
-import ./report { Day, Line, Report }
+import ./routing { approver, Positions }
+import ./report { Day, Decision, Line, Report }
 
 // `was` is none for a report that's being added, and `now` for one that's being removed.
 pub data ReportChange { user_id: Text, owner_id: Text, was: Report?, now: Report? }
@@ -24,4 +25,43 @@ fn claims_the_same(was: Day, now: Day) -> Bool {
 // Only its owner submits a report or takes it back.
 pub fn ReportChange.is_submitted_by_owner(self) -> Bool {
   @user_id == @owner_id or @was?.submitted_at == @now?.submitted_at
+}
+
+pub fn ReportChange.owner_decides_nothing(self) -> Bool {
+  @user_id != @owner_id or @every_changed_decision((_, _, _) => false)
+}
+
+pub fn ReportChange.keeps_decisions(self) -> Bool {
+  @every_changed_decision((_, earlier, _) => earlier is none)
+}
+
+// A line is decided only in a submitted exception, by its approver, and in their own name.
+pub fn ReportChange.is_decided_by_approver(self, positions: Positions) -> Bool {
+  @every_changed_decision((day_at, _, decision) => {
+    @was is some(was)
+      and not was.is_draft()
+      and was.days.get(day_at) is some(day)
+      and day.is_exception()
+      and approver(positions, @owner_id, day) == @user_id
+      and decision?.manager_id == @user_id
+  })
+}
+
+// `is_allowed` gets the position of a line's day, and its decision before and after. Lines are
+// matched by position, since `keeps_claim` holds them in place once they're submitted.
+fn ReportChange.every_changed_decision(
+  self,
+  is_allowed: fn(Size, Decision?, Decision?) -> Bool,
+) -> Bool {
+  now = @now else return true
+  every i in 0..now.days.size {
+    every j in 0..now.days[i].lines.size {
+      decision_at(@was, i, j) == now.days[i].lines[j].decision
+        or is_allowed(i, decision_at(@was, i, j), now.days[i].lines[j].decision)
+    }
+  }
+}
+
+fn decision_at(saved: Report?, day_at: Size, line_at: Size) -> Decision? {
+  saved?.days.get(day_at)?.lines.get(line_at)?.decision
 }

@@ -1,6 +1,7 @@
 // The server's routes.
 import server/backend
 import server/http
+import ./approvals
 import ./submitting
 import ./expenses
 import ./reports
@@ -22,6 +23,7 @@ pub fn config() -> http.Config {
 // A file's add_routes serves its queries and mutations.
 pub fn add(edit router: backend.Router) {
   account.add_routes(edit router)
+  approvals.add_routes(edit router)
   chain.add_routes(edit router)
   expenses.add_routes(edit router)
   people.add_routes(edit router)

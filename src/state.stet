@@ -28,15 +28,21 @@ pub State is store.Tables
 pub data ReportIndexes {
   owner: store.Index<Text>,
   claimed_day: store.Index<(Text, Date)>,  // This is unique, so nobody claims a day twice.
+  pending_since: store.Index<Moment>,
+  decider: store.Index<Text>,
 }
 
 pub ReportIndexes is store.Indexes<Text, Private<Report>> {
   fn add_keys(edit self, _id: Text, stored: Private<Report>) {
     @owner.add(stored.owner)
     saved = stored.read_for_index(@claimed_day)
-    if saved.is_draft() { return }
+    submitted_at = saved.submitted_at else return
+    if saved.days.any(day => day.is_pending()) { @pending_since.add(submitted_at) }
     for day in saved.days {
       if not day.lines.is_empty() { @claimed_day.add_unique((stored.owner, day.date)) }
+      for decision in day.lines.filter_map(line => line.decision) {
+        @decider.add(decision.manager_id)
+      }
     }
   }
 }
@@ -113,6 +119,27 @@ pub State is saved_state.Stored {
 
     kept_by_owner = tx.keeps_rule("only its owner submits a report or takes it back", by_owner)
     proved require kept_by_owner
+
+    not_own = reports.all_changes(before.reports, (_, was, now) => {
+      opened(tx.user_id, was, now).owner_decides_nothing()
+    })
+
+    kept_not_own = tx.keeps_rule("nobody decides their own claim", not_own)
+    proved require kept_not_own
+
+    final = reports.all_changes(before.reports, (_, was, now) => {
+      opened(tx.user_id, was, now).keeps_decisions()
+    })
+
+    kept_final = tx.keeps_rule("a decision is final", final)
+    proved require kept_final
+
+    by_approver = reports.all_changes(before.reports, (_, was, now) => {
+      opened(tx.user_id, was, now).is_decided_by_approver(before.positions)
+    })
+
+    kept_by_approver = tx.keeps_rule("only its approver decides an exception", by_approver)
+    proved require kept_by_approver
   }
 }
 

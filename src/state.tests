@@ -1,6 +1,7 @@
 // These tests break each rule in `State.rules` on purpose. The mutations never do, so nothing else
 // would notice if a rule were weakened or removed. The same works for a rule that you add.
-import ./report { Day, day_of, dinner, trip_on }
+import ../share/money { Amount }
+import ./report { Day, day_of, decided_by, dinner, trip_on }
 import ./routing { Position, usual_positions }
 import ../share/allowance { february, usual_rates }
 
@@ -85,4 +86,31 @@ test "only its owner submits a report or takes it back" {
   expect rule_against("ann", submitted(), draft()) is none
   expect rule_against("fay", submitted(), draft()) is not none
   expect rule_against("bo", draft(), submitted()) is not none
+}
+
+fn decided(manager_id: Str, approved: Amount = 100) -> Report {
+  var changed = submitted()
+  changed.days[0].lines[0].decision = decided_by(manager_id, approved)
+  changed
+}
+
+test "nobody decides their own claim" {
+  expect rule_against(
+    "ann",
+    each(none, some(draft()), some(submitted())),
+    decided(each("ann", "bo")),
+  ) == "nobody decides their own claim"
+}
+
+test "a decision is final" {
+  expect rule_against("bo", decided("bo"), each(decided("bo", 250), submitted()))
+    == "a decision is final"
+  expect rule_against("ann", decided("bo"), draft()) is not none
+}
+
+test "only its approver decides an exception" {
+  rule = "only its approver decides an exception"
+  expect rule_against("bo", submitted(), decided("bo")) is none
+  expect rule_against(each("bo", "cy"), submitted(), decided("cy")) == rule
+  expect rule_against("fay", submitted(), decided(each("bo", "fay"))) == rule
 }

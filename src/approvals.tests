@@ -1,0 +1,134 @@
+import calls { Edit }
+import tasks
+import server/scenarios { anonymous }
+import ../share/allowance { february }
+import ../share/money { Totals }
+import ./company { Company, usual_company }
+import ./expenses { Entry }
+import ./main { play }
+import ./people
+import ./report { dinner, taxi }
+import ./submitting
+
+with scenarios
+
+// Makes the call that decides this day's first line.
+pub fn deciding(
+  shown: Exception,
+  approved: Amount,
+  reason: Str = "No wine",
+) -> calls.ExportCall<()> {
+  Server.approvals.decide(Seen.of(shown.which), shown.day.lines[0].id, approved, reason)
+}
+
+test "a manager reduces one line and accepts the rest, and that's final" {
+  play(() => {
+    Company { ann, bo, .. } = usual_company()
+    id = ann.claim_for(2, [dinner(220), taxi(30)])
+    shown = bo.inbox()[0]
+    expect bo.client.send(deciding(shown, 220.01)) fails e and e.message.contains("more than")
+    expect bo.client.send(deciding(shown, 100, " ")) fails e and e.message.contains("Say why")
+    bo.client.send(deciding(shown, 150.55))
+    expect ann.open(id).summary.totals
+      == Totals { claimed: 250, approved: 150.55, refused: 69.45, pending: 30 }
+
+    expect bo.client.send(deciding(shown, 220)) fails e
+      and e.message.contains("already been decided")
+    expect ann.take_back(id) fails e and e.message.contains("can't be taken back")
+    bo.client.send(Server.approvals.accept_rest(Seen.of(shown.which)))
+    expect ann.open(id).summary.totals == Totals { claimed: 250, approved: 180.55, refused: 69.45 }
+    expect bo.inbox().is_empty()
+  })
+}
+
+test "only the nearest manager who may sign can see a day or decide it" {
+  play(() => {
+    Company { ann, bo, cy, fay } = usual_company()
+    _ = (ann.claim_for(2, [dinner(250)]), ann.claim_for(3, [dinner(250, [bo.id])]))
+    _ = (ann.claim_for(4, [dinner(200)]), ann.draft(5, [dinner(250)]))
+    expect [bo, cy, fay, ann].map(it => it.inbox().map(shown => shown.day.date.day))
+      == [[2], [3], [], []]
+
+    (bos, cys) = (bo.inbox()[0], cy.inbox()[0])
+    expect cy.client.send(deciding(bos, 250)) fails e and e.kind is :not_found
+    expect fay.client.send(deciding(bos, 250)) fails e and e.kind is :not_found
+    expect bo.client.send(deciding(cys, 250)) fails e and e.kind is :not_found
+    expect bo.client.send(deciding(Exception { ..cys, which: bos.which }, 250)) fails e
+      and e.kind is :not_found
+    expect anonymous().send(deciding(bos, 250)) fails e and e.kind is :signed_out
+    expect bo.open(bos.which.report_id) fails e and e.kind is :not_found
+  })
+}
+
+test "a manager can't decide their own claim, though their limit covers it" {
+  play(() => {
+    Company { bo, cy, .. } = usual_company()
+    _ = bo.claim_for(2, [dinner(250)])
+    expect bo.client.send(deciding(cy.inbox()[0], 250)) fails e
+      and e.message == "You can't decide your own claim."
+  })
+}
+
+test "a manager who saw $210 doesn't accept the $290 that replaced it" {
+  play(() => {
+    Company { ann, bo, .. } = usual_company()
+    id = ann.claim_for(2, [dinner(210)])
+    shown = bo.inbox()[0]
+    ann.take_back(id)
+    change = Edit.of(
+      Entry { date: february(2), expense: dinner(210) },
+      Entry { date: february(2), expense: dinner(290) },
+    )
+    _ = ann.client.send(Server.expenses.update(id, shown.day.lines[0].id, change))
+    ann.submit(id)
+    expect bo.client.send(Server.approvals.accept_rest(Seen.of(shown.which))) fails e
+      and e.code == "changed_elsewhere"
+  })
+}
+
+test "a half-decided day moves up when its manager's limit is cut, or they leave" {
+  play(() => {
+    Company { ann, bo, cy, fay } = usual_company()
+    id = ann.claim_for(2, [dinner(220), taxi(30)])
+    bo.client.send(deciding(bo.inbox()[0], 0))
+    accepting = Server.approvals.accept_rest(Seen.of(bo.inbox()[0].which))
+    if each(true, false) {
+      fay.place(bo, boss_id: cy.id, limit: 100)
+      expect bo.client.send(accepting) fails e and e.message.contains("isn't waiting for you")
+    } else {
+      fay.client.send(Server.people.set_disabled(bo.id, true))
+    }
+
+    cy.client.send(accepting)
+    expect ann.open(id).summary.totals == Totals { claimed: 250, approved: 30, refused: 220 }
+  })
+}
+
+test "if a report is taken back just as it's decided, only one of the two happens" {
+  play(() => {
+    Company { ann, bo, .. } = usual_company()
+    id = ann.claim_for(2, [dinner(250)])
+    (clients, racing) = (
+      [ann.client, bo.client],
+      [Server.submitting.take_back(Seen.of(ann.open(id).summary)), deciding(bo.inbox()[0], 250)],
+    )
+    worked = simulate(
+      only: [],
+      () => tasks.map_index(2, i => clients[i].post_call(racing[i]).status() == 200),
+    )
+    expect worked[0] != worked[1]
+    expect ann.open(id).summary.status == if worked[0] { :draft } else { :settled }
+  })
+}
+
+test "a decision is saved once, even if the server crashes or its disk fails" {
+  play(() => {
+    Company { ann, bo, .. } = usual_company()
+    id = ann.claim_for(2, [dinner(250)])
+    (same_call, reducing) =
+      (bo.client.with_header("idempotency-key", "k1"), deciding(bo.inbox()[0], 99.99))
+    _ = simulate(() => same_call.post_call(reducing))
+    same_call.send(reducing)
+    expect ann.open(id).summary.totals == Totals { claimed: 250, approved: 99.99, refused: 150.01 }
+  })
+}
