@@ -1,5 +1,6 @@
 // What an employee enters about a trip. A form shows the message that follows each `where`.
 import time { Date }
+import ./allowance { Meal }
 import ./money { Money }
 
 pub type Label = Text
@@ -10,13 +11,13 @@ pub type Cost = Money where 0 < it <= 1_000_000, "Enter an amount from 0.01 to 1
 
 pub data Trip { purpose: Label, destination: Label, first_day: Date, last_day: Date }
 
-pub table Category | label: Str  | is_meal: Bool {
-  breakfast        | "Breakfast" | true
-  lunch            | "Lunch"     | true
-  dinner           | "Dinner"    | true
-  lodging          | "Lodging"   | false
-  transport        | "Transport" | false
-  other            | "Other"     | false
+pub table Category | label: Str  | meal: Meal? {
+  breakfast        | "Breakfast" | :breakfast
+  lunch            | "Lunch"     | :lunch
+  dinner           | "Dinner"    | :dinner
+  lodging          | "Lodging"   | none
+  transport        | "Transport" | none
+  other            | "Other"     | none
 }
 
 // `shared_with` has the ids of the colleagues who were at a meal.

@@ -38,11 +38,14 @@
 .what strong { font-weight: 500 }
 .detail { display: block; color: var(--muted-foreground) }
 .actions { --gap: .35rem }
+.actions:empty { display: none }
 .amount, .spent strong { min-width: 4.5rem; text-align: end }
 .spent { display: flex; align-items: center; gap: .75rem }
 .route { display: flex; gap: .5rem; padding: .6rem .75rem; border-radius: var(--radius); background: color-mix(in srgb, var(--warning) 12%, transparent) }
 .route.stuck { background: color-mix(in srgb, var(--destructive) 12%, transparent) }
 .route svg { flex: none; margin-top: .15rem }
+.decision { display: block }
+.caution { font-style: italic }
 
 @media (max-width: 60rem) {
   .day { grid-template-columns: minmax(0, 1fr) }
@@ -52,6 +55,13 @@
   .lines > li { flex-wrap: wrap }
   .actions { order: 1; width: 100%; justify-content: end }
 }
+
+/* Approvals */
+.count { margin-inline-start: auto }
+.exceptions { --gap: 2rem }
+.exception { display: grid; gap: .75rem }
+.claimant { flex-wrap: nowrap }
+.claimant h2 { margin: 0; font-size: 1rem }
 
 /* The chain */
 .chain { align-items: start }

@@ -33,7 +33,12 @@ export query waiting(user: User, db: State) -> List<Exception> {
   waiting_days(db, user).map(referral => Exception(db, referral))
 }
 
-export query waiting_count(user: User, db: State) -> Int { waiting_days(db, user).size }
+// This is none for someone who has no signing limit and has never decided anything.
+export query waiting_count(user: User, db: State) -> Int? {
+  is_manager = db.positions.get(user.id)?.limit is not none
+    or db.reports.count_by(it => it.decider, user.id) > 0
+  if is_manager { waiting_days(db, user).size } else { none }
+}
 
 fn waiting_days(db: State, user: User) -> List<Referral> {
   ids = db.reports.all_by(it => it.pending_since).keys()

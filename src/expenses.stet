@@ -91,7 +91,7 @@ fn add_line(edit draft: Report, date: Date, line: Line) {
 
 fn check_sharing(db: State, user: User, expense: Expense) {
   ids = expense.shared_with
-  if not ids.is_empty() and not expense.category.is_meal {
+  if not ids.is_empty() and expense.category.meal is none {
     fail calls.invalid("Only a meal can be shared.")
   }
 

@@ -25,7 +25,15 @@ pub Summary is fields.Fields
 
 pub data Colleague { key id: Text, name: Text }
 
-pub data ShownLine { key id: Text, expense: Expense, shared_with: List<Colleague>, totals: Totals }
+pub data ShownDecision { manager: Text, reason: Text, at: Moment }
+
+pub data ShownLine {
+  key id: Text,
+  expense: Expense,
+  shared_with: List<Colleague>,
+  totals: Totals,
+  decision: ShownDecision?,
+}
 
 pub data Skip { name: Text, obstacle: Obstacle }
 
@@ -81,6 +89,11 @@ fn ShownLine.new(db: State, line: Line, is_exception: Bool) -> ShownLine {
     expense: line.expense,
     shared_with: line.expense.shared_with.map(id => Colleague { id, name: name_of(db, id) }),
     totals: line.totals(is_exception),
+    decision: line.decision.map(made => ShownDecision {
+      manager: name_of(db, made.manager_id),
+      reason: made.reason,
+      at: made.at,
+    }),
   }
 }
 

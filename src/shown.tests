@@ -1,6 +1,6 @@
 // These read back what the screens say about a report.
 import test_tabs { css }
-import server/scenarios { becomes_true }
+import server/scenarios { becomes_true, wait }
 import ./company { Company, usual_company }
 import ./main { play }
 import ./report { dinner, taxi }
@@ -85,5 +85,51 @@ test "the list has each of the employee's own reports, with the latest trip firs
       "Feb 4, 2027 | Decided | $200.00 | $200.00 | – | –",
       "Feb 2, 2027 | With a manager | $200.01 | – | – | $200.01",
     ]
+  })
+}
+
+test "a manager decides line by line, and the employee sees what's repaid and why" with test_tabs {
+  play(() => {
+    Company { ann, bo, .. } = usual_company()
+    anns = ann.client.open_tab("/reports/{ann.claim_for(2, [dinner(220), taxi(30)])}")
+    bos = bo.client.open_tab("/approvals")
+    expect bos.texts(css(".count")) == ["1"] and not anns.is_visible("Approvals")
+    bos.click("Reduce Steakhouse")
+    bos.type("Amount to approve", "221")
+    bos.type("Reason", "No wine")
+    bos.click("Save decision")
+    expect bos.is_visible("You can't approve more than was claimed.")
+    bos.type("Amount to approve", "150.55")
+    bos.click("Save decision")
+
+    expect becomes_true(15s, () => anns.is_visible("bo refused $69.45 on Mar 1, 2027: No wine"))
+    expect anns.texts(css(".stats dd")) == ["$250.00", "$150.55", "$69.45", "$30.00"]
+    expect anns.texts(css(".amount > *")) == ["$220.00", "$150.55"]
+    for (share, cents) in [("approved", "15055"), ("refused", "6945"), ("pending", "3000")] {
+      expect anns.attribute(css(".bar .{share}"), "style")?.contains(cents) == true
+    }
+
+    expect not anns.is_visible("Take back to edit")
+
+    bos.click("Accept Taxi")
+    expect bos.is_visible("Nothing is waiting for you.") and bos.count(css(".count")) == 0
+    bos.click("Recently decided")
+    expect bos.is_visible("bo accepted this on Mar 1, 2027")
+    anns.visit("/")
+    expect anns.texts(css("tbody td"))[2..] == ["Decided", "$250.00", "$180.55", "$69.45", "–"]
+  })
+}
+
+test "a whole day is accepted once, whatever the network does" with test_tabs {
+  play(() => {
+    Company { ann, bo, .. } = usual_company()
+    id = ann.claim_for(2, [dinner(220), taxi(30)])
+    tab = bo.client.open_tab("/approvals")
+    tab.set_network(each(:lost_request(1), :lost_reply(1), :repeat(5s)))
+    tab.click("Accept all $250.00")
+    wait(45s)
+    expect tab.is_visible("Nothing is waiting for you.")
+      and not tab.screen().contains("isn't waiting")
+    expect ann.open(id).summary.totals.approved == 250
   })
 }

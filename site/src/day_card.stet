@@ -1,45 +1,46 @@
 // One day of a trip: how its allowance is worked out, and the lines that are checked against it.
 import ./route_note { RouteNote }
-import ./expense_forms { AddExpenseButton, EditButtons }
 import ../../share/allowance { Meal, Rates }
 import ../../src/expenses
-import ../../src/shown { ShownDay, Summary }
+import ../../src/shown { ShownDay, ShownLine }
 import ./format { day_name, dollars }
 import ./line_row { LineRow }
 
-pub view DayCard(summary: Summary, day: ShownDay) {
-  live is_draft = summary.status is :draft
-
+// With a `draft_id`, the meals can be ticked. `buttons` go beside each line, and `children` below.
+pub view DayCard(
+  day: ShownDay,
+  draft_id: Text? = none,
+  buttons: view(ShownLine),
+  children: view(),
+) {
   <article class="card day" aria-label={day_name(day.date)}>
-    <Allowance summary={summary} day={day}/>
+    <Allowance draft_id={draft_id} day={day}/>
     <div class="spending">
       if day.lines.is_empty() { <p class="muted">"Nothing is claimed for this day."</p> }
       <ul class="lines">
         for line in day.lines {
-          <LineRow line={line}>
-            if @is_draft {
-              <EditButtons summary={summary} date={day.date} line={line}/>
-            }
-          </LineRow>
+          <LineRow line={line} day={day}>buttons(line)</LineRow>
         }
       </ul>
       <footer class="row">
-        if @is_draft { <AddExpenseButton summary={summary} date={day.date}/> }
+        children()
         if not day.lines.is_empty() { <Spent day={day}/> }
       </footer>
-      if day.route is some(route) { <RouteNote route={route} is_draft={@is_draft}/> }
+      if day.route is some(route) {
+        <RouteNote route={route} is_draft={draft_id is not none}/>
+      }
     </div>
   </article>
 }
 
-view Allowance(summary: Summary, day: ShownDay) {
+view Allowance(draft_id: Text?, day: ShownDay) {
   <div class="allowance">
     <h3>{day_name(day.date)}</h3>
     if day.rates is some(rates) {
       <p><span>"Daily rate"</span><span>{dollars(rates.daily)}</span></p>
       for meal in Meal.all {
-        if summary.status is :draft {
-          <MealBox report_id={summary.id} day={day} meal={meal} rates={rates}/>
+        if draft_id is some(id) {
+          <MealBox report_id={id} day={day} meal={meal} rates={rates}/>
         } else if day.provided.has(meal) {
           <p>"{meal.label} provided"<span>"−{dollars(rates.deduction(meal))}"</span></p>
         }

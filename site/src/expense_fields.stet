@@ -10,7 +10,7 @@ import ./layout { Field, MoneyField }
 
 // `listed` has those who are already saved as sharing it, since they may have left since.
 pub view ExpenseFields(edit entry: Draft<Entry>, trip: Trip, listed: List<Colleague>, on.cancel) {
-  live is_meal = @entry.expense.category.value()?.is_meal == true
+  live is_meal = @entry.expense.category.value()?.meal is not none
 
   <Field
     label="Description"

@@ -4,6 +4,7 @@ import icons { Icon }
 import router
 import widgets/dialog
 import widgets/toasts
+import ../../src/approvals
 import ../../src/account
 import ./sign_in { SignInAgain }
 
@@ -35,28 +36,14 @@ pub view Lobby(children: view()) in Layout {
 pub view Shell(children: view()) in Layout {
   live name = await Server.account.my_name()
   live is_finance = await Server.account.is_finance()
+  live waiting = await Server.approvals.waiting_count()
 
   task live { await Server.follow_changes() }
 
   <div class="shell side">
     <header>
       <Brand/>
-      <nav>
-        <a href="/" aria-current={current_if("reports")}>
-          <Icon name={icons.receipt_text}/>"Reports"
-        </a>
-        <a href="/allowance" aria-current={current_if("allowance")}>
-          <Icon name={icons.utensils}/>"Allowance"
-        </a>
-        if @is_finance {
-          <a href="/chain" aria-current={current_if("chain")}>
-            <Icon name={icons.network}/>"Chain"
-          </a>
-          <a href="/people" aria-current={current_if("people")}>
-            <Icon name={icons.users}/>"People"
-          </a>
-        }
-      </nav>
+      <Sections is_finance={@is_finance} waiting={@waiting}/>
       <div class="row account">
         <a href="/account"><Avatar name={@name}/><span>{@name}</span></a>
         <button
@@ -71,6 +58,25 @@ pub view Shell(children: view()) in Layout {
     </header>
     <main class="flow">children()</main>
   </div>
+}
+
+view Sections(is_finance: Bool, waiting: Int?) {
+  <nav>
+    <a href="/" aria-current={current_if("reports")}><Icon name={icons.receipt_text}/>"Reports"</a>
+    if waiting is some(count) {
+      <a href="/approvals" aria-current={current_if("approvals")}>
+        <Icon name={icons.stamp}/>"Approvals"
+        if count > 0 { <span class="badge warning count">{count}</span> }
+      </a>
+    }
+    <a href="/allowance" aria-current={current_if("allowance")}>
+      <Icon name={icons.utensils}/>"Allowance"
+    </a>
+    if is_finance {
+      <a href="/chain" aria-current={current_if("chain")}><Icon name={icons.network}/>"Chain"</a>
+      <a href="/people" aria-current={current_if("people")}><Icon name={icons.users}/>"People"</a>
+    }
+  </nav>
 }
 
 fn current_if(section: Str) -> Literal? {

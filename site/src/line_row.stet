@@ -1,11 +1,14 @@
 // One expense in a day.
 import icons { Icon }
+import locale
+import ../../share/money { Totals }
 import ../../share/trip { Category }
-import ../../src/shown { ShownLine }
+import ../../src/shown { ShownDay, ShownDecision, ShownLine }
 import ./format { dollars }
 
-pub view LineRow(line: ShownLine, children: view()) {
+pub view LineRow(line: ShownLine, day: ShownDay, children: view()) {
   live expense = line.expense
+  live was_provided = day.provided.any(meal => meal == @expense.category.meal)
 
   <li tabindex="-1">
     <span class="category"><CategoryIcon category={@expense.category}/></span>
@@ -17,10 +20,35 @@ pub view LineRow(line: ShownLine, children: view()) {
           " with {line.shared_with.map(it => it.name).join(", ")}"
         }
       </small>
+      if @was_provided {
+        <small class="detail caution">"This meal is also ticked as provided."</small>
+      }
+      if line.decision is some(decision) {
+        <DecisionNote decision={decision} totals={line.totals}/>
+      }
     </div>
     <div class="row actions">children()</div>
-    <span class="amount">{dollars(@expense.amount)}</span>
+    <span class="amount">
+      if line.totals.refused > 0 {
+        <del class="detail">{dollars(@expense.amount)}</del>
+        <span>{dollars(line.totals.approved)}</span>
+      } else {
+        "{dollars(@expense.amount)}"
+      }
+    </span>
   </li>
+}
+
+view DecisionNote(decision: ShownDecision, totals: Totals) {
+  live when = locale.moment_date(decision.at)
+
+  if totals.refused > 0 {
+    <small class="decision danger">
+      "{decision.manager} refused {dollars(totals.refused)} on {@when}: {decision.reason}"
+    </small>
+  } else {
+    <small class="decision success">"{decision.manager} accepted this on {@when}"</small>
+  }
 }
 
 view CategoryIcon(category: Category) {

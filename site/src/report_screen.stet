@@ -1,4 +1,5 @@
 // One report, day by day.
+import ./expense_forms { AddExpenseButton, EditButtons }
 import ../../src/reports
 import ./day_card { DayCard }
 import ./format { trip_dates }
@@ -10,6 +11,7 @@ import ./status_badge { StatusBadge }
 view ReportScreen(id: Text) at "/reports/{id}" in Shell {
   live report = await Server.reports.one(id)
   live summary = @report.summary
+  live is_draft = @summary.status is :draft
 
   <title>{@summary.trip.purpose}</title>
   <header>
@@ -20,14 +22,23 @@ view ReportScreen(id: Text) at "/reports/{id}" in Shell {
         " {@summary.employee} · {@summary.trip.destination} · {trip_dates(@summary.trip)}"
       </p>
     </hgroup>
-    if @summary.status is :draft {
+    if @is_draft {
       <DraftButtons summary={@summary}/>
       <SubmitButton summary={@summary}/>
     }
     if @report.may_take_back { <TakeBackButton summary={@summary}/> }
   </header>
-  <TotalsBar totals={@summary.totals} is_draft={@summary.status is :draft}/>
+  <TotalsBar totals={@summary.totals} is_draft={@is_draft}/>
   <div class="stack">
-    for day in @report.days { <DayCard summary={@summary} day={day}/> }
+    for day in @report.days {
+      <DayCard day={day} draft_id={if @is_draft { some(id) } else { none }}>
+        view buttons(line) {
+          if @is_draft {
+            <EditButtons summary={@summary} date={day.date} line={line}/>
+          }
+        }
+        if @is_draft { <AddExpenseButton summary={@summary} date={day.date}/> }
+      </DayCard>
+    }
   </div>
 }

@@ -1,0 +1,76 @@
+// The days that wait for a manager, and those that they've decided.
+import avatar { Avatar }
+import widgets/tabs
+import ../../src/approvals { Exception }
+import ./day_card { DayCard }
+import ./decision_forms { AcceptRestButton, DecisionButtons }
+import ./format { trip_dates }
+import ./layout { Shell }
+
+type Pile = waiting | decided
+
+view ApprovalsScreen(edit show: Pile = :waiting) at "/approvals" in Shell {
+  live waiting = await Server.approvals.waiting()
+  live decided = await Server.approvals.decided()
+
+  <title>"Approvals"</title>
+  <hgroup>
+    <h1>"Approvals"</h1>
+    <p>"Days that went over the allowance, for which you're the nearest manager who can sign."</p>
+  </hgroup>
+  <tabs.Tabs
+    id="piles"
+    aria-label="Approvals"
+    items={Pile.all}
+    selected={@show}
+    on.select={@show = value}
+  >
+    view label(pile) {
+      if pile is :waiting { "Waiting ({@waiting.size})" } else { "Recently decided" }
+    }
+  </tabs.Tabs>
+  <tabs.Panel id="piles" class="stack exceptions">
+    match @show {
+      :waiting => <Exceptions
+        listed={@waiting}
+        may_decide={true}
+        empty="Nothing is waiting for you."
+      />
+      :decided => <Exceptions
+        listed={@decided}
+        may_decide={false}
+        empty="You haven't decided anything yet."
+      />
+    }
+  </tabs.Panel>
+}
+
+view Exceptions(listed: List<Exception>, may_decide: Bool, empty: Str) {
+  if listed.is_empty() { <p class="empty">{empty}</p> }
+  for exception in listed key "{exception.which.report_id} {exception.which.date}" {
+    <ExceptionCard exception={exception} may_decide={may_decide}/>
+  }
+}
+
+view ExceptionCard(exception: Exception, may_decide: Bool) {
+  live trip = exception.trip
+  live open_lines = exception.day.lines.count(line => line.decision is none)
+
+  <div class="exception">
+    <div class="row claimant">
+      <Avatar name={exception.employee} aria-hidden="true"/>
+      <div>
+        <h2>{exception.employee}</h2>
+        <small class="detail">"{@trip.purpose} · {@trip.destination} · {trip_dates(@trip)}"</small>
+      </div>
+    </div>
+    <DayCard day={exception.day}>
+      view buttons(line) {
+        if may_decide and line.decision is none {
+          <DecisionButtons which={exception.which} line={line}/>
+        }
+      }
+      if may_decide and @open_lines > 1 { <AcceptRestButton exception={exception}/> }
+    </DayCard>
+  </div>
+}
