@@ -18,11 +18,20 @@ pub data Line { id: Text, expense: Expense, decision: Decision? = none }
 pub data Day { date: Date, rates: Rates? = none, provided: List<Meal> = [], lines: List<Line> = [] }
 
 // `revision` goes up with each change that the owner makes, so nobody acts on a report that isn't
-// the one that they saw.
-pub data Report { trip: Trip, days: List<Day>, revision: Int = 1, submitted_at: Moment? = none }
-  where submitted_at is not none or not days.any(day => day.has_decisions())
+// the one that they saw. Nothing in a draft has been decided or repaid.
+pub data Report {
+  trip: Trip,
+  days: List<Day>,
+  revision: Int = 1,
+  submitted_at: Moment? = none,
+  repaid_at: Moment? = none,
+} where submitted_at is not none or (repaid_at is none and not days.any(day => day.has_decisions()))
 
 pub fn Report.is_draft(self) -> Bool { @submitted_at is none }
+
+pub fn Report.is_settled(self) -> Bool {
+  not @is_draft() and not @days.any(day => day.is_pending())
+}
 
 pub fn Report.find_day(self, date: Date) -> Size {
   @days.find_where(day => day.date == date)
@@ -71,6 +80,8 @@ pub fn Day.allowance(self) -> Money { @rates?.allowance(@provided) else 0 }
 pub fn Day.is_exception(self) -> Bool { @spent() > @allowance() }
 
 pub fn Day.is_pending(self) -> Bool {
+  claim result == (@totals().pending > 0)
+
   @is_exception() and @lines.any(line => line.decision is none)
 }
 

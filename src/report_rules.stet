@@ -47,6 +47,12 @@ pub fn ReportChange.is_decided_by_approver(self, positions: Positions) -> Bool {
   })
 }
 
+// Only finance records a repayment, once, and only when nothing in the report is pending.
+pub fn ReportChange.is_repaid_properly(self, is_finance: Bool) -> Bool {
+  @was?.repaid_at == @now?.repaid_at
+    or (is_finance and @was is some(was) and was.repaid_at is none and was.is_settled())
+}
+
 // `is_allowed` gets the position of a line's day, and its decision before and after. Lines are
 // matched by position, since `keeps_claim` holds them in place once they're submitted.
 fn ReportChange.every_changed_decision(

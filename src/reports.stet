@@ -12,7 +12,12 @@ import ./state { State }
 
 const max_trip_days = 92
 
-pub data ShownReport { summary: Summary, days: List<ShownDay>, may_take_back: Bool }
+pub data ShownReport {
+  summary: Summary,
+  days: List<ShownDay>,
+  may_take_back: Bool,
+  may_repay: Bool,
+}
 
 export query mine(user: User, db: State) -> List<Summary> {
   ids = db.reports.all_with_key(it => it.owner, user.id).keys()
@@ -25,6 +30,7 @@ export query one(user: User, db: State, id: Text) -> ShownReport {
     summary: Summary(db, id, owner_id, saved),
     days: saved.days.map(day => ShownDay(db, owner_id, day)),
     may_take_back: access.is_owner(user, owner_id) and why_not_take_back(saved) is none,
+    may_repay: access.is_finance(user) and saved.is_settled() and saved.repaid_at is none,
   }
 }
 

@@ -1,6 +1,8 @@
 // The server's routes.
 import server/backend
 import server/http
+import server/verbs { Verbs }
+import ./repayments
 import ./approvals
 import ./submitting
 import ./expenses
@@ -28,9 +30,11 @@ pub fn add(edit router: backend.Router) {
   expenses.add_routes(edit router)
   people.add_routes(edit router)
   rates.add_routes(edit router)
+  repayments.add_routes(edit router)
   reports.add_routes(edit router)
   reset.add_routes(edit router)
   submitting.add_routes(edit router)
+  router.read("GET /repayments.csv", repayments.download)
   backend.add_sign_out(edit router, database)
   router.background(() => account_mail.send_codes(database))
   router.background(() => account_mail.send_links(database))

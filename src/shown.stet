@@ -10,7 +10,7 @@ import ./report { Day, Line, Report }
 import ./state { State }
 
 // A report is `stuck` if it has a pending day that nobody up the chain can decide.
-pub type Status = draft | waiting | stuck | settled
+pub type Status = draft | waiting | stuck | settled | repaid
 
 pub data Summary {
   key id: Text,
@@ -18,6 +18,7 @@ pub data Summary {
   employee: Text,
   trip: Trip,
   status: Status,
+  repaid_at: Moment?,
   totals: Totals,
 }
 
@@ -58,12 +59,14 @@ pub fn Summary.new(db: State, id: Str, owner_id: Str, saved: Report) -> Summary 
     employee: name_of(db, owner_id),
     trip: saved.trip,
     status: status_of(db, owner_id, saved),
+    repaid_at: saved.repaid_at,
     totals: saved.totals(),
   }
 }
 
 fn status_of(db: State, owner_id: Str, saved: Report) -> Status {
   if saved.is_draft() { return :draft }
+  if saved.repaid_at is not none { return :repaid }
   waiting = saved.days.filter(day => day.is_pending())
   if waiting.is_empty() { return :settled }
   if waiting.any(day => approver(db.positions, owner_id, day) is none) { :stuck } else { :waiting }

@@ -29,6 +29,7 @@ pub data ReportIndexes {
   owner: store.Index<Text>,
   claimed_day: store.Index<(Text, Date)>,  // This is unique, so nobody claims a day twice.
   pending_since: store.Index<Moment>,
+  is_repaid: store.Index<Bool>,  // This leaves out drafts.
   decider: store.Index<Text>,
 }
 
@@ -37,6 +38,7 @@ pub ReportIndexes is store.Indexes<Text, Private<Report>> {
     @owner.add(stored.owner)
     saved = stored.read_for_index(@claimed_day)
     submitted_at = saved.submitted_at else return
+    @is_repaid.add(saved.repaid_at is not none)
     if saved.days.any(day => day.is_pending()) { @pending_since.add(submitted_at) }
     for day in saved.days {
       if not day.lines.is_empty() { @claimed_day.add_unique((stored.owner, day.date)) }
@@ -140,6 +142,14 @@ pub State is saved_state.Stored {
 
     kept_by_approver = tx.keeps_rule("only its approver decides an exception", by_approver)
     proved require kept_by_approver
+
+    repaid_once = reports.all_changes(before.reports, (_, was, now) => {
+      opened(tx.user_id, was, now).is_repaid_properly(is_finance)
+    })
+
+    kept_repaid_once =
+      tx.keeps_rule("only finance repays, once, when nothing is pending", repaid_once)
+    proved require kept_repaid_once
   }
 }
 

@@ -114,3 +114,13 @@ test "only its approver decides an exception" {
   expect rule_against(each("bo", "cy"), submitted(), decided("cy")) == rule
   expect rule_against("fay", submitted(), decided(each("bo", "fay"))) == rule
 }
+
+test "only finance repays, once, when nothing is pending" {
+  rule = "only finance repays, once, when nothing is pending"
+  repaid = Report { ..decided("bo"), repaid_at: Moment.epoch() }
+  expect rule_against("fay", decided("bo"), repaid) is none
+  expect rule_against(each("ann", "bo"), decided("bo"), repaid) == rule
+  expect rule_against("fay", repaid, decided("bo")) == rule
+  expect rule_against("fay", submitted(), Report { ..submitted(), repaid_at: Moment.epoch() })
+    == rule
+}

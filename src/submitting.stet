@@ -51,6 +51,7 @@ pub fn why_not_submit(db: State, owner_id: Str, draft: Report, now: Moment) -> T
 
 pub fn why_not_take_back(saved: Report) -> Text? {
   if saved.is_draft() { return "This report hasn't been submitted." }
+  if saved.repaid_at is not none { return "This report has already been repaid." }
   if saved.days.any(day => day.has_decisions()) {
     return "A manager has already decided part of this report, so it can't be taken back."
   }

@@ -2,6 +2,7 @@
 // import that file here.
 import calls { CallError }
 import site
+import ./repayments_screen
 import ./approvals_screen
 import ./chain_screen
 import ./layout { Lobby }

@@ -73,6 +73,9 @@ view Sections(is_finance: Bool, waiting: Int?) {
       <Icon name={icons.utensils}/>"Allowance"
     </a>
     if is_finance {
+      <a href="/repayments" aria-current={current_if("repayments")}>
+        <Icon name={icons.banknote}/>"Repay"
+      </a>
       <a href="/chain" aria-current={current_if("chain")}><Icon name={icons.network}/>"Chain"</a>
       <a href="/people" aria-current={current_if("people")}><Icon name={icons.users}/>"People"</a>
     }

@@ -3,6 +3,8 @@ import calls
 import icons { Icon }
 import router
 import widgets/dialog
+import ../../src/repayments
+import ./format { dollars }
 import ../../src/reports
 import ../../src/shown { Summary }
 import ../../src/submitting
@@ -48,5 +50,25 @@ pub view TakeBackButton(summary: Summary) {
 
   <button on.click={await Server.submitting.take_back(@decision.seen)}>
     <Icon name={icons.undo_2}/>"Take back to edit"
+  </button>
+}
+
+pub view RepayButton(summary: Summary) {
+  live decision = calls.deciding_on(summary)
+  live question = "Have you repaid {dollars(summary.totals.approved)} to {summary.employee}?"
+
+  <button
+    class="primary"
+    on.click={
+      if await dialog.confirm(
+        @question,
+        detail: "This can't be undone.",
+        accept: "Yes, it's repaid",
+      ) {
+        await Server.repayments.mark_repaid(@decision.seen)
+      }
+    }
+  >
+    <Icon name={icons.banknote}/>"Mark as repaid"
   </button>
 }

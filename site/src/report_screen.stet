@@ -1,11 +1,12 @@
 // One report, day by day.
+import locale
 import ./expense_forms { AddExpenseButton, EditButtons }
 import ../../src/reports
 import ./day_card { DayCard }
-import ./format { trip_dates }
+import ./format { dollars, trip_dates }
 import ./layout { Shell }
 import ./totals_bar { TotalsBar }
-import ./report_buttons { DraftButtons, SubmitButton, TakeBackButton }
+import ./report_buttons { DraftButtons, RepayButton, SubmitButton, TakeBackButton }
 import ./status_badge { StatusBadge }
 
 view ReportScreen(id: Text) at "/reports/{id}" in Shell {
@@ -27,7 +28,13 @@ view ReportScreen(id: Text) at "/reports/{id}" in Shell {
       <SubmitButton summary={@summary}/>
     }
     if @report.may_take_back { <TakeBackButton summary={@summary}/> }
+    if @report.may_repay { <RepayButton summary={@summary}/> }
   </header>
+  if @summary.repaid_at is some(at) {
+    <p class="alert success">
+      "{dollars(@summary.totals.approved)} was repaid on {locale.moment_date(at)}."
+    </p>
+  }
   <TotalsBar totals={@summary.totals} is_draft={@is_draft}/>
   <div class="stack">
     for day in @report.days {

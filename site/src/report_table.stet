@@ -5,19 +5,29 @@ import ../../share/money { Money }
 import ../../src/shown { Summary }
 import ./format { dollars, trip_dates }
 
-pub view ReportTable(summaries: List<Summary>, empty: Str) {
+// A table of everyone's reports also names the employees, and has a toolbar with `children` in it.
+pub view ReportTable(
+  summaries: List<Summary>,
+  empty: Str,
+  is_everyones: Bool = false,
+  children: view(),
+) {
   live columns = [
     data_table.column("trip.purpose", "Trip", cell_class: "wrap", also_shows: ["trip.destination"]),
+    data_table.column("employee", "Employee"),
     data_table.column("trip.first_day", "Dates"),
     data_table.column("status", "Status"),
     data_table.column("totals.claimed", "Claimed"),
     data_table.column("totals.approved", "Approved"),
     data_table.column("totals.refused", "Refused"),
     data_table.column("totals.pending", "Pending"),
-  ]
+  ].filter(column => is_everyones or column.field != "employee")
   live table =
     data_table.table(summaries, summary => summary.id, @columns, default_sort: "-trip.first_day")
 
+  if is_everyones {
+    <div class="row"><data_table.Search table={@table}/>children()</div>
+  }
   <data_table.Table table={@table} label="Reports" empty={empty}>
     view cell(summary, field) { <Cell summary={summary} field={field}/> }
   </data_table.Table>
@@ -31,6 +41,7 @@ view Cell(summary: Summary, field: Str) {
       <small class="detail">{summary.trip.destination}</small>
     }
     "trip.first_day" => "{trip_dates(summary.trip)}"
+    "employee" => "{summary.employee}"
     "status" => <StatusBadge status={summary.status}/>
     "totals.claimed" => "{dollars(summary.totals.claimed)}"
     "totals.approved" => "{outcome(summary, summary.totals.approved)}"

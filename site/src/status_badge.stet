@@ -7,5 +7,6 @@ pub view StatusBadge(status: Status) {
     :waiting => <span class="badge warning">"With a manager"</span>
     :stuck => <span class="badge danger">"Needs an approver"</span>
     :settled => <span class="badge success">"Decided"</span>
+    :repaid => <span class="badge primary">"Repaid"</span>
   }
 }

@@ -1,0 +1,43 @@
+// Finance's list of submitted reports.
+import icons { Icon }
+import ../../src/repayments
+import ./format { dollars }
+import ./layout { Shell }
+import ./report_table { ReportTable }
+
+view RepaymentsScreen(edit with_repaid: Bool = false) at "/repayments" in Shell {
+  live submitted = await Server.repayments.list(@with_repaid)
+  live ready = @submitted.filter(summary => summary.status is :settled)
+  live stuck = @submitted.count(summary => summary.status is :stuck)
+
+  <title>"Repayments"</title>
+  <header>
+    <hgroup>
+      <h1>"Repayments"</h1>
+      <p>"Once you've paid a decided report, open it and mark it as repaid."</p>
+    </hgroup>
+    <a class="button" href="/repayments.csv" rel="external">
+      <Icon name={icons.download}/>"Download CSV"
+    </a>
+  </header>
+  <dl class="stats">
+    <div><dt>"Ready to repay"</dt><dd>{dollars(@ready.sum(it => it.totals.approved))}</dd></div>
+    <div><dt>"Reports ready"</dt><dd>{@ready.size}</dd></div>
+    <div><dt>"Still pending"</dt><dd>{dollars(@submitted.sum(it => it.totals.pending))}</dd></div>
+  </dl>
+  if @stuck > 0 {
+    <p class="alert danger">
+      <span>
+        "{@stuck.with_noun("report has", "reports have")} a day that no manager can decide. "
+        <a href="/chain">"Change a boss or a limit."</a>
+      </span>
+    </p>
+  }
+  <ReportTable
+    summaries={@submitted}
+    is_everyones={true}
+    empty="No reports are waiting to be repaid."
+  >
+    <label><input type="checkbox" role="switch" checked={edit @with_repaid}/>"Show repaid"</label>
+  </ReportTable>
+}

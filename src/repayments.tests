@@ -1,0 +1,64 @@
+import test_tabs { css }
+import server/scenarios { anonymous }
+import ./approvals { deciding }
+import ./company { Company, usual_company }
+import ./main { play }
+import ./report { dinner, taxi }
+
+with scenarios
+
+test "finance sees what's ready to repay, and marks it as repaid" with test_tabs {
+  play(() => {
+    Company { ann, bo, cy, fay } = usual_company()
+    _ = ann.claim_for(2, [dinner(250)], "Audit")
+    bo.client.send(deciding(bo.inbox()[0], 210.10))
+    _ = ann.claim_for(3, [dinner(220), taxi(30)])
+    bo.client.send(deciding(bo.inbox()[0], 220))
+    _ = (bo.claim_for(4, [taxi(40)]), cy.claim_for(5, [dinner(500)]), ann.draft(6, [taxi(7)]))
+
+    tab = fay.client.open_tab("/repayments")
+    expect tab.texts(css(".stats dd")) == ["$250.10", "2", "$530.00"]
+    expect tab.texts(css("tbody .badge"))
+      == ["Needs an approver", "Decided", "With a manager", "Decided"]
+    expect tab.has_text(css(".alert"), "1 report has a day that no manager can decide.")
+
+    tab.click("Audit")
+    tab.click("Mark as repaid")
+    expect tab.is_visible("Have you repaid $210.10 to ann?")
+    tab.click("Yes, it's repaid")
+    expect tab.is_visible("$210.10 was repaid on Mar 1, 2027.")
+    tab.visit("/repayments")
+    expect tab.count(css("tbody tr")) == 3
+    tab.click("Show repaid")
+    expect tab.count(css("tbody tr")) == 4
+    expect tab.texts(css(".stats dd")) == ["$40.00", "1", "$530.00"]
+  })
+}
+
+test "only finance repays a report, once, and when nothing in it is pending" {
+  play(() => {
+    Company { ann, fay, .. } = usual_company()
+    (passed, pending) = (ann.claim_for(2, [taxi(40)]), ann.claim_for(3, [dinner(250)]))
+    expect fay.client.send(
+      Server.repayments.mark_repaid(Seen.of(fay.open(pending).summary))
+    ) fails e and e.message.contains("until all of it is decided")
+
+    repaying = Server.repayments.mark_repaid(Seen.of(fay.open(passed).summary))
+    expect ann.client.send(repaying) fails e and e.kind is :forbidden
+    fay.client.send(repaying)
+    expect fay.client.send(repaying) fails e and e.message.contains("already been repaid")
+    expect ann.take_back(passed) fails e and e.message.contains("already been repaid")
+  })
+}
+
+test "the spreadsheet is only for finance, and has each submitted report's totals" {
+  play(() => {
+    Company { ann, bo, fay, .. } = usual_company()
+    _ = (ann.claim_for(2, [dinner(220), taxi(30)]), ann.draft(3, [taxi(7)]))
+    bo.client.send(deciding(bo.inbox()[0], 150.55))
+    expect fay.client.get("/repayments.csv").body.lines()[1..]
+      == ["ann,Trade fair,2027-02-02,2027-02-02,250.00,150.55,69.45,30.00,"]
+    expect bo.client.get("/repayments.csv").status() == 403
+    expect anonymous().get("/repayments.csv").status() == 401
+  })
+}
