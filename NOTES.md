@@ -54,3 +54,6 @@ The brief leaves these open. Each says what the app does today.
   on Earth. It needs at least one expense, and rates for each day that has one.
 - A report can be taken back until a manager has decided a line of it, or finance has repaid it.
 - Only a breakfast, a lunch or a dinner can be shared. Sharing doesn't raise the allowance.
+- A line may have one receipt, a picture or a PDF of up to 10 MB, which is seen by whoever sees the
+  line. Each person can store 5 GB of them.
+- A meal that's both ticked as provided and claimed is pointed out, but not refused.

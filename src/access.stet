@@ -96,6 +96,12 @@ pub fn referrals(db: State, user: User, report_id: Str) -> List<Referral> {
   })
 }
 
+// Returns the days of this report that the user may see, for whatever reason.
+pub fn visible_days(db: State, user: User, id: Str) -> List<Day> {
+  stored = db.reports.get(id) else return []
+  read_whole(user, stored)?.days else referrals(db, user, id).map(referral => referral.day)
+}
+
 // Returns the owner's id, the report, and the position of the day that waits for the user. The rest
 // of the report is only for saving again, and mustn't be shown.
 pub fn report_to_decide(db: State, user: User, id: Str, date: Date) -> (Text, Report, Size) {

@@ -2,6 +2,7 @@ import calls { Edit, Seen }
 import server/access_test { Customer }
 import server/scenarios { anonymous }
 import server/two_worlds
+import ./receipts { attaching }
 import ./approvals { deciding }
 import ./company { hire, Person }
 import ./report { dinner, taxi }
@@ -79,6 +80,9 @@ fn write_reports(user: Person, name: Str) {
   entry = Entry { date: february(20), expense: taxi(30) }
   _ = user.client.send(Server.expenses.update(id, lines[0].id, Edit.of(entry, entry)))
   user.client.send(Server.expenses.remove(id, lines[1].id, Seen.of(taxi(40))))
+  user.client.send(Server.receipts.remove(id, lines[0].id))
+  user.client.send(attaching(user, id, "%PDF-1.4 {name}"))
+  _ = user.client.get("/receipts/{id}/{lines[0].id}")
   user.submit(id)
   user.take_back(id)
   for day in 21..=24 { _ = user.claim_for(day, [dinner(250)], "{name}'s trip") }

@@ -1,6 +1,7 @@
 // A report as it's saved, and what has become of each cent that it claims.
 import calls
 import time { Date }
+import server/backend_uploads { SavedFile }
 import ../share/allowance { Meal, Rates }
 import ../share/money { Amount, Money, Totals }
 import ../share/trip { Expense, Reason, Trip }
@@ -8,7 +9,7 @@ import ../share/trip { Expense, Reason, Trip }
 pub data Decision { manager_id: Text, approved: Amount, reason: Reason, at: Moment }
 
 // A manager never approves more than was claimed, and gives a reason for approving less.
-pub data Line { id: Text, expense: Expense, decision: Decision? = none }
+pub data Line { id: Text, expense: Expense, receipt: SavedFile? = none, decision: Decision? = none }
   where if decision is some(made) {
     made.approved == expense.amount
       or (made.approved < expense.amount and not made.reason.is_blank())

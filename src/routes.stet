@@ -2,6 +2,7 @@
 import server/backend
 import server/http
 import server/verbs { Verbs }
+import ./receipts
 import ./repayments
 import ./approvals
 import ./submitting
@@ -30,10 +31,12 @@ pub fn add(edit router: backend.Router) {
   expenses.add_routes(edit router)
   people.add_routes(edit router)
   rates.add_routes(edit router)
+  receipts.add_routes(edit router)
   repayments.add_routes(edit router)
   reports.add_routes(edit router)
   reset.add_routes(edit router)
   submitting.add_routes(edit router)
+  router.stream("GET /receipts/:id/:line_id", receipts.send)
   router.read("GET /repayments.csv", repayments.download)
   backend.add_sign_out(edit router, database)
   router.background(() => account_mail.send_codes(database))

@@ -1,6 +1,7 @@
 // What the server saves, and the rules that it follows. Rows are held in memory, and each change is
 // synced to a log on disk before the reply is sent.
 import time { Date }
+import server/attachments
 import server/members
 import server/private_rows { Private }
 import server/saved_state
@@ -63,6 +64,7 @@ pub const database = saved_state.Database<State>.new()
 
 // Users sign in with an email address that they've shown is theirs. Their session is in a cookie.
 pub const store_options: saved_state.Options = saved_state.Options {
+  files: attachments.Options { max_bytes_per_owner: 5_000_000_000 },
   members: members.Options {
     token_transport: :cookie,
     names: :confirmed_emails,
@@ -75,6 +77,7 @@ pub const store_options: saved_state.Options = saved_state.Options {
 pub State is saved_state.Stored {
   keeps_members = true
   keeps_jobs = true
+  keeps_files = true
   staff_role = Role.finance.rank()  // The lowest rank for an export that takes `Staff`.
 
   // This runs after every change, and if a rule is broken, nothing is saved. Each `proved require`

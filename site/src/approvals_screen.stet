@@ -64,7 +64,7 @@ view ExceptionCard(exception: Exception, may_decide: Bool) {
         <small class="detail">"{@trip.purpose} · {@trip.destination} · {trip_dates(@trip)}"</small>
       </div>
     </div>
-    <DayCard day={exception.day}>
+    <DayCard report_id={exception.which.report_id} day={exception.day}>
       view buttons(line) {
         if may_decide and line.decision is none {
           <DecisionButtons which={exception.which} line={line}/>

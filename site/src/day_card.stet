@@ -6,20 +6,21 @@ import ../../src/shown { ShownDay, ShownLine }
 import ./format { day_name, dollars }
 import ./line_row { LineRow }
 
-// With a `draft_id`, the meals can be ticked. `buttons` go beside each line, and `children` below.
+// `buttons` go beside each line, and `children` below the lines.
 pub view DayCard(
+  report_id: Text,
   day: ShownDay,
-  draft_id: Text? = none,
+  is_draft: Bool = false,
   buttons: view(ShownLine),
   children: view(),
 ) {
   <article class="card day" aria-label={day_name(day.date)}>
-    <Allowance draft_id={draft_id} day={day}/>
+    <Allowance report_id={report_id} is_draft={is_draft} day={day}/>
     <div class="spending">
       if day.lines.is_empty() { <p class="muted">"Nothing is claimed for this day."</p> }
       <ul class="lines">
         for line in day.lines {
-          <LineRow line={line} day={day}>buttons(line)</LineRow>
+          <LineRow report_id={report_id} line={line} day={day}>buttons(line)</LineRow>
         }
       </ul>
       <footer class="row">
@@ -27,20 +28,20 @@ pub view DayCard(
         if not day.lines.is_empty() { <Spent day={day}/> }
       </footer>
       if day.route is some(route) {
-        <RouteNote route={route} is_draft={draft_id is not none}/>
+        <RouteNote route={route} is_draft={is_draft}/>
       }
     </div>
   </article>
 }
 
-view Allowance(draft_id: Text?, day: ShownDay) {
+view Allowance(report_id: Text, is_draft: Bool, day: ShownDay) {
   <div class="allowance">
     <h3>{day_name(day.date)}</h3>
     if day.rates is some(rates) {
       <p><span>"Daily rate"</span><span>{dollars(rates.daily)}</span></p>
       for meal in Meal.all {
-        if draft_id is some(id) {
-          <MealBox report_id={id} day={day} meal={meal} rates={rates}/>
+        if is_draft {
+          <MealBox report_id={report_id} day={day} meal={meal} rates={rates}/>
         } else if day.provided.has(meal) {
           <p>"{meal.label} provided"<span>"−{dollars(rates.deduction(meal))}"</span></p>
         }

@@ -4,6 +4,7 @@ import editing { Draft }
 import icons { Icon }
 import time { Date }
 import widgets/dialog
+import ./receipt_button { ReceiptButton }
 import ../../src/expenses { Entry }
 import ../../src/shown { ShownLine, Summary }
 import ./expense_fields { ExpenseFields }
@@ -29,6 +30,7 @@ pub view EditButtons(summary: Summary, date: Date, line: ShownLine) {
   live name = line.expense.description
   var is_editing = false
 
+  <ReceiptButton report_id={summary.id} line={line}/>
   <button
     class="ghost icon small"
     aria-label="Edit {@name}"

@@ -1,12 +1,13 @@
 // One expense in a day.
 import icons { Icon }
 import locale
+import uploads
 import ../../share/money { Totals }
 import ../../share/trip { Category }
 import ../../src/shown { ShownDay, ShownDecision, ShownLine }
 import ./format { dollars }
 
-pub view LineRow(line: ShownLine, day: ShownDay, children: view()) {
+pub view LineRow(report_id: Text, line: ShownLine, day: ShownDay, children: view()) {
   live expense = line.expense
   live was_provided = day.provided.any(meal => meal == @expense.category.meal)
 
@@ -19,7 +20,13 @@ pub view LineRow(line: ShownLine, day: ShownDay, children: view()) {
         if not line.shared_with.is_empty() {
           " with {line.shared_with.map(it => it.name).join(", ")}"
         }
+        if line.has_receipt {
+          " · " <a href="/receipts/{report_id}/{line.id}" target="_blank">"Receipt"</a>
+        }
       </small>
+      if uploads.queue.any(entry => entry.group == line.id) {
+        <uploads.UploadList group={line.id}/>
+      }
       if @was_provided {
         <small class="detail caution">"This meal is also ticked as provided."</small>
       }

@@ -38,7 +38,7 @@ view ReportScreen(id: Text) at "/reports/{id}" in Shell {
   <TotalsBar totals={@summary.totals} is_draft={@is_draft}/>
   <div class="stack">
     for day in @report.days {
-      <DayCard day={day} draft_id={if @is_draft { some(id) } else { none }}>
+      <DayCard report_id={id} day={day} is_draft={@is_draft}>
         view buttons(line) {
           if @is_draft {
             <EditButtons summary={@summary} date={day.date} line={line}/>

@@ -1,0 +1,55 @@
+// A picture or a PDF that backs up one line. Whoever may see the line may see its receipt.
+import calls { Upload }
+import server/backend { After, Request, Tx, User }
+import server/backend_uploads { SavedFile }
+import server/http
+import ./access
+import ./state { database, State }
+
+export mutation attach(
+  _: User,
+  id: Text,
+  line_id: Text,
+  file: Upload<10_000_000>,
+) -> After<NewReceipt, ()> {
+  run in background
+
+  After(NewReceipt { id, line_id, file })
+}
+
+data NewReceipt { id: Text, line_id: Text, file: Upload<10_000_000> }
+
+NewReceipt is backend_uploads.Change {
+  fn save(self, user: User, edit db: State, edit _tx: Tx, file: SavedFile) {
+    if not file.is_picture() and file.media_type != "application/pdf" {
+      fail calls.invalid("A receipt has to be a JPEG, a PNG or a PDF.")
+    }
+
+    set_receipt(edit db, user, @id, @line_id, file)
+  }
+}
+
+export mutation remove(user: User, edit db: State, id: Text, line_id: Text) {
+  set_receipt(edit db, user, id, line_id, none)
+}
+
+fn set_receipt(edit db: State, user: User, id: Str, line_id: Str, receipt: SavedFile?) {
+  var draft = access.own_draft(db, user, id)
+  (day_at, line_at) = draft.find_line(line_id)
+  draft.days[day_at].lines[line_at].receipt = receipt
+  db.revise(user.id, id, draft)
+}
+
+pub fn send(
+  caller: http.SignedIn<Text>,
+  edit out: http.Stream,
+  request: Request,
+  id: Str,
+  line_id: Str,
+) {
+  folder = database.upload_folder()
+  backend_uploads.send(request, caller, database.state(), folder, edit out, (db, user) => {
+    lines = access.visible_days(db, user, id).flat_map(day => day.lines)
+    lines.first_where(line => line.id == line_id)?.receipt else fail calls.not_found()
+  })
+}
