@@ -70,6 +70,7 @@
 .signers li { display: flex; align-items: center; gap: .5rem; margin: 0 }
 .signers li:not(:last-child)::after { content: "→"; margin-inline-start: .25rem; color: var(--muted-foreground) }
 .signers small { display: block; color: var(--muted-foreground) }
+.role { text-transform: capitalize }
 
 /* Signing in */
 .sign-in { width: 100%; max-width: 24rem; margin-inline: auto }

@@ -1,4 +1,8 @@
-// The staff's list of accounts. For anyone else the query is refused, and they get the error page.
+// Finance's list of accounts. For anyone else the query is refused, and they get the error page.
+import icons { Icon }
+import extra/data_table
+import widgets/dialog
+import widgets/menus
 import ../../src/account
 import ../../src/people { Person }
 import ../../src/roles { Role }
@@ -7,70 +11,84 @@ import ./layout { Field, Shell }
 view PeopleScreen() at "/people" in Shell {
   live everyone = await Server.people.list()
   live is_admin = await Server.account.is_admin()
+  live columns = [
+    data_table.column("name", "Name"),
+    data_table.column("email", "Email"),
+    data_table.column("role", "Role"),
+    data_table.actions_column("Actions"),
+  ]
+  live table = data_table.table(@everyone, person => person.id, @columns, default_sort: "name")
+  var is_inviting = false
 
   <title>"People"</title>
-  <h1>"People"</h1>
-  <ul class="list">
-    for person in @everyone { <PersonRow person={person} is_admin={@is_admin}/> }
-  </ul>
-  <h2>"Invite someone"</h2>
-  <form
-    class="card"
-    on.submit={
-      await Server.people.invite(form)
-      form.reset()
-    }
-  >
-    <Field label="Their name" name="name" required autocomplete="off"/>
-    <Field label="Their email" name="email" type="email" required autocomplete="off"/>
-    <label>
-      "Their role"
-      <select name="role">
-        for role in Role.all.filter(it => @is_admin or it is :employee) key role {
-          <option value={role}>{role.name}</option>
-        }
-      </select>
-    </label>
-    if @is_admin {
-      <p class="muted">"An admin can demote or disable any other admin, including you."</p>
-    }
-    <button class="primary">"Invite"</button>
-  </form>
+  <header>
+    <hgroup>
+      <h1>"People"</h1>
+      <p>"Invite someone, and then give them a boss in the " <a href="/chain">"chain"</a> "."</p>
+    </hgroup>
+    <button class="primary" on.click={@is_inviting = true}><Icon name={icons.user_plus}/>"Invite someone"</button>
+  </header>
+  <div class="row"><data_table.Search table={@table}/></div>
+  <data_table.Table table={@table} label="Accounts">
+    view cell(person, field) { <Cell person={person} field={field} is_admin={@is_admin}/> }
+  </data_table.Table>
+  if @table.page_count > 1 { <data_table.Footer table={@table}/> }
+  if @is_inviting { <Invitation is_admin={@is_admin} on.close={@is_inviting = false}/> }
 }
 
-view PersonRow(person: Person, is_admin: Bool) {
-  <li tabindex="-1">
-    <div>
-      "{person.name} ({person.email})"
-      <small>
-        {person.role.name}
-        if person.is_invited { ", invited" }
-      </small>
-    </div>
+view Cell(person: Person, field: Str, is_admin: Bool) {
+  match field {
+    "name" => {
+      "{person.name} "
+      if person.is_invited { <span class="badge">"Invited"</span> }
+      if person.is_disabled { <span class="badge danger">"Disabled"</span> }
+    }
+    "email" => "{person.email}"
+    "role" => <span class="role">{person.role.name}</span>
+    else => <PersonMenu person={person} is_admin={is_admin}/>
+  }
+}
+
+view PersonMenu(person: Person, is_admin: Bool) {
+  <menus.Menu class="ghost icon small" aria-label="Change {person.email}">
+    view label() { <Icon name={icons.ellipsis}/> }
+    <menus.MenuLink href="/chain?person={person.id}">"Set boss and limit"</menus.MenuLink>
     if person.may_change {
       for role in Role.all.filter(it => is_admin and it != person.role) key role {
-        <button
-          aria-label="Make {person.email} {role.name}"
-          on.click={await Server.people.set_role(person.id, role)}
-        >
-          "Make {role.name}"
-        </button>
+        <menus.MenuItem on.click={await Server.people.set_role(person.id, role)}>"Make {role.name}"</menus.MenuItem>
       }
-      verb = if person.is_disabled { "Enable" } else { "Disable" }
-      <button
-        aria-label="{verb} {person.email}"
-        on.click={await Server.people.set_disabled(person.id, not person.is_disabled)}
-      >
-        {verb}
-      </button>
+      <menus.MenuItem on.click={await Server.people.set_disabled(person.id, not person.is_disabled)}>
+        if person.is_disabled { "Enable" } else { "Disable" }
+      </menus.MenuItem>
       if person.is_invited {
-        <button
-          aria-label="Delete {person.email}"
-          on.click={await Server.people.withdraw(person.id)}
-        >
-          "Delete"
-        </button>
+        <menus.MenuItem on.click={await Server.people.withdraw(person.id)}>"Withdraw invitation"</menus.MenuItem>
       }
     }
-  </li>
+  </menus.Menu>
+}
+
+view Invitation(is_admin: Bool, on.close) {
+  <dialog.Dialog aria-label="An invitation" on.close={on.close()}>
+    <form on.submit={
+      await Server.people.invite(form)
+      await on.close()
+    }>
+      <h2>"Who is joining?"</h2>
+      <Field label="Their name" name="name" required autocomplete="off"/>
+      <Field label="Their email" name="email" type="email" required autocomplete="off"/>
+      <label>
+        "Their role"
+        <select name="role">
+          for role in Role.all.filter(it => is_admin or it is :employee) key role {
+            <option value={role}>{role.name}</option>
+          }
+        </select>
+      </label>
+      if is_admin { <p class="muted">"An admin can demote or disable any other admin, including you."</p> }
+      <footer>
+        <button type="button" on.click={on.close()}>"Cancel"</button>
+        <button class="primary">"Invite"</button>
+      </footer>
+    </form>
+  </dialog.Dialog>
 }
