@@ -2,7 +2,12 @@
 
 @palette { color: #1f4e8c; gray: cool }
 
+:root { --approved: #1a9d57; --refused: #dc4040; --pending: #e9a21b }
+
 /* The frame */
+main > .alert { max-width: none }
+td .badge { margin-inline: 0 }
+hgroup .badge { margin-inline-end: .35rem }
 .account { flex-wrap: nowrap; justify-content: space-between }
 .account a { display: flex; align-items: center; gap: .5rem; min-width: 0; color: inherit; text-decoration: none }
 .lobby { padding-top: 10vh }
@@ -10,19 +15,21 @@
 
 /* Forms */
 .fields { display: grid; grid-template-columns: repeat(auto-fit, minmax(7rem, 1fr)); gap: 1rem; align-items: start }
+.password { max-width: 26rem }
 .shared-with { display: grid; gap: .35rem }
 
 /* A report's totals */
-.totals { display: grid; gap: 1rem }
+.totals { display: grid; margin-bottom: 1.75rem }
+.totals dt { display: flex; align-items: center; height: 1.4rem }
 .bar { display: flex; gap: 2px; height: .6rem; border-radius: 1rem; overflow: hidden; background: var(--muted) }
 .bar span { min-width: 3px }
-.bar .approved { background: var(--success) }
-.bar .refused { background: var(--destructive) }
-.bar .pending { background: var(--warning) }
+.bar .approved { background: var(--approved) }
+.bar .refused { background: var(--refused) }
+.bar .pending { background: var(--pending) }
 
 /* A day and its lines */
 .day { display: grid; grid-template-columns: 17.5rem minmax(0, 1fr); gap: 0; padding: 0; overflow: hidden; font-variant-numeric: tabular-nums; break-inside: avoid }
-.day :is(h3, p, ul, li) { margin-block: 0 }
+.day > div, .day :is(h3, p, ul, li) { margin-block: 0; max-width: none }
 .allowance { display: flex; flex-direction: column; gap: .35rem; padding: 1rem 1.25rem; background: var(--muted) }
 .allowance h3 { padding-bottom: .25rem }
 .allowance p { display: flex; justify-content: space-between; align-items: center; gap: .5rem }
@@ -41,8 +48,8 @@
 .actions:empty { display: none }
 .amount, .spent strong { min-width: 4.5rem; text-align: end }
 .spent { display: flex; align-items: center; gap: .75rem }
-.route { display: flex; gap: .5rem; padding: .6rem .75rem; border-radius: var(--radius); background: color-mix(in srgb, var(--warning) 12%, transparent) }
-.route.stuck { background: color-mix(in srgb, var(--destructive) 12%, transparent) }
+.route { display: flex; gap: .5rem; padding: .6rem .75rem; border-radius: var(--radius); background: color-mix(in srgb, var(--pending) 12%, transparent) }
+.route.stuck { background: color-mix(in srgb, var(--refused) 12%, transparent) }
 .route svg { flex: none; margin-top: .15rem }
 .decision { display: block }
 .caution { font-style: italic }
@@ -65,6 +72,7 @@
 
 /* The chain */
 .chain { align-items: start }
+.chain [role=combobox] { width: 100% }
 .chain [role=tree] { max-height: 70vh }
 .signers { display: flex; flex-wrap: wrap; gap: .75rem; margin: 0; padding: 0; list-style: none }
 .signers li { display: flex; align-items: center; gap: .5rem; margin: 0 }

@@ -104,6 +104,13 @@ view RemoveButton(period: Period) {
 }
 
 view NewRates(today: Date, latest: Rates?, on.close) {
+  // The first rates should also cover the trips that people have just made.
+  live suggested = if latest is none {
+    today.plus_months(-3)?.with_day(1) else today
+  } else {
+    today
+  }
+
   <dialog.Dialog aria-label="New rates" on.close={on.close()}>
     // allow(unchecked-edit): This only adds rates, and the latest ones are just a suggestion.
     <form
@@ -114,7 +121,7 @@ view NewRates(today: Date, latest: Rates?, on.close) {
     >
       <h2>"New rates"</h2>
       <div class="fields">
-        <Field label="For travel from" name="starts" type="date" value={today} required/>
+        <Field label="For travel from" name="starts" type="date" value={@suggested} required/>
         <MoneyField label="Daily allowance" name="rates.daily" value={latest?.daily} required/>
       </div>
       <p class="muted">"Deduct this much for each meal that was provided."</p>

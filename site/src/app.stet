@@ -5,7 +5,7 @@ import site
 import ./repayments_screen
 import ./approvals_screen
 import ./chain_screen
-import ./layout { Lobby }
+import ./layout { Branded, Layout }
 import ./account_screen
 import ./allowance_screen
 import ./report_screen
@@ -19,12 +19,14 @@ const config = site.Config {}
 
 // This takes a screen's place if there's no such address, or if a query that the screen awaits is
 // refused.
-view ErrorPage(error: CallError) at else in Lobby {
-  // If a session has just ended, the layout is already offering a sign-in.
-  if error.kind is :signed_out and not Server.session_ended {
-    <SignInForm/>
-  } else {
-    <h1>{error.message}</h1>
-    <a href="/">"Go to your reports"</a>
-  }
+view ErrorPage(error: CallError) at else in Layout {
+  <Branded>
+    // If a session has just ended, the layout is already offering a sign-in.
+    if error.kind is :signed_out and not Server.session_ended {
+      <SignInForm/>
+    } else {
+      <h1>{error.message}</h1>
+      <a href="/">"Go to your reports"</a>
+    }
+  </Branded>
 }

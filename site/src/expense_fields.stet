@@ -65,9 +65,7 @@ view SharedWith(edit ids: Draft<List<Text>>, listed: List<Colleague>) {
       on.search={@search = value}
       on.change={@ids.set(value.map(it => it.value))}
     />
-    <small class="muted">
-      "List every colleague at the table. None of them can decide this day."
-    </small>
+    <small class="muted">"Nobody who was at the table can decide this day."</small>
   </div>
 }
 

@@ -25,7 +25,9 @@ pub view Layout(children: view()) {
 }
 
 // Goes around the screens that a visitor can reach.
-pub view Lobby(children: view()) in Layout {
+pub view Lobby(children: view()) in Layout { <Branded>children()</Branded> }
+
+pub view Branded(children: view()) {
   <main class="flow narrow lobby">
     <Brand/>
     children()

@@ -21,7 +21,8 @@ pub view LineRow(report_id: Text, line: ShownLine, day: ShownDay, children: view
           " with {line.shared_with.map(it => it.name).join(", ")}"
         }
         if line.has_receipt {
-          " · " <a href="/receipts/{report_id}/{line.id}" target="_blank">"Receipt"</a>
+          " · "
+          <a href="/receipts/{report_id}/{line.id}" target="_blank" rel="external">"Receipt"</a>
         }
       </small>
       if uploads.queue.any(entry => entry.group == line.id) {
@@ -32,6 +33,8 @@ pub view LineRow(report_id: Text, line: ShownLine, day: ShownDay, children: view
       }
       if line.decision is some(decision) {
         <DecisionNote decision={decision} totals={line.totals}/>
+      } else if day.lines.any(other => other.decision is not none) {
+        <small class="decision warning">"Not decided yet"</small>
       }
     </div>
     <div class="row actions">children()</div>

@@ -26,14 +26,20 @@ view PeopleScreen() at "/people" in Shell {
       <h1>"People"</h1>
       <p>"Invite someone, and then give them a boss in the " <a href="/chain">"chain"</a> "."</p>
     </hgroup>
-    <button class="primary" on.click={@is_inviting = true}><Icon name={icons.user_plus}/>"Invite someone"</button>
+    <button class="primary" on.click={@is_inviting = true}>
+      <Icon name={icons.user_plus}/>"Invite someone"
+    </button>
   </header>
   <div class="row"><data_table.Search table={@table}/></div>
   <data_table.Table table={@table} label="Accounts">
-    view cell(person, field) { <Cell person={person} field={field} is_admin={@is_admin}/> }
+    view cell(person, field) {
+      <Cell person={person} field={field} is_admin={@is_admin}/>
+    }
   </data_table.Table>
   if @table.page_count > 1 { <data_table.Footer table={@table}/> }
-  if @is_inviting { <Invitation is_admin={@is_admin} on.close={@is_inviting = false}/> }
+  if @is_inviting {
+    <Invitation is_admin={@is_admin} on.close={@is_inviting = false}/>
+  }
 }
 
 view Cell(person: Person, field: Str, is_admin: Bool) {
@@ -55,13 +61,19 @@ view PersonMenu(person: Person, is_admin: Bool) {
     <menus.MenuLink href="/chain?person={person.id}">"Set boss and limit"</menus.MenuLink>
     if person.may_change {
       for role in Role.all.filter(it => is_admin and it != person.role) key role {
-        <menus.MenuItem on.click={await Server.people.set_role(person.id, role)}>"Make {role.name}"</menus.MenuItem>
+        <menus.MenuItem on.click={await Server.people.set_role(person.id, role)}>
+          "Make {role.name}"
+        </menus.MenuItem>
       }
-      <menus.MenuItem on.click={await Server.people.set_disabled(person.id, not person.is_disabled)}>
+      <menus.MenuItem
+        on.click={await Server.people.set_disabled(person.id, not person.is_disabled)}
+      >
         if person.is_disabled { "Enable" } else { "Disable" }
       </menus.MenuItem>
       if person.is_invited {
-        <menus.MenuItem on.click={await Server.people.withdraw(person.id)}>"Withdraw invitation"</menus.MenuItem>
+        <menus.MenuItem on.click={await Server.people.withdraw(person.id)}>
+          "Withdraw invitation"
+        </menus.MenuItem>
       }
     }
   </menus.Menu>
@@ -69,10 +81,12 @@ view PersonMenu(person: Person, is_admin: Bool) {
 
 view Invitation(is_admin: Bool, on.close) {
   <dialog.Dialog aria-label="An invitation" on.close={on.close()}>
-    <form on.submit={
-      await Server.people.invite(form)
-      await on.close()
-    }>
+    <form
+      on.submit={
+        await Server.people.invite(form)
+        await on.close()
+      }
+    >
       <h2>"Who is joining?"</h2>
       <Field label="Their name" name="name" required autocomplete="off"/>
       <Field label="Their email" name="email" type="email" required autocomplete="off"/>
@@ -84,7 +98,9 @@ view Invitation(is_admin: Bool, on.close) {
           }
         </select>
       </label>
-      if is_admin { <p class="muted">"An admin can demote or disable any other admin, including you."</p> }
+      if is_admin {
+        <p class="muted">"An admin can demote or disable any other admin, including you."</p>
+      }
       <footer>
         <button type="button" on.click={on.close()}>"Cancel"</button>
         <button class="primary">"Invite"</button>
