@@ -57,3 +57,5 @@ The brief leaves these open. Each says what the app does today.
 - A line may have one receipt, a picture or a PDF of up to 10 MB, which is seen by whoever sees the
   line. Each person can store 5 GB of them.
 - A meal that's both ticked as provided and claimed is pointed out, but not refused.
+- A manager is mailed when a day comes to them, and an employee when managers have finished with
+  their report. The mail has only a link.

@@ -1,8 +1,9 @@
 // The days that go to a manager, and the manager's decisions on their lines.
 import calls { Seen }
 import time { Date }
-import server/backend { Now, User }
+import server/backend { Tx, User }
 import server/private_rows { Private }
+import ./notices
 import ../share/money { Amount }
 import ../share/trip { Reason, Trip }
 import ./access { Referral }
@@ -58,8 +59,8 @@ export query decided(user: User, db: State) -> List<Exception> {
 // Accepts one line, or reduces it to as little as nothing.
 export mutation decide(
   user: User,
-  now: Now,
   edit db: State,
+  edit tx: Tx,
   seen: Seen<SeenDay>,
   line_id: Text,
   approved: Amount,
@@ -71,20 +72,20 @@ export mutation decide(
     else fail calls.not_found("That expense isn't on this day.")
   check_decision(chosen, approved, reason)
 
-  decision = Decision { manager_id: user.id, approved, reason, at: now }
+  decision = Decision { manager_id: user.id, approved, reason, at: tx.now }
   decisions = lines.map(line => if line.id == line_id { some(decision) } else { none })
   prove every made in decisions { made is none or made?.manager_id == user.id }
-  db.reports.put(seen.value.report_id, Private(owner_id, saved.with_decisions(day_at, decisions)))
+  save(edit db, edit tx, owner_id, seen.value.report_id, saved.with_decisions(day_at, decisions))
 }
 
 // Accepts in full each of a day's lines that hasn't been decided.
-export mutation accept_rest(user: User, now: Now, edit db: State, seen: Seen<SeenDay>) {
+export mutation accept_rest(user: User, edit db: State, edit tx: Tx, seen: Seen<SeenDay>) {
   (owner_id, saved, day_at) = open_unchanged(db, user, seen)
   decisions = saved.days[day_at].lines.map(line => {
-    some(Decision { manager_id: user.id, approved: line.expense.amount, reason: "", at: now })
+    some(Decision { manager_id: user.id, approved: line.expense.amount, reason: "", at: tx.now })
   })
 
-  db.reports.put(seen.value.report_id, Private(owner_id, saved.with_decisions(day_at, decisions)))
+  save(edit db, edit tx, owner_id, seen.value.report_id, saved.with_decisions(day_at, decisions))
 }
 
 fn check_decision(line: Line, approved: Amount, reason: Str) {
@@ -103,4 +104,9 @@ fn open_unchanged(db: State, user: User, seen: Seen<SeenDay>) -> (Text, Report, 
   (owner_id, saved, day_at) = access.report_to_decide(db, user, report_id, date)
   seen.check_unchanged(SeenDay { report_id, revision: saved.revision, date })
   (owner_id, saved, day_at)
+}
+
+fn save(edit db: State, edit tx: Tx, owner_id: Str, id: Str, changed: Report) {
+  db.reports.put(id, Private(owner_id, changed))
+  if changed.is_settled() { notices.tell_owner(edit tx, owner_id, id) }
 }

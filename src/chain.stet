@@ -1,6 +1,7 @@
 // Everyone's boss and signing limit.
 import calls { Edit }
-import server/backend { Staff, User }
+import server/backend { Staff, Tx, User }
+import ./notices
 import ../share/money { Amount }
 import ./account { name_of }
 import ./routing { chain_above, Position, position_of }
@@ -33,8 +34,9 @@ export query above(_: Staff, db: State, id: Text) -> List<Member> {
 }
 
 export mutation set_authority(
-  _: Staff,
+  staff: Staff,
   edit db: State,
+  edit tx: Tx,
   id: Text,
   change: Edit<Authority>,
 ) -> Authority {
@@ -45,10 +47,22 @@ export mutation set_authority(
     fail calls.invalid("Choose a boss from the list.", field: "boss_id")
   }
 
-  db.positions.put(id, Position { boss_id, limit, has_left: saved.has_left })
+  set_position(staff, edit db, edit tx, id, Position { boss_id, limit, has_left: saved.has_left })
   if routing.is_own_boss(db.positions, id) {
     fail calls.invalid("That would put {saved.name} above themselves.", field: "boss_id")
   }
 
   Authority { boss_id, limit }
+}
+
+// Exceptions pass over a manager who can't sign in.
+pub fn set_has_left(staff: Staff, edit db: State, edit tx: Tx, id: Str, has_left: Bool) {
+  position = Position { ..position_of(db.positions, id), has_left }
+  set_position(staff, edit db, edit tx, id, position)
+}
+
+fn set_position(staff: Staff, edit db: State, edit tx: Tx, id: Str, position: Position) {
+  earlier = copy db.positions
+  db.positions.put(id, position)
+  notices.tell_new_approvers(db, edit tx, User.of_staff(staff), earlier)
 }

@@ -8,7 +8,7 @@ import fields
 import server/backend { After, Staff, Tx }
 import server/members
 import server/password_reset
-import ./routing { Position, position_of }
+import ./chain
 import ./account
 import ./account { UserName }
 import ./account_mail
@@ -76,7 +76,7 @@ Invitation is backend.Change {
 // stays, since they may already be listed as a boss or at a meal.
 export mutation withdraw(staff: Staff, edit db: State, edit tx: Tx, id: Text) {
   members.withdraw_invitation(edit tx, id, members.as_staff(staff), database)
-  set_has_left(edit db, id, true)
+  chain.set_has_left(staff, edit db, edit tx, id, true)
 }
 
 export mutation set_role(staff: Staff, edit _db: State, edit tx: Tx, id: Text, role: Role) {
@@ -98,10 +98,5 @@ export mutation set_disabled(
     members.enable(edit tx, id, members.as_staff(staff), database)
   }
 
-  set_has_left(edit db, id, is_disabled)
-}
-
-// Exceptions pass over a manager who can't sign in.
-fn set_has_left(edit db: State, id: Str, has_left: Bool) {
-  db.positions.put(id, Position { ..position_of(db.positions, id), has_left })
+  chain.set_has_left(staff, edit db, edit tx, id, is_disabled)
 }

@@ -2,6 +2,7 @@
 import server/backend
 import server/http
 import server/verbs { Verbs }
+import ./notices
 import ./receipts
 import ./repayments
 import ./approvals
@@ -41,6 +42,7 @@ pub fn add(edit router: backend.Router) {
   backend.add_sign_out(edit router, database)
   router.background(() => account_mail.send_codes(database))
   router.background(() => account_mail.send_links(database))
+  router.background(() => notices.send_all())
 }
 
 // Says who sent each request.

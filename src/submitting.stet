@@ -1,7 +1,8 @@
 // Submitting a report, which fixes its rates and its lines, and taking it back.
 import calls { Seen }
 import time
-import server/backend { Now, User }
+import server/backend { Now, Tx, User }
+import ./notices
 import ./access
 import ./report { Report }
 import ./shown { Summary }
@@ -10,12 +11,13 @@ import ./state { State }
 // The server doesn't know where a traveler is, and no time zone is further ahead of UTC than this.
 const furthest_ahead = 14h
 
-export mutation submit(user: User, now: Now, edit db: State, seen: Seen<Summary>) {
+export mutation submit(user: User, now: Now, edit db: State, edit tx: Tx, seen: Seen<Summary>) {
   id = seen.value.id
   draft = access.own_draft(db, user, id)
   seen.check_unchanged(Summary(db, id, user.id, draft))
   if why_not_submit(db, user.id, draft, now) is some(reason) { fail calls.invalid(reason) }
   db.revise(user.id, id, Report { ..draft, submitted_at: now })
+  notices.tell_approvers(db, edit tx, user.id, draft)
 }
 
 export mutation take_back(user: User, edit db: State, seen: Seen<Summary>) {

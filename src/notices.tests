@@ -1,0 +1,44 @@
+import server/scenarios { Checkpoint, checkpoint, last_as_reply, wait }
+import ./approvals { deciding }
+import ./company { Company, usual_company }
+import ./main { play }
+import ./people
+import ./report { dinner, taxi }
+
+with scenarios
+
+// Returns how many mails Ann, Bo and Cy have been sent.
+fn mail_counts(since: Checkpoint) -> List<Size> {
+  wait(20s)
+  ["ann", "bo", "cy"].map(name => since.outgoing_calls("MAIL {name}@example.com").size)
+}
+
+test "a manager is mailed about an exception, and the employee once it's decided" {
+  play(() => {
+    (Company { ann, bo, cy, .. }, since) = (usual_company(), checkpoint())
+    _ = ann.claim_for(1, [taxi(30)])
+    expect mail_counts(since) == [0, 0, 0]
+    id = ann.claim_for(2, [dinner(250, [bo.id])])
+    expect mail_counts(since) == [0, 0, 1]
+    cy.client.send(deciding(cy.inbox()[0], 250))
+    expect mail_counts(since) == [1, 0, 1]
+    expect last_as_reply(since.outgoing_calls("MAIL ann@example.com")).contains("/reports/{id}")
+  })
+}
+
+test "a manager is mailed when a change to the chain brings them a day" {
+  play(() => {
+    (Company { ann, bo, cy, fay }, since) = (usual_company(), checkpoint())
+    _ = ann.claim_for(2, [dinner(250)])
+    expect mail_counts(since) == [0, 1, 0]
+    fay.place(bo, boss_id: cy.id, limit: 400)
+    expect mail_counts(since) == [0, 1, 0]
+    if each(true, false) {
+      fay.place(bo, boss_id: cy.id, limit: 100)
+    } else {
+      fay.client.send(Server.people.set_disabled(bo.id, true))
+    }
+
+    expect mail_counts(since) == [0, 1, 1]
+  })
+}
