@@ -59,3 +59,4 @@ The brief leaves these open. Each says what the app does today.
 - A meal that's both ticked as provided and claimed is pointed out, but not refused.
 - A manager is mailed when a day comes to them, and an employee when managers have finished with
   their report. The mail has only a link.
+- Nobody can be invited under a current colleague's name, since people pick each other by name.

@@ -4,10 +4,13 @@
 //
 // Nothing here sets a password or an address, since whoever can do that can sign in as anyone, and
 // read what's private to them. People choose their own passwords, by a link that's mailed to them.
+import calls
 import fields
+import unicode
 import server/backend { After, Staff, Tx }
 import server/members
 import server/password_reset
+import ./routing { position_of }
 import ./chain
 import ./account
 import ./account { UserName }
@@ -68,8 +71,20 @@ Invitation is backend.Change {
     if @role is not :employee { roles.check_at_least(staff.role, :admin) }
     member = password_reset.invite(edit tx, @email, members.as_staff(staff), database)
     members.set_role(edit tx, member.id, @role.rank(), members.as_staff(staff), database)
+    if has_namesake(db, member.id, @name) {
+      fail calls.invalid("Someone already has that name. Add an initial or a team.", field: "name")
+    }
+
     db.names.put(member.id, @name)
   }
+}
+
+// People pick each other by name, so a namesake could be listed at a meal in a boss's place.
+fn has_namesake(db: State, id: Str, name: Str) -> Bool {
+  others = db.names.all()
+    .keys()
+    .filter(other => other != id and not position_of(db.positions, other).has_left)
+  others.any(other => unicode.name_key(account.name_of(db, other)) == unicode.name_key(name))
 }
 
 // Removes someone who hasn't accepted, which ends their link and frees their address. Their name

@@ -61,3 +61,17 @@ test "an admin can disable another, even the first, but not themselves" with sce
     expect ann.send(Server.people.set_disabled(ann_id, true)) fails e and e.kind is :forbidden
   })
 }
+
+test "two people can't have one name, until one's invitation is withdrawn" with scenarios {
+  play(() => {
+    admin = signed_in("admin")
+    for _ in 0..2 {
+      admin.send(Server.people.invite("Ann Lee", "ann@example.com", :employee))
+    }
+
+    namesake = Server.people.invite("ann lee", "lee@example.com", :employee)
+    expect admin.send(namesake) fails e and e.message.contains("already has that name")
+    admin.send(Server.people.withdraw(id_of(admin, "ann")))
+    admin.send(namesake)
+  })
+}
