@@ -2,10 +2,11 @@ import calls { Edit, Seen }
 import server/access_test { Customer }
 import server/scenarios { anonymous }
 import server/two_worlds
+import ./reports
 import ./receipts { attaching }
 import ./approvals { deciding }
-import ./company { hire, Person }
-import ./report { dinner, taxi }
+import ./company { Company, hire, Person, usual_company }
+import ./report { dinner, taxi, trip_on }
 import ./expenses { Entry }
 import ../share/allowance { february, Period, usual_rates }
 import ./rates
@@ -27,7 +28,7 @@ test "each route keeps users apart" with scenarios {
 
 // The test above lets a `:shared` route send anything. This one plays a scene twice, changing only
 // a secret, and fails if any route then sends an outsider something different.
-test "only staff can tell what a member's email address is" with scenarios {
+test "only finance can tell what someone's email address is" with scenarios {
   set_time_limit(5m)
   two_worlds.run(play, worlds => {
     (admin, (bo, _)) = (signed_in("admin"), invited("bo"))
@@ -37,6 +38,48 @@ test "only staff can tell what a member's email address is" with scenarios {
       () => admin.post_call(Server.people.invite("Ann", "ann@example.com", :employee)),
       () => admin.post_call(Server.people.invite("Ann", "amy@example.com", :employee)),
     )
+  })
+}
+
+test "nobody else can tell what's in a draft" with scenarios {
+  set_time_limit(5m)
+  two_worlds.run(play, worlds => {
+    Company { ann, bo, fay, .. } = usual_company()
+    id = ann.draft(2, [])
+    _ = worlds.secretly_either(
+      owner: ann.client,
+      outsiders: [bo.client, fay.client],
+      () => ann.client.post_call(Server.expenses.add(id, Entry {
+        date: february(2),
+        expense: dinner(250),
+      })),
+      () => ann.client.post_call(Server.expenses.add(id, Entry {
+        date: february(2),
+        expense: taxi(30),
+      })),
+    )
+  })
+}
+
+test "a manager can't tell what's in the days that didn't come to them" with scenarios {
+  set_time_limit(5m)
+  two_worlds.run(play, worlds => {
+    Company { ann, bo, cy, .. } = usual_company()
+    id = ann.draft(2, [dinner(250)])
+    _ = ann.client.send(Server.reports.change_trip(id, Edit.of(trip_on(2, 2), trip_on(2, 3))))
+    _ = worlds.secretly_either(
+      owner: ann.client,
+      outsiders: [bo.client, cy.client],
+      () => ann.client.post_call(Server.expenses.add(id, Entry {
+        date: february(3),
+        expense: dinner(80),
+      })),
+      () => ann.client.post_call(Server.expenses.add(id, Entry {
+        date: february(3),
+        expense: taxi(30),
+      })),
+    )
+    ann.submit(id)
   })
 }
 
@@ -61,6 +104,7 @@ fn set_up_users(name: Str) -> Customer {
   write_reports(user, name)
   boss.client.send(deciding(boss.inbox()[0], 100, "{name} had wine"))
   boss.client.send(Server.approvals.accept_rest(Seen.of(boss.inbox()[0].which)))
+  expect boss.client.send(Server.approvals.decided()).size == 2
   Customer {
     people: [user.client, boss.client],
     staff: [copy admin, copy clerk],  // They may see every user's data.
