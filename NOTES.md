@@ -49,7 +49,7 @@ The brief leaves these open. Each says what the app does today.
 - Rates have a first day, and each day of a trip uses the rates that applied on it. A report keeps
   the rates that it was submitted with, unless it's taken back.
 - A pending day follows the chain as it is now, so a new boss or limit moves it at once.
-- A trip is at most 92 days long, and a day has at most 50 lines.
+- A trip is at most 92 days long, and a report has at most 500 lines.
 - A report can be written during a trip, but is only submitted once its last day has begun somewhere
   on Earth. It needs at least one expense, and rates for each day that has one.
 - A report can be taken back until a manager has decided a line of it, or finance has repaid it.

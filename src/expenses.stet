@@ -10,7 +10,8 @@ import ./routing { position_of }
 import ./shown { Colleague }
 import ./state { State }
 
-const max_lines_a_day = 50
+// A report is one row, and all of it is saved again at each change.
+const max_lines = 500
 
 pub data Entry { date: Date, expense: Expense }
 
@@ -82,8 +83,8 @@ export mutation set_provided(
 
 fn add_line(edit draft: Report, date: Date, line: Line) {
   day_at = draft.find_day(date)
-  if draft.days[day_at].lines.size >= max_lines_a_day {
-    fail calls.invalid("A day can have at most {max_lines_a_day} expenses.")
+  if draft.days.sum(day => day.lines.size) >= max_lines {
+    fail calls.invalid("A report can have at most {max_lines} expenses.")
   }
 
   draft.days[day_at].lines.push(line)

@@ -3,7 +3,7 @@ import server/scenarios { kill, start }
 import ../share/allowance { february }
 import ./company { Company, hire, usual_company }
 import ./main { play }
-import ./report { dinner, taxi, trip_on }
+import ./report { day_of, dinner, taxi, trip_on }
 import ./reports
 
 with scenarios
@@ -33,9 +33,14 @@ test "an expense has to be on the trip, and only a meal is shared, with real col
     for meal in [dinner(30, ["nobody"]), dinner(30, [ann.id]), dinner(30, [bo.id, bo.id])] {
       expect ann.draft(2, [meal]) fails e and e.message.contains("Choose each colleague once")
     }
-
-    expect ann.draft(2, List.filled(51, taxi(1))) fails e and e.message.contains("at most 50")
   })
+}
+
+test "a report has at most 500 expenses" {
+  var draft = Report { trip: trip_on(1, 1), days: [day_of(List.filled(499, taxi(1)))] }
+  line = Line { id: "another", expense: taxi(1) }
+  add_line(edit draft, february(1), line)
+  expect add_line(edit draft, february(1), line) fails e and e.message.contains("at most 500")
 }
 
 test "an employee adds a shared meal, corrects it, and removes it" with test_tabs {
