@@ -106,7 +106,12 @@ pub fn visible_days(db: State, user: User, id: Str) -> List<Day> {
 // of the report is only for saving again, and mustn't be shown.
 pub fn report_to_decide(db: State, user: User, id: Str, date: Date) -> (Text, Report, Size) {
   claim if succeeds {
-    approver(db.positions, result.0, result.1.days[result.2]) == user.id
+    (owner_id, found, at) = result
+    db.reports.row(id) is some(row)
+      and identical(row, Private(owner_id, found))
+      and not found.is_draft()
+      and found.days[at].is_exception()
+      and approver(db.positions, owner_id, found.days[at]) == user.id
   }
 
   stored = db.reports.get(id) else fail not_waiting()

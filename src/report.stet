@@ -2,6 +2,7 @@
 import calls
 import time { Date }
 import server/backend_uploads { SavedFile }
+import ./report_rules { is_same_claim }
 import ../share/allowance { Meal, Rates }
 import ../share/money { Amount, Money, Totals }
 import ../share/trip { Expense, Reason, Trip }
@@ -51,6 +52,7 @@ pub fn Report.find_line(self, id: Str) -> (Size, Size) {
 // `decisions` has an item for each of that day's lines. A line that's already decided stays as it
 // is.
 pub fn Report.with_decisions(self, day_at: Size, decisions: [Decision?]) -> Report {
+  claim is_same_claim(self, result)
   claim identical(result, Report { ..self, days: result.days }) and result.days.size == @days.size
   claim every i in 0..@days.size {
     identical(result.days[i], Day { ..@days[i], lines: result.days[i].lines })

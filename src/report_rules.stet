@@ -9,12 +9,17 @@ pub data ReportChange { user_id: Text, owner_id: Text, was: Report?, now: Report
 pub fn ReportChange.keeps_claim(self) -> Bool {
   if @user_id == @owner_id and @was?.submitted_at is none { return true }
   (some(was), some(now)) = (@was, @now) else return false
-  was.trip == now.trip
-    and was.days.size == now.days.size
-    and every i in 0..was.days.size { claims_the_same(was.days[i], now.days[i]) }
+  is_same_claim(was, now)
 }
 
-fn claims_the_same(was: Day, now: Day) -> Bool {
+// Whether two versions of a report claim the same, whatever has been decided in them.
+pub fn is_same_claim(was: Report, now: Report) -> Bool {
+  was.trip == now.trip
+    and was.days.size == now.days.size
+    and every i in 0..was.days.size { is_same_day(was.days[i], now.days[i]) }
+}
+
+fn is_same_day(was: Day, now: Day) -> Bool {
   (was.date, was.rates, was.provided) == (now.date, now.rates, now.provided)
     and was.lines.size == now.lines.size
     and every i in 0..was.lines.size {
