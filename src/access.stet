@@ -4,12 +4,12 @@ import calls
 import time { Date }
 import server/backend { User }
 import server/private_rows { Private }
-import ../share/trip { Trip }
-import ./routing { approver }
 import ../share/allowance { period_on }
+import ../share/trip { Trip }
 import ./report { Day, Report }
-import ./state { State }
 import ./roles { Role }
+import ./routing { approver }
+import ./state { State }
 
 pub fn is_finance(user: User) -> Bool { user.role >= Role.finance.rank() }
 

@@ -2,17 +2,17 @@ import calls { Edit, Seen }
 import server/access_test { Customer }
 import server/scenarios { anonymous }
 import server/two_worlds
-import ./reports
-import ./receipts { attaching }
+import ../share/allowance { february, Period, usual_rates }
+import ./account { joined, signed_in }
 import ./approvals { deciding }
 import ./company { Company, hire, Person, usual_company }
-import ./report { dinner, taxi, trip_on }
 import ./expenses { Entry }
-import ../share/allowance { february, Period, usual_rates }
-import ./rates
-import ./account { joined, signed_in }
 import ./main { play }
 import ./people { invited }
+import ./rates
+import ./receipts { attaching }
+import ./report { dinner, taxi, trip_on }
+import ./reports
 
 // This fails if a user can see or change what's another's, or use what's only for staff. It finds
 // each export by itself. What's meant for everyone is listed here.

@@ -3,11 +3,11 @@ import calls { Seen }
 import time { Date }
 import server/backend { Tx, User }
 import server/private_rows { Private }
-import ./notices
 import ../share/money { Amount }
 import ../share/trip { Reason, Trip }
 import ./access { Referral }
 import ./account { name_of }
+import ./notices
 import ./report { Decision, Line, Report }
 import ./shown { ShownDay }
 import ./state { State }

@@ -1,9 +1,9 @@
 // Everyone's boss and signing limit.
 import calls { Edit }
 import server/backend { Staff, Tx, User }
-import ./notices
 import ../share/money { Amount }
 import ./account { name_of }
+import ./notices
 import ./routing { chain_above, Position, position_of }
 import ./state { State }
 

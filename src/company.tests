@@ -1,18 +1,18 @@
 // The people in most scenes.
 import calls { Edit, Seen }
 import server/scenarios { TestClient }
-import ./approvals { Exception }
-import ./submitting
-import ./expenses { Entry }
-import ./reports { ShownReport }
-import ./report { trip_on }
-import ../share/trip { Expense }
 import ../share/allowance { february, Period, usual_rates }
 import ../share/money { Amount }
+import ../share/trip { Expense }
+import ./approvals { Exception }
 import ./chain { Authority }
+import ./expenses { Entry }
 import ./people { invited }
 import ./rates
+import ./report { trip_on }
+import ./reports { ShownReport }
 import ./roles { Role }
+import ./submitting
 
 pub data Person { client: TestClient, id: Text }
 

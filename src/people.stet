@@ -10,13 +10,13 @@ import unicode
 import server/backend { After, Staff, Tx }
 import server/members
 import server/password_reset
-import ./routing { position_of }
-import ./chain
 import ./account
 import ./account { UserName }
 import ./account_mail
+import ./chain
 import ./roles
 import ./roles { Role }
+import ./routing { position_of }
 import ./state { database, State }
 
 // If the role went to whoever joined first, a stranger could take over a new server. If no admin

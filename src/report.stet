@@ -2,10 +2,10 @@
 import calls
 import time { Date }
 import server/backend_uploads { SavedFile }
-import ./report_rules { is_same_claim }
 import ../share/allowance { Meal, Rates }
 import ../share/money { Amount, Money, Totals }
 import ../share/trip { Expense, Reason, Trip }
+import ./report_rules { is_same_claim }
 
 pub data Decision { manager_id: Text, approved: Amount, reason: Reason, at: Moment }
 

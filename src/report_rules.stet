@@ -1,6 +1,6 @@
 // How a saved report may change. `State.rules` holds every mutation to these.
-import ./routing { approver, Positions }
 import ./report { Day, Decision, Line, Report }
+import ./routing { approver, Positions }
 
 // `was` is none for a report that's being added, and `now` for one that's being removed.
 pub data ReportChange { user_id: Text, owner_id: Text, was: Report?, now: Report? }

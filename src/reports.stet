@@ -3,12 +3,12 @@ import calls { Edit, Seen }
 import time
 import server/backend { Tx, User }
 import server/private_rows { Private }
-import ./submitting { why_not_take_back }
 import ../share/trip { Trip }
 import ./access
 import ./report { Day, Report }
 import ./shown { ShownDay, Summary }
 import ./state { State }
+import ./submitting { why_not_take_back }
 
 const max_trip_days = 92
 

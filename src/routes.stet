@@ -2,20 +2,20 @@
 import server/backend
 import server/http
 import server/verbs { Verbs }
-import ./notices
-import ./receipts
-import ./repayments
-import ./approvals
-import ./submitting
-import ./expenses
-import ./reports
-import ./chain
 import ./account
 import ./account_mail
-import ./rates
+import ./approvals
+import ./chain
+import ./expenses
+import ./notices
 import ./people
+import ./rates
+import ./receipts
+import ./repayments
+import ./reports
 import ./reset
 import ./state { database }
+import ./submitting
 
 // To keep one user from filling the server, add `calls_per_tenant` (`stet doc OVERLOAD`).
 pub fn config() -> http.Config {

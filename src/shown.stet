@@ -1,12 +1,12 @@
 // A report as the page is sent it. The callers have already asked access.stet for what they pass.
 import fields
 import time { Date }
-import ./routing { approver, chain_above, obstacle, Obstacle }
 import ../share/allowance { Meal, Rates }
 import ../share/money { Money, Totals }
 import ../share/trip { Expense, Trip }
 import ./account { name_of }
 import ./report { Day, Line, Report }
+import ./routing { approver, chain_above, obstacle, Obstacle }
 import ./state { State }
 
 // A report is `stuck` if it has a pending day that nobody up the chain can decide.

@@ -6,11 +6,11 @@ import server/members
 import server/private_rows { Private }
 import server/saved_state
 import server/store
-import ./report_rules { ReportChange }
-import ./report { Report }
-import ./routing { Positions }
 import ../share/allowance { Period, Rates }
+import ./report { Report }
+import ./report_rules { ReportChange }
 import ./roles { Role }
+import ./routing { Positions }
 
 // A form shows the message that follows each `where`.
 pub type UserName = Text
@@ -68,8 +68,7 @@ pub const store_options: saved_state.Options = saved_state.Options {
   members: members.Options {
     token_transport: :cookie,
     names: :confirmed_emails,
-    // So that an admin who leaves can be removed by another. Any admin can then demote or disable
-    // the rest, so say that in your README.
+    // So that an admin who leaves can be removed by another.
     top_role: Role.admin.rank(),
   },
 }

@@ -1,9 +1,9 @@
 // These tests break each rule in `State.rules` on purpose. The mutations never do, so nothing else
 // would notice if a rule were weakened or removed. The same works for a rule that you add.
+import ../share/allowance { february, usual_rates }
 import ../share/money { Amount }
 import ./report { Day, day_of, decided_by, dinner, trip_on }
 import ./routing { Position, usual_positions }
-import ../share/allowance { february, usual_rates }
 
 // Returns the name of the rule that this edit breaks, if any. Fay works in finance.
 fn broken_rule(before: State, user_id: Str, make_edit: fn(edit State)) -> Text? {

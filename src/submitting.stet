@@ -2,8 +2,8 @@
 import calls { Seen }
 import time
 import server/backend { Now, Tx, User }
-import ./notices
 import ./access
+import ./notices
 import ./report { Report }
 import ./shown { Summary }
 import ./state { State }

@@ -1,9 +1,9 @@
 import calls { Edit }
 import tasks
 import server/scenarios { wait }
-import ./account
 import ../share/allowance { february, Period, Rates, usual_rates }
 import ../share/trip { Trip }
+import ./account
 import ./company { Company, usual_company }
 import ./expenses { Entry }
 import ./main { play }

@@ -2,15 +2,15 @@
 // import that file here.
 import calls { CallError }
 import site
-import ./repayments_screen
+import ./account_screen
+import ./allowance_screen
 import ./approvals_screen
 import ./chain_screen
 import ./layout { Branded, Layout }
-import ./account_screen
-import ./allowance_screen
+import ./people_screen
+import ./repayments_screen
 import ./report_screen
 import ./reports_screen
-import ./people_screen
 import ./reset_screens
 import ./sign_in { SignInForm }
 

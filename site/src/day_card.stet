@@ -1,10 +1,10 @@
 // One day of a trip: how its allowance is worked out, and the lines that are checked against it.
-import ./route_note { RouteNote }
 import ../../share/allowance { Meal, Rates }
 import ../../src/expenses
 import ../../src/shown { ShownDay, ShownLine }
 import ./format { day_name, dollars }
 import ./line_row { LineRow }
+import ./route_note { RouteNote }
 
 // `buttons` go beside each line, and `children` below the lines.
 pub view DayCard(

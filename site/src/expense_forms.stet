@@ -4,11 +4,11 @@ import editing { Draft }
 import icons { Icon }
 import time { Date }
 import widgets/dialog
-import ./receipt_button { ReceiptButton }
 import ../../src/expenses { Entry }
 import ../../src/shown { ShownLine, Summary }
 import ./expense_fields { ExpenseFields }
 import ./format { day_name }
+import ./receipt_button { ReceiptButton }
 
 pub view AddExpenseButton(summary: Summary, date: Date) {
   var is_adding = false

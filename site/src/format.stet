@@ -1,8 +1,8 @@
 // How amounts and dates are written on every screen.
 import locale
 import time { Date }
-import ../../share/trip { Trip }
 import ../../share/money { currency, Money }
+import ../../share/trip { Trip }
 
 pub fn dollars(amount: Money) -> Text { locale.money(amount, currency) }
 

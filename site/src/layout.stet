@@ -4,8 +4,8 @@ import icons { Icon }
 import router
 import widgets/dialog
 import widgets/toasts
-import ../../src/approvals
 import ../../src/account
+import ../../src/approvals
 import ./sign_in { SignInAgain }
 
 // Goes around every screen.

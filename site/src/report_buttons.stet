@@ -4,10 +4,10 @@ import icons { Icon }
 import router
 import widgets/dialog
 import ../../src/repayments
-import ./format { dollars }
 import ../../src/reports
 import ../../src/shown { Summary }
 import ../../src/submitting
+import ./format { dollars }
 import ./trip_forms { TripEditor }
 
 pub view DraftButtons(summary: Summary) {

@@ -1,13 +1,13 @@
 // One report, day by day.
 import locale
-import ./expense_forms { AddExpenseButton, EditButtons }
 import ../../src/reports
 import ./day_card { DayCard }
+import ./expense_forms { AddExpenseButton, EditButtons }
 import ./format { dollars, trip_dates }
 import ./layout { Shell }
-import ./totals_bar { TotalsBar }
 import ./report_buttons { DraftButtons, RepayButton, SubmitButton, TakeBackButton }
 import ./status_badge { StatusBadge }
+import ./totals_bar { TotalsBar }
 
 view ReportScreen(id: Text) at "/reports/{id}" in Shell {
   live report = await Server.reports.one(id)

@@ -1,9 +1,9 @@
 // A table of reports, in which each row opens its report.
 import extra/data_table
-import ./status_badge { StatusBadge }
 import ../../share/money { Money }
 import ../../src/shown { Summary }
 import ./format { dollars, trip_dates }
+import ./status_badge { StatusBadge }
 
 // A table of everyone's reports also names the employees, and has a toolbar with `children` in it.
 pub view ReportTable(

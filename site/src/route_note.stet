@@ -18,7 +18,7 @@ pub view RouteNote(route: Route, is_draft: Bool) {
   </p>
 }
 
-pub fn skip_text(skip: Skip) -> Text {
+fn skip_text(skip: Skip) -> Text {
   match skip.obstacle {
     :own_claim => "{skip.name} can't decide their own claim."
     :has_left => "{skip.name} has left."
