@@ -34,7 +34,7 @@ pub view EditButtons(summary: Summary, date: Date, line: ShownLine) {
   <button
     class="ghost icon small"
     aria-label="Edit {@name}"
-    title="Edit"
+    data-tip="Edit"
     on.click={@is_editing = true}
   >
     <Icon name={icons.pencil}/>
@@ -42,7 +42,7 @@ pub view EditButtons(summary: Summary, date: Date, line: ShownLine) {
   <button
     class="ghost icon small"
     aria-label="Remove {@name}"
-    title="Remove"
+    data-tip="Remove"
     on.click={
       if await dialog.confirm("Remove “{@name}”?", accept: "Remove expense", is_destructive: true) {
         await Server.expenses.remove(summary.id, line.id, @decision.seen)

@@ -21,7 +21,7 @@ pub view ReceiptButton(report_id: Text, line: ShownLine) {
     <button
       class="ghost icon small"
       aria-label="Remove the receipt for {@name}"
-      title="Remove the receipt"
+      data-tip="Remove the receipt"
       on.click={await Server.receipts.remove(report_id, line.id)}
     >
       <Icon name={icons.file_x}/>
@@ -30,7 +30,7 @@ pub view ReceiptButton(report_id: Text, line: ShownLine) {
     <uploads.FileButton
       class="ghost icon small"
       aria-label="Attach a receipt for {@name}"
-      title="Attach a receipt"
+      data-tip="Attach a receipt"
       accept="image/jpeg,image/png,application/pdf"
       multiple={false}
       on.files={for file in value { attach(file, report_id, line.id) }}
