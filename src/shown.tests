@@ -1,9 +1,14 @@
 // These read back what the screens say about a report.
+import calls { Edit }
 import test_tabs { css }
 import server/scenarios { becomes_true, wait }
+import ../share/allowance { february, Period, usual_rates }
 import ./company { Company, usual_company }
+import ./expenses
 import ./main { play }
-import ./report { dinner, taxi }
+import ./rates
+import ./report { dinner, taxi, trip_on }
+import ./reports
 
 with scenarios
 
@@ -131,5 +136,41 @@ test "a whole day is accepted once, whatever the network does" with test_tabs {
     expect tab.is_visible("Nothing is waiting for you.")
       and not tab.screen().contains("isn't waiting")
     expect ann.open(id).summary.totals.approved == 250
+  })
+}
+
+test "a manager sees the oldest day first, with its provided meals and what's left to decide"
+    with test_tabs {
+  play(() => {
+    Company { ann, bo, .. } = usual_company()
+    id = ann.draft(9, [dinner(120), taxi(30), taxi(15)])
+    ann.client.send(Server.expenses.set_provided(id, february(9), :dinner, true))
+    ann.submit(id)
+    wait(1m)
+    _ = ann.claim_for(2, [taxi(201)])
+
+    tab = bo.client.open_tab("/approvals")
+    expect tab.texts(css(".day h3")) == ["Tuesday, Feb 9", "Tuesday, Feb 2"]
+    expect tab.texts(css(".allowance span"))[..5]
+      == ["Daily rate", "$200.00", "−$40.00", "Allowance", "$160.00"]
+    expect tab.texts(css(".spent .badge")) == ["$5.00 over", "$1.00 over"]
+    expect tab.texts(css(".caution")) == ["This meal is also ticked as provided."]
+    tab.click("Accept Steakhouse")
+    expect tab.is_visible("Accept all $45.00")
+    expect tab.texts(css(".decision"))[1..] == ["Not decided yet", "Not decided yet"]
+  })
+}
+
+test "each day of a trip has the rates that applied on it" with test_tabs {
+  play(() => {
+    Company { ann, fay, .. } = usual_company()
+    raised = Period { starts: february(3), rates: Rates { ..usual_rates, daily: 230 } }
+    fay.client.send(Server.rates.add(raised))
+    id = ann.draft(3, [taxi(220)])
+    _ = ann.client.send(Server.reports.change_trip(id, Edit.of(trip_on(3, 3), trip_on(2, 3))))
+    ann.submit(id)
+    tab = ann.client.open_tab("/reports/{id}")
+    expect tab.texts(css(".sum span")) == ["Allowance", "$200.00", "Allowance", "$230.00"]
+    expect tab.texts(css(".stats dd")) == ["$220.00", "$220.00", "$0.00", "$0.00"]
   })
 }
