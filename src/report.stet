@@ -32,6 +32,8 @@ pub data Report {
 pub fn Report.is_draft(self) -> Bool { @submitted_at is none }
 
 pub fn Report.is_settled(self) -> Bool {
+  claim result == (@submitted_at is not none and @totals().pending == 0)
+
   not @is_draft() and not @days.any(day => day.is_pending())
 }
 
@@ -78,9 +80,24 @@ pub fn Report.with_decisions(self, day_at: Size, decisions: [Decision?]) -> Repo
 
 pub fn Day.spent(self) -> Money { @lines.sum(line => line.expense.amount) }
 
-pub fn Day.allowance(self) -> Money { @rates?.allowance(@provided) else 0 }
+pub fn Day.allowance(self) -> Money {
+  // It comes from this day's own rates and meals. With no rates, nothing passes without a manager.
+  claim if @rates is some(rates) {
+    deducted =
+      Meal.all.sum(meal => if @provided.has(meal) { rates.deduction(meal).units } else { 0 })
+    result.units == max(0, rates.daily.units - deducted)
+  } else {
+    result == 0
+  }
 
-pub fn Day.is_exception(self) -> Bool { @spent() > @allowance() }
+  @rates?.allowance(@provided) else 0
+}
+
+pub fn Day.is_exception(self) -> Bool {
+  claim result == (@lines.sum(line => line.expense.amount) > @allowance())
+
+  @spent() > @allowance()
+}
 
 pub fn Day.is_pending(self) -> Bool {
   claim result == (@totals().pending > 0)
@@ -100,6 +117,14 @@ spec fn adds_up(totals: Totals) -> Bool {
 pub fn Line.totals(self, is_exception: Bool) -> Totals {
   claim adds_up(result) and result.claimed == @expense.amount
 
+  // A line of an exception is all pending until it's decided, and only a manager refuses anything.
+  claim result.pending == if is_exception and @decision is none { @expense.amount } else { 0 }
+  claim if is_exception and @decision is some(made) {
+    result.approved == made.approved
+  } else {
+    result.refused == 0
+  }
+
   claimed = @expense.amount
   if not is_exception { return Totals { claimed, approved: claimed } }
   decision = @decision else return Totals { claimed, pending: claimed }
@@ -110,10 +135,16 @@ pub fn Day.totals(self) -> Totals {
   claim adds_up(result) and result.claimed == @lines.sum(line => line.expense.amount)
 
   // A day within its allowance is approved in full. Any other gets just what managers approved.
+  // What they took off is refused, and the lines that they haven't decided are pending.
   claim if result.claimed <= @allowance() {
     result.approved == result.claimed
   } else {
     result.approved == @lines.sum(line => line.decision?.approved else 0)
+      and result.refused == @lines.sum(line => {
+        if line.decision is some(made) { line.expense.amount - made.approved } else { 0 }
+      })
+      and result.pending
+        == @lines.sum(line => if line.decision is none { line.expense.amount } else { 0 })
   }
 
   is_exception = @is_exception()
@@ -124,6 +155,8 @@ pub fn Report.totals(self) -> Totals {
   claim adds_up(result)
   claim result.claimed == @days.sum(day => day.spent())
   claim result.approved == @days.sum(day => day.totals().approved)
+  claim result.refused == @days.sum(day => day.totals().refused)
+  claim result.pending == @days.sum(day => day.totals().pending)
 
   sum(@days.map(day => day.totals()))
 }
