@@ -25,6 +25,15 @@ export query mine(user: User, db: State) -> List<Summary> {
 }
 
 export query one(user: User, db: State, id: Text) -> ShownReport {
+  // The days that someone is shown add up to the report that they're shown, in every column.
+  claim if succeeds {
+    totals = result.summary.totals
+    result.days.sum(day => day.totals.claimed) == totals.claimed
+      and result.days.sum(day => day.totals.approved) == totals.approved
+      and result.days.sum(day => day.totals.refused) == totals.refused
+      and result.days.sum(day => day.totals.pending) == totals.pending
+  }
+
   (owner_id, saved) = access.whole_report(db, user, id)
   ShownReport {
     summary: Summary(db, id, owner_id, saved),

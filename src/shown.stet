@@ -54,6 +54,12 @@ pub data ShownDay {
 }
 
 pub fn Summary.new(db: State, id: Str, owner_id: Str, saved: Report) -> Summary {
+  claim result.totals == saved.totals()
+
+  // Finance is only told that a report is ready to repay if it's all decided, and not yet repaid.
+  claim (result.status is :settled)
+    == (not saved.is_draft() and saved.repaid_at is none and result.totals.pending == 0)
+
   Summary {
     id,
     revision: saved.revision,
@@ -74,6 +80,22 @@ fn status_of(db: State, owner_id: Str, saved: Report) -> Status {
 }
 
 pub fn ShownDay.new(db: State, owner_id: Str, day: Day) -> ShownDay {
+  claim result.allowance == day.allowance() and result.totals == day.totals()
+  claim result.is_exception == (result.totals.claimed > result.allowance)
+  claim result.lines.size == day.lines.size
+  claim every i, line in day.lines {
+    sent = result.lines[i]
+    sent.id == line.id
+      and sent.expense == line.expense
+      and sent.totals == line.totals(day.is_exception())
+  }
+
+  // The lines that someone is shown add up to the day that they're shown, in every column.
+  claim result.lines.sum(line => line.totals.claimed) == result.totals.claimed
+  claim result.lines.sum(line => line.totals.approved) == result.totals.approved
+  claim result.lines.sum(line => line.totals.refused) == result.totals.refused
+  claim result.lines.sum(line => line.totals.pending) == result.totals.pending
+
   is_exception = day.is_exception()
   ShownDay {
     date: day.date,
