@@ -38,6 +38,7 @@ The brief leaves these open. Each says what the app does today.
 - A manager never approves more than a line claims, and gives a reason for approving less.
 - A decision is final.
 - Only its owner changes what a report claims, and only while it's a draft.
+- A report's days are its trip's dates, once each.
 - Nobody claims the same day in two reports.
 - Nobody else sees a draft.
 - Only finance changes the rates, a boss or a limit.

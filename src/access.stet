@@ -9,7 +9,7 @@ import ../share/trip { Trip }
 import ./report { Day, Report }
 import ./roles { Role }
 import ./routing { approver }
-import ./state { State }
+import ./state { inside, State }
 
 pub fn is_finance(user: User) -> Bool { user.role >= Role.finance.rank() }
 
@@ -52,6 +52,8 @@ pub fn own_draft(db: State, user: User, id: Str) -> Report {
 
 // A draft follows the rates as finance changes them.
 fn with_current_rates(db: State, saved: Report) -> Report {
+  claim result.dates() == saved.dates()
+
   periods = db.periods()
   Report {
     ..saved,
@@ -109,6 +111,7 @@ pub fn report_to_decide(db: State, user: User, id: Str, date: Date) -> (Text, Re
     (owner_id, found, at) = result
     db.reports.row(id) is some(row)
       and identical(row, Private(owner_id, found))
+      and identical(inside(row), some(found))
       and not found.is_draft()
       and found.days[at].is_exception()
       and approver(db.positions, owner_id, found.days[at]) == user.id

@@ -10,7 +10,7 @@ import ./account { name_of }
 import ./notices
 import ./report { Decision, Line, Report }
 import ./shown { ShownDay }
-import ./state { State }
+import ./state { inside, State }
 
 const recent_reports = 30
 
@@ -74,7 +74,6 @@ export mutation decide(
 
   decision = Decision { manager_id: user.id, approved, reason, at: tx.now }
   decisions = lines.map(line => if line.id == line_id { some(decision) } else { none })
-  prove every made in decisions { made is none or made?.manager_id == user.id }
   save(edit db, edit tx, owner_id, seen.value.report_id, saved.with_decisions(day_at, decisions))
 }
 
@@ -107,6 +106,10 @@ fn open_unchanged(db: State, user: User, seen: Seen<SeenDay>) -> (Text, Report, 
 }
 
 fn save(edit db: State, edit tx: Tx, owner_id: Str, id: Str, changed: Report) {
+  claim db.reports.differs_only_at((old db).reports, id)
+  claim identical(db.reports.row(id), some(Private(owner_id, changed)))
+  claim identical(inside(db.reports.row(id)), some(changed))
+
   db.reports.put(id, Private(owner_id, changed))
   if changed.is_settled() { notices.tell_owner(edit tx, owner_id, id) }
 }

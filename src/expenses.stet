@@ -47,9 +47,9 @@ export mutation update(
 
   edited = Line { ..line, expense: entry.expense }
   if entry.date == date {
-    draft.days[day_at].lines[line_at] = edited
+    draft.set_line(day_at, line_at, edited)
   } else {
-    _ = draft.days[day_at].lines.remove(line_at)
+    draft.remove_line(day_at, line_at)
     add_line(edit draft, entry.date, edited)
   }
 
@@ -61,7 +61,7 @@ export mutation remove(user: User, edit db: State, id: Text, line_id: Text, seen
   var draft = access.own_draft(db, user, id)
   (day_at, line_at) = draft.find_line(line_id)
   seen.check_unchanged(draft.days[day_at].lines[line_at].expense)
-  _ = draft.days[day_at].lines.remove(line_at)
+  draft.remove_line(day_at, line_at)
   db.revise(user.id, id, draft)
 }
 
@@ -74,14 +74,22 @@ export mutation set_provided(
   is_provided: Bool,
 ) {
   var draft = access.own_draft(db, user, id)
+  tick_meal(edit draft, date, meal, is_provided)
+  db.revise(user.id, id, draft)
+}
+
+fn tick_meal(edit draft: Report, date: Date, meal: Meal, is_provided: Bool) {
+  claim draft.dates() == (old draft).dates()
+
   day_at = draft.find_day(date)
   edit provided = draft.days[day_at].provided
   provided.retain(other => other != meal)
   if is_provided { provided.push(meal) }
-  db.revise(user.id, id, draft)
 }
 
 fn add_line(edit draft: Report, date: Date, line: Line) {
+  claim draft.dates() == (old draft).dates()
+
   day_at = draft.find_day(date)
   if draft.days.sum(day => day.lines.size) >= max_lines {
     fail calls.invalid("A report can have at most {max_lines} expenses.")

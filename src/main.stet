@@ -23,6 +23,7 @@ claim never uses private_rows.read_as except [
   access.referrals,
   access.report_to_decide,
   state.State.rules,
+  state.State.invariants,
 ]
 
 fn main() {

@@ -4,6 +4,7 @@ import server/backend { After, Request, Tx, User }
 import server/backend_uploads { SavedFile }
 import server/http
 import ./access
+import ./report { Line }
 import ./state { database, State }
 
 export mutation attach(
@@ -36,7 +37,7 @@ export mutation remove(user: User, edit db: State, id: Text, line_id: Text) {
 fn set_receipt(edit db: State, user: User, id: Str, line_id: Str, receipt: SavedFile?) {
   var draft = access.own_draft(db, user, id)
   (day_at, line_at) = draft.find_line(line_id)
-  draft.days[day_at].lines[line_at].receipt = receipt
+  draft.set_line(day_at, line_at, Line { ..draft.days[day_at].lines[line_at], receipt })
   db.revise(user.id, id, draft)
 }
 

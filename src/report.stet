@@ -37,6 +37,8 @@ pub fn Report.is_settled(self) -> Bool {
   not @is_draft() and not @days.any(day => day.is_pending())
 }
 
+pub fn Report.dates(self) -> List<Date> { @days.map(day => day.date) }
+
 pub fn Report.find_day(self, date: Date) -> Size {
   @days.find_where(day => day.date == date)
     else fail calls.invalid("That day isn't part of this trip.")
@@ -51,10 +53,22 @@ pub fn Report.find_line(self, id: Str) -> (Size, Size) {
   fail calls.not_found("That expense has been removed.")
 }
 
+pub fn Report.set_line(edit self, day_at: Size, line_at: Size, line: Line) {
+  claim @dates() == old @dates()
+
+  @days[day_at].lines[line_at] = line
+}
+
+pub fn Report.remove_line(edit self, day_at: Size, line_at: Size) {
+  claim @dates() == old @dates()
+
+  _ = @days[day_at].lines.remove(line_at)
+}
+
 // `decisions` has an item for each of that day's lines. A line that's already decided stays as it
 // is.
 pub fn Report.with_decisions(self, day_at: Size, decisions: [Decision?]) -> Report {
-  claim is_same_claim(self, result)
+  claim is_same_claim(self, result) and result.dates() == @dates()
   claim identical(result, Report { ..self, days: result.days }) and result.days.size == @days.size
   claim every i in 0..@days.size {
     identical(result.days[i], Day { ..@days[i], lines: result.days[i].lines })

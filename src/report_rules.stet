@@ -1,9 +1,28 @@
-// How a saved report may change. `State.rules` holds every mutation to these.
+// What a saved report may hold, and how it may change. state.stet holds every mutation to these.
 import ./report { Day, Decision, Line, Report }
 import ./routing { approver, Positions }
 
+// A repeated date would get two allowances, and could split a bill to stay under a limit.
+pub fn has_trip_dates(saved: Report) -> Bool {
+  claim if result {
+    every i in 0..saved.days.size {
+      saved.trip.first_day <= saved.days[i].date <= saved.trip.last_day
+        and every j in 0..i { saved.days[j].date != saved.days[i].date }
+    }
+  }
+
+  saved.dates() == saved.trip.first_day.through(saved.trip.last_day)
+}
+
 // `was` is none for a report that's being added, and `now` for one that's being removed.
 pub data ReportChange { user_id: Text, owner_id: Text, was: Report?, now: Report? }
+
+// A proof starts from any saved row at all, so this lets off one that was already wrong. There's
+// none, since a server tests every row as if it were new before it first serves them.
+pub fn ReportChange.keeps_trip_dates(self) -> Bool {
+  now = @now else return true
+  has_trip_dates(now) or (@was is some(was) and not has_trip_dates(was))
+}
 
 // Only its owner changes what a report claims, and only while it's a draft.
 pub fn ReportChange.keeps_claim(self) -> Bool {

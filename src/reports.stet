@@ -65,6 +65,10 @@ export mutation delete(user: User, edit db: State, seen: Seen<Summary>) {
 
 // Returns a day for each date of the trip, and keeps what has been entered for it.
 fn days_of(trip: Trip, entered: [Day]) -> List<Day> {
+  claim if succeeds {
+    result.map(day => day.date) == trip.first_day.through(trip.last_day)
+  }
+
   if trip.last_day < trip.first_day {
     fail calls.invalid("A trip can't end before it begins.", field: "last_day")
   }

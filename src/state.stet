@@ -153,11 +153,25 @@ pub State is saved_state.Stored {
       tx.keeps_rule("only finance repays, once, when nothing is pending", repaid_once)
     proved require kept_repaid_once
   }
+
+  // This runs after every change too, and at a start, on the rows that another release saved.
+  fn invariants(before: State, after: State, edit checks: saved_state.Checks) {
+    trip_dates = after.reports.all_changes(before.reports, (_, was, now) => {
+      opened("", was, now).keeps_trip_dates()
+    })
+
+    kept_dates = checks.keeps_rule("a report's days are its trip's dates, once each", trip_dates)
+    proved require kept_dates
+  }
 }
 
-// This looks inside anyone's report, so main.stet lets only the rules use it.
 fn opened(user_id: Str, was: Private<Report>?, now: Private<Report>?) -> ReportChange {
   owner_id = was?.owner else now?.owner else ""
-  reader = private_rows.read_as(owner_id)
-  ReportChange { user_id, owner_id, was: was?.read(reader), now: now?.read(reader) }
+  ReportChange { user_id, owner_id, was: inside(was), now: inside(now) }
+}
+
+// This looks inside anyone's report, so main.stet lets only the rules call it. Claims may too.
+pub fn inside(stored: Private<Report>?) -> Report? {
+  row = try stored
+  row.read(private_rows.read_as(row.owner))
 }

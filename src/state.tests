@@ -124,3 +124,20 @@ test "only finance repays, once, when nothing is pending" {
   expect rule_against("fay", submitted(), Report { ..submitted(), repaid_at: Moment.epoch() })
     == rule
 }
+
+// Makes a draft for a trip from February 2 to 4, whose days have these dates.
+fn draft_with_days(dates: [Int]) -> Report {
+  Report { trip: trip_on(2, 4), days: dates.map(day => Day { date: february(day) }) }
+}
+
+test "a report's days are its trip's dates, once each" {
+  (rule, right) = ("a report's days are its trip's dates, once each", draft_with_days([2, 3, 4]))
+  was = each(none, some(right))
+  expect rule_against("ann", was, right) is none
+  expect rule_against("ann", was, Report { ..right, trip: trip_on(3, 5) }) == rule
+
+  wrong: List<List<Int>> = [[], [2, 3], [2, 3, 3], [2, 3, 3, 4], [2, 4, 3], [2, 3, 4, 5]]
+  for dates in wrong {
+    expect rule_against("ann", was, draft_with_days(dates)) == rule
+  }
+}
