@@ -30,6 +30,8 @@ The brief leaves these open. Each says what the app does today.
 ## Rules that always hold
 - Approved, refused and pending amounts add up to the claim, to the cent, and none is negative.
 - A day's allowance is the daily rate less each provided meal's deduction, and never below zero.
+- A day is submitted with the rates that finance has set for its date, and keeps them unless its
+  report is taken back.
 - A day that's within its allowance, or exactly at it, is approved in full, and no manager sees it.
 - Nothing on a day that's over its allowance is approved until a manager approves it.
 - An exception goes to the nearest manager up the chain whose limit covers it, skipping anyone who
@@ -47,8 +49,7 @@ The brief leaves these open. Each says what the app does today.
 
 ## Other rules
 - All amounts are in US dollars. A line, a rate or a limit is at most $1,000,000.
-- Rates have a first day, and each day of a trip uses the rates that applied on it. A report keeps
-  the rates that it was submitted with, unless it's taken back.
+- Rates apply from their first day until the next ones start. A draft follows them as they change.
 - A pending day follows the chain as it is now, so a new boss or limit moves it at once.
 - A trip is at most 92 days long, and a report has at most 500 lines.
 - A report can be written during a trip, but is only submitted once its last day has begun somewhere

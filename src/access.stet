@@ -53,6 +53,7 @@ pub fn own_draft(db: State, user: User, id: Str) -> Report {
 // A draft follows the rates as finance changes them.
 fn with_current_rates(db: State, saved: Report) -> Report {
   claim result.dates() == saved.dates()
+  claim every day in result.days { day.rates == period_on(db.periods(), day.date)?.rates }
 
   periods = db.periods()
   Report {

@@ -1,4 +1,5 @@
 // What a saved report may hold, and how it may change. state.stet holds every mutation to these.
+import ../share/allowance { Period, period_on }
 import ./report { Day, Decision, Line, Report }
 import ./routing { approver, Positions }
 
@@ -12,6 +13,14 @@ pub fn has_trip_dates(saved: Report) -> Bool {
   }
 
   saved.dates() == saved.trip.first_day.through(saved.trip.last_day)
+}
+
+// Each day has the rates that apply on its date, and nothing is claimed for a day that has none.
+pub fn has_rates_from(periods: [Period], days: [Day]) -> Bool {
+  days.all(day => {
+    day.rates == period_on(periods, day.date)?.rates
+      and (day.rates is not none or day.lines.is_empty())
+  })
 }
 
 // `was` is none for a report that's being added, and `now` for one that's being removed.
@@ -44,6 +53,10 @@ fn is_same_day(was: Day, now: Day) -> Bool {
     and every i in 0..was.lines.size {
       Line { ..was.lines[i], decision: none } == Line { ..now.lines[i], decision: none }
     }
+}
+
+pub fn ReportChange.newly_submitted(self) -> read Report? {
+  if @was?.submitted_at is none and @now?.submitted_at is not none { @now } else { none }
 }
 
 // Only its owner submits a report or takes it back.

@@ -8,7 +8,7 @@ import server/saved_state
 import server/store
 import ../share/allowance { Period, Rates }
 import ./report { Report }
-import ./report_rules { ReportChange }
+import ./report_rules { has_rates_from, ReportChange }
 import ./roles { Role }
 import ./routing { Positions }
 
@@ -57,7 +57,13 @@ pub fn State.revise(edit self, owner_id: Str, id: Str, changed: Report) {
 
 // Gives the earliest first.
 pub fn State.periods(self) -> List<Period> {
-  @rates.all().map(row => Period { starts: row.key(), rates: row.value() })
+  // The code and its rule both use this list, so it has to be just what finance saved.
+  claim every period in result { @rates.row(period.starts) == period.rates }
+  claim every starts: Date {
+    if @rates.row(starts) is some(rates) { result.has(Period { starts, rates }) }
+  }
+
+  @rates.all().to_list().map(((starts, rates)) => Period { starts, rates })
 }
 
 pub const database = saved_state.Database<State>.new()
@@ -123,6 +129,17 @@ pub State is saved_state.Stored {
 
     kept_by_owner = tx.keeps_rule("only its owner submits a report or takes it back", by_owner)
     proved require kept_by_owner
+
+    // A draft's rates decide nothing, and `keeps_claim` holds these in place once it's submitted.
+    right_rates = reports.all_changes(before.reports, (_, was, now) => {
+      change = opened(tx.user_id, was, now)
+      submitted = change.newly_submitted() else return true
+      has_rates_from(before.periods(), submitted.days)
+    })
+
+    kept_right_rates =
+      tx.keeps_rule("a day is submitted with finance's rates for its date", right_rates)
+    proved require kept_right_rates
 
     not_own = reports.all_changes(before.reports, (_, was, now) => {
       opened(tx.user_id, was, now).owner_decides_nothing()

@@ -44,9 +44,13 @@ fn draft() -> Report {
 
 fn submitted() -> Report { Report { ..draft(), submitted_at: Moment.epoch() } }
 
+const raised_rates: Rates = Rates { ..usual_rates, daily: 260 }
+
 // Returns the rule that's broken if this user changes Ann's report from `was` to `now`.
 fn rule_against(user_id: Str, was: Report?, now: Report?) -> Text? {
   var before = State { positions: usual_positions() }
+  before.rates.put(february(1), usual_rates)
+  before.rates.put(february(4), raised_rates)
   set_report(edit before, was)
   broken_rule(before, user_id, db => set_report(edit db, now))
 }
@@ -140,4 +144,21 @@ test "a report's days are its trip's dates, once each" {
   for dates in wrong {
     expect rule_against("ann", was, draft_with_days(dates)) == rule
   }
+}
+
+test "a day is submitted with finance's rates for its date" {
+  rule = "a day is submitted with finance's rates for its date"
+  was = each(none, some(draft_with_days([2, 3, 4])))
+  var now = Report { ..draft_with_days([2, 3, 4]), submitted_at: Moment.epoch() }
+  for i, rates in [usual_rates, usual_rates, raised_rates] { now.days[i].rates = rates }
+  expect rule_against("ann", was, now) is none
+
+  now.days[1].rates = each(none, some(raised_rates), some(Rates { ..usual_rates, dinner: 0 }))
+  expect rule_against("ann", was, now) == rule
+}
+
+test "nothing is submitted for a day that has no rates" {
+  unrated = Report { ..submitted(), days: [Day { ..day_of([dinner(250)]), rates: none }] }
+  expect broken_rule(State {}, "ann", db => set_report(edit db, unrated))
+    == "a day is submitted with finance's rates for its date"
 }

@@ -5,6 +5,7 @@ import server/backend { Now, Tx, User }
 import ./access
 import ./notices
 import ./report { Report }
+import ./report_rules { has_rates_from }
 import ./shown { Summary }
 import ./state { State }
 
@@ -16,6 +17,7 @@ export mutation submit(user: User, now: Now, edit db: State, edit tx: Tx, seen: 
   draft = access.own_draft(db, user, id)
   seen.check_unchanged(Summary(db, id, user.id, draft))
   if why_not_submit(db, user.id, draft, now) is some(reason) { fail calls.invalid(reason) }
+  prove has_rates_from(db.periods(), draft.days)
   db.revise(user.id, id, Report { ..draft, submitted_at: now })
   notices.tell_approvers(db, edit tx, user.id, draft)
 }
@@ -29,6 +31,10 @@ export mutation take_back(user: User, edit db: State, seen: Seen<Summary>) {
 }
 
 pub fn why_not_submit(db: State, owner_id: Str, draft: Report, now: Moment) -> Text? {
+  claim if result is none {
+    every day in draft.days { day.rates is not none or day.lines.is_empty() }
+  }
+
   claimed = draft.days.filter(day => not day.lines.is_empty())
   if claimed.is_empty() {
     return "Add at least one expense before you submit this report."
