@@ -113,6 +113,7 @@ pub fn report_to_decide(db: State, user: User, id: Str, date: Date) -> (Text, Re
     db.reports.row(id) is some(row)
       and identical(row, Private(owner_id, found))
       and identical(inside(row), some(found))
+      and found.days.find_where(day => day.date == date) == at
       and not found.is_draft()
       and found.days[at].is_exception()
       and approver(db.positions, owner_id, found.days[at]) == user.id

@@ -8,7 +8,9 @@ import ../share/trip { Reason, Trip }
 import ./access { Referral }
 import ./account { name_of }
 import ./notices
-import ./report { Decision, Line, Report }
+import ./report { Day, Decision, Line, Report }
+import ./report_rules { is_same_claim }
+import ./routing { approver }
 import ./shown { ShownDay }
 import ./state { inside, State }
 
@@ -66,25 +68,78 @@ export mutation decide(
   approved: Amount,
   reason: Reason,
 ) {
+  claim succeeds
+    == (day_to_decide(old db, user.id, seen.value)?.lines.first_where(line => line.id == line_id)
+        is some(line)
+      and line.decision is none
+      and (approved == line.expense.amount
+        or (approved < line.expense.amount and not reason.is_blank())))
+
+  // What was typed is saved on the chosen line, and no other line of any report changes.
+  claim if succeeds {
+    typed = Decision { manager_id: user.id, approved, reason, at: (old tx).now }
+    changes_only(old db, db, seen.value)
+      and saved_day(old db, seen.value) is some(was)
+      and saved_day(db, seen.value) is some(now)
+      and was.lines.find_where(line => line.id == line_id) is some(chosen)
+      and every i, line in was.lines {
+        now.lines[i].decision == if i == chosen { some(typed) } else { line.decision }
+      }
+  }
+
   (owner_id, saved, day_at) = open_unchanged(db, user, seen)
   lines = saved.days[day_at].lines
-  chosen = lines.first_where(line => line.id == line_id)
+  line_at = lines.find_where(line => line.id == line_id)
     else fail calls.not_found("That expense isn't on this day.")
-  check_decision(chosen, approved, reason)
+  check_decision(lines[line_at], approved, reason)
 
   decision = Decision { manager_id: user.id, approved, reason, at: tx.now }
-  decisions = lines.map(line => if line.id == line_id { some(decision) } else { none })
+  decisions = List.filled_by(lines.size, i => if i == line_at { some(decision) } else { none })
   save(edit db, edit tx, owner_id, seen.value.report_id, saved.with_decisions(day_at, decisions))
 }
 
 // Accepts in full each of a day's lines that hasn't been decided.
 export mutation accept_rest(user: User, edit db: State, edit tx: Tx, seen: Seen<SeenDay>) {
+  claim succeeds == (day_to_decide(old db, user.id, seen.value) is not none)
+  claim if succeeds {
+    changes_only(old db, db, seen.value)
+      and saved_day(old db, seen.value) is some(was)
+      and saved_day(db, seen.value) is some(now)
+      and every i, line in was.lines {
+        now.lines[i].decision?.approved == (line.decision?.approved else line.expense.amount)
+      }
+  }
+
   (owner_id, saved, day_at) = open_unchanged(db, user, seen)
   decisions = saved.days[day_at].lines.map(line => {
     some(Decision { manager_id: user.id, approved: line.expense.amount, reason: "", at: tx.now })
   })
 
   save(edit db, edit tx, owner_id, seen.value.report_id, saved.with_decisions(day_at, decisions))
+}
+
+spec fn saved_day(db: State, which: SeenDay) -> Day? {
+  saved = try inside(db.reports.row(which.report_id))
+  saved.days[try saved.days.find_where(day => day.date == which.date)]
+}
+
+// This is none unless the day waits for this user, and is as they saw it.
+spec fn day_to_decide(db: State, user_id: Str, which: SeenDay) -> Day? {
+  row = try db.reports.row(which.report_id)
+  (saved, day) = (try inside(row), try saved_day(db, which))
+  is_theirs =
+    not saved.is_draft() and day.is_pending() and approver(db.positions, row.owner, day) == user_id
+  if is_theirs and saved.revision == which.revision { day } else { none }
+}
+
+// Whether the reports differ only in this day's decisions.
+spec fn changes_only(before: State, after: State, which: SeenDay) -> Bool {
+  after.reports.differs_only_at(before.reports, which.report_id)
+    and inside(before.reports.row(which.report_id)) is some(was)
+    and inside(after.reports.row(which.report_id)) is some(now)
+    and is_same_claim(was, now)
+    and was.days.find_where(day => day.date == which.date) is some(day_at)
+    and every i, day in was.days { i == day_at or now.days[i] == day }
 }
 
 fn check_decision(line: Line, approved: Amount, reason: Str) {
@@ -99,6 +154,8 @@ fn check_decision(line: Line, approved: Amount, reason: Str) {
 }
 
 fn open_unchanged(db: State, user: User, seen: Seen<SeenDay>) -> (Text, Report, Size) {
+  claim succeeds == (day_to_decide(db, user.id, seen.value) is not none)
+
   SeenDay { report_id, date, .. } = seen.value
   (owner_id, saved, day_at) = access.report_to_decide(db, user, report_id, date)
   seen.check_unchanged(SeenDay { report_id, revision: saved.revision, date })
