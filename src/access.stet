@@ -74,11 +74,26 @@ pub fn waits_for(db: State, user: User, owner_id: Str, day: Day) -> Bool {
   day.is_pending() and approver(db.positions, owner_id, day) == user.id
 }
 
+// This is none unless the day is submitted and pending, and this user is its approver.
+pub spec fn waiting_day(db: State, user_id: Str, report_id: Str, date: Date) -> Referral? {
+  row = try db.reports.row(report_id)
+  saved = try inside(row)
+  day = saved.days[try saved.days.find_where(it => it.date == date)]
+  if saved.is_draft() or not day.is_pending() { return none }
+  if approver(db.positions, row.owner, day) != user_id { return none }
+  Referral { report_id, owner_id: row.owner, revision: saved.revision, trip: saved.trip, day }
+}
+
 // Returns this report's days that wait for the user, or in which they've decided a line.
 pub fn referrals(db: State, user: User, report_id: Str) -> List<Referral> {
   claim every it in result {
     (it.day.is_exception() and approver(db.positions, it.owner_id, it.day) == user.id)
       or any line in it.day.lines { line.decision?.manager_id == user.id }
+  }
+
+  // No day that waits for them is left out.
+  claim every date: Date {
+    if waiting_day(db, user.id, report_id, date) is some(it) { result.has(it) }
   }
 
   stored = db.reports.get(report_id) else return []

@@ -5,7 +5,7 @@ import server/backend { Tx, User }
 import server/private_rows { Private }
 import ../share/money { Amount }
 import ../share/trip { Reason, Trip }
-import ./access { Referral }
+import ./access { Referral, waiting_day }
 import ./account { name_of }
 import ./notices
 import ./report { Day, Decision, Line, Report }
@@ -33,6 +33,13 @@ fn Exception.new(db: State, referral: Referral) -> Exception {
 
 // Gives first what has waited longest.
 export query waiting(user: User, db: State) -> List<Exception> {
+  // Every day that they could decide is listed, as it's saved.
+  claim succeeds and every which: SeenDay {
+    if day_to_decide(db, user.id, which) is some(day) {
+      any it in result { it.which == which and it.day.totals == day.totals() }
+    }
+  }
+
   waiting_days(db, user).map(referral => Exception(db, referral))
 }
 
@@ -44,9 +51,30 @@ export query waiting_count(user: User, db: State) -> Int? {
 }
 
 fn waiting_days(db: State, user: User) -> List<Referral> {
-  ids = db.reports.all_by(it => it.pending_since).keys()
+  claim every it in result {
+    it.day.is_pending() and approver(db.positions, it.owner_id, it.day) == user.id
+  }
+
+  claim has_all_waiting(db, user.id, result)
+
+  ids = db.pending_ids()
+  prove every id: Text {
+    every date: Date {
+      if waiting_day(db, user.id, id, date) is not none { ids.has(id) }
+    }
+  }
+
   referrals = ids.flat_map(id => access.referrals(db, user, id))
+  prove has_all_waiting(db, user.id, referrals)
   referrals.filter(it => access.waits_for(db, user, it.owner_id, it.day))
+}
+
+spec fn has_all_waiting(db: State, user_id: Str, listed: [Referral]) -> Bool {
+  every id: Text {
+    every date: Date {
+      if waiting_day(db, user_id, id, date) is some(it) { listed.has(it) }
+    }
+  }
 }
 
 // Gives the newest reports first.
@@ -125,11 +153,8 @@ spec fn saved_day(db: State, which: SeenDay) -> Day? {
 
 // This is none unless the day waits for this user, and is as they saw it.
 spec fn day_to_decide(db: State, user_id: Str, which: SeenDay) -> Day? {
-  row = try db.reports.row(which.report_id)
-  (saved, day) = (try inside(row), try saved_day(db, which))
-  is_theirs =
-    not saved.is_draft() and day.is_pending() and approver(db.positions, row.owner, day) == user_id
-  if is_theirs and saved.revision == which.revision { day } else { none }
+  it = try waiting_day(db, user_id, which.report_id, which.date)
+  if it.revision == which.revision { it.day } else { none }
 }
 
 // Whether the reports differ only in this day's decisions.

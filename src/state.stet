@@ -36,6 +36,12 @@ pub data ReportIndexes {
 
 pub ReportIndexes is store.Indexes<Text, Private<Report>> {
   fn add_keys(edit self, _id: Text, stored: Private<Report>) {
+    claim if inside(stored) is some(it)
+        and it.submitted_at is some(at)
+        and it.days.any(day => day.is_pending()) {
+      @pending_since.has(at)
+    }
+
     @owner.add(stored.owner)
     saved = stored.read_for_index(@claimed_day)
     submitted_at = saved.submitted_at else return
@@ -53,6 +59,19 @@ pub ReportIndexes is store.Indexes<Text, Private<Report>> {
 // Saves an owner's change to their report.
 pub fn State.revise(edit self, owner_id: Str, id: Str, changed: Report) {
   @reports.put(id, Private(owner_id, Report { ..changed, revision: changed.revision + 1 }))
+}
+
+// Returns the ids of the submitted reports that have a pending day, with the longest wait first.
+pub fn State.pending_ids(self) -> List<Text> {
+  claim every id: Text {
+    if inside(@reports.row(id)) is some(it)
+        and not it.is_draft()
+        and it.days.any(day => day.is_pending()) {
+      result.has(id)
+    }
+  }
+
+  @reports.all_by(it => it.pending_since).keys()
 }
 
 // Gives the earliest first.
