@@ -52,6 +52,8 @@ The brief leaves these open. Each says what the app does today.
 - Rates apply from their first day until the next ones start. A draft follows them as they change.
 - A pending day follows the chain as it is now, so a new boss or limit moves it at once.
 - A trip is at most 92 days long, and a report has at most 500 lines.
+- A trip can't be changed to leave out a day that has expenses. A day that's left out loses its
+  ticked meals.
 - A report can be written during a trip, but is only submitted once its last day has begun somewhere
   on Earth. It needs at least one expense, and rates for each day that has one.
 - A report can be taken back until a manager has decided a line of it, or finance has repaid it.

@@ -1,0 +1,234 @@
+// A slow, plain version of the app, written from NOTES.md for sequences.tests to compare it with.
+// It mustn't call the app's code, or one mistake could be in both. Each date is a day of February.
+import ../share/allowance { Meal, Rates }
+import ../share/money { Amount, Money, Totals }
+import ../share/trip { Cost }
+import ./shown { Status }
+
+pub type Who = ann | bo | cy | di | fay  // Fay works in finance.
+
+pub data Verdict { manager: Who, approved: Amount, reason: Text }
+
+// `label` is its description, which no other item has.
+pub data Item { label: Text, day: Int, cost: Cost, guests: List<Who>, verdict: Verdict? = none }
+
+pub type DraftEdit =
+  | change_trip(first: Int, last: Int)
+  | add(Item)
+  | update(Item)
+  | remove(Item)
+  | tick(day: Int, meal: Meal, is_provided: Bool)
+
+// A report is named by its position in `Model.claims`.
+pub type Action =
+  | start(first: Int, last: Int)
+  | revise(report: Size, change: DraftEdit)
+  | submit(report: Size)
+  | take_back(report: Size)
+  | decide(report: Size, item: Item, approved: Amount, reason: Text)
+  | accept_rest(report: Size, day: Int)
+  | repay(report: Size)
+  | place(who: Who, boss: Who?, limit: Amount?)
+  | set_left(who: Who, has_left: Bool)
+  | add_rates(starts: Int, rates: Rates)
+  | remove_rates(starts: Int, rates: Rates)
+
+pub data Claim {
+  owner: Who,
+  first: Int,
+  last: Int,
+  items: Map<Text, Item> = Map(),
+  provided: Map<(Int, Meal), Bool> = Map(),
+  rates_when_submitted: Map<Int, Rates>? = none,
+  is_repaid: Bool = false,
+}
+
+pub data Post { boss: Who? = none, limit: Amount? = none, has_left: Bool = false }
+
+pub data Model {
+  posts: Map<Who, Post> = Map.of(Who.all, who => (who, Post {})),
+  rates: Map<Int, Rates> = Map(),
+  claims: List<Claim> = [],
+}
+
+// ## What's owed, and who decides
+
+pub fn Claim.is_draft(self) -> Bool { @rates_when_submitted is none }
+
+pub fn Claim.days(self) -> List<Int> { List.filled_by(@last - @first + 1, i => @first + i) }
+
+pub fn Claim.items_on(self, day: Int) -> List<Item> { @items.values().filter(it => it.day == day) }
+
+fn Claim.spent_on(self, day: Int) -> Money { @items_on(day).sum(it => it.cost) }
+
+fn Model.rates_on(self, report: Claim, day: Int) -> Rates? {
+  rates = report.rates_when_submitted else @rates
+  for starts in reverse 1..=day {
+    if rates.has(starts) { return rates.get(starts) }
+  }
+
+  none
+}
+
+pub fn Model.allowance(self, report: Claim, day: Int) -> Money {
+  Rates { daily, breakfast, lunch, dinner } = @rates_on(report, day) else return 0
+  var left: Money = daily
+  for (meal, deduction) in [
+    (Meal.breakfast, breakfast),
+    (Meal.lunch, lunch),
+    (Meal.dinner, dinner),
+  ] {
+    if report.provided.get((day, meal)) == true { left -= min(left, deduction) }
+  }
+
+  left
+}
+
+pub fn Model.totals(self, report: Claim, items: [Item]) -> Totals {
+  var totals = Totals { claimed: items.sum(it => it.cost) }
+  for item in items {
+    if report.spent_on(item.day) <= @allowance(report, item.day) {
+      totals.approved += item.cost
+    } else if item.verdict is some(verdict) {
+      totals.approved += verdict.approved
+      totals.refused += item.cost - verdict.approved
+    } else {
+      totals.pending += item.cost
+    }
+  }
+
+  totals
+}
+
+pub fn Model.is_pending(self, report: Claim, day: Int) -> Bool {
+  @totals(report, report.items_on(day)).pending > 0
+}
+
+// Returns none if nothing is pending on that day, or nobody can sign for it.
+pub fn Model.signer(self, report: Claim, day: Int) -> Who? {
+  if not @is_pending(report, day) { return none }
+  @above(report.owner).first_where(who => {
+    @posts[who] is Post { limit: some(limit), has_left: false, .. }
+      and limit >= report.spent_on(day)
+      and not report.items_on(day).any(it => it.guests.has(who))
+  })
+}
+
+fn Model.above(self, who: Who) -> List<Who> {
+  boss = @posts[who].boss else return []
+  [boss] + @above(boss)
+}
+
+pub fn Model.waits_for(self, who: Who, report: Claim, day: Int) -> Bool {
+  not report.is_draft() and @signer(report, day) == who
+}
+
+pub fn Model.status(self, report: Claim) -> Status {
+  if report.is_draft() { return :draft }
+  if report.is_repaid { return :repaid }
+  pending = report.days().filter(day => @is_pending(report, day))
+  if pending.any(day => @signer(report, day) is none) { return :stuck }
+  if pending.is_empty() { :settled } else { :waiting }
+}
+
+// ## Actions
+
+pub fn Model.allows(self, actor: Who, action: Action) -> Bool {
+  match action {
+    :start(first, last) => first <= last
+    :revise(at, change) => @claims[at].owner == actor and @claims[at].allows(change)
+    :submit(at) => @claims[at].owner == actor and @is_ready(@claims[at])
+    :take_back(at) => {
+      report = @claims[at]
+      is_untouched = not report.is_repaid and report.items.all((_, it) => it.verdict is none)
+      report.owner == actor and not report.is_draft() and is_untouched
+    }
+    :decide(at, item, approved, reason) => {
+      is_fair = approved == item.cost or (approved < item.cost and reason != "")
+      @waits_for(actor, @claims[at], item.day) and item.verdict is none and is_fair
+    }
+    :accept_rest(at, day) => @waits_for(actor, @claims[at], day)
+    :repay(at) => actor is :fay and @status(@claims[at]) is :settled
+    :place(who, some(boss), _) => actor is :fay and boss != who and not @above(boss).has(who)
+    :place(_, none, _) | :set_left(_, _) | :remove_rates(_, _) => actor is :fay
+    :add_rates(starts, _) => actor is :fay and not @rates.has(starts)
+  }
+}
+
+fn Claim.allows(self, change: DraftEdit) -> Bool {
+  if not @is_draft() { return false }
+  match change {
+    :change_trip(first, last) => first <= last and @items.all((_, it) => first <= it.day <= last)
+    :add(item) | :update(item) => @days().has(item.day)
+    :tick(day, _, _) => @days().has(day)
+    :remove(_) => true
+  }
+}
+
+fn Model.is_ready(self, report: Claim) -> Bool {
+  submitted = @claims.filter(it => it.owner == report.owner and not it.is_draft())
+  report.is_draft() and report.items.size > 0 and report.items.all((_, item) => {
+    @rates_on(report, item.day) is not none and submitted.all(it => it.spent_on(item.day) == 0)
+  })
+}
+
+// Takes an action that's allowed.
+pub fn Model.apply(edit self, actor: Who, action: Action) {
+  match action {
+    :start(first, last) => @claims.push(Claim { owner: actor, first, last })
+    :revise(at, change) => @claims[at].apply(change)
+    :submit(at) => @claims[at].rates_when_submitted = @rates
+    :take_back(at) => @claims[at].rates_when_submitted = none
+    :decide(at, item, approved, reason) => {
+      @claims[at].items[item.label].verdict = Verdict { manager: actor, approved, reason }
+    }
+    :accept_rest(at, day) => for item in @claims[at].items_on(day) {
+      in_full = Verdict { manager: actor, approved: item.cost, reason: "" }
+      @claims[at].items[item.label].verdict = item.verdict else in_full
+    }
+    :repay(at) => @claims[at].is_repaid = true
+    :place(who, boss, limit) => @posts[who] = Post { ..@posts[who], boss, limit }
+    :set_left(who, has_left) => @posts[who].has_left = has_left
+    :add_rates(starts, rates) => @rates[starts] = rates
+    :remove_rates(starts, _) => _ = @rates.swap_remove(starts)
+  }
+}
+
+fn Claim.apply(edit self, change: DraftEdit) {
+  match change {
+    :change_trip(first, last) => {
+      (@first, @last) = (first, last)
+      @provided.retain(((day, _), _) => first <= day <= last)
+    }
+    :add(item) | :update(item) => @items[item.label] = item
+    :remove(item) => _ = @items.swap_remove(item.label)
+    :tick(day, meal, is_provided) => @provided[(day, meal)] = is_provided
+  }
+}
+
+test "the model settles a shared dinner as it was worked out by hand" {
+  steak = Item { label: "steak", day: 2, cost: 150, guests: [:bo] }
+  steps: List<(Who, Action)> = [
+    (:fay, :add_rates(1, Rates { daily: 200, breakfast: 15, lunch: 20, dinner: 40 })),
+    (:fay, :place(:ann, :bo, none)),
+    (:fay, :place(:bo, :cy, 300)),
+    (:fay, :place(:cy, none, 190)),
+    (:ann, :start(2, 3)),
+    (:ann, :revise(0, :add(steak))),
+    (:ann, :revise(0, :add(Item { label: "taxi", day: 2, cost: 40, guests: [] }))),
+    (:ann, :revise(0, :tick(2, :lunch, true))),
+    (:ann, :submit(0)),
+    (:cy, :decide(0, steak, 100, "No wine")),
+  ]
+
+  var model = Model {}
+  for (actor, action) in steps {
+    expect model.allows(actor, action)
+    model.apply(actor, action)
+  }
+
+  report = model.claims[0]
+  expect model.totals(report, report.items.values())
+    == Totals { claimed: 190, approved: 100, refused: 50, pending: 40 }
+  expect not model.allows(:fay, :repay(0)) and not model.allows(:ann, :take_back(0))
+}
