@@ -1,0 +1,205 @@
+// Draws actions for sequences.tests. Blind ones would seldom get as far as a decision, so these are
+// chosen with the model in view.
+import random { Rng }
+import ../share/allowance { Meal, Rates }
+import ../share/money { Amount }
+import ../share/trip { Cost }
+import ./model { Action, Claim, DraftEdit, Item, Model, Who }
+
+pub data Step { actor: Who, action: Action }
+
+const steps_per_run = 100
+
+// There are few of each, so a day often comes to just its allowance or a limit, or a cent more.
+const costs: List<Cost> = [0.01, 50, 100, 100, 100.01, 200]
+const limits: List<Amount?> = [none, 100, 200, 300, 1_000, 1_000, 1_000]
+const daily_rates: List<Amount> = [50, 100, 150]
+
+// Each run begins with some rates, and with a chain that goes from Ann up to Fay.
+const opening: List<Action> = [
+  :add_rates(2, Rates { daily: 100, breakfast: 0.01, lunch: 50, dinner: 70 }),
+  :place(:ann, :bo, none),
+  :place(:bo, :cy, 200),
+  :place(:cy, :di, 300),
+  :place(:di, :fay, 1_000),
+  :place(:fay, none, 1_000),
+]
+
+// How likely each kind of action is while the newest report is a draft, is pending, or is done.
+table Kind     | in_draft: Int | if_pending: Int | when_done: Int {
+  start        | 1             | 1               | 10
+  change_trip  | 2             | 0               | 1
+  add          | 14            | 1               | 1
+  update       | 2             | 1               | 0
+  remove       | 1             | 1               | 0
+  tick         | 3             | 1               | 0
+  submit       | 6             | 0               | 1
+  take_back    | 1             | 2               | 2
+  decide       | 1             | 14              | 1
+  accept_rest  | 1             | 3               | 1
+  repay        | 1             | 3               | 8
+  place        | 0             | 8               | 0
+  set_left     | 0             | 3               | 1
+  add_rates    | 1             | 3               | 0
+  remove_rates | 1             | 1               | 0
+}
+
+fn Kind.weight(self, model: Model) -> Int {
+  match model.claims.last().map(newest => model.status(newest)) {
+    some(:draft) => @in_draft
+    some(:waiting) | some(:stuck) => @if_pending
+    else => @when_done
+  }
+}
+
+pub fn drawn_steps(seed: Int) -> List<Step> {
+  var rng = random.new(seed), model = Model {}, steps = List<Step>()
+  while steps.size < steps_per_run {
+    step = if opening.get(steps.size) is some(action) {
+      Step { actor: :fay, action }
+    } else {
+      next_step(edit rng, model) else continue
+    }
+
+    if model.allows(step.actor, step.action) { model.apply(step.actor, step.action) }
+    steps.push(step)
+  }
+
+  steps
+}
+
+// Most steps are allowed. The rest are by the wrong person, or are wrong whoever takes them.
+fn next_step(edit rng: Rng, model: Model) -> Step? {
+  kind = Kind.all[try rng.weighted(Kind.all.map(it => F64(it.weight(model))))]
+  var step = try propose(edit rng, model, kind)
+  if rng.chance(0.15) { step.actor = pick(edit rng, Who.all) }
+  if model.posts[step.actor].has_left { return none }
+  if model.allows(step.actor, step.action) or rng.chance(0.4) { step } else { none }
+}
+
+// Returns an action of this kind, by whoever would usually take it.
+fn propose(edit rng: Rng, model: Model, kind: Kind) -> Step? {
+  day = 1 + rng.below(12)
+  action: Action = match kind {
+    :start => {
+      actor = pick(edit rng, [Who.ann, :ann, :ann, :bo, :bo, :cy, :di, :fay])
+      return Step { actor, action: :start(day + 1, day + rng.below(3)) }
+    }
+    :place => {
+      signers = model.claims.flat_map(it => it.days().filter_map(date => model.signer(it, date)))
+      who = pick(edit rng, Who.all + signers + signers)
+      bosses: List<Who?> = [none, :ann, :bo, :cy, :di, :fay, :fay]
+      boss = if rng.chance(0.5) { model.posts[who].boss } else { pick(edit rng, bosses) }
+      :place(who, boss, pick(edit rng, limits))
+    }
+    :set_left => :set_left(pick(edit rng, [Who.bo, :cy]), rng.chance(0.5))
+    :add_rates => {
+      daily = pick(edit rng, daily_rates)
+      :add_rates(day, Rates { daily, breakfast: 50, lunch: 0.01, dinner: 100 })
+    }
+    :remove_rates => :remove_rates(day, try model.rates.get(day))
+    else => return propose_for_report(edit rng, model, kind)
+  }
+
+  Step { actor: :fay, action }
+}
+
+fn propose_for_report(edit rng: Rng, model: Model, kind: Kind) -> Step? {
+  if model.claims.is_empty() { return none }
+  at = if rng.chance(0.8) { model.claims.size - 1 } else { rng.below(model.claims.size) }
+  report = model.claims[at]
+  match kind {
+    :submit if report.items.size < 3 and rng.chance(0.7) => none
+    :submit => Step { actor: report.owner, action: :submit(at) }
+    :take_back => Step { actor: report.owner, action: :take_back(at) }
+    :repay => Step { actor: :fay, action: :repay(at) }
+    :decide | :accept_rest => {
+      item = try rng.choice(report.items.values())
+      actor = model.signer(report, item.day) else pick(edit rng, Who.all)
+      if kind is :accept_rest { return Step { actor, action: :accept_rest(at, item.day) } }
+      amounts: List<Amount> = [0, 33.33, item.cost - 0.01, item.cost, item.cost + 0.01]
+      reason = if rng.chance(0.7) { Text("Too much for {item.label}") } else { "" }
+      Step { actor, action: :decide(at, item, pick(edit rng, amounts), reason) }
+    }
+    else => Step {
+      actor: report.owner,
+      action: :revise(at, try propose_edit(edit rng, report, kind)),
+    }
+  }
+}
+
+fn propose_edit(edit rng: Rng, report: Claim, kind: Kind) -> DraftEdit? {
+  day = if rng.chance(0.9) { pick(edit rng, report.days()) } else { 1 + rng.below(14) }
+  cost = pick(edit rng, costs)
+  guests = rng.sample(Who.all.filter(it => it != report.owner), pick(edit rng, [0, 0, 0, 1, 2]))
+  match kind {
+    :change_trip => :change_trip(day, day + rng.below(3))
+    :tick => :tick(day, pick(edit rng, Meal.all), rng.chance(0.7))
+    :add => :add(Item { label: "item {rng.next()}", day, cost, guests })
+    :update => :update(Item { ..try rng.choice(report.items.values()), day, cost, guests })
+    else => :remove(try rng.choice(report.items.values()))
+  }
+}
+
+fn pick<T: Copy>(edit rng: Rng, items: [T]) -> T { rng.choice(items) else panic("nothing to pick") }
+
+// ## What the runs reach
+
+type Milestone =
+  | reduced_one_of_several
+  | day_with_two_managers
+  | decided_by_someone_else
+  | moved_by_the_chain
+  | decided_after_rates_changed
+  | repaid_after_a_reduction
+  | repaid_too_soon
+  | taken_back_too_late
+
+fn has_reached(milestone: Milestone, before: Model, step: Step, after: Model) -> Bool {
+  is_allowed = before.allows(step.actor, step.action)
+  match (milestone, step.action) {
+    (:reduced_one_of_several, :decide(at, item, approved, _)) => {
+      is_allowed and approved < item.cost and after.is_pending(after.claims[at], item.day)
+    }
+    (:day_with_two_managers, :decide(at, item, _, _)) => {
+      Set.of(after.claims[at].items_on(item.day).filter_map(it => it.verdict?.manager)).size > 1
+    }
+    (:decided_by_someone_else, :decide(at, item, _, _)) => {
+      Who.all.any(who => who != step.actor and before.waits_for(who, before.claims[at], item.day))
+    }
+    (:moved_by_the_chain, :place(_, _, _)) => before.claims.any(it => {
+      not it.is_draft() and it.days().any(day => before.signer(it, day) != after.signer(it, day))
+    })
+    (:decided_after_rates_changed, :decide(at, item, _, _)) => {
+      as_draft = Claim { ..before.claims[at], rates_when_submitted: none }
+      is_allowed
+        and before.allowance(as_draft, item.day) != before.allowance(before.claims[at], item.day)
+    }
+    (:repaid_after_a_reduction, :repay(at)) => {
+      is_allowed and after.totals(after.claims[at], after.claims[at].items.values()).refused > 0
+    }
+    (:repaid_too_soon, :repay(at)) =>
+      step.actor is :fay and before.status(before.claims[at]) is :waiting
+    (:taken_back_too_late, :take_back(at)) => {
+      not is_allowed and step.actor == before.claims[at].owner and not before.claims[at].is_draft()
+    }
+    else => false
+  }
+}
+
+// Otherwise a change to the weights could leave sequences.tests passing, and trying very little.
+test "the runs reach each hard case several times" {
+  var counts = Map.of(Milestone.all, it => (it, 0))
+  for seed in 0..32 {
+    var model = Model {}
+    for step in drawn_steps(seed) {
+      before = copy model
+      if model.allows(step.actor, step.action) { model.apply(step.actor, step.action) }
+      for it in Milestone.all {
+        if has_reached(it, before, step, model) { counts[it] += 1 }
+      }
+    }
+  }
+
+  expect Milestone.all.filter(it => counts[it] < 3) == []
+}
