@@ -1,0 +1,214 @@
+// Takes drawn actions on both the server and the model. After each, the two have to agree on
+// whether it was allowed, and on what people are shown.
+import calls { Edit, Seen }
+import sim
+import server/scenarios { kill, start }
+import ../share/allowance { february, Period }
+import ../share/trip { Expense }
+import ./account { signed_in }
+import ./approvals { Exception, SeenDay }
+import ./chain { Authority }
+import ./company { hire, Person }
+import ./drawing { drawn_steps, Step }
+import ./expenses { Entry }
+import ./main { play }
+import ./model { Action, Claim, DraftEdit, Item, Model, Who }
+import ./people
+import ./rates
+import ./repayments
+import ./report { dinner, trip_on }
+import ./reports
+import ./shown { ShownDay, Summary }
+import ./submitting
+
+type Run {
+  people: Map<Who, Person>,
+  model: Model = Model {},
+  summaries: List<Summary> = [],      // for each of the model's claims, as it was last shown
+  line_ids: Map<Text, Text> = Map(),  // by label
+}
+
+test "the server agrees with the model, while the chain and the rates change" (seed: sim.Seed)
+    with scenarios {
+  set_time_limit(5m)
+  play(() => {
+    var run = Run {
+      people: Map.of(
+        Who.all,
+        who => (who, hire(who.name, if who is :fay { :finance } else { :employee })),
+      ),
+    }
+
+    for step in drawn_steps(seed) { run.take_step(step) }
+    kill()
+    start([])
+    for who in run.present() {
+      run.compare_lists(who)
+      for at in 0..run.summaries.size { run.compare_report(who, at) }
+    }
+  })
+}
+
+fn Run.take_step(edit self, step: Step) {
+  Step { actor, action } = step
+  if @model.allows(actor, action) {
+    @send(actor, action)
+    @model.apply(actor, action)
+  } else {
+    // A broken rule would get a 500, which isn't among these.
+    expect @send(actor, action) fails e and e.kind is :invalid | :forbidden | :not_found
+  }
+
+  @compare_repayments()
+  for who in @present() {
+    @compare_lists(who)
+    if @summaries.size > 0 { @compare_report(who, @summaries.size - 1) }
+  }
+}
+
+fn Run.present(self) -> List<Who> { Who.all.filter(who => not @model.posts[who].has_left) }
+
+// ## Sending an action
+
+fn Run.send(edit self, actor: Who, action: Action) {
+  client = @people[actor].client
+  match action {
+    :start(first, last) => {
+      id = client.send(Server.reports.start(trip_on(first, last)))
+      @summaries.push(@people[actor].open(id).summary)
+    }
+    :revise(at, change) => @send_edit(actor, @summaries[at], change)
+    :submit(at) => client.send(Server.submitting.submit(Seen.of(@summaries[at])))
+    :take_back(at) => client.send(Server.submitting.take_back(Seen.of(@summaries[at])))
+    :decide(at, item, approved, reason) => {
+      (seen, line_id) = (@seen_day(at, item.day), @line_ids[item.label])
+      client.send(Server.approvals.decide(seen, line_id, approved, reason))
+    }
+    :accept_rest(at, day) => client.send(Server.approvals.accept_rest(@seen_day(at, day)))
+    :repay(at) => client.send(Server.repayments.mark_repaid(Seen.of(@summaries[at])))
+    :place(who, boss, limit) => {
+      post = @model.posts[who]
+      was = Authority { boss_id: post.boss.map(it => @people[it].id), limit: post.limit }
+      now = Authority { boss_id: boss.map(it => @people[it].id), limit }
+      _ = client.send(Server.chain.set_authority(@people[who].id, Edit.of(was, now)))
+    }
+    :set_left(who, has_left) => {
+      client.send(Server.people.set_disabled(@people[who].id, has_left))
+      if @model.posts[who].has_left and not has_left { @people[who].client = signed_in(who.name) }
+    }
+    :add_rates(day, amounts) => {
+      client.send(Server.rates.add(Period { starts: february(day), rates: amounts }))
+    }
+    :remove_rates(day, amounts) => {
+      client.send(Server.rates.remove(Seen.of(Period { starts: february(day), rates: amounts })))
+    }
+  }
+}
+
+fn Run.send_edit(edit self, actor: Who, summary: Summary, change: DraftEdit) {
+  (client, id) = (@people[actor].client, summary.id)
+  match change {
+    :change_trip(first, last) => {
+      _ = client.send(Server.reports.change_trip(id, Edit.of(summary.trip, trip_on(first, last))))
+    }
+    :add(item) => @line_ids[item.label] = client.send(Server.expenses.add(id, @entry(item)))
+    :update(item) => {
+      was = @model.claims.filter_map(it => it.items.get(item.label))[0]
+      typed = Edit.of(@entry(was), @entry(item))
+      _ = client.send(Server.expenses.update(id, @line_ids[item.label], typed))
+    }
+    :remove(item) => {
+      client.send(Server.expenses.remove(id, @line_ids[item.label], Seen.of(@entry(item).expense)))
+    }
+    :tick(day, meal, is_provided) => {
+      client.send(Server.expenses.set_provided(id, february(day), meal, is_provided))
+    }
+  }
+}
+
+fn Run.seen_day(self, at: Size, day: Int) -> Seen<SeenDay> {
+  Summary { id, revision, .. } = @summaries[at]
+  Seen.of(SeenDay { report_id: id, revision, date: february(day) })
+}
+
+fn Run.entry(self, item: Item) -> Entry {
+  meal = dinner(item.cost, item.guests.map(guest => @people[guest].id))
+  Entry { date: february(item.day), expense: Expense { ..meal, description: item.label } }
+}
+
+// ## Comparing what's shown
+
+fn Run.position(self, id: Str) -> Size {
+  @summaries.find_where(it => it.id == id) else panic("nobody started that report")
+}
+
+fn Run.compare_repayments(edit self) {
+  for with_repaid in [false, true] {
+    listed = @people[:fay].client.send(Server.repayments.list(with_repaid))
+    @compare_summaries(listed, it => not it.is_draft() and (with_repaid or not it.is_repaid))
+  }
+}
+
+fn Run.compare_lists(edit self, who: Who) {
+  (client, model) = (@people[who].client, @model)
+  @compare_summaries(client.send(Server.reports.mine()), it => it.owner == who)
+  @compare_exceptions(@people[who].inbox(), (report, day) => model.waits_for(who, report, day))
+  @compare_exceptions(client.send(Server.approvals.decided()), (report, day) => {
+    report.items_on(day).any(it => it.verdict?.manager == who)
+      and not model.waits_for(who, report, day)
+  })
+}
+
+fn Run.compare_summaries(edit self, listed: [Summary], belongs: fn(Claim) -> Bool) {
+  expect listed.size == @model.claims.count(belongs)
+  expect Set.of(listed.map(it => it.id)).size == listed.size
+  for summary in listed {
+    at = @position(summary.id)
+    report = @model.claims[at]
+    expect belongs(report) and summary.employee == report.owner.name
+    expect summary.totals == @model.totals(report, report.items.values())
+    expect summary.status == @model.status(report)
+    @summaries[at] = summary
+  }
+}
+
+fn Run.compare_exceptions(self, listed: [Exception], belongs: fn(Claim, Int) -> Bool) {
+  expect listed.size == @model.claims.sum(it => it.days().count(day => belongs(it, day)))
+  expect Set.of(listed.map(it => it.which)).size == listed.size
+  for it in listed {
+    report = @model.claims[@position(it.which.report_id)]
+    expect belongs(report, it.day.date.day)
+    @compare_day(report, it.day)
+  }
+}
+
+fn Run.compare_report(self, who: Who, at: Size) {
+  (report, id) = (@model.claims[at], @summaries[at].id)
+  if who != report.owner and (who is not :fay or report.is_draft()) {
+    expect @people[who].open(id) fails e and e.kind is :not_found
+    return
+  }
+
+  opened = @people[who].open(id)
+  expect opened.summary == @summaries[at]
+  expect opened.may_take_back == @model.allows(who, :take_back(at))
+  expect opened.may_repay == @model.allows(who, :repay(at))
+  expect opened.days.map(it => it.date) == report.days().map(february)
+  for day in opened.days { @compare_day(report, day) }
+}
+
+fn Run.compare_day(self, report: Claim, sent: ShownDay) {
+  day = Int(sent.date.day)
+  items = report.items_on(day)
+  expect sent.allowance == @model.allowance(report, day)
+  expect sent.totals == @model.totals(report, items)
+  expect sent.route?.approver == @model.signer(report, day)?.name
+  expect sent.lines.size == items.size
+  for item in items {
+    line = sent.lines.first_where(it => it.id == @line_ids[item.label]) else panic("a line is lost")
+    expect line.expense == @entry(item).expense
+    expect line.totals == @model.totals(report, [item])
+    expect line.decision?.manager == item.verdict?.manager.name
+    expect line.decision?.reason == item.verdict?.reason
+  }
+}
