@@ -1,21 +1,24 @@
 import calls { Edit, Seen }
+import time { Date }
 import server/access_test { Customer }
 import server/scenarios { anonymous }
 import server/two_worlds
 import ../share/allowance { february, Period, usual_rates }
+import ../share/trip { Category, Expense }
 import ./account { joined, signed_in }
-import ./approvals { deciding }
+import ./approvals { deciding, SeenDay }
 import ./company { Company, hire, Person, usual_company }
 import ./expenses { Entry }
 import ./main { play }
 import ./people { invited }
 import ./rates
-import ./receipts { attaching }
+import ./receipts { attaching, bill }
 import ./report { dinner, taxi, trip_on }
 import ./reports
 
 // This fails if a user can see or change what's another's, or use what's only for staff. It finds
-// each export by itself. What's meant for everyone is listed here.
+// each export by itself. What's meant for everyone is listed here. It knows a leak by a name, so it
+// can't judge `waiting_count`, which is only a number. sequences.tests checks that for everyone.
 test "each route keeps users apart" with scenarios {
   set_time_limit(5m)
   access_test.run(play, set_up_users, [
@@ -23,6 +26,10 @@ test "each route keeps users apart" with scenarios {
     :shared("/_calls/reset/*"),
     :shared("/_calls/rates/list"),
     :shared("/_calls/expenses/colleagues"),
+
+    // Any colleague may be listed at a meal.
+    :shared_input("POST /_calls/expenses/add", "shared_with"),
+    :shared_input("POST /_calls/expenses/update", "shared_with"),
   ])
 }
 
@@ -31,13 +38,19 @@ test "each route keeps users apart" with scenarios {
 test "only finance can tell what someone's email address is" with scenarios {
   set_time_limit(5m)
   two_worlds.run(play, worlds => {
-    (admin, (bo, _)) = (signed_in("admin"), invited("bo"))
+    (admin, bo) = (signed_in("admin"), hire("bo"))
     _ = worlds.secretly_either(
       owner: admin,
-      outsiders: [bo, anonymous()],
+      outsiders: [bo.client, anonymous()],
       () => admin.post_call(Server.people.invite("Ann", "ann@example.com", :employee)),
       () => admin.post_call(Server.people.invite("Ann", "amy@example.com", :employee)),
     )
+
+    // two_worlds can't make up these calls.
+    admin.send(Server.rates.add(Period { starts: february(1), rates: usual_rates }))
+    id = bo.claim_for(2, [taxi(30)])
+    bo.take_back(id)
+    bo.client.send(attaching(bo, id, "%PDF-1.4"))
   })
 }
 
@@ -58,6 +71,7 @@ test "nobody else can tell what's in a draft" with scenarios {
         expense: taxi(30),
       })),
     )
+    for outsider in [bo, fay] { pry(outsider, ann, id, february(2), guess: dinner(250)) }
   })
 }
 
@@ -80,7 +94,27 @@ test "a manager can't tell what's in the days that didn't come to them" with sce
       })),
     )
     ann.submit(id)
+    for outsider in [bo, cy] { pry(outsider, ann, id, february(3), guess: dinner(80)) }
   })
+}
+
+// Sends the calls whose arguments have to agree, which two_worlds can't make up. The outsider knows
+// every id, and their guess at the day's expense is right in one world.
+fn pry(outsider: Person, owner: Person, id: Str, date: Date, guess: Expense) {
+  opened = owner.open(id)
+  line_id = opened.days.first_where(day => day.date == date)?.lines[0].id else panic("no such day")
+  day = Seen.of(SeenDay { report_id: id, revision: opened.summary.revision, date })
+  (client, entry) = (outsider.client, Entry { date, expense: guess })
+  replies = [
+    client.post_call(Server.receipts.attach(id, line_id, bill("%PDF-1.4"))),
+    client.post_call(Server.receipts.remove(id, line_id)),
+    client.get("/receipts/{id}/{line_id}"),
+    client.post_call(Server.expenses.update(id, line_id, Edit.of(entry, entry))),
+    client.post_call(Server.expenses.remove(id, line_id, Seen.of(guess))),
+    client.post_call(Server.approvals.decide(day, line_id, guess.amount, "")),
+    client.post_call(Server.approvals.accept_rest(day)),
+  ]
+  expect replies.all(reply => reply.status() == 404)
 }
 
 // List what a lower role may use after `except`, so that a route that's added later is refused too.
@@ -94,14 +128,17 @@ const only_for_admins = """
 fn set_up_users(name: Str) -> Customer {
   (user, signed_out, admin) = (hire(name), joined("old-{name}"), signed_in("admin"))
   expect signed_out.post("/_calls/sign_out", "").status() == 204
-  ((clerk, _), (leaver, leaver_id)) =
+  ((clerk, clerk_id), (leaver, leaver_id)) =
     (invited("clerk-{name}", :finance), invited("left-{name}", :finance))
-  admin.send(Server.rates.add(Period { starts: february(name.size), rates: usual_rates }))
   boss = hire("boss-{name}")
   office = Person { client: admin, id: "" }
+
+  // This changes nothing, so the test can send it again as anyone.
+  office.place(Person { client: clerk, id: clerk_id })
   office.place(boss, limit: 300)
   office.place(user, boss_id: boss.id)
-  write_reports(user, name)
+  admin.send(Server.rates.add(Period { starts: february(name.size), rates: usual_rates }))
+  write_reports(user, name, guests: [clerk_id, leaver_id])
   boss.client.send(deciding(boss.inbox()[0], 100, "{name} had wine"))
   boss.client.send(Server.approvals.accept_rest(Seen.of(boss.inbox()[0].which)))
   expect boss.client.send(Server.approvals.decided()).size == 2
@@ -118,11 +155,17 @@ fn set_up_users(name: Str) -> Customer {
   }
 }
 
-fn write_reports(user: Person, name: Str) {
+fn write_reports(user: Person, name: Str, guests: List<Text>) {
   id = user.draft(20, [taxi(30), taxi(40)], "{name}'s draft")
   lines = user.open(id).days[0].lines
-  entry = Entry { date: february(20), expense: taxi(30) }
-  _ = user.client.send(Server.expenses.update(id, lines[0].id, Edit.of(entry, entry)))
+  var entry = Entry { date: february(20), expense: taxi(30) }
+  for category in Category.all {
+    shared_with = if category.meal is none { [] } else { guests }
+    edited = Entry { ..entry, expense: Expense { ..taxi(30), category, shared_with } }
+    entry = user.client.send(Server.expenses.update(id, lines[0].id, Edit.of(entry, edited)))
+  }
+
+  _ = user.client.send(Server.expenses.add(id, Entry { ..entry, expense: dinner(30, guests) }))
   user.client.send(Server.expenses.remove(id, lines[1].id, Seen.of(taxi(40))))
   user.client.send(Server.receipts.remove(id, lines[0].id))
   user.client.send(attaching(user, id, "%PDF-1.4 {name}"))

@@ -6,15 +6,17 @@ import ./report { dinner }
 
 with scenarios
 
-// Makes the call that attaches this file to a report's first line.
-pub fn attaching(owner: Person, id: Str, contents: Str) -> calls.ExportCall<()> {
-  file = Upload<10_000_000> {
+pub fn bill(contents: Str) -> Upload<10_000_000> {
+  Upload<10_000_000> {
     client_file_name: "bill.pdf",
     client_content_type: "application/pdf",
     bytes: concat([contents]),
   }
+}
 
-  Server.receipts.attach(id, owner.open(id).days[0].lines[0].id, file)
+// Makes the call that attaches this file to a report's first line.
+pub fn attaching(owner: Person, id: Str, contents: Str) -> calls.ExportCall<()> {
+  Server.receipts.attach(id, owner.open(id).days[0].lines[0].id, bill(contents))
 }
 
 test "a receipt is seen by just those who see its line, and is fixed once it's submitted" {

@@ -152,11 +152,17 @@ fn Run.compare_repayments(edit self) {
 fn Run.compare_lists(edit self, who: Who) {
   (client, model) = (@people[who].client, @model)
   @compare_summaries(client.send(Server.reports.mine()), it => it.owner == who)
-  @compare_exceptions(@people[who].inbox(), (report, day) => model.waits_for(who, report, day))
+  inbox = @people[who].inbox()
+  @compare_exceptions(inbox, (report, day) => model.waits_for(who, report, day))
   @compare_exceptions(client.send(Server.approvals.decided()), (report, day) => {
     report.items_on(day).any(it => it.verdict?.manager == who)
       and not model.waits_for(who, report, day)
   })
+
+  is_manager = model.posts[who].limit is not none
+    or model.claims.any(report => report.items.any((_, it) => it.verdict?.manager == who))
+  expect client.send(Server.approvals.waiting_count())
+    == if is_manager { some(inbox.size) } else { none }
 }
 
 fn Run.compare_summaries(edit self, listed: [Summary], belongs: fn(Claim) -> Bool) {
