@@ -38,6 +38,26 @@ pub fn is_own_boss(positions: Positions, id: Str) -> Bool {
   chain_above(positions, id).any(superior => superior.id == id)
 }
 
+// `set_authority` and its rule both rely on `is_own_boss`, so this shows that it misses no circle.
+pub proof fn finds_every_circle(positions: Positions, circle: [Text]) {
+  require circle.size >= 2, circle[0] == circle[circle.size - 1], is_path_up(positions, circle)
+  claim is_own_boss(positions, circle[0])
+
+  reaches_end_of(positions, circle, chain_above(positions, circle[0]))
+}
+
+spec fn is_path_up(positions: Positions, ids: [Text]) -> Bool {
+  every i in 1..ids.size { positions.row(ids[i - 1])?.boss_id == ids[i] }
+}
+
+proof fn reaches_end_of(positions: Positions, path: [Text], chain: [Superior]) {
+  require path.size >= 2, is_path_up(positions, path), is_chain(positions, path[0], chain)
+  require if next_boss(positions, path[0], chain) is some(next) { chain.any(it => it.id == next) }
+  claim chain.any(it => it.id == path[path.size - 1])
+
+  if path.size > 2 { reaches_end_of(positions, path[..path.size - 1], chain) }
+}
+
 spec fn next_boss(positions: Positions, id: Str, chain: [Superior]) -> Text? {
   if chain.last() is some(top) { top.position.boss_id } else { positions.row(id)?.boss_id }
 }
