@@ -16,6 +16,13 @@ pub data Line { id: Text, expense: Expense, receipt: SavedFile? = none, decision
       or (made.approved < expense.amount and not made.reason.is_blank())
   }
 
+// `decide` refuses those first, so nothing else would notice if that `where` were weakened.
+pub proof fn decisions_are_fair(line: Line) {
+  claim if line.decision is some(made) {
+    made.approved <= line.expense.amount and (line.totals(true).refused == 0 or not made.reason.is_blank())
+  }
+}
+
 // `rates` is none if finance has set none for that date.
 pub data Day { date: Date, rates: Rates? = none, provided: List<Meal> = [], lines: List<Line> = [] }
 

@@ -162,3 +162,16 @@ test "nothing is submitted for a day that has no rates" {
   expect broken_rule(State {}, "ann", db => set_report(edit db, unrated))
     == "a day is submitted with finance's rates for its date"
 }
+
+// An index keeps this rule, and the store refuses a change that leaves a conflict in one.
+test "nobody claims a day in two reports" {
+  for (owner_id, second, is_refused) in [
+    ("ann", submitted(), true),
+    ("ann", draft(), false),
+    ("bo", submitted(), false),
+  ] {
+    var db = State {}
+    set_report(edit db, submitted())
+    expect db.reports.has_conflict("2", Private(owner_id, second)) == is_refused
+  }
+}
