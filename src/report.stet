@@ -5,7 +5,7 @@ import server/backend_uploads { SavedFile }
 import ../share/allowance { Meal, Rates }
 import ../share/money { Amount, Money, Totals }
 import ../share/trip { Expense, Reason, Trip }
-import ./report_rules { is_same_claim }
+import ./report_rules { has_trip_dates, is_same_claim }
 
 pub data Decision { manager_id: Text, approved: Amount, reason: Reason, at: Moment }
 
@@ -19,7 +19,8 @@ pub data Line { id: Text, expense: Expense, receipt: SavedFile? = none, decision
 // `decide` refuses those first, so nothing else would notice if that `where` were weakened.
 pub proof fn decisions_are_fair(line: Line) {
   claim if line.decision is some(made) {
-    made.approved <= line.expense.amount and (line.totals(true).refused == 0 or not made.reason.is_blank())
+    made.approved <= line.expense.amount
+      and (line.totals(true).refused == 0 or not made.reason.is_blank())
   }
 }
 
@@ -75,7 +76,8 @@ pub fn Report.remove_line(edit self, day_at: Size, line_at: Size) {
 // `decisions` has an item for each of that day's lines. A line that's already decided stays as it
 // is.
 pub fn Report.with_decisions(self, day_at: Size, decisions: [Decision?]) -> Report {
-  claim is_same_claim(self, result) and result.dates() == @dates()
+  claim is_same_claim(self, result)
+  claim has_trip_dates(result) == has_trip_dates(self)
   claim identical(result, Report { ..self, days: result.days }) and result.days.size == @days.size
   claim every i in 0..@days.size {
     identical(result.days[i], Day { ..@days[i], lines: result.days[i].lines })
