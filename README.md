@@ -10,26 +10,40 @@ That needs Node 22.15 or later. Open http://127.0.0.1:8081 and sign in. Set the 
 
 ## What's proved
 
-About the sums (src/report.stet, share/allowance.stet):
+About the sums (src/report.stet, src/shown.stet, src/reports.stet, share/allowance.stet):
 - Approved, refused and pending amounts add up to the claim, and none is negative, for every line, day and report.
-- An allowance is the daily rate less each provided meal's deduction, and never below zero. That each day is given its own rates and meals is only tested.
-- A day within its allowance is approved in full. Any other gets exactly what managers approved.
+- A day's allowance is its daily rate less the deduction for each of its provided meals, and never below zero.
+- A day within its allowance is approved in full. Any other gets exactly what managers approved. What they took off is refused, and the lines that they haven't decided are pending.
+- In a report that's sent to the page, the lines add up to their day and the days to the total, in each of those columns.
 
 About the chain (src/routing.stet):
-- A day's approver is the nearest person up the chain whose limit covers the day, who hasn't left, and who isn't the claimant or listed at one of its meals. There's none only if nobody qualifies.
+- A day's approver is the nearest person up the chain whose limit covers the day, who isn't marked as having left, and who isn't the claimant or listed at one of its meals. There's none only if nobody qualifies. That disabling someone marks them is only tested.
+
+About deciding (src/approvals.stet):
+- Every day that waits for a manager is in their list. The list's order, and that it has nothing else, are only tested.
+- A decision is taken if, and only if, it's by the day's approver, on an undecided line of the revision that they saw, for no more than was claimed, and with a reason if it's for less.
+- It saves the typed amount and reason on the chosen line, and changes no other line. Accepting a whole day approves in full just the lines that were undecided.
 
 About every mutation (src/state.stet, src/report_rules.stet). These are also checked on each write:
+- A report's days are its trip's dates, once each. The server also checks this of the reports that an earlier release saved, and won't start if one is wrong.
+- Each day is submitted with the rates that finance has set for its date, and no expense is submitted for a day that has none. The rates stay until the report is taken back.
 - Only a day's approver decides its lines, nobody decides their own claim, and a decision is final.
 - Only its owner submits a report, takes it back or changes what it claims, and they can only change a draft.
 - Only finance changes the rates or the chain, and no new boss puts someone above themselves.
 - Only finance records a repayment, once, and only when nothing is pending.
 
-Those say what can't happen. That a fair request succeeds, and saves the amount that was typed, is only tested.
+Those say what can't happen. Apart from decisions, it's only tested that a fair request succeeds, and saves what was typed.
+
+About drafts (src/privacy.stet):
+- Anyone who opens someone else's draft, even finance, gets the same answer as if it didn't exist. So do the lookups in src/access.stet for editing, deciding and receipts. That each route asks those first, and that no list or count gives a draft away, are only tested.
+
+The proofs take Stet's store and sign-in on trust. They stop at the server's reply, and say nothing of a call that panics or a disk that fails.
 
 ## What's only checked or tested
 
-- Checked on each write: a manager never approves more than a line claims, a reduction has a reason, and nobody claims a day twice.
-- Who sees what. The compiler checks that only the rules and three functions in src/access.stet can open a saved report, besides its indexes. Tests compare what outsiders are sent with and without a secret.
+- Checked on each write: nobody claims a day in two reports, and only finance sets someone else's name. So are a decision's amount and reason, in case another route ever saves one.
+- Whole histories. src/sequences.tests takes 128 runs of 100 drawn actions on both the server and a plain model, in which five people write, submit, decide and repay while the chain and the rates change. After each action it compares whether that was allowed, and everyone's lists. A plain `stet test` takes four runs. Deleting a draft, and the limits on a trip's length and last day, have only fixed tests.
+- Who else sees what. The compiler checks that only the rules and three functions in src/access.stet can open a saved report, besides its indexes. Tests compare what outsiders are sent with and without a secret. The access test notes that it can't judge `waiting_count`, a bare number, so that's compared with the model instead.
 - The screens, receipts, mail and spreadsheet, and what happens with stale screens, races, lost replies and crashes.
 
 The app takes people's word for which meals were provided and who shared them. It also trusts finance, who could invite a second account of their own and make it their boss.
