@@ -3,7 +3,7 @@ import tasks
 import server/scenarios { anonymous }
 import ../share/allowance { february }
 import ../share/money { Totals }
-import ./company { Company, usual_company }
+import ./company { Company, hire, usual_company }
 import ./expenses { Entry }
 import ./main { play }
 import ./people
@@ -130,5 +130,32 @@ test "a decision is saved once, even if the server crashes or its disk fails" {
     _ = simulate(() => same_call.post_call(reducing))
     same_call.send(reducing)
     expect ann.open(id).summary.totals == Totals { claimed: 250, approved: 99.99, refused: 150.01 }
+  })
+}
+
+test "a manager who is invited again still can't decide a meal that they shared" {
+  play(() => {
+    Company { ann, cy, fay, .. } = usual_company()
+    fay.client.send(Server.people.invite("di", "typo@example.com", :employee))
+    first_id = people.id_of(fay.client, "typo")
+    _ = ann.claim_for(2, [dinner(250, [first_id])])
+    fay.client.send(Server.people.withdraw(first_id))
+
+    di = hire("di")
+    fay.place(di, boss_id: cy.id, limit: 500)
+    fay.place(ann, boss_id: di.id)
+    expect [di, cy].map(it => it.inbox().size) == [0, 1]
+    expect di.client.send(deciding(cy.inbox()[0], 250)) fails e and e.kind is :not_found
+  })
+}
+
+test "a boss who has two accounts is skipped, whichever of them is listed at the meal" {
+  play(() => {
+    Company { ann, bo, fay, .. } = usual_company()
+    fay.client.send(Server.people.set_disabled(bo.id, true))
+    fay.client.send(Server.people.invite("bo", "bo2@example.com", :employee))
+    fay.client.send(Server.people.set_disabled(bo.id, false))
+    id = ann.claim_for(2, [dinner(250, [people.id_of(fay.client, "bo2")])])
+    expect ann.open(id).days[0].route?.approver == "cy"
   })
 }
