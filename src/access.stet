@@ -71,7 +71,7 @@ fn no_such_report() -> calls.CallError { calls.not_found("There's no such report
 pub data Referral { report_id: Text, owner_id: Text, revision: Int, trip: Trip, day: Day }
 
 pub fn waits_for(db: State, user: User, owner_id: Str, day: Day) -> Bool {
-  day.is_pending() and approver(db.positions, owner_id, day) == user.id
+  day.is_pending() and approver(db.names, db.positions, owner_id, day) == user.id
 }
 
 // This is none unless the day is submitted and pending, and this user is its approver.
@@ -80,14 +80,14 @@ pub spec fn waiting_day(db: State, user_id: Str, report_id: Str, date: Date) -> 
   saved = try inside(row)
   day = saved.days[try saved.days.find_where(it => it.date == date)]
   if saved.is_draft() or not day.is_pending() { return none }
-  if approver(db.positions, row.owner, day) != user_id { return none }
+  if approver(db.names, db.positions, row.owner, day) != user_id { return none }
   Referral { report_id, owner_id: row.owner, revision: saved.revision, trip: saved.trip, day }
 }
 
 // Returns this report's days that wait for the user, or in which they've decided a line.
 pub fn referrals(db: State, user: User, report_id: Str) -> List<Referral> {
   claim every it in result {
-    (it.day.is_exception() and approver(db.positions, it.owner_id, it.day) == user.id)
+    (it.day.is_exception() and approver(db.names, db.positions, it.owner_id, it.day) == user.id)
       or any line in it.day.lines { line.decision?.manager_id == user.id }
   }
 
@@ -131,7 +131,7 @@ pub fn report_to_decide(db: State, user: User, id: Str, date: Date) -> (Text, Re
       and found.days.find_where(day => day.date == date) == at
       and not found.is_draft()
       and found.days[at].is_exception()
-      and approver(db.positions, owner_id, found.days[at]) == user.id
+      and approver(db.names, db.positions, owner_id, found.days[at]) == user.id
   }
 
   stored = db.reports.get(id) else fail not_waiting()

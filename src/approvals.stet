@@ -52,7 +52,7 @@ export query waiting_count(user: User, db: State) -> Int? {
 
 fn waiting_days(db: State, user: User) -> List<Referral> {
   claim every it in result {
-    it.day.is_pending() and approver(db.positions, it.owner_id, it.day) == user.id
+    it.day.is_pending() and approver(db.names, db.positions, it.owner_id, it.day) == user.id
   }
 
   claim has_all_waiting(db, user.id, result)

@@ -27,7 +27,7 @@ Notices is jobs.Queue {
 
 pub fn tell_approvers(db: State, edit tx: Tx, owner_id: Str, submitted: Report) {
   for day in submitted.days.filter(day => day.is_pending()) {
-    if approver(db.positions, owner_id, day) is some(id) { tell_manager(edit tx, id) }
+    if approver(db.names, db.positions, owner_id, day) is some(id) { tell_manager(edit tx, id) }
   }
 }
 
@@ -37,8 +37,8 @@ pub fn tell_new_approvers(db: State, edit tx: Tx, officer: User, earlier: Positi
   for stored in db.reports.all_by(it => it.pending_since).values() {
     submitted = access.read_whole(officer, stored) else continue
     for day in submitted.days.filter(day => day.is_pending()) {
-      id = approver(db.positions, stored.owner, day) else continue
-      if approver(earlier, stored.owner, day) != id { tell_manager(edit tx, id) }
+      id = approver(db.names, db.positions, stored.owner, day) else continue
+      if approver(db.names, earlier, stored.owner, day) != id { tell_manager(edit tx, id) }
     }
   }
 }

@@ -1,5 +1,6 @@
 // What a saved report may hold, and how it may change. state.stet holds every mutation to these.
 import ../share/allowance { Period, period_on }
+import ./names { Names }
 import ./report { Day, Decision, Line, Report }
 import ./routing { approver, Positions }
 
@@ -73,13 +74,13 @@ pub fn ReportChange.keeps_decisions(self) -> Bool {
 }
 
 // A line is decided only in a submitted exception, by its approver, and in their own name.
-pub fn ReportChange.is_decided_by_approver(self, positions: Positions) -> Bool {
+pub fn ReportChange.is_decided_by_approver(self, names: Names, positions: Positions) -> Bool {
   @every_changed_decision((day_at, _, decision) => {
     @was is some(was)
       and not was.is_draft()
       and was.days.get(day_at) is some(day)
       and day.is_exception()
-      and approver(positions, @owner_id, day) == @user_id
+      and approver(names, positions, @owner_id, day) == @user_id
       and decision?.manager_id == @user_id
   })
 }

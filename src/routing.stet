@@ -1,6 +1,7 @@
 // Which manager an exception goes to.
 import server/store
 import ../share/money { Amount }
+import ./names { Names }
 import ./report { Day }
 
 // Someone's place in the chain. Anyone who has a limit is a manager.
@@ -88,7 +89,7 @@ spec fn may_sign(superior: Superior, claimant_id: Str, day: Day) -> Bool {
 }
 
 // Returns the id of the one manager who may decide this day, or none if nobody up the chain can.
-pub fn approver(positions: Positions, claimant_id: Str, day: Day) -> Text? {
+pub fn approver(names: Names, positions: Positions, claimant_id: Str, day: Day) -> Text? {
   // It's the nearest one who may sign.
   spec chain = chain_above(positions, claimant_id)
   claim (result is none) == every superior in chain { not may_sign(superior, claimant_id, day) }
@@ -107,6 +108,13 @@ pub fn approver(positions: Positions, claimant_id: Str, day: Day) -> Text? {
     (every line in day.lines { not line.expense.shared_with.has(id) })
       and positions.row(id)?.limit is some(limit)
       and day.spent() <= limit
+  }
+
+  // Nor can they with another account: a day never goes to someone whose name is on it.
+  claim if result is some(id) and names.row(id) is some(name) {
+    names.row(claimant_id) != name and every line in day.lines {
+      every guest_id in line.expense.shared_with { names.row(guest_id) != name }
+    }
   }
 
   chain_above(positions, claimant_id)

@@ -12,7 +12,7 @@ pub fn usual_positions() -> Positions {
 }
 
 fn anns_approver(expenses: [Expense]) -> Text? {
-  approver(usual_positions(), "ann", day_of(expenses))
+  approver(Names(), usual_positions(), "ann", day_of(expenses))
 }
 
 test "a day goes to the nearest manager whose limit covers it, to the cent" {
@@ -39,13 +39,13 @@ test "a boss who has left, or has no limit, is skipped" {
     "bo",
     each(Position { boss_id: "cy" }, Position { boss_id: "cy", limit: 300, has_left: true }),
   )
-  expect approver(positions, "ann", day_of([dinner(250)])) == "cy"
+  expect approver(Names(), positions, "ann", day_of([dinner(250)])) == "cy"
 }
 
 test "a manager's own claim never comes back to them, even if the chain is a circle" {
   var positions = usual_positions()
-  expect approver(positions, "bo", day_of([dinner(250)])) == "cy"
-  expect approver(positions, each("di", "a newcomer"), day_of([dinner(250)])) is none
+  expect approver(Names(), positions, "bo", day_of([dinner(250)])) == "cy"
+  expect approver(Names(), positions, each("di", "a newcomer"), day_of([dinner(250)])) is none
   positions.put("di", Position { boss_id: "ann", limit: 5_000 })
-  expect approver(positions, "di", day_of([dinner(2_000)])) is none
+  expect approver(Names(), positions, "di", day_of([dinner(2_000)])) is none
 }

@@ -76,7 +76,11 @@ fn status_of(db: State, owner_id: Str, saved: Report) -> Status {
   if saved.repaid_at is not none { return :repaid }
   waiting = saved.days.filter(day => day.is_pending())
   if waiting.is_empty() { return :settled }
-  if waiting.any(day => approver(db.positions, owner_id, day) is none) { :stuck } else { :waiting }
+  if waiting.any(day => approver(db.names, db.positions, owner_id, day) is none) {
+    :stuck
+  } else {
+    :waiting
+  }
 }
 
 pub fn ShownDay.new(db: State, owner_id: Str, day: Day) -> ShownDay {
@@ -131,5 +135,8 @@ fn Route.new(db: State, owner_id: Str, day: Day) -> Route {
     skipped.push(Skip { name: name_of(db, superior.id), obstacle: reason })
   }
 
-  Route { approver: approver(db.positions, owner_id, day).map(id => name_of(db, id)), skipped }
+  Route {
+    approver: approver(db.names, db.positions, owner_id, day).map(id => name_of(db, id)),
+    skipped,
+  }
 }

@@ -7,18 +7,14 @@ import server/private_rows { Private }
 import server/saved_state
 import server/store
 import ../share/allowance { Period, Rates }
+import ./names { Names }
 import ./report { Report }
 import ./report_rules { has_rates_from, ReportChange }
 import ./roles { Role }
 import ./routing { Positions }
 
-// A form shows the message that follows each `where`.
-pub type UserName = Text
-  where not it.is_blank() and it.char_count() <= 100, "Enter a name of up to 100 characters."
-
 pub type State {
-  // By user id. Show these to others, and not email addresses.
-  pub names: store.Table<Text, UserName> = store.Table(),
+  pub names: Names = store.Table(),  // Show these to others, and not email addresses.
   pub positions: Positions = store.Table(),
   pub rates: store.Table<Date, Rates> = store.Table(),  // by the day that they start
   pub reports: store.Table<Text, Private<Report>, store.InMemory, ReportIndexes> = store.Table(),
@@ -175,7 +171,7 @@ pub State is saved_state.Stored {
     proved require kept_final
 
     by_approver = reports.all_changes(before.reports, (_, was, now) => {
-      opened(tx.user_id, was, now).is_decided_by_approver(before.positions)
+      opened(tx.user_id, was, now).is_decided_by_approver(before.names, before.positions)
     })
 
     kept_by_approver = tx.keeps_rule("only its approver decides an exception", by_approver)
