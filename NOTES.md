@@ -37,6 +37,8 @@ The brief leaves these open. Each says what the app does today.
 - An exception goes to the nearest manager up the chain whose limit covers it, skipping anyone who
   shared one of that day's meals, and anyone who has left. Only that manager can decide it.
 - Nobody decides their own claim.
+- Accounts with the same name count as one person in the last two rules, since someone whose address
+  changes is invited again. Case, extra spaces and invisible characters don't make a name different.
 - A manager never approves more than a line claims, and gives a reason for approving less.
 - A decision is final.
 - Only its owner changes what a report claims, and only while it's a draft.

@@ -62,7 +62,7 @@ pub fn set_has_left(staff: Staff, edit db: State, edit tx: Tx, id: Str, has_left
 }
 
 fn set_position(staff: Staff, edit db: State, edit tx: Tx, id: Str, position: Position) {
-  earlier = copy db.positions
+  earlier = copy db
   db.positions.put(id, position)
   notices.tell_new_approvers(db, edit tx, User.of_staff(staff), earlier)
 }

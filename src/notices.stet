@@ -9,7 +9,7 @@ import server/mail
 import ./access
 import ./mail_settings { Mailer }
 import ./report { Report }
-import ./routing { approver, Positions }
+import ./routing { approver }
 import ./state { database, State }
 
 type Topic = waiting | decided(report_id: Text)
@@ -31,14 +31,15 @@ pub fn tell_approvers(db: State, edit tx: Tx, owner_id: Str, submitted: Report) 
   }
 }
 
-// Tells each manager who has gained a day since the chain was `earlier`. `officer` works in
-// finance.
-pub fn tell_new_approvers(db: State, edit tx: Tx, officer: User, earlier: Positions) {
+// Tells each manager who has gained a day since `earlier`. `officer` works in finance.
+pub fn tell_new_approvers(db: State, edit tx: Tx, officer: User, earlier: State) {
   for stored in db.reports.all_by(it => it.pending_since).values() {
     submitted = access.read_whole(officer, stored) else continue
     for day in submitted.days.filter(day => day.is_pending()) {
       id = approver(db.names, db.positions, stored.owner, day) else continue
-      if approver(db.names, earlier, stored.owner, day) != id { tell_manager(edit tx, id) }
+      if approver(earlier.names, earlier.positions, stored.owner, day) != id {
+        tell_manager(edit tx, id)
+      }
     }
   }
 }

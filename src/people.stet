@@ -6,14 +6,15 @@
 // read what's private to them. People choose their own passwords, by a link that's mailed to them.
 import calls
 import fields
-import unicode
-import server/backend { After, Staff, Tx }
+import server/backend { After, Staff, Tx, User }
 import server/members
 import server/password_reset
 import ./account
 import ./account { UserName }
 import ./account_mail
 import ./chain
+import ./names { accounts_named }
+import ./notices
 import ./roles
 import ./roles { Role }
 import ./routing { position_of }
@@ -75,16 +76,16 @@ Invitation is backend.Change {
       fail calls.invalid("Someone already has that name. Add an initial or a team.", field: "name")
     }
 
+    earlier = copy db
     db.names.put(member.id, @name)
+    notices.tell_new_approvers(db, edit tx, User.of_staff(staff), earlier)
   }
 }
 
-// People pick each other by name, so a namesake could be listed at a meal in a boss's place.
+// People pick each other by name, and the chain takes namesakes for one person.
 fn has_namesake(db: State, id: Str, name: Str) -> Bool {
-  others = db.names.all()
-    .keys()
-    .filter(other => other != id and not position_of(db.positions, other).has_left)
-  others.any(other => unicode.name_key(account.name_of(db, other)) == unicode.name_key(name))
+  others = accounts_named(db.names, name).filter(other => other != id)
+  others.any(other => not position_of(db.positions, other).has_left)
 }
 
 // Removes someone who hasn't accepted, which ends their link and frees their address. Their name

@@ -1,7 +1,7 @@
 // Which manager an exception goes to.
 import server/store
 import ../share/money { Amount }
-import ./names { Names }
+import ./names { accounts_of, is_same_person, Names }
 import ./report { Day }
 
 // Someone's place in the chain. Anyone who has a limit is a manager.
@@ -70,20 +70,26 @@ spec fn is_chain(positions: Positions, id: Str, chain: [Superior]) -> Bool {
   }
 }
 
-pub fn obstacle(superior: Superior, claimant_id: Str, day: Day) -> Obstacle? {
-  claim (result is none) == may_sign(superior, claimant_id, day)
+pub fn obstacle(names: Names, superior: Superior, claimant_id: Str, day: Day) -> Obstacle? {
+  claim (result is none) == may_sign(names, superior, claimant_id, day)
 
-  if superior.id == claimant_id { return :own_claim }
+  accounts = accounts_of(names, superior.id)
+  if accounts.has(claimant_id) { return :own_claim }
   if superior.position.has_left { return :has_left }
-  if day.lines.any(line => line.expense.shared_with.has(superior.id)) { return :shared_meal }
+  if day.lines.any(line => line.expense.shared_with.any(id => accounts.has(id))) {
+    return :shared_meal
+  }
+
   limit = superior.position.limit else return :no_limit
   if limit < day.spent() { :limit_too_low(limit) } else { none }
 }
 
-spec fn may_sign(superior: Superior, claimant_id: Str, day: Day) -> Bool {
-  superior.id != claimant_id
+spec fn may_sign(names: Names, superior: Superior, claimant_id: Str, day: Day) -> Bool {
+  not is_same_person(names, superior.id, claimant_id)
     and not superior.position.has_left
-    and (every line in day.lines { not line.expense.shared_with.has(superior.id) })
+    and (every line in day.lines {
+      every id in line.expense.shared_with { not is_same_person(names, superior.id, id) }
+    })
     and superior.position.limit is some(limit)
     and day.lines.sum(line => line.expense.amount) <= limit
 }
@@ -92,12 +98,13 @@ spec fn may_sign(superior: Superior, claimant_id: Str, day: Day) -> Bool {
 pub fn approver(names: Names, positions: Positions, claimant_id: Str, day: Day) -> Text? {
   // It's the nearest one who may sign.
   spec chain = chain_above(positions, claimant_id)
-  claim (result is none) == every superior in chain { not may_sign(superior, claimant_id, day) }
+  claim (result is none)
+    == every superior in chain { not may_sign(names, superior, claimant_id, day) }
   claim if result is some(id) {
     any i in 0..chain.size {
       chain[i].id == id
-        and may_sign(chain[i], claimant_id, day)
-        and every j in 0..i { not may_sign(chain[j], claimant_id, day) }
+        and may_sign(names, chain[i], claimant_id, day)
+        and every j in 0..i { not may_sign(names, chain[j], claimant_id, day) }
     }
   }
 
@@ -118,5 +125,5 @@ pub fn approver(names: Names, positions: Positions, claimant_id: Str, day: Day) 
   }
 
   chain_above(positions, claimant_id)
-    .first_where(superior => obstacle(superior, claimant_id, day) is none)?.id
+    .first_where(superior => obstacle(names, superior, claimant_id, day) is none)?.id
 }

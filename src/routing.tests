@@ -33,6 +33,13 @@ test "anyone who shared any of the day's meals is skipped" {
   expect anns_approver([dinner(250, shared_with: ["di", "bo", "cy"])]) is none
 }
 
+test "nobody decides the claim or the meal of another account that has their name" {
+  var names = Names()
+  names.put("bo", "Bo")
+  names.put(each("ann", "guest"), "Bo")
+  expect approver(names, usual_positions(), "ann", day_of([dinner(250, ["guest"])])) == "cy"
+}
+
 test "a boss who has left, or has no limit, is skipped" {
   var positions = usual_positions()
   positions.put(

@@ -131,7 +131,7 @@ fn ShownLine.new(db: State, line: Line, is_exception: Bool) -> ShownLine {
 fn Route.new(db: State, owner_id: Str, day: Day) -> Route {
   var skipped = List<Skip>()
   for superior in chain_above(db.positions, owner_id) {
-    reason = obstacle(superior, owner_id, day) else break
+    reason = obstacle(db.names, superior, owner_id, day) else break
     skipped.push(Skip { name: name_of(db, superior.id), obstacle: reason })
   }
 
