@@ -85,3 +85,21 @@ test "of two reports for one day that are submitted at once, only one is taken" 
     expect replies.count(reply => reply.contains("already claimed 2027-02-02")) == 1
   })
 }
+
+test "a meal that's ticked in one report can't be left out of another for that day" {
+  play(() => {
+    ann = usual_company().ann
+    (ticking, claiming) = (ann.draft(2, [taxi(30)]), ann.draft(3, [taxi(195)]))
+    _ = ann.client.send(Server.reports.change_trip(ticking, Edit.of(trip_on(2, 2), trip_on(2, 3))))
+    ann.client.send(Server.expenses.set_provided(ticking, february(3), :breakfast, true))
+
+    (first, second) = if each(true, false) { (ticking, claiming) } else { (claiming, ticking) }
+    ann.submit(first)
+    expect ann.submit(second) fails e and e.message.contains("2027-02-03")
+
+    ann.take_back(first)
+    ann.client.send(Server.expenses.set_provided(claiming, february(3), :breakfast, true))
+    for id in [first, second] { ann.submit(id) }
+    expect ann.open(claiming).summary.totals.pending == 195
+  })
+}
