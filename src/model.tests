@@ -167,8 +167,16 @@ fn Claim.allows(self, change: DraftEdit) -> Bool {
 
 fn Model.is_ready(self, report: Claim) -> Bool {
   submitted = @claims.filter(it => it.owner == report.owner and not it.is_draft())
+  if submitted.any(it => it.misses_meal_in(report) or report.misses_meal_in(it)) { return false }
   report.is_draft() and report.items.size > 0 and report.items.all((_, item) => {
     @rates_on(report, item.day) is not none and submitted.all(it => it.spent_on(item.day) == 0)
+  })
+}
+
+// Whether this claims for a day without deducting a meal that the other says was provided.
+fn Claim.misses_meal_in(self, other: Claim) -> Bool {
+  other.provided.any(((day, meal), is_provided) => {
+    is_provided and @spent_on(day) > 0 and @provided.get((day, meal)) != true
   })
 }
 

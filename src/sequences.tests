@@ -3,7 +3,7 @@
 import calls { Edit, Seen }
 import sim
 import server/scenarios { kill, start }
-import ../share/allowance { february, Period }
+import ../share/allowance { february, Meal, Period, usual_rates }
 import ../share/trip { Expense }
 import ./account { signed_in }
 import ./approvals { Exception, SeenDay }
@@ -32,13 +32,7 @@ test "the server agrees with the model, while the chain and the rates change" (s
     with scenarios {
   set_time_limit(5m)
   play(() => {
-    var run = Run {
-      people: Map.of(
-        Who.all,
-        who => (who, hire(who.name, if who is :fay { :finance } else { :employee })),
-      ),
-    }
-
+    var run = Run()
     for step in drawn_steps(seed) { run.take_step(step) }
     kill()
     start([])
@@ -47,6 +41,40 @@ test "the server agrees with the model, while the chain and the rates change" (s
       for at in 0..run.summaries.size { run.compare_report(who, at) }
     }
   })
+}
+
+// What a report says about the day on which two trips meet.
+data Overlap { has_expense: Bool, provided: List<Meal> }
+
+// The runs above seldom tick a meal on such a day.
+test "the server agrees with the model about two trips that meet" (out: Overlap, back: Overlap)
+    with scenarios {
+  set_time_limit(5m)
+  play(() => {
+    var run = Run()
+    run.take_step(Step { actor: :fay, action: :add_rates(1, usual_rates) })
+    var actions: List<Action> = [:start(2, 3), :start(3, 4)]
+    for at, overlap in [out, back] {
+      days: List<Int> = if overlap.has_expense { [2 + 2 * at, 3] } else { [2 + 2 * at] }
+      for day in days {
+        actions.push(:revise(at, :add(Item { label: "{at} {day}", day, cost: 195, guests: [] })))
+      }
+
+      for meal in Set.of(overlap.provided) { actions.push(:revise(at, :tick(3, meal, true))) }
+    }
+
+    actions += [:submit(0), :submit(1), :take_back(0), :submit(1), :submit(0)]
+    for action in actions { run.take_step(Step { actor: :ann, action }) }
+  })
+}
+
+fn Run.new() -> Run {
+  Run {
+    people: Map.of(
+      Who.all,
+      who => (who, hire(who.name, if who is :fay { :finance } else { :employee })),
+    ),
+  }
 }
 
 fn Run.take_step(edit self, step: Step) {
