@@ -58,6 +58,8 @@ The brief leaves these open. Each says what the app does today.
   ticked meals.
 - A report can be written during a trip, but is only submitted once its last day has begun somewhere
   on Earth. It needs at least one expense, and rates for each day that has one.
+- If two trips meet on a day, a meal that either report ticks has to be ticked in the one that has
+  the day's expenses. Otherwise the second can't be submitted.
 - A report can be taken back until a manager has decided a line of it, or finance has repaid it.
 - Only a breakfast, a lunch or a dinner can be shared. Sharing doesn't raise the allowance.
 - A line may have one receipt, a picture or a PDF of up to 10 MB, which is seen by whoever sees the

@@ -25,6 +25,7 @@ pub State is store.Tables
 pub data ReportIndexes {
   owner: store.Index<Text>,
   claimed_day: store.Index<(Text, Date)>,  // This is unique, so nobody claims a day twice.
+  provided_meal: store.Index<(Text, Date, Text)>,  // This leaves out drafts.
   pending_since: store.Index<Moment>,
   is_repaid: store.Index<Bool>,  // This leaves out drafts.
   decider: store.Index<Text>,
@@ -45,6 +46,7 @@ pub ReportIndexes is store.Indexes<Text, Private<Report>> {
     if saved.days.any(day => day.is_pending()) { @pending_since.add(submitted_at) }
     for day in saved.days {
       if not day.lines.is_empty() { @claimed_day.add_unique((stored.owner, day.date)) }
+      for meal in day.provided { @provided_meal.add((stored.owner, day.date, meal.name)) }
       for decision in day.lines.filter_map(line => line.decision) {
         @decider.add(decision.manager_id)
       }

@@ -1,10 +1,11 @@
 // Submitting a report, which fixes its rates and its lines, and taking it back.
 import calls { Seen }
-import time
+import time { Date }
 import server/backend { Now, Tx, User }
+import ../share/allowance { Meal }
 import ./access
 import ./notices
-import ./report { Report }
+import ./report { Day, Report }
 import ./report_rules { has_rates_from }
 import ./shown { Summary }
 import ./state { State }
@@ -49,12 +50,32 @@ pub fn why_not_submit(db: State, owner_id: Str, draft: Report, now: Moment) -> T
       return "Ask finance to set an allowance for {day.date} first."
     }
 
-    if db.reports.count_by(it => it.claimed_day, (owner_id, day.date)) > 0 {
+    if is_claimed(db, owner_id, day.date) {
       return "You've already claimed {day.date} in another report. A day's expenses go in one report."
     }
   }
 
+  for day in draft.days {
+    meal = Meal.all.first_where(it => escapes_deduction(db, owner_id, day, it)) else continue
+    return "Your reports disagree on whether {meal.name} was provided on {day.date}. Tick it in both, or in neither."
+  }
+
   none
+}
+
+fn is_claimed(db: State, owner_id: Str, date: Date) -> Bool {
+  db.reports.count_by(it => it.claimed_day, (owner_id, date)) > 0
+}
+
+// Two trips can meet on one day, and only the report that has its expenses deducts anything.
+fn escapes_deduction(db: State, owner_id: Str, day: Day, meal: Meal) -> Bool {
+  is_ticked_elsewhere =
+    db.reports.count_by(it => it.provided_meal, (owner_id, day.date, meal.name)) > 0
+  if day.provided.has(meal) {
+    is_claimed(db, owner_id, day.date) and not is_ticked_elsewhere
+  } else {
+    is_ticked_elsewhere and not day.lines.is_empty()
+  }
 }
 
 pub fn why_not_take_back(saved: Report) -> Text? {
