@@ -1,9 +1,11 @@
 import tasks
 import test_tabs { css }
 import server/scenarios
+import ./approvals { deciding }
 import ./company { Company, hire, usual_company }
 import ./main { play }
 import ./people
+import ./report { dinner }
 
 with scenarios
 
@@ -62,5 +64,19 @@ test "a disabled boss has left until they're enabled, even if their limit is edi
     expect ann.client.send(Server.chain.above_me()).map(it => it.has_left) == [true, false]
     fay.client.send(Server.people.set_disabled(bo.id, false))
     expect ann.client.send(Server.chain.above_me()).map(it => it.has_left) == [false, false]
+  })
+}
+
+test "finance gives a boss to someone who left with a day that nobody can decide" with test_tabs {
+  play(() => {
+    (Company { bo, fay, .. }, di) = (usual_company(), hire("di"))
+    _ = di.claim_for(2, [dinner(250)])
+    fay.client.send(Server.people.set_disabled(di.id, true))
+    tab = fay.client.open_tab("/chain?person={di.id}")
+    tab.type("Boss", "bo")
+    tab.click("Save")
+
+    bo.client.send(deciding(bo.inbox()[0], 250))
+    expect fay.client.send(Server.chain.everyone()).all(it => it.id != di.id)
   })
 }
