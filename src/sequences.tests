@@ -88,6 +88,7 @@ fn Run.take_step(edit self, step: Step) {
   }
 
   @compare_repayments()
+  @compare_chain()
   for who in @present() {
     @compare_lists(who)
     if @summaries.size > 0 { @compare_report(who, @summaries.size - 1) }
@@ -175,6 +176,18 @@ fn Run.compare_repayments(edit self) {
     listed = @people[:fay].client.send(Server.repayments.list(with_repaid))
     @compare_summaries(listed, it => not it.is_draft() and (with_repaid or not it.is_repaid))
   }
+}
+
+// Finance has to be able to reach everyone whose boss or limit can still matter.
+fn Run.compare_chain(self) {
+  needed = Who.all.filter(who => {
+    not @model.posts[who].has_left
+      or @model.posts.any((_, post) => post.boss == who)
+      or @model.claims.any(it => it.owner == who and @model.status(it) is :waiting | :stuck)
+  })
+
+  listed = @people[:fay].client.send(Server.chain.everyone()).filter(it => it.name != "Admin")
+  expect listed.map(it => it.id) == needed.map(who => @people[who].id)
 }
 
 fn Run.compare_lists(edit self, who: Who) {
