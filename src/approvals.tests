@@ -159,3 +159,19 @@ test "a boss who has two accounts is skipped, whichever of them is listed at the
     expect ann.open(id).days[0].route?.approver == "cy"
   })
 }
+
+test "a day that was just decided is listed, though 30 newer reports were decided before it" {
+  set_time_limit(2m)
+  play(() => {
+    Company { ann, bo, fay, .. } = usual_company()
+    fay.place(fay, boss_id: bo.id)
+    oldest = ann.claim_for(1, [dinner(250)])
+    for claimant in [ann, fay] {
+      for day in 2..=16 { _ = claimant.claim_for(day, [dinner(250)]) }
+    }
+
+    for shown in bo.inbox().reversed() { bo.client.send(deciding(shown, 250)) }
+    recent = bo.client.send(Server.approvals.decided())
+    expect recent.size == 30 and recent[0].which.report_id == oldest
+  })
+}
