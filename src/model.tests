@@ -49,6 +49,7 @@ pub data Model {
   posts: Map<Who, Post> = Map.of(Who.all, who => (who, Post {})),
   rates: Map<Int, Rates> = Map(),
   claims: List<Claim> = [],
+  decisions: List<(Who, Size)> = [],  // who decided in which report, with the earliest first
 }
 
 // ## What's owed, and who decides
@@ -182,6 +183,7 @@ fn Claim.misses_meal_in(self, other: Claim) -> Bool {
 
 // Takes an action that's allowed.
 pub fn Model.apply(edit self, actor: Who, action: Action) {
+  if action is :decide(at, _, _, _) | :accept_rest(at, _) { @decisions.push((actor, at)) }
   match action {
     :start(first, last) => @claims.push(Claim { owner: actor, first, last })
     :revise(at, change) => @claims[at].apply(change)

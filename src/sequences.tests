@@ -195,10 +195,18 @@ fn Run.compare_lists(edit self, who: Who) {
   @compare_summaries(client.send(Server.reports.mine()), it => it.owner == who)
   inbox = @people[who].inbox()
   @compare_exceptions(inbox, (report, day) => model.waits_for(who, report, day))
-  @compare_exceptions(client.send(Server.approvals.decided()), (report, day) => {
+  decided = client.send(Server.approvals.decided())
+  @compare_exceptions(decided, (report, day) => {
     report.items_on(day).any(it => it.verdict?.manager == who)
       and not model.waits_for(who, report, day)
   })
+
+  last_decided = decided.map(shown => {
+    model.decisions.find_last_where(it => it == (who, @position(shown.which.report_id)))
+      else panic("they decided nothing in it")
+  })
+
+  expect last_decided == last_decided.sorted().reversed()
 
   is_manager = model.posts[who].limit is not none
     or model.claims.any(report => report.items.any((_, it) => it.verdict?.manager == who))
