@@ -45,8 +45,8 @@ export query waiting(user: User, db: State) -> List<Exception> {
 
 // This is none for someone who has no signing limit and has never decided anything.
 export query waiting_count(user: User, db: State) -> Int? {
-  is_manager = db.positions.get(user.id)?.limit is not none
-    or db.reports.count_by(it => it.decider, user.id) > 0
+  is_manager =
+    db.positions.get(user.id)?.limit is not none or not recently_decided(db, user).is_empty()
   if is_manager { waiting_days(db, user).size } else { none }
 }
 
@@ -77,13 +77,16 @@ spec fn has_all_waiting(db: State, user_id: Str, listed: [Referral]) -> Bool {
   }
 }
 
-// Gives the newest reports first.
+// Gives first the report in which they last decided something.
 export query decided(user: User, db: State) -> List<Exception> {
-  ids = db.reports.all_with_key(it => it.decider, user.id).reversed().limit(recent_reports).keys()
-  referrals = ids.flat_map(id => access.referrals(db, user, id))
+  referrals = recently_decided(db, user).flat_map(id => access.referrals(db, user, id))
   referrals
     .filter(it => not access.waits_for(db, user, it.owner_id, it.day))
     .map(it => Exception(db, it))
+}
+
+fn recently_decided(db: State, user: User) -> List<Text> {
+  db.reports.all_by(it => it.last_decided).under(user.id).reversed().limit(recent_reports).keys()
 }
 
 // Accepts one line, or reduces it to as little as nothing.

@@ -28,7 +28,7 @@ pub data ReportIndexes {
   provided_meal: store.Index<(Text, Date, Text)>,  // This leaves out drafts.
   pending_since: store.Index<Moment>,
   is_repaid: store.Index<Bool>,  // This leaves out drafts.
-  decider: store.Index<Text>,
+  last_decided: store.Index<(Text, Moment)>,  // for each manager who has decided a line
 }
 
 pub ReportIndexes is store.Indexes<Text, Private<Report>> {
@@ -47,10 +47,12 @@ pub ReportIndexes is store.Indexes<Text, Private<Report>> {
     for day in saved.days {
       if not day.lines.is_empty() { @claimed_day.add_unique((stored.owner, day.date)) }
       for meal in day.provided { @provided_meal.add((stored.owner, day.date, meal.name)) }
-      for decision in day.lines.filter_map(line => line.decision) {
-        @decider.add(decision.manager_id)
-      }
     }
+
+    decisions = saved.days.flat_map(day => day.lines.filter_map(line => line.decision))
+    var latest = Map<Text, Moment>()
+    for made in decisions.sorted_by(it => it.at) { latest[made.manager_id] = made.at }
+    for manager_id, at in latest { @last_decided.add((manager_id, at)) }
   }
 }
 
