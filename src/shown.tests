@@ -3,6 +3,7 @@ import calls { Edit }
 import test_tabs { css }
 import server/scenarios { becomes_true, wait }
 import ../share/allowance { february, Period, usual_rates }
+import ./approvals { deciding }
 import ./company { Company, usual_company }
 import ./expenses
 import ./main { play }
@@ -172,5 +173,15 @@ test "each day of a trip has the rates that applied on it" with test_tabs {
     tab = ann.client.open_tab("/reports/{id}")
     expect tab.texts(css(".sum span")) == ["Allowance", "$200.00", "Allowance", "$230.00"]
     expect tab.texts(css(".stats dd")) == ["$220.00", "$220.00", "$0.00", "$0.00"]
+  })
+}
+
+test "the employee sees a manager's reason, even if nothing was taken off" with test_tabs {
+  play(() => {
+    Company { ann, bo, .. } = usual_company()
+    id = ann.claim_for(2, [dinner(250)])
+    bo.client.send(deciding(bo.inbox()[0], 250, "Just this once"))
+    expect ann.client.open_tab("/reports/{id}").texts(css(".decision"))
+      == ["bo accepted this on Mar 1, 2027: Just this once"]
   })
 }
