@@ -185,3 +185,17 @@ test "the employee sees a manager's reason, even if nothing was taken off" with 
       == ["bo accepted this on Mar 1, 2027: Just this once"]
   })
 }
+
+test "whatever was approved, every screen that has the line gives the reason" with test_tabs {
+  play(() => {
+    Company { ann, bo, fay, .. } = usual_company()
+    address: Text = "/reports/{ann.claim_for(2, [dinner(250)])}"
+    bo.client.send(deciding(bo.inbox()[0], each(0, 0.01, 249.99, 250), "Ask first"))
+    tabs = [
+      ann.client.open_tab(address),
+      fay.client.open_tab(address),
+      bo.client.open_tab("/approvals?show=decided"),
+    ]
+    for tab in tabs { expect tab.has_text(css(".decision"), ": Ask first") }
+  })
+}
