@@ -57,7 +57,10 @@ view DecisionNote(decision: ShownDecision, totals: Totals) {
       "{decision.manager} refused {dollars(totals.refused)} on {@when}: {decision.reason}"
     </small>
   } else {
-    <small class="decision success">"{decision.manager} accepted this on {@when}"</small>
+    <small class="decision success">
+      "{decision.manager} accepted this on {@when}"
+      if not decision.reason.is_blank() { ": {decision.reason}" }
+    </small>
   }
 }
 
