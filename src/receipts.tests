@@ -1,5 +1,5 @@
 import test_tabs { css }
-import server/scenarios
+import server/scenarios { wait }
 import ./company { Company, Person, usual_company }
 import ./main { play }
 import ./report { dinner }
@@ -46,5 +46,20 @@ test "an employee attaches a receipt, and removes it" with test_tabs {
     expect ann.client.get(tab.attribute("Receipt", "href") else "").body == "%PDF-1.4"
     tab.click("Remove the receipt for Steakhouse")
     expect not tab.is_visible("Receipt")
+  })
+}
+
+test "a removal that arrives late doesn't delete a newer receipt" with test_tabs {
+  play(() => {
+    ann = usual_company().ann
+    id = ann.draft(2, [dinner(250)])
+    ann.client.send(attaching(ann, id, "%PDF-1.4 blurred"))
+    laptop = ann.client.open_tab("/reports/{id}")
+    laptop.set_network(:late_request(5s))
+    laptop.click("Remove the receipt for Steakhouse")
+    ann.client.send(attaching(ann, id, "%PDF-1.4 sharp"))
+    wait(10s)
+    line_id = ann.open(id).days[0].lines[0].id
+    expect ann.client.get("/receipts/{id}/{line_id}").body == "%PDF-1.4 sharp"
   })
 }
