@@ -50,6 +50,7 @@ test "only finance can tell what someone's email address is" with scenarios {
     admin.send(Server.rates.add(Period { starts: february(1), rates: usual_rates }))
     id = bo.claim_for(2, [taxi(30)])
     bo.take_back(id)
+    bo.client.send(Server.receipts.remove(id, bo.open(id).days[0].lines[0].id, Seen.of(none)))
     bo.client.send(attaching(bo, id, "%PDF-1.4"))
   })
 }
@@ -107,7 +108,7 @@ fn pry(outsider: Person, owner: Person, id: Str, date: Date, guess: Expense) {
   (client, entry) = (outsider.client, Entry { date, expense: guess })
   replies = [
     client.post_call(Server.receipts.attach(id, line_id, bill("%PDF-1.4"))),
-    client.post_call(Server.receipts.remove(id, line_id)),
+    client.post_call(Server.receipts.remove(id, line_id, Seen.of(none))),
     client.get("/receipts/{id}/{line_id}"),
     client.post_call(Server.expenses.update(id, line_id, Edit.of(entry, entry))),
     client.post_call(Server.expenses.remove(id, line_id, Seen.of(guess))),
@@ -167,7 +168,7 @@ fn write_reports(user: Person, name: Str, guests: List<Text>) {
 
   _ = user.client.send(Server.expenses.add(id, Entry { ..entry, expense: dinner(30, guests) }))
   user.client.send(Server.expenses.remove(id, lines[1].id, Seen.of(taxi(40))))
-  user.client.send(Server.receipts.remove(id, lines[0].id))
+  user.client.send(Server.receipts.remove(id, lines[0].id, Seen.of(none)))
   user.client.send(attaching(user, id, "%PDF-1.4 {name}"))
   _ = user.client.get("/receipts/{id}/{lines[0].id}")
   user.submit(id)

@@ -1,5 +1,5 @@
 // A picture or a PDF that backs up one line. Whoever may see the line may see its receipt.
-import calls { Upload }
+import calls { Seen, Upload }
 import server/backend { After, Request, Tx, User }
 import server/backend_uploads { SavedFile }
 import server/http
@@ -30,7 +30,11 @@ NewReceipt is backend_uploads.Change {
   }
 }
 
-export mutation remove(user: User, edit db: State, id: Text, line_id: Text) {
+// `seen` is the receipt's hash.
+export mutation remove(user: User, edit db: State, id: Text, line_id: Text, seen: Seen<Text?>) {
+  draft = access.own_draft(db, user, id)
+  (day_at, line_at) = draft.find_line(line_id)
+  seen.check_unchanged(draft.days[day_at].lines[line_at].receipt?.file.sha256)
   set_receipt(edit db, user, id, line_id, none)
 }
 

@@ -32,7 +32,7 @@ pub data ShownLine {
   key id: Text,
   expense: Expense,
   shared_with: List<Colleague>,
-  has_receipt: Bool,
+  receipt_hash: Text?,
   totals: Totals,
   decision: ShownDecision?,
 }
@@ -118,7 +118,7 @@ fn ShownLine.new(db: State, line: Line, is_exception: Bool) -> ShownLine {
     id: line.id,
     expense: line.expense,
     shared_with: line.expense.shared_with.map(id => Colleague { id, name: name_of(db, id) }),
-    has_receipt: line.receipt is not none,
+    receipt_hash: line.receipt?.file.sha256,
     totals: line.totals(is_exception),
     decision: line.decision.map(made => ShownDecision {
       manager: name_of(db, made.manager_id),

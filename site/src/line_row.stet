@@ -20,7 +20,7 @@ pub view LineRow(report_id: Text, line: ShownLine, day: ShownDay, children: view
         if not line.shared_with.is_empty() {
           " with {line.shared_with.map(it => it.name).join(", ")}"
         }
-        if line.has_receipt {
+        if line.receipt_hash is not none {
           " · "
           <a href="/receipts/{report_id}/{line.id}" target="_blank" rel="external">"Receipt"</a>
         }

@@ -1,4 +1,5 @@
 // Attaches a receipt to a draft's line, or removes the one that it has.
+import calls
 import icons { Icon }
 import uploads
 import ../../src/receipts
@@ -15,14 +16,15 @@ action attach(file: File, report_id: Text, line_id: Text) {
 }
 
 pub view ReceiptButton(report_id: Text, line: ShownLine) {
+  live decision = calls.deciding_on(line.receipt_hash)
   live name = line.expense.description
 
-  if line.has_receipt {
+  if line.receipt_hash is not none {
     <button
       class="ghost icon small"
       aria-label="Remove the receipt for {@name}"
       data-tip="Remove the receipt"
-      on.click={await Server.receipts.remove(report_id, line.id)}
+      on.click={await Server.receipts.remove(report_id, line.id, @decision.seen)}
     >
       <Icon name={icons.file_x}/>
     </button>
