@@ -1,45 +1,13 @@
 #!/usr/bin/env python3
 """Enters the largest allowed report in the built server, and reads it back after a restart."""
-import contextlib, datetime, json, os, subprocess, time, urllib.request, uuid
 from decimal import Decimal
+from serving import RATES, date, running_server, signed_in
 
-URL = os.environ["URL"]
-ADMIN = {"ADMIN_EMAIL": "admin@example.com", "ADMIN_PASSWORD": "a long test password"}
 DAYS, LINES = 92, 500
-browser = urllib.request.build_opener(
-    urllib.request.ProxyHandler({}), urllib.request.HTTPCookieProcessor()
-)
-
-
-def call(name, **arguments):
-    headers = {"content-type": "application/json", "origin": URL, "idempotency-key": uuid.uuid4().hex}
-    request = urllib.request.Request(f"{URL}/_calls/{name}", json.dumps(arguments).encode(), headers)
-    return json.loads(browser.open(request, timeout=30).read() or "null")
-
-
-@contextlib.contextmanager
-def running_server():
-    server = subprocess.Popen([os.environ["PROGRAM"]], env=os.environ | ADMIN)
-    try:
-        for _ in range(300):
-            with contextlib.suppress(OSError):
-                browser.open(f"{URL}/healthz", timeout=5)
-                break
-            time.sleep(0.1)
-        yield
-    finally:
-        server.kill()
-        server.wait()
-
-
-def date(day):
-    return str(datetime.date(2020, 1, 1) + datetime.timedelta(day))
-
 
 with running_server():
-    call("account/sign_in", email=ADMIN["ADMIN_EMAIL"], password=ADMIN["ADMIN_PASSWORD"])
-    rates = {"daily": 200, "breakfast": 15, "lunch": 20, "dinner": 40}
-    call("rates/add", period={"starts": date(0), "rates": rates})
+    call = signed_in("admin").call
+    call("rates/add", period={"starts": date(0), "rates": RATES})
     trip = {"purpose": "Tour", "destination": "Asia", "first_day": date(0), "last_day": date(DAYS - 1)}
     report_id = call("reports/start", trip=trip)
     expense = {"category": "other", "description": "旅" * 120, "amount": 999_999.99}

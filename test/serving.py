@@ -1,0 +1,46 @@
+"""Starts the built server for the scripts in this folder, and calls it as the page would."""
+import contextlib, datetime, json, os, subprocess, time, urllib.request, uuid
+
+URL = os.environ["URL"]
+PASSWORD = "a long test password"
+SETTINGS = {"ADMIN_EMAIL": "admin@example.com", "ADMIN_PASSWORD": PASSWORD, "SMTP": "log"}
+LOG = "server.log"
+RATES = {"daily": 200, "breakfast": 15, "lunch": 20, "dinner": 40}
+
+
+class Browser:
+    def __init__(self):
+        self.opener = urllib.request.build_opener(
+            urllib.request.ProxyHandler({}), urllib.request.HTTPCookieProcessor()
+        )
+
+    def call(self, export, **arguments):
+        headers = {"content-type": "application/json", "origin": URL, "idempotency-key": uuid.uuid4().hex}
+        request = urllib.request.Request(f"{URL}/_calls/{export}", json.dumps(arguments).encode(), headers)
+        return json.loads(self.opener.open(request, timeout=30).read() or "null")
+
+
+def signed_in(name):
+    browser = Browser()
+    browser.call("account/sign_in", email=f"{name}@example.com", password=PASSWORD)
+    return browser
+
+
+@contextlib.contextmanager
+def running_server():
+    with open(LOG, "a") as log:
+        server = subprocess.Popen([os.environ["PROGRAM"]], env=os.environ | SETTINGS, stdout=log, stderr=log)
+    try:
+        for _ in range(300):
+            with contextlib.suppress(OSError):
+                Browser().opener.open(f"{URL}/healthz", timeout=5)
+                break
+            time.sleep(0.1)
+        yield
+    finally:
+        server.kill()
+        server.wait()
+
+
+def date(day):
+    return str(datetime.date(2020, 1, 1) + datetime.timedelta(day))
