@@ -1,0 +1,61 @@
+#!/usr/bin/env python3
+"""Has one employee save all that they can, and checks that their colleagues can still work."""
+import re, time
+from pathlib import Path
+from urllib.error import HTTPError
+from serving import LOG, PASSWORD, RATES, Browser, date, running_server, signed_in
+
+COLLEAGUES = 1_000
+
+
+def hire(admin, name, boss_id=None, limit=None):
+    earlier = len(Path(LOG).read_text())
+    admin.call("people/invite", name=name, email=f"{name}@example.com", role="employee")
+    for _ in range(300):
+        if link := re.search(r"/reset#([\w.~-]+)\W", Path(LOG).read_text()[earlier:]):
+            break
+        time.sleep(0.1)
+    Browser().call("reset/set_password", code=link[1], password=PASSWORD)
+    [their_id] = [person["id"] for person in admin.call("people/list") if person["name"] == name]
+    change = {"was": {"boss_id": None, "limit": None}, "now": {"boss_id": boss_id, "limit": limit}}
+    admin.call("chain/set_authority", id=their_id, change=change)
+    return signed_in(name), their_id
+
+
+def count_until_refused(tries, attempt):
+    """Returns how many attempts succeeded, or None if they all did."""
+    for count in range(tries):
+        try:
+            attempt(count)
+        except HTTPError as refusal:
+            if refusal.code != 400:
+                raise
+            return count
+
+
+def start(employee, day):
+    trip = {"purpose": "Tour", "destination": "Asia", "first_day": date(day), "last_day": date(day)}
+    return employee.call("reports/start", trip=trip)
+
+
+def claim(employee, day, dinners, guests):
+    """Submits a report with as many of these dinners as fit."""
+    report_id = start(employee, day)
+    dinner = {"category": "dinner", "description": "Banquet", "amount": 250, "shared_with": guests}
+    entry = {"date": date(day), "expense": dinner}
+    count_until_refused(dinners, lambda _: employee.call("expenses/add", id=report_id, entry=entry))
+    employee.call("submitting/submit", seen=employee.call("reports/one", id=report_id)["summary"])
+
+
+with running_server():
+    admin = signed_in("admin")
+    admin.call("rates/add", period={"starts": date(0), "rates": RATES})
+    bo, bo_id = hire(admin, "bo", limit=1_000_000)
+    (ann, _), (cy, _) = hire(admin, "ann", bo_id), hire(admin, "cy", bo_id)
+    for number in range(COLLEAGUES):
+        admin.call("people/invite", name=f"Colleague {number}", email=f"{number}@example.com", role="employee")
+    guests = [it["id"] for it in ann.call("expenses/colleagues") if it["name"].startswith("Colleague")]
+
+    count_until_refused(150, lambda day: claim(ann, day, 10, guests))
+    claim(cy, 0, 1, [])
+    assert bo.call("approvals/waiting")[-1]["employee"] == "cy"
