@@ -23,7 +23,6 @@ def hire(admin, name, boss_id=None, limit=None):
 
 
 def count_until_refused(tries, attempt):
-    """Returns how many attempts succeeded, or None if they all did."""
     for count in range(tries):
         try:
             attempt(count)
@@ -31,6 +30,7 @@ def count_until_refused(tries, attempt):
             if refusal.code != 400:
                 raise
             return count
+    return tries
 
 
 def start(employee, day):
@@ -39,12 +39,13 @@ def start(employee, day):
 
 
 def claim(employee, day, dinners, guests):
-    """Submits a report with as many of these dinners as fit."""
+    """Submits a report with as many of these dinners as fit, and returns how many did."""
     report_id = start(employee, day)
     dinner = {"category": "dinner", "description": "Banquet", "amount": 250, "shared_with": guests}
     entry = {"date": date(day), "expense": dinner}
-    count_until_refused(dinners, lambda _: employee.call("expenses/add", id=report_id, entry=entry))
+    added = count_until_refused(dinners, lambda _: employee.call("expenses/add", id=report_id, entry=entry))
     employee.call("submitting/submit", seen=employee.call("reports/one", id=report_id)["summary"])
+    return added
 
 
 with running_server():
@@ -56,6 +57,14 @@ with running_server():
         admin.call("people/invite", name=f"Colleague {number}", email=f"{number}@example.com", role="employee")
     guests = [it["id"] for it in ann.call("expenses/colleagues") if it["name"].startswith("Colleague")]
 
-    count_until_refused(150, lambda day: claim(ann, day, 10, guests))
+    # Every list that an employee can add to has an end.
+    limits = {
+        "guests": claim(ann, 0, 10, guests) * len(guests),
+        "lines": claim(ann, 1, 600, guests[:4]),
+        "pending": 2 + count_until_refused(150, lambda day: claim(ann, 2 + day, 10, guests)),
+        "drafts": count_until_refused(150, lambda day: start(bo, day)),
+    }
+    assert limits == {"guests": 2_000, "lines": 500, "pending": 50, "drafts": 50}, limits
+
     claim(cy, 0, 1, [])
     assert bo.call("approvals/waiting")[-1]["employee"] == "cy"
