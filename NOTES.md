@@ -53,7 +53,10 @@ The brief leaves these open. Each says what the app does today.
 - All amounts are in US dollars. A line, a rate or a limit is at most $1,000,000.
 - Rates apply from their first day until the next ones start. A draft follows them as they change.
 - A pending day follows the chain as it is now, so a new boss or limit moves it at once.
-- A trip is at most 92 days long, and a report has at most 500 lines.
+- A trip is at most 92 days long, and a report has at most 500 lines, whose meals list at most 2,000
+  colleagues in all.
+- Someone who has 50 drafts can't start another. Someone who has 50 pending reports can't submit
+  another that needs a manager.
 - A trip can't be changed to leave out a day that has expenses. A day that's left out loses its
   ticked meals.
 - A report can be written during a trip, but is only submitted once its last day has begun somewhere

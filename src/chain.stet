@@ -20,10 +20,9 @@ fn member(db: State, id: Str) -> Member {
 // Someone who has left is listed only while they're somebody's boss, or have a pending day.
 export query everyone(_: Staff, db: State) -> List<Member> {
   bosses = Set.of(db.positions.all().values().filter_map(position => position.boss_id))
-  claimants = Set.of(db.reports.all_by(it => it.pending_since).map(row => row.value().owner))
   members = db.names.all().keys().map(id => member(db, id))
   members
-    .filter(it => not it.has_left or bosses.has(it.id) or claimants.has(it.id))
+    .filter(it => not it.has_left or bosses.has(it.id) or db.pending_count(it.id) > 0)
     .sorted_by(it => it.name[..])
 }
 

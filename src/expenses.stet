@@ -12,6 +12,7 @@ import ./state { State }
 
 // A report is one row, and all of it is saved again at each change.
 const max_lines = 500
+const max_guests = 2_000  // at all of its meals together
 
 pub data Entry { date: Date, expense: Expense }
 
@@ -28,6 +29,7 @@ export mutation add(user: User, edit db: State, edit tx: Tx, id: Text, entry: En
   check_sharing(db, user, entry.expense)
   line_id = tx.new_id()
   add_line(edit draft, entry.date, Line { id: line_id, expense: entry.expense })
+  check_guest_count(draft)
   db.revise(user.id, id, draft)
   line_id
 }
@@ -53,6 +55,7 @@ export mutation update(
     add_line(edit draft, entry.date, edited)
   }
 
+  check_guest_count(draft)
   db.revise(user.id, id, draft)
   entry
 }
@@ -96,6 +99,14 @@ fn add_line(edit draft: Report, date: Date, line: Line) {
   }
 
   draft.days[day_at].lines.push(line)
+}
+
+fn check_guest_count(draft: Report) {
+  if draft.days.sum(day => day.lines.sum(line => line.expense.shared_with.size)) > max_guests {
+    fail calls.invalid(
+      "A report's meals can list at most {max_guests.with_commas()} colleagues in all."
+    )
+  }
 }
 
 fn check_sharing(db: State, user: User, expense: Expense) {

@@ -12,6 +12,9 @@ import ./submitting { why_not_take_back }
 
 const max_trip_days = 92
 
+// For each person. Their submitted reports are limited by the calendar.
+const max_drafts = 50
+
 pub data ShownReport {
   summary: Summary,
   days: List<ShownDay>,
@@ -44,6 +47,10 @@ export query one(user: User, db: State, id: Text) -> ShownReport {
 }
 
 export mutation start(user: User, edit db: State, edit tx: Tx, trip: Trip) -> Text {
+  if db.reports.count_by(it => it.draft_owner, user.id) >= max_drafts {
+    fail calls.invalid("You have too many drafts. Submit or delete some first.")
+  }
+
   id = tx.new_id()
   db.reports.insert(id, Private(user.id, Report { trip, days: days_of(trip, []) }))
   id

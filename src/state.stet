@@ -24,6 +24,8 @@ pub State is store.Tables
 
 pub data ReportIndexes {
   owner: store.Index<Text>,
+  draft_owner: store.Index<Text>,
+  pending_owner: store.Index<Text>,
   claimed_day: store.Index<(Text, Date)>,  // This is unique, so nobody claims a day twice.
   provided_meal: store.Index<(Text, Date, Text)>,  // This leaves out drafts.
   pending_since: store.Index<Moment>,
@@ -41,9 +43,14 @@ pub ReportIndexes is store.Indexes<Text, Private<Report>> {
 
     @owner.add(stored.owner)
     saved = stored.read_for_index(@claimed_day)
+    if saved.is_draft() { @draft_owner.add(stored.owner) }
     submitted_at = saved.submitted_at else return
     @is_repaid.add(saved.repaid_at is not none)
-    if saved.days.any(day => day.is_pending()) { @pending_since.add(submitted_at) }
+    if saved.days.any(day => day.is_pending()) {
+      @pending_since.add(submitted_at)
+      @pending_owner.add(stored.owner)
+    }
+
     for day in saved.days {
       if not day.lines.is_empty() { @claimed_day.add_unique((stored.owner, day.date)) }
       for meal in day.provided { @provided_meal.add((stored.owner, day.date, meal.name)) }
@@ -72,6 +79,11 @@ pub fn State.pending_ids(self) -> List<Text> {
   }
 
   @reports.all_by(it => it.pending_since).keys()
+}
+
+// Returns how many of this person's submitted reports have a pending day.
+pub fn State.pending_count(self, owner_id: Str) -> Int {
+  @reports.count_by(it => it.pending_owner, owner_id)
 }
 
 // Gives the earliest first.

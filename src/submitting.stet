@@ -13,6 +13,9 @@ import ./state { State }
 // The server doesn't know where a traveler is, and no time zone is further ahead of UTC than this.
 const furthest_ahead = 14h
 
+// For each person, since a manager is sent all that waits for them at once.
+const max_pending_reports = 50
+
 export mutation submit(user: User, now: Now, edit db: State, edit tx: Tx, seen: Seen<Summary>) {
   id = seen.value.id
   draft = access.own_draft(db, user, id)
@@ -43,6 +46,10 @@ pub fn why_not_submit(db: State, owner_id: Str, draft: Report, now: Moment) -> T
 
   if draft.trip.last_day > time.date(now + furthest_ahead) {
     return "You can submit this report on the last day of the trip, or later."
+  }
+
+  if claimed.any(day => day.is_pending()) and db.pending_count(owner_id) >= max_pending_reports {
+    return "You already have {max_pending_reports} reports waiting. Submit this one once another is decided."
   }
 
   for day in claimed {

@@ -38,11 +38,25 @@ def start(employee, day):
     return employee.call("reports/start", trip=trip)
 
 
-def claim(employee, day, dinners, guests):
+def dinner(day, guests, amount=250):
+    expense = {"category": "dinner", "description": "Banquet", "amount": amount, "shared_with": guests}
+    return {"date": date(day), "expense": expense}
+
+
+def add_guests_later(employee, day, dinners, guests):
+    """Returns how many of a draft's dinners could be edited to list these guests."""
+    report_id = start(employee, day)
+    change = {"was": dinner(day, []), "now": dinner(day, guests)}
+    lines = [employee.call("expenses/add", id=report_id, entry=change["was"]) for _ in range(dinners)]
+    return count_until_refused(
+        dinners, lambda at: employee.call("expenses/update", id=report_id, line_id=lines[at], change=change)
+    )
+
+
+def claim(employee, day, dinners, guests, amount=250):
     """Submits a report with as many of these dinners as fit, and returns how many did."""
     report_id = start(employee, day)
-    dinner = {"category": "dinner", "description": "Banquet", "amount": 250, "shared_with": guests}
-    entry = {"date": date(day), "expense": dinner}
+    entry = dinner(day, guests, amount)
     added = count_until_refused(dinners, lambda _: employee.call("expenses/add", id=report_id, entry=entry))
     employee.call("submitting/submit", seen=employee.call("reports/one", id=report_id)["summary"])
     return added
@@ -60,11 +74,15 @@ with running_server():
     # Every list that an employee can add to has an end.
     limits = {
         "guests": claim(ann, 0, 10, guests) * len(guests),
+        "guests by editing": add_guests_later(cy, 1, 10, guests) * len(guests),
         "lines": claim(ann, 1, 600, guests[:4]),
         "pending": 2 + count_until_refused(150, lambda day: claim(ann, 2 + day, 10, guests)),
         "drafts": count_until_refused(150, lambda day: start(bo, day)),
     }
-    assert limits == {"guests": 2_000, "lines": 500, "pending": 50, "drafts": 50}, limits
+    assert list(limits.values()) == [2_000, 2_000, 500, 50, 50], limits
+
+    # A day within the allowance needs no manager, so it's still taken.
+    claim(ann, 200, 1, [], amount=20)
 
     claim(cy, 0, 1, [])
     assert bo.call("approvals/waiting")[-1]["employee"] == "cy"
