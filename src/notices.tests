@@ -42,3 +42,17 @@ test "a manager is mailed when a change to the chain brings them a day" {
     expect mail_counts(since) == [0, 1, 1]
   })
 }
+
+test "submitting a report again and again doesn't flood its manager's mailbox" {
+  play(() => {
+    (ann, since) = (usual_company().ann, checkpoint())
+    id = ann.claim_for(2, [dinner(250)])
+    for _ in 0..10 {
+      wait(1s)
+      ann.take_back(id)
+      ann.submit(id)
+    }
+
+    expect mail_counts(since) == [0, 1, 0]
+  })
+}
