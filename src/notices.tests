@@ -56,3 +56,22 @@ test "submitting a report again and again doesn't flood its manager's mailbox" {
     expect mail_counts(since) == [0, 1, 0]
   })
 }
+
+test "however fast days come, a manager gets one mail in five minutes, and hears of the last" {
+  play(() => {
+    (Company { ann, bo, cy, fay }, since) = (usual_company(), checkpoint())
+    (gap, is_rerouted) = (each(1s, 70s, 4m), each(false, true))
+    for day in 1..=8 {
+      wait(gap)
+      if is_rerouted { fay.place(ann, boss_id: cy.id) }
+      _ = ann.claim_for(day, [dinner(250)])
+      if is_rerouted { fay.place(ann, boss_id: bo.id) }
+    }
+
+    after_last = checkpoint()
+    wait(10m)
+    times = since.outgoing_calls("MAIL bo@example.com").map(it => it.at)
+    expect every i in 1..times.size { Duration.from_ms(times[i] - times[i - 1]) >= 5m }
+    expect after_last.outgoing_calls("MAIL bo@example.com").size == 1
+  })
+}
