@@ -12,6 +12,9 @@ import ./report { Report }
 import ./routing { approver }
 import ./state { database, State }
 
+// A manager's mail is held this long, so that an employee can't flood them by submitting again.
+const gathering_time = 5m
+
 type Topic = waiting | decided(report_id: Text)
 
 data Notice { user_id: Text, topic: Topic }
@@ -62,6 +65,9 @@ pub fn send_all() {
 }
 
 fn send(mailer: Mailer, site_url: Href, job: jobs.Job<Notice>) {
+  time_left = job.added_at + gathering_time - Clock.now()
+  if job.value.topic is :waiting and time_left > 0s { fail jobs.again_in(time_left) }
+
   member = database.members().get(job.value.user_id) else return
   if member.disabled { return }
   address =

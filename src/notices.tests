@@ -7,9 +7,9 @@ import ./report { dinner, taxi }
 
 with scenarios
 
-// Returns how many mails Ann, Bo and Cy have been sent.
+// Returns how many mails Ann, Bo and Cy have been sent, once any that are held have gone.
 fn mail_counts(since: Checkpoint) -> List<Size> {
-  wait(20s)
+  wait(5m + 20s)
   ["ann", "bo", "cy"].map(name => since.outgoing_calls("MAIL {name}@example.com").size)
 }
 
