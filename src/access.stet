@@ -105,6 +105,10 @@ pub fn referrals(db: State, user: User, report_id: Str) -> List<Referral> {
       or day.lines.any(line => line.decision?.manager_id == user.id)
   })
 
+  prove every day in saved.days {
+    if waits_for(db, user, stored.owner, day) { days.has(day) }
+  }
+
   days.map(day => Referral {
     report_id,
     owner_id: stored.owner,

@@ -102,10 +102,14 @@ fn add_line(edit draft: Report, date: Date, line: Line) {
 }
 
 fn check_guest_count(draft: Report) {
-  if draft.days.sum(day => day.lines.sum(line => line.expense.shared_with.size)) > max_guests {
-    fail calls.invalid(
-      "A report's meals can list at most {max_guests.with_commas()} colleagues in all."
-    )
+  // With a nested `sum` here, the prover loses the rules for `update`.
+  var guests = 0
+  for day in draft.days {
+    for line in day.lines { guests += line.expense.shared_with.size }
+  }
+
+  if guests > max_guests {
+    fail calls.invalid("A report's meals can list at most {max_guests} colleagues in all.")
   }
 }
 

@@ -26,22 +26,20 @@ NewReceipt is backend_uploads.Change {
       fail calls.invalid("A receipt has to be a JPEG, a PNG or a PDF.")
     }
 
-    set_receipt(edit db, user, @id, @line_id, file)
+    var draft = access.own_draft(db, user, @id)
+    (day_at, line_at) = draft.find_line(@line_id)
+    draft.set_line(day_at, line_at, Line { ..draft.days[day_at].lines[line_at], receipt: file })
+    db.revise(user.id, @id, draft)
   }
 }
 
 // `seen` is the receipt's hash.
 export mutation remove(user: User, edit db: State, id: Text, line_id: Text, seen: Seen<Text?>) {
-  draft = access.own_draft(db, user, id)
-  (day_at, line_at) = draft.find_line(line_id)
-  seen.check_unchanged(draft.days[day_at].lines[line_at].receipt?.file.sha256)
-  set_receipt(edit db, user, id, line_id, none)
-}
-
-fn set_receipt(edit db: State, user: User, id: Str, line_id: Str, receipt: SavedFile?) {
   var draft = access.own_draft(db, user, id)
   (day_at, line_at) = draft.find_line(line_id)
-  draft.set_line(day_at, line_at, Line { ..draft.days[day_at].lines[line_at], receipt })
+  line = draft.days[day_at].lines[line_at]
+  seen.check_unchanged(line.receipt?.file.sha256)
+  draft.set_line(day_at, line_at, Line { ..line, receipt: none })
   db.revise(user.id, id, draft)
 }
 

@@ -25,11 +25,13 @@ pub State is store.Tables
 pub data ReportIndexes {
   owner: store.Index<Text>,
   draft_owner: store.Index<Text>,
-  pending_owner: store.Index<Text>,
+
+  // These leave out drafts.
   claimed_day: store.Index<(Text, Date)>,  // This is unique, so nobody claims a day twice.
-  provided_meal: store.Index<(Text, Date, Text)>,  // This leaves out drafts.
+  provided_meal: store.Index<(Text, Date, Text)>,
+  pending_owner: store.Index<Text>,
   pending_since: store.Index<Moment>,
-  is_repaid: store.Index<Bool>,  // This leaves out drafts.
+  is_repaid: store.Index<Bool>,
   last_decided: store.Index<(Text, Moment)>,  // for each manager who has decided a line
 }
 
