@@ -43,6 +43,19 @@ test "a manager is mailed when a change to the chain brings them a day" {
   })
 }
 
+test "a manager is mailed when a guest turns out not to be them" {
+  play(() => {
+    (Company { ann, bo, fay, .. }, since) = (usual_company(), checkpoint())
+    fay.client.send(Server.people.set_disabled(bo.id, true))
+    fay.client.send(Server.people.invite("bo", "bob@example.com", :employee))
+    fay.client.send(Server.people.set_disabled(bo.id, false))
+    _ = ann.claim_for(2, [dinner(250, [people.id_of(fay.client, "bob")])])
+    expect mail_counts(since) == [0, 0, 1]
+    fay.client.send(Server.people.invite("bob", "bob@example.com", :employee))
+    expect mail_counts(since) == [0, 1, 1]
+  })
+}
+
 test "submitting a report again and again doesn't flood its manager's mailbox" {
   play(() => {
     (ann, since) = (usual_company().ann, checkpoint())
