@@ -1,20 +1,38 @@
 # Notes
 
 ## Open questions
-The brief leaves these open. Each says what the app does today.
+The brief leaves these open. Each says what the app does today. **Settle the first two before it's
+used for real money.**
 
-1. **What does a signing limit have to cover?** The whole day's total, and not just the part over
+1. **Who checks a finance officer's own claim?** Nobody has to. The brief lets finance set the rates
+   and the chain, and also says that nobody decides their own claim. One officer alone can raise a
+   day's rate to $1,000,000, submit, remove that rate, and mark their report as repaid. They can also
+   move their pending day to a boss of their choice, or to a second account under another name. The
+   alternative is that a second officer or an admin confirms an officer's report before it's repaid,
+   which a company with only one couldn't do.
+2. **Can a report be taken back while finance is paying it?** Yes, if no manager had to decide it.
+   Finance pays first and records it afterward. If it's taken back between the two, they're told that
+   there's no such report, and it can come back looking unpaid. The alternative is that finance locks
+   a report before paying, or that one with nothing pending can't be taken back.
+3. **What does a signing limit have to cover?** The whole day's total, and not just the part over
    the allowance, since the manager signs for every line of that day. A manager may also reduce a
    day to less than its allowance.
-2. **Is an exception a line or a day?** A day. If lines went up one by one, a large bill could be
+4. **Is an exception a line or a day?** A day. If lines went up one by one, a large bill could be
    split to stay under a limit, and a boss who shared the dinner could sign for the taxi that the
    dinner pushed over the allowance.
-3. **Who decides when nobody up the chain can?** Nobody. The day stays pending, and finance is shown
+5. **Who decides when nobody up the chain can?** Nobody. The day stays pending, and finance is shown
    it until they change a boss or a limit. So the person at the top needs someone above them, such as
    a board member, before their own exceptions can be decided.
-4. **Do hotels and fares count against the allowance?** Yes, every line does.
-5. **Can a forgotten receipt be claimed later?** Only by taking the report back before anyone has
+6. **Do hotels and fares count against the allowance?** Yes, every line does.
+7. **Can a forgotten receipt be claimed later?** Only by taking the report back before anyone has
    decided or repaid it. A second report for the same day is refused, since it could dodge a limit.
+8. **Does anyone confirm who shared a meal, or which were provided?** No. An employee can skip a strict
+   boss by listing them, or keep a friendly one by leaving them off. The alternative is to show
+   people the meals at which they're listed, and to let a manager pass a day up.
+9. **Should a day wait for a manager who hasn't accepted their invitation?** It does, and finance sees
+   it as "With a manager". The alternative is to skip them until they have.
+10. **May a receipt's photo say where it was taken?** It's passed on as it came, so the manager and
+    finance can read any location in it. The alternative is to strip that, and lose the original.
 
 ## Who may see and do what
 - **An employee** writes, submits and takes back their own reports. They see the rates, their
@@ -36,7 +54,7 @@ The brief leaves these open. Each says what the app does today.
 - Nothing on a day that's over its allowance is approved until a manager approves it.
 - An exception goes to the nearest manager up the chain whose limit covers it, skipping anyone who
   shared one of that day's meals, and anyone who has left. Only that manager can decide it.
-- Nobody decides their own claim.
+- Nobody decides a line of their own claim. Question 1 says how finance can get around that.
 - Accounts with the same name count as one person in the last two rules, since someone whose address
   changes is invited again. Case, extra spaces and invisible characters don't make a name different.
 - A manager never approves more than a line claims, and gives a reason for approving less.
@@ -68,6 +86,10 @@ The brief leaves these open. Each says what the app does today.
 - A line may have one receipt, a picture or a PDF of up to 10 MB, which is seen by whoever sees the
   line. Each person can store 5 GB of them.
 - A meal that's both ticked as provided and claimed is pointed out, but not refused.
-- A manager is mailed when a day comes to them, and an employee when managers have finished with
-  their report. The mail has only a link.
-- Nobody can be invited under a current colleague's name, since people pick each other by name.
+- A manager is mailed five minutes after a day comes to them, once for all that came meanwhile. An
+  employee is mailed when managers have finished with their report. The mail has only a link.
+- "Recently decided" has the 30 reports in which a manager last decided something, latest first.
+- Someone who has left stays on the Chain screen while they're a boss or have a pending day.
+- Nobody can be invited under a current colleague's name, since people pick each other by name. A
+  new colleague who takes the name of one who left is skipped wherever that person would be. Every
+  admin who comes from ADMIN_EMAIL is called "Admin", so those count as one person too.

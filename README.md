@@ -1,6 +1,6 @@
 # Per Diem
 
-A web app for travel expenses, written in Stet. Employees list what they spent on each day of a trip, and tick the meals that were provided. A day within its allowance is approved at once. Any other goes to the nearest manager who can sign for it, who accepts or reduces each line. The employee sees what will be repaid and why, and finance records the repayment. NOTES.md has the rules and the open questions.
+A web app for travel expenses, written in Stet. Employees list what they spent on each day of a trip, and tick the meals that were provided. A day within its allowance is approved at once. Any other goes to the nearest manager who can sign for it, who accepts or reduces each line. The employee sees what will be repaid and why, and finance records the repayment. NOTES.md has the rules and the open questions, two of which need an answer before it's used for real money.
 
 ## Starting it
 
@@ -18,6 +18,7 @@ About the sums (src/report.stet, src/shown.stet, src/reports.stet, share/allowan
 
 About the chain (src/routing.stet):
 - A day's approver is the nearest person up the chain whose limit covers the day, who isn't marked as having left, and who isn't the claimant or listed at one of its meals. There's none only if nobody qualifies. That disabling someone marks them is only tested.
+- A day never goes to an account that has the claimant's name or a guest's. That case, extra spaces and invisible characters are ignored is only tested. A second account under another name isn't recognized.
 
 About deciding (src/approvals.stet):
 - Every day that waits for a manager is in their list. The list's order, and that it has nothing else, are only tested.
@@ -27,7 +28,7 @@ About deciding (src/approvals.stet):
 About every mutation (src/state.stet, src/report_rules.stet). These are also checked on each write:
 - A report's days are its trip's dates, once each. The server also checks this of the reports that an earlier release saved, and won't start if one is wrong.
 - Each day is submitted with the rates that finance has set for its date, and no expense is submitted for a day that has none. The rates stay until the report is taken back.
-- Only a day's approver decides its lines, nobody decides their own claim, and a decision is final.
+- Only a day's approver decides its lines, no account decides a line of its own claim, and a decision is final.
 - Only its owner submits a report, takes it back or changes what it claims, and they can only change a draft.
 - Only finance changes the rates or the chain, and no new boss puts someone above themselves.
 - Only finance records a repayment, once, and only when nothing is pending.
@@ -37,16 +38,18 @@ Those say what can't happen. Apart from decisions, it's only tested that a fair 
 About drafts (src/privacy.stet):
 - Anyone who opens someone else's draft, even finance, gets the same answer as if it didn't exist. So do the lookups in src/access.stet for editing, deciding and receipts. That each route asks those first, and that no list or count gives a draft away, are only tested.
 
-The proofs take Stet's store and sign-in on trust. They stop at the server's reply, and say nothing of a call that panics or a disk that fails.
+The proofs take Stet's store and sign-in on trust. They stop at the server's reply, and say nothing of a call that panics or runs out of memory, or of a disk that fails.
 
 ## What's only checked or tested
 
 - Checked on each write: nobody claims a day in two reports, and only finance sets someone else's name. So are a decision's amount and reason, in case another route ever saves one.
 - Whole histories. src/sequences.tests takes 128 runs of 100 drawn actions on both the server and a plain model, in which five people write, submit, decide and repay while the chain and the rates change. After each action it compares whether that was allowed, and everyone's lists. A plain `stet test` takes four runs. Deleting a draft, and the limits on a trip's length and last day, have only fixed tests.
+- That a meal which is ticked in one report is deducted in another for the same day. That's checked when the second is submitted, and compared with the model.
+- The limits on what one employee can save. test/flooding.py reaches each of them in a company of 1,000. Nothing limits a manager's list as a whole.
 - Who else sees what. The compiler checks that only the rules and three functions in src/access.stet can open a saved report, besides its indexes. Tests compare what outsiders are sent with and without a secret. The access test notes that it can't judge `waiting_count`, a bare number, so that's compared with the model instead.
 - The screens, receipts, mail and spreadsheet, and what happens with stale screens, races, lost replies and crashes.
 
-The app takes people's word for which meals were provided and who shared them. It also trusts finance, who could invite a second account of their own and make it their boss.
+The app takes people's word for which meals were provided and who shared them. It also trusts finance with their own claims: no proof stops an officer from raising the allowance for their own trip, choosing their own approver, or recording their own repayment.
 
     stet prove --thorough
     stet test --thorough --scripts    # also needs Chromium and Python 3
