@@ -55,7 +55,7 @@ used for real money.**
 - An exception goes to the nearest manager up the chain whose limit covers it, skipping anyone who
   shared one of that day's meals, and anyone who has left. Only that manager can decide it.
 - Nobody decides a line of their own claim. Question 1 says how finance can get around that.
-- Accounts with the same name count as one person in the last two rules, since someone whose address
+- Accounts with the same name count as one person in the two rules above, since someone whose address
   changes is invited again. Case, extra spaces and invisible characters don't make a name different.
 - A manager never approves more than a line claims, and gives a reason for approving less.
 - A decision is final.
