@@ -1,8 +1,7 @@
 # Notes
 
 ## Open questions
-The brief leaves these open. Each says what the app does today. **Settle the first two before it's
-used for real money.**
+TICKET.md answers these. Each says what the app does until that's carried out.
 
 1. **Who checks a finance officer's own claim?** Nobody has to. The brief lets finance set the rates
    and the chain, and also says that nobody decides their own claim. One officer alone can raise a
@@ -14,25 +13,6 @@ used for real money.**
    Finance pays first and records it afterward. If it's taken back between the two, they're told that
    there's no such report, and it can come back looking unpaid. The alternative is that finance locks
    a report before paying, or that one with nothing pending can't be taken back.
-3. **What does a signing limit have to cover?** The whole day's total, and not just the part over
-   the allowance, since the manager signs for every line of that day. A manager may also reduce a
-   day to less than its allowance.
-4. **Is an exception a line or a day?** A day. If lines went up one by one, a large bill could be
-   split to stay under a limit, and a boss who shared the dinner could sign for the taxi that the
-   dinner pushed over the allowance.
-5. **Who decides when nobody up the chain can?** Nobody. The day stays pending, and finance is shown
-   it until they change a boss or a limit. So the person at the top needs someone above them, such as
-   a board member, before their own exceptions can be decided.
-6. **Do hotels and fares count against the allowance?** Yes, every line does.
-7. **Can a forgotten receipt be claimed later?** Only by taking the report back before anyone has
-   decided or repaid it. A second report for the same day is refused, since it could dodge a limit.
-8. **Does anyone confirm who shared a meal, or which were provided?** No. An employee can skip a strict
-   boss by listing them, or keep a friendly one by leaving them off. The alternative is to show
-   people the meals at which they're listed, and to let a manager pass a day up.
-9. **Should a day wait for a manager who hasn't accepted their invitation?** It does, and finance sees
-   it as "With a manager". The alternative is to skip them until they have.
-10. **May a receipt's photo say where it was taken?** It's passed on as it came, so the manager and
-    finance can read any location in it. The alternative is to strip that, and lose the original.
 
 ## Who may see and do what
 - **An employee** writes, submits and takes back their own reports. They see the rates, their
@@ -70,7 +50,14 @@ used for real money.**
 ## Other rules
 - All amounts are in US dollars. A line, a rate or a limit is at most $1,000,000.
 - Rates apply from their first day until the next ones start. A draft follows them as they change.
+- Every line counts against the allowance, including hotels and fares.
+- An exception is a whole day, and not a line, so that a bill can't be split to stay under a limit.
+- A signing limit has to cover the day's total, and not just the part over the allowance. A manager
+  may reduce a day to less than its allowance.
 - A pending day follows the chain as it is now, so a new boss or limit moves it at once.
+- A day that nobody up the chain can decide stays pending, and finance is shown it until they change
+  a boss or a limit. So the person at the top needs someone above them, such as a board member.
+- A day waits for a manager who hasn't accepted their invitation, and shows as "With a manager".
 - A trip is at most 92 days long, and a report has at most 500 lines, whose meals list at most 2,000
   colleagues in all.
 - Someone who has 50 drafts can't start another. Someone who has 50 pending reports can't submit
@@ -82,9 +69,12 @@ used for real money.**
 - If two trips meet on a day, a meal that either report ticks has to be ticked in the one that has
   the day's expenses. Otherwise the second can't be submitted.
 - A report can be taken back until a manager has decided a line of it, or finance has repaid it.
+- A forgotten expense can only be added by taking back the report that claims its day.
 - Only a breakfast, a lunch or a dinner can be shared. Sharing doesn't raise the allowance.
+- Nobody confirms who shared a meal, or which meals were provided.
 - A line may have one receipt, a picture or a PDF of up to 10 MB, which is seen by whoever sees the
   line. Each person can store 5 GB of them.
+- A receipt is passed on as it came, so the manager and finance can read any location in a photo.
 - A meal that's both ticked as provided and claimed is pointed out, but not refused.
 - A manager is mailed five minutes after a day comes to them, once for all that came meanwhile. An
   employee is mailed when managers have finished with their report. The mail has only a link.
