@@ -1,14 +1,16 @@
 // The people in most scenes.
 import calls { Edit, Seen }
 import server/scenarios { TestClient }
-import ../share/allowance { february, Period, usual_rates }
+import ../share/allowance { february, Period, Rates, usual_rates }
 import ../share/money { Amount }
 import ../share/trip { Expense }
+import ./account { signed_in }
 import ./approvals { Exception }
 import ./chain { Authority }
 import ./expenses { Entry }
 import ./people { invited }
 import ./rates
+import ./repayments
 import ./report { trip_on }
 import ./reports { ShownReport }
 import ./roles { Role }
@@ -25,6 +27,16 @@ pub fn hire(name: Str, role: Role = :employee) -> Person {
   Person { client, id }
 }
 
+// Invites them again under the same name. Both accounts can then sign in.
+pub fn Person.second_account(edit self, role: Role) -> Person {
+  (admin, name) = (signed_in("admin"), @client.send(Server.account.my_name()))
+  admin.send(Server.people.set_disabled(@id, true))
+  (client, id) = invited("{name}2", role, known_as: " {name.upper_ascii()}")
+  admin.send(Server.people.set_disabled(@id, false))
+  @client = signed_in(name)
+  Person { client, id }
+}
+
 pub fn usual_company() -> Company {
   (ann, bo, cy, fay) = (hire("ann"), hire("bo"), hire("cy"), hire("fay", :finance))
   fay.client.send(Server.rates.add(Period { starts: february(1), rates: usual_rates }))
@@ -38,6 +50,13 @@ pub fn Person.place(self, other: Person, boss_id: Text? = none, limit: Amount? =
   saved = @client.send(Server.chain.everyone()).first_where(it => it.id == other.id)?.authority
   change = Edit.of(saved else panic("they aren't listed"), Authority { boss_id, limit })
   _ = @client.send(Server.chain.set_authority(other.id, change))
+}
+
+// Adds a daily rate from that day of February, with the usual deductions.
+pub fn Person.add_rate(self, day: Int, daily: Amount) -> Period {
+  period = Period { starts: february(day), rates: Rates { ..usual_rates, daily } }
+  @client.send(Server.rates.add(period))
+  period
 }
 
 // Writes a report for one day of February, and returns its id.
@@ -65,6 +84,10 @@ pub fn Person.claim_for(self, day: Int, spent: [Expense], purpose: Str = "Trade 
 
 pub fn Person.take_back(self, id: Str) {
   @client.send(Server.submitting.take_back(Seen.of(@open(id).summary)))
+}
+
+pub fn Person.mark_repaid(self, id: Str) {
+  @client.send(Server.repayments.mark_repaid(Seen.of(@open(id).summary)))
 }
 
 pub fn Person.inbox(self) -> List<Exception> { @client.send(Server.approvals.waiting()) }

@@ -1,8 +1,11 @@
 import test_tabs { css }
 import server/scenarios { anonymous }
+import ../share/allowance { february }
 import ./approvals { deciding }
-import ./company { Company, usual_company }
+import ./company { Company, Person, usual_company }
+import ./expenses
 import ./main { play }
+import ./rates
 import ./report { dinner, taxi }
 
 with scenarios
@@ -60,5 +63,33 @@ test "the spreadsheet is only for finance, and has each submitted report's total
       == ["ann,Trade fair,2027-02-02,2027-02-02,250.00,150.55,69.45,30.00,"]
     expect bo.client.get("/repayments.csv").status() == 403
     expect anonymous().get("/repayments.csv").status() == 401
+  })
+}
+
+// Submits $4,800 for a day with lunch provided, under a rate that's there for just that long.
+fn claim_at_a_raised_rate(officer: Person) -> Text {
+  raised = officer.add_rate(3, 5_000)
+  id = officer.draft(3, [taxi(4_800)])
+  officer.client.send(Server.expenses.set_provided(id, february(3), :lunch, true))
+  officer.submit(id)
+  officer.client.send(Server.rates.remove(Seen.of(raised)))
+  id
+}
+
+test "an officer who passed her own claim can't repay it, and can still take it back" {
+  play(() => {
+    fay = usual_company().fay
+    id = claim_at_a_raised_rate(fay)
+    expect fay.mark_repaid(id) fails e and e.kind is :forbidden
+    expect fay.open(id).summary.totals.approved == 4_800
+    fay.take_back(id)
+  })
+}
+
+test "an officer can't repay what she claimed from her other account" {
+  play(() => {
+    var fay = usual_company().fay
+    id = fay.second_account(:employee).claim_for(2, [taxi(90)])
+    expect fay.mark_repaid(id) fails e and e.kind is :forbidden
   })
 }
