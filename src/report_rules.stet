@@ -1,6 +1,6 @@
 // What a saved report may hold, and how it may change. state.stet holds every mutation to these.
 import ../share/allowance { Period, period_on }
-import ./names { Names }
+import ./names { accounts_of, Names }
 import ./report { Day, Decision, Line, Report }
 import ./routing { approver, Positions }
 
@@ -89,6 +89,12 @@ pub fn ReportChange.is_decided_by_approver(self, names: Names, positions: Positi
 pub fn ReportChange.is_repaid_properly(self, is_finance: Bool) -> Bool {
   @was?.repaid_at == @now?.repaid_at
     or (is_finance and @was is some(was) and was.repaid_at is none and was.is_settled())
+}
+
+fn ReportChange.is_payment_step(self) -> Bool { @was?.repaid_at != @now?.repaid_at }
+
+pub fn ReportChange.owner_handles_no_payment(self, names: Names) -> Bool {
+  not @is_payment_step() or not accounts_of(names, @user_id).has(@owner_id)
 }
 
 // `is_allowed` gets the position of a line's day, and its decision before and after. Lines are

@@ -202,6 +202,13 @@ pub State is saved_state.Stored {
     kept_repaid_once =
       tx.keeps_rule("only finance repays, once, when nothing is pending", repaid_once)
     proved require kept_repaid_once
+
+    paid_by_another = reports.all_changes(before.reports, (_, was, now) => {
+      opened(tx.user_id, was, now).owner_handles_no_payment(before.names)
+    })
+
+    kept_paid_by_another = tx.keeps_rule("nobody handles their own payment", paid_by_another)
+    proved require kept_paid_by_another
   }
 
   // This runs after every change too, and at a start, on the rows that another release saved.

@@ -129,6 +129,20 @@ test "only finance repays, once, when nothing is pending" {
     == rule
 }
 
+test "nobody handles their own payment" {
+  (was, now) = (decided("bo"), Report { ..decided("bo"), repaid_at: Moment.epoch() })
+  var before = State {}
+  for (id, name) in [("fay", "Fay"), ("fay2", " FAY"), ("ann", "Ann")] {
+    before.names.put(id, name)
+  }
+
+  for (owner_id, is_hers) in [("fay", true), ("fay2", true), ("ann", false)] {
+    before.reports.put("1", Private(owner_id, was))
+    broken = broken_rule(before, "fay", db => db.reports.put("1", Private(owner_id, now)))
+    expect broken == if is_hers { some("nobody handles their own payment") } else { none }
+  }
+}
+
 // Makes a draft for a trip from February 2 to 4, whose days have these dates.
 fn draft_with_days(dates: [Int]) -> Report {
   Report { trip: trip_on(2, 4), days: dates.map(day => Day { date: february(day) }) }
