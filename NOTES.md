@@ -3,13 +3,7 @@
 ## Open questions
 TICKET.md answers these. Each says what the app does until that's carried out.
 
-1. **Who checks a finance officer's own claim?** Nobody has to. The brief lets finance set the rates
-   and the chain, and also says that nobody decides their own claim. One officer alone can raise a
-   day's rate to $1,000,000, submit, remove that rate, and mark their report as repaid. They can also
-   move their pending day to a boss of their choice, or to a second account under another name. The
-   alternative is that a second officer or an admin confirms an officer's report before it's repaid,
-   which a company with only one couldn't do.
-2. **Can a report be taken back while finance is paying it?** Yes, if no manager had to decide it.
+1. **Can a report be taken back while finance is paying it?** Yes, if no manager had to decide it.
    Finance pays first and records it afterward. If it's taken back between the two, they're told that
    there's no such report, and it can come back looking unpaid. The alternative is that finance locks
    a report before paying, or that one with nothing pending can't be taken back.
@@ -34,8 +28,9 @@ TICKET.md answers these. Each says what the app does until that's carried out.
 - Nothing on a day that's over its allowance is approved until a manager approves it.
 - An exception goes to the nearest manager up the chain whose limit covers it, skipping anyone who
   shared one of that day's meals, and anyone who has left. Only that manager can decide it.
-- Nobody decides a line of their own claim. Question 1 says how finance can get around that.
-- Accounts with the same name count as one person in the two rules above, since someone whose address
+- Nobody decides a line of their own claim.
+- Nobody records the repayment of their own report. If finance has nobody else, the report waits.
+- Accounts with the same name count as one person in the three rules above, since someone whose address
   changes is invited again. Case, extra spaces and invisible characters don't make a name different.
 - A manager never approves more than a line claims, and gives a reason for approving less.
 - A decision is final.

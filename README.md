@@ -49,7 +49,9 @@ The proofs take Stet's store and sign-in on trust. They stop at the server's rep
 - Who else sees what. The compiler checks that only the rules and three functions in src/access.stet can open a saved report, besides its indexes. Tests compare what outsiders are sent with and without a secret. The access test notes that it can't judge `waiting_count`, a bare number, so that's compared with the model instead.
 - The screens, receipts, mail and spreadsheet, and what happens with stale screens, races, lost replies and crashes.
 
-The app takes people's word for which meals were provided and who shared them. A receipt's photo keeps any location that's in it, which the manager and finance can read. The app also trusts finance with their own claims: no proof stops an officer from raising the allowance for their own trip, choosing their own approver, or recording their own repayment.
+The app takes people's word for which meals were provided and who shared them. A receipt's photo keeps any location that's in it, which the manager and finance can read.
+
+An officer can still raise the allowance for their own trip or choose their own approver, but someone else then has to pay it. That doesn't stop two officers acting together, or an admin with a second account under another name.
 
     stet prove --thorough
     stet test --thorough --scripts    # also needs Chromium and Python 3

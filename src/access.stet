@@ -6,6 +6,7 @@ import server/backend { User }
 import server/private_rows { Private }
 import ../share/allowance { period_on }
 import ../share/trip { Trip }
+import ./names { accounts_of, is_same_person }
 import ./report { Day, Report }
 import ./roles { Role }
 import ./routing { approver }
@@ -64,6 +65,25 @@ fn with_current_rates(db: State, saved: Report) -> Report {
 
 // A stranger gets the same answer whether or not the report exists.
 fn no_such_report() -> calls.CallError { calls.not_found("There's no such report.") }
+
+// ## Payments
+
+pub fn may_pay(db: State, user: User, owner_id: Str) -> Bool {
+  claim result
+    == (user.role >= Role.finance.rank() and not is_same_person(db.names, user.id, owner_id))
+
+  is_finance(user) and not accounts_of(db.names, user.id).has(owner_id)
+}
+
+// Returns the owner's id, and their report.
+pub fn report_to_pay(db: State, user: User, id: Str) -> (Text, Report) {
+  (owner_id, saved) = whole_report(db, user, id)
+  if not may_pay(db, user, owner_id) {
+    fail calls.forbidden("This is your own report, so someone else has to pay it.")
+  }
+
+  (owner_id, saved)
+}
 
 // ## A manager's days
 

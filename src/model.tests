@@ -149,7 +149,7 @@ pub fn Model.allows(self, actor: Who, action: Action) -> Bool {
       @waits_for(actor, @claims[at], item.day) and item.verdict is none and is_fair
     }
     :accept_rest(at, day) => @waits_for(actor, @claims[at], day)
-    :repay(at) => actor is :fay and @status(@claims[at]) is :settled
+    :repay(at) => actor is :fay and @claims[at].owner != actor and @status(@claims[at]) is :settled
     :place(who, some(boss), _) => actor is :fay and boss != who and not @above(boss).has(who)
     :place(_, none, _) | :set_left(_, _) | :remove_rates(_, _) => actor is :fay
     :add_rates(starts, _) => actor is :fay and not @rates.has(starts)

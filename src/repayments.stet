@@ -11,6 +11,18 @@ import ./report { Report }
 import ./shown { Summary }
 import ./state { database, State }
 
+// What someone may do about a report's payment. An officer's own is `left_to_others`.
+pub type Offer = no_step | left_to_others | finish
+
+pub fn offer_to(db: State, user: User, owner_id: Str, saved: Report) -> Offer {
+  if not access.is_finance(user) or saved.is_draft() or saved.repaid_at is not none {
+    return :no_step
+  }
+
+  if not access.may_pay(db, user, owner_id) { return :left_to_others }
+  if saved.is_settled() { :finish } else { :no_step }
+}
+
 export query list(staff: Staff, db: State, with_repaid: Bool) -> List<Summary> {
   summaries(db, User.of_staff(staff), with_repaid)
 }
@@ -29,7 +41,7 @@ fn summaries(db: State, user: User, with_repaid: Bool) -> List<Summary> {
 
 export mutation mark_repaid(staff: Staff, now: Now, edit db: State, seen: Seen<Summary>) {
   id = seen.value.id
-  (owner_id, saved) = access.whole_report(db, User.of_staff(staff), id)
+  (owner_id, saved) = access.report_to_pay(db, User.of_staff(staff), id)
   if saved.repaid_at is not none { fail calls.invalid("This report has already been repaid.") }
   if not saved.is_settled() {
     fail calls.invalid("This report can't be repaid until all of it is decided.")

@@ -1,6 +1,7 @@
 import test_tabs { css }
 import server/scenarios { anonymous }
 import ../share/allowance { february }
+import ./account { signed_in }
 import ./approvals { deciding }
 import ./company { Company, Person, usual_company }
 import ./expenses
@@ -91,5 +92,19 @@ test "an officer can't repay what she claimed from her other account" {
     var fay = usual_company().fay
     id = fay.second_account(:employee).claim_for(2, [taxi(90)])
     expect fay.mark_repaid(id) fails e and e.kind is :forbidden
+  })
+}
+
+test "an admin is told that someone else has to pay their report, and an officer can"
+    with test_tabs {
+  play(() => {
+    (fay, admin) = (usual_company().fay, Person { client: signed_in("admin"), id: "" })
+    id = admin.claim_for(2, [taxi(60)])
+    tab = admin.client.open_tab("/reports/{id}")
+    expect tab.texts(css(".alert"))
+      == ["This is your own report, so someone else in finance has to pay it."]
+    expect tab.texts(css("main button")) == ["Take back to edit"]
+    expect admin.mark_repaid(id) fails e and e.kind is :forbidden
+    fay.mark_repaid(id)
   })
 }

@@ -5,6 +5,7 @@ import server/backend { Tx, User }
 import server/private_rows { Private }
 import ../share/trip { Trip }
 import ./access
+import ./repayments { Offer, offer_to }
 import ./report { Day, Report }
 import ./shown { ShownDay, Summary }
 import ./state { State }
@@ -15,12 +16,7 @@ const max_trip_days = 92
 // For each person. Their submitted reports are limited by the calendar.
 const max_drafts = 50
 
-pub data ShownReport {
-  summary: Summary,
-  days: List<ShownDay>,
-  may_take_back: Bool,
-  may_repay: Bool,
-}
+pub data ShownReport { summary: Summary, days: List<ShownDay>, may_take_back: Bool, offer: Offer }
 
 export query mine(user: User, db: State) -> List<Summary> {
   ids = db.reports.all_with_key(it => it.owner, user.id).keys()
@@ -42,7 +38,7 @@ export query one(user: User, db: State, id: Text) -> ShownReport {
     summary: Summary(db, id, owner_id, saved),
     days: saved.days.map(day => ShownDay(db, owner_id, day)),
     may_take_back: access.is_owner(user, owner_id) and why_not_take_back(saved) is none,
-    may_repay: access.is_finance(user) and saved.is_settled() and saved.repaid_at is none,
+    offer: offer_to(db, user, owner_id, saved),
   }
 }
 

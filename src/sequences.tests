@@ -247,7 +247,7 @@ fn Run.compare_report(self, who: Who, at: Size) {
   opened = @people[who].open(id)
   expect opened.summary == @summaries[at]
   expect opened.may_take_back == @model.allows(who, :take_back(at))
-  expect opened.may_repay == @model.allows(who, :repay(at))
+  expect (opened.offer is :finish) == @model.allows(who, :repay(at))
   expect opened.days.map(it => it.date) == report.days().map(february)
   for day in opened.days { @compare_day(report, day) }
 }

@@ -28,8 +28,11 @@ view ReportScreen(id: Text) at "/reports/{id}" in Shell {
       <SubmitButton summary={@summary}/>
     }
     if @report.may_take_back { <TakeBackButton summary={@summary}/> }
-    if @report.may_repay { <RepayButton summary={@summary}/> }
+    if @report.offer is :finish { <RepayButton summary={@summary}/> }
   </header>
+  if @report.offer is :left_to_others {
+    <p class="alert">"This is your own report, so someone else in finance has to pay it."</p>
+  }
   if @summary.repaid_at is some(at) {
     <p class="alert success">
       "{dollars(@summary.totals.approved)} was repaid on {locale.moment_date(at)}."
