@@ -108,3 +108,13 @@ test "an admin is told that someone else has to pay their report, and an officer
     fay.mark_repaid(id)
   })
 }
+
+test "finance isn't asked to record a payment while the report can be taken back" with test_tabs {
+  play(() => {
+    Company { ann, fay, .. } = usual_company()
+    id = ann.claim_for(2, [taxi(150)])
+    expect ann.open(id).may_take_back
+    expect not fay.client.open_tab("/reports/{id}").is_visible("Mark as repaid")
+    expect fay.mark_repaid(id) fails e and e.kind is :invalid
+  })
+}
