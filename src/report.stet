@@ -27,15 +27,20 @@ pub proof fn decisions_are_fair(line: Line) {
 // `rates` is none if finance has set none for that date.
 pub data Day { date: Date, rates: Rates? = none, provided: List<Meal> = [], lines: List<Line> = [] }
 
+// Who started paying a report, and when.
+pub data Payment { officer_id: Text, started_at: Moment }
+
 // `revision` goes up with each change that the owner makes, so nobody acts on a report that isn't
-// the one that they saw. Nothing in a draft has been decided or repaid.
+// the one that they saw. Nothing in a draft has been decided or paid.
 pub data Report {
   trip: Trip,
   days: List<Day>,
   revision: Int = 1,
   submitted_at: Moment? = none,
   repaid_at: Moment? = none,
-} where submitted_at is not none or (repaid_at is none and not days.any(day => day.has_decisions()))
+  payment: Payment? = none,  // A report that an earlier release repaid has none.
+} where submitted_at is not none
+  or (repaid_at is none and payment is none and not days.any(day => day.has_decisions()))
 
 pub fn Report.is_draft(self) -> Bool { @submitted_at is none }
 

@@ -91,7 +91,30 @@ pub fn ReportChange.is_repaid_properly(self, is_finance: Bool) -> Bool {
     or (is_finance and @was is some(was) and was.repaid_at is none and was.is_settled())
 }
 
-fn ReportChange.is_payment_step(self) -> Bool { @was?.repaid_at != @now?.repaid_at }
+// The same goes for starting or cancelling a payment, and one never takes another's place.
+pub fn ReportChange.is_started_or_cancelled_properly(self, is_finance: Bool) -> Bool {
+  if @was?.payment == @now?.payment { return true }
+  if @was?.payment is not none and @now?.payment is not none { return false }
+  is_finance and @was is some(was) and was.repaid_at is none and was.is_settled()
+}
+
+pub fn ReportChange.is_started_before_repaid(self) -> Bool {
+  @was?.repaid_at == @now?.repaid_at or (@was?.payment is not none and @now?.payment is not none)
+}
+
+// This covers each step of a payment, the time between them, and all the time after it's repaid. A
+// proof starts from any saved row, so it lets off an unsettled one, which the rules above never pay.
+pub fn ReportChange.keeps_what_is_paid(self) -> Bool {
+  was = @was else return true
+  is_paid = was.payment is not none or was.repaid_at is not none or @is_payment_step()
+  if not is_paid or not was.is_settled() { return true }
+  @now is some(now)
+    and (now.trip, now.days, now.submitted_at) == (was.trip, was.days, was.submitted_at)
+}
+
+fn ReportChange.is_payment_step(self) -> Bool {
+  @was?.payment != @now?.payment or @was?.repaid_at != @now?.repaid_at
+}
 
 pub fn ReportChange.owner_handles_no_payment(self, names: Names) -> Bool {
   not @is_payment_step() or not accounts_of(names, @user_id).has(@owner_id)

@@ -203,6 +203,28 @@ pub State is saved_state.Stored {
       tx.keeps_rule("only finance repays, once, when nothing is pending", repaid_once)
     proved require kept_repaid_once
 
+    held = reports.all_changes(before.reports, (_, was, now) => {
+      opened(tx.user_id, was, now).keeps_what_is_paid()
+    })
+
+    kept_held = tx.keeps_rule("what's being paid isn't changed or taken back", held)
+    proved require kept_held
+
+    started_once = reports.all_changes(before.reports, (_, was, now) => {
+      opened(tx.user_id, was, now).is_started_or_cancelled_properly(is_finance)
+    })
+
+    kept_started_once =
+      tx.keeps_rule("only finance pays a decided report, one payment at a time", started_once)
+    proved require kept_started_once
+
+    started_first = reports.all_changes(before.reports, (_, was, now) => {
+      opened(tx.user_id, was, now).is_started_before_repaid()
+    })
+
+    kept_started_first = tx.keeps_rule("a payment is started before it's recorded", started_first)
+    proved require kept_started_first
+
     paid_by_another = reports.all_changes(before.reports, (_, was, now) => {
       opened(tx.user_id, was, now).owner_handles_no_payment(before.names)
     })

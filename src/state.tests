@@ -2,7 +2,7 @@
 // would notice if a rule were weakened or removed. The same works for a rule that you add.
 import ../share/allowance { february, usual_rates }
 import ../share/money { Amount }
-import ./report { Day, day_of, decided_by, dinner, trip_on }
+import ./report { Day, day_of, decided_by, dinner, Payment, trip_on }
 import ./routing { Position, usual_positions }
 
 // Returns the name of the rule that this edit breaks, if any. Fay works in finance.
@@ -119,18 +119,52 @@ test "only its approver decides an exception" {
   expect rule_against("fay", submitted(), decided(each("bo", "fay"))) == rule
 }
 
+fn being_paid(saved: Report, officer_id: Str = "fay") -> Report {
+  Report { ..saved, payment: Payment { officer_id, started_at: Moment.epoch() } }
+}
+
+fn repaid(saved: Report) -> Report { Report { ..saved, repaid_at: Moment.epoch() } }
+
 test "only finance repays, once, when nothing is pending" {
-  rule = "only finance repays, once, when nothing is pending"
-  repaid = Report { ..decided("bo"), repaid_at: Moment.epoch() }
-  expect rule_against("fay", decided("bo"), repaid) is none
-  expect rule_against(each("ann", "bo"), decided("bo"), repaid) == rule
-  expect rule_against("fay", repaid, decided("bo")) == rule
-  expect rule_against("fay", submitted(), Report { ..submitted(), repaid_at: Moment.epoch() })
-    == rule
+  (rule, started) =
+    ("only finance repays, once, when nothing is pending", being_paid(decided("bo")))
+  expect rule_against("fay", started, repaid(started)) is none
+  expect rule_against(each("ann", "bo"), started, repaid(started)) == rule
+  expect rule_against("fay", repaid(started), each(started, decided("bo"))) == rule
+  expect rule_against("fay", submitted(), repaid(submitted())) == rule
+}
+
+test "only finance pays a decided report, one payment at a time" {
+  rule = "only finance pays a decided report, one payment at a time"
+  (ready, started) = (decided("bo"), being_paid(decided("bo"), "gil"))
+  for (was, now) in [(ready, started), (started, ready)] {
+    expect rule_against("fay", was, now) is none
+    expect rule_against("bo", was, now) == rule
+    expect rule_against("fay", repaid(was), repaid(now)) == rule
+  }
+
+  expect rule_against("fay", submitted(), being_paid(submitted())) == rule
+  expect rule_against("fay", started, being_paid(ready, "fay")) == rule
+}
+
+test "a payment is started before it's recorded" {
+  was = each(decided("bo"), being_paid(decided("bo")))
+  expect rule_against("fay", was, repaid(decided("bo")))
+    == "a payment is started before it's recorded"
+}
+
+test "what's being paid isn't changed or taken back" {
+  rule = "what's being paid isn't changed or taken back"
+  passed = Report { ..submitted(), days: [day_of([dinner(150)])] }
+  expect rule_against("ann", being_paid(passed), Report { ..passed, submitted_at: none }) == rule
+
+  resubmitted = Report { ..being_paid(passed), submitted_at: Moment.epoch() + 1h }
+  expect rule_against("ann", being_paid(passed), resubmitted) == rule
 }
 
 test "nobody handles their own payment" {
-  (was, now) = (decided("bo"), Report { ..decided("bo"), repaid_at: Moment.epoch() })
+  (ready, started) = (decided("bo"), being_paid(decided("bo")))
+  (was, now) = each((ready, started), (started, ready), (started, repaid(started)))
   var before = State {}
   for (id, name) in [("fay", "Fay"), ("fay2", " FAY"), ("ann", "Ann")] {
     before.names.put(id, name)
