@@ -1,12 +1,7 @@
 # Notes
 
 ## Open questions
-TICKET.md answers these. Each says what the app does until that's carried out.
-
-1. **Can a report be taken back while finance is paying it?** Yes, if no manager had to decide it.
-   Finance pays first and records it afterward. If it's taken back between the two, they're told that
-   there's no such report, and it can come back looking unpaid. The alternative is that finance locks
-   a report before paying, or that one with nothing pending can't be taken back.
+None.
 
 ## Who may see and do what
 - **An employee** writes, submits and takes back their own reports. They see the rates, their
@@ -14,7 +9,7 @@ TICKET.md answers these. Each says what the app does until that's carried out.
 - **A manager** is an employee with a signing limit. Of other people's reports, they see only the
   days that wait for them or in which they've decided a line, with the trip's purpose, place and dates.
 - **A finance officer** sets the rates and everyone's boss and limit, including their own. They
-  invite and disable employees, see every submitted report, and record repayments. The role gives no
+  invite and disable employees, see every submitted report, and pay other people's. The role gives no
   right to decide a line.
 - **An admin** is a finance officer who also gives out roles.
 - **A visitor** sees nothing, and can only join by invitation.
@@ -29,7 +24,8 @@ TICKET.md answers these. Each says what the app does until that's carried out.
 - An exception goes to the nearest manager up the chain whose limit covers it, skipping anyone who
   shared one of that day's meals, and anyone who has left. Only that manager can decide it.
 - Nobody decides a line of their own claim.
-- Nobody records the repayment of their own report. If finance has nobody else, the report waits.
+- Nobody starts, cancels or records the payment of their own report. If finance has nobody else, the
+  report waits.
 - Accounts with the same name count as one person in the three rules above, since someone whose address
   changes is invited again. Case, extra spaces and invisible characters don't make a name different.
 - A manager never approves more than a line claims, and gives a reason for approving less.
@@ -40,7 +36,12 @@ TICKET.md answers these. Each says what the app does until that's carried out.
 - Nobody else sees a draft.
 - Only finance changes the rates, a boss or a limit.
 - Nobody is their own boss, directly or through others.
-- Only finance records a repayment, once, and only when nothing in the report is pending.
+- Only finance starts, cancels or records a payment, and only when nothing in the report is pending.
+- A report has one payment at a time, and is repaid once.
+- A report is only repaid after its payment has been started, and can't be taken back or changed in
+  between.
+- No step of a payment changes what is claimed, approved, refused or pending.
+- A repaid report stays repaid, even if an earlier release let its owner record that.
 
 ## Other rules
 - All amounts are in US dollars. A line, a rate or a limit is at most $1,000,000.
@@ -63,7 +64,8 @@ TICKET.md answers these. Each says what the app does until that's carried out.
   on Earth. It needs at least one expense, and rates for each day that has one.
 - If two trips meet on a day, a meal that either report ticks has to be ticked in the one that has
   the day's expenses. Otherwise the second can't be submitted.
-- A report can be taken back until a manager has decided a line of it, or finance has repaid it.
+- A report can be taken back until a manager has decided a line of it, unless it's being paid or has
+  been repaid.
 - A forgotten expense can only be added by taking back the report that claims its day.
 - Only a breakfast, a lunch or a dinner can be shared. Sharing doesn't raise the allowance.
 - Nobody confirms who shared a meal, or which meals were provided.
@@ -73,6 +75,12 @@ TICKET.md answers these. Each says what the app does until that's carried out.
 - A meal that's both ticked as provided and claimed is pointed out, but not refused.
 - A manager is mailed five minutes after a day comes to them, once for all that came meanwhile. An
   employee is mailed when managers have finished with their report. The mail has only a link.
+- A report whose payment has been started shows as "Being paid", with who started it and when. A
+  second start is refused with that name.
+- Any officer or admin but the owner may finish a payment, or cancel it after confirming that no
+  money went out, even if whoever started it has left. Cancelling leaves the report as it was before.
+- A step of a payment is refused if the report or its payment has changed since the officer saw it.
+  A payment that was started and cancelled meanwhile counts as a change.
 - "Recently decided" has the 30 reports in which a manager last decided something, latest first.
 - Someone who has left stays on the Chain screen while they're a boss or have a pending day.
 - Nobody can be invited under a current colleague's name, since people pick each other by name. A

@@ -43,7 +43,7 @@ The proofs take Stet's store and sign-in on trust. They stop at the server's rep
 ## What's only checked or tested
 
 - Checked on each write: nobody claims a day in two reports, and only finance sets someone else's name. So are a decision's amount and reason, in case another route ever saves one.
-- Whole histories. src/sequences.tests takes 128 runs of 100 drawn actions on both the server and a plain model, in which five people write, submit, decide and repay while the chain and the rates change. After each action it compares whether that was allowed, and everyone's lists. A plain `stet test` takes four runs. Deleting a draft, and the limits on a trip's length and last day, have only fixed tests.
+- Whole histories. src/sequences.tests takes 128 runs of 120 drawn actions on both the server and a plain model, in which six people write, submit, decide and repay while the chain and the rates change. After each action it compares whether that was allowed, and everyone's lists. A plain `stet test` takes four runs. Deleting a draft, and the limits on a trip's length and last day, have only fixed tests.
 - That a meal which is ticked in one report is deducted in another for the same day. That's checked when the second is submitted, and compared with the model.
 - The limits on what one employee can save. test/flooding.py reaches each of them in a company of 1,000. Nothing limits a manager's list as a whole.
 - Who else sees what. The compiler checks that only the rules and three functions in src/access.stet can open a saved report, besides its indexes. Tests compare what outsiders are sent with and without a secret. The access test notes that it can't judge `waiting_count`, a bare number, so that's compared with the model instead.

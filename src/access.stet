@@ -2,11 +2,11 @@
 // test the user themselves. An export that takes `Staff` is only for finance officers and admins.
 import calls
 import time { Date }
-import server/backend { User }
+import server/backend { Staff, Tx, User }
 import server/private_rows { Private }
 import ../share/allowance { period_on }
 import ../share/trip { Trip }
-import ./names { accounts_of, is_same_person }
+import ./names { accounts_of }
 import ./report { Day, Report }
 import ./roles { Role }
 import ./routing { approver }
@@ -68,17 +68,15 @@ fn no_such_report() -> calls.CallError { calls.not_found("There's no such report
 
 // ## Payments
 
-pub fn may_pay(db: State, user: User, owner_id: Str) -> Bool {
-  claim result
-    == (user.role >= Role.finance.rank() and not is_same_person(db.names, user.id, owner_id))
-
-  is_finance(user) and not accounts_of(db.names, user.id).has(owner_id)
+pub fn is_owner_or_namesake(db: State, user_id: Str, owner_id: Str) -> Bool {
+  accounts_of(db.names, user_id).has(owner_id)
 }
 
-// Returns the owner's id, and their report.
-pub fn report_to_pay(db: State, user: User, id: Str) -> (Text, Report) {
-  (owner_id, saved) = whole_report(db, user, id)
-  if not may_pay(db, user, owner_id) {
+// Returns the owner's id, and their report. The rules know the officer by `tx.user_id`, and a proof
+// can't tell that `staff` is the same person.
+pub fn report_to_pay(db: State, staff: Staff, tx: Tx, id: Str) -> (Text, Report) {
+  (owner_id, saved) = whole_report(db, User.of_staff(staff), id)
+  if is_owner_or_namesake(db, tx.user_id, owner_id) {
     fail calls.forbidden("This is your own report, so someone else has to pay it.")
   }
 

@@ -86,6 +86,14 @@ pub fn Person.take_back(self, id: Str) {
   @client.send(Server.submitting.take_back(Seen.of(@open(id).summary)))
 }
 
+pub fn Person.start_payment(self, id: Str) {
+  @client.send(Server.repayments.start_payment(Seen.of(@open(id).summary)))
+}
+
+pub fn Person.cancel_payment(self, id: Str) {
+  @client.send(Server.repayments.cancel_payment(Seen.of(@open(id).summary)))
+}
+
 pub fn Person.mark_repaid(self, id: Str) {
   @client.send(Server.repayments.mark_repaid(Seen.of(@open(id).summary)))
 }

@@ -8,7 +8,8 @@ import ./model { Action, Claim, DraftEdit, Item, Model, Who }
 
 pub data Step { actor: Who, action: Action }
 
-const steps_per_run = 100
+const steps_per_run = 120
+const officers: List<Who> = [:fay, :gil]
 
 // There are few of each, so a day often comes to just its allowance or a limit, or a cent more.
 const costs: List<Cost> = [0.01, 50, 100, 100, 100.01, 200]
@@ -23,31 +24,37 @@ const opening: List<Action> = [
   :place(:cy, :di, 300),
   :place(:di, :fay, 1_000),
   :place(:fay, none, 1_000),
+  :place(:gil, :di, none),
 ]
 
-// How likely each kind of action is while the newest report is a draft, is pending, or is done.
-table Kind     | in_draft: Int | if_pending: Int | when_done: Int {
-  start        | 1             | 1               | 10
-  change_trip  | 2             | 0               | 1
-  add          | 14            | 1               | 1
-  update       | 2             | 1               | 0
-  remove       | 1             | 1               | 0
-  tick         | 3             | 1               | 0
-  submit       | 6             | 0               | 1
-  take_back    | 1             | 2               | 2
-  decide       | 1             | 14              | 1
-  accept_rest  | 1             | 3               | 1
-  repay        | 1             | 3               | 8
-  place        | 0             | 8               | 0
-  set_left     | 0             | 3               | 1
-  add_rates    | 1             | 3               | 0
-  remove_rates | 1             | 1               | 0
+// How likely each kind of action is, by how far the newest report has got.
+table Kind | in_draft: Int | if_pending: Int | if_decided: Int | if_being_paid: Int
+    | when_done: Int {
+  start          | 1  | 1  | 5  | 2 | 10
+  change_trip    | 2  | 0  | 1  | 1 | 1
+  add            | 14 | 1  | 1  | 1 | 1
+  update         | 2  | 1  | 0  | 0 | 0
+  remove         | 1  | 1  | 0  | 0 | 0
+  tick           | 3  | 1  | 0  | 0 | 0
+  submit         | 6  | 0  | 1  | 1 | 1
+  take_back      | 1  | 2  | 2  | 5 | 2
+  decide         | 1  | 14 | 1  | 1 | 1
+  accept_rest    | 1  | 3  | 1  | 1 | 1
+  start_payment  | 1  | 3  | 14 | 4 | 2
+  cancel_payment | 0  | 1  | 1  | 4 | 2
+  repay          | 1  | 3  | 3  | 8 | 4
+  place          | 0  | 8  | 0  | 0 | 0
+  set_left       | 0  | 3  | 1  | 1 | 1
+  add_rates      | 1  | 3  | 0  | 1 | 0
+  remove_rates   | 1  | 1  | 0  | 1 | 0
 }
 
 fn Kind.weight(self, model: Model) -> Int {
   match model.claims.last().map(newest => model.status(newest)) {
     some(:draft) => @in_draft
     some(:waiting) | some(:stuck) => @if_pending
+    some(:settled) => @if_decided
+    some(:being_paid) => @if_being_paid
     else => @when_done
   }
 }
@@ -82,7 +89,7 @@ fn propose(edit rng: Rng, model: Model, kind: Kind) -> Step? {
   day = 1 + rng.below(12)
   action: Action = match kind {
     :start => {
-      actor = pick(edit rng, [Who.ann, :ann, :ann, :bo, :bo, :cy, :di, :fay])
+      actor = pick(edit rng, [Who.ann, :ann, :ann, :bo, :bo, :cy, :di, :fay, :gil])
       return Step { actor, action: :start(day + 1, day + rng.below(3)) }
     }
     :place => {
@@ -112,7 +119,9 @@ fn propose_for_report(edit rng: Rng, model: Model, kind: Kind) -> Step? {
     :submit if report.items.size < 3 and rng.chance(0.7) => none
     :submit => Step { actor: report.owner, action: :submit(at) }
     :take_back => Step { actor: report.owner, action: :take_back(at) }
-    :repay => Step { actor: :fay, action: :repay(at) }
+    :start_payment => Step { actor: pick(edit rng, officers), action: :start_payment(at) }
+    :cancel_payment => Step { actor: pick(edit rng, officers), action: :cancel_payment(at) }
+    :repay => Step { actor: pick(edit rng, officers), action: :repay(at) }
     :decide | :accept_rest => {
       item = try rng.choice(report.items.values())
       actor = model.signer(report, item.day) else pick(edit rng, Who.all)
@@ -153,6 +162,12 @@ type Milestone =
   | decided_after_rates_changed
   | repaid_after_a_reduction
   | repaid_too_soon
+  | repaid_without_starting
+  | finished_by_another_officer
+  | started_twice
+  | cancelled
+  | paid_by_its_owner
+  | taken_back_while_being_paid
   | taken_back_too_late
 
 fn has_reached(milestone: Milestone, before: Model, step: Step, after: Model) -> Bool {
@@ -179,7 +194,21 @@ fn has_reached(milestone: Milestone, before: Model, step: Step, after: Model) ->
       is_allowed and after.totals(after.claims[at], after.claims[at].items.values()).refused > 0
     }
     (:repaid_too_soon, :repay(at)) =>
-      step.actor is :fay and before.status(before.claims[at]) is :waiting
+      step.actor.is_finance() and before.status(before.claims[at]) is :waiting
+    (:repaid_without_starting, :repay(at)) => before.allows(step.actor, :start_payment(at))
+    (:finished_by_another_officer, :repay(at)) => {
+      is_allowed and before.claims[at].being_paid_by != step.actor
+    }
+    (:started_twice, :start_payment(at)) => before.allows(step.actor, :repay(at))
+    (:cancelled, :cancel_payment(_)) => is_allowed
+    (:paid_by_its_owner, :start_payment(at) | :cancel_payment(at) | :repay(at)) => {
+      step.actor.is_finance()
+        and not is_allowed
+        and officers.any(it => before.allows(it, step.action))
+    }
+    (:taken_back_while_being_paid, :take_back(at)) => {
+      step.actor == before.claims[at].owner and before.status(before.claims[at]) is :being_paid
+    }
     (:taken_back_too_late, :take_back(at)) => {
       not is_allowed and step.actor == before.claims[at].owner and not before.claims[at].is_draft()
     }

@@ -5,7 +5,9 @@ import ../share/money { Amount, Money, Totals }
 import ../share/trip { Cost }
 import ./shown { Status }
 
-pub type Who = ann | bo | cy | di | fay  // Fay works in finance.
+pub type Who = ann | bo | cy | di | fay | gil
+
+pub fn Who.is_finance(self) -> Bool { self is :fay | :gil }
 
 pub data Verdict { manager: Who, approved: Amount, reason: Text }
 
@@ -27,6 +29,8 @@ pub type Action =
   | take_back(report: Size)
   | decide(report: Size, item: Item, approved: Amount, reason: Text)
   | accept_rest(report: Size, day: Int)
+  | start_payment(report: Size)
+  | cancel_payment(report: Size)
   | repay(report: Size)
   | place(who: Who, boss: Who?, limit: Amount?)
   | set_left(who: Who, has_left: Bool)
@@ -40,6 +44,7 @@ pub data Claim {
   items: Map<Text, Item> = Map(),
   provided: Map<(Int, Meal), Bool> = Map(),
   rates_when_submitted: Map<Int, Rates>? = none,
+  being_paid_by: Who? = none,
   is_repaid: Bool = false,
 }
 
@@ -127,6 +132,7 @@ pub fn Model.waits_for(self, who: Who, report: Claim, day: Int) -> Bool {
 pub fn Model.status(self, report: Claim) -> Status {
   if report.is_draft() { return :draft }
   if report.is_repaid { return :repaid }
+  if report.being_paid_by is not none { return :being_paid }
   pending = report.days().filter(day => @is_pending(report, day))
   if pending.any(day => @signer(report, day) is none) { return :stuck }
   if pending.is_empty() { :settled } else { :waiting }
@@ -141,20 +147,25 @@ pub fn Model.allows(self, actor: Who, action: Action) -> Bool {
     :submit(at) => @claims[at].owner == actor and @is_ready(@claims[at])
     :take_back(at) => {
       report = @claims[at]
-      is_untouched = not report.is_repaid and report.items.all((_, it) => it.verdict is none)
-      report.owner == actor and not report.is_draft() and is_untouched
+      is_undecided = report.items.all((_, it) => it.verdict is none)
+      report.owner == actor and is_undecided and @status(report) is :waiting | :stuck | :settled
     }
     :decide(at, item, approved, reason) => {
       is_fair = approved == item.cost or (approved < item.cost and reason != "")
       @waits_for(actor, @claims[at], item.day) and item.verdict is none and is_fair
     }
     :accept_rest(at, day) => @waits_for(actor, @claims[at], day)
-    :repay(at) => actor is :fay and @claims[at].owner != actor and @status(@claims[at]) is :settled
-    :place(who, some(boss), _) => actor is :fay and boss != who and not @above(boss).has(who)
-    :place(_, none, _) | :set_left(_, _) | :remove_rates(_, _) => actor is :fay
-    :add_rates(starts, _) => actor is :fay and not @rates.has(starts)
+    :start_payment(at) => @claims[at].may_be_paid_by(actor) and @status(@claims[at]) is :settled
+    :cancel_payment(at) | :repay(at) => {
+      @claims[at].may_be_paid_by(actor) and @status(@claims[at]) is :being_paid
+    }
+    :place(who, some(boss), _) => actor.is_finance() and boss != who and not @above(boss).has(who)
+    :place(_, none, _) | :set_left(_, _) | :remove_rates(_, _) => actor.is_finance()
+    :add_rates(starts, _) => actor.is_finance() and not @rates.has(starts)
   }
 }
+
+fn Claim.may_be_paid_by(self, who: Who) -> Bool { who.is_finance() and who != @owner }
 
 fn Claim.allows(self, change: DraftEdit) -> Bool {
   if not @is_draft() { return false }
@@ -196,7 +207,9 @@ pub fn Model.apply(edit self, actor: Who, action: Action) {
       in_full = Verdict { manager: actor, approved: item.cost, reason: "" }
       @claims[at].items[item.label].verdict = item.verdict else in_full
     }
-    :repay(at) => @claims[at].is_repaid = true
+    :start_payment(at) => @claims[at].being_paid_by = actor
+    :cancel_payment(at) => @claims[at].being_paid_by = none
+    :repay(at) => @claims[at] = Claim { ..@claims[at], being_paid_by: none, is_repaid: true }
     :place(who, boss, limit) => @posts[who] = Post { ..@posts[who], boss, limit }
     :set_left(who, has_left) => @posts[who].has_left = has_left
     :add_rates(starts, rates) => @rates[starts] = rates
@@ -240,5 +253,6 @@ test "the model settles a shared dinner as it was worked out by hand" {
   report = model.claims[0]
   expect model.totals(report, report.items.values())
     == Totals { claimed: 190, approved: 100, refused: 50, pending: 40 }
-  expect not model.allows(:fay, :repay(0)) and not model.allows(:ann, :take_back(0))
+  expect not model.allows(:fay, each(Action.start_payment(0), :repay(0)))
+    and not model.allows(:ann, :take_back(0))
 }

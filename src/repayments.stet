@@ -1,26 +1,27 @@
-// Finance's list of submitted reports, and its record of which have been repaid.
+// Finance's list of submitted reports, and the steps of paying one.
 import calls { Seen }
 import csv
 import time
-import server/backend { Now, Request, Staff, User }
+import server/backend { Request, Staff, Tx, User }
 import server/http
-import server/private_rows { Private }
 import server/sheets
 import ./access
-import ./report { Report }
+import ./account { name_of }
+import ./report { Payment, Report }
 import ./shown { Summary }
 import ./state { database, State }
 
 // What someone may do about a report's payment. An officer's own is `left_to_others`.
-pub type Offer = no_step | left_to_others | finish
+pub type Offer = no_step | left_to_others | start | finish_or_cancel
 
 pub fn offer_to(db: State, user: User, owner_id: Str, saved: Report) -> Offer {
   if not access.is_finance(user) or saved.is_draft() or saved.repaid_at is not none {
     return :no_step
   }
 
-  if not access.may_pay(db, user, owner_id) { return :left_to_others }
-  if saved.is_settled() { :finish } else { :no_step }
+  if access.is_owner_or_namesake(db, user.id, owner_id) { return :left_to_others }
+  if not saved.is_settled() { return :no_step }
+  if saved.payment is none { :start } else { :finish_or_cancel }
 }
 
 export query list(staff: Staff, db: State, with_repaid: Bool) -> List<Summary> {
@@ -39,16 +40,48 @@ fn summaries(db: State, user: User, with_repaid: Bool) -> List<Summary> {
   })
 }
 
-export mutation mark_repaid(staff: Staff, now: Now, edit db: State, seen: Seen<Summary>) {
+// Holds a report, so that it stays as it is while the money is sent.
+export mutation start_payment(staff: Staff, edit db: State, edit tx: Tx, seen: Seen<Summary>) {
   id = seen.value.id
-  (owner_id, saved) = access.report_to_pay(db, User.of_staff(staff), id)
+  (owner_id, saved) = unrepaid_report(db, staff, tx, id)
+  if saved.payment is some(payment) {
+    fail calls.invalid("{name_of(db, payment.officer_id)} is already paying this report.")
+  }
+
+  seen.check_unchanged(Summary(db, id, owner_id, saved))
+  payment = Payment { officer_id: tx.user_id, started_at: tx.now }
+  db.revise(owner_id, id, Report { ..saved, payment })
+}
+
+export mutation cancel_payment(staff: Staff, edit db: State, edit tx: Tx, seen: Seen<Summary>) {
+  (owner_id, saved) = report_being_paid(db, staff, tx, seen)
+  db.revise(owner_id, seen.value.id, Report { ..saved, payment: none })
+}
+
+export mutation mark_repaid(staff: Staff, edit db: State, edit tx: Tx, seen: Seen<Summary>) {
+  (owner_id, saved) = report_being_paid(db, staff, tx, seen)
+  db.revise(owner_id, seen.value.id, Report { ..saved, repaid_at: tx.now })
+}
+
+fn unrepaid_report(db: State, staff: Staff, tx: Tx, id: Str) -> (Text, Report) {
+  (owner_id, saved) = access.report_to_pay(db, staff, tx, id)
   if saved.repaid_at is not none { fail calls.invalid("This report has already been repaid.") }
   if not saved.is_settled() {
     fail calls.invalid("This report can't be repaid until all of it is decided.")
   }
 
+  (owner_id, saved)
+}
+
+fn report_being_paid(db: State, staff: Staff, tx: Tx, seen: Seen<Summary>) -> (Text, Report) {
+  id = seen.value.id
+  (owner_id, saved) = unrepaid_report(db, staff, tx, id)
+  if saved.payment is none {
+    fail calls.invalid("This report's payment hasn't been started, or has been cancelled.")
+  }
+
   seen.check_unchanged(Summary(db, id, owner_id, saved))
-  db.reports.put(id, Private(owner_id, Report { ..saved, repaid_at: now }))
+  (owner_id, saved)
 }
 
 // Sends every submitted report as a spreadsheet.

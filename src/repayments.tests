@@ -3,7 +3,7 @@ import server/scenarios { anonymous }
 import ../share/allowance { february }
 import ./account { signed_in }
 import ./approvals { deciding }
-import ./company { Company, Person, usual_company }
+import ./company { Company, hire, Person, usual_company }
 import ./expenses
 import ./main { play }
 import ./rates
@@ -27,6 +27,7 @@ test "finance sees what's ready to repay, and marks it as repaid" with test_tabs
     expect tab.has_text(css(".alert"), "1 report has a day that no manager can decide.")
 
     tab.click("Audit")
+    tab.click("Start payment")
     tab.click("Mark as repaid")
     expect tab.is_visible("Have you repaid $210.10 to ann?")
     tab.click("Yes, it's repaid")
@@ -43,10 +44,12 @@ test "only finance repays a report, once, and when nothing in it is pending" {
   play(() => {
     Company { ann, fay, .. } = usual_company()
     (passed, pending) = (ann.claim_for(2, [taxi(40)]), ann.claim_for(3, [dinner(250)]))
-    expect fay.client.send(
-      Server.repayments.mark_repaid(Seen.of(fay.open(pending).summary))
-    ) fails e and e.message.contains("until all of it is decided")
+    expect fay.start_payment(pending) fails e and e.message.contains("until all of it is decided")
+    expect fay.mark_repaid(pending) fails e and e.message.contains("until all of it is decided")
 
+    expect ann.start_payment(passed) fails e and e.kind is :forbidden
+    fay.start_payment(passed)
+    expect ann.cancel_payment(passed) fails e and e.kind is :forbidden
     repaying = Server.repayments.mark_repaid(Seen.of(fay.open(passed).summary))
     expect ann.client.send(repaying) fails e and e.kind is :forbidden
     fay.client.send(repaying)
@@ -81,6 +84,7 @@ test "an officer who passed her own claim can't repay it, and can still take it 
   play(() => {
     fay = usual_company().fay
     id = claim_at_a_raised_rate(fay)
+    expect fay.start_payment(id) fails e and e.kind is :forbidden
     expect fay.mark_repaid(id) fails e and e.kind is :forbidden
     expect fay.open(id).summary.totals.approved == 4_800
     fay.take_back(id)
@@ -91,6 +95,10 @@ test "an officer can't repay what she claimed from her other account" {
   play(() => {
     var fay = usual_company().fay
     id = fay.second_account(:employee).claim_for(2, [taxi(90)])
+    expect fay.start_payment(id) fails e and e.kind is :forbidden
+    hire("gil", :finance).start_payment(id)
+    expect fay.open(id).offer is :left_to_others
+    expect fay.cancel_payment(id) fails e and e.kind is :forbidden
     expect fay.mark_repaid(id) fails e and e.kind is :forbidden
   })
 }
@@ -104,6 +112,8 @@ test "an admin is told that someone else has to pay their report, and an officer
     expect tab.texts(css(".alert"))
       == ["This is your own report, so someone else in finance has to pay it."]
     expect tab.texts(css("main button")) == ["Take back to edit"]
+    expect admin.start_payment(id) fails e and e.kind is :forbidden
+    fay.start_payment(id)
     expect admin.mark_repaid(id) fails e and e.kind is :forbidden
     fay.mark_repaid(id)
   })

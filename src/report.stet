@@ -30,8 +30,8 @@ pub data Day { date: Date, rates: Rates? = none, provided: List<Meal> = [], line
 // Who started paying a report, and when.
 pub data Payment { officer_id: Text, started_at: Moment }
 
-// `revision` goes up with each change that the owner makes, so nobody acts on a report that isn't
-// the one that they saw. Nothing in a draft has been decided or paid.
+// `revision` goes up with each change that the owner makes and each step of a payment, so nobody
+// acts on a report that isn't the one that they saw. Nothing in a draft has been decided or paid.
 pub data Report {
   trip: Trip,
   days: List<Day>,
@@ -39,10 +39,15 @@ pub data Report {
   submitted_at: Moment? = none,
   repaid_at: Moment? = none,
   payment: Payment? = none,  // A report that an earlier release repaid has none.
-} where submitted_at is not none
-  or (repaid_at is none and payment is none and not days.any(day => day.has_decisions()))
+}
+  where submitted_at is not none
+    or (repaid_at is none and payment is none and not days.any(day => day.has_decisions()))
 
 pub fn Report.is_draft(self) -> Bool { @submitted_at is none }
+
+pub fn Report.unfinished_payment(self) -> Payment? {
+  if @repaid_at is none { @payment } else { none }
+}
 
 pub fn Report.is_settled(self) -> Bool {
   claim result == (@submitted_at is not none and @totals().pending == 0)

@@ -103,7 +103,8 @@ pub fn ReportChange.is_started_before_repaid(self) -> Bool {
 }
 
 // This covers each step of a payment, the time between them, and all the time after it's repaid. A
-// proof starts from any saved row, so it lets off an unsettled one, which the rules above never pay.
+// proof starts from any saved row, so it lets off an unsettled one, which the rules above never
+// pay.
 pub fn ReportChange.keeps_what_is_paid(self) -> Bool {
   was = @was else return true
   is_paid = was.payment is not none or was.repaid_at is not none or @is_payment_step()

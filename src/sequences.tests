@@ -15,7 +15,7 @@ import ./main { play }
 import ./model { Action, Claim, DraftEdit, Item, Model, Who }
 import ./people
 import ./rates
-import ./repayments
+import ./repayments { Offer }
 import ./report { dinner, trip_on }
 import ./reports
 import ./shown { ShownDay, Summary }
@@ -72,7 +72,7 @@ fn Run.new() -> Run {
   Run {
     people: Map.of(
       Who.all,
-      who => (who, hire(who.name, if who is :fay { :finance } else { :employee })),
+      who => (who, hire(who.name, if who.is_finance() { :finance } else { :employee })),
     ),
   }
 }
@@ -114,6 +114,8 @@ fn Run.send(edit self, actor: Who, action: Action) {
       client.send(Server.approvals.decide(seen, line_id, approved, reason))
     }
     :accept_rest(at, day) => client.send(Server.approvals.accept_rest(@seen_day(at, day)))
+    :start_payment(at) => client.send(Server.repayments.start_payment(Seen.of(@summaries[at])))
+    :cancel_payment(at) => client.send(Server.repayments.cancel_payment(Seen.of(@summaries[at])))
     :repay(at) => client.send(Server.repayments.mark_repaid(Seen.of(@summaries[at])))
     :place(who, boss, limit) => {
       post = @model.posts[who]
@@ -223,6 +225,7 @@ fn Run.compare_summaries(edit self, listed: [Summary], belongs: fn(Claim) -> Boo
     expect belongs(report) and summary.employee == report.owner.name
     expect summary.totals == @model.totals(report, report.items.values())
     expect summary.status == @model.status(report)
+    expect summary.payment?.officer == report.being_paid_by?.name
     @summaries[at] = summary
   }
 }
@@ -239,7 +242,7 @@ fn Run.compare_exceptions(self, listed: [Exception], belongs: fn(Claim, Int) -> 
 
 fn Run.compare_report(self, who: Who, at: Size) {
   (report, id) = (@model.claims[at], @summaries[at].id)
-  if who != report.owner and (who is not :fay or report.is_draft()) {
+  if who != report.owner and (not who.is_finance() or report.is_draft()) {
     expect @people[who].open(id) fails e and e.kind is :not_found
     return
   }
@@ -247,9 +250,17 @@ fn Run.compare_report(self, who: Who, at: Size) {
   opened = @people[who].open(id)
   expect opened.summary == @summaries[at]
   expect opened.may_take_back == @model.allows(who, :take_back(at))
-  expect (opened.offer is :finish) == @model.allows(who, :repay(at))
+  @compare_offer(who, at, opened.offer)
   expect opened.days.map(it => it.date) == report.days().map(february)
   for day in opened.days { @compare_day(report, day) }
+}
+
+fn Run.compare_offer(self, who: Who, at: Size, offer: Offer) {
+  report = @model.claims[at]
+  is_owed = report.owner == who and not report.is_draft() and not report.is_repaid
+  expect (offer is :left_to_others) == (who.is_finance() and is_owed)
+  expect (offer is :start) == @model.allows(who, :start_payment(at))
+  expect (offer is :finish_or_cancel) == @model.allows(who, :repay(at))
 }
 
 fn Run.compare_day(self, report: Claim, sent: ShownDay) {

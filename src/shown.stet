@@ -10,7 +10,9 @@ import ./routing { approver, chain_above, obstacle, Obstacle }
 import ./state { State }
 
 // A report is `stuck` if it has a pending day that nobody up the chain can decide.
-pub type Status = draft | waiting | stuck | settled | repaid
+pub type Status = draft | waiting | stuck | settled | being_paid | repaid
+
+pub data ShownPayment { officer: Text, started_at: Moment }
 
 pub data Summary {
   key id: Text,
@@ -18,6 +20,7 @@ pub data Summary {
   employee: Text,
   trip: Trip,
   status: Status,
+  payment: ShownPayment?,  // This is none unless it's being paid.
   repaid_at: Moment?,
   totals: Totals,
 }
@@ -56,9 +59,13 @@ pub data ShownDay {
 pub fn Summary.new(db: State, id: Str, owner_id: Str, saved: Report) -> Summary {
   claim result.totals == saved.totals()
 
-  // Finance is only told that a report is ready to repay if it's all decided, and not yet repaid.
+  // Finance is only told that a report is ready to repay if it's all decided, and nobody has begun
+  // to pay it.
   claim (result.status is :settled)
-    == (not saved.is_draft() and saved.repaid_at is none and result.totals.pending == 0)
+    == (not saved.is_draft()
+      and saved.payment is none
+      and saved.repaid_at is none
+      and result.totals.pending == 0)
 
   Summary {
     id,
@@ -66,6 +73,8 @@ pub fn Summary.new(db: State, id: Str, owner_id: Str, saved: Report) -> Summary 
     employee: name_of(db, owner_id),
     trip: saved.trip,
     status: status_of(db, owner_id, saved),
+    payment: saved.unfinished_payment()
+      .map(it => ShownPayment { officer: name_of(db, it.officer_id), started_at: it.started_at }),
     repaid_at: saved.repaid_at,
     totals: saved.totals(),
   }
@@ -74,6 +83,7 @@ pub fn Summary.new(db: State, id: Str, owner_id: Str, saved: Report) -> Summary 
 fn status_of(db: State, owner_id: Str, saved: Report) -> Status {
   if saved.is_draft() { return :draft }
   if saved.repaid_at is not none { return :repaid }
+  if saved.payment is not none { return :being_paid }
   waiting = saved.days.filter(day => day.is_pending())
   if waiting.is_empty() { return :settled }
   if waiting.any(day => approver(db.names, db.positions, owner_id, day) is none) {

@@ -65,7 +65,7 @@ pub ReportIndexes is store.Indexes<Text, Private<Report>> {
   }
 }
 
-// Saves an owner's change to their report.
+// Saves an owner's change to their report, or a step of its payment.
 pub fn State.revise(edit self, owner_id: Str, id: Str, changed: Report) {
   @reports.put(id, Private(owner_id, Report { ..changed, revision: changed.revision + 1 }))
 }

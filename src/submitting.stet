@@ -88,6 +88,10 @@ fn escapes_deduction(db: State, owner_id: Str, day: Day, meal: Meal) -> Bool {
 pub fn why_not_take_back(saved: Report) -> Text? {
   if saved.is_draft() { return "This report hasn't been submitted." }
   if saved.repaid_at is not none { return "This report has already been repaid." }
+  if saved.payment is not none {
+    return "Finance is paying this report, so it can't be taken back."
+  }
+
   if saved.days.any(day => day.has_decisions()) {
     return "A manager has already decided part of this report, so it can't be taken back."
   }

@@ -14,7 +14,7 @@ view RepaymentsScreen(edit with_repaid: Bool = false) at "/repayments" in Shell 
   <header>
     <hgroup>
       <h1>"Repayments"</h1>
-      <p>"Once you've paid a decided report, open it and mark it as repaid."</p>
+      <p>"Start a report's payment before you send the money, and then mark it as repaid."</p>
     </hgroup>
     <a class="button" href="/repayments.csv" rel="external">
       <Icon name={icons.download}/>"Download CSV"

@@ -3,7 +3,7 @@ import calls
 import icons { Icon }
 import router
 import widgets/dialog
-import ../../src/repayments
+import ../../src/repayments { Offer }
 import ../../src/reports
 import ../../src/shown { Summary }
 import ../../src/submitting
@@ -53,22 +53,45 @@ pub view TakeBackButton(summary: Summary) {
   </button>
 }
 
-pub view RepayButton(summary: Summary) {
+pub view PaymentButtons(summary: Summary, offer: Offer) {
   live decision = calls.deciding_on(summary)
-  live question = "Have you repaid {dollars(summary.totals.approved)} to {summary.employee}?"
+  live payment = "{dollars(summary.totals.approved)} to {summary.employee}"
 
-  <button
-    class="primary"
-    on.click={
-      if await dialog.confirm(
-        @question,
-        detail: "This can't be undone.",
-        accept: "Yes, it's repaid",
-      ) {
-        await Server.repayments.mark_repaid(@decision.seen)
+  if offer is :start {
+    <button class="primary" on.click={await Server.repayments.start_payment(@decision.seen)}>
+      <Icon name={icons.lock}/>"Start payment"
+    </button>
+  }
+  if offer is :finish_or_cancel {
+    <button
+      class="ghost"
+      on.click={
+        if await dialog.confirm(
+          "Cancel the payment of {@payment}?",
+          detail: "Only cancel it if no money went out, or the report could be paid twice.",
+          accept: "Yes, no money went out",
+          decline: "Keep the payment",
+          is_destructive: true,
+        ) {
+          await Server.repayments.cancel_payment(@decision.seen)
+        }
       }
-    }
-  >
-    <Icon name={icons.banknote}/>"Mark as repaid"
-  </button>
+    >
+      "Cancel payment"
+    </button>
+    <button
+      class="primary"
+      on.click={
+        if await dialog.confirm(
+          "Have you repaid {@payment}?",
+          detail: "This can't be undone.",
+          accept: "Yes, it's repaid",
+        ) {
+          await Server.repayments.mark_repaid(@decision.seen)
+        }
+      }
+    >
+      <Icon name={icons.banknote}/>"Mark as repaid"
+    </button>
+  }
 }

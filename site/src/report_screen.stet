@@ -5,7 +5,7 @@ import ./day_card { DayCard }
 import ./expense_forms { AddExpenseButton, EditButtons }
 import ./format { dollars, trip_dates }
 import ./layout { Shell }
-import ./report_buttons { DraftButtons, RepayButton, SubmitButton, TakeBackButton }
+import ./report_buttons { DraftButtons, PaymentButtons, SubmitButton, TakeBackButton }
 import ./status_badge { StatusBadge }
 import ./totals_bar { TotalsBar }
 
@@ -28,10 +28,15 @@ view ReportScreen(id: Text) at "/reports/{id}" in Shell {
       <SubmitButton summary={@summary}/>
     }
     if @report.may_take_back { <TakeBackButton summary={@summary}/> }
-    if @report.offer is :finish { <RepayButton summary={@summary}/> }
+    <PaymentButtons summary={@summary} offer={@report.offer}/>
   </header>
   if @report.offer is :left_to_others {
     <p class="alert">"This is your own report, so someone else in finance has to pay it."</p>
+  }
+  if @summary.payment is some(payment) {
+    <p class="alert primary">
+      "{payment.officer} started paying this report on {locale.date_time(payment.started_at)}, so it can't be taken back."
+    </p>
   }
   if @summary.repaid_at is some(at) {
     <p class="alert success">

@@ -7,6 +7,7 @@ pub view StatusBadge(status: Status) {
     :waiting => <span class="badge warning">"With a manager"</span>
     :stuck => <span class="badge danger">"Needs an approver"</span>
     :settled => <span class="badge success">"Decided"</span>
+    :being_paid => <span class="badge hue-4">"Being paid"</span>
     :repaid => <span class="badge primary">"Repaid"</span>
   }
 }
