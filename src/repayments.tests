@@ -1,13 +1,17 @@
+import tasks
 import test_tabs { css }
-import server/scenarios { anonymous }
+import server/scenarios { anonymous, becomes_true, kill, start, wait }
 import ../share/allowance { february }
+import ../share/money { Totals }
 import ./account { signed_in }
 import ./approvals { deciding }
 import ./company { Company, hire, Person, usual_company }
-import ./expenses
+import ./expenses { Entry }
 import ./main { play }
+import ./people
 import ./rates
 import ./report { dinner, taxi }
+import ./submitting
 
 with scenarios
 
@@ -126,5 +130,178 @@ test "finance isn't asked to record a payment while the report can be taken back
     expect ann.open(id).may_take_back
     expect not fay.client.open_tab("/reports/{id}").is_visible("Mark as repaid")
     expect fay.mark_repaid(id) fails e and e.kind is :invalid
+  })
+}
+
+test "an officer can't cancel or record her own payment that another has started" with test_tabs {
+  play(() => {
+    (fay, gil) = (usual_company().fay, hire("gil", :finance))
+    id = fay.claim_for(2, [taxi(90)])
+    gil.start_payment(id)
+    expect fay.client.open_tab("/reports/{id}").texts(css("main button")) == []
+    expect fay.cancel_payment(id) fails e and e.kind is :forbidden
+    expect fay.mark_repaid(id) fails e and e.kind is :forbidden
+    gil.mark_repaid(id)
+    expect fay.open(id).summary.status is :repaid
+  })
+}
+
+test "a report that's being paid is held through a restart, and its owner is told why"
+    with test_tabs {
+  play(() => {
+    Company { ann, fay, .. } = usual_company()
+    id = ann.claim_for(2, [taxi(150)])
+    wait(2h)
+    fay.start_payment(id)
+    wait(1h)
+    if each(false, true) {
+      kill()
+      start([])
+    }
+
+    tab = ann.client.open_tab("/reports/{id}")
+    expect tab.is_visible("Being paid") and tab.texts(css("main button")) == []
+    expect tab.texts(css(".alert"))
+      == ["fay started paying this report on Mar 1, 2027, 11:00 AM, so it can't be taken back."]
+    expect ann.take_back(id) fails e and e.message.contains("Finance is paying this report")
+
+    fay.mark_repaid(id)
+    expect fay.start_payment(id) fails e and e.message.contains("already been repaid")
+    expect fay.cancel_payment(id) fails e and e.message.contains("already been repaid")
+    expect fay.mark_repaid(id) fails e and e.message.contains("already been repaid")
+  })
+}
+
+test "a cancelled payment frees the report, and the next is for what it then claims"
+    with test_tabs {
+  play(() => {
+    Company { ann, fay, .. } = usual_company()
+    id = ann.claim_for(2, [taxi(150)])
+    tab = fay.client.open_tab("/reports/{id}")
+    tab.click("Start payment")
+    tab.click("Cancel payment")
+    tab.click("Keep the payment")
+    expect tab.is_visible("Being paid")
+    tab.click("Cancel payment")
+    expect tab.is_visible("Cancel the payment of $150.00 to ann?")
+    tab.click("Yes, no money went out")
+    expect tab.is_visible("Decided") and tab.count(css(".alert")) == 0
+
+    stale = Server.repayments.start_payment(Seen.of(fay.open(id).summary))
+    ann.take_back(id)
+    _ = ann.client.send(Server.expenses.add(id, Entry { date: february(2), expense: taxi(12) }))
+    ann.submit(id)
+    expect fay.client.send(stale) fails e and e.code == "changed_elsewhere"
+    expect fay.open(id).summary.totals.approved == 162
+    fay.start_payment(id)
+  })
+}
+
+test "no step of a payment changes a reduced report's amounts" {
+  play(() => {
+    Company { ann, bo, fay, .. } = usual_company()
+    id = ann.claim_for(2, [dinner(250)])
+    expect fay.start_payment(id) fails e and e.message.contains("until all of it is decided")
+    bo.client.send(deciding(bo.inbox()[0], 220))
+    expect fay.mark_repaid(id) fails e and e.message.contains("hasn't been started")
+
+    reduced = Totals { claimed: 250, approved: 220, refused: 30, pending: 0 }
+    expect ann.open(id).summary.totals == reduced
+    for is_sent in [false, true] {
+      fay.start_payment(id)
+      expect ann.open(id).summary.totals == reduced
+      if is_sent { fay.mark_repaid(id) } else { fay.cancel_payment(id) }
+      expect ann.open(id).summary.totals == reduced
+    }
+  })
+}
+
+test "a second start names who is paying, and another officer finishes once they've left" {
+  play(() => {
+    Company { ann, fay, .. } = usual_company()
+    (gil, id) = (hire("gil", :finance), ann.claim_for(2, [taxi(150)]))
+    stale = Server.repayments.start_payment(Seen.of(gil.open(id).summary))
+    fay.start_payment(id)
+    expect gil.client.send(stale) fails e and e.message == "fay is already paying this report."
+    signed_in("admin").send(Server.people.set_disabled(fay.id, true))
+    expect gil.open(id).summary.payment?.officer == "fay"
+    if each(true, false) { gil.mark_repaid(id) } else { gil.cancel_payment(id) }
+    expect gil.open(id).summary.payment is none
+  })
+}
+
+test "a late step is refused, though the report has come back to the status that was seen" {
+  play(() => {
+    Company { ann, fay, .. } = usual_company()
+    id = ann.claim_for(2, [taxi(150)])
+    decided = Seen.of(fay.open(id).summary)
+    fay.start_payment(id)
+    started = Seen.of(fay.open(id).summary)
+    fay.cancel_payment(id)
+    expect fay.client.send(Server.repayments.start_payment(decided)) fails e
+      and e.code == "changed_elsewhere"
+
+    fay.start_payment(id)
+    for late in [
+      Server.repayments.cancel_payment(started),
+      Server.repayments.mark_repaid(started),
+    ] {
+      expect fay.client.send(late) fails e and e.code == "changed_elsewhere"
+    }
+  })
+}
+
+test "a question that's been left open doesn't cancel a newer payment" with test_tabs {
+  play(() => {
+    Company { ann, fay, .. } = usual_company()
+    (gil, id) = (hire("gil", :finance), ann.claim_for(2, [taxi(150)]))
+    fay.start_payment(id)
+    tab = fay.client.open_tab("/reports/{id}")
+    tab.click("Cancel payment")
+    tab.set_network(:offline)
+    gil.cancel_payment(id)
+    gil.start_payment(id)
+    tab.set_network(:ok)
+    wait(1m)
+    tab.click("Yes, no money went out")
+    expect gil.open(id).summary.payment?.officer == "gil"
+
+    // A page that hears of the cancellation drops the question.
+    tab.click("Cancel payment")
+    expect tab.is_visible("Yes, no money went out")
+    gil.cancel_payment(id)
+    expect becomes_true(15s, () => not tab.is_visible("Yes, no money went out"))
+  })
+}
+
+test "of two starts and a taking back that are sent at once, only one is taken" {
+  play(() => {
+    Company { ann, fay, .. } = usual_company()
+    (gil, id) = (hire("gil", :finance), ann.claim_for(2, [taxi(150)]))
+    seen = Seen.of(ann.open(id).summary)
+    replies = simulate(only: [], () => {
+      tasks.map_index(3, i => match i {
+        0 => fay.client.post_call(Server.repayments.start_payment(seen))
+        1 => gil.client.post_call(Server.repayments.start_payment(seen))
+        else => ann.client.post_call(Server.submitting.take_back(seen))
+      })
+    })
+
+    Summary { payment, status, .. } = ann.open(id).summary
+    expect replies.map(reply => reply.status() == 200)
+      == [payment?.officer == "fay", payment?.officer == "gil", status is :draft]
+    expect replies.count(reply => reply.status() == if status is :draft { 404 } else { 400 }) == 2
+  })
+}
+
+test "an officer is shown that their payment has started, whatever the network does"
+    with test_tabs {
+  play(() => {
+    Company { ann, fay, .. } = usual_company()
+    tab = fay.client.open_tab("/reports/{ann.claim_for(2, [taxi(150)])}")
+    tab.set_network(each(:lost_request(1), :lost_reply(1), :repeat(5s)))
+    tab.click("Start payment")
+    wait(45s)
+    expect tab.is_visible("Being paid") and not tab.screen().contains("already paying")
   })
 }
