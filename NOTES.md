@@ -81,6 +81,7 @@ None.
   money went out, even if whoever started it has left. Cancelling leaves the report as it was before.
 - A step of a payment is refused if the report or its payment has changed since the officer saw it.
   A payment that was started and cancelled meanwhile counts as a change.
+- "Ready to repay" and "Reports ready" leave out the reports being paid, which have their own total.
 - "Recently decided" has the 30 reports in which a manager last decided something, latest first.
 - Someone who has left stays on the Chain screen while they're a boss or have a pending day.
 - Nobody can be invited under a current colleague's name, since people pick each other by name. A

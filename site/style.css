@@ -70,6 +70,10 @@ hgroup .badge { margin-inline-end: .35rem }
 .claimant { flex-wrap: nowrap }
 .claimant h2 { margin: 0; font-size: 1rem }
 
+/* Repayments */
+.payment { display: grid; justify-items: start; gap: .35rem; margin-top: .35rem; white-space: normal }
+.payment:empty { display: none }
+
 /* The chain */
 .chain { align-items: start }
 .chain [role=combobox] { width: 100% }

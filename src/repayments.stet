@@ -24,11 +24,23 @@ pub fn offer_to(db: State, user: User, owner_id: Str, saved: Report) -> Offer {
   if saved.payment is none { :start } else { :finish_or_cancel }
 }
 
-export query list(staff: Staff, db: State, with_repaid: Bool) -> List<Summary> {
-  summaries(db, User.of_staff(staff), with_repaid)
+pub data Listed { summary: Summary, offer: Offer }
+
+export query list(staff: Staff, db: State, with_repaid: Bool) -> List<Listed> {
+  user = User.of_staff(staff)
+  map_submitted(db, user, with_repaid, (id, owner_id, saved) => Listed {
+    summary: Summary(db, id, owner_id, saved),
+    offer: offer_to(db, user, owner_id, saved),
+  })
 }
 
-fn summaries(db: State, user: User, with_repaid: Bool) -> List<Summary> {
+// `show` gets each report's id, its owner's id, and the report.
+fn map_submitted<T: Owned>(
+  db: State,
+  user: User,
+  with_repaid: Bool,
+  show: fn(Str, Str, Report) -> T,
+) -> List<T> {
   var ids = db.reports.all_with_key(it => it.is_repaid, false).keys()
   if with_repaid {
     ids += db.reports.all_with_key(it => it.is_repaid, true).keys()
@@ -36,7 +48,7 @@ fn summaries(db: State, user: User, with_repaid: Bool) -> List<Summary> {
 
   ids.filter_map(id => {
     stored = try db.reports.get(id)
-    Summary(db, id, stored.owner, try access.read_whole(user, stored))
+    show(id, stored.owner, try access.read_whole(user, stored))
   })
 }
 
@@ -92,7 +104,13 @@ pub fn download(staff: Staff, request: Request) -> http.Response {
       "Employee", "Trip", "First day", "Last day", "Claimed", "Approved", "Refused", "Pending",
       "Repaid on",
     ])
-    for summary in summaries(db, User.of_staff(staff), true) { sheet.write_row(cells(summary)) }
+    summaries = map_submitted(
+      db,
+      User.of_staff(staff),
+      true,
+      (id, owner_id, saved) => Summary(db, id, owner_id, saved),
+    )
+    for summary in summaries { sheet.write_row(cells(summary)) }
     sheets.download("repayments.csv", sheet)
   })
 }

@@ -25,7 +25,7 @@ test "finance sees what's ready to repay, and marks it as repaid" with test_tabs
     _ = (bo.claim_for(4, [taxi(40)]), cy.claim_for(5, [dinner(500)]), ann.draft(6, [taxi(7)]))
 
     tab = fay.client.open_tab("/repayments")
-    expect tab.texts(css(".stats dd")) == ["$250.10", "2", "$530.00"]
+    expect tab.texts(css(".stats dd")) == ["$250.10", "2", "$0.00", "$530.00"]
     expect tab.texts(css("tbody .badge"))
       == ["Needs an approver", "Decided", "With a manager", "Decided"]
     expect tab.has_text(css(".alert"), "1 report has a day that no manager can decide.")
@@ -40,7 +40,7 @@ test "finance sees what's ready to repay, and marks it as repaid" with test_tabs
     expect tab.count(css("tbody tr")) == 3
     tab.click("Show repaid")
     expect tab.count(css("tbody tr")) == 4
-    expect tab.texts(css(".stats dd")) == ["$40.00", "1", "$530.00"]
+    expect tab.texts(css(".stats dd")) == ["$40.00", "1", "$0.00", "$530.00"]
   })
 }
 
@@ -303,5 +303,39 @@ test "an officer is shown that their payment has started, whatever the network d
     tab.click("Start payment")
     wait(45s)
     expect tab.is_visible("Being paid") and not tab.screen().contains("already paying")
+  })
+}
+
+test "a pay run is done from the list, which has a total for what's being paid" with test_tabs {
+  play(() => {
+    Company { ann, fay, .. } = usual_company()
+    (first, second) = (ann.claim_for(2, [taxi(150)]), ann.claim_for(3, [taxi(80)]))
+    tab = fay.client.open_tab("/repayments")
+    expect tab.has_text(css("hgroup"), "Start a report's payment before you send the money")
+    tab.click("Start payment: $150.00 to ann")
+    expect tab.texts(css(".stats dt"))
+      == ["Ready to repay", "Reports ready", "Being paid", "Still pending"]
+    expect tab.texts(css(".stats dd")) == ["$80.00", "1", "$150.00", "$0.00"]
+    expect tab.texts(css("tbody .badge")) == ["Decided", "Being paid"]
+    expect tab.is_visible("by fay, since Mar 1, 2027, 9:00 AM")
+
+    tab.click("Start payment: $80.00 to ann")
+    expect tab.texts(css(".stats dd")) == ["$0.00", "0", "$230.00", "$0.00"]
+    tab.click("Mark as repaid: $150.00 to ann")
+    tab.click("Yes, it's repaid")
+    tab.click("Cancel payment: $80.00 to ann")
+    tab.click("Yes, no money went out")
+    expect tab.address() == "/repayments"
+    expect [first, second].map(id => ann.open(id).summary.status) == [:repaid, :settled]
+  })
+}
+
+test "the list offers no step for an officer's own report, or a pending one" with test_tabs {
+  play(() => {
+    Company { ann, fay, .. } = usual_company()
+    _ = (fay.claim_for(2, [taxi(90)]), ann.claim_for(2, [dinner(250)]))
+    tab = fay.client.open_tab("/repayments")
+    expect tab.count(css("tbody tr")) == 2 and tab.count(css("tbody button")) == 0
+    expect tab.is_visible("Someone else has to pay yours.")
   })
 }

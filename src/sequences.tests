@@ -176,7 +176,9 @@ fn Run.position(self, id: Str) -> Size {
 fn Run.compare_repayments(edit self) {
   for with_repaid in [false, true] {
     listed = @people[:fay].client.send(Server.repayments.list(with_repaid))
-    @compare_summaries(listed, it => not it.is_draft() and (with_repaid or not it.is_repaid))
+    summaries = listed.map(it => it.summary)
+    @compare_summaries(summaries, it => not it.is_draft() and (with_repaid or not it.is_repaid))
+    for row in listed { @compare_offer(:fay, @position(row.summary.id), row.offer) }
   }
 }
 

@@ -1,13 +1,18 @@
 // Finance's list of submitted reports.
 import icons { Icon }
-import ../../src/repayments
+import locale
+import ../../src/repayments { Listed }
 import ./format { dollars }
 import ./layout { Shell }
+import ./report_buttons { PaymentButtons }
 import ./report_table { ReportTable }
 
 view RepaymentsScreen(edit with_repaid: Bool = false) at "/repayments" in Shell {
-  live submitted = await Server.repayments.list(@with_repaid)
+  live listed = await Server.repayments.list(@with_repaid)
+  live by_id = Map.of(@listed, it => (it.summary.id, it))
+  live submitted = @listed.map(it => it.summary)
   live ready = @submitted.filter(summary => summary.status is :settled)
+  live being_paid = @submitted.filter(summary => summary.status is :being_paid)
   live stuck = @submitted.count(summary => summary.status is :stuck)
 
   <title>"Repayments"</title>
@@ -23,6 +28,7 @@ view RepaymentsScreen(edit with_repaid: Bool = false) at "/repayments" in Shell 
   <dl class="stats">
     <div><dt>"Ready to repay"</dt><dd>{dollars(@ready.sum(it => it.totals.approved))}</dd></div>
     <div><dt>"Reports ready"</dt><dd>{@ready.size}</dd></div>
+    <div><dt>"Being paid"</dt><dd>{dollars(@being_paid.sum(it => it.totals.approved))}</dd></div>
     <div><dt>"Still pending"</dt><dd>{dollars(@submitted.sum(it => it.totals.pending))}</dd></div>
   </dl>
   if @stuck > 0 {
@@ -38,6 +44,23 @@ view RepaymentsScreen(edit with_repaid: Bool = false) at "/repayments" in Shell 
     is_everyones={true}
     empty="No reports are waiting to be repaid."
   >
+    view under_status(summary) {
+      if @by_id.get(summary.id) is some(row) { <RowPayment row={row}/> }
+    }
     <label><input type="checkbox" role="switch" checked={edit @with_repaid}/>"Show repaid"</label>
   </ReportTable>
+}
+
+view RowPayment(row: Listed) {
+  <div class="payment">
+    if row.summary.payment is some(payment) {
+      <small class="detail">
+        "by {payment.officer}, since {locale.date_time(payment.started_at)}"
+      </small>
+    }
+    if row.offer is :left_to_others {
+      <small class="detail">"Someone else has to pay yours."</small>
+    }
+    <PaymentButtons summary={row.summary} offer={row.offer} is_in_row={true}/>
+  </div>
 }

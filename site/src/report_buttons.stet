@@ -53,18 +53,24 @@ pub view TakeBackButton(summary: Summary) {
   </button>
 }
 
-pub view PaymentButtons(summary: Summary, offer: Offer) {
+pub view PaymentButtons(summary: Summary, offer: Offer, is_in_row: Bool = false) {
   live decision = calls.deciding_on(summary)
   live payment = "{dollars(summary.totals.approved)} to {summary.employee}"
+  live look: Literal = if is_in_row { "small" } else { "primary" }
 
   if offer is :start {
-    <button class="primary" on.click={await Server.repayments.start_payment(@decision.seen)}>
+    <button
+      class={@look}
+      aria-label={if is_in_row { "Start payment: {@payment}" }}
+      on.click={await Server.repayments.start_payment(@decision.seen)}
+    >
       <Icon name={icons.lock}/>"Start payment"
     </button>
   }
   if offer is :finish_or_cancel {
     <button
-      class="ghost"
+      class.small={is_in_row}
+      aria-label={if is_in_row { "Cancel payment: {@payment}" }}
       on.click={
         if await dialog.confirm(
           "Cancel the payment of {@payment}?",
@@ -80,7 +86,8 @@ pub view PaymentButtons(summary: Summary, offer: Offer) {
       "Cancel payment"
     </button>
     <button
-      class="primary"
+      class={@look}
+      aria-label={if is_in_row { "Mark as repaid: {@payment}" }}
       on.click={
         if await dialog.confirm(
           "Have you repaid {@payment}?",

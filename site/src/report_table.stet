@@ -6,10 +6,12 @@ import ./format { dollars, trip_dates }
 import ./status_badge { StatusBadge }
 
 // A table of everyone's reports also names the employees, and has a toolbar with `children` in it.
+// `under_status` is drawn below each report's status.
 pub view ReportTable(
   summaries: List<Summary>,
   empty: Str,
   is_everyones: Bool = false,
+  under_status: view(Summary),
   children: view(),
 ) {
   live columns = [
@@ -29,7 +31,10 @@ pub view ReportTable(
     <div class="row"><data_table.Search table={@table}/>children()</div>
   }
   <data_table.Table table={@table} label="Reports" empty={empty}>
-    view cell(summary, field) { <Cell summary={summary} field={field}/> }
+    view cell(summary, field) {
+      <Cell summary={summary} field={field}/>
+      if field == "status" { under_status(summary) }
+    }
   </data_table.Table>
   if @table.page_count > 1 { <data_table.Footer table={@table}/> }
 }
