@@ -82,6 +82,7 @@ None.
 - A step of a payment is refused if the report or its payment has changed since the officer saw it.
   A payment that was started and cancelled meanwhile counts as a change.
 - "Ready to repay" and "Reports ready" leave out the reports being paid, which have their own total.
+- The spreadsheet's last column is "Status", in the screen's words.
 - "Recently decided" has the 30 reports in which a manager last decided something, latest first.
 - Someone who has left stays on the Chain screen while they're a boss or have a pending day.
 - Nobody can be invited under a current colleague's name, since people pick each other by name. A

@@ -2,8 +2,8 @@
 // It mustn't call the app's code, or one mistake could be in both. Each date is a day of February.
 import ../share/allowance { Meal, Rates }
 import ../share/money { Amount, Money, Totals }
+import ../share/status { Status }
 import ../share/trip { Cost }
-import ./shown { Status }
 
 pub type Who = ann | bo | cy | di | fay | gil
 

@@ -102,7 +102,7 @@ pub fn download(staff: Staff, request: Request) -> http.Response {
     var sheet = csv.Writer.for_people(',', [:words, :words])
     sheet.write_row([
       "Employee", "Trip", "First day", "Last day", "Claimed", "Approved", "Refused", "Pending",
-      "Repaid on",
+      "Repaid on", "Status",
     ])
     summaries = map_submitted(
       db,
@@ -116,7 +116,7 @@ pub fn download(staff: Staff, request: Request) -> http.Response {
 }
 
 fn cells(summary: Summary) -> List<Text> {
-  Summary { employee, trip, totals, repaid_at, .. } = summary
+  Summary { employee, trip, totals, repaid_at, status, .. } = summary
   [
     employee,
     trip.purpose,
@@ -127,5 +127,6 @@ fn cells(summary: Summary) -> List<Text> {
     "{totals.refused}",
     "{totals.pending}",
     if repaid_at is some(at) { "{time.date(at)}" } else { "" },
+    status.label,
   ]
 }

@@ -68,9 +68,25 @@ test "the spreadsheet is only for finance, and has each submitted report's total
     _ = (ann.claim_for(2, [dinner(220), taxi(30)]), ann.draft(3, [taxi(7)]))
     bo.client.send(deciding(bo.inbox()[0], 150.55))
     expect fay.client.get("/repayments.csv").body.lines()[1..]
-      == ["ann,Trade fair,2027-02-02,2027-02-02,250.00,150.55,69.45,30.00,"]
+      == ["ann,Trade fair,2027-02-02,2027-02-02,250.00,150.55,69.45,30.00,,With a manager"]
     expect bo.client.get("/repayments.csv").status() == 403
     expect anonymous().get("/repayments.csv").status() == 401
+  })
+}
+
+test "the spreadsheet's last column is the status, in the screen's words" {
+  play(() => {
+    Company { ann, cy, fay, .. } = usual_company()
+    fay.start_payment(ann.claim_for(2, [taxi(150)]))
+    _ = (ann.claim_for(3, [taxi(80)]), cy.claim_for(4, [dinner(500)]))
+    repaid = ann.claim_for(5, [taxi(7)])
+    fay.start_payment(repaid)
+    fay.mark_repaid(repaid)
+    rows = fay.client.get("/repayments.csv").body
+      .lines()
+      .map(line => line.split(',').list()[8..].join(","))
+    expect rows
+      == ["Repaid on,Status", ",Being paid", ",Decided", ",Needs an approver", "2027-03-01,Repaid"]
   })
 }
 

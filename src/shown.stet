@@ -3,14 +3,12 @@ import fields
 import time { Date }
 import ../share/allowance { Meal, Rates }
 import ../share/money { Money, Totals }
+import ../share/status { Status }
 import ../share/trip { Expense, Trip }
 import ./account { name_of }
 import ./report { Day, Line, Report }
 import ./routing { approver, chain_above, obstacle, Obstacle }
 import ./state { State }
-
-// A report is `stuck` if it has a pending day that nobody up the chain can decide.
-pub type Status = draft | waiting | stuck | settled | being_paid | repaid
 
 pub data ShownPayment { officer: Text, started_at: Moment }
 
