@@ -81,6 +81,9 @@ None.
   money went out, even if whoever started it has left. Cancelling leaves the report as it was before.
 - A step of a payment is refused if the report or its payment has changed since the officer saw it.
   A payment that was started and cancelled meanwhile counts as a change.
+- Until a submitted report is repaid, finance is warned of each day with expenses whose allowance is
+  higher than today's rates for its date would give, or whose date now has no rates. The Repayments
+  list marks that report. A warning changes no amount and blocks no step, even if it's new.
 - "Ready to repay" and "Reports ready" leave out the reports being paid, which have their own total.
 - The spreadsheet's last column is "Status", in the screen's words.
 - "Recently decided" has the 30 reports in which a manager last decided something, latest first.

@@ -164,6 +164,7 @@ type Milestone =
   | repaid_too_soon
   | repaid_without_starting
   | finished_by_another_officer
+  | started_despite_a_warning
   | started_twice
   | cancelled
   | paid_by_its_owner
@@ -198,6 +199,9 @@ fn has_reached(milestone: Milestone, before: Model, step: Step, after: Model) ->
     (:repaid_without_starting, :repay(at)) => before.allows(step.actor, :start_payment(at))
     (:finished_by_another_officer, :repay(at)) => {
       is_allowed and before.claims[at].being_paid_by != step.actor
+    }
+    (:started_despite_a_warning, :start_payment(at)) => {
+      is_allowed and not before.warnings(before.claims[at]).is_empty()
     }
     (:started_twice, :start_payment(at)) => before.allows(step.actor, :repay(at))
     (:cancelled, :cancel_payment(_)) => is_allowed

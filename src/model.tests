@@ -90,6 +90,23 @@ pub fn Model.allowance(self, report: Claim, day: Int) -> Money {
   left
 }
 
+// Gives each day that finance is warned of, with its allowance then and now.
+pub fn Model.warnings(self, report: Claim) -> List<(Int, Money, Money?)> {
+  if report.is_draft() or report.is_repaid { return [] }
+  as_draft = Claim { ..report, rates_when_submitted: none }
+  var warnings = List<(Int, Money, Money?)>()
+  for day in report.days().filter(it => report.spent_on(it) > 0) {
+    (then, now) = (@allowance(report, day), @allowance(as_draft, day))
+    if @rates_on(as_draft, day) is none {
+      warnings.push((day, then, none))
+    } else if then > now {
+      warnings.push((day, then, now))
+    }
+  }
+
+  warnings
+}
+
 pub fn Model.totals(self, report: Claim, items: [Item]) -> Totals {
   var totals = Totals { claimed: items.sum(it => it.cost) }
   for item in items {

@@ -7,6 +7,7 @@ import server/http
 import server/sheets
 import ./access
 import ./account { name_of }
+import ./rate_warnings { warnings_for }
 import ./report { Payment, Report }
 import ./shown { Summary }
 import ./state { database, State }
@@ -15,22 +16,20 @@ import ./state { database, State }
 pub type Offer = no_step | left_to_others | start | finish_or_cancel
 
 pub fn offer_to(db: State, user: User, owner_id: Str, saved: Report) -> Offer {
-  if not access.is_finance(user) or saved.is_draft() or saved.repaid_at is not none {
-    return :no_step
-  }
-
+  if not access.is_finance(user) or not saved.is_outstanding() { return :no_step }
   if access.is_owner_or_namesake(db, user.id, owner_id) { return :left_to_others }
   if not saved.is_settled() { return :no_step }
   if saved.payment is none { :start } else { :finish_or_cancel }
 }
 
-pub data Listed { summary: Summary, offer: Offer }
+pub data Listed { summary: Summary, offer: Offer, has_warnings: Bool }
 
 export query list(staff: Staff, db: State, with_repaid: Bool) -> List<Listed> {
-  user = User.of_staff(staff)
+  (user, periods) = (User.of_staff(staff), db.periods())
   map_submitted(db, user, with_repaid, (id, owner_id, saved) => Listed {
     summary: Summary(db, id, owner_id, saved),
     offer: offer_to(db, user, owner_id, saved),
+    has_warnings: not warnings_for(user, periods, saved).is_empty(),
   })
 }
 

@@ -91,7 +91,7 @@ test "the spreadsheet's last column is the status, in the screen's words" {
 }
 
 // Submits $4,800 for a day with lunch provided, under a rate that's there for just that long.
-fn claim_at_a_raised_rate(officer: Person) -> Text {
+pub fn claim_at_a_raised_rate(officer: Person) -> Text {
   raised = officer.add_rate(3, 5_000)
   id = officer.draft(3, [taxi(4_800)])
   officer.client.send(Server.expenses.set_provided(id, february(3), :lunch, true))
@@ -154,6 +154,7 @@ test "an officer can't cancel or record her own payment that another has started
     (fay, gil) = (usual_company().fay, hire("gil", :finance))
     id = fay.claim_for(2, [taxi(90)])
     gil.start_payment(id)
+    expect gil.open(id).warnings == []
     expect fay.client.open_tab("/reports/{id}").texts(css("main button")) == []
     expect fay.cancel_payment(id) fails e and e.kind is :forbidden
     expect fay.mark_repaid(id) fails e and e.kind is :forbidden

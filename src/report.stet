@@ -45,6 +45,8 @@ pub data Report {
 
 pub fn Report.is_draft(self) -> Bool { @submitted_at is none }
 
+pub fn Report.is_outstanding(self) -> Bool { not @is_draft() and @repaid_at is none }
+
 pub fn Report.unfinished_payment(self) -> Payment? {
   if @repaid_at is none { @payment } else { none }
 }

@@ -5,6 +5,7 @@ import server/backend { Tx, User }
 import server/private_rows { Private }
 import ../share/trip { Trip }
 import ./access
+import ./rate_warnings { RateWarning, warnings_for }
 import ./repayments { Offer, offer_to }
 import ./report { Day, Report }
 import ./shown { ShownDay, Summary }
@@ -16,7 +17,13 @@ const max_trip_days = 92
 // For each person. Their submitted reports are limited by the calendar.
 const max_drafts = 50
 
-pub data ShownReport { summary: Summary, days: List<ShownDay>, may_take_back: Bool, offer: Offer }
+pub data ShownReport {
+  summary: Summary,
+  days: List<ShownDay>,
+  may_take_back: Bool,
+  offer: Offer,
+  warnings: List<RateWarning>,
+}
 
 export query mine(user: User, db: State) -> List<Summary> {
   ids = db.reports.all_with_key(it => it.owner, user.id).keys()
@@ -39,6 +46,7 @@ export query one(user: User, db: State, id: Text) -> ShownReport {
     days: saved.days.map(day => ShownDay(db, owner_id, day)),
     may_take_back: access.is_owner(user, owner_id) and why_not_take_back(saved) is none,
     offer: offer_to(db, user, owner_id, saved),
+    warnings: warnings_for(user, db.periods(), saved),
   }
 }
 

@@ -178,7 +178,11 @@ fn Run.compare_repayments(edit self) {
     listed = @people[:fay].client.send(Server.repayments.list(with_repaid))
     summaries = listed.map(it => it.summary)
     @compare_summaries(summaries, it => not it.is_draft() and (with_repaid or not it.is_repaid))
-    for row in listed { @compare_offer(:fay, @position(row.summary.id), row.offer) }
+    for row in listed {
+      at = @position(row.summary.id)
+      @compare_offer(:fay, at, row.offer)
+      expect row.has_warnings == not @model.warnings(@model.claims[at]).is_empty()
+    }
   }
 }
 
@@ -253,6 +257,8 @@ fn Run.compare_report(self, who: Who, at: Size) {
   expect opened.summary == @summaries[at]
   expect opened.may_take_back == @model.allows(who, :take_back(at))
   @compare_offer(who, at, opened.offer)
+  expect opened.warnings.map(it => (Int(it.date.day), it.allowance, it.allowance_now))
+    == if who.is_finance() { @model.warnings(report) } else { [] }
   expect opened.days.map(it => it.date) == report.days().map(february)
   for day in opened.days { @compare_day(report, day) }
 }

@@ -1,6 +1,7 @@
 // One day of a trip: how its allowance is worked out, and the lines that are checked against it.
 import ../../share/allowance { Meal, Rates }
 import ../../src/expenses
+import ../../src/rate_warnings { RateWarning }
 import ../../src/shown { ShownDay, ShownLine }
 import ./format { day_name, dollars }
 import ./line_row { LineRow }
@@ -11,12 +12,14 @@ pub view DayCard(
   report_id: Text,
   day: ShownDay,
   is_draft: Bool = false,
+  warning: RateWarning? = none,
   buttons: view(ShownLine),
   children: view(),
 ) {
   <article class="card day" aria-label={day_name(day.date)}>
     <Allowance report_id={report_id} is_draft={is_draft} day={day}/>
     <div class="spending">
+      if warning is some(it) { <WarningNote warning={it}/> }
       if day.lines.is_empty() { <p class="muted">"Nothing is claimed for this day."</p> }
       <ul class="lines">
         for line in day.lines {
@@ -32,6 +35,16 @@ pub view DayCard(
       }
     </div>
   </article>
+}
+
+view WarningNote(warning: RateWarning) {
+  <p class="alert warning">
+    if warning.allowance_now is some(now) {
+      "This day's allowance was {dollars(warning.allowance)}, and would now be {dollars(now)}."
+    } else {
+      "This day's allowance was {dollars(warning.allowance)}, and its date now has no rates."
+    }
+  </p>
 }
 
 view Allowance(report_id: Text, is_draft: Bool, day: ShownDay) {

@@ -53,6 +53,9 @@ view RepaymentsScreen(edit with_repaid: Bool = false) at "/repayments" in Shell 
 
 view RowPayment(row: Listed) {
   <div class="payment">
+    if row.has_warnings {
+      <span class="badge warning"><Icon name={icons.triangle_alert}/>"Check the allowance"</span>
+    }
     if row.summary.payment is some(payment) {
       <small class="detail">
         "by {payment.officer}, since {locale.date_time(payment.started_at)}"
