@@ -1,10 +1,8 @@
 // Finance's list of submitted reports.
 import icons { Icon }
-import locale
-import ../../src/repayments { Listed }
+import ../../src/repayments
 import ./format { dollars }
 import ./layout { Shell }
-import ./report_buttons { PaymentButtons }
 import ./report_table { ReportTable }
 
 view RepaymentsScreen(edit with_repaid: Bool = false) at "/repayments" in Shell {
@@ -41,29 +39,10 @@ view RepaymentsScreen(edit with_repaid: Bool = false) at "/repayments" in Shell 
   }
   <ReportTable
     summaries={@submitted}
+    payments={@by_id}
     is_everyones={true}
     empty="No reports are waiting to be repaid."
   >
-    view under_status(summary) {
-      if @by_id.get(summary.id) is some(row) { <RowPayment row={row}/> }
-    }
     <label><input type="checkbox" role="switch" checked={edit @with_repaid}/>"Show repaid"</label>
   </ReportTable>
-}
-
-view RowPayment(row: Listed) {
-  <div class="payment">
-    if row.has_warnings {
-      <span class="badge warning"><Icon name={icons.triangle_alert}/>"Check the allowance"</span>
-    }
-    if row.summary.payment is some(payment) {
-      <small class="detail">
-        "by {payment.officer}, since {locale.date_time(payment.started_at)}"
-      </small>
-    }
-    if row.offer is :left_to_others {
-      <small class="detail">"Someone else has to pay yours."</small>
-    }
-    <PaymentButtons summary={row.summary} offer={row.offer} is_in_row={true}/>
-  </div>
 }

@@ -1,17 +1,19 @@
 // A table of reports, in which each row opens its report.
 import extra/data_table
 import ../../share/money { Money }
+import ../../src/repayments { Listed }
 import ../../src/shown { Summary }
 import ./format { dollars, trip_dates }
+import ./row_payment { RowPayment }
 import ./status_badge { StatusBadge }
 
 // A table of everyone's reports also names the employees, and has a toolbar with `children` in it.
-// `under_status` is drawn below each report's status.
+// It's also given `payments`, by each report's id.
 pub view ReportTable(
   summaries: List<Summary>,
   empty: Str,
   is_everyones: Bool = false,
-  under_status: view(Summary),
+  payments: Map<Text, Listed> = Map(),
   children: view(),
 ) {
   live columns = [
@@ -33,7 +35,7 @@ pub view ReportTable(
   <data_table.Table table={@table} label="Reports" empty={empty}>
     view cell(summary, field) {
       <Cell summary={summary} field={field}/>
-      if field == "status" { under_status(summary) }
+      if field == "status" and payments.get(summary.id) is some(row) { <RowPayment row={row}/> }
     }
   </data_table.Table>
   if @table.page_count > 1 { <data_table.Footer table={@table}/> }

@@ -1,0 +1,22 @@
+// What finance's list has under a report's status: its warning, and the steps of its payment.
+import icons { Icon }
+import locale
+import ../../src/repayments { Listed }
+import ./report_buttons { PaymentButtons }
+
+pub view RowPayment(row: Listed) {
+  <div class="payment">
+    if row.has_warnings {
+      <span class="badge warning"><Icon name={icons.triangle_alert}/>"Check the allowance"</span>
+    }
+    if row.summary.payment is some(payment) {
+      <small class="detail">
+        "by {payment.officer}, since {locale.date_time(payment.started_at)}"
+      </small>
+    }
+    if row.offer is :left_to_others {
+      <small class="detail">"Someone else has to pay yours."</small>
+    }
+    <PaymentButtons summary={row.summary} offer={row.offer} is_in_row={true}/>
+  </div>
+}
