@@ -1,25 +1,9 @@
 #!/usr/bin/env python3
 """Has one employee save all that they can, and checks that their colleagues can still work."""
-import re, time
-from pathlib import Path
 from urllib.error import HTTPError
-from serving import LOG, PASSWORD, RATES, Browser, date, running_server, signed_in
+from serving import RATES, date, hire, running_server, signed_in
 
 COLLEAGUES = 1_000
-
-
-def hire(admin, name, boss_id=None, limit=None):
-    earlier = len(Path(LOG).read_text())
-    admin.call("people/invite", name=name, email=f"{name}@example.com", role="employee")
-    for _ in range(300):
-        if link := re.search(r"/reset#([\w.~-]+)\W", Path(LOG).read_text()[earlier:]):
-            break
-        time.sleep(0.1)
-    Browser().call("reset/set_password", code=link[1], password=PASSWORD)
-    [their_id] = [person["id"] for person in admin.call("people/list") if person["name"] == name]
-    change = {"was": {"boss_id": None, "limit": None}, "now": {"boss_id": boss_id, "limit": limit}}
-    admin.call("chain/set_authority", id=their_id, change=change)
-    return signed_in(name), their_id
 
 
 def count_until_refused(tries, attempt):

@@ -1,5 +1,6 @@
 """Starts the built server for the scripts in this folder, and calls it as the page would."""
-import contextlib, datetime, json, os, subprocess, time, urllib.request, uuid
+import contextlib, datetime, json, os, re, subprocess, time, urllib.request, uuid
+from pathlib import Path
 
 URL = os.environ["URL"]
 PASSWORD = "a long test password"
@@ -24,6 +25,20 @@ def signed_in(name):
     browser = Browser()
     browser.call("account/sign_in", email=f"{name}@example.com", password=PASSWORD)
     return browser
+
+
+def hire(admin, name, boss_id=None, limit=None, role="employee"):
+    earlier = len(Path(LOG).read_text())
+    admin.call("people/invite", name=name, email=f"{name}@example.com", role=role)
+    for _ in range(300):
+        if link := re.search(r"/reset#([\w.~-]+)\W", Path(LOG).read_text()[earlier:]):
+            break
+        time.sleep(0.1)
+    Browser().call("reset/set_password", code=link[1], password=PASSWORD)
+    [their_id] = [person["id"] for person in admin.call("people/list") if person["name"] == name]
+    change = {"was": {"boss_id": None, "limit": None}, "now": {"boss_id": boss_id, "limit": limit}}
+    admin.call("chain/set_authority", id=their_id, change=change)
+    return signed_in(name), their_id
 
 
 @contextlib.contextmanager
