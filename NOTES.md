@@ -1,7 +1,14 @@
 # Notes
 
 ## Open questions
-None.
+Each says what the app does today.
+
+1. **Should an officer pay someone whom they invited?** They may. So one officer alone can invite an
+   employee under another name, claim from that account, and pay it. The alternative is that someone
+   else pays those reports, or that only admins invite.
+2. **Should a raised rate that's still set be pointed out?** It isn't, since a warning compares with
+   the rates as they are now. An officer who leaves theirs in place until they're repaid gets none,
+   though the day shows its rate to whoever pays. The alternative is to show who set each rate.
 
 ## Who may see and do what
 - **An employee** writes, submits and takes back their own reports. They see the rates, their

@@ -1,6 +1,6 @@
 # Per Diem
 
-A web app for travel expenses, written in Stet. Employees list what they spent on each day of a trip, and tick the meals that were provided. A day within its allowance is approved at once. Any other goes to the nearest manager who can sign for it, who accepts or reduces each line. The employee sees what will be repaid and why, and finance records the repayment. NOTES.md has the rules and the open questions, two of which need an answer before it's used for real money.
+A web app for travel expenses, written in Stet. Employees list what they spent on each day of a trip, and tick the meals that were provided. A day within its allowance is approved at once. Any other goes to the nearest manager who can sign for it, who accepts or reduces each line. The employee sees what will be repaid and why, and someone else in finance pays it. They start the payment, which holds the report, then send the money and mark it as repaid. NOTES.md has the rules.
 
 ## Starting it
 
@@ -31,9 +31,14 @@ About every mutation (src/state.stet, src/report_rules.stet). These are also che
 - Only a day's approver decides its lines, no account decides a line of its own claim, and a decision is final.
 - Only its owner submits a report, takes it back or changes what it claims, and they can only change a draft.
 - Only finance changes the rates or the chain, and no new boss puts someone above themselves.
-- Only finance records a repayment, once, and only when nothing is pending.
+- Only finance starts, cancels or records a payment, and only when nothing is pending. One payment never replaces another, and a repaid report stays repaid.
+- Nobody takes one of those steps for their own report, or for that of an account with their name.
+- A report is only repaid after its payment has been started. It can't be taken back while it's being paid or afterward, and its trip and days don't change then or in any step, so nor do its amounts.
 
 Those say what can't happen. Apart from decisions, it's only tested that a fair request succeeds, and saves what was typed.
+
+About warnings (src/rate_warnings.stet):
+- If a day of a submitted, unrepaid report is within its allowance, and would be over it at the rates now set for its date, finance's warnings include that day. Their amounts, the other days that get one, and that the screens show them are only tested.
 
 About drafts (src/privacy.stet):
 - Anyone who opens someone else's draft, even finance, gets the same answer as if it didn't exist. So do the lookups in src/access.stet for editing, deciding and receipts. That each route asks those first, and that no list or count gives a draft away, are only tested.
@@ -43,15 +48,16 @@ The proofs take Stet's store and sign-in on trust. They stop at the server's rep
 ## What's only checked or tested
 
 - Checked on each write: nobody claims a day in two reports, and only finance sets someone else's name. So are a decision's amount and reason, in case another route ever saves one.
-- Whole histories. src/sequences.tests takes 128 runs of 120 drawn actions on both the server and a plain model, in which six people write, submit, decide and repay while the chain and the rates change. After each action it compares whether that was allowed, and everyone's lists. A plain `stet test` takes four runs. Deleting a draft, and the limits on a trip's length and last day, have only fixed tests.
+- Whole histories. src/sequences.tests takes 128 runs of 120 drawn actions on both the server and a plain model, in which six people write, submit, decide and pay while the chain and the rates change. After each action it compares whether that was allowed, and everyone's lists. A plain `stet test` takes four runs. Deleting a draft, and the limits on a trip's length and last day, have only fixed tests.
 - That a meal which is ticked in one report is deducted in another for the same day. That's checked when the second is submitted, and compared with the model.
 - The limits on what one employee can save. test/flooding.py reaches each of them in a company of 1,000. Nothing limits a manager's list as a whole.
 - Who else sees what. The compiler checks that only the rules and three functions in src/access.stet can open a saved report, besides its indexes. Tests compare what outsiders are sent with and without a secret. The access test notes that it can't judge `waiting_count`, a bare number, so that's compared with the model instead.
+- That data from before payments had a start still opens, and can be paid (test/earlier_data.py).
 - The screens, receipts, mail and spreadsheet, and what happens with stale screens, races, lost replies and crashes.
 
 The app takes people's word for which meals were provided and who shared them. A receipt's photo keeps any location that's in it, which the manager and finance can read.
 
-An officer can still raise the allowance for their own trip or choose their own approver, but someone else then has to pay it. That doesn't stop two officers acting together, or an admin with a second account under another name.
+An officer can still raise the allowance for their own trip or choose their own approver, but someone else then has to pay it. That doesn't stop two officers acting together, or an admin with a second account under another name. An officer can also invite such an account as an employee, and a raised rate gives no warning while it's left in place. NOTES.md asks about those two.
 
     stet prove --thorough
     stet test --thorough --scripts    # also needs Chromium and Python 3
@@ -71,3 +77,5 @@ For a hosting service, run `stet release --verify --target x86_64-linux-gnu` and
 - DATA is the folder that it saves in, which has to be on a disk that lasts. After the first start, set DATA_THERE=1, so that it won't start empty if that disk is missing. Back it up with `out/backup --from FOLDER --to NEW_FOLDER`, and never with cp.
 - ADMIN_EMAIL and ADMIN_PASSWORD add an admin. Use an address that's yours, since its mail can reset the password. If no admin can sign in, a new address adds another.
 - SMTP is the mail relay's HOST:PORT, and SMTP_LOGIN is user:password@HOST if it needs a login. MAIL_FROM is the sender's address, and SITE_URL is where a mail's links lead.
+
+Once a payment has been started, a release from before that step existed refuses to start on the data.
