@@ -356,3 +356,17 @@ test "the list offers no step for an officer's own report, or a pending one" wit
     expect tab.is_visible("Someone else has to pay yours.")
   })
 }
+
+test "a row's question stays with its report, though the row above it goes" with test_tabs {
+  play(() => {
+    Company { ann, fay, .. } = usual_company()
+    ids = [4, 3, 2].map(day => ann.claim_for(day, [taxi(if day == 3 { 150 } else { 80 })]))
+    for id in ids { fay.start_payment(id) }
+    tab = fay.client.open_tab("/repayments")
+    tab.click("Mark as repaid: $150.00 to ann")
+    fay.mark_repaid(ids[0])
+    wait(15s)
+    tab.click("Yes, it's repaid")
+    expect ids.map(id => ann.open(id).summary.status) == [:repaid, :repaid, :being_paid]
+  })
+}
