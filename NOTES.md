@@ -3,18 +3,18 @@
 ## Open questions
 Each says what the app does today.
 
-1. **Should an officer pay someone whom they invited?** They may. So one officer alone can invite an
-   employee under another name, claim from that account, and pay it. The alternative is that someone
-   else pays those reports, or that only admins invite.
-2. **Should a raised rate that's still set be pointed out?** It isn't, since a warning compares with
-   the rates as they are now. An officer who leaves theirs in place until they're repaid gets none,
-   though the day shows its rate to whoever pays. The alternative is to show who set each rate.
+1. **Can lodging from before stays be edited without giving it nights?** It can, and it then still
+   counts against its day's allowance. Otherwise a slip in a one-day report couldn't be corrected,
+   since no check-out fits in that trip. The alternative is that any edit has to give it nights.
+2. **Should finance be warned of a lower allowance on a day that has only a stay or fares?** They
+   are, as for any day with expenses, though nothing on it uses the allowance.
 
 ## Who may see and do what
 - **An employee** writes, submits and takes back their own reports. They see the rates, their
   colleagues' names, and the bosses and limits above them. Everyone with an account is an employee.
 - **A manager** is an employee with a signing limit. Of other people's reports, they see only the
   days that wait for them or in which they've decided a line, with the trip's purpose, place and dates.
+  They see each such day whole. If it has a fare, they also see the report's total of fares.
 - **A finance officer** sets the rates and everyone's boss and limit, including their own. They
   invite and disable employees, see every submitted report, and pay other people's. The role gives no
   right to decide a line.
@@ -26,10 +26,18 @@ Each says what the app does today.
 - A day's allowance is the daily rate less each provided meal's deduction, and never below zero.
 - A day is submitted with the rates that finance has set for its date, and keeps them unless its
   report is taken back.
-- A day that's within its allowance, or exactly at it, is approved in full, and no manager sees it.
-- Nothing on a day that's over its allowance is approved until a manager approves it.
-- An exception goes to the nearest manager up the chain whose limit covers it, skipping anyone who
-  shared one of that day's meals, and anyone who has left. Only that manager can decide it.
+- A stay's cap is the sum of the nightly caps on its nights' dates. All of a report's fares together
+  have the fare cap on the date of its earliest fare. Provided meals lower neither.
+- A stay or a fare is approved without a manager if, and only if, it has a receipt and is within its
+  cap. A fare that has no receipt still counts toward the total.
+- A day's other lines are approved without a manager if, and only if, together they're within its
+  allowance. Nothing unused carries over between the allowance, stays and fares.
+- Exactly at a cap or an allowance is within it.
+- A line that needs a manager waits for its whole amount. No manager can decide any other line.
+- No manager decides a day whose lines that need a manager total more than their limit, counting
+  those that are already decided.
+- Those lines go together to the nearest manager up the chain whose limit covers them, skipping anyone
+  who shared any of that day's meals, and anyone who has left. Only that manager can decide them.
 - Nobody decides a line of their own claim.
 - Nobody starts, cancels or records the payment of their own report. If finance has nobody else, the
   report waits.
@@ -40,6 +48,8 @@ Each says what the app does today.
 - Only its owner changes what a report claims, and only while it's a draft.
 - A report's days are its trip's dates, once each.
 - Nobody claims the same day in two reports.
+- Nobody claims the same night twice, in one report or in two.
+- A stay's check-out, the day after its last night, is within its trip.
 - Nobody else sees a draft.
 - Only finance changes the rates, a boss or a limit.
 - Nobody is their own boss, directly or through others.
@@ -51,12 +61,24 @@ Each says what the app does today.
 - A repaid report stays repaid, even if an earlier release let its owner record that.
 
 ## Other rules
-- All amounts are in US dollars. A line, a rate or a limit is at most $1,000,000.
+- All amounts are in US dollars. A line, a rate, a cap or a limit is at most $1,000,000.
 - Rates apply from their first day until the next ones start. A draft follows them as they change.
-- Every line counts against the allowance, including hotels and fares.
-- An exception is a whole day, and not a line, so that a bill can't be split to stay under a limit.
-- A signing limit has to cover the day's total, and not just the part over the allowance. A manager
-  may reduce a day to less than its allowance.
+  They include the nightly cap and the fare cap, which are $0 in rates from before there were caps.
+- A Lodging expense is a stay: one bill, dated on its first night, with one night or more. A Fare is
+  a plane, train or coach ticket, and a taxi is Transport.
+- Lodging from before there were stays has no nights, and claims none. It counts against its day's
+  allowance until its owner gives it some. No other lodging can be saved without nights.
+- A stay that shares a night with another in its report is refused. So is submitting a report that
+  shares a night with another submitted report of that account. Both refusals name the first such night.
+- A stay claims only its first day, so another report can have other expenses on its later days.
+- A signing limit has to cover whole amounts, and not just the part over a cap or the allowance. A
+  manager may reduce a line to less than its cap, or a day to less than its allowance.
+- Reducing one fare doesn't release the others, since their total is of what was claimed.
+- The employee, the manager and finance see a stay's nights, check-out and cap, a fare's cap and the
+  report's total of fares, and why a line needs a manager. A draft shows this too.
+- Approvals names the employee and the trip once, above that report's days. It says who was skipped
+  and why, and only says whom a day waits for if that's someone else. "Accept all" is for the lines
+  that wait.
 - A pending day follows the chain as it is now, so a new boss or limit moves it at once.
 - A day that nobody up the chain can decide stays pending, and finance is shown it until they change
   a boss or a limit. So the person at the top needs someone above them, such as a board member.
@@ -65,8 +87,8 @@ Each says what the app does today.
   colleagues in all.
 - Someone who has 50 drafts can't start another. Someone who has 50 pending reports can't submit
   another that needs a manager.
-- A trip can't be changed to leave out a day that has expenses. A day that's left out loses its
-  ticked meals.
+- A trip can't be changed to leave out a day that has expenses, or a check-out. A day that's left out
+  loses its ticked meals.
 - A report can be written during a trip, but is only submitted once its last day has begun somewhere
   on Earth. It needs at least one expense, and rates for each day that has one.
 - If two trips meet on a day, a meal that either report ticks has to be ticked in the one that has
@@ -91,6 +113,11 @@ Each says what the app does today.
 - Until a submitted report is repaid, finance is warned of each day with expenses whose allowance is
   higher than today's rates for its date would give, or whose date now has no rates. The Repayments
   list marks that report. A warning changes no amount and blocks no step, even if it's new.
+- The same goes for a stay, or a report's fares, whose cap is higher than today's rates would give.
+  That warning has both amounts, and a date that now has no rates counts as $0. It's on the stay's
+  first day, or on the earliest fare's.
+- A raised rate or cap gives no warning while it's left in place.
+- An officer may pay someone whom they invited.
 - "Ready to repay" and "Reports ready" leave out the reports being paid, which have their own total.
 - The spreadsheet's last column is "Status", in the screen's words.
 - "Recently decided" has the 30 reports in which a manager last decided something, latest first.
