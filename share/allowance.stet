@@ -1,11 +1,19 @@
-// How much may be spent in a day without asking a manager.
+// How much may be spent without asking a manager.
 import fields
 import json { Json }
 import time { Date }
 import ./money { Amount, Money }
 
-// The daily allowance, and the deduction for each provided meal.
-pub data Rates { daily: Amount, breakfast: Amount, lunch: Amount, dinner: Amount }
+// The daily allowance, the deduction for each provided meal, and the caps. Rates that were saved
+// before there were caps are read with the defaults.
+pub data Rates {
+  daily: Amount,
+  breakfast: Amount,
+  lunch: Amount,
+  dinner: Amount,
+  nightly_cap: Amount = 0,
+  fare_cap: Amount = 0,  // for all of a trip's fares together
+}
 
 // These are sent just as they're saved, since everyone may read all of them.
 pub Rates is Json

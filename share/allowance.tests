@@ -1,4 +1,11 @@
-pub const usual_rates: Rates = Rates { daily: 200, breakfast: 15, lunch: 20, dinner: 40 }
+pub const usual_rates: Rates = Rates {
+  daily: 200,
+  breakfast: 15,
+  lunch: 20,
+  dinner: 40,
+  nightly_cap: 150,
+  fare_cap: 500,
+}
 
 // A scene starts on March 1, 2027, so these days have just passed.
 pub fn february(day: Int) -> Date { Date.of(2027, 2, day) else panic("February has no such day") }

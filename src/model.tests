@@ -77,7 +77,7 @@ fn Model.rates_on(self, report: Claim, day: Int) -> Rates? {
 }
 
 pub fn Model.allowance(self, report: Claim, day: Int) -> Money {
-  Rates { daily, breakfast, lunch, dinner } = @rates_on(report, day) else return 0
+  Rates { daily, breakfast, lunch, dinner, .. } = @rates_on(report, day) else return 0
   var left: Money = daily
   for (meal, deduction) in [
     (Meal.breakfast, breakfast),

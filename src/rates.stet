@@ -1,4 +1,4 @@
-// The daily allowance and the deductions. Finance sets them, and everyone may read them.
+// The daily allowance, the deductions and the caps. Finance sets them, and everyone may read them.
 import calls { Seen }
 import server/backend { Staff, User }
 import ../share/allowance { Period }

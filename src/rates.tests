@@ -17,14 +17,20 @@ test "finance sets rates, and an employee sees today's" with test_tabs {
       office.type("For breakfast", "15")
       office.type("For lunch", "20")
       office.type("For dinner", "40")
+      office.type("Nightly cap", "1000000.01")
+      office.type("Fare cap per trip", "0")
+      office.click("Save rates")
+      expect office.is_visible("Enter an amount from 0 to 1,000,000.")
+      office.type("Nightly cap", "1000000")
       office.click("Save rates")
     }
 
     tab = ann.open_tab("/allowance")
-    expect tab.texts(css(".stats dd")) == ["$200.50", "−$15.00", "−$20.00", "−$40.00"]
+    expect tab.texts(css(".stats dd"))
+      == ["$200.50", "−$15.00", "−$20.00", "−$40.00", "$1,000,000.00", "$0.00"]
     expect tab.texts(css("tbody td")) == [
-      "Jun 1, 2027", "$230.00", "−$15.00", "−$20.00", "−$40.00",
-      "Jan 1, 2027 Current", "$200.50", "−$15.00", "−$20.00", "−$40.00",
+      "Jun 1, 2027", "$230.00", "−$15.00", "−$20.00", "−$40.00", "$1,000,000.00", "$0.00",
+      "Jan 1, 2027 Current", "$200.50", "−$15.00", "−$20.00", "−$40.00", "$1,000,000.00", "$0.00",
     ]
     expect not tab.is_visible("Set new rates")
 
@@ -43,5 +49,16 @@ test "only finance changes the rates, and new ones never overwrite a colleague's
     expect admin.send(Server.rates.add(period)) fails e and e.message.contains("already start")
     expect ann.send(Server.rates.remove(Seen.of(period))) fails e and e.kind is :forbidden
     expect anonymous().send(Server.rates.list()) fails e and e.kind is :signed_out
+  })
+}
+
+test "new rates start from the latest caps" with test_tabs {
+  play(() => {
+    admin = signed_in("admin")
+    admin.send(Server.rates.add(Period { starts: february(1), rates: usual_rates }))
+    tab = admin.open_tab("/allowance")
+    tab.click("Set new rates")
+    tab.click("Save rates")
+    expect admin.send(Server.rates.list()).map(period => period.rates) == [usual_rates, usual_rates]
   })
 }

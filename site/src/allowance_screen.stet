@@ -53,6 +53,8 @@ view TodaysRates(shown: Rates) {
     <div><dt>"If breakfast is provided"</dt><dd>"−{dollars(shown.breakfast)}"</dd></div>
     <div><dt>"If lunch is provided"</dt><dd>"−{dollars(shown.lunch)}"</dd></div>
     <div><dt>"If dinner is provided"</dt><dd>"−{dollars(shown.dinner)}"</dd></div>
+    <div><dt>"Nightly cap"</dt><dd>{dollars(shown.nightly_cap)}</dd></div>
+    <div><dt>"Fare cap per trip"</dt><dd>{dollars(shown.fare_cap)}</dd></div>
   </dl>
 }
 
@@ -63,6 +65,8 @@ view PeriodTable(periods: List<Period>, current: Period?, may_remove: Bool) {
     data_table.column("rates.breakfast", "Breakfast"),
     data_table.column("rates.lunch", "Lunch"),
     data_table.column("rates.dinner", "Dinner"),
+    data_table.column("rates.nightly_cap", "Nightly cap"),
+    data_table.column("rates.fare_cap", "Fare cap"),
     data_table.actions_column("Actions"),
   ].filter(column => may_remove or not column.is_actions)
   live table =
@@ -79,6 +83,8 @@ view PeriodTable(periods: List<Period>, current: Period?, may_remove: Bool) {
         "rates.breakfast" => "−{dollars(period.rates.breakfast)}"
         "rates.lunch" => "−{dollars(period.rates.lunch)}"
         "rates.dinner" => "−{dollars(period.rates.dinner)}"
+        "rates.nightly_cap" => "{dollars(period.rates.nightly_cap)}"
+        "rates.fare_cap" => "{dollars(period.rates.fare_cap)}"
         else => <RemoveButton period={period}/>
       }
     }
@@ -134,6 +140,21 @@ view NewRates(today: Date, latest: Rates?, on.close) {
         />
         <MoneyField label="For lunch" name="rates.lunch" value={latest?.lunch} required/>
         <MoneyField label="For dinner" name="rates.dinner" value={latest?.dinner} required/>
+      </div>
+      <p class="muted">"Stays and fares have caps of their own, and don't use the allowance."</p>
+      <div class="fields">
+        <MoneyField
+          label="Nightly cap"
+          name="rates.nightly_cap"
+          value={latest?.nightly_cap}
+          required
+        />
+        <MoneyField
+          label="Fare cap per trip"
+          name="rates.fare_cap"
+          value={latest?.fare_cap}
+          required
+        />
       </div>
       <footer>
         <button type="button" on.click={on.close()}>"Cancel"</button>
