@@ -10,6 +10,9 @@ pub const usual_rates: Rates = Rates {
 // A scene starts on March 1, 2027, so these days have just passed.
 pub fn february(day: Int) -> Date { Date.of(2027, 2, day) else panic("February has no such day") }
 
+// The trips that have stays and fares are a year earlier.
+pub fn march(day: Int) -> Date { Date.of(2026, 3, day) else panic("March has no such day") }
+
 test "a day uses the latest rates that have started, in whatever order they're listed" {
   periods = [10, 20, 5].map(day => Period { starts: february(day), rates: usual_rates })
   expect period_on(periods, february(4)) is none

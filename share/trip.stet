@@ -8,6 +8,7 @@ pub type Label = Text
 
 pub type Reason = Text where it.char_count() <= 500, "Keep it to 500 characters."
 pub type Cost = Money where 0 < it <= 1_000_000, "Enter an amount from 0.01 to 1,000,000."
+pub type Nights = Int where it >= 1, "Enter one night or more."
 
 pub data Trip { purpose: Label, destination: Label, first_day: Date, last_day: Date }
 
@@ -20,10 +21,14 @@ pub table Category | label: Str  | meal: Meal? {
   other            | "Other"     | none
 }
 
-// `shared_with` has the ids of the colleagues who were at a meal.
+// `shared_with` has the ids of the colleagues who were at a meal. Only lodging has `nights`, which
+// make it a stay. Lodging that was saved before there were stays has none.
 pub data Expense {
   category: Category,
   description: Label,
   amount: Cost,
   shared_with: List<Text> = [],
+  nights: Nights? = none,
 }
+
+pub fn Expense.lacks_nights(self) -> Bool { @category is :lodging and @nights is none }

@@ -4,7 +4,7 @@ import server/access_test { Customer }
 import server/scenarios { anonymous }
 import server/two_worlds
 import ../share/allowance { february, Period, usual_rates }
-import ../share/trip { Category, Expense }
+import ../share/trip { Category, Expense, Nights }
 import ./account { joined, signed_in }
 import ./approvals { deciding, SeenDay }
 import ./company { Company, hire, Person, usual_company }
@@ -13,7 +13,7 @@ import ./main { play }
 import ./people { invited }
 import ./rates
 import ./receipts { attaching, bill }
-import ./report { dinner, taxi, trip_on }
+import ./report { dinner, hotel, taxi, trip_on }
 import ./reports
 
 // This fails if a user can see or change what's another's, or use what's only for staff. It finds
@@ -158,15 +158,23 @@ fn set_up_users(name: Str) -> Customer {
 
 fn write_reports(user: Person, name: Str, guests: List<Text>) {
   id = user.draft(20, [taxi(30), taxi(40)], "{name}'s draft")
+  _ = user.client.send(
+    Server.reports.change_trip(
+      id,
+      Edit.of(trip_on(20, 20, "{name}'s draft"), trip_on(20, 21, "{name}'s draft")),
+    )
+  )
   lines = user.open(id).days[0].lines
   var entry = Entry { date: february(20), expense: taxi(30) }
   for category in Category.all {
     shared_with = if category.meal is none { [] } else { guests }
-    edited = Entry { ..entry, expense: Expense { ..taxi(30), category, shared_with } }
+    nights: Nights? = if category is :lodging { 1 } else { none }
+    edited = Entry { ..entry, expense: Expense { ..taxi(30), category, shared_with, nights } }
     entry = user.client.send(Server.expenses.update(id, lines[0].id, Edit.of(entry, edited)))
   }
 
   _ = user.client.send(Server.expenses.add(id, Entry { ..entry, expense: dinner(30, guests) }))
+  _ = user.client.send(Server.expenses.add(id, Entry { ..entry, expense: hotel(30, 1) }))
   user.client.send(Server.expenses.remove(id, lines[1].id, Seen.of(taxi(40))))
   user.client.send(Server.receipts.remove(id, lines[0].id, Seen.of(none)))
   user.client.send(attaching(user, id, "%PDF-1.4 {name}"))

@@ -6,6 +6,7 @@ import ../share/allowance { Meal }
 import ../share/trip { Expense }
 import ./access
 import ./report { Line, Report }
+import ./report_rules { has_proper_stays }
 import ./routing { position_of }
 import ./shown { Colleague }
 import ./state { State }
@@ -27,9 +28,11 @@ export query colleagues(user: User, db: State) -> List<Colleague> {
 export mutation add(user: User, edit db: State, edit tx: Tx, id: Text, entry: Entry) -> Text {
   var draft = access.own_draft(db, user, id)
   check_sharing(db, user, entry.expense)
+  check_nights(entry.expense)
   line_id = tx.new_id()
   add_line(edit draft, entry.date, Line { id: line_id, expense: entry.expense })
   check_guest_count(draft)
+  check_stays(draft)
   db.revise(user.id, id, draft)
   line_id
 }
@@ -47,6 +50,11 @@ export mutation update(
   entry = change.over(Entry { date, expense: line.expense })
   check_sharing(db, user, entry.expense)
 
+  // Lodging from before there were stays can be corrected without becoming one.
+  if not (line.expense.lacks_nights() and entry.expense.lacks_nights()) {
+    check_nights(entry.expense)
+  }
+
   edited = Line { ..line, expense: entry.expense }
   if entry.date == date {
     draft.set_line(day_at, line_at, edited)
@@ -56,6 +64,7 @@ export mutation update(
   }
 
   check_guest_count(draft)
+  check_stays(draft)
   db.revise(user.id, id, draft)
   entry
 }
@@ -110,6 +119,28 @@ fn check_guest_count(draft: Report) {
 
   if guests > max_guests {
     fail calls.invalid("A report's meals can list at most {max_guests} colleagues in all.")
+  }
+}
+
+fn check_nights(expense: Expense) {
+  if expense.lacks_nights() { fail calls.invalid("A stay has one night or more.") }
+  if expense.nights is not none and expense.category is not :lodging {
+    fail calls.invalid("Only lodging has nights.")
+  }
+}
+
+pub fn check_stays(draft: Report) {
+  claim succeeds == has_proper_stays(draft)
+
+  if draft.repeated_night() is some(night) {
+    fail calls.invalid("Another stay in this report already has the night of {night}.")
+  }
+
+  last_day = draft.trip.last_day
+  if draft.stays().first_where(stay => not stay.checks_out_by(last_day)) is some(late) {
+    fail calls.invalid(
+      "The stay from {late.first_night} would check out after the trip ends on {last_day}."
+    )
   }
 }
 

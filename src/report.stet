@@ -6,6 +6,7 @@ import ../share/allowance { Meal, Rates }
 import ../share/money { Amount, Money, Totals }
 import ../share/trip { Expense, Reason, Trip }
 import ./report_rules { has_trip_dates, is_same_claim }
+import ./stay { Stay }
 
 pub data Decision { manager_id: Text, approved: Amount, reason: Reason, at: Moment }
 
@@ -59,6 +60,14 @@ pub fn Report.is_settled(self) -> Bool {
 
 pub fn Report.dates(self) -> List<Date> { @days.map(day => day.date) }
 
+pub fn Report.stays(self) -> List<Stay> { @days.flat_map(day => day.stays()) }
+
+// Returns the first night that two of its stays share.
+pub fn Report.repeated_night(self) -> Date? {
+  stays = @stays()
+  @dates().first_where(date => stays.count(stay => stay.has_night(date)) > 1)
+}
+
 pub fn Report.find_day(self, date: Date) -> Size {
   @days.find_where(day => day.date == date)
     else fail calls.invalid("That day isn't part of this trip.")
@@ -111,6 +120,11 @@ pub fn Report.with_decisions(self, day_at: Size, decisions: [Decision?]) -> Repo
   })
 
   changed
+}
+
+// Returns the stays that begin on this day.
+pub fn Day.stays(self) -> List<Stay> {
+  @lines.filter_map(line => Stay { first_night: @date, nights: try line.expense.nights })
 }
 
 pub fn Day.spent(self) -> Money { @lines.sum(line => line.expense.amount) }

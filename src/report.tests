@@ -1,5 +1,5 @@
 import ../share/allowance { february, usual_rates }
-import ../share/trip { Cost }
+import ../share/trip { Cost, Nights }
 
 pub fn trip_on(first: Int, last: Int, purpose: Str = "Trade fair") -> Trip {
   Trip { purpose, destination: "Chicago", first_day: february(first), last_day: february(last) }
@@ -11,6 +11,10 @@ pub fn dinner(amount: Cost, shared_with: List<Text> = []) -> Expense {
 
 pub fn taxi(amount: Cost) -> Expense {
   Expense { category: :transport, description: "Taxi", amount }
+}
+
+pub fn hotel(amount: Cost, nights: Nights?) -> Expense {
+  Expense { category: :lodging, description: "Hotel", amount, nights }
 }
 
 // Its allowance is $200.

@@ -16,6 +16,12 @@ pub fn has_trip_dates(saved: Report) -> Bool {
   saved.dates() == saved.trip.first_day.through(saved.trip.last_day)
 }
 
+// Each stay checks out within the trip, and no two share a night.
+pub fn has_proper_stays(saved: Report) -> Bool {
+  saved.stays().all(stay => stay.checks_out_by(saved.trip.last_day))
+    and saved.repeated_night() is none
+}
+
 // Each day has the rates that apply on its date, and nothing is claimed for a day that has none.
 pub fn has_rates_from(periods: [Period], days: [Day]) -> Bool {
   days.all(day => {
@@ -32,6 +38,11 @@ pub data ReportChange { user_id: Text, owner_id: Text, was: Report?, now: Report
 pub fn ReportChange.keeps_trip_dates(self) -> Bool {
   now = @now else return true
   has_trip_dates(now) or (@was is some(was) and not has_trip_dates(was))
+}
+
+pub fn ReportChange.keeps_proper_stays(self) -> Bool {
+  now = @now else return true
+  has_proper_stays(now) or (@was is some(was) and not has_proper_stays(was))
 }
 
 // Only its owner changes what a report claims, and only while it's a draft.

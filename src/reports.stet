@@ -5,6 +5,7 @@ import server/backend { Tx, User }
 import server/private_rows { Private }
 import ../share/trip { Trip }
 import ./access
+import ./expenses { check_stays }
 import ./rate_warnings { RateWarning, warnings_for }
 import ./repayments { Offer, offer_to }
 import ./report { Day, Report }
@@ -64,6 +65,7 @@ export mutation change_trip(user: User, edit db: State, id: Text, change: Edit<T
   var draft = access.own_draft(db, user, id)
   draft.trip = change.over(draft.trip)
   draft.days = days_of(draft.trip, draft.days)
+  check_stays(draft)
   db.revise(user.id, id, draft)
   draft.trip
 }

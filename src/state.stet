@@ -241,6 +241,14 @@ pub State is saved_state.Stored {
 
     kept_dates = checks.keeps_rule("a report's days are its trip's dates, once each", trip_dates)
     proved require kept_dates
+
+    proper_stays = after.reports.all_changes(before.reports, (_, was, now) => {
+      opened("", was, now).keeps_proper_stays()
+    })
+
+    kept_stays =
+      checks.keeps_rule("a report's stays end within its trip, and share no night", proper_stays)
+    proved require kept_stays
   }
 }
 

@@ -2,7 +2,8 @@
 // would notice if a rule were weakened or removed. The same works for a rule that you add.
 import ../share/allowance { february, usual_rates }
 import ../share/money { Amount }
-import ./report { Day, day_of, decided_by, dinner, Payment, trip_on }
+import ../share/trip { Nights }
+import ./report { Day, day_of, decided_by, dinner, hotel, Line, Payment, trip_on }
 import ./routing { Position, usual_positions }
 
 // Returns the name of the rule that this edit breaks, if any. Fay works in finance.
@@ -191,6 +192,27 @@ test "a report's days are its trip's dates, once each" {
   wrong: List<List<Int>> = [[], [2, 3], [2, 3, 3], [2, 3, 3, 4], [2, 4, 3], [2, 3, 4, 5]]
   for dates in wrong {
     expect rule_against("ann", was, draft_with_days(dates)) == rule
+  }
+}
+
+// Each stay is given by its day of February and its nights.
+fn draft_with_stays(stays: [(Int, Nights)]) -> Report {
+  var saved = draft_with_days([2, 3, 4])
+  for i, (day, nights) in stays {
+    saved.days[day - 2].lines.push(Line { id: "{i}", expense: hotel(100, nights) })
+  }
+
+  saved
+}
+
+test "a report's stays end within its trip, and share no night" {
+  was = each(none, some(draft_with_stays([(2, 2)])))
+  expect rule_against("ann", was, draft_with_stays([(2, 1), (3, 1)])) is none
+
+  wrong: List<List<(Int, Nights)>> = [[(2, 3)], [(4, 1)], [(2, 1), (2, 1)], [(2, 2), (3, 1)]]
+  for stays in wrong {
+    expect rule_against("ann", was, draft_with_stays(stays))
+      == "a report's stays end within its trip, and share no night"
   }
 }
 

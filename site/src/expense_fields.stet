@@ -9,8 +9,15 @@ import ./format { day_name }
 import ./layout { Field, MoneyField }
 
 // `listed` has those who are already saved as sharing it, since they may have left since.
-pub view ExpenseFields(edit entry: Draft<Entry>, trip: Trip, listed: List<Colleague>, on.cancel) {
+pub view ExpenseFields(
+  edit entry: Draft<Entry>,
+  trip: Trip,
+  listed: List<Colleague>,
+  may_lack_nights: Bool = false,
+  on.cancel,
+) {
   live is_meal = @entry.expense.category.value()?.meal is not none
+  live is_lodging = @entry.expense.category.value() is some(:lodging)
 
   <Field
     label="Description"
@@ -25,7 +32,10 @@ pub view ExpenseFields(edit entry: Draft<Entry>, trip: Trip, listed: List<Collea
       "Kind"
       <select
         value={edit @entry.expense.category}
-        on.change={if not @is_meal { @entry.expense.shared_with.set([]) }}
+        on.change={
+          if not @is_meal { @entry.expense.shared_with.set([]) }
+          if not @is_lodging { @entry.expense.nights.set(none) }
+        }
       >
         for category in Category.all { <option value={category.name}>{category.label}</option> }
       </select>
@@ -34,14 +44,33 @@ pub view ExpenseFields(edit entry: Draft<Entry>, trip: Trip, listed: List<Collea
   if @is_meal {
     <SharedWith ids={edit @entry.expense.shared_with} listed={listed}/>
   }
-  <label>
-    "Day"
-    <select value={edit @entry.date}>
-      for date in trip.first_day.through(trip.last_day) key date {
-        <option value={date}>{day_name(date)}</option>
+  <div class="fields">
+    <label>
+      if @is_lodging { "First night" } else { "Day" }
+      <select value={edit @entry.date}>
+        for date in trip.first_day.through(trip.last_day) key date {
+          <option value={date}>{day_name(date)}</option>
+        }
+      </select>
+    </label>
+    if @is_lodging {
+      <Field
+        label="Nights"
+        inputmode="numeric"
+        value={edit @entry.expense.nights}
+        required={not may_lack_nights}
+      />
+    }
+  </div>
+  if @is_lodging {
+    <small class="muted">
+      if may_lack_nights {
+        "Until it has nights, this counts against its day's allowance."
+      } else {
+        "Enter the whole bill once, and attach its receipt."
       }
-    </select>
-  </label>
+    </small>
+  }
   <footer>
     <button type="button" on.click={on.cancel()}>"Cancel"</button>
     <button class="primary">"Save expense"</button>

@@ -94,6 +94,7 @@ view ExpenseEditor(summary: Summary, date: Date, line: ShownLine, on.close) {
         entry={edit @draft}
         trip={summary.trip}
         listed={line.shared_with}
+        may_lack_nights={line.expense.lacks_nights()}
         on.cancel={on.close()}
       />
     </form>

@@ -1,0 +1,97 @@
+import calls { Edit }
+import test_tabs { css }
+import server/scenarios
+import ../share/allowance { march }
+import ../share/trip { Expense }
+import ./expenses { Entry }
+import ./main { play }
+import ./report { hotel, taxi }
+import ./reports
+import ./trips { march_trip, spend, travelling_company, trip_draft }
+
+with scenarios
+
+test "a stay has a night or more, checks out within the trip, and shares no night" {
+  play(() => {
+    ann = travelling_company().ann
+    id = trip_draft(ann, [(2, hotel(447, 3))])
+    before = ann.open(id)
+    was = Entry { date: march(2), expense: hotel(447, 3) }
+    line_id = before.days[0].lines[0].id
+    late = "The stay from 2026-03-02 would check out after the trip ends on 2026-03-05."
+    edits: List<(Int, Nights?, Text)> = [
+      (2, none, "A stay has one night or more."),
+      (2, 4, late),
+      (2, Int.max_value(), late),
+      (3, 3, late.replace("03-02", "03-03")),
+    ]
+    for (day, nights, refusal) in edits {
+      change = Edit.of(was, Entry { date: march(day), expense: hotel(447, nights) })
+      expect ann.client.send(Server.expenses.update(id, line_id, change)) fails e
+        and e.message == refusal
+    }
+
+    expect spend(ann, id, 4, hotel(100, 1)) fails e
+      and e.message == "Another stay in this report already has the night of 2026-03-04."
+    shorter = Edit.of(march_trip(2, 5), march_trip(2, 4))
+    expect ann.client.send(Server.reports.change_trip(id, shorter)) fails e
+      and e.message == late.replace("03-05", "03-04")
+    expect ann.open(id) == before
+
+    two_nights = Edit.of(was, Entry { ..was, expense: hotel(447, 2) })
+    _ = ann.client.send(Server.expenses.update(id, line_id, two_nights))
+    _ = spend(ann, id, 4, hotel(100, 1))
+  })
+}
+
+test "a refusal names the first shared night, in whatever order the stays were entered" {
+  play(() => {
+    ann = travelling_company().ann
+    id = trip_draft(ann, [(4, hotel(100, 1)), (3, hotel(100, 1))])
+    expect spend(ann, id, each(2, 3), hotel(100, 2)) fails e and e.message.contains("2026-03-03")
+    expect spend(ann, id, 2, hotel(100, 3)) fails e and e.message.contains("2026-03-03")
+  })
+}
+
+test "new lodging needs nights, and nothing else has any" {
+  play(() => {
+    ann = travelling_company().ann
+    id = trip_draft(ann, [])
+    expect spend(ann, id, 2, hotel(100, none)) fails e and e.message.contains("one night or more")
+    expect spend(ann, id, 2, Expense { ..taxi(30), nights: 1 }) fails e
+      and e.message == "Only lodging has nights."
+
+    was = Entry { date: march(2), expense: taxi(30) }
+    change = Edit.of(was, Entry { ..was, expense: hotel(30, none) })
+    expect ann.client.send(Server.expenses.update(id, spend(ann, id, 2, taxi(30)), change)) fails e
+      and e.message.contains("one night or more")
+  })
+}
+
+test "an employee enters a stay's nights, which go if it becomes another kind" with test_tabs {
+  play(() => {
+    ann = travelling_company().ann
+    id = trip_draft(ann, [])
+    tab = ann.client.open_tab("/reports/{id}")
+    tab.click("Add an expense on Monday, Mar 2")
+    expect not tab.is_visible("Nights")
+    tab.type("Description", "Hotel")
+    tab.type("Amount", "447")
+    tab.type("Kind", "lodging")
+    tab.type("Nights", "0")
+    tab.click("Save expense")
+    expect tab.is_visible("Enter one night or more.")
+    tab.type("Nights", "4")
+    tab.click("Save expense")
+    expect tab.has_text(css("dialog"), "would check out after the trip ends")
+    tab.type("Nights", "3")
+    tab.click("Save expense")
+    expect ann.open(id).days[0].lines[0].expense == hotel(447, 3)
+
+    tab.click("Edit Hotel")
+    expect tab.value("Nights") == "3" and tab.value("First night") == "2026-03-02"
+    tab.type("Kind", "other")
+    tab.click("Save expense")
+    expect ann.open(id).days[0].lines[0].expense == Expense { ..hotel(447, none), category: :other }
+  })
+}
