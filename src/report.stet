@@ -62,6 +62,12 @@ pub fn Report.dates(self) -> List<Date> { @days.map(day => day.date) }
 
 pub fn Report.stays(self) -> List<Stay> { @days.flat_map(day => day.stays()) }
 
+// Returns the dates of the nights that it claims, with the earliest first.
+pub fn Report.nights(self) -> List<Date> {
+  stays = @stays()
+  @dates().filter(date => stays.any(stay => stay.has_night(date)))
+}
+
 // Returns the first night that two of its stays share.
 pub fn Report.repeated_night(self) -> Date? {
   stays = @stays()

@@ -27,7 +27,8 @@ pub data ReportIndexes {
   draft_owner: store.Index<Text>,
 
   // These leave out drafts.
-  claimed_day: store.Index<(Text, Date)>,  // This is unique, so nobody claims a day twice.
+  claimed_day: store.Index<(Text, Date)>,    // This is unique, so nobody claims a day twice.
+  claimed_night: store.Index<(Text, Date)>,  // So is this.
   provided_meal: store.Index<(Text, Date, Text)>,
   pending_owner: store.Index<Text>,
   pending_since: store.Index<Moment>,
@@ -57,6 +58,8 @@ pub ReportIndexes is store.Indexes<Text, Private<Report>> {
       if not day.lines.is_empty() { @claimed_day.add_unique((stored.owner, day.date)) }
       for meal in day.provided { @provided_meal.add((stored.owner, day.date, meal.name)) }
     }
+
+    for night in saved.nights() { @claimed_night.add_unique((stored.owner, night)) }
 
     decisions = saved.days.flat_map(day => day.lines.filter_map(line => line.decision))
     var latest = Map<Text, Moment>()

@@ -245,3 +245,17 @@ test "nobody claims a day in two reports" {
     expect db.reports.has_conflict("2", Private(owner_id, second)) == is_refused
   }
 }
+
+test "nobody claims a night in two reports" {
+  first = Report { ..draft_with_stays([(2, 2)]), submitted_at: Moment.epoch() }
+  second = Report { ..draft_with_stays([(3, 1)]), submitted_at: Moment.epoch() }
+  for (owner_id, saved, is_refused) in [
+    ("ann", second, true),
+    ("ann", Report { ..second, submitted_at: none }, false),
+    ("bo", second, false),
+  ] {
+    var db = State {}
+    set_report(edit db, first)
+    expect db.reports.has_conflict("2", Private(owner_id, saved)) == is_refused
+  }
+}

@@ -1,12 +1,15 @@
-import calls { Edit }
+import calls { Edit, Seen }
+import tasks
 import test_tabs { css }
-import server/scenarios
+import server/scenarios { kill, start }
 import ../share/allowance { march }
 import ../share/trip { Expense }
+import ./company { Company }
 import ./expenses { Entry }
 import ./main { play }
 import ./report { hotel, taxi }
 import ./reports
+import ./submitting
 import ./trips { march_trip, spend, travelling_company, trip_draft }
 
 with scenarios
@@ -93,5 +96,50 @@ test "an employee enters a stay's nights, which go if it becomes another kind" w
     tab.type("Kind", "other")
     tab.click("Save expense")
     expect ann.open(id).days[0].lines[0].expense == Expense { ..hotel(447, none), category: :other }
+  })
+}
+
+test "a night that's in one submitted report is refused in another, even after a restart" {
+  play(() => {
+    Company { ann, bo, .. } = travelling_company()
+    first = trip_draft(ann, [(2, hotel(447, 3))])
+    ann.submit(first)
+    second = trip_draft(ann, [(4, hotel(200, 2))], first: 4, last: 6)
+    refusal = "You've already claimed the night of 2026-03-04 in another report."
+    expect ann.submit(second) fails e and e.message == refusal
+    kill()
+    start([])
+    expect ann.submit(second) fails e and e.message == refusal
+    bo.submit(trip_draft(bo, [(2, hotel(447, 3))]))
+
+    if each(true, false) {
+      ann.submit(trip_draft(ann, [(5, hotel(100, 1))], first: 4, last: 6))
+    } else {
+      ann.take_back(first)
+      ann.submit(second)
+      expect ann.submit(first) fails e and e.message == refusal
+    }
+  })
+}
+
+test "the first shared night is named, even if a day is claimed twice too" {
+  play(() => {
+    ann = travelling_company().ann
+    ann.submit(trip_draft(ann, [(2, taxi(30)), (3, hotel(200, 2))]))
+    expect ann.submit(trip_draft(ann, [(2, hotel(447, 3))])) fails e
+      and e.message.contains("the night of 2026-03-03")
+  })
+}
+
+test "of two reports for one night that are submitted at once, only one is taken" {
+  play(() => {
+    ann = travelling_company().ann
+    drafts = [2, 3].map(day => ann.open(trip_draft(ann, [(day, hotel(200, 2))])).summary)
+    replies = simulate(only: [], () => {
+      tasks.map_index(2, i => ann.client.post_call(Server.submitting.submit(Seen.of(drafts[i]))))
+    })
+
+    expect replies.count(reply => reply.status() == 200) == 1
+    expect replies.count(reply => reply.contains("the night of 2026-03-03")) == 1
   })
 }

@@ -52,6 +52,10 @@ pub fn why_not_submit(db: State, owner_id: Str, draft: Report, now: Moment) -> T
     return "You already have {max_pending_reports} reports waiting. Submit this one once another is decided."
   }
 
+  if draft.nights().first_where(night => is_night_claimed(db, owner_id, night)) is some(night) {
+    return "You've already claimed the night of {night} in another report."
+  }
+
   for day in claimed {
     if day.rates is none {
       return "Ask finance to set an allowance for {day.date} first."
@@ -72,6 +76,10 @@ pub fn why_not_submit(db: State, owner_id: Str, draft: Report, now: Moment) -> T
 
 fn is_claimed(db: State, owner_id: Str, date: Date) -> Bool {
   db.reports.count_by(it => it.claimed_day, (owner_id, date)) > 0
+}
+
+fn is_night_claimed(db: State, owner_id: Str, night: Date) -> Bool {
+  db.reports.count_by(it => it.claimed_night, (owner_id, night)) > 0
 }
 
 // Two trips can meet on one day, and only the report that has its expenses deducts anything.
