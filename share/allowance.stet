@@ -62,3 +62,8 @@ pub fn Rates.allowance(self, provided: [Meal]) -> Money {
   if provided.has(:dinner) { left -= @dinner }
   max(left, 0)
 }
+
+// What was spent, and the allowance or the cap that it's compared with.
+pub data Budget { spent: Money = 0, cap: Money = 0 }
+
+pub fn Budget.is_over(self) -> Bool { @spent > @cap }

@@ -17,6 +17,7 @@ pub table Category | label: Str  | meal: Meal? {
   lunch            | "Lunch"     | :lunch
   dinner           | "Dinner"    | :dinner
   lodging          | "Lodging"   | none
+  fare             | "Fare"      | none
   transport        | "Transport" | none
   other            | "Other"     | none
 }
@@ -32,3 +33,11 @@ pub data Expense {
 }
 
 pub fn Expense.lacks_nights(self) -> Bool { @category is :lodging and @nights is none }
+
+// What an expense is counted against. Nothing unused carries over from one to another.
+pub type Pool = allowance | stay | fares
+
+pub fn Expense.pool(self) -> Pool {
+  if @nights is not none { return :stay }
+  if @category is :fare { :fares } else { :allowance }
+}

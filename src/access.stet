@@ -7,7 +7,7 @@ import server/private_rows { Private }
 import ../share/allowance { period_on }
 import ../share/trip { Trip }
 import ./names { accounts_of }
-import ./report { Day, Report }
+import ./report { Budgets, Day, Report }
 import ./roles { Role }
 import ./routing { approver }
 import ./state { inside, State }
@@ -86,10 +86,17 @@ pub fn report_to_pay(db: State, staff: Staff, tx: Tx, id: Str) -> (Text, Report)
 // ## A manager's days
 
 // All that a manager sees of someone else's report.
-pub data Referral { report_id: Text, owner_id: Text, revision: Int, trip: Trip, day: Day }
+pub data Referral {
+  report_id: Text,
+  owner_id: Text,
+  revision: Int,
+  trip: Trip,
+  day: Day,
+  budgets: Budgets,
+}
 
-pub fn waits_for(db: State, user: User, owner_id: Str, day: Day) -> Bool {
-  day.is_pending() and approver(db.names, db.positions, owner_id, day) == user.id
+pub fn waits_for(db: State, user: User, owner_id: Str, day: Day, budgets: Budgets) -> Bool {
+  day.is_pending(budgets) and approver(db.names, db.positions, owner_id, day, budgets) == user.id
 }
 
 // This is none unless the day is submitted and pending, and this user is its approver.
@@ -97,15 +104,24 @@ pub spec fn waiting_day(db: State, user_id: Str, report_id: Str, date: Date) -> 
   row = try db.reports.row(report_id)
   saved = try inside(row)
   day = saved.days[try saved.days.find_where(it => it.date == date)]
-  if saved.is_draft() or not day.is_pending() { return none }
-  if approver(db.names, db.positions, row.owner, day) != user_id { return none }
-  Referral { report_id, owner_id: row.owner, revision: saved.revision, trip: saved.trip, day }
+  budgets = saved.budgets(day)
+  if saved.is_draft() or not day.is_pending(budgets) { return none }
+  if approver(db.names, db.positions, row.owner, day, budgets) != user_id { return none }
+  Referral {
+    report_id,
+    owner_id: row.owner,
+    revision: saved.revision,
+    trip: saved.trip,
+    day,
+    budgets,
+  }
 }
 
 // Returns this report's days that wait for the user, or in which they've decided a line.
 pub fn referrals(db: State, user: User, report_id: Str) -> List<Referral> {
   claim every it in result {
-    (it.day.is_exception() and approver(db.names, db.positions, it.owner_id, it.day) == user.id)
+    (it.day.is_exception(it.budgets)
+        and approver(db.names, db.positions, it.owner_id, it.day, it.budgets) == user.id)
       or any line in it.day.lines { line.decision?.manager_id == user.id }
   }
 
@@ -119,12 +135,12 @@ pub fn referrals(db: State, user: User, report_id: Str) -> List<Referral> {
   if saved.is_draft() { return [] }
 
   days = saved.days.filter(day => {
-    waits_for(db, user, stored.owner, day)
+    waits_for(db, user, stored.owner, day, saved.budgets(day))
       or day.lines.any(line => line.decision?.manager_id == user.id)
   })
 
   prove every day in saved.days {
-    if waits_for(db, user, stored.owner, day) { days.has(day) }
+    if waits_for(db, user, stored.owner, day, saved.budgets(day)) { days.has(day) }
   }
 
   days.map(day => Referral {
@@ -133,6 +149,7 @@ pub fn referrals(db: State, user: User, report_id: Str) -> List<Referral> {
     revision: saved.revision,
     trip: saved.trip,
     day,
+    budgets: saved.budgets(day),
   })
 }
 
@@ -152,15 +169,17 @@ pub fn report_to_decide(db: State, user: User, id: Str, date: Date) -> (Text, Re
       and identical(inside(row), some(found))
       and found.days.find_where(day => day.date == date) == at
       and not found.is_draft()
-      and found.days[at].is_exception()
-      and approver(db.names, db.positions, owner_id, found.days[at]) == user.id
+      and found.days[at].is_exception(found.budgets(found.days[at]))
+      and approver(db.names, db.positions, owner_id, found.days[at], found.budgets(found.days[at]))
+        == user.id
   }
 
   stored = db.reports.get(id) else fail not_waiting()
   if stored.owner == user.id { fail calls.forbidden("You can't decide your own claim.") }
   saved = stored.read(private_rows.read_as(stored.owner)) else never
   day_at = saved.days.find_where(day => day.date == date) else fail not_waiting()
-  if saved.is_draft() or not waits_for(db, user, stored.owner, saved.days[day_at]) {
+  day = saved.days[day_at]
+  if saved.is_draft() or not waits_for(db, user, stored.owner, day, saved.budgets(day)) {
     fail not_waiting()
   }
 

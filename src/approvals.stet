@@ -8,7 +8,7 @@ import ../share/trip { Reason, Trip }
 import ./access { Referral, waiting_day }
 import ./account { name_of }
 import ./notices
-import ./report { Day, Decision, Line, Report }
+import ./report { Budgets, Day, Decision, Line, Report }
 import ./report_rules { is_same_claim }
 import ./routing { approver }
 import ./shown { ShownDay }
@@ -22,12 +22,12 @@ pub data SeenDay { report_id: Text, revision: Int, date: Date }
 pub data Exception { which: SeenDay, employee: Text, trip: Trip, day: ShownDay }
 
 fn Exception.new(db: State, referral: Referral) -> Exception {
-  Referral { report_id, owner_id, revision, trip, day } = referral
+  Referral { report_id, owner_id, revision, trip, day, budgets } = referral
   Exception {
     which: SeenDay { report_id, revision, date: day.date },
     employee: name_of(db, owner_id),
     trip,
-    day: ShownDay(db, owner_id, day),
+    day: ShownDay(db, owner_id, day, budgets),
   }
 }
 
@@ -35,8 +35,10 @@ fn Exception.new(db: State, referral: Referral) -> Exception {
 export query waiting(user: User, db: State) -> List<Exception> {
   // Every day that they could decide is listed, as it's saved.
   claim succeeds and every which: SeenDay {
-    if day_to_decide(db, user.id, which) is some(day) {
-      any it in result { it.which == which and it.day.totals == day.totals() }
+    if day_to_decide(db, user.id, which) is some(due) {
+      any it in result {
+        it.which == which and it.day.totals == due.day.totals(due.budgets)
+      }
     }
   }
 
@@ -52,7 +54,8 @@ export query waiting_count(user: User, db: State) -> Int? {
 
 fn waiting_days(db: State, user: User) -> List<Referral> {
   claim every it in result {
-    it.day.is_pending() and approver(db.names, db.positions, it.owner_id, it.day) == user.id
+    it.day.is_pending(it.budgets)
+      and approver(db.names, db.positions, it.owner_id, it.day, it.budgets) == user.id
   }
 
   claim has_all_waiting(db, user.id, result)
@@ -66,7 +69,7 @@ fn waiting_days(db: State, user: User) -> List<Referral> {
 
   referrals = ids.flat_map(id => access.referrals(db, user, id))
   prove has_all_waiting(db, user.id, referrals)
-  referrals.filter(it => access.waits_for(db, user, it.owner_id, it.day))
+  referrals.filter(it => access.waits_for(db, user, it.owner_id, it.day, it.budgets))
 }
 
 spec fn has_all_waiting(db: State, user_id: Str, listed: [Referral]) -> Bool {
@@ -81,7 +84,7 @@ spec fn has_all_waiting(db: State, user_id: Str, listed: [Referral]) -> Bool {
 export query decided(user: User, db: State) -> List<Exception> {
   referrals = recently_decided(db, user).flat_map(id => access.referrals(db, user, id))
   referrals
-    .filter(it => not access.waits_for(db, user, it.owner_id, it.day))
+    .filter(it => not access.waits_for(db, user, it.owner_id, it.day, it.budgets))
     .map(it => Exception(db, it))
 }
 
@@ -100,8 +103,9 @@ export mutation decide(
   reason: Reason,
 ) {
   claim succeeds
-    == (day_to_decide(old db, user.id, seen.value)?.lines.first_where(line => line.id == line_id)
-        is some(line)
+    == (day_to_decide(old db, user.id, seen.value) is some(due)
+      and due.day.lines.first_where(line => line.id == line_id) is some(line)
+      and line.needs_manager(due.budgets)
       and line.decision is none
       and (approved == line.expense.amount
         or (approved < line.expense.amount and not reason.is_blank())))
@@ -122,27 +126,33 @@ export mutation decide(
   lines = saved.days[day_at].lines
   line_at = lines.find_where(line => line.id == line_id)
     else fail calls.not_found("That expense isn't on this day.")
-  check_decision(lines[line_at], approved, reason)
+  check_decision(lines[line_at], saved.budgets(saved.days[day_at]), approved, reason)
 
   decision = Decision { manager_id: user.id, approved, reason, at: tx.now }
   decisions = List.filled_by(lines.size, i => if i == line_at { some(decision) } else { none })
   save(edit db, edit tx, owner_id, seen.value.report_id, saved.with_decisions(day_at, decisions))
 }
 
-// Accepts in full each of a day's lines that hasn't been decided.
+// Accepts in full each of a day's lines that waits.
 export mutation accept_rest(user: User, edit db: State, edit tx: Tx, seen: Seen<SeenDay>) {
   claim succeeds == (day_to_decide(old db, user.id, seen.value) is not none)
   claim if succeeds {
     changes_only(old db, db, seen.value)
-      and saved_day(old db, seen.value) is some(was)
+      and day_to_decide(old db, user.id, seen.value) is some(due)
       and saved_day(db, seen.value) is some(now)
-      and every i, line in was.lines {
-        now.lines[i].decision?.approved == (line.decision?.approved else line.expense.amount)
+      and every i, line in due.day.lines {
+        if line.needs_manager(due.budgets) {
+          now.lines[i].decision?.approved == (line.decision?.approved else line.expense.amount)
+        } else {
+          now.lines[i].decision == line.decision
+        }
       }
   }
 
   (owner_id, saved, day_at) = open_unchanged(db, user, seen)
+  budgets = saved.budgets(saved.days[day_at])
   decisions = saved.days[day_at].lines.map(line => {
+    if not line.needs_manager(budgets) { return none }
     some(Decision { manager_id: user.id, approved: line.expense.amount, reason: "", at: tx.now })
   })
 
@@ -155,9 +165,9 @@ spec fn saved_day(db: State, which: SeenDay) -> Day? {
 }
 
 // This is none unless the day waits for this user, and is as they saw it.
-spec fn day_to_decide(db: State, user_id: Str, which: SeenDay) -> Day? {
+spec fn day_to_decide(db: State, user_id: Str, which: SeenDay) -> Referral? {
   it = try waiting_day(db, user_id, which.report_id, which.date)
-  if it.revision == which.revision { it.day } else { none }
+  if it.revision == which.revision { it } else { none }
 }
 
 // Whether the reports differ only in this day's decisions.
@@ -170,7 +180,11 @@ spec fn changes_only(before: State, after: State, which: SeenDay) -> Bool {
     and every i, day in was.days { i == day_at or now.days[i] == day }
 }
 
-fn check_decision(line: Line, approved: Amount, reason: Str) {
+fn check_decision(line: Line, budgets: Budgets, approved: Amount, reason: Str) {
+  if not line.needs_manager(budgets) {
+    fail calls.invalid("That expense was approved at once, so it can't be changed.")
+  }
+
   if line.decision is not none { fail calls.invalid("That expense has already been decided.") }
   if approved > line.expense.amount {
     fail calls.invalid("You can't approve more than was claimed.", field: "approved")

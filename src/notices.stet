@@ -29,8 +29,12 @@ Notices is jobs.Queue {
 }
 
 pub fn tell_approvers(db: State, edit tx: Tx, owner_id: Str, submitted: Report) {
-  for day in submitted.days.filter(day => day.is_pending()) {
-    if approver(db.names, db.positions, owner_id, day) is some(id) { tell_manager(edit tx, id) }
+  for day in submitted.days {
+    budgets = submitted.budgets(day)
+    if not day.is_pending(budgets) { continue }
+    if approver(db.names, db.positions, owner_id, day, budgets) is some(id) {
+      tell_manager(edit tx, id)
+    }
   }
 }
 
@@ -38,9 +42,11 @@ pub fn tell_approvers(db: State, edit tx: Tx, owner_id: Str, submitted: Report) 
 pub fn tell_new_approvers(db: State, edit tx: Tx, officer: User, earlier: State) {
   for stored in db.reports.all_by(it => it.pending_since).values() {
     submitted = access.read_whole(officer, stored) else continue
-    for day in submitted.days.filter(day => day.is_pending()) {
-      id = approver(db.names, db.positions, stored.owner, day) else continue
-      if approver(earlier.names, earlier.positions, stored.owner, day) != id {
+    for day in submitted.days {
+      budgets = submitted.budgets(day)
+      if not day.is_pending(budgets) { continue }
+      id = approver(db.names, db.positions, stored.owner, day, budgets) else continue
+      if approver(earlier.names, earlier.positions, stored.owner, day, budgets) != id {
         tell_manager(edit tx, id)
       }
     }

@@ -15,7 +15,8 @@ pub fn warnings_for(user: User, periods: [Period], saved: Report) -> List<RateWa
   claim if access.is_finance(user) and saved.submitted_at is not none and saved.repaid_at is none {
     every day in saved.days {
       at_todays_rates = Day { ..day, rates: period_on(periods, day.date)?.rates }
-      if at_todays_rates.is_exception() and not day.is_exception() {
+      if saved.budgets(at_todays_rates).allowance.is_over()
+          and not saved.budgets(day).allowance.is_over() {
         any warning in result { warning.date == day.date }
       }
     }

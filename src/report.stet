@@ -2,9 +2,9 @@
 import calls
 import time { Date }
 import server/backend_uploads { SavedFile }
-import ../share/allowance { Meal, Rates }
+import ../share/allowance { Budget, Meal, Rates }
 import ../share/money { Amount, Money, Totals }
-import ../share/trip { Expense, Reason, Trip }
+import ../share/trip { Expense, Pool, Reason, Trip }
 import ./report_rules { has_trip_dates, is_same_claim }
 import ./stay { Stay }
 
@@ -55,8 +55,10 @@ pub fn Report.unfinished_payment(self) -> Payment? {
 pub fn Report.is_settled(self) -> Bool {
   claim result == (@submitted_at is not none and @totals().pending == 0)
 
-  not @is_draft() and not @days.any(day => day.is_pending())
+  not @is_draft() and not @has_pending_day()
 }
+
+pub fn Report.has_pending_day(self) -> Bool { @days.any(day => day.is_pending(@budgets(day))) }
 
 pub fn Report.dates(self) -> List<Date> { @days.map(day => day.date) }
 
@@ -135,6 +137,12 @@ pub fn Day.stays(self) -> List<Stay> {
 
 pub fn Day.spent(self) -> Money { @lines.sum(line => line.expense.amount) }
 
+fn Day.spent_from(self, pool: Pool) -> Money {
+  @lines.sum(line => if line.expense.pool() == pool { line.expense.amount } else { 0 })
+}
+
+pub fn Day.has_fare(self) -> Bool { @lines.any(line => line.expense.pool() is :fares) }
+
 pub fn Day.allowance(self) -> Money {
   // It comes from this day's own rates and meals. With no rates, nothing passes without a manager.
   claim if @rates is some(rates) {
@@ -148,16 +156,55 @@ pub fn Day.allowance(self) -> Money {
   @rates?.allowance(@provided) else 0
 }
 
-pub fn Day.is_exception(self) -> Bool {
-  claim result == (@lines.sum(line => line.expense.amount) > @allowance())
+// What one day's lines are compared with. The caps depend on the report's other days. At most one
+// stay begins on a day, since two would share its night.
+pub data Budgets { allowance: Budget, stay: Budget, fares: Budget }
 
-  @spent() > @allowance()
+pub fn Budgets.of(self, pool: Pool) -> Budget {
+  match pool {
+    :allowance => @allowance
+    :stay => @stay
+    :fares => @fares
+  }
 }
 
-pub fn Day.is_pending(self) -> Bool {
-  claim result == (@totals().pending > 0)
+pub fn Report.budgets(self, day: Day) -> Budgets {
+  Budgets {
+    allowance: Budget { spent: day.spent_from(:allowance), cap: day.allowance() },
+    stay: Budget { spent: day.spent_from(:stay), cap: day.stays().sum(stay => @cap_of(stay)) },
+    fares: if day.has_fare() { @fares() } else { Budget {} },
+  }
+}
 
-  @is_exception() and @lines.any(line => line.decision is none)
+fn Report.cap_of(self, stay: Stay) -> Money {
+  @days.sum(day => if stay.has_night(day.date) { day.rates?.nightly_cap else 0 } else { 0 })
+}
+
+fn Report.fares(self) -> Budget {
+  Budget {
+    spent: @days.sum(day => day.spent_from(:fares)),
+    cap: @days.first_where(day => day.has_fare())?.rates?.fare_cap else 0,
+  }
+}
+
+pub fn Line.needs_manager(self, budgets: Budgets) -> Bool {
+  pool = @expense.pool()
+  budgets.of(pool).is_over() or (pool is not :allowance and @receipt is none)
+}
+
+pub fn Day.is_exception(self, budgets: Budgets) -> Bool {
+  @lines.any(line => line.needs_manager(budgets))
+}
+
+// What a manager's limit has to cover. It includes the lines that are already decided.
+pub fn Day.to_sign_for(self, budgets: Budgets) -> Money {
+  @lines.sum(line => if line.needs_manager(budgets) { line.expense.amount } else { 0 })
+}
+
+pub fn Day.is_pending(self, budgets: Budgets) -> Bool {
+  claim result == (@totals(budgets).pending > 0)
+
+  @lines.any(line => line.decision is none and line.needs_manager(budgets))
 }
 
 pub fn Day.has_decisions(self) -> Bool { @lines.any(line => line.decision is not none) }
@@ -169,51 +216,56 @@ spec fn adds_up(totals: Totals) -> Bool {
     and totals.pending >= 0
 }
 
-pub fn Line.totals(self, is_exception: Bool) -> Totals {
+pub fn Line.totals(self, needs_manager: Bool) -> Totals {
   claim adds_up(result) and result.claimed == @expense.amount
 
-  // A line of an exception is all pending until it's decided, and only a manager refuses anything.
-  claim result.pending == if is_exception and @decision is none { @expense.amount } else { 0 }
-  claim if is_exception and @decision is some(made) {
+  // A line that needs a manager is all pending until it's decided, and nobody else refuses
+  // anything.
+  claim result.pending == if needs_manager and @decision is none { @expense.amount } else { 0 }
+  claim if needs_manager and @decision is some(made) {
     result.approved == made.approved
   } else {
     result.refused == 0
   }
 
   claimed = @expense.amount
-  if not is_exception { return Totals { claimed, approved: claimed } }
+  if not needs_manager { return Totals { claimed, approved: claimed } }
   decision = @decision else return Totals { claimed, pending: claimed }
   Totals { claimed, approved: decision.approved, refused: claimed - decision.approved }
 }
 
-pub fn Day.totals(self) -> Totals {
+pub fn Day.totals(self, budgets: Budgets) -> Totals {
   claim adds_up(result) and result.claimed == @lines.sum(line => line.expense.amount)
 
-  // A day within its allowance is approved in full. Any other gets just what managers approved.
-  // What they took off is refused, and the lines that they haven't decided are pending.
-  claim if result.claimed <= @allowance() {
-    result.approved == result.claimed
-  } else {
-    result.approved == @lines.sum(line => line.decision?.approved else 0)
-      and result.refused == @lines.sum(line => {
-        if line.decision is some(made) { line.expense.amount - made.approved } else { 0 }
-      })
-      and result.pending
-        == @lines.sum(line => if line.decision is none { line.expense.amount } else { 0 })
-  }
+  // A line that needs no manager is approved in full. Any other gets just what a manager approved.
+  // What they took off is refused, and it's pending until they've decided it.
+  claim result.approved == @lines.sum(line => {
+    if line.needs_manager(budgets) { line.decision?.approved else 0 } else { line.expense.amount }
+  })
 
-  is_exception = @is_exception()
-  sum(@lines.map(line => line.totals(is_exception)))
+  claim result.refused == @lines.sum(line => {
+    if line.needs_manager(budgets) and line.decision is some(made) {
+      line.expense.amount - made.approved
+    } else {
+      0
+    }
+  })
+
+  claim result.pending == @lines.sum(line => {
+    if line.needs_manager(budgets) and line.decision is none { line.expense.amount } else { 0 }
+  })
+
+  sum(@lines.map(line => line.totals(line.needs_manager(budgets))))
 }
 
 pub fn Report.totals(self) -> Totals {
   claim adds_up(result)
   claim result.claimed == @days.sum(day => day.spent())
-  claim result.approved == @days.sum(day => day.totals().approved)
-  claim result.refused == @days.sum(day => day.totals().refused)
-  claim result.pending == @days.sum(day => day.totals().pending)
+  claim result.approved == @days.sum(day => day.totals(@budgets(day)).approved)
+  claim result.refused == @days.sum(day => day.totals(@budgets(day)).refused)
+  claim result.pending == @days.sum(day => day.totals(@budgets(day)).pending)
 
-  sum(@days.map(day => day.totals()))
+  sum(@days.map(day => day.totals(@budgets(day))))
 }
 
 fn sum(parts: [Totals]) -> Totals {

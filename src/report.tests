@@ -17,24 +17,35 @@ pub fn hotel(amount: Cost, nights: Nights?) -> Expense {
   Expense { category: :lodging, description: "Hotel", amount, nights }
 }
 
+pub fn ticket(amount: Cost) -> Expense {
+  Expense { category: :fare, description: "Flight", amount }
+}
+
 // Its allowance is $200.
 pub fn day_of(expenses: [Expense]) -> Day {
   lines = List.filled_by(expenses.size, i => Line { id: "{i}", expense: expenses[i] })
   Day { date: february(1), rates: usual_rates, lines }
 }
 
+// Gives a day's budgets in a report that has no other day.
+pub fn budgets_of(day: Day) -> Budgets { Report { trip: trip_on(1, 1), days: [day] }.budgets(day) }
+
+fn totals_of(day: Day) -> Totals { day.totals(budgets_of(day)) }
+
 pub fn decided_by(manager_id: Str, approved: Amount) -> Decision {
   Decision { manager_id, approved, reason: "No wine", at: Moment.epoch() }
 }
 
 test "a day passes at exactly its allowance, and one more cent holds all of it back" {
-  expect day_of([]).totals() == Totals { claimed: 0 }
-  expect day_of([dinner(150), taxi(50)]).totals() == Totals { claimed: 200, approved: 200 }
-  expect day_of([dinner(150), taxi(50.01)]).totals() == Totals { claimed: 200.01, pending: 200.01 }
+  expect totals_of(day_of([])) == Totals { claimed: 0 }
+  expect totals_of(day_of([dinner(150), taxi(50)])) == Totals { claimed: 200, approved: 200 }
+  expect totals_of(day_of([dinner(150), taxi(50.01)]))
+    == Totals { claimed: 200.01, pending: 200.01 }
 }
 
 test "a provided meal can make a day an exception" {
-  expect Day { ..day_of([taxi(190)]), provided: [:breakfast] }.is_exception()
+  day = Day { ..day_of([taxi(190)]), provided: [:breakfast] }
+  expect day.is_exception(budgets_of(day))
 }
 
 test "a report adds up its days, and a cheap day doesn't pay for a dear one" {

@@ -77,21 +77,22 @@ pub fn ReportChange.is_submitted_by_owner(self) -> Bool {
 }
 
 pub fn ReportChange.owner_decides_nothing(self) -> Bool {
-  @user_id != @owner_id or @every_changed_decision((_, _, _) => false)
+  @user_id != @owner_id or @every_changed_decision((_, _, _, _) => false)
 }
 
 pub fn ReportChange.keeps_decisions(self) -> Bool {
-  @every_changed_decision((_, earlier, _) => earlier is none)
+  @every_changed_decision((_, _, earlier, _) => earlier is none)
 }
 
-// A line is decided only in a submitted exception, by its approver, and in their own name.
+// A line is decided only if it's submitted and needs a manager, by its day's approver, and in their
+// own name.
 pub fn ReportChange.is_decided_by_approver(self, names: Names, positions: Positions) -> Bool {
-  @every_changed_decision((day_at, _, decision) => {
+  @every_changed_decision((day_at, line_at, _, decision) => {
     @was is some(was)
       and not was.is_draft()
       and was.days.get(day_at) is some(day)
-      and day.is_exception()
-      and approver(names, positions, @owner_id, day) == @user_id
+      and day.lines.get(line_at)?.needs_manager(was.budgets(day)) == true
+      and approver(names, positions, @owner_id, day, was.budgets(day)) == @user_id
       and decision?.manager_id == @user_id
   })
 }
@@ -132,17 +133,18 @@ pub fn ReportChange.owner_handles_no_payment(self, names: Names) -> Bool {
   not @is_payment_step() or not accounts_of(names, @user_id).has(@owner_id)
 }
 
-// `is_allowed` gets the position of a line's day, and its decision before and after. Lines are
-// matched by position, since `keeps_claim` holds them in place once they're submitted.
+// `is_allowed` gets the positions of a day and of its line, and that line's decision before and
+// after. Lines are matched by position, since `keeps_claim` holds them in place once they're
+// submitted.
 fn ReportChange.every_changed_decision(
   self,
-  is_allowed: fn(Size, Decision?, Decision?) -> Bool,
+  is_allowed: fn(Size, Size, Decision?, Decision?) -> Bool,
 ) -> Bool {
   now = @now else return true
   every i in 0..now.days.size {
     every j in 0..now.days[i].lines.size {
       decision_at(@was, i, j) == now.days[i].lines[j].decision
-        or is_allowed(i, decision_at(@was, i, j), now.days[i].lines[j].decision)
+        or is_allowed(i, j, decision_at(@was, i, j), now.days[i].lines[j].decision)
     }
   }
 }

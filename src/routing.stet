@@ -2,7 +2,7 @@
 import server/store
 import ../share/money { Amount }
 import ./names { accounts_of, is_same_person, Names }
-import ./report { Day }
+import ./report { Budgets, Day }
 
 // Someone's place in the chain. Anyone who has a limit is a manager.
 pub data Position { boss_id: Text? = none, limit: Amount? = none, has_left: Bool = false }
@@ -70,8 +70,14 @@ spec fn is_chain(positions: Positions, id: Str, chain: [Superior]) -> Bool {
   }
 }
 
-pub fn obstacle(names: Names, superior: Superior, claimant_id: Str, day: Day) -> Obstacle? {
-  claim (result is none) == may_sign(names, superior, claimant_id, day)
+pub fn obstacle(
+  names: Names,
+  superior: Superior,
+  claimant_id: Str,
+  day: Day,
+  budgets: Budgets,
+) -> Obstacle? {
+  claim (result is none) == may_sign(names, superior, claimant_id, day, budgets)
 
   accounts = accounts_of(names, superior.id)
   if accounts.has(claimant_id) { return :own_claim }
@@ -81,30 +87,43 @@ pub fn obstacle(names: Names, superior: Superior, claimant_id: Str, day: Day) ->
   }
 
   limit = superior.position.limit else return :no_limit
-  if limit < day.spent() { :limit_too_low(limit) } else { none }
+  if limit < day.to_sign_for(budgets) { :limit_too_low(limit) } else { none }
 }
 
-spec fn may_sign(names: Names, superior: Superior, claimant_id: Str, day: Day) -> Bool {
+spec fn may_sign(
+  names: Names,
+  superior: Superior,
+  claimant_id: Str,
+  day: Day,
+  budgets: Budgets,
+) -> Bool {
   not is_same_person(names, superior.id, claimant_id)
     and not superior.position.has_left
     and (every line in day.lines {
       every id in line.expense.shared_with { not is_same_person(names, superior.id, id) }
     })
     and superior.position.limit is some(limit)
-    and day.lines.sum(line => line.expense.amount) <= limit
+    and day.lines.sum(line => if line.needs_manager(budgets) { line.expense.amount } else { 0 })
+      <= limit
 }
 
 // Returns the id of the one manager who may decide this day, or none if nobody up the chain can.
-pub fn approver(names: Names, positions: Positions, claimant_id: Str, day: Day) -> Text? {
+pub fn approver(
+  names: Names,
+  positions: Positions,
+  claimant_id: Str,
+  day: Day,
+  budgets: Budgets,
+) -> Text? {
   // It's the nearest one who may sign.
   spec chain = chain_above(positions, claimant_id)
   claim (result is none)
-    == every superior in chain { not may_sign(names, superior, claimant_id, day) }
+    == every superior in chain { not may_sign(names, superior, claimant_id, day, budgets) }
   claim if result is some(id) {
     any i in 0..chain.size {
       chain[i].id == id
-        and may_sign(names, chain[i], claimant_id, day)
-        and every j in 0..i { not may_sign(names, chain[j], claimant_id, day) }
+        and may_sign(names, chain[i], claimant_id, day, budgets)
+        and every j in 0..i { not may_sign(names, chain[j], claimant_id, day, budgets) }
     }
   }
 
@@ -114,7 +133,7 @@ pub fn approver(names: Names, positions: Positions, claimant_id: Str, day: Day) 
   claim if result is some(id) {
     (every line in day.lines { not line.expense.shared_with.has(id) })
       and positions.row(id)?.limit is some(limit)
-      and day.spent() <= limit
+      and day.to_sign_for(budgets) <= limit
   }
 
   // Nor can they with another account: a day never goes to someone whose name is on it.
@@ -125,5 +144,5 @@ pub fn approver(names: Names, positions: Positions, claimant_id: Str, day: Day) 
   }
 
   chain_above(positions, claimant_id)
-    .first_where(superior => obstacle(names, superior, claimant_id, day) is none)?.id
+    .first_where(superior => obstacle(names, superior, claimant_id, day, budgets) is none)?.id
 }

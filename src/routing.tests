@@ -1,5 +1,5 @@
 import ../share/trip { Expense }
-import ./report { day_of, dinner, taxi }
+import ./report { budgets_of, day_of, dinner, taxi }
 
 // Ann reports to Bo, who signs for $300. Above him are Cy, with $1,000, and Di, with $5,000.
 pub fn usual_positions() -> Positions {
@@ -11,8 +11,13 @@ pub fn usual_positions() -> Positions {
   positions
 }
 
+fn approver_of(names: Names, positions: Positions, claimant_id: Str, expenses: [Expense]) -> Text? {
+  day = day_of(expenses)
+  approver(names, positions, claimant_id, day, budgets_of(day))
+}
+
 fn anns_approver(expenses: [Expense]) -> Text? {
-  approver(Names(), usual_positions(), "ann", day_of(expenses))
+  approver_of(Names(), usual_positions(), "ann", expenses)
 }
 
 test "a day goes to the nearest manager whose limit covers it, to the cent" {
@@ -37,7 +42,7 @@ test "nobody decides the claim or the meal of another account that has their nam
   var names = Names()
   names.put("bo", "Bo")
   names.put(each("ann", "guest"), "Bo")
-  expect approver(names, usual_positions(), "ann", day_of([dinner(250, ["guest"])])) == "cy"
+  expect approver_of(names, usual_positions(), "ann", [dinner(250, ["guest"])]) == "cy"
 }
 
 test "a boss who has left, or has no limit, is skipped" {
@@ -46,13 +51,13 @@ test "a boss who has left, or has no limit, is skipped" {
     "bo",
     each(Position { boss_id: "cy" }, Position { boss_id: "cy", limit: 300, has_left: true }),
   )
-  expect approver(Names(), positions, "ann", day_of([dinner(250)])) == "cy"
+  expect approver_of(Names(), positions, "ann", [dinner(250)]) == "cy"
 }
 
 test "a manager's own claim never comes back to them, even if the chain is a circle" {
   var positions = usual_positions()
-  expect approver(Names(), positions, "bo", day_of([dinner(250)])) == "cy"
-  expect approver(Names(), positions, each("di", "a newcomer"), day_of([dinner(250)])) is none
+  expect approver_of(Names(), positions, "bo", [dinner(250)]) == "cy"
+  expect approver_of(Names(), positions, each("di", "a newcomer"), [dinner(250)]) is none
   positions.put("di", Position { boss_id: "ann", limit: 5_000 })
-  expect approver(Names(), positions, "di", day_of([dinner(2_000)])) is none
+  expect approver_of(Names(), positions, "di", [dinner(2_000)]) is none
 }

@@ -1,12 +1,12 @@
 // A report as the page is sent it. The callers have already asked access.stet for what they pass.
 import fields
 import time { Date }
-import ../share/allowance { Meal, Rates }
+import ../share/allowance { Budget, Meal, Rates }
 import ../share/money { Money, Totals }
 import ../share/status { Status }
 import ../share/trip { Expense, Trip }
 import ./account { name_of }
-import ./report { Day, Line, Report }
+import ./report { Budgets, Day, Line, Report }
 import ./routing { approver, chain_above, obstacle, Obstacle }
 import ./state { State }
 
@@ -34,6 +34,8 @@ pub data ShownLine {
   expense: Expense,
   shared_with: List<Colleague>,
   receipt_hash: Text?,
+  budget: Budget,  // For a fare, this has the total of all the report's fares.
+  needs_manager: Bool,
   totals: Totals,
   decision: ShownDecision?,
 }
@@ -48,7 +50,7 @@ pub data ShownDay {
   rates: Rates?,
   provided: List<Meal>,
   allowance: Money,
-  is_exception: Bool,
+  spent_from_allowance: Money,
   totals: Totals,
   lines: List<ShownLine>,
   route: Route?,  // This is none if nothing is pending.
@@ -82,24 +84,28 @@ fn status_of(db: State, owner_id: Str, saved: Report) -> Status {
   if saved.is_draft() { return :draft }
   if saved.repaid_at is not none { return :repaid }
   if saved.payment is not none { return :being_paid }
-  waiting = saved.days.filter(day => day.is_pending())
+  waiting = saved.days.filter(day => day.is_pending(saved.budgets(day)))
   if waiting.is_empty() { return :settled }
-  if waiting.any(day => approver(db.names, db.positions, owner_id, day) is none) {
+  if waiting.any(
+    day => approver(db.names, db.positions, owner_id, day, saved.budgets(day)) is none
+  ) {
     :stuck
   } else {
     :waiting
   }
 }
 
-pub fn ShownDay.new(db: State, owner_id: Str, day: Day) -> ShownDay {
-  claim result.allowance == day.allowance() and result.totals == day.totals()
-  claim result.is_exception == (result.totals.claimed > result.allowance)
+pub fn ShownDay.new(db: State, owner_id: Str, day: Day, budgets: Budgets) -> ShownDay {
+  claim result.allowance == day.allowance() and result.totals == day.totals(budgets)
+  claim result.spent_from_allowance == budgets.allowance.spent
   claim result.lines.size == day.lines.size
   claim every i, line in day.lines {
     sent = result.lines[i]
     sent.id == line.id
       and sent.expense == line.expense
-      and sent.totals == line.totals(day.is_exception())
+      and sent.budget == budgets.of(line.expense.pool())
+      and sent.needs_manager == line.needs_manager(budgets)
+      and sent.totals == line.totals(sent.needs_manager)
   }
 
   // The lines that someone is shown add up to the day that they're shown, in every column.
@@ -108,26 +114,28 @@ pub fn ShownDay.new(db: State, owner_id: Str, day: Day) -> ShownDay {
   claim result.lines.sum(line => line.totals.refused) == result.totals.refused
   claim result.lines.sum(line => line.totals.pending) == result.totals.pending
 
-  is_exception = day.is_exception()
   ShownDay {
     date: day.date,
     rates: day.rates,
     provided: day.provided,
     allowance: day.allowance(),
-    is_exception,
-    totals: day.totals(),
-    lines: day.lines.map(line => ShownLine(db, line, is_exception)),
-    route: if day.is_pending() { Route(db, owner_id, day) } else { none },
+    spent_from_allowance: budgets.allowance.spent,
+    totals: day.totals(budgets),
+    lines: day.lines.map(line => ShownLine(db, line, budgets)),
+    route: if day.is_pending(budgets) { Route(db, owner_id, day, budgets) } else { none },
   }
 }
 
-fn ShownLine.new(db: State, line: Line, is_exception: Bool) -> ShownLine {
+fn ShownLine.new(db: State, line: Line, budgets: Budgets) -> ShownLine {
+  needs_manager = line.needs_manager(budgets)
   ShownLine {
     id: line.id,
     expense: line.expense,
     shared_with: line.expense.shared_with.map(id => Colleague { id, name: name_of(db, id) }),
     receipt_hash: line.receipt?.file.sha256,
-    totals: line.totals(is_exception),
+    budget: budgets.of(line.expense.pool()),
+    needs_manager,
+    totals: line.totals(needs_manager),
     decision: line.decision.map(made => ShownDecision {
       manager: name_of(db, made.manager_id),
       reason: made.reason,
@@ -136,15 +144,15 @@ fn ShownLine.new(db: State, line: Line, is_exception: Bool) -> ShownLine {
   }
 }
 
-fn Route.new(db: State, owner_id: Str, day: Day) -> Route {
+fn Route.new(db: State, owner_id: Str, day: Day, budgets: Budgets) -> Route {
   var skipped = List<Skip>()
   for superior in chain_above(db.positions, owner_id) {
-    reason = obstacle(db.names, superior, owner_id, day) else break
+    reason = obstacle(db.names, superior, owner_id, day, budgets) else break
     skipped.push(Skip { name: name_of(db, superior.id), obstacle: reason })
   }
 
   Route {
-    approver: approver(db.names, db.positions, owner_id, day).map(id => name_of(db, id)),
+    approver: approver(db.names, db.positions, owner_id, day, budgets).map(id => name_of(db, id)),
     skipped,
   }
 }

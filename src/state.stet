@@ -38,9 +38,7 @@ pub data ReportIndexes {
 
 pub ReportIndexes is store.Indexes<Text, Private<Report>> {
   fn add_keys(edit self, _id: Text, stored: Private<Report>) {
-    claim if inside(stored) is some(it)
-        and it.submitted_at is some(at)
-        and it.days.any(day => day.is_pending()) {
+    claim if inside(stored) is some(it) and it.submitted_at is some(at) and it.has_pending_day() {
       @pending_since.has(at)
     }
 
@@ -49,7 +47,7 @@ pub ReportIndexes is store.Indexes<Text, Private<Report>> {
     if saved.is_draft() { @draft_owner.add(stored.owner) }
     submitted_at = saved.submitted_at else return
     @is_repaid.add(saved.repaid_at is not none)
-    if saved.days.any(day => day.is_pending()) {
+    if saved.has_pending_day() {
       @pending_since.add(submitted_at)
       @pending_owner.add(stored.owner)
     }
@@ -76,9 +74,7 @@ pub fn State.revise(edit self, owner_id: Str, id: Str, changed: Report) {
 // Returns the ids of the submitted reports that have a pending day, with the longest wait first.
 pub fn State.pending_ids(self) -> List<Text> {
   claim every id: Text {
-    if inside(@reports.row(id)) is some(it)
-        and not it.is_draft()
-        and it.days.any(day => day.is_pending()) {
+    if inside(@reports.row(id)) is some(it) and not it.is_draft() and it.has_pending_day() {
       result.has(id)
     }
   }

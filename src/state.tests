@@ -3,7 +3,7 @@
 import ../share/allowance { february, usual_rates }
 import ../share/money { Amount }
 import ../share/trip { Nights }
-import ./report { Day, day_of, decided_by, dinner, hotel, Line, Payment, trip_on }
+import ./report { Day, day_of, decided_by, dinner, hotel, Line, Payment, ticket, trip_on }
 import ./routing { Position, usual_positions }
 
 // Returns the name of the rule that this edit breaks, if any. Fay works in finance.
@@ -118,6 +118,15 @@ test "only its approver decides an exception" {
   expect rule_against("bo", submitted(), decided("bo")) is none
   expect rule_against(each("bo", "cy"), submitted(), decided("cy")) == rule
   expect rule_against("fay", submitted(), decided(each("bo", "fay"))) == rule
+}
+
+test "no manager decides a line that needs none, even on a day that's theirs" {
+  was = Report { ..submitted(), days: [day_of([dinner(40), ticket(250)])] }
+  for (line_at, broken) in [(0, some("only its approver decides an exception")), (1, none)] {
+    var now = copy was
+    now.days[0].lines[line_at].decision = decided_by("bo", 10)
+    expect rule_against("bo", was, now) == broken
+  }
 }
 
 fn being_paid(saved: Report, officer_id: Str = "fay") -> Report {

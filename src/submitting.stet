@@ -48,7 +48,7 @@ pub fn why_not_submit(db: State, owner_id: Str, draft: Report, now: Moment) -> T
     return "You can submit this report on the last day of the trip, or later."
   }
 
-  if claimed.any(day => day.is_pending()) and db.pending_count(owner_id) >= max_pending_reports {
+  if draft.has_pending_day() and db.pending_count(owner_id) >= max_pending_reports {
     return "You already have {max_pending_reports} reports waiting. Submit this one once another is decided."
   }
 

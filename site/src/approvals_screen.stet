@@ -54,7 +54,7 @@ view Exceptions(listed: List<Exception>, may_decide: Bool, empty: Str) {
 
 view ExceptionCard(exception: Exception, may_decide: Bool) {
   live trip = exception.trip
-  live open_lines = exception.day.lines.count(line => line.decision is none)
+  live open_lines = exception.day.lines.count(line => line.totals.pending > 0)
 
   <div class="exception">
     <div class="row claimant">
@@ -66,7 +66,7 @@ view ExceptionCard(exception: Exception, may_decide: Bool) {
     </div>
     <DayCard report_id={exception.which.report_id} day={exception.day}>
       view buttons(line) {
-        if may_decide and line.decision is none {
+        if may_decide and line.totals.pending > 0 {
           <DecisionButtons which={exception.which} line={line}/>
         }
       }

@@ -90,8 +90,8 @@ view MealBox(report_id: Text, day: ShownDay, meal: Meal, rates: Rates) {
 
 view Spent(day: ShownDay) {
   <p class="spent end">
-    if day.is_exception {
-      <span class="badge warning">"{dollars(day.totals.claimed - day.allowance)} over"</span>
+    if day.spent_from_allowance > day.allowance {
+      <span class="badge warning">"{dollars(day.spent_from_allowance - day.allowance)} over"</span>
     } else {
       <span class="badge success">"Within allowance"</span>
     }

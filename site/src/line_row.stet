@@ -70,6 +70,7 @@ view CategoryIcon(category: Category) {
     :lunch => <Icon name={icons.sandwich}/>
     :dinner => <Icon name={icons.utensils}/>
     :lodging => <Icon name={icons.bed_double}/>
+    :fare => <Icon name={icons.plane}/>
     :transport => <Icon name={icons.car_taxi_front}/>
     :other => <Icon name={icons.receipt}/>
   }

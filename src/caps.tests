@@ -1,0 +1,130 @@
+// Which of a trip's lines need a manager, and who gets them.
+import calls { Seen }
+import server/scenarios
+import ../share/allowance { march, Rates, usual_rates }
+import ../share/money { Money, Totals }
+import ../share/trip { Cost, Expense }
+import ./approvals
+import ./company { Company, Person }
+import ./expenses
+import ./main { play }
+import ./report { dinner, hotel, taxi, ticket }
+import ./trips { set_rates, spend, travelling_company, trip_claim, trip_draft }
+
+with scenarios
+
+// Gives each day of March that waits for this manager, with what's pending on it.
+fn waiting_for(manager: Person) -> List<(Int, Money)> {
+  manager.inbox().map(it => (Int(it.day.date.day), it.day.totals.pending))
+}
+
+test "of an ordinary trip, only the day that's over its allowance goes to a manager" {
+  play(() => {
+    Company { ann, bo, cy, .. } = travelling_company()
+    id = trip_draft(ann, [
+      (2, ticket(412)),
+      (2, dinner(28)),
+      (2, hotel(447, 3)),
+      (3, dinner(190, [bo.id])),
+      (3, taxi(24)),
+      (4, Expense { category: :lunch, description: "Sandwich", amount: 14 }),
+    ])
+    ann.client.send(Server.expenses.set_provided(id, march(3), :lunch, true))
+    ann.submit(id)
+    expect ann.open(id).summary.totals == Totals { claimed: 1_115, approved: 901, pending: 214 }
+    expect waiting_for(cy) == [(3, 214)] and waiting_for(bo) == []
+  })
+}
+
+test "a stay passes at exactly its cap, which provided meals don't lower" {
+  play(() => {
+    ann = travelling_company().ann
+    id = trip_draft(ann, [(2, dinner(40)), (2, hotel(450, 3))])
+    is_provided = each(false, true)
+    for day in 2..=5 {
+      ann.client.send(Server.expenses.set_provided(id, march(day), :lunch, is_provided))
+    }
+
+    ann.submit(id)
+    expect ann.open(id).summary.totals == Totals { claimed: 490, approved: 490 }
+  })
+}
+
+test "a stay that's a cent over its cap waits, and the same day's dinner can't be reduced" {
+  play(() => {
+    Company { ann, cy, .. } = travelling_company()
+    id = trip_claim(ann, [(2, dinner(40)), (2, hotel(450.01, 3))])
+    expect waiting_for(cy) == [(2, 450.01)]
+    shown = cy.inbox()[0]
+    (seen, lines) = (Seen.of(shown.which), shown.day.lines)
+    expect cy.client.send(
+      Server.approvals.decide(seen, lines[0].id, each(0, 40), "No wine")
+    ) fails e and e.message == "That expense was approved at once, so it can't be changed."
+    cy.client.send(Server.approvals.decide(seen, lines[1].id, 450, "Over the cap"))
+    expect ann.open(id).summary.totals == Totals { claimed: 490.01, approved: 490, refused: 0.01 }
+    expect ann.open(id).summary.status is :settled
+  })
+}
+
+test "a limit has to cover all of a day's lines that need a manager, even those already decided" {
+  play(() => {
+    Company { ann, bo, cy, .. } = travelling_company()
+    id = trip_claim(ann, [(2, ticket(412)), (2, hotel(160, 1)), (2, taxi(210))])
+    expect ann.open(id).summary.totals == Totals { claimed: 782, approved: 412, pending: 370 }
+    shown = cy.inbox()[0]
+    cy.client.send(Server.approvals.decide(Seen.of(shown.which), shown.day.lines[2].id, 210, ""))
+    expect waiting_for(cy) == [(2, 160)] and waiting_for(bo) == []
+
+    cy.client.send(Server.approvals.accept_rest(Seen.of(shown.which)))
+    expect ann.open(id).days[0].lines.map(it => it.decision is none) == [true, false, false]
+  })
+}
+
+test "a line that's approved at once needs no limit, but whoever shared it is skipped" {
+  play(() => {
+    Company { ann, bo, cy, .. } = travelling_company()
+    (other, manager) = if each(true, false) { (taxi(200), bo) } else { (dinner(200, [bo.id]), cy) }
+    _ = trip_claim(ann, [(2, ticket(412)), (2, hotel(160, 1)), (2, other)])
+    expect waiting_for(manager) == [(2, 160)]
+  })
+}
+
+test "a report's fares are compared with the cap together, whether or not they have receipts" {
+  cases: List<(Cost, Bool, List<(Int, Money)>)> = [
+    (220, true, []),
+    (220.01, true, [(2, 280), (5, 220.01)]),
+    (220, false, [(5, 220)]),
+    (220.01, false, [(2, 280), (5, 220.01)]),
+  ]
+  (amount, has_receipt, waiting) = cases[each(0..4)]
+  play(() => {
+    Company { ann, bo, .. } = travelling_company()
+    id = trip_draft(ann, [(2, ticket(280))])
+    _ = spend(ann, id, 5, ticket(amount), has_receipt)
+    ann.submit(id)
+    expect waiting_for(bo) == waiting
+    expect ann.open(id).summary.totals.approved == 280 + amount - waiting.sum(it => it.1)
+  })
+}
+
+test "a stay that has no receipt waits, though it's within its cap" {
+  play(() => {
+    Company { ann, bo, .. } = travelling_company()
+    id = trip_draft(ann, [])
+    _ = spend(ann, id, 2, hotel(140, 1), has_receipt: false)
+    ann.submit(id)
+    expect waiting_for(bo) == [(2, 140)]
+  })
+}
+
+test "each night has its own date's cap, and fares have that of the earliest" {
+  play(() => {
+    Company { ann, fay, .. } = travelling_company()
+    set_rates(fay, 3, Rates { ..usual_rates, nightly_cap: 110, fare_cap: 300 })
+    set_rates(fay, 4, Rates { ..usual_rates, nightly_cap: 120, fare_cap: 400 })
+    set_rates(fay, 5, Rates { ..usual_rates, nightly_cap: 130, fare_cap: 600 })
+    id = trip_claim(ann, [(5, ticket(10)), (3, ticket(20)), (3, hotel(30, 2))])
+    expect ann.open(id).days.flat_map(day => day.lines.map(it => (it.budget.spent, it.budget.cap)))
+      == [(30, 300), (30, 230), (30, 300)]
+  })
+}
