@@ -47,11 +47,11 @@ hgroup .badge { margin-inline-end: .35rem }
 .actions { --gap: .35rem }
 .actions:empty { display: none }
 .amount, .spent strong { min-width: 4.5rem; text-align: end }
-.spent { display: flex; align-items: center; gap: .75rem }
+.spent { display: flex; flex-wrap: wrap; justify-content: end; align-items: center; gap: .25rem .75rem }
 .route { display: flex; gap: .5rem; padding: .6rem .75rem; border-radius: var(--radius); background: color-mix(in srgb, var(--pending) 12%, transparent) }
 .route.stuck { background: color-mix(in srgb, var(--refused) 12%, transparent) }
 .route svg { flex: none; margin-top: .15rem }
-.decision { display: block }
+.decision, .why { display: block }
 .caution { font-style: italic }
 
 @media (max-width: 60rem) {

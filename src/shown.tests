@@ -8,8 +8,9 @@ import ./company { Company, usual_company }
 import ./expenses
 import ./main { play }
 import ./rates
-import ./report { dinner, taxi, trip_on }
+import ./report { dinner, hotel, taxi, ticket, trip_on }
 import ./reports
+import ./trips { spend, travelling_company, trip_claim, trip_draft }
 
 with scenarios
 
@@ -197,5 +198,85 @@ test "whatever was approved, every screen that has the line gives the reason" wi
       bo.client.open_tab("/approvals?show=decided"),
     ]
     for tab in tabs { expect tab.has_text(css(".decision"), ": Ask first") }
+  })
+}
+
+test "everyone sees a stay's nights, check-out and cap, and why it needs a manager" with test_tabs {
+  play(() => {
+    Company { ann, cy, fay, .. } = travelling_company()
+    id = trip_draft(ann, [(2, dinner(40)), (2, hotel(450.01, 3))])
+    cap = "3 nights · Check-out Thursday, Mar 5 · Cap $450.00"
+    why = "Needs a manager: it's $0.01 over its cap of $450.00."
+    anns = ann.client.open_tab("/reports/{id}")
+    expect anns.texts(css(".cap, .why")) == ["Needs no manager.", cap, why]
+    anns.click("Submit")
+
+    cys = cy.client.open_tab("/approvals")
+    for tab in [anns, fay.client.open_tab("/reports/{id}"), copy cys] {
+      expect tab.texts(css(".cap, .why")) == ["Approved at once.", cap, why]
+      expect tab.texts(css(".spent > *"))
+        == ["$40.00 counts against the allowance", "Within allowance", "$490.01"]
+    }
+
+    expect cys.texts(css(".day button")) == ["Accept", "Reduce"]
+    cys.click("Reduce Hotel")
+    cys.type("Amount to approve", "450")
+    cys.type("Reason", "Over the cap")
+    cys.click("Save decision")
+    tab = ann.client.open_tab("/reports/{id}")
+    expect tab.texts(css(".stats dd")) == ["$490.01", "$490.00", "$0.01", "$0.00"]
+    expect tab.texts(css(".why, .decision")) == [
+      "Approved at once.",
+      "Needed a manager: it's $0.01 over its cap of $450.00.",
+      "cy refused $0.01 on Mar 1, 2027: Over the cap",
+    ]
+  })
+}
+
+test "a manager sees the whole day, and accepts all of just the lines that wait" with test_tabs {
+  play(() => {
+    Company { ann, cy, .. } = travelling_company()
+    _ = trip_claim(ann, [(2, ticket(412)), (2, hotel(160, 1)), (2, taxi(210)), (3, dinner(20))])
+    tab = cy.client.open_tab("/approvals")
+    expect tab.texts(css(".what strong")) == ["Flight", "Hotel", "Taxi"]
+    expect tab.texts(css(".cap, .why")) == [
+      "This report's fares total $412.00 · Cap $500.00",
+      "Approved at once.",
+      "1 night · Check-out Tuesday, Mar 3 · Cap $150.00",
+      "Needs a manager: it's $10.00 over its cap of $150.00.",
+      "Needs a manager: the day is $10.00 over its allowance of $200.00.",
+    ]
+    expect tab.texts(css(".spent > *"))
+      == ["$210.00 counts against the allowance", "$10.00 over", "$782.00"]
+    expect tab.is_visible("Accept all $370.00")
+    tab.click("Accept Taxi")
+    expect tab.texts(css(".day button")) == ["Accept", "Reduce"]
+    expect tab.texts(css(".decision")) == ["Not decided yet", "cy accepted this on Mar 1, 2027"]
+  })
+}
+
+test "a fare says what the report's fares total, and if its receipt is missing" with test_tabs {
+  play(() => {
+    Company { ann, bo, .. } = travelling_company()
+    id = trip_draft(ann, [(2, ticket(280))])
+    is_over = each(true, false)
+    _ = spend(ann, id, 5, ticket(if is_over { 220.01 } else { 220 }), has_receipt: false)
+    ann.submit(id)
+    tab = bo.client.open_tab("/approvals")
+    if is_over {
+      total = "This report's fares total $500.01 · Cap $500.00"
+      expect tab.texts(css(".cap, .why")) == [
+        total,
+        "Needs a manager: the fares are $0.01 over their cap of $500.00.",
+        total,
+        "Needs a manager: the fares are $0.01 over their cap of $500.00, and the receipt is missing.",
+      ]
+    } else {
+      expect tab.texts(css(".cap, .why")) == [
+        "This report's fares total $500.00 · Cap $500.00",
+        "Needs a manager: the receipt is missing.",
+      ]
+      expect tab.texts(css(".spent > *")) == ["$220.00"]
+    }
   })
 }

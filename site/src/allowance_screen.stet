@@ -22,7 +22,9 @@ view AllowanceScreen() at "/allowance" in Shell {
   <header>
     <hgroup>
       <h1>"Allowance"</h1>
-      <p>"A day within the allowance is approved at once. Each provided meal lowers it."</p>
+      <p>
+        "A day within the allowance is approved at once. Each provided meal lowers it. Stays and fares have caps of their own, and need receipts."
+      </p>
     </hgroup>
     if @is_finance {
       <button class="primary" on.click={@is_adding = true}>

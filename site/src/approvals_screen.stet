@@ -16,7 +16,9 @@ view ApprovalsScreen(edit show: Pile = :waiting) at "/approvals" in Shell {
   <title>"Approvals"</title>
   <hgroup>
     <h1>"Approvals"</h1>
-    <p>"Days that went over the allowance, for which you're the nearest manager who can sign."</p>
+    <p>
+      "Days with expenses that need a manager, for which you're the nearest manager who can sign."
+    </p>
   </hgroup>
   <tabs.Tabs
     id="piles"

@@ -19,7 +19,7 @@ view ChainScreen(edit person: Text = "") at "/chain" in Shell {
   <hgroup>
     <h1>"Approval chain"</h1>
     <p>
-      "An exception goes to the nearest manager whose limit covers the whole day. A change here moves waiting days at once."
+      "A day's expenses that need a manager go to the nearest one whose limit covers them all. A change here moves waiting days at once."
     </p>
   </hgroup>
   <div class="columns chain">

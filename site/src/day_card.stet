@@ -1,4 +1,4 @@
-// One day of a trip: how its allowance is worked out, and the lines that are checked against it.
+// One day of a trip: how its allowance is worked out, and its lines.
 import ../../share/allowance { Meal, Rates }
 import ../../src/expenses
 import ../../src/rate_warnings { RateWarning }
@@ -23,7 +23,9 @@ pub view DayCard(
       if day.lines.is_empty() { <p class="muted">"Nothing is claimed for this day."</p> }
       <ul class="lines">
         for line in day.lines {
-          <LineRow report_id={report_id} line={line} day={day}>buttons(line)</LineRow>
+          <LineRow report_id={report_id} line={line} day={day} is_draft={is_draft}>
+            buttons(line)
+          </LineRow>
         }
       </ul>
       <footer class="row">
@@ -89,10 +91,15 @@ view MealBox(report_id: Text, day: ShownDay, meal: Meal, rates: Rates) {
 }
 
 view Spent(day: ShownDay) {
+  live spent = day.spent_from_allowance
+
   <p class="spent end">
-    if day.spent_from_allowance > day.allowance {
-      <span class="badge warning">"{dollars(day.spent_from_allowance - day.allowance)} over"</span>
-    } else {
+    if 0 < @spent < day.totals.claimed {
+      <small class="muted">"{dollars(@spent)} counts against the allowance"</small>
+    }
+    if @spent > day.allowance {
+      <span class="badge warning">"{dollars(@spent - day.allowance)} over"</span>
+    } else if @spent > 0 {
       <span class="badge success">"Within allowance"</span>
     }
     <strong>{dollars(day.totals.claimed)}</strong>

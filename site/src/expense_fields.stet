@@ -41,6 +41,11 @@ pub view ExpenseFields(
       </select>
     </label>
   </div>
+  if @entry.expense.category.value() is some(:fare) {
+    <small class="muted">
+      "A plane, train or coach ticket, with its receipt. A taxi is Transport."
+    </small>
+  }
   if @is_meal {
     <SharedWith ids={edit @entry.expense.shared_with} listed={listed}/>
   }

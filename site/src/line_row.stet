@@ -5,9 +5,16 @@ import uploads
 import ../../share/money { Totals }
 import ../../share/trip { Category }
 import ../../src/shown { ShownDay, ShownDecision, ShownLine }
+import ./cap_notes { CapNote, WhyNote }
 import ./format { dollars }
 
-pub view LineRow(report_id: Text, line: ShownLine, day: ShownDay, children: view()) {
+pub view LineRow(
+  report_id: Text,
+  line: ShownLine,
+  day: ShownDay,
+  is_draft: Bool,
+  children: view(),
+) {
   live expense = line.expense
   live was_provided = day.provided.any(meal => meal == @expense.category.meal)
 
@@ -25,15 +32,23 @@ pub view LineRow(report_id: Text, line: ShownLine, day: ShownDay, children: view
           <a href="/receipts/{report_id}/{line.id}" target="_blank" rel="external">"Receipt"</a>
         }
       </small>
+      <CapNote line={line} date={day.date}/>
       if uploads.queue.any(entry => entry.group == line.id) {
         <uploads.UploadList group={line.id}/>
       }
       if @was_provided {
         <small class="detail caution">"This meal is also ticked as provided."</small>
       }
+      if line.needs_manager {
+        <WhyNote line={line}/>
+      } else if day.lines.any(other => other.needs_manager) {
+        <small class="why success">
+          if is_draft { "Needs no manager." } else { "Approved at once." }
+        </small>
+      }
       if line.decision is some(decision) {
         <DecisionNote decision={decision} totals={line.totals}/>
-      } else if day.lines.any(other => other.decision is not none) {
+      } else if line.needs_manager and day.lines.any(other => other.decision is not none) {
         <small class="decision warning">"Not decided yet"</small>
       }
     </div>

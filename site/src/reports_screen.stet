@@ -26,8 +26,8 @@ view ReportsScreen() at "/" in Shell {
   <section>
     <h2>"Who signs for you"</h2>
     <p class="muted">
-      "A day over the " <a href="/allowance">"allowance"</a>
-      " goes to the first of these whose limit covers it, unless they shared one of its meals."
+      "A day's expenses that are over the " <a href="/allowance">"allowance or a cap"</a>
+      ", and a stay or a fare that has no receipt, go to the first of these whose limit covers them, unless they shared one of that day's meals."
     </p>
     <Signers members={@above}/>
   </section>

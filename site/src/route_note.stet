@@ -1,4 +1,4 @@
-// Says who is to decide a day that's over its allowance, and why anyone nearer was skipped.
+// Says who is to decide a day's lines that need a manager, and why anyone nearer was skipped.
 import icons { Icon }
 import ../../src/shown { Route, Skip }
 import ./format { dollars }

@@ -6,7 +6,7 @@ import ./format { dollars }
 pub view Signers(members: List<Member>) {
   if members.is_empty() {
     <p class="alert warning">
-      "No boss is set, so nobody can decide a day that's over the allowance."
+      "No boss is set, so nobody can decide an expense that needs a manager."
     </p>
   }
   <ol class="signers">

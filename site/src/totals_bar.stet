@@ -7,7 +7,7 @@ pub view TotalsBar(totals: Totals, is_draft: Bool) {
     <dl class="stats">
       <Figure label="Claimed" amount={totals.claimed}/>
       if is_draft {
-        <Figure label="Within allowance" amount={totals.approved} class="status success"/>
+        <Figure label="Needs no manager" amount={totals.approved} class="status success"/>
         <Figure label="Needs a manager" amount={totals.pending} class="status warning"/>
       } else {
         <Figure label="Approved to repay" amount={totals.approved} class="status success"/>
