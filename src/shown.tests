@@ -280,3 +280,36 @@ test "a fare says what the report's fares total, and if its receipt is missing" 
     }
   })
 }
+
+test "approvals names each trip once, and tells its manager only who was skipped" with test_tabs {
+  play(() => {
+    Company { ann, bo, cy, fay } = travelling_company()
+    _ = trip_claim(ann, [(2, dinner(250, [bo.id])), (3, taxi(210)), (4, taxi(400)), (4, taxi(5))])
+    wait(1m)
+    _ = (ann.claim_for(2, [taxi(500)], "Audit"), bo.claim_for(2, [taxi(250)]))
+    tab = cy.client.open_tab("/approvals")
+    expect tab.texts(css(".claimant h2, .claimant small, .day h3, .route")) == [
+      "ann",
+      "Trade fair · Chicago · Mar 2 – Mar 5, 2026",
+      "Monday, Mar 2",
+      "bo shared a meal.",
+      "Wednesday, Mar 4",
+      "bo only signs up to $300.00.",
+      "ann",
+      "Audit · Chicago · Feb 2, 2027",
+      "Tuesday, Feb 2",
+      "bo only signs up to $300.00.",
+      "bo",
+      "Trade fair · Chicago · Feb 2, 2027",
+      "Tuesday, Feb 2",
+    ]
+
+    // A half-decided day that has moved on still says who has it.
+    cy.client.send(deciding(cy.inbox()[0], 250))
+    cy.client.send(deciding(cy.inbox()[0], 400))
+    fay.place(bo, boss_id: cy.id, limit: 405)
+    tab.visit("/approvals?show=decided")
+    expect tab.texts(css(".claimant h2, .day h3, .route"))
+      == ["ann", "Monday, Mar 2", "Wednesday, Mar 4", "Waiting for bo."]
+  })
+}

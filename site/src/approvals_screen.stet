@@ -1,6 +1,7 @@
 // The days that wait for a manager, and those that they've decided.
 import avatar { Avatar }
 import widgets/tabs
+import ../../share/trip { Trip }
 import ../../src/approvals { Exception }
 import ./day_card { DayCard }
 import ./decision_forms { AcceptRestButton, DecisionButtons }
@@ -49,30 +50,45 @@ view ApprovalsScreen(edit show: Pile = :waiting) at "/approvals" in Shell {
 
 view Exceptions(listed: List<Exception>, may_decide: Bool, empty: Str) {
   if listed.is_empty() { <p class="empty">{empty}</p> }
-  for exception in listed key "{exception.which.report_id} {exception.which.date}" {
-    <ExceptionCard exception={exception} may_decide={may_decide}/>
+  for id, days in by_report(listed) key id {
+    <div class="exception">
+      <Claimant name={days[0].employee} trip={days[0].trip}/>
+      for exception in days key exception.which.date {
+        <ExceptionCard exception={exception} may_decide={may_decide}/>
+      }
+    </div>
   }
 }
 
+// Keeps the reports, and each one's days, in the order that they're listed.
+fn by_report(listed: [Exception]) -> Map<Text, List<Exception>> {
+  var reports = Map<Text, List<Exception>>()
+  for exception in listed {
+    reports.get_or_insert(exception.which.report_id, []).push(exception)
+  }
+
+  reports
+}
+
+view Claimant(name: Str, trip: Trip) {
+  <div class="row claimant">
+    <Avatar name={name} aria-hidden="true"/>
+    <div>
+      <h2>{name}</h2>
+      <small class="detail">"{trip.purpose} · {trip.destination} · {trip_dates(trip)}"</small>
+    </div>
+  </div>
+}
+
 view ExceptionCard(exception: Exception, may_decide: Bool) {
-  live trip = exception.trip
   live open_lines = exception.day.lines.count(line => line.totals.pending > 0)
 
-  <div class="exception">
-    <div class="row claimant">
-      <Avatar name={exception.employee} aria-hidden="true"/>
-      <div>
-        <h2>{exception.employee}</h2>
-        <small class="detail">"{@trip.purpose} · {@trip.destination} · {trip_dates(@trip)}"</small>
-      </div>
-    </div>
-    <DayCard report_id={exception.which.report_id} day={exception.day}>
-      view buttons(line) {
-        if may_decide and line.totals.pending > 0 {
-          <DecisionButtons which={exception.which} line={line}/>
-        }
+  <DayCard report_id={exception.which.report_id} day={exception.day} waits_for_reader={may_decide}>
+    view buttons(line) {
+      if may_decide and line.totals.pending > 0 {
+        <DecisionButtons which={exception.which} line={line}/>
       }
-      if may_decide and @open_lines > 1 { <AcceptRestButton exception={exception}/> }
-    </DayCard>
-  </div>
+    }
+    if may_decide and @open_lines > 1 { <AcceptRestButton exception={exception}/> }
+  </DayCard>
 }

@@ -12,6 +12,7 @@ pub view DayCard(
   report_id: Text,
   day: ShownDay,
   is_draft: Bool = false,
+  waits_for_reader: Bool = false,
   warning: RateWarning? = none,
   buttons: view(ShownLine),
   children: view(),
@@ -33,7 +34,7 @@ pub view DayCard(
         if not day.lines.is_empty() { <Spent day={day}/> }
       </footer>
       if day.route is some(route) {
-        <RouteNote route={route} is_draft={is_draft}/>
+        <RouteNote route={route} is_draft={is_draft} waits_for_reader={waits_for_reader}/>
       }
     </div>
   </article>

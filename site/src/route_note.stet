@@ -3,16 +3,23 @@ import icons { Icon }
 import ../../src/shown { Route, Skip }
 import ./format { dollars }
 
-pub view RouteNote(route: Route, is_draft: Bool) {
+pub view RouteNote(route: Route, is_draft: Bool, waits_for_reader: Bool) {
+  if waits_for_reader and route.skipped.is_empty() { return }
   <p class="route" class.stuck={route.approver is none}>
     <Icon name={icons.corner_right_up}/>
     <span>
-      <strong>
-        match route.approver {
-          some(name) => if is_draft { "This day will go to {name}." } else { "Waiting for {name}." }
-          none => "Nobody up the chain can decide this day until finance changes a boss or a limit."
-        }
-      </strong>
+      if not waits_for_reader {
+        <strong>
+          match route.approver {
+            some(name) => if is_draft {
+              "This day will go to {name}."
+            } else {
+              "Waiting for {name}."
+            }
+            none => "Nobody up the chain can decide this day until finance changes a boss or a limit."
+          }
+        </strong>
+      }
       for i, skip in route.skipped key i { " {skip_text(skip)}" }
     </span>
   </p>
