@@ -4,7 +4,6 @@ import calls
 import time { Date }
 import server/backend { Staff, Tx, User }
 import server/private_rows { Private }
-import ../share/allowance { period_on }
 import ../share/trip { Trip }
 import ./names { accounts_of }
 import ./report { Budgets, Day, Report }
@@ -33,7 +32,9 @@ pub fn read_whole(user: User, stored: Private<Report>) -> read Report? {
 pub fn whole_report(db: State, user: User, id: Str) -> (Text, Report) {
   stored = db.reports.get(id) else fail no_such_report()
   saved = read_whole(user, stored) else fail no_such_report()
-  (stored.owner, if saved.is_draft() { with_current_rates(db, saved) } else { saved })
+
+  // A draft follows the rates as finance changes them.
+  (stored.owner, if saved.is_draft() { saved.with_rates(db.periods()) } else { saved })
 }
 
 pub fn own_report(db: State, user: User, id: Str) -> Report {
@@ -49,18 +50,6 @@ pub fn own_draft(db: State, user: User, id: Str) -> Report {
   }
 
   saved
-}
-
-// A draft follows the rates as finance changes them.
-fn with_current_rates(db: State, saved: Report) -> Report {
-  claim result.dates() == saved.dates()
-  claim every day in result.days { day.rates == period_on(db.periods(), day.date)?.rates }
-
-  periods = db.periods()
-  Report {
-    ..saved,
-    days: saved.days.map(day => Day { ..day, rates: period_on(periods, day.date)?.rates }),
-  }
 }
 
 // A stranger gets the same answer whether or not the report exists.

@@ -1,35 +1,60 @@
-// Warns finance of days that were submitted with a higher allowance than they would get now.
+// Warns finance of what was submitted with a higher allowance or cap than it would get now.
 import time { Date }
 import server/backend { User }
 import ../share/allowance { Period, period_on }
 import ../share/money { Money }
+import ../share/trip { Pool }
 import ./access
 import ./report { Day, Report }
 
-// `allowance_now` is none if the date no longer has any rates.
-pub data RateWarning { date: Date, allowance: Money, allowance_now: Money? }
+// `now` is none for the allowance of a date that no longer has any rates.
+pub data RateWarning { date: Date, pool: Pool, was: Money, now: Money? }
 
 // `periods` are the rates as they're set now.
 pub fn warnings_for(user: User, periods: [Period], saved: Report) -> List<RateWarning> {
-  // If a day passed with no manager, and wouldn't pass today, whoever is to pay for it is warned.
+  // If a line passed with no manager, and wouldn't pass today, whoever is to pay for it is warned.
   claim if access.is_finance(user) and saved.submitted_at is not none and saved.repaid_at is none {
-    every day in saved.days {
-      at_todays_rates = Day { ..day, rates: period_on(periods, day.date)?.rates }
-      if saved.budgets(at_todays_rates).allowance.is_over()
-          and not saved.budgets(day).allowance.is_over() {
-        any warning in result { warning.date == day.date }
+    today = saved.with_rates(periods)
+    every i, day in saved.days {
+      every line in day.lines {
+        if line.needs_manager(today.budgets(today.days[i]))
+            and not line.needs_manager(saved.budgets(day)) {
+          any warning in result {
+            warning.pool == line.expense.pool()
+              and (warning.pool is :fares or warning.date == day.date)
+          }
+        }
       }
     }
   }
 
   if not access.is_finance(user) or not saved.is_outstanding() { return [] }
-  saved.days.filter_map(day => warning_about(periods, day))
+  saved.days.filter_map(day => allowance_warning(periods, day)) + cap_warnings(periods, saved)
 }
 
-fn warning_about(periods: [Period], day: Day) -> RateWarning? {
+fn allowance_warning(periods: [Period], day: Day) -> RateWarning? {
   if day.lines.is_empty() { return none }
-  allowance = day.allowance()
-  allowance_now = period_on(periods, day.date)?.rates.allowance(day.provided)
-  if allowance_now is some(now) and allowance <= now { return none }
-  RateWarning { date: day.date, allowance, allowance_now }
+  was = day.allowance()
+  now = period_on(periods, day.date)?.rates.allowance(day.provided)
+  if now is some(allowance) and was <= allowance { return none }
+  RateWarning { date: day.date, pool: :allowance, was, now }
+}
+
+fn cap_warnings(periods: [Period], saved: Report) -> List<RateWarning> {
+  if saved.stays().is_empty() and not saved.days.any(day => day.has_fare()) { return [] }
+  today = saved.with_rates(periods)
+  var warnings = saved.stays().filter_map(stay => {
+    if_lower(stay.first_night, :stay, saved.cap_of(stay), today.cap_of(stay))
+  })
+
+  if saved.days.first_where(day => day.has_fare()) is some(day)
+      and if_lower(day.date, :fares, saved.fares().cap, today.fares().cap) is some(warning) {
+    warnings.push(warning)
+  }
+
+  warnings
+}
+
+fn if_lower(date: Date, pool: Pool, was: Money, now: Money) -> RateWarning? {
+  if now < was { RateWarning { date, pool, was, now } } else { none }
 }

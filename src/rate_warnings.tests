@@ -1,14 +1,15 @@
 import calls { Edit, Seen }
 import test_tabs { css }
 import server/scenarios
-import ../share/allowance { february, Rates, usual_rates }
+import ../share/allowance { february, march, Rates, usual_rates }
 import ./company { Company, hire, usual_company }
 import ./expenses { Entry }
 import ./main { play }
 import ./rates
 import ./repayments { claim_at_a_raised_rate }
-import ./report { taxi, trip_on }
+import ./report { hotel, taxi, ticket, trip_on }
 import ./reports
+import ./trips { set_rates, travelling_company, trip_claim }
 
 with scenarios
 
@@ -44,7 +45,7 @@ test "only finance is warned, only of a lower rate, and it blocks nothing" {
     expect fay.open(id).warnings == []
     _ = fay.add_rate(5, 120)
     expect fay.open(id).warnings
-      == [RateWarning { date: february(10), allowance: 200, allowance_now: 120 }]
+      == [RateWarning { date: february(10), pool: :allowance, was: 200, now: 120 }]
     expect ann.open(id).warnings == []
 
     fay.client.send(Server.repayments.start_payment(seen))
@@ -85,5 +86,58 @@ test "a larger deduction counts too, on a day that has both that meal and expens
     tab = fay.client.open_tab("/reports/{id}")
     expect tab.texts(css(".day")).map(day => day.contains("allowance was")) == [false, true, false]
     expect tab.is_visible("This day's allowance was $180.00, and would now be $179.99.")
+  })
+}
+
+test "a stay keeps its cap when a night's is lowered, and finance is warned" with test_tabs {
+  play(() => {
+    Company { ann, cy, fay, .. } = travelling_company()
+    id = trip_claim(ann, [(2, hotel(447, 3))])
+    set_rates(fay, 4, Rates { ..usual_rates, nightly_cap: 100 })
+    expect ann.open(id).summary.totals.approved == 447 and ann.open(id).warnings == []
+    tab = fay.client.open_tab("/repayments")
+    expect tab.texts(css("tbody .badge")) == ["Decided", "Check the allowance"]
+    tab.click("Trade fair")
+    expect tab.texts(css(".day .alert"))
+      == ["This stay's cap was $450.00, and would now be $400.00."]
+
+    ann.take_back(id)
+    ann.submit(id)
+    expect cy.inbox().map(it => it.day.totals.pending) == [447]
+    expect fay.open(id).warnings == []
+  })
+}
+
+test "fares are warned of once, by the cap on the date of the earliest" with test_tabs {
+  play(() => {
+    Company { ann, fay, .. } = travelling_company()
+    id = trip_claim(ann, [(3, ticket(280)), (5, ticket(220))])
+    set_rates(fay, 4, Rates { ..usual_rates, fare_cap: 100 })
+    set_rates(fay, 2, Rates { ..usual_rates, fare_cap: 500.01 })
+    expect fay.open(id).warnings == []
+
+    set_rates(fay, 3, Rates { ..usual_rates, fare_cap: 499.99 })
+    expect fay.client.open_tab("/reports/{id}").texts(css(".day .alert"))
+      == ["This report's fare cap was $500.00, and would now be $499.99."]
+    fay.start_payment(id)
+    fay.mark_repaid(id)
+    expect fay.open(id).warnings == []
+  })
+}
+
+test "a stay is warned of by the sum of its nights, and one that has no rates counts as $0" {
+  play(() => {
+    Company { ann, fay, .. } = travelling_company()
+    id = trip_claim(ann, [(2, hotel(447, 3)), (2, ticket(412))])
+    set_rates(fay, 3, Rates { ..usual_rates, nightly_cap: 100 })
+    set_rates(fay, 4, Rates { ..usual_rates, nightly_cap: 200 })
+    expect fay.open(id).warnings == []
+
+    fay.client.send(Server.rates.remove(Seen.of(Period { starts: march(1), rates: usual_rates })))
+    expect fay.open(id).warnings == [
+      RateWarning { date: march(2), pool: :allowance, was: 200, now: none },
+      RateWarning { date: march(2), pool: :stay, was: 450, now: 300 },
+      RateWarning { date: march(2), pool: :fares, was: 500, now: 0 },
+    ]
   })
 }

@@ -2,7 +2,7 @@
 import calls
 import time { Date }
 import server/backend_uploads { SavedFile }
-import ../share/allowance { Budget, Meal, Rates }
+import ../share/allowance { Budget, Meal, Period, period_on, Rates }
 import ../share/money { Amount, Money, Totals }
 import ../share/trip { Expense, Pool, Reason, Trip }
 import ./report_rules { has_trip_dates, is_same_claim }
@@ -61,6 +61,16 @@ pub fn Report.is_settled(self) -> Bool {
 pub fn Report.has_pending_day(self) -> Bool { @days.any(day => day.is_pending(@budgets(day))) }
 
 pub fn Report.dates(self) -> List<Date> { @days.map(day => day.date) }
+
+pub fn Report.with_rates(self, periods: [Period]) -> Report {
+  claim result.dates() == @dates()
+  claim every day in result.days { day.rates == period_on(periods, day.date)?.rates }
+
+  Report {
+    ..self,
+    days: @days.map(day => Day { ..day, rates: period_on(periods, day.date)?.rates }),
+  }
+}
 
 pub fn Report.stays(self) -> List<Stay> { @days.flat_map(day => day.stays()) }
 
@@ -176,11 +186,11 @@ pub fn Report.budgets(self, day: Day) -> Budgets {
   }
 }
 
-fn Report.cap_of(self, stay: Stay) -> Money {
+pub fn Report.cap_of(self, stay: Stay) -> Money {
   @days.sum(day => if stay.has_night(day.date) { day.rates?.nightly_cap else 0 } else { 0 })
 }
 
-fn Report.fares(self) -> Budget {
+pub fn Report.fares(self) -> Budget {
   Budget {
     spent: @days.sum(day => day.spent_from(:fares)),
     cap: @days.first_where(day => day.has_fare())?.rates?.fare_cap else 0,

@@ -257,7 +257,7 @@ fn Run.compare_report(self, who: Who, at: Size) {
   expect opened.summary == @summaries[at]
   expect opened.may_take_back == @model.allows(who, :take_back(at))
   @compare_offer(who, at, opened.offer)
-  expect opened.warnings.map(it => (Int(it.date.day), it.allowance, it.allowance_now))
+  expect opened.warnings.map(it => (Int(it.date.day), it.was, it.now))
     == if who.is_finance() { @model.warnings(report) } else { [] }
   expect opened.days.map(it => it.date) == report.days().map(february)
   for day in opened.days { @compare_day(report, day) }

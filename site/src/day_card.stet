@@ -13,14 +13,14 @@ pub view DayCard(
   day: ShownDay,
   is_draft: Bool = false,
   waits_for_reader: Bool = false,
-  warning: RateWarning? = none,
+  warnings: List<RateWarning> = [],
   buttons: view(ShownLine),
   children: view(),
 ) {
   <article class="card day" aria-label={day_name(day.date)}>
     <Allowance report_id={report_id} is_draft={is_draft} day={day}/>
     <div class="spending">
-      if warning is some(it) { <WarningNote warning={it}/> }
+      for warning in warnings key warning.pool.name { <WarningNote warning={warning}/> }
       if day.lines.is_empty() { <p class="muted">"Nothing is claimed for this day."</p> }
       <ul class="lines">
         for line in day.lines {
@@ -41,11 +41,17 @@ pub view DayCard(
 }
 
 view WarningNote(warning: RateWarning) {
+  live subject = match warning.pool {
+    :allowance => "This day's allowance"
+    :stay => "This stay's cap"
+    :fares => "This report's fare cap"
+  }
+
   <p class="alert warning">
-    if warning.allowance_now is some(now) {
-      "This day's allowance was {dollars(warning.allowance)}, and would now be {dollars(now)}."
+    if warning.now is some(now) {
+      "{@subject} was {dollars(warning.was)}, and would now be {dollars(now)}."
     } else {
-      "This day's allowance was {dollars(warning.allowance)}, and its date now has no rates."
+      "{@subject} was {dollars(warning.was)}, and its date now has no rates."
     }
   </p>
 }

@@ -46,8 +46,8 @@ view ReportScreen(id: Text) at "/reports/{id}" in Shell {
   <TotalsBar totals={@summary.totals} is_draft={@is_draft}/>
   <div class="stack">
     for day in @report.days {
-      warning = @report.warnings.first_where(it => it.date == day.date)
-      <DayCard report_id={id} day={day} is_draft={@is_draft} warning={warning}>
+      warnings = @report.warnings.filter(it => it.date == day.date)
+      <DayCard report_id={id} day={day} is_draft={@is_draft} warnings={warnings}>
         view buttons(line) {
           if @is_draft {
             <EditButtons summary={@summary} date={day.date} line={line}/>
