@@ -292,13 +292,13 @@ test "approvals names each trip once, and tells its manager only who was skipped
       "ann",
       "Trade fair · Chicago · Mar 2 – Mar 5, 2026",
       "Monday, Mar 2",
-      "bo shared a meal.",
+      "Skipped: bo shared a meal.",
       "Wednesday, Mar 4",
-      "bo only signs up to $300.00.",
+      "Skipped: bo only signs up to $300.00.",
       "ann",
       "Audit · Chicago · Feb 2, 2027",
       "Tuesday, Feb 2",
-      "bo only signs up to $300.00.",
+      "Skipped: bo only signs up to $300.00.",
       "bo",
       "Trade fair · Chicago · Feb 2, 2027",
       "Tuesday, Feb 2",

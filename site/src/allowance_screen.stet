@@ -55,6 +55,8 @@ view TodaysRates(shown: Rates) {
     <div><dt>"If breakfast is provided"</dt><dd>"−{dollars(shown.breakfast)}"</dd></div>
     <div><dt>"If lunch is provided"</dt><dd>"−{dollars(shown.lunch)}"</dd></div>
     <div><dt>"If dinner is provided"</dt><dd>"−{dollars(shown.dinner)}"</dd></div>
+  </dl>
+  <dl class="stats">
     <div><dt>"Nightly cap"</dt><dd>{dollars(shown.nightly_cap)}</dd></div>
     <div><dt>"Fare cap per trip"</dt><dd>{dollars(shown.fare_cap)}</dd></div>
   </dl>

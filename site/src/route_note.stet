@@ -8,7 +8,9 @@ pub view RouteNote(route: Route, is_draft: Bool, waits_for_reader: Bool) {
   <p class="route" class.stuck={route.approver is none}>
     <Icon name={icons.corner_right_up}/>
     <span>
-      if not waits_for_reader {
+      if waits_for_reader {
+        <strong>"Skipped:"</strong>
+      } else {
         <strong>
           match route.approver {
             some(name) => if is_draft {
