@@ -4,21 +4,40 @@ import random { Rng }
 import ../share/allowance { Meal, Rates }
 import ../share/money { Amount }
 import ../share/trip { Cost }
-import ./model { Action, Claim, DraftEdit, Item, Model, Who }
+import ./model { Action, Claim, DraftEdit, Item, Model, Sort, Who }
 
 pub data Step { actor: Who, action: Action }
 
-const steps_per_run = 120
+const steps_per_run = 140
 const officers: List<Who> = [:fay, :gil]
 
-// There are few of each, so a day often comes to just its allowance or a limit, or a cent more.
+// There are few of each, so a day often comes to just its allowance, a cap or a limit, or a cent
+// more.
 const costs: List<Cost> = [0.01, 50, 100, 100, 100.01, 200]
 const limits: List<Amount?> = [none, 100, 200, 300, 1_000, 1_000, 1_000]
 const daily_rates: List<Amount> = [50, 100, 150]
+const caps: List<Amount> = [0, 50, 100, 200]
+
+// A stay with no nights is always refused.
+const sorts: List<Sort> = [
+  :meal, :meal, :meal, :meal, :meal, :fare, :fare, :fare, :stay(0), :stay(1), :stay(1), :stay(2),
+  :stay(2), :stay(3),
+]
+
+const first_rates: Rates = Rates {
+  daily: 100,
+  breakfast: 0.01,
+  lunch: 50,
+  dinner: 70,
+  nightly_cap: 100,
+  fare_cap: 200,
+}
 
 // Each run begins with some rates, and with a chain that goes from Ann up to Fay.
 const opening: List<Action> = [
-  :add_rates(2, Rates { daily: 100, breakfast: 0.01, lunch: 50, dinner: 70 }),
+  :add_rates(2, first_rates),
+  :add_rates(6, Rates { ..first_rates, nightly_cap: 50, fare_cap: 100 }),
+  :add_rates(10, first_rates),
   :place(:ann, :bo, none),
   :place(:bo, :cy, 200),
   :place(:cy, :di, 300),
@@ -35,6 +54,7 @@ table Kind | in_draft: Int | if_pending: Int | if_decided: Int | if_being_paid: 
   add            | 14 | 1  | 1  | 1 | 1
   update         | 2  | 1  | 0  | 0 | 0
   remove         | 1  | 1  | 0  | 0 | 0
+  set_receipt    | 1  | 1  | 0  | 0 | 0
   tick           | 3  | 1  | 0  | 0 | 0
   submit         | 6  | 0  | 1  | 1 | 1
   take_back      | 1  | 2  | 2  | 5 | 2
@@ -89,8 +109,8 @@ fn propose(edit rng: Rng, model: Model, kind: Kind) -> Step? {
   day = 1 + rng.below(12)
   action: Action = match kind {
     :start => {
-      actor = pick(edit rng, [Who.ann, :ann, :ann, :bo, :bo, :cy, :di, :fay, :gil])
-      return Step { actor, action: :start(day + 1, day + rng.below(3)) }
+      actor = pick(edit rng, [Who.ann, :ann, :ann, :bo, :bo, :cy, :di, :fay, :gil, :gil])
+      return Step { actor, action: :start(day + 1, day + rng.below(5)) }
     }
     :place => {
       signers = model.claims.flat_map(it => it.days().filter_map(date => model.signer(it, date)))
@@ -102,7 +122,15 @@ fn propose(edit rng: Rng, model: Model, kind: Kind) -> Step? {
     :set_left => :set_left(pick(edit rng, [Who.bo, :cy]), rng.chance(0.5))
     :add_rates => {
       daily = pick(edit rng, daily_rates)
-      :add_rates(day, Rates { daily, breakfast: 50, lunch: 0.01, dinner: 100 })
+      (nightly_cap, fare_cap) = (pick(edit rng, caps), pick(edit rng, caps))
+      :add_rates(day, Rates {
+        daily,
+        breakfast: 50,
+        lunch: 0.01,
+        dinner: 100,
+        nightly_cap,
+        fare_cap,
+      })
     }
     :remove_rates => :remove_rates(day, try model.rates.get(day))
     else => return propose_for_report(edit rng, model, kind)
@@ -115,13 +143,16 @@ fn propose_for_report(edit rng: Rng, model: Model, kind: Kind) -> Step? {
   if model.claims.is_empty() { return none }
   at = if rng.chance(0.8) { model.claims.size - 1 } else { rng.below(model.claims.size) }
   report = model.claims[at]
+
+  // Few reports are an officer's own, so they're made likelier to try paying those.
+  payers = officers + officers.filter(it => it == report.owner)
   match kind {
     :submit if report.items.size < 3 and rng.chance(0.7) => none
     :submit => Step { actor: report.owner, action: :submit(at) }
     :take_back => Step { actor: report.owner, action: :take_back(at) }
-    :start_payment => Step { actor: pick(edit rng, officers), action: :start_payment(at) }
-    :cancel_payment => Step { actor: pick(edit rng, officers), action: :cancel_payment(at) }
-    :repay => Step { actor: pick(edit rng, officers), action: :repay(at) }
+    :start_payment => Step { actor: pick(edit rng, payers), action: :start_payment(at) }
+    :cancel_payment => Step { actor: pick(edit rng, payers), action: :cancel_payment(at) }
+    :repay => Step { actor: pick(edit rng, payers), action: :repay(at) }
     :decide | :accept_rest => {
       item = try rng.choice(report.items.values())
       actor = model.signer(report, item.day) else pick(edit rng, Who.all)
@@ -140,12 +171,22 @@ fn propose_for_report(edit rng: Rng, model: Model, kind: Kind) -> Step? {
 fn propose_edit(edit rng: Rng, report: Claim, kind: Kind) -> DraftEdit? {
   day = if rng.chance(0.9) { pick(edit rng, report.days()) } else { 1 + rng.below(14) }
   cost = pick(edit rng, costs)
-  guests = rng.sample(Who.all.filter(it => it != report.owner), pick(edit rng, [0, 0, 0, 1, 2]))
+  sort = pick(edit rng, sorts)
+  guest_count = if sort is :meal { pick(edit rng, [0, 0, 0, 1, 2]) } else { 0 }
+  guests = rng.sample(Who.all.filter(it => it != report.owner), guest_count)
   match kind {
     :change_trip => :change_trip(day, day + rng.below(3))
     :tick => :tick(day, pick(edit rng, Meal.all), rng.chance(0.7))
-    :add => :add(Item { label: "item {rng.next()}", day, cost, guests })
-    :update => :update(Item { ..try rng.choice(report.items.values()), day, cost, guests })
+    :add => :add(Item {
+      label: "item {rng.next()}",
+      day,
+      cost,
+      guests,
+      sort,
+      has_receipt: rng.chance(0.7),
+    })
+    :set_receipt => :set_receipt(try rng.choice(report.items.values()), rng.chance(0.5))
+    :update => :update(Item { ..try rng.choice(report.items.values()), day, cost, guests, sort })
     else => :remove(try rng.choice(report.items.values()))
   }
 }
@@ -170,6 +211,15 @@ type Milestone =
   | paid_by_its_owner
   | taken_back_while_being_paid
   | taken_back_too_late
+  | stay_at_its_cap
+  | stay_with_two_caps
+  | fares_over_on_two_days
+  | held_for_a_receipt
+  | decided_what_had_passed
+  | accepted_beside_what_had_passed
+  | night_shared_in_a_report
+  | trip_ended_before_check_out
+  | started_despite_a_lower_cap
 
 fn has_reached(milestone: Milestone, before: Model, step: Step, after: Model) -> Bool {
   is_allowed = before.allows(step.actor, step.action)
@@ -216,6 +266,38 @@ fn has_reached(milestone: Milestone, before: Model, step: Step, after: Model) ->
     (:taken_back_too_late, :take_back(at)) => {
       not is_allowed and step.actor == before.claims[at].owner and not before.claims[at].is_draft()
     }
+    (:decided_what_had_passed, :decide(at, item, _, _)) => {
+      before.waits_for(step.actor, before.claims[at], item.day)
+        and before.passes(before.claims[at], item)
+    }
+    (:accepted_beside_what_had_passed, :accept_rest(at, day)) => {
+      is_allowed and after.claims[at].items_on(day).any(it => it.verdict is none)
+    }
+    (:night_shared_in_a_report, :revise(at, :add(item))) => {
+      before.claims[at].is_draft() and item.nights().any(it => before.claims[at].nights().has(it))
+    }
+    (:trip_ended_before_check_out, :revise(at, :change_trip(_, last))) => {
+      before.claims[at].is_draft() and before.claims[at].nights().has(last)
+    }
+    (:started_despite_a_lower_cap, :start_payment(at)) => {
+      is_allowed and not before.cap_warnings(before.claims[at]).is_empty()
+    }
+    (_, :submit(at)) if is_allowed =>
+      after.claims[at].items.any((_, item) => is_example(milestone, after, after.claims[at], item))
+    else => false
+  }
+}
+
+// Whether this item, in a report that has just been submitted, is an example of that hard case.
+fn is_example(milestone: Milestone, model: Model, report: Claim, item: Item) -> Bool {
+  (spent, limit) = model.measure(report, item)
+  match (milestone, item.sort) {
+    (:stay_at_its_cap, :stay(_)) => spent == limit and item.has_receipt
+    (:stay_with_two_caps, :stay(nights)) =>
+      limit != model.measure(report, Item { ..item, sort: :stay(1) }).1 * nights
+    (:fares_over_on_two_days, :fare) =>
+      spent > limit and report.fares().any(it => it.day != item.day)
+    (:held_for_a_receipt, _) => spent <= limit and not model.passes(report, item)
     else => false
   }
 }

@@ -12,13 +12,29 @@ pub fn Who.is_finance(self) -> Bool { self is :fay | :gil }
 pub data Verdict { manager: Who, approved: Amount, reason: Text }
 
 // `label` is its description, which no other item has.
-pub data Item { label: Text, day: Int, cost: Cost, guests: List<Who>, verdict: Verdict? = none }
+pub data Item {
+  label: Text,
+  day: Int,
+  cost: Cost,
+  guests: List<Who>,
+  sort: Sort = :meal,
+  has_receipt: Bool = false,
+  verdict: Verdict? = none,
+}
+
+pub type Sort = meal | fare | stay(nights: Int)
+
+pub fn Item.nights(self) -> List<Int> {
+  :stay(count) = @sort else return []
+  List.filled_by(count, i => @day + i)
+}
 
 pub type DraftEdit =
   | change_trip(first: Int, last: Int)
   | add(Item)
   | update(Item)
   | remove(Item)
+  | set_receipt(item: Item, is_attached: Bool)
   | tick(day: Int, meal: Meal, is_provided: Bool)
 
 // A report is named by its position in `Model.claims`.
@@ -67,6 +83,10 @@ pub fn Claim.items_on(self, day: Int) -> List<Item> { @items.values().filter(it 
 
 fn Claim.spent_on(self, day: Int) -> Money { @items_on(day).sum(it => it.cost) }
 
+pub fn Claim.nights(self) -> List<Int> { @items.values().flat_map(it => it.nights()) }
+
+pub fn Claim.fares(self) -> List<Item> { @items.values().filter(it => it.sort is :fare) }
+
 fn Model.rates_on(self, report: Claim, day: Int) -> Rates? {
   rates = report.rates_when_submitted else @rates
   for starts in reverse 1..=day {
@@ -90,6 +110,46 @@ pub fn Model.allowance(self, report: Claim, day: Int) -> Money {
   left
 }
 
+// Gives what this item and those that share its cap or its allowance come to, and that limit.
+pub fn Model.measure(self, report: Claim, item: Item) -> (Money, Money) {
+  var limit: Money = 0
+  match item.sort {
+    :meal => {
+      meals = report.items_on(item.day).filter(it => it.sort is :meal)
+      (meals.sum(it => it.cost), @allowance(report, item.day))
+    }
+    :stay(_) => {
+      for night in item.nights() { limit += @rates_on(report, night)?.nightly_cap else 0 }
+      (item.cost, limit)
+    }
+    :fare => {
+      limit += @rates_on(report, report.fares().map(it => it.day).sorted()[0])?.fare_cap else 0
+      (report.fares().sum(it => it.cost), limit)
+    }
+  }
+}
+
+pub fn Model.passes(self, report: Claim, item: Item) -> Bool {
+  (spent, limit) = @measure(report, item)
+  spent <= limit and (item.sort is :meal or item.has_receipt)
+}
+
+// Gives the day of each stay that finance is warned of, with its cap then and now, and likewise for
+// the earliest fare.
+pub fn Model.cap_warnings(self, report: Claim) -> List<(Int, Money, Money?)> {
+  if report.is_draft() or report.is_repaid { return [] }
+  as_draft = Claim { ..report, rates_when_submitted: none }
+  var capped = report.items.values().filter(it => it.sort is :stay(_)).sorted_by(it => it.day)
+  if report.fares().min_by(it => it.day) is some(earliest) { capped.push(earliest) }
+  var warnings = List<(Int, Money, Money?)>()
+  for item in capped {
+    (then, now) = (@measure(report, item).1, @measure(as_draft, item).1)
+    if then > now { warnings.push((item.day, then, now)) }
+  }
+
+  warnings
+}
+
 // Gives each day that finance is warned of, with its allowance then and now.
 pub fn Model.warnings(self, report: Claim) -> List<(Int, Money, Money?)> {
   if report.is_draft() or report.is_repaid { return [] }
@@ -110,7 +170,7 @@ pub fn Model.warnings(self, report: Claim) -> List<(Int, Money, Money?)> {
 pub fn Model.totals(self, report: Claim, items: [Item]) -> Totals {
   var totals = Totals { claimed: items.sum(it => it.cost) }
   for item in items {
-    if report.spent_on(item.day) <= @allowance(report, item.day) {
+    if @passes(report, item) {
       totals.approved += item.cost
     } else if item.verdict is some(verdict) {
       totals.approved += verdict.approved
@@ -130,9 +190,10 @@ pub fn Model.is_pending(self, report: Claim, day: Int) -> Bool {
 // Returns none if nothing is pending on that day, or nobody can sign for it.
 pub fn Model.signer(self, report: Claim, day: Int) -> Who? {
   if not @is_pending(report, day) { return none }
+  sent = report.items_on(day).filter(it => not @passes(report, it))
   @above(report.owner).first_where(who => {
     @posts[who] is Post { limit: some(limit), has_left: false, .. }
-      and limit >= report.spent_on(day)
+      and limit >= sent.sum(it => it.cost)
       and not report.items_on(day).any(it => it.guests.has(who))
   })
 }
@@ -169,7 +230,10 @@ pub fn Model.allows(self, actor: Who, action: Action) -> Bool {
     }
     :decide(at, item, approved, reason) => {
       is_fair = approved == item.cost or (approved < item.cost and reason != "")
-      @waits_for(actor, @claims[at], item.day) and item.verdict is none and is_fair
+      @waits_for(actor, @claims[at], item.day)
+        and not @passes(@claims[at], item)
+        and item.verdict is none
+        and is_fair
     }
     :accept_rest(at, day) => @waits_for(actor, @claims[at], day)
     :start_payment(at) => @claims[at].may_be_paid_by(actor) and @status(@claims[at]) is :settled
@@ -187,16 +251,23 @@ fn Claim.may_be_paid_by(self, who: Who) -> Bool { who.is_finance() and who != @o
 fn Claim.allows(self, change: DraftEdit) -> Bool {
   if not @is_draft() { return false }
   match change {
-    :change_trip(first, last) => first <= last and @items.all((_, it) => first <= it.day <= last)
-    :add(item) | :update(item) => @days().has(item.day)
+    :change_trip(first, last) =>
+      first <= last and @items.all((_, it) => first <= it.day and it.day + it.nights().size <= last)
+    :add(item) | :update(item) => {
+      others = @items.values().filter(it => it.label != item.label).flat_map(it => it.nights())
+      @days().has(item.day)
+        and item.sort != :stay(0)
+        and item.nights().all(night => @days().has(night + 1) and not others.has(night))
+    }
     :tick(day, _, _) => @days().has(day)
-    :remove(_) => true
+    :remove(_) | :set_receipt(_, _) => true
   }
 }
 
 fn Model.is_ready(self, report: Claim) -> Bool {
   submitted = @claims.filter(it => it.owner == report.owner and not it.is_draft())
   if submitted.any(it => it.misses_meal_in(report) or report.misses_meal_in(it)) { return false }
+  if submitted.any(it => it.nights().any(night => report.nights().has(night))) { return false }
   report.is_draft() and report.items.size > 0 and report.items.all((_, item) => {
     @rates_on(report, item.day) is not none and submitted.all(it => it.spent_on(item.day) == 0)
   })
@@ -221,6 +292,7 @@ pub fn Model.apply(edit self, actor: Who, action: Action) {
       @claims[at].items[item.label].verdict = Verdict { manager: actor, approved, reason }
     }
     :accept_rest(at, day) => for item in @claims[at].items_on(day) {
+      if @passes(@claims[at], item) { continue }
       in_full = Verdict { manager: actor, approved: item.cost, reason: "" }
       @claims[at].items[item.label].verdict = item.verdict else in_full
     }
@@ -242,6 +314,7 @@ fn Claim.apply(edit self, change: DraftEdit) {
     }
     :add(item) | :update(item) => @items[item.label] = item
     :remove(item) => _ = @items.swap_remove(item.label)
+    :set_receipt(item, is_attached) => @items[item.label].has_receipt = is_attached
     :tick(day, meal, is_provided) => @provided[(day, meal)] = is_provided
   }
 }

@@ -1,10 +1,13 @@
 // Takes drawn actions on both the server and the model. After each, the two have to agree on
 // whether it was allowed, and on what people are shown.
 import calls { Edit, Seen }
+import codec
+import sha256
 import sim
 import server/scenarios { kill, start }
 import ../share/allowance { february, Meal, Period, usual_rates }
-import ../share/trip { Expense }
+import ../share/money { Money }
+import ../share/trip { Expense, Nights }
 import ./account { signed_in }
 import ./approvals { Exception, SeenDay }
 import ./chain { Authority }
@@ -15,11 +18,14 @@ import ./main { play }
 import ./model { Action, Claim, DraftEdit, Item, Model, Who }
 import ./people
 import ./rates
+import ./receipts { bill }
 import ./repayments { Offer }
-import ./report { dinner, trip_on }
+import ./report { dinner, hotel, ticket, trip_on }
 import ./reports
 import ./shown { ShownDay, Summary }
 import ./submitting
+
+const receipt = "%PDF-1.4"
 
 type Run {
   people: Map<Who, Person>,
@@ -61,6 +67,35 @@ test "the server agrees with the model about two trips that meet" (out: Overlap,
       }
 
       for meal in Set.of(overlap.provided) { actions.push(:revise(at, :tick(3, meal, true))) }
+    }
+
+    actions += [:submit(0), :submit(1), :take_back(0), :submit(1), :submit(0)]
+    for action in actions { run.take_step(Step { actor: :ann, action }) }
+  })
+}
+
+// When a stay begins, and how long it is.
+data Booking { day: Int where 2 <= it <= 6, nights: Int where 1 <= it <= 3 }
+
+// Nor do they often give one person two reports whose stays meet.
+test "the server agrees with the model about stays in two reports" (first: Booking, second: Booking)
+    with scenarios {
+  set_time_limit(5m)
+  play(() => {
+    var run = Run()
+    run.take_step(Step { actor: :fay, action: :add_rates(1, usual_rates) })
+    var actions: List<Action> = [:start(2, 9), :start(2, 9)]
+    for at, booking in [first, second] {
+      stay = Item {
+        label: "{at}",
+        day: booking.day,
+        cost: 300,
+        guests: [],
+        sort: :stay(booking.nights),
+        has_receipt: true,
+      }
+
+      actions.push(:revise(at, :add(stay)))
     }
 
     actions += [:submit(0), :submit(1), :take_back(0), :submit(1), :submit(0)]
@@ -142,7 +177,16 @@ fn Run.send_edit(edit self, actor: Who, summary: Summary, change: DraftEdit) {
     :change_trip(first, last) => {
       _ = client.send(Server.reports.change_trip(id, Edit.of(summary.trip, trip_on(first, last))))
     }
-    :add(item) => @line_ids[item.label] = client.send(Server.expenses.add(id, @entry(item)))
+    :add(item) => {
+      @line_ids[item.label] = client.send(Server.expenses.add(id, @entry(item)))
+      if item.has_receipt { @send_edit(actor, summary, :set_receipt(item, true)) }
+    }
+    :set_receipt(item, true) =>
+      client.send(Server.receipts.attach(id, @line_ids[item.label], bill(receipt)))
+    :set_receipt(item, false) => {
+      hash: Text? = if item.has_receipt { codec.hex(sha256.sha256(receipt)) } else { none }
+      client.send(Server.receipts.remove(id, @line_ids[item.label], Seen.of(hash)))
+    }
     :update(item) => {
       was = @model.claims.filter_map(it => it.items.get(item.label))[0]
       typed = Edit.of(@entry(was), @entry(item))
@@ -163,14 +207,23 @@ fn Run.seen_day(self, at: Size, day: Int) -> Seen<SeenDay> {
 }
 
 fn Run.entry(self, item: Item) -> Entry {
-  meal = dinner(item.cost, item.guests.map(guest => @people[guest].id))
-  Entry { date: february(item.day), expense: Expense { ..meal, description: item.label } }
+  expense = match item.sort {
+    :meal => dinner(item.cost, item.guests.map(guest => @people[guest].id))
+    :fare => ticket(item.cost)
+    :stay(nights) => hotel(item.cost, Nights.of(nights))
+  }
+
+  Entry { date: february(item.day), expense: Expense { ..expense, description: item.label } }
 }
 
 // ## Comparing what's shown
 
 fn Run.position(self, id: Str) -> Size {
   @summaries.find_where(it => it.id == id) else panic("nobody started that report")
+}
+
+fn Run.warnings(self, report: Claim) -> List<(Int, Money, Money?)> {
+  @model.warnings(report) + @model.cap_warnings(report)
 }
 
 fn Run.compare_repayments(edit self) {
@@ -181,7 +234,7 @@ fn Run.compare_repayments(edit self) {
     for row in listed {
       at = @position(row.summary.id)
       @compare_offer(:fay, at, row.offer)
-      expect row.has_warnings == not @model.warnings(@model.claims[at]).is_empty()
+      expect row.has_warnings == not @warnings(@model.claims[at]).is_empty()
     }
   }
 }
@@ -258,7 +311,7 @@ fn Run.compare_report(self, who: Who, at: Size) {
   expect opened.may_take_back == @model.allows(who, :take_back(at))
   @compare_offer(who, at, opened.offer)
   expect opened.warnings.map(it => (Int(it.date.day), it.was, it.now))
-    == if who.is_finance() { @model.warnings(report) } else { [] }
+    == if who.is_finance() { @warnings(report) } else { [] }
   expect opened.days.map(it => it.date) == report.days().map(february)
   for day in opened.days { @compare_day(report, day) }
 }
@@ -275,12 +328,16 @@ fn Run.compare_day(self, report: Claim, sent: ShownDay) {
   day = Int(sent.date.day)
   items = report.items_on(day)
   expect sent.allowance == @model.allowance(report, day)
+  expect sent.spent_from_allowance == items.filter(it => it.sort is :meal).sum(it => it.cost)
   expect sent.totals == @model.totals(report, items)
   expect sent.route?.approver == @model.signer(report, day)?.name
   expect sent.lines.size == items.size
   for item in items {
     line = sent.lines.first_where(it => it.id == @line_ids[item.label]) else panic("a line is lost")
     expect line.expense == @entry(item).expense
+    expect (line.budget.spent, line.budget.cap) == @model.measure(report, item)
+    expect line.needs_manager == not @model.passes(report, item)
+    expect (line.receipt_hash is not none) == item.has_receipt
     expect line.totals == @model.totals(report, [item])
     expect line.decision?.manager == item.verdict?.manager.name
     expect line.decision?.reason == item.verdict?.reason
