@@ -6,7 +6,7 @@ URL = os.environ["URL"]
 PASSWORD = "a long test password"
 SETTINGS = {"ADMIN_EMAIL": "admin@example.com", "ADMIN_PASSWORD": PASSWORD, "SMTP": "log"}
 LOG = "server.log"
-RATES = {"daily": 200, "breakfast": 15, "lunch": 20, "dinner": 40}
+RATES = {"daily": 200, "breakfast": 15, "lunch": 20, "dinner": 40, "nightly_cap": 150, "fare_cap": 500}
 
 
 class Browser:
@@ -16,8 +16,17 @@ class Browser:
         )
 
     def call(self, export, **arguments):
-        headers = {"content-type": "application/json", "origin": URL, "idempotency-key": uuid.uuid4().hex}
-        request = urllib.request.Request(f"{URL}/_calls/{export}", json.dumps(arguments).encode(), headers)
+        return self.post(export, "application/json", json.dumps(arguments))
+
+    def attach_receipt(self, report_id, line_id):
+        arguments = json.dumps({"id": report_id, "line_id": line_id, "file": 1})
+        parts = [('name="arguments"', arguments), ('name="file"; filename="bill.pdf"', "%PDF-1.4")]
+        form = "".join(f"--edge\r\ncontent-disposition: form-data; {name}\r\n\r\n{body}\r\n" for name, body in parts)
+        self.post("receipts/attach", "multipart/form-data; boundary=edge", form + "--edge--\r\n")
+
+    def post(self, export, content_type, body):
+        headers = {"content-type": content_type, "origin": URL, "idempotency-key": uuid.uuid4().hex}
+        request = urllib.request.Request(f"{URL}/_calls/{export}", body.encode(), headers)
         return json.loads(self.opener.open(request, timeout=30).read() or "null")
 
 
