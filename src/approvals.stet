@@ -68,6 +68,10 @@ fn waiting_days(db: State, user: User) -> List<Referral> {
   }
 
   referrals = ids.flat_map(id => access.referrals(db, user, id))
+  prove every id in ids {
+    every it in access.referrals(db, user, id) { referrals.has(it) }
+  }
+
   prove has_all_waiting(db, user.id, referrals)
   referrals.filter(it => access.waits_for(db, user, it.owner_id, it.day, it.budgets))
 }

@@ -6,7 +6,7 @@ import ../share/allowance { Meal }
 import ../share/trip { Expense }
 import ./access
 import ./report { Line, Report }
-import ./report_rules { has_proper_stays }
+import ./report_rules { fits, has_night_elsewhere, has_proper_stays }
 import ./routing { position_of }
 import ./shown { Colleague }
 import ./state { State }
@@ -92,6 +92,7 @@ export mutation set_provided(
 
 fn tick_meal(edit draft: Report, date: Date, meal: Meal, is_provided: Bool) {
   claim draft.dates() == (old draft).dates()
+  claim if has_proper_stays(old draft) { has_proper_stays(draft) }
 
   day_at = draft.find_day(date)
   edit provided = draft.days[day_at].provided
@@ -101,6 +102,7 @@ fn tick_meal(edit draft: Report, date: Date, meal: Meal, is_provided: Bool) {
 
 fn add_line(edit draft: Report, date: Date, line: Line) {
   claim draft.dates() == (old draft).dates()
+  claim identical(draft, Report { ..old draft, days: draft.days })
 
   day_at = draft.find_day(date)
   if draft.days.sum(day => day.lines.size) >= max_lines {
@@ -132,15 +134,28 @@ fn check_nights(expense: Expense) {
 pub fn check_stays(draft: Report) {
   claim succeeds == has_proper_stays(draft)
 
-  if draft.repeated_night() is some(night) {
-    fail calls.invalid("Another stay in this report already has the night of {night}.")
-  }
+  (days, last_day) = (draft.days, draft.trip.last_day)
+  for day_at, day in days {
+    invariant every i in 0..day_at {
+      every j, it in days[i].lines { fits(days, last_day, it.stay(days[i].date), i, j) }
+    }
 
-  last_day = draft.trip.last_day
-  if draft.stays().first_where(stay => not stay.checks_out_by(last_day)) is some(late) {
-    fail calls.invalid(
-      "The stay from {late.first_night} would check out after the trip ends on {last_day}."
-    )
+    for line_at, line in day.lines {
+      invariant every j in 0..line_at {
+        fits(days, last_day, day.lines[j].stay(day.date), day_at, j)
+      }
+
+      stay = line.stay(day.date) else continue
+      if has_night_elsewhere(days, day.date, day_at, line_at) {
+        fail calls.invalid("Another stay in this report already has the night of {day.date}.")
+      }
+
+      if not stay.checks_out_by(last_day) {
+        fail calls.invalid(
+          "The stay from {day.date} would check out after the trip ends on {last_day}."
+        )
+      }
+    }
   }
 }
 

@@ -12,20 +12,31 @@ pub data RateWarning { date: Date, pool: Pool, was: Money, now: Money? }
 
 // `periods` are the rates as they're set now.
 pub fn warnings_for(user: User, periods: [Period], saved: Report) -> List<RateWarning> {
-  // If a line passed with no manager, and wouldn't pass today, whoever is to pay for it is warned.
-  claim if access.is_finance(user) and saved.submitted_at is not none and saved.repaid_at is none {
-    today = saved.with_rates(periods)
-    every i, day in saved.days {
-      every line in day.lines {
-        if line.needs_manager(today.budgets(today.days[i]))
-            and not line.needs_manager(saved.budgets(day)) {
-          any warning in result {
-            warning.pool == line.expense.pool()
-              and (warning.pool is :fares or warning.date == day.date)
-          }
-        }
+  // If something was within its allowance or its cap, and wouldn't be today, whoever is to pay for
+  // it is warned.
+  spec is_to_pay =
+    access.is_finance(user) and saved.submitted_at is not none and saved.repaid_at is none
+  claim if is_to_pay {
+    every day in saved.days {
+      at_todays_rates = Day { ..day, rates: period_on(periods, day.date)?.rates }
+      if at_todays_rates.allowance() < day.spent_from(:allowance) <= day.allowance() {
+        any warning in result { warning.pool is :allowance and warning.date == day.date }
       }
     }
+  }
+
+  claim if is_to_pay {
+    every stay in saved.stays() {
+      if saved.with_rates(periods).cap_of(stay) < saved.cap_of(stay) {
+        any warning in result { warning.pool is :stay and warning.date == stay.first_night }
+      }
+    }
+  }
+
+  claim if is_to_pay
+      and saved.days.any(day => day.has_fare())
+      and saved.with_rates(periods).fares().cap < saved.fares().cap {
+    any warning in result { warning.pool is :fares }
   }
 
   if not access.is_finance(user) or not saved.is_outstanding() { return [] }

@@ -5,7 +5,7 @@ import server/backend_uploads { SavedFile }
 import ../share/allowance { Budget, Meal, Period, period_on, Rates }
 import ../share/money { Amount, Money, Totals }
 import ../share/trip { Expense, Pool, Reason, Trip }
-import ./report_rules { has_trip_dates, is_same_claim }
+import ./report_rules { has_proper_stays, has_trip_dates, is_same_claim }
 import ./stay { Stay }
 
 pub data Decision { manager_id: Text, approved: Amount, reason: Reason, at: Moment }
@@ -64,26 +64,32 @@ pub fn Report.dates(self) -> List<Date> { @days.map(day => day.date) }
 
 pub fn Report.with_rates(self, periods: [Period]) -> Report {
   claim result.dates() == @dates()
+  claim if has_proper_stays(self) { has_proper_stays(result) }
   claim every day in result.days { day.rates == period_on(periods, day.date)?.rates }
 
-  Report {
-    ..self,
-    days: @days.map(day => Day { ..day, rates: period_on(periods, day.date)?.rates }),
+  days = @days.map(day => Day { ..day, rates: period_on(periods, day.date)?.rates })
+  prove every i, day in @days {
+    days[i].date == day.date and identical(days[i].lines, day.lines)
   }
+
+  Report { ..self, days }
 }
 
-pub fn Report.stays(self) -> List<Stay> { @days.flat_map(day => day.stays()) }
+pub fn Report.stays(self) -> List<Stay> {
+  @days.flat_map(day => day.lines.filter_map(line => line.stay(day.date)))
+}
+
+pub fn Report.has_night(self, date: Date) -> Bool {
+  @days.any(day => day.lines.any(line => line.has_night(day.date, date)))
+}
 
 // Returns the dates of the nights that it claims, with the earliest first.
 pub fn Report.nights(self) -> List<Date> {
-  stays = @stays()
-  @dates().filter(date => stays.any(stay => stay.has_night(date)))
-}
+  claim if has_trip_dates(self) and has_proper_stays(self) {
+    every date: Date { result.has(date) == @has_night(date) }
+  }
 
-// Returns the first night that two of its stays share.
-pub fn Report.repeated_night(self) -> Date? {
-  stays = @stays()
-  @dates().first_where(date => stays.count(stay => stay.has_night(date)) > 1)
+  @dates().filter(date => @has_night(date))
 }
 
 pub fn Report.find_day(self, date: Date) -> Size {
@@ -102,12 +108,17 @@ pub fn Report.find_line(self, id: Str) -> (Size, Size) {
 
 pub fn Report.set_line(edit self, day_at: Size, line_at: Size, line: Line) {
   claim @dates() == old @dates()
+  claim if has_proper_stays(old self)
+      and line.expense == (old @days)[day_at].lines[line_at].expense {
+    has_proper_stays(self)
+  }
 
   @days[day_at].lines[line_at] = line
 }
 
 pub fn Report.remove_line(edit self, day_at: Size, line_at: Size) {
   claim @dates() == old @dates()
+  claim if has_proper_stays(old self) { has_proper_stays(self) }
 
   _ = @days[day_at].lines.remove(line_at)
 }
@@ -117,6 +128,7 @@ pub fn Report.remove_line(edit self, day_at: Size, line_at: Size) {
 pub fn Report.with_decisions(self, day_at: Size, decisions: [Decision?]) -> Report {
   claim is_same_claim(self, result)
   claim has_trip_dates(result) == has_trip_dates(self)
+  claim if has_proper_stays(self) { has_proper_stays(result) }
   claim identical(result, Report { ..self, days: result.days }) and result.days.size == @days.size
   claim every i in 0..@days.size {
     identical(result.days[i], Day { ..@days[i], lines: result.days[i].lines })
@@ -140,14 +152,16 @@ pub fn Report.with_decisions(self, day_at: Size, decisions: [Decision?]) -> Repo
   changed
 }
 
-// Returns the stays that begin on this day.
-pub fn Day.stays(self) -> List<Stay> {
-  @lines.filter_map(line => Stay { first_night: @date, nights: try line.expense.nights })
+// `date` is that of the line's day.
+pub fn Line.stay(self, date: Date) -> Stay? {
+  Stay { first_night: date, nights: try @expense.nights }
 }
 
-pub fn Day.spent(self) -> Money { @lines.sum(line => line.expense.amount) }
+pub fn Line.has_night(self, date: Date, night: Date) -> Bool {
+  @stay(date)?.has_night(night) == true
+}
 
-fn Day.spent_from(self, pool: Pool) -> Money {
+pub fn Day.spent_from(self, pool: Pool) -> Money {
   @lines.sum(line => if line.expense.pool() == pool { line.expense.amount } else { 0 })
 }
 
@@ -179,11 +193,77 @@ pub fn Budgets.of(self, pool: Pool) -> Budget {
 }
 
 pub fn Report.budgets(self, day: Day) -> Budgets {
+  // A stay passes if, and only if, it has a receipt and is within the sum of its nights' caps.
+  claim if has_proper_stays(self) and @days.has(day) {
+    every line in day.lines {
+      if line.expense.nights is some(nights) {
+        cap = @days.sum(it => {
+          if 0 <= time.days_between(day.date, it.date) < nights {
+            it.rates?.nightly_cap else 0
+          } else {
+            0
+          }
+        })
+
+        line.needs_manager(result) == (line.receipt is none or line.expense.amount > cap)
+      }
+    }
+  }
+
+  // So does a fare, if all of the report's fares are within the cap on the date of the earliest.
+  claim every earliest in @days {
+    if has_trip_dates(self) and has_earliest_fare(self, earliest) {
+      total =
+        @days.sum(it => it.lines.sum(line => if is_fare(line) { line.expense.amount } else { 0 }))
+      every line in day.lines {
+        if is_fare(line) {
+          line.needs_manager(result)
+            == (line.receipt is none or total > (earliest.rates?.fare_cap else 0))
+        }
+      }
+    }
+  }
+
+  // The other lines pass if, and only if, together they're within the allowance.
+  claim every line in day.lines {
+    if is_other(line) {
+      line.needs_manager(result)
+        == (day.lines.sum(it => if is_other(it) { it.expense.amount } else { 0 }) > day.allowance())
+    }
+  }
+
+  // At most one stay begins on the day.
+  prove if has_proper_stays(self) and @days.has(day) {
+    every j, line in day.lines {
+      every k, other in day.lines {
+        j == k or line.expense.nights is none or other.expense.nights is none
+      }
+    }
+  }
+
   Budgets {
     allowance: Budget { spent: day.spent_from(:allowance), cap: day.allowance() },
-    stay: Budget { spent: day.spent_from(:stay), cap: day.stays().sum(stay => @cap_of(stay)) },
+    stay: @stay_from(day) else Budget {},
     fares: if day.has_fare() { @fares() } else { Budget {} },
   }
+}
+
+spec fn is_fare(line: Line) -> Bool {
+  line.expense.category is :fare and line.expense.nights is none
+}
+
+spec fn is_other(line: Line) -> Bool {
+  line.expense.category is not :fare and line.expense.nights is none
+}
+
+spec fn has_earliest_fare(saved: Report, day: Day) -> Bool {
+  day.lines.any(is_fare)
+    and every other in saved.days { day.date <= other.date or not other.lines.any(is_fare) }
+}
+
+fn Report.stay_from(self, day: Day) -> Budget? {
+  line = try day.lines.first_where(it => it.expense.pool() is :stay)
+  Budget { spent: line.expense.amount, cap: @cap_of(try line.stay(day.date)) }
 }
 
 pub fn Report.cap_of(self, stay: Stay) -> Money {
@@ -191,6 +271,14 @@ pub fn Report.cap_of(self, stay: Stay) -> Money {
 }
 
 pub fn Report.fares(self) -> Budget {
+  claim result.spent
+    == @days.sum(day => day.lines.sum(line => if is_fare(line) { line.expense.amount } else { 0 }))
+  claim every day in @days {
+    if has_trip_dates(self) and has_earliest_fare(self, day) {
+      result.cap == (day.rates?.fare_cap else 0)
+    }
+  }
+
   Budget {
     spent: @days.sum(day => day.spent_from(:fares)),
     cap: @days.first_where(day => day.has_fare())?.rates?.fare_cap else 0,
@@ -270,7 +358,7 @@ pub fn Day.totals(self, budgets: Budgets) -> Totals {
 
 pub fn Report.totals(self) -> Totals {
   claim adds_up(result)
-  claim result.claimed == @days.sum(day => day.spent())
+  claim result.claimed == @days.sum(day => day.lines.sum(line => line.expense.amount))
   claim result.approved == @days.sum(day => day.totals(@budgets(day)).approved)
   claim result.refused == @days.sum(day => day.totals(@budgets(day)).refused)
   claim result.pending == @days.sum(day => day.totals(@budgets(day)).pending)

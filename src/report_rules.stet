@@ -1,8 +1,10 @@
 // What a saved report may hold, and how it may change. state.stet holds every mutation to these.
+import time { Date }
 import ../share/allowance { Period, period_on }
 import ./names { accounts_of, Names }
 import ./report { Day, Decision, Line, Report }
 import ./routing { approver, Positions }
+import ./stay { Stay }
 
 // A repeated date would get two allowances, and could split a bill to stay under a limit.
 pub fn has_trip_dates(saved: Report) -> Bool {
@@ -16,10 +18,48 @@ pub fn has_trip_dates(saved: Report) -> Bool {
   saved.dates() == saved.trip.first_day.through(saved.trip.last_day)
 }
 
-// Each stay checks out within the trip, and no two share a night.
+// Each stay checks out within the trip, and no two share a night. If they did, they would share the
+// one on which the later begins.
 pub fn has_proper_stays(saved: Report) -> Bool {
-  saved.stays().all(stay => stay.checks_out_by(saved.trip.last_day))
-    and saved.repeated_night() is none
+  every i, day in saved.days {
+    every j, line in day.lines {
+      fits(saved.days, saved.trip.last_day, line.stay(day.date), i, j)
+    }
+  }
+}
+
+// `stay` is that of the line at these positions, if it has one.
+pub fn fits(days: [Day], last_day: Date, stay: Stay?, day_at: Int, line_at: Int) -> Bool {
+  it = stay else return true
+  it.checks_out_by(last_day) and not has_night_elsewhere(days, it.first_night, day_at, line_at)
+}
+
+// Whether a line other than the one at these positions has this night.
+pub fn has_night_elsewhere(days: [Day], night: Date, day_at: Int, line_at: Int) -> Bool {
+  any i, day in days {
+    any j, line in day.lines {
+      (i != day_at or j != line_at) and line.has_night(day.date, night)
+    }
+  }
+}
+
+// That's enough to show that no date at all is a night of two lines.
+pub proof fn no_night_is_claimed_twice(
+  saved: Report,
+  night: Date,
+  i: Size,
+  j: Size,
+  k: Size,
+  l: Size,
+) {
+  require has_proper_stays(saved)
+  require i < saved.days.size,
+    j < saved.days[i].lines.size,
+    k < saved.days.size,
+    l < saved.days[k].lines.size
+  require saved.days[i].lines[j].has_night(saved.days[i].date, night)
+  require saved.days[k].lines[l].has_night(saved.days[k].date, night)
+  claim i == k and j == l
 }
 
 // Each day has the rates that apply on its date, and nothing is claimed for a day that has none.
@@ -40,8 +80,10 @@ pub fn ReportChange.keeps_trip_dates(self) -> Bool {
   has_trip_dates(now) or (@was is some(was) and not has_trip_dates(was))
 }
 
+// So does this. A change that leaves the trip and its days alone needs no search.
 pub fn ReportChange.keeps_proper_stays(self) -> Bool {
   now = @now else return true
+  if @was is some(was) and (was.trip, was.days) == (now.trip, now.days) { return true }
   has_proper_stays(now) or (@was is some(was) and not has_proper_stays(was))
 }
 

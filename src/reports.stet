@@ -82,6 +82,10 @@ fn days_of(trip: Trip, entered: [Day]) -> List<Day> {
     result.map(day => day.date) == trip.first_day.through(trip.last_day)
   }
 
+  claim if succeeds and entered.is_empty() {
+    every day in result { day.lines.is_empty() }
+  }
+
   if trip.last_day < trip.first_day {
     fail calls.invalid("A trip can't end before it begins.", field: "last_day")
   }

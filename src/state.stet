@@ -38,8 +38,14 @@ pub data ReportIndexes {
 
 pub ReportIndexes is store.Indexes<Text, Private<Report>> {
   fn add_keys(edit self, _id: Text, stored: Private<Report>) {
-    claim if inside(stored) is some(it) and it.submitted_at is some(at) and it.has_pending_day() {
+    claim if inside(stored) is some(it)
+        and it.submitted_at is some(at)
+        and it.days.any(day => day.is_pending(it.budgets(day))) {
       @pending_since.has(at)
+    }
+
+    claim if inside(stored) is some(it) and not it.is_draft() {
+      every night in it.nights() { @claimed_night.has((stored.owner, night)) }
     }
 
     @owner.add(stored.owner)
@@ -57,12 +63,21 @@ pub ReportIndexes is store.Indexes<Text, Private<Report>> {
       for meal in day.provided { @provided_meal.add((stored.owner, day.date, meal.name)) }
     }
 
-    for night in saved.nights() { @claimed_night.add_unique((stored.owner, night)) }
-
     decisions = saved.days.flat_map(day => day.lines.filter_map(line => line.decision))
     var latest = Map<Text, Moment>()
     for made in decisions.sorted_by(it => it.at) { latest[made.manager_id] = made.at }
     for manager_id, at in latest { @last_decided.add((manager_id, at)) }
+    add_nights(edit @claimed_night, stored.owner, saved.nights())
+  }
+}
+
+fn add_nights(edit index: store.Index<(Text, Date)>, owner_id: Text, nights: [Date]) {
+  claim every night in nights { index.has((owner_id, night)) }
+
+  for done, night in nights {
+    invariant every i in 0..done { index.has((owner_id, nights[i])) }
+
+    index.add_unique((owner_id, night))
   }
 }
 
@@ -74,7 +89,9 @@ pub fn State.revise(edit self, owner_id: Str, id: Str, changed: Report) {
 // Returns the ids of the submitted reports that have a pending day, with the longest wait first.
 pub fn State.pending_ids(self) -> List<Text> {
   claim every id: Text {
-    if inside(@reports.row(id)) is some(it) and not it.is_draft() and it.has_pending_day() {
+    if inside(@reports.row(id)) is some(it)
+        and not it.is_draft()
+        and it.days.any(day => day.is_pending(it.budgets(day))) {
       result.has(id)
     }
   }

@@ -8,7 +8,7 @@ import ./notices
 import ./report { Day, Report }
 import ./report_rules { has_rates_from }
 import ./shown { Summary }
-import ./state { State }
+import ./state { inside, State }
 
 // The server doesn't know where a traveler is, and no time zone is further ahead of UTC than this.
 const furthest_ahead = 14h
@@ -37,6 +37,11 @@ export mutation take_back(user: User, edit db: State, seen: Seen<Summary>) {
 pub fn why_not_submit(db: State, owner_id: Str, draft: Report, now: Moment) -> Text? {
   claim if result is none {
     every day in draft.days { day.rates is not none or day.lines.is_empty() }
+  }
+
+  // None of its nights is in a report that they've already submitted.
+  claim if result is none {
+    every night in draft.nights() { not has_submitted_night(db, owner_id, night) }
   }
 
   claimed = draft.days.filter(day => not day.lines.is_empty())
@@ -79,7 +84,19 @@ fn is_claimed(db: State, owner_id: Str, date: Date) -> Bool {
 }
 
 fn is_night_claimed(db: State, owner_id: Str, night: Date) -> Bool {
+  claim result or not has_submitted_night(db, owner_id, night)
+
   db.reports.count_by(it => it.claimed_night, (owner_id, night)) > 0
+}
+
+spec fn has_submitted_night(db: State, owner_id: Str, night: Date) -> Bool {
+  any id: Text {
+    db.reports.row(id) is some(row)
+      and row.owner == owner_id
+      and inside(row) is some(saved)
+      and not saved.is_draft()
+      and saved.nights().has(night)
+  }
 }
 
 // Two trips can meet on one day, and only the report that has its expenses deducts anything.
