@@ -45,7 +45,7 @@ About nights in two reports (src/submitting.stet):
 - A draft only passes the check for submitting if none of its nights is in a report that the same account has already submitted. That submitting makes that check, and which night a refusal names, are only tested. An index also checks the rule on each write.
 
 About warnings (src/rate_warnings.stet):
-- If a day of a submitted, unrepaid report is within its allowance, and would be over it at the rates now set for its date, finance's warnings include that day. They also include each stay, and the report's fares, whose cap those rates would lower. Their amounts, the other days that get one, and that the screens show them are only tested.
+- If a day of a submitted, unrepaid report is within its allowance, and would be over it at the rates now set for its date, finance's warnings include that day. They also include each stay, and the report's fares, whose cap those rates would lower. Finding those stays, the warnings' amounts, the other days that get one, and that the screens show them are only tested.
 
 About drafts (src/privacy.stet):
 - Anyone who opens someone else's draft, even finance, gets the same answer as if it didn't exist. So do the lookups in src/access.stet for editing, deciding and receipts. That each route asks those first, and that no list or count gives a draft away, are only tested.
