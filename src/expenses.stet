@@ -6,7 +6,7 @@ import ../share/allowance { Meal }
 import ../share/trip { Expense }
 import ./access
 import ./report { Line, Report }
-import ./report_rules { fits, has_night_elsewhere, has_proper_stays }
+import ./report_rules { fits, has_night_elsewhere, stays_fit }
 import ./routing { position_of }
 import ./shown { Colleague }
 import ./state { State }
@@ -31,8 +31,7 @@ export mutation add(user: User, edit db: State, edit tx: Tx, id: Text, entry: En
   check_nights(entry.expense)
   line_id = tx.new_id()
   add_line(edit draft, entry.date, Line { id: line_id, expense: entry.expense })
-  check_guest_count(draft)
-  check_stays(draft)
+  check_whole(draft)
   db.revise(user.id, id, draft)
   line_id
 }
@@ -51,9 +50,7 @@ export mutation update(
   check_sharing(db, user, entry.expense)
 
   // Lodging from before there were stays can be corrected without becoming one.
-  if not (line.expense.lacks_nights() and entry.expense.lacks_nights()) {
-    check_nights(entry.expense)
-  }
+  check_nights(entry.expense, may_lack_nights: line.expense.lacks_nights())
 
   edited = Line { ..line, expense: entry.expense }
   if entry.date == date {
@@ -63,8 +60,7 @@ export mutation update(
     add_line(edit draft, entry.date, edited)
   }
 
-  check_guest_count(draft)
-  check_stays(draft)
+  check_whole(draft)
   db.revise(user.id, id, draft)
   entry
 }
@@ -92,7 +88,7 @@ export mutation set_provided(
 
 fn tick_meal(edit draft: Report, date: Date, meal: Meal, is_provided: Bool) {
   claim draft.dates() == (old draft).dates()
-  claim if has_proper_stays(old draft) { has_proper_stays(draft) }
+  claim if stays_fit(old draft) { stays_fit(draft) }
 
   day_at = draft.find_day(date)
   edit provided = draft.days[day_at].provided
@@ -102,7 +98,6 @@ fn tick_meal(edit draft: Report, date: Date, meal: Meal, is_provided: Bool) {
 
 fn add_line(edit draft: Report, date: Date, line: Line) {
   claim draft.dates() == (old draft).dates()
-  claim identical(draft, Report { ..old draft, days: draft.days })
 
   day_at = draft.find_day(date)
   if draft.days.sum(day => day.lines.size) >= max_lines {
@@ -110,6 +105,14 @@ fn add_line(edit draft: Report, date: Date, line: Line) {
   }
 
   draft.days[day_at].lines.push(line)
+}
+
+// These are one call with one claim, since otherwise the prover loses the rules for `update`.
+fn check_whole(draft: Report) {
+  claim if succeeds { stays_fit(draft) }
+
+  check_guest_count(draft)
+  check_stays(draft)
 }
 
 fn check_guest_count(draft: Report) {
@@ -124,15 +127,18 @@ fn check_guest_count(draft: Report) {
   }
 }
 
-fn check_nights(expense: Expense) {
-  if expense.lacks_nights() { fail calls.invalid("A stay has one night or more.") }
+fn check_nights(expense: Expense, may_lack_nights: Bool = false) {
+  if expense.lacks_nights() and not may_lack_nights {
+    fail calls.invalid("A stay has one night or more.")
+  }
+
   if expense.nights is not none and expense.category is not :lodging {
     fail calls.invalid("Only lodging has nights.")
   }
 }
 
 pub fn check_stays(draft: Report) {
-  claim succeeds == has_proper_stays(draft)
+  claim succeeds == stays_fit(draft)
 
   (days, last_day) = (draft.days, draft.trip.last_day)
   for day_at, day in days {

@@ -5,7 +5,7 @@ import server/backend_uploads { SavedFile }
 import ../share/allowance { Budget, Meal, Period, period_on, Rates }
 import ../share/money { Amount, Money, Totals }
 import ../share/trip { Expense, Pool, Reason, Trip }
-import ./report_rules { has_proper_stays, has_trip_dates, is_same_claim }
+import ./report_rules { stays_fit, has_trip_dates, is_same_claim }
 import ./stay { Stay }
 
 pub data Decision { manager_id: Text, approved: Amount, reason: Reason, at: Moment }
@@ -64,7 +64,7 @@ pub fn Report.dates(self) -> List<Date> { @days.map(day => day.date) }
 
 pub fn Report.with_rates(self, periods: [Period]) -> Report {
   claim result.dates() == @dates()
-  claim if has_proper_stays(self) { has_proper_stays(result) }
+  claim if stays_fit(self) { stays_fit(result) }
   claim every day in result.days { day.rates == period_on(periods, day.date)?.rates }
 
   days = @days.map(day => Day { ..day, rates: period_on(periods, day.date)?.rates })
@@ -84,12 +84,12 @@ pub fn Report.has_night(self, date: Date) -> Bool {
 }
 
 // Returns the dates of the nights that it claims, with the earliest first.
-pub fn Report.nights(self) -> List<Date> {
-  claim if has_trip_dates(self) and has_proper_stays(self) {
-    every date: Date { result.has(date) == @has_night(date) }
-  }
+pub fn Report.nights(self) -> List<Date> { @dates().filter(date => @has_night(date)) }
 
-  @dates().filter(date => @has_night(date))
+// That only looks at the trip's dates, so this shows that it misses no night.
+pub proof fn nights_are_complete(saved: Report, date: Date) {
+  require has_trip_dates(saved), stays_fit(saved)
+  claim saved.nights().has(date) == saved.has_night(date)
 }
 
 pub fn Report.find_day(self, date: Date) -> Size {
@@ -108,9 +108,8 @@ pub fn Report.find_line(self, id: Str) -> (Size, Size) {
 
 pub fn Report.set_line(edit self, day_at: Size, line_at: Size, line: Line) {
   claim @dates() == old @dates()
-  claim if has_proper_stays(old self)
-      and line.expense == (old @days)[day_at].lines[line_at].expense {
-    has_proper_stays(self)
+  claim if stays_fit(old self) and line.expense == (old @days)[day_at].lines[line_at].expense {
+    stays_fit(self)
   }
 
   @days[day_at].lines[line_at] = line
@@ -118,7 +117,7 @@ pub fn Report.set_line(edit self, day_at: Size, line_at: Size, line: Line) {
 
 pub fn Report.remove_line(edit self, day_at: Size, line_at: Size) {
   claim @dates() == old @dates()
-  claim if has_proper_stays(old self) { has_proper_stays(self) }
+  claim if stays_fit(old self) { stays_fit(self) }
 
   _ = @days[day_at].lines.remove(line_at)
 }
@@ -128,7 +127,7 @@ pub fn Report.remove_line(edit self, day_at: Size, line_at: Size) {
 pub fn Report.with_decisions(self, day_at: Size, decisions: [Decision?]) -> Report {
   claim is_same_claim(self, result)
   claim has_trip_dates(result) == has_trip_dates(self)
-  claim if has_proper_stays(self) { has_proper_stays(result) }
+  claim if stays_fit(self) { stays_fit(result) }
   claim identical(result, Report { ..self, days: result.days }) and result.days.size == @days.size
   claim every i in 0..@days.size {
     identical(result.days[i], Day { ..@days[i], lines: result.days[i].lines })
@@ -194,7 +193,7 @@ pub fn Budgets.of(self, pool: Pool) -> Budget {
 
 pub fn Report.budgets(self, day: Day) -> Budgets {
   // A stay passes if, and only if, it has a receipt and is within the sum of its nights' caps.
-  claim if has_proper_stays(self) and @days.has(day) {
+  claim if stays_fit(self) and @days.has(day) {
     every line in day.lines {
       if line.expense.nights is some(nights) {
         cap = @days.sum(it => {
@@ -233,7 +232,7 @@ pub fn Report.budgets(self, day: Day) -> Budgets {
   }
 
   // At most one stay begins on the day.
-  prove if has_proper_stays(self) and @days.has(day) {
+  prove if stays_fit(self) and @days.has(day) {
     every j, line in day.lines {
       every k, other in day.lines {
         j == k or line.expense.nights is none or other.expense.nights is none

@@ -21,10 +21,23 @@ pub fn has_trip_dates(saved: Report) -> Bool {
 // Each stay checks out within the trip, and no two share a night. If they did, they would share the
 // one on which the later begins.
 pub fn has_proper_stays(saved: Report) -> Bool {
+  claim result == stays_fit(saved)
+
   every i, day in saved.days {
     every j, line in day.lines {
       fits(saved.days, saved.trip.last_day, line.stay(day.date), i, j)
     }
+  }
+}
+
+// Claims use this opaque version, or every pair of lines would swamp the proofs of the other rules.
+pub spec fn stays_fit(saved: Report) -> Bool { all_fit(saved.days, saved.trip.last_day) }
+
+spec fn all_fit(days: [Day], last_day: Date) -> Bool {
+  opaque
+
+  every i, day in days {
+    every j, line in day.lines { fits(days, last_day, line.stay(day.date), i, j) }
   }
 }
 
@@ -80,10 +93,9 @@ pub fn ReportChange.keeps_trip_dates(self) -> Bool {
   has_trip_dates(now) or (@was is some(was) and not has_trip_dates(was))
 }
 
-// So does this. A change that leaves the trip and its days alone needs no search.
+// So does this.
 pub fn ReportChange.keeps_proper_stays(self) -> Bool {
   now = @now else return true
-  if @was is some(was) and (was.trip, was.days) == (now.trip, now.days) { return true }
   has_proper_stays(now) or (@was is some(was) and not has_proper_stays(was))
 }
 
