@@ -3,19 +3,22 @@
 ## Open questions
 Each says what the app does today.
 
-1. **Can lodging from before stays be edited without giving it nights?** It can, and it then still
-   counts against its day's allowance. Otherwise a slip in a one-day report couldn't be corrected,
-   since no check-out fits in that trip. The alternative is that any edit has to give it nights.
-2. **Should finance be warned of a lower allowance on a day that has only a stay or fares?** They
-   are, as for any day with expenses, though nothing on it uses the allowance.
+1. **Does a stand-in take a day that their manager would be skipped for,** because the manager shared
+   its meal or has left? They don't, since they take only the days that would go to that manager. It
+   goes on up the chain. The alternative is that only the stand-in has to be free to decide it.
+2. **Should a stand-in be removed when their manager leaves or loses their limit?** They stay until
+   finance removes them, and take no days meanwhile. If the manager or the limit comes back, so do the days.
 
 ## Who may see and do what
 - **An employee** writes, submits and takes back their own reports. They see the rates, their
-  colleagues' names, and the bosses and limits above them. Everyone with an account is an employee.
+  colleagues' names, and the bosses, limits and stand-ins above them. Everyone with an account is an
+  employee.
 - **A manager** is an employee with a signing limit. Of other people's reports, they see only the
   days that wait for them or in which they've decided a line, with the trip's purpose, place and dates.
   They see each such day whole. If it has a fare, they also see the report's total of fares.
-- **A finance officer** sets the rates and everyone's boss and limit, including their own. They
+- **A stand-in** takes a manager's days, sees and is mailed about them as a manager is, and decides in
+  their own name. They needn't have a limit.
+- **A finance officer** sets the rates and everyone's boss, limit and stand-in, including their own. They
   invite and disable employees, see every submitted report, and pay other people's. The role gives no
   right to decide a line.
 - **An admin** is a finance officer who also gives out roles.
@@ -34,10 +37,14 @@ Each says what the app does today.
   allowance. Nothing unused carries over between the allowance, stays and fares.
 - Exactly at a cap or an allowance is within it.
 - A line that needs a manager waits for its whole amount. No manager can decide any other line.
-- No manager decides a day whose lines that need a manager total more than their limit, counting
-  those that are already decided.
+- Nobody decides a day whose lines that need a manager total more than their limit, counting those
+  that are already decided. For a day that they take as a stand-in, that's the limit of the manager
+  whom they stand in for, whatever their own.
+- A manager who has a stand-in decides nothing, even as someone else's stand-in.
 - Those lines go together to the nearest manager up the chain whose limit covers them, skipping anyone
-  who shared any of that day's meals, and anyone who has left. Only that manager can decide them.
+  who shared any of that day's meals, and anyone who has left. Only that manager can decide them,
+  or only their stand-in if they have one. If the stand-in is the claimant, shared one of those meals,
+  has left or has a stand-in too, the lines go on up the chain.
 - Nobody decides a line of their own claim.
 - Nobody starts, cancels or records the payment of their own report. If finance has nobody else, the
   report waits.
@@ -51,7 +58,7 @@ Each says what the app does today.
 - Nobody claims the same night twice, in one report or in two.
 - A stay's check-out, the day after its last night, is within its trip.
 - Nobody else sees a draft.
-- Only finance changes the rates, a boss or a limit.
+- Only finance changes the rates, a boss or a limit, or names or removes a stand-in.
 - Nobody is their own boss, directly or through others.
 - Only finance starts, cancels or records a payment, and only when nothing in the report is pending.
 - A report has one payment at a time, and is repaid once.
@@ -67,7 +74,8 @@ Each says what the app does today.
 - A Lodging expense is a stay: one bill, dated on its first night, with one night or more. A Fare is
   a plane, train or coach ticket, and a taxi is Transport.
 - Lodging from before there were stays has no nights, and claims none. It counts against its day's
-  allowance until its owner gives it some. No other lodging can be saved without nights.
+  allowance until its owner gives it some, and can be corrected without that. No other lodging can be
+  saved without nights.
 - A stay that shares a night with another in its report is refused. So is submitting a report that
   shares a night with another submitted report of that account. Both refusals name the first such night.
 - A stay claims only its first day, so another report can have other expenses on its later days.
@@ -79,9 +87,17 @@ Each says what the app does today.
 - Approvals names the employee and the trip once, above that report's days. It says who was skipped
   and why, and only says whom a day waits for if that's someone else. "Accept all" is for the lines
   that wait.
-- A pending day follows the chain as it is now, so a new boss or limit moves it at once.
+- A pending day follows the chain as it is now, so a change of boss, limit or stand-in moves it at once.
 - A day that nobody up the chain can decide stays pending, and finance is shown it until they change
-  a boss or a limit. So the person at the top needs someone above them, such as a board member.
+  one of those. So the person at the top needs someone above them, such as a board member.
+- Only someone who has a limit can be given a stand-in, and they have one at most. It can be any
+  colleague who hasn't left, even one who is only invited, but not the manager or an account with
+  their name. Like a limit, a stand-in is set for one account. One person may stand in for several.
+- A stand-in who leaves stays named until finance changes that, so the manager still decides nothing.
+- A day that a stand-in takes says "Waiting for Di, standing in for Bo", and tells Di whom she stands in
+  for. She isn't listed as skipped on it, even if her own limit was too low. A day that she can't take
+  says why. She has Approvals for as long as she's named, and afterward if she decided anything.
+- A day shows "Within allowance" only if none of its lines needs a manager, decided or not.
 - A day waits for a manager who hasn't accepted their invitation, and shows as "With a manager".
 - A trip is at most 92 days long, and a report has at most 500 lines, whose meals list at most 2,000
   colleagues in all.
@@ -110,9 +126,10 @@ Each says what the app does today.
   money went out, even if whoever started it has left. Cancelling leaves the report as it was before.
 - A step of a payment is refused if the report or its payment has changed since the officer saw it.
   A payment that was started and cancelled meanwhile counts as a change.
-- Until a submitted report is repaid, finance is warned of each day with expenses whose allowance is
-  higher than today's rates for its date would give, or whose date now has no rates. The Repayments
-  list marks that report. A warning changes no amount and blocks no step, even if it's new.
+- Until a submitted report is repaid, finance is warned of each day whose allowance is higher than
+  today's rates for its date would give, or whose date now has no rates. That's only if something on
+  it counts against the allowance, so not for a day with only a stay or fares. The Repayments list marks
+  that report "Check the rates". A warning changes no amount and blocks no step, even if it's new.
 - The same goes for a stay, or a report's fares, whose cap is higher than today's rates would give.
   That warning has both amounts, and a date that now has no rates counts as $0. It's on the stay's
   first day, or on the earliest fare's.
@@ -121,7 +138,8 @@ Each says what the app does today.
 - "Ready to repay" and "Reports ready" leave out the reports being paid, which have their own total.
 - The spreadsheet's last column is "Status", in the screen's words.
 - "Recently decided" has the 30 reports in which a manager last decided something, latest first.
-- Someone who has left stays on the Chain screen while they're a boss or have a pending day.
+- Someone who has left stays on the Chain screen while they're a boss, have a pending day, or are or
+  have a stand-in.
 - Nobody can be invited under a current colleague's name, since people pick each other by name. A
   new colleague who takes the name of one who left is skipped wherever that person would be. Every
   admin who comes from ADMIN_EMAIL is called "Admin", so those count as one person too.
