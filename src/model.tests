@@ -155,7 +155,8 @@ pub fn Model.warnings(self, report: Claim) -> List<(Int, Money, Money?)> {
   if report.is_draft() or report.is_repaid { return [] }
   as_draft = Claim { ..report, rates_when_submitted: none }
   var warnings = List<(Int, Money, Money?)>()
-  for day in report.days().filter(it => report.spent_on(it) > 0) {
+  for day in report.days() {
+    if not report.items_on(day).any(it => it.sort is :meal) { continue }
     (then, now) = (@allowance(report, day), @allowance(as_draft, day))
     if @rates_on(as_draft, day) is none {
       warnings.push((day, then, none))

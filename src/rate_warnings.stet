@@ -44,7 +44,7 @@ pub fn warnings_for(user: User, periods: [Period], saved: Report) -> List<RateWa
 }
 
 fn allowance_warning(periods: [Period], day: Day) -> RateWarning? {
-  if day.lines.is_empty() { return none }
+  if day.spent_from(:allowance) == 0 { return none }
   was = day.allowance()
   now = period_on(periods, day.date)?.rates.allowance(day.provided)
   if now is some(allowance) and was <= allowance { return none }

@@ -7,9 +7,9 @@ import ./expenses { Entry }
 import ./main { play }
 import ./rates
 import ./repayments { claim_at_a_raised_rate }
-import ./report { hotel, taxi, ticket, trip_on }
+import ./report { dinner, hotel, taxi, ticket, trip_on }
 import ./reports
-import ./trips { set_rates, travelling_company, trip_claim }
+import ./trips { set_rates, spend, travelling_company, trip_claim, trip_draft }
 
 with scenarios
 
@@ -19,7 +19,7 @@ test "a day that passed under a rate that's gone is pointed out until it's repai
     (gil, id) = (hire("gil", :finance), claim_at_a_raised_rate(fay))
     _ = ann.claim_for(2, [taxi(90)], "Audit")
     tab = gil.client.open_tab("/repayments")
-    expect tab.texts(css("tbody .badge")) == ["Decided", "Check the allowance", "Decided"]
+    expect tab.texts(css("tbody .badge")) == ["Decided", "Check the rates", "Decided"]
 
     tab.visit("/reports/{id}")
     warning = "This day's allowance was $4,980.00, and would now be $180.00."
@@ -96,7 +96,7 @@ test "a stay keeps its cap when a night's is lowered, and finance is warned" wit
     set_rates(fay, 4, Rates { ..usual_rates, nightly_cap: 100 })
     expect ann.open(id).summary.totals.approved == 447 and ann.open(id).warnings == []
     tab = fay.client.open_tab("/repayments")
-    expect tab.texts(css("tbody .badge")) == ["Decided", "Check the allowance"]
+    expect tab.texts(css("tbody .badge")) == ["Decided", "Check the rates"]
     tab.click("Trade fair")
     expect tab.texts(css(".day .alert"))
       == ["This stay's cap was $450.00, and would now be $400.00."]
@@ -135,9 +135,30 @@ test "a stay is warned of by the sum of its nights, and one that has no rates co
 
     fay.client.send(Server.rates.remove(Seen.of(Period { starts: march(1), rates: usual_rates })))
     expect fay.open(id).warnings == [
-      RateWarning { date: march(2), pool: :allowance, was: 200, now: none },
       RateWarning { date: march(2), pool: :stay, was: 450, now: 300 },
       RateWarning { date: march(2), pool: :fares, was: 500, now: 0 },
     ]
+  })
+}
+
+test "a day with only a stay or a fare gets no warning about its allowance" with test_tabs {
+  play(() => {
+    Company { ann, fay, .. } = travelling_company()
+    id = trip_draft(ann, [(2, each(hotel(140, 1), ticket(140)))], last: 3)
+    has_dinner = each(false, true)
+    if has_dinner { _ = spend(ann, id, 2, dinner(40)) }
+    ann.submit(id)
+    set_rates(fay, 2, Rates { ..usual_rates, daily: 100 })
+
+    tab = fay.client.open_tab("/repayments")
+    marks = tab.texts(css("tbody .badge"))
+    tab.click("Trade fair")
+    warnings = tab.texts(css(".day .alert"))
+    if has_dinner {
+      expect marks == ["Decided", "Check the rates"]
+      expect warnings == ["This day's allowance was $200.00, and would now be $100.00."]
+    } else {
+      expect marks == ["Decided"] and warnings == []
+    }
   })
 }

@@ -7,7 +7,7 @@ import ./report_buttons { PaymentButtons }
 pub view RowPayment(row: Listed) {
   <div class="payment">
     if row.has_warnings {
-      <span class="badge warning"><Icon name={icons.triangle_alert}/>"Check the allowance"</span>
+      <span class="badge warning"><Icon name={icons.triangle_alert}/>"Check the rates"</span>
     }
     if row.summary.payment is some(payment) {
       <small class="detail">
