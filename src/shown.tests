@@ -1,5 +1,5 @@
 // These read back what the screens say about a report.
-import calls { Edit }
+import calls { Edit, Seen }
 import test_tabs { css }
 import server/scenarios { becomes_true, wait }
 import ../share/allowance { february, Period, usual_rates }
@@ -214,8 +214,7 @@ test "everyone sees a stay's nights, check-out and cap, and why it needs a manag
     cys = cy.client.open_tab("/approvals")
     for tab in [anns, fay.client.open_tab("/reports/{id}"), copy cys] {
       expect tab.texts(css(".cap, .why")) == ["Approved at once.", cap, why]
-      expect tab.texts(css(".spent > *"))
-        == ["$40.00 counts against the allowance", "Within allowance", "$490.01"]
+      expect tab.texts(css(".spent > *")) == ["$40.00 counts against the allowance", "$490.01"]
     }
 
     expect cys.texts(css(".day button")) == ["Accept", "Reduce"]
@@ -230,6 +229,25 @@ test "everyone sees a stay's nights, check-out and cap, and why it needs a manag
       "Needed a manager: it's $0.01 over its cap of $450.00.",
       "cy refused $0.01 on Mar 1, 2027: Over the cap",
     ]
+  })
+}
+
+test "a day is only called within its allowance if none of it needs a manager" with test_tabs {
+  play(() => {
+    Company { ann, cy, .. } = travelling_company()
+    is_over = each(true, false)
+    id = trip_claim(ann, [(2, dinner(28)), (2, hotel(if is_over { 470 } else { 450 }, 3))])
+    tab = ann.client.open_tab("/reports/{id}")
+    if is_over {
+      expect tab.texts(css(".stats dd")) == ["$498.00", "$28.00", "$0.00", "$470.00"]
+      expect tab.has_text(css(".route"), "Waiting for cy.")
+      expect tab.texts(css(".spent .badge")) == []
+      cy.client.send(Server.approvals.accept_rest(Seen.of(cy.inbox()[0].which)))
+      tab.reload()
+      expect tab.is_visible("Decided") and tab.texts(css(".spent .badge")) == []
+    } else {
+      expect tab.texts(css(".spent .badge")) == ["Within allowance"]
+    }
   })
 }
 

@@ -106,7 +106,7 @@ view Spent(day: ShownDay) {
     }
     if @spent > day.allowance {
       <span class="badge warning">"{dollars(@spent - day.allowance)} over"</span>
-    } else if @spent > 0 {
+    } else if @spent > 0 and not day.lines.any(line => line.needs_manager) {
       <span class="badge success">"Within allowance"</span>
     }
     <strong>{dollars(day.totals.claimed)}</strong>
