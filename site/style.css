@@ -72,7 +72,16 @@ hgroup .badge { margin-inline-end: .35rem }
 
 /* Repayments */
 .payment { display: grid; justify-items: start; gap: .35rem; margin-top: .35rem; white-space: normal }
-.payment:empty { display: none }
+.payment-steps { display: grid; gap: .35rem; white-space: normal }
+.payment:empty, .payment-steps:empty { display: none }
+
+/* Nine columns have to fit a laptop. In a narrower window, the buttons stay in view as the rest scrolls. */
+@media (min-width: 48rem) {
+  .pay-run :is(th, td) { padding-inline: .4rem }
+  .pay-run td:nth-child(-n + 3) { min-width: 5.5rem; white-space: normal }
+  .pay-run :is(th, td):last-child { position: sticky; inset-inline-end: -10px; z-index: 1; background: var(--row-background, var(--background)) }
+  .pay-run thead th:last-child { z-index: 4 }
+}
 
 /* The chain */
 .chain { align-items: start }

@@ -347,6 +347,20 @@ test "a pay run is done from the list, which has a total for what's being paid" 
   })
 }
 
+test "a row's buttons have the last column, and cancelling comes second" with test_tabs {
+  play(() => {
+    Company { ann, fay, .. } = usual_company()
+    _ = ann.claim_for(2, [taxi(80)])
+    fay.start_payment(ann.claim_for(3, [taxi(150)]))
+    _ = fay.add_rate(3, 100)
+    tab = fay.client.open_tab("/repayments")
+    expect tab.texts(css("td:last-child button"))
+      == ["Mark as repaid", "Cancel payment", "Start payment"]
+    expect tab.count(css("tbody button")) == 3 and tab.count(css("td:last-child .badge")) == 0
+    expect tab.texts(css("tbody .badge")) == ["Being paid", "Check the rates", "Decided"]
+  })
+}
+
 test "the list offers no step for an officer's own report, or a pending one" with test_tabs {
   play(() => {
     Company { ann, fay, .. } = usual_company()

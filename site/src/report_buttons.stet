@@ -55,7 +55,7 @@ pub view TakeBackButton(summary: Summary) {
 
 pub view PaymentButtons(summary: Summary, offer: Offer, is_in_row: Bool = false) {
   live decision = calls.deciding_on(summary)
-  live payment = "{dollars(summary.totals.approved)} to {summary.employee}"
+  live payment = payment_text(summary)
   live look: Literal = if is_in_row { "small" } else { "primary" }
 
   if offer is :start {
@@ -68,23 +68,8 @@ pub view PaymentButtons(summary: Summary, offer: Offer, is_in_row: Bool = false)
     </button>
   }
   if offer is :finish_or_cancel {
-    <button
-      class.small={is_in_row}
-      aria-label={if is_in_row { "Cancel payment: {@payment}" }}
-      on.click={
-        if await dialog.confirm(
-          "Cancel the payment of {@payment}?",
-          detail: "Only cancel it if no money went out, or the report could be paid twice.",
-          accept: "Yes, no money went out",
-          decline: "Keep the payment",
-          is_destructive: true,
-        ) {
-          await Server.repayments.cancel_payment(@decision.seen)
-        }
-      }
-    >
-      "Cancel payment"
-    </button>
+    // The main step comes last in a screen's header, and first in a row.
+    if not is_in_row { <CancelButton summary={summary} is_in_row={false}/> }
     <button
       class={@look}
       aria-label={if is_in_row { "Mark as repaid: {@payment}" }}
@@ -100,5 +85,33 @@ pub view PaymentButtons(summary: Summary, offer: Offer, is_in_row: Bool = false)
     >
       <Icon name={icons.banknote}/>"Mark as repaid"
     </button>
+    if is_in_row { <CancelButton summary={summary} is_in_row={true}/> }
   }
+}
+
+view CancelButton(summary: Summary, is_in_row: Bool) {
+  live decision = calls.deciding_on(summary)
+  live payment = payment_text(summary)
+
+  <button
+    class.small={is_in_row}
+    aria-label={if is_in_row { "Cancel payment: {@payment}" }}
+    on.click={
+      if await dialog.confirm(
+        "Cancel the payment of {@payment}?",
+        detail: "Only cancel it if no money went out, or the report could be paid twice.",
+        accept: "Yes, no money went out",
+        decline: "Keep the payment",
+        is_destructive: true,
+      ) {
+        await Server.repayments.cancel_payment(@decision.seen)
+      }
+    }
+  >
+    "Cancel payment"
+  </button>
+}
+
+fn payment_text(summary: Summary) -> Text {
+  "{dollars(summary.totals.approved)} to {summary.employee}"
 }

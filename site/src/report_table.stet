@@ -4,7 +4,7 @@ import ../../share/money { Money }
 import ../../src/repayments { Listed }
 import ../../src/shown { Summary }
 import ./format { dollars, trip_dates }
-import ./row_payment { RowPayment }
+import ./row_payment { RowButtons, RowNotes }
 import ./status_badge { StatusBadge }
 
 // A table of everyone's reports also names the employees, and has a toolbar with `children` in it.
@@ -25,17 +25,21 @@ pub view ReportTable(
     data_table.column("totals.approved", "Approved"),
     data_table.column("totals.refused", "Refused"),
     data_table.column("totals.pending", "Pending"),
-  ].filter(column => is_everyones or column.field != "employee")
+    data_table.actions_column("Payment", width: 140),
+  ].filter(column => is_everyones or column.field is not "employee" | "actions")
   live table =
     data_table.table(summaries, summary => summary.id, @columns, default_sort: "-trip.first_day")
 
   if is_everyones {
     <div class="row"><data_table.Search table={@table}/>children()</div>
   }
-  <data_table.Table table={@table} label="Reports" empty={empty}>
+  <data_table.Table table={@table} label="Reports" empty={empty} class.pay-run={is_everyones}>
     view cell(summary, field) {
       <Cell summary={summary} field={field}/>
-      if field == "status" and payments.get(summary.id) is some(row) { <RowPayment row={row}/> }
+      if payments.get(summary.id) is some(row) {
+        if field == "status" { <RowNotes row={row}/> }
+        if field == "actions" { <RowButtons row={row}/> }
+      }
     }
   </data_table.Table>
   if @table.page_count > 1 { <data_table.Footer table={@table}/> }
@@ -53,7 +57,8 @@ view Cell(summary: Summary, field: Str) {
     "totals.claimed" => "{dollars(summary.totals.claimed)}"
     "totals.approved" => "{outcome(summary, summary.totals.approved)}"
     "totals.refused" => "{outcome(summary, summary.totals.refused)}"
-    else => "{outcome(summary, summary.totals.pending)}"
+    "totals.pending" => "{outcome(summary, summary.totals.pending)}"
+    else => {}
   }
 }
 

@@ -1,10 +1,11 @@
-// What finance's list has under a report's status: its warning, and the steps of its payment.
+// What finance's list adds to a report's row.
 import icons { Icon }
 import locale
 import ../../src/repayments { Listed }
 import ./report_buttons { PaymentButtons }
 
-pub view RowPayment(row: Listed) {
+// This goes under the status.
+pub view RowNotes(row: Listed) {
   <div class="payment">
     if row.has_warnings {
       <span class="badge warning"><Icon name={icons.triangle_alert}/>"Check the rates"</span>
@@ -14,6 +15,12 @@ pub view RowPayment(row: Listed) {
         "by {payment.officer}, since {locale.date_time(payment.started_at)}"
       </small>
     }
+  </div>
+}
+
+// These have a column of their own.
+pub view RowButtons(row: Listed) {
+  <div class="payment-steps">
     if row.offer is :left_to_others {
       <small class="detail">"Someone else has to pay yours."</small>
     }
