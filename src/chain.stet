@@ -13,7 +13,7 @@ pub data Authority { boss_id: Text?, limit: Amount? }
 pub data Member { key id: Text, name: Text, authority: Authority, has_left: Bool }
 
 fn member(db: State, id: Str) -> Member {
-  Position { boss_id, limit, has_left } = position_of(db.positions, id)
+  Position { boss_id, limit, has_left, .. } = position_of(db.positions, id)
   Member { id, name: name_of(db, id), authority: Authority { boss_id, limit }, has_left }
 }
 
@@ -49,7 +49,8 @@ export mutation set_authority(
     fail calls.invalid("Choose a boss from the list.", field: "boss_id")
   }
 
-  set_position(staff, edit db, edit tx, id, Position { boss_id, limit, has_left: saved.has_left })
+  position = Position { ..position_of(db.positions, id), boss_id, limit }
+  set_position(staff, edit db, edit tx, id, position)
   if routing.is_own_boss(db.positions, id) {
     fail calls.invalid("That would put {saved.name} above themselves.", field: "boss_id")
   }

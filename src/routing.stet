@@ -1,18 +1,29 @@
-// Which manager an exception goes to.
+// Which manager, or manager's stand-in, an exception goes to.
 import server/store
 import ../share/money { Amount }
 import ./names { accounts_of, is_same_person, Names }
 import ./report { Budgets, Day }
 
 // Someone's place in the chain. Anyone who has a limit is a manager.
-pub data Position { boss_id: Text? = none, limit: Amount? = none, has_left: Bool = false }
+pub data Position {
+  boss_id: Text? = none,
+  limit: Amount? = none,
+  has_left: Bool = false,
+  stand_in_id: Text? = none,
+}
 
 pub type Positions = store.Table<Text, Position>  // by user id
 
 pub data Superior { id: Text, position: Position }
 
-// Why someone up the chain is passed over.
-pub type Obstacle = own_claim | has_left | shared_meal | no_limit | limit_too_low(Amount)
+// Why someone up the chain, or their stand-in, is passed over.
+pub type Obstacle =
+  | own_claim
+  | has_left
+  | shared_meal
+  | no_limit
+  | limit_too_low(Amount)
+  | has_stand_in
 
 pub fn position_of(positions: Positions, id: Str) -> Position { positions.get(id) else Position {} }
 
@@ -70,6 +81,7 @@ spec fn is_chain(positions: Positions, id: Str, chain: [Superior]) -> Bool {
   }
 }
 
+// Returns none if the day would go to this manager, were they not away.
 pub fn obstacle(
   names: Names,
   superior: Superior,
@@ -79,15 +91,52 @@ pub fn obstacle(
 ) -> Obstacle? {
   claim (result is none) == may_sign(names, superior, claimant_id, day, budgets)
 
-  accounts = accounts_of(names, superior.id)
-  if accounts.has(claimant_id) { return :own_claim }
-  if superior.position.has_left { return :has_left }
-  if day.lines.any(line => line.expense.shared_with.any(id => accounts.has(id))) {
-    return :shared_meal
+  if personal_obstacle(names, superior.id, superior.position, claimant_id, day) is some(found) {
+    return found
   }
 
   limit = superior.position.limit else return :no_limit
   if limit < day.to_sign_for(budgets) { :limit_too_low(limit) } else { none }
+}
+
+// Returns none if this manager has no stand-in. A stand-in's own limit doesn't matter.
+pub fn stand_in_obstacle(
+  names: Names,
+  positions: Positions,
+  superior: Superior,
+  claimant_id: Str,
+  day: Day,
+) -> Obstacle? {
+  claim (result is none) == is_covered(names, positions, superior, claimant_id, day)
+
+  id = try superior.position.stand_in_id
+  position = position_of(positions, id)
+  if personal_obstacle(names, id, position, claimant_id, day) is some(found) { return found }
+  if position.stand_in_id is none { none } else { :has_stand_in }
+}
+
+// What stops a manager and a stand-in alike.
+fn personal_obstacle(
+  names: Names,
+  id: Str,
+  position: Position,
+  claimant_id: Str,
+  day: Day,
+) -> Obstacle? {
+  accounts = accounts_of(names, id)
+  if accounts.has(claimant_id) { return :own_claim }
+  if position.has_left { return :has_left }
+  if day.lines.any(line => line.expense.shared_with.any(guest_id => accounts.has(guest_id))) {
+    return :shared_meal
+  }
+
+  none
+}
+
+spec fn is_impartial(names: Names, id: Str, claimant_id: Str, day: Day) -> Bool {
+  not is_same_person(names, id, claimant_id) and every line in day.lines {
+    every guest_id in line.expense.shared_with { not is_same_person(names, id, guest_id) }
+  }
 }
 
 spec fn may_sign(
@@ -97,17 +146,42 @@ spec fn may_sign(
   day: Day,
   budgets: Budgets,
 ) -> Bool {
-  not is_same_person(names, superior.id, claimant_id)
+  is_impartial(names, superior.id, claimant_id, day)
     and not superior.position.has_left
-    and (every line in day.lines {
-      every id in line.expense.shared_with { not is_same_person(names, superior.id, id) }
-    })
     and superior.position.limit is some(limit)
     and day.lines.sum(line => if line.needs_manager(budgets) { line.expense.amount } else { 0 })
       <= limit
 }
 
-// Returns the id of the one manager who may decide this day, or none if nobody up the chain can.
+// Whether this manager has no stand-in, or has one who can take the day.
+spec fn is_covered(
+  names: Names,
+  positions: Positions,
+  superior: Superior,
+  claimant_id: Str,
+  day: Day,
+) -> Bool {
+  id = superior.position.stand_in_id else return true
+  is_impartial(names, id, claimant_id, day)
+    and positions.row(id)?.has_left != true
+    and positions.row(id)?.stand_in_id is none
+}
+
+// Returns the manager whose limit this day is signed under, or none if nobody up the chain can.
+pub fn signing_manager(
+  names: Names,
+  positions: Positions,
+  claimant_id: Str,
+  day: Day,
+  budgets: Budgets,
+) -> Superior? {
+  chain_above(positions, claimant_id).first_where(superior => {
+    obstacle(names, superior, claimant_id, day, budgets) is none
+      and stand_in_obstacle(names, positions, superior, claimant_id, day) is none
+  })
+}
+
+// Returns the id of the one person who may decide this day, or none if nobody can.
 pub fn approver(
   names: Names,
   positions: Positions,
@@ -115,25 +189,37 @@ pub fn approver(
   day: Day,
   budgets: Budgets,
 ) -> Text? {
-  // It's the nearest one who may sign.
+  // It's the nearest one who may sign, or their stand-in if they have one.
   spec chain = chain_above(positions, claimant_id)
-  claim (result is none)
-    == every superior in chain { not may_sign(names, superior, claimant_id, day, budgets) }
+  claim (result is none) == every superior in chain {
+    not takes_day(names, positions, superior, claimant_id, day, budgets)
+  }
+
   claim if result is some(id) {
     any i in 0..chain.size {
-      chain[i].id == id
-        and may_sign(names, chain[i], claimant_id, day, budgets)
-        and every j in 0..i { not may_sign(names, chain[j], claimant_id, day, budgets) }
+      (chain[i].position.stand_in_id else chain[i].id) == id
+        and takes_day(names, positions, chain[i], claimant_id, day, budgets)
+        and every j in 0..i {
+          not takes_day(names, positions, chain[j], claimant_id, day, budgets)
+        }
     }
   }
 
-  // Whatever the chain is, nobody signs for their own claim, their own meal or more than their
-  // limit.
+  // Whatever the chain is, nobody signs for their own claim or their own meal, or while they have a
+  // stand-in.
   claim result != claimant_id
   claim if result is some(id) {
     (every line in day.lines { not line.expense.shared_with.has(id) })
-      and positions.row(id)?.limit is some(limit)
-      and day.to_sign_for(budgets) <= limit
+      and positions.row(id)?.stand_in_id is none
+  }
+
+  // Nor for more than their own limit, or that of the claimant's manager whom they stand in for.
+  claim if result is some(id) {
+    any manager in chain {
+      (manager.id == id or positions.row(manager.id)?.stand_in_id == id)
+        and positions.row(manager.id)?.limit is some(limit)
+        and day.to_sign_for(budgets) <= limit
+    }
   }
 
   // Nor can they with another account: a day never goes to someone whose name is on it.
@@ -143,6 +229,18 @@ pub fn approver(
     }
   }
 
-  chain_above(positions, claimant_id)
-    .first_where(superior => obstacle(names, superior, claimant_id, day, budgets) is none)?.id
+  manager = try signing_manager(names, positions, claimant_id, day, budgets)
+  manager.position.stand_in_id else manager.id
+}
+
+spec fn takes_day(
+  names: Names,
+  positions: Positions,
+  superior: Superior,
+  claimant_id: Str,
+  day: Day,
+  budgets: Budgets,
+) -> Bool {
+  may_sign(names, superior, claimant_id, day, budgets)
+    and is_covered(names, positions, superior, claimant_id, day)
 }

@@ -61,3 +61,55 @@ test "a manager's own claim never comes back to them, even if the chain is a cir
   positions.put("di", Position { boss_id: "ann", limit: 5_000 })
   expect approver_of(Names(), positions, "di", [dinner(2_000)]) is none
 }
+
+// The usual positions, with a stand-in for each of these managers.
+pub fn with_stand_ins(pairs: [(Str, Str)]) -> Positions {
+  var positions = usual_positions()
+  for (id, stand_in_id) in pairs {
+    positions.put(id, Position { ..position_of(positions, id), stand_in_id })
+  }
+
+  positions
+}
+
+test "a stand-in signs up to their manager's limit, whatever their own" {
+  var positions = with_stand_ins([("bo", "ed")])
+  positions.put("ed", Position { limit: each(none, some(100), some(5_000)) })
+  expect approver_of(Names(), positions, "ann", [dinner(300)]) == "ed"
+  expect approver_of(Names(), positions, "ann", [dinner(300.01)]) == "cy"
+}
+
+test "a stand-in who is in the chain keeps their own days too" {
+  for (pair, signer) in [(("bo", "cy"), "cy"), (("cy", "bo"), "bo")] {
+    positions = with_stand_ins([pair])
+    expect approver_of(Names(), positions, "ann", [dinner(each(250, 1_000))]) == signer
+    expect approver_of(Names(), positions, "ann", [dinner(1_000.01)]) == "di"
+  }
+}
+
+test "a stand-in doesn't decide their own claim or meal, under either account" {
+  var names = Names()
+  for (id, name) in [("ann", "Ann"), ("ann2", "ANN"), ("ed", "Ed"), ("ed2", "Ed")] {
+    names.put(id, name)
+  }
+
+  positions = with_stand_ins([("bo", each("ann", "ann2", "ed", "ed2"))])
+  expect approver_of(names, positions, "ann", [dinner(250, ["ed"])]) == "cy"
+}
+
+test "a stand-in takes no day that wouldn't go to their manager" {
+  var positions = with_stand_ins([("bo", "ed")])
+  expect approver_of(Names(), positions, "ann", [dinner(250, ["bo"])]) == "cy"
+  expect approver_of(Names(), positions, "bo", [dinner(250)]) == "cy"
+
+  bos = position_of(positions, "bo")
+  positions.put("bo", each(Position { ..bos, has_left: true }, Position { ..bos, limit: none }))
+  expect approver_of(Names(), positions, "ann", [dinner(250)]) == "cy"
+}
+
+test "a day is never passed from one stand-in to the next, or back to a manager who is away" {
+  positions = with_stand_ins([("bo", "cy"), ("cy", each("bo", "cy"))])
+  expect approver_of(Names(), positions, "ann", [dinner(250)]) == "di"
+  expect approver_of(Names(), with_stand_ins([("bo", "di"), ("di", "ed")]), "ann", [dinner(250)])
+    == "cy"
+}

@@ -148,7 +148,8 @@ pub State is saved_state.Stored {
     proved require kept_rates
 
     same_chain = positions.all_changes(before.positions, (_, _, _) => false)
-    kept_chain = tx.keeps_rule("only finance changes a boss or a limit", is_finance or same_chain)
+    kept_chain =
+      tx.keeps_rule("only finance changes a boss, a limit or a stand-in", is_finance or same_chain)
     proved require kept_chain
 
     no_circle = positions.all_changes(before.positions, (id, was, now) => {

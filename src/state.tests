@@ -4,7 +4,7 @@ import ../share/allowance { february, usual_rates }
 import ../share/money { Amount }
 import ../share/trip { Nights }
 import ./report { Day, day_of, decided_by, dinner, hotel, Line, Payment, ticket, trip_on }
-import ./routing { Position, usual_positions }
+import ./routing { Position, usual_positions, with_stand_ins }
 
 // Returns the name of the rule that this edit breaks, if any. Fay works in finance.
 fn broken_rule(before: State, user_id: Str, make_edit: fn(edit State)) -> Text? {
@@ -29,6 +29,18 @@ test "only finance changes a boss or a limit" {
   promoted = Position { limit: 900 }
   expect broken_rule(State {}, "fay", db => db.positions.put("bo", promoted)) is none
   expect broken_rule(State {}, "bo", db => db.positions.put("bo", promoted)) is not none
+}
+
+test "only finance names or removes a stand-in" {
+  (present, away) = (usual_positions(), with_stand_ins([("bo", "ed")]))
+  (was, now) = each((present, away), (away, present))
+  for user_id in ["fay", "bo", "ed"] {
+    broken = broken_rule(State { positions: copy was }, user_id, db => {
+      db.positions.put("bo", routing.position_of(now, "bo"))
+    })
+
+    expect (broken is none) == (user_id == "fay")
+  }
 }
 
 test "nobody is their own boss" {
@@ -118,6 +130,18 @@ test "only its approver decides an exception" {
   expect rule_against("bo", submitted(), decided("bo")) is none
   expect rule_against(each("bo", "cy"), submitted(), decided("cy")) == rule
   expect rule_against("fay", submitted(), decided(each("bo", "fay"))) == rule
+}
+
+test "a manager who has a stand-in decides nothing, and the stand-in no more than they could" {
+  rule = "only its approver decides an exception"
+  var before = State { positions: with_stand_ins([("bo", "ed")]) }
+  set_report(edit before, submitted())
+  expect broken_rule(before, "ed", db => set_report(edit db, decided("ed"))) is none
+  expect broken_rule(before, each("bo", "ed"), db => set_report(edit db, decided("bo"))) == rule
+
+  before.positions.put("bo", Position { boss_id: "cy", limit: 249.99, stand_in_id: "ed" })
+  before.positions.put("ed", Position { limit: 5_000 })
+  expect broken_rule(before, "ed", db => set_report(edit db, decided("ed"))) == rule
 }
 
 test "no manager decides a line that needs none, even on a day that's theirs" {

@@ -34,5 +34,6 @@ fn skip_text(skip: Skip) -> Text {
     :shared_meal => "{skip.name} shared a meal."
     :no_limit => "{skip.name} has no signing limit."
     :limit_too_low(limit) => "{skip.name} only signs up to {dollars(limit)}."
+    :has_stand_in => "{skip.name} has a stand-in too."
   }
 }
