@@ -148,8 +148,8 @@ fn set_up_users(name: Str) -> Customer {
     staff: [copy admin, copy clerk],  // They may see every user's data.
     staff_only: [
       "/_calls/people/*", "/_calls/rates/add", "/_calls/rates/remove", "/_calls/chain/everyone",
-      "/_calls/chain/above", "/_calls/chain/set_authority", "/_calls/repayments/*",
-      "/repayments.csv",
+      "/_calls/chain/above", "/_calls/chain/set_authority", "/_calls/chain/set_stand_in",
+      "/_calls/repayments/*", "/repayments.csv",
     ],
     refused: [(signed_out, "/_calls/account/my_name"), (clerk, only_for_admins)],
     leavers: [(leaver, admin.new_call(Server.people.set_disabled(leaver_id, true)))],

@@ -10,7 +10,7 @@ import ./account { name_of }
 import ./notices
 import ./report { Budgets, Day, Decision, Line, Report }
 import ./report_rules { is_same_claim }
-import ./routing { approver }
+import ./routing { approver, is_stand_in }
 import ./shown { ShownDay }
 import ./state { inside, State }
 
@@ -45,11 +45,12 @@ export query waiting(user: User, db: State) -> List<Exception> {
   waiting_days(db, user).map(referral => Exception(db, referral))
 }
 
-// This is none for someone who has no signing limit and has never decided anything.
+// This is none for someone who has no signing limit, isn't a stand-in and has never decided anything.
 export query waiting_count(user: User, db: State) -> Int? {
-  is_manager =
-    db.positions.get(user.id)?.limit is not none or not recently_decided(db, user).is_empty()
-  if is_manager { waiting_days(db, user).size } else { none }
+  has_approvals = db.positions.get(user.id)?.limit is not none
+    or is_stand_in(db.positions, user.id)
+    or not recently_decided(db, user).is_empty()
+  if has_approvals { waiting_days(db, user).size } else { none }
 }
 
 fn waiting_days(db: State, user: User) -> List<Referral> {

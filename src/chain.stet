@@ -1,28 +1,51 @@
-// Everyone's boss and signing limit.
+// Everyone's boss, signing limit and stand-in.
 import calls { Edit }
 import server/backend { Staff, Tx, User }
 import ../share/money { Amount }
 import ./account { name_of }
+import ./names { accounts_of }
 import ./notices
-import ./routing { chain_above, Position, position_of }
+import ./routing { chain_above, is_stand_in, Position, position_of }
 import ./state { State }
 
-// The part of someone's position that finance edits.
+// The parts of someone's position that finance edits.
 pub data Authority { boss_id: Text?, limit: Amount? }
+pub data Cover { stand_in_id: Text? }
 
-pub data Member { key id: Text, name: Text, authority: Authority, has_left: Bool }
+pub data StandIn { name: Text, has_left: Bool }
 
-fn member(db: State, id: Str) -> Member {
-  Position { boss_id, limit, has_left, .. } = position_of(db.positions, id)
-  Member { id, name: name_of(db, id), authority: Authority { boss_id, limit }, has_left }
+pub data Member {
+  key id: Text,
+  name: Text,
+  authority: Authority,
+  has_left: Bool,
+  cover: Cover,
+  stand_in: StandIn?,
 }
 
-// Someone who has left is listed only while they're somebody's boss, or have a pending day.
+fn member(db: State, id: Str) -> Member {
+  Position { boss_id, limit, has_left, stand_in_id } = position_of(db.positions, id)
+  stand_in = stand_in_id.map(it => StandIn {
+    name: name_of(db, it),
+    has_left: position_of(db.positions, it).has_left,
+  })
+
+  Member { id, name: name_of(db, id), authority: Authority { boss_id, limit }, has_left, cover: Cover { stand_in_id }, stand_in }
+}
+
+// Someone who has left is listed only while they're somebody's boss, have a pending day, or are or
+// have a stand-in.
 export query everyone(_: Staff, db: State) -> List<Member> {
   bosses = Set.of(db.positions.all().values().filter_map(position => position.boss_id))
   members = db.names.all().keys().map(id => member(db, id))
   members
-    .filter(it => not it.has_left or bosses.has(it.id) or db.pending_count(it.id) > 0)
+    .filter(it => {
+      not it.has_left
+        or bosses.has(it.id)
+        or db.pending_count(it.id) > 0
+        or it.stand_in is not none
+        or is_stand_in(db.positions, it.id)
+    })
     .sorted_by(it => it.name[..])
 }
 
@@ -58,7 +81,37 @@ export mutation set_authority(
   Authority { boss_id, limit }
 }
 
-// Exceptions pass over a manager who can't sign in.
+// Names, changes or removes a manager's stand-in.
+export mutation set_stand_in(
+  staff: Staff,
+  edit db: State,
+  edit tx: Tx,
+  id: Text,
+  change: Edit<Cover>,
+) -> Cover {
+  if not db.names.has(id) { fail calls.not_found("That person has no account.") }
+  saved = position_of(db.positions, id)
+  Cover { stand_in_id } = change.over(Cover { stand_in_id: saved.stand_in_id })
+  if stand_in_id is some(named) and why_not_stand_in(db, id, named) is some(reason) {
+    fail calls.invalid(reason, field: "stand_in_id")
+  }
+
+  set_position(staff, edit db, edit tx, id, Position { ..saved, stand_in_id })
+  Cover { stand_in_id }
+}
+
+fn why_not_stand_in(db: State, manager_id: Str, id: Str) -> Text? {
+  if position_of(db.positions, manager_id).limit is none {
+    return "{name_of(db, manager_id)} has no signing limit, so can't have a stand-in."
+  }
+
+  if not db.names.has(id) { return "Choose a stand-in from the list." }
+  if accounts_of(db.names, manager_id).has(id) { return "Nobody can be their own stand-in." }
+  if position_of(db.positions, id).has_left { return "{name_of(db, id)} has left." }
+  none
+}
+
+// Exceptions pass over a manager or a stand-in who can't sign in.
 pub fn set_has_left(staff: Staff, edit db: State, edit tx: Tx, id: Str, has_left: Bool) {
   position = Position { ..position_of(db.positions, id), has_left }
   set_position(staff, edit db, edit tx, id, position)

@@ -6,7 +6,7 @@ import ../share/money { Amount }
 import ../share/trip { Expense }
 import ./account { signed_in }
 import ./approvals { Exception }
-import ./chain { Authority }
+import ./chain { Authority, Cover }
 import ./expenses { Entry }
 import ./people { invited }
 import ./rates
@@ -50,6 +50,12 @@ pub fn Person.place(self, other: Person, boss_id: Text? = none, limit: Amount? =
   saved = @client.send(Server.chain.everyone()).first_where(it => it.id == other.id)?.authority
   change = Edit.of(saved else panic("they aren't listed"), Authority { boss_id, limit })
   _ = @client.send(Server.chain.set_authority(other.id, change))
+}
+
+pub fn Person.set_stand_in(self, manager: Person, stand_in_id: Text?) {
+  saved = @client.send(Server.chain.everyone()).first_where(it => it.id == manager.id)?.cover
+  change = Edit.of(saved else panic("they aren't listed"), Cover { stand_in_id })
+  _ = @client.send(Server.chain.set_stand_in(manager.id, change))
 }
 
 // Adds a daily rate from that day of February, with the usual deductions.

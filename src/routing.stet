@@ -12,7 +12,15 @@ pub data Position {
   stand_in_id: Text? = none,
 }
 
-pub type Positions = store.Table<Text, Position>  // by user id
+pub type Positions = store.Table<Text, Position, store.InMemory, PositionIndexes>  // by user id
+
+pub data PositionIndexes { stand_in: store.Index<Text> }
+
+pub PositionIndexes is store.Indexes<Text, Position> {
+  fn add_keys(edit self, _id: Text, position: Position) {
+    if position.stand_in_id is some(id) { @stand_in.add(id) }
+  }
+}
 
 pub data Superior { id: Text, position: Position }
 
@@ -26,6 +34,10 @@ pub type Obstacle =
   | has_stand_in
 
 pub fn position_of(positions: Positions, id: Str) -> Position { positions.get(id) else Position {} }
+
+pub fn is_stand_in(positions: Positions, id: Str) -> Bool {
+  positions.count_by(it => it.stand_in, id) > 0
+}
 
 // Returns this person's boss, then that boss's boss, and so on to the top. Bosses who form a circle
 // are each listed once, which is how a circle is found and refused.

@@ -1,0 +1,190 @@
+// Scenes in which a colleague stands in for a manager who is away.
+import calls { Edit, Seen }
+import tasks
+import server/scenarios { checkpoint, kill, start, wait }
+import ../share/money { Totals }
+import ./approvals { deciding }
+import ./chain { Cover }
+import ./company { Company, hire, Person, usual_company }
+import ./main { play }
+import ./people
+import ./receipts
+import ./report { hotel, taxi }
+import ./trips { travelling_company, trip_claim }
+
+with scenarios
+
+fn first_cover(stand_in_id: Str) -> Edit<Cover> {
+  Edit.of(Cover { stand_in_id: none }, Cover { stand_in_id })
+}
+
+// Returns the days of the month that wait for each of these people.
+fn waiting_for(readers: [Person]) -> List<List<Int>> {
+  readers.map(reader => reader.inbox().map(it => Int(it.day.date.day)))
+}
+
+test "a waiting day moves to a stand-in, who is mailed and decides it in her own name" {
+  play(() => {
+    (Company { ann, bo, fay, .. }, di) = (usual_company(), hire("di"))
+    id = ann.claim_for(2, [taxi(250)])
+    wait(6m)
+    (bos, since) = (bo.inbox()[0], checkpoint())
+    expect di.client.send(Server.approvals.waiting_count()) is none
+    fay.set_stand_in(bo, di.id)
+    expect waiting_for([bo, di]) == [[], [2]]
+
+    kill()
+    start([])
+    wait(6m)
+    expect waiting_for([bo, di]) == [[], [2]]
+    expect di.client.send(Server.approvals.waiting_count()) == 1
+    expect ["bo", "di"].map(name => since.outgoing_calls("MAIL {name}@example.com").size) == [0, 1]
+
+    expect bo.client.send(deciding(bos, 250)) fails e
+      and e.message.contains("isn't waiting for you")
+    expect bo.client.send(Server.approvals.accept_rest(Seen.of(bos.which))) fails e
+      and e.kind is :not_found
+    di.client.send(deciding(di.inbox()[0], 220, "Take the train"))
+    opened = ann.open(id)
+    expect opened.summary.totals == Totals { claimed: 250, approved: 220, refused: 30 }
+    expect opened.days[0].lines[0].decision?.manager == "di"
+  })
+}
+
+test "a stand-in is mailed about a new day, and the manager only once they're back" {
+  play(() => {
+    (Company { ann, bo, fay, .. }, di) = (usual_company(), hire("di"))
+    fay.set_stand_in(bo, di.id)
+    since = checkpoint()
+    _ = ann.claim_for(2, [taxi(250)])
+    for expected in [[0, 1], [1, 1]] {
+      wait(6m)
+      expect ["bo", "di"].map(name => since.outgoing_calls("MAIL {name}@example.com").size)
+        == expected
+      fay.set_stand_in(bo, none)
+    }
+  })
+}
+
+test "a stand-in sees only the days within their manager's limit, whatever their own" {
+  play(() => {
+    (Company { ann, bo, cy, fay }, di) = (travelling_company(), hire("di"))
+    fay.set_stand_in(bo, di.id)
+    fay.place(di, limit: each(none, some(100), some(5_000)))
+    id = trip_claim(ann, [(2, taxi(300)), (3, taxi(300.01)), (4, taxi(20))])
+    expect waiting_for([bo, di, cy]) == [[], [2], [3]]
+    expect di.open(id) fails e and e.kind is :not_found
+    expect di.client.send(deciding(cy.inbox()[0], 300)) fails e and e.kind is :not_found
+    di.client.send(deciding(di.inbox()[0], 300))
+  })
+}
+
+test "a stand-in can read a receipt only while its day is theirs" {
+  play(() => {
+    (Company { ann, bo, fay, .. }, di) = (travelling_company(), hire("di"))
+    id = trip_claim(ann, [(2, hotel(250, 1))])
+    address = "/receipts/{id}/{bo.inbox()[0].day.lines[0].id}"
+    fay.set_stand_in(bo, di.id)
+    expect [bo, di].map(it => it.client.get(address).status()) == [404, 200]
+    fay.set_stand_in(bo, none)
+    expect [bo, di].map(it => it.client.get(address).status()) == [200, 404]
+  })
+}
+
+test "the rest of a day goes back to the manager, and the stand-in's decision stands" {
+  play(() => {
+    (Company { ann, bo, fay, .. }, di) = (usual_company(), hire("di"))
+    fay.set_stand_in(bo, di.id)
+    id = ann.claim_for(2, [taxi(150), taxi(100)])
+    shown = di.inbox()[0]
+    di.client.send(deciding(shown, 150))
+    fay.set_stand_in(bo, none)
+
+    expect waiting_for([bo, di]) == [[2], []]
+    expect di.client.send(
+      Server.approvals.decide(Seen.of(shown.which), shown.day.lines[1].id, 100, "")
+    ) fails e and e.kind is :not_found
+    expect ann.open(id).summary.totals == Totals { claimed: 250, approved: 150, pending: 100 }
+    expect di.client.send(Server.approvals.decided()).map(it => it.which) == [shown.which]
+    expect di.client.send(Server.approvals.waiting_count()) == 0
+  })
+}
+
+test "only finance names a stand-in, who is another current colleague, and only for a manager" {
+  play(() => {
+    (Company { ann, bo, fay, .. }, di, ed) = (usual_company(), hire("di"), hire("ed"))
+    fay.client.send(Server.people.set_disabled(ed.id, true))
+    _ = ann.claim_for(2, [taxi(250)])
+    before = fay.client.send(Server.chain.everyone())
+
+    expect bo.client.send(Server.chain.set_stand_in(bo.id, first_cover(di.id))) fails e
+      and e.kind is :forbidden
+    expect fay.set_stand_in(bo, bo.id) fails e and e.message == "Nobody can be their own stand-in."
+    expect fay.set_stand_in(bo, ed.id) fails e and e.message == "ed has left."
+    expect fay.set_stand_in(bo, "nobody") fails e
+      and e.message == "Choose a stand-in from the list."
+    expect fay.set_stand_in(ann, di.id) fails e and e.message.contains("ann has no signing limit")
+    expect fay.client.send(Server.chain.everyone()) == before and waiting_for([bo]) == [[2]]
+  })
+}
+
+test "a manager's second account can't stand in for them" {
+  play(() => {
+    company = usual_company()
+    var bo = company.bo
+    second = bo.second_account(:employee)
+    expect company.fay.set_stand_in(bo, second.id) fails e and e.message.contains("their own")
+  })
+}
+
+test "a stand-in stays named while their manager has no limit or has left, and takes nothing" {
+  play(() => {
+    (Company { ann, bo, cy, fay }, di) = (usual_company(), hire("di"))
+    fay.set_stand_in(bo, di.id)
+    _ = ann.claim_for(2, [taxi(250)])
+    if each(true, false) {
+      fay.place(bo, boss_id: cy.id)
+    } else {
+      fay.client.send(Server.people.set_disabled(bo.id, true))
+    }
+
+    expect waiting_for([di, cy]) == [[], [2]]
+    fay.place(bo, boss_id: cy.id, limit: 300)
+    fay.client.send(Server.people.set_disabled(bo.id, false))
+    expect waiting_for([di, cy]) == [[2], []]
+  })
+}
+
+test "of two officers who name a stand-in at once, one is told of the other's choice" {
+  play(() => {
+    Company { ann, bo, cy, fay } = usual_company()
+    (officers, chosen) = ([fay, hire("gil", :finance)], [ann.id, cy.id])
+    worked = simulate(only: [], () => tasks.map_index(2, i => {
+      officers[i].client.post_call(Server.chain.set_stand_in(bo.id, first_cover(chosen[i])))
+          .status()
+        == 200
+    }))
+
+    expect worked[0] != worked[1]
+    expect ann.client.send(Server.chain.above_me())[0].cover.stand_in_id
+      == chosen[if worked[0] { 0 } else { 1 }]
+  })
+}
+
+test "if a stand-in is named just as both decide, the day is decided once or waits for her" {
+  play(() => {
+    (Company { ann, bo, fay, .. }, di) = (usual_company(), hire("di"))
+    id = ann.claim_for(2, [taxi(250)])
+    shown = bo.inbox()[0]
+    replies = simulate(only: [], () => tasks.map_index(3, i => match i {
+      0 => fay.client.post_call(Server.chain.set_stand_in(bo.id, first_cover(di.id))).status()
+      1 => bo.client.post_call(deciding(shown, 100)).status()
+      else => di.client.post_call(deciding(shown, 200)).status()
+    }))
+
+    outcome = (replies, ann.open(id).summary.totals.approved, di.inbox().size)
+    expect outcome == ([200, 200, 404], 100, 0)
+      or outcome == ([200, 404, 200], 200, 0)
+      or outcome == ([200, 404, 404], 0, 1)
+  })
+}
