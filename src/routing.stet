@@ -179,20 +179,6 @@ spec fn is_covered(
     and positions.row(id)?.stand_in_id is none
 }
 
-// Returns the manager whose limit this day is signed under, or none if nobody up the chain can.
-pub fn signing_manager(
-  names: Names,
-  positions: Positions,
-  claimant_id: Str,
-  day: Day,
-  budgets: Budgets,
-) -> Superior? {
-  chain_above(positions, claimant_id).first_where(superior => {
-    obstacle(names, superior, claimant_id, day, budgets) is none
-      and stand_in_obstacle(names, positions, superior, claimant_id, day) is none
-  })
-}
-
 // Returns the id of the one person who may decide this day, or none if nobody can.
 pub fn approver(
   names: Names,
@@ -241,7 +227,11 @@ pub fn approver(
     }
   }
 
-  manager = try signing_manager(names, positions, claimant_id, day, budgets)
+  manager = try chain_above(positions, claimant_id).first_where(superior => {
+    obstacle(names, superior, claimant_id, day, budgets) is none
+      and stand_in_obstacle(names, positions, superior, claimant_id, day) is none
+  })
+
   manager.position.stand_in_id else manager.id
 }
 

@@ -7,7 +7,7 @@ import ../share/status { Status }
 import ../share/trip { Expense, Trip }
 import ./account { name_of }
 import ./report { Budgets, Day, Line, Report }
-import ./routing { approver, chain_above, obstacle, Obstacle }
+import ./routing { approver, chain_above, obstacle, Obstacle, stand_in_obstacle }
 import ./state { State }
 
 pub data ShownPayment { officer: Text, started_at: Moment }
@@ -40,10 +40,11 @@ pub data ShownLine {
   decision: ShownDecision?,
 }
 
-pub data Skip { name: Text, obstacle: Obstacle }
+// `name` is the manager's, even if the obstacle is their stand-in's.
+pub data Skip { name: Text, obstacle: Obstacle, is_stand_in: Bool = false }
 
-// The name of the manager who is to decide a day, and the people below them who were passed over.
-pub data Route { approver: Text?, skipped: List<Skip> }
+// The name of whoever is to decide a day, and the people below them who were passed over.
+pub data Route { approver: Text?, standing_in_for: Text?, skipped: List<Skip> }
 
 pub data ShownDay {
   key date: Date,
@@ -145,14 +146,20 @@ fn ShownLine.new(db: State, line: Line, budgets: Budgets) -> ShownLine {
 }
 
 fn Route.new(db: State, owner_id: Str, day: Day, budgets: Budgets) -> Route {
-  var skipped = List<Skip>()
+  approver_id = approver(db.names, db.positions, owner_id, day, budgets)
+  var skipped = List<Skip>(), standing_in_for: Text? = none
   for superior in chain_above(db.positions, owner_id) {
-    reason = obstacle(db.names, superior, owner_id, day, budgets) else break
-    skipped.push(Skip { name: name_of(db, superior.id), obstacle: reason })
+    name = name_of(db, superior.id)
+    if obstacle(db.names, superior, owner_id, day, budgets) is some(reason) {
+      // Someone whose own limit is too low may still get the day, by standing in for their boss.
+      if superior.id != approver_id { skipped.push(Skip { name, obstacle: reason }) }
+    } else if stand_in_obstacle(db.names, db.positions, superior, owner_id, day) is some(reason) {
+      skipped.push(Skip { name, obstacle: reason, is_stand_in: true })
+    } else {
+      if superior.position.stand_in_id is not none { standing_in_for = name }
+      break
+    }
   }
 
-  Route {
-    approver: approver(db.names, db.positions, owner_id, day, budgets).map(id => name_of(db, id)),
-    skipped,
-  }
+  Route { approver: approver_id.map(id => name_of(db, id)), standing_in_for, skipped }
 }

@@ -1,7 +1,8 @@
 // Scenes in which a colleague stands in for a manager who is away.
 import calls { Edit, Seen }
 import tasks
-import server/scenarios { checkpoint, kill, start, wait }
+import test_tabs { css }
+import server/scenarios { becomes_true, checkpoint, kill, start, wait }
 import ../share/money { Totals }
 import ./approvals { deciding }
 import ./chain { Cover }
@@ -9,7 +10,7 @@ import ./company { Company, hire, Person, usual_company }
 import ./main { play }
 import ./people
 import ./receipts
-import ./report { hotel, taxi }
+import ./report { dinner, hotel, taxi }
 import ./trips { travelling_company, trip_claim }
 
 with scenarios
@@ -186,5 +187,104 @@ test "if a stand-in is named just as both decide, the day is decided once or wai
     expect outcome == ([200, 200, 404], 100, 0)
       or outcome == ([200, 404, 200], 200, 0)
       or outcome == ([200, 404, 404], 0, 1)
+  })
+}
+
+// ## What a day says
+
+fn route_note(reader: Person, id: Str) -> List<Text> {
+  reader.client.open_tab("/reports/{id}").texts(css(".route"))
+}
+
+test "a day leaves its manager's open screen, and everyone is told who stands in" with test_tabs {
+  play(() => {
+    (Company { ann, bo, fay, .. }, di) = (usual_company(), hire("di"))
+    id = ann.claim_for(2, [taxi(250)])
+    bos = bo.client.open_tab("/approvals")
+    expect bos.is_visible("Accept Taxi")
+    fay.set_stand_in(bo, di.id)
+    expect becomes_true(15s, () => bos.is_visible("Nothing is waiting for you."))
+    for reader in [ann, fay] {
+      expect route_note(reader, id) == ["Waiting for di, standing in for bo."]
+    }
+
+    expect route_note(ann, ann.draft(3, [taxi(250)]))
+      == ["This day will go to di, standing in for bo."]
+
+    dis = di.client.open_tab("/")
+    dis.click(css("nav a[href='/approvals']"))
+    expect dis.texts(css(".count, .route")) == ["1", "You're standing in for bo."]
+    dis.click("Reduce Taxi")
+    dis.type("Amount to approve", "220")
+    dis.type("Reason", "Take the train")
+    dis.click("Save decision")
+    anns = ann.client.open_tab("/reports/{id}")
+    expect anns.texts(css(".stats dd")) == ["$250.00", "$220.00", "$30.00", "$0.00"]
+    expect anns.texts(css(".decision, .route"))
+      == ["di refused $30.00 on Mar 1, 2027: Take the train"]
+  })
+}
+
+test "a day goes on up if its stand-in leaves, or has a stand-in too" with test_tabs {
+  play(() => {
+    (Company { ann, bo, cy, fay }, di, ed) = (usual_company(), hire("di"), hire("ed"))
+    fay.set_stand_in(bo, di.id)
+    id = ann.claim_for(2, [taxi(250)])
+    (has_left, since) = (each(true, false), checkpoint())
+    if has_left {
+      fay.client.send(Server.people.set_disabled(di.id, true))
+    } else {
+      fay.place(di, limit: 100)
+      fay.set_stand_in(di, ed.id)
+      expect di.inbox().is_empty()
+    }
+
+    why = if has_left { "bo's stand-in has left." } else { "bo's stand-in has a stand-in too." }
+    expect waiting_for([bo, ed, cy]) == [[], [], [2]]
+    expect route_note(ann, id) == ["Waiting for cy. {why}"]
+    expect cy.client.open_tab("/approvals").texts(css(".route")) == ["Skipped: {why}"]
+    wait(6m)
+    expect since.outgoing_calls("MAIL cy@example.com").size == 1
+  })
+}
+
+test "a day says if its stand-in is the claimant, or shared a meal" with test_tabs {
+  play(() => {
+    (Company { ann, bo, fay, .. }, di) = (usual_company(), hire("di"))
+    id = ann.claim_for(2, [dinner(250, [di.id])])
+    fay.set_stand_in(bo, di.id)
+    expect route_note(ann, id) == ["Waiting for cy. bo's stand-in shared a meal."]
+    fay.set_stand_in(bo, ann.id)
+    expect route_note(ann, id) == ["Waiting for cy. bo's stand-in can't decide their own claim."]
+  })
+}
+
+test "a day needs an approver if the last stand-in leaves, until she's removed" with test_tabs {
+  play(() => {
+    (Company { ann, cy, fay, .. }, di) = (usual_company(), hire("di"))
+    fay.set_stand_in(cy, di.id)
+    id = ann.claim_for(2, [taxi(400)])
+    expect di.client.open_tab("/approvals").texts(css(".route"))
+      == ["You're standing in for cy. Skipped: bo only signs up to $300.00."]
+
+    fay.client.send(Server.people.set_disabled(di.id, true))
+    tab = ann.client.open_tab("/reports/{id}")
+    expect tab.is_visible("Needs an approver") and cy.inbox().is_empty()
+    expect tab.has_text(
+      css(".route"),
+      "or a stand-in. bo only signs up to $300.00. cy's stand-in has left.",
+    )
+
+    fay.set_stand_in(cy, none)
+    expect route_note(ann, id) == ["Waiting for cy. bo only signs up to $300.00."]
+  })
+}
+
+test "a manager who stands in for their boss isn't said to be skipped" with test_tabs {
+  play(() => {
+    Company { ann, bo, cy, fay } = usual_company()
+    fay.set_stand_in(cy, bo.id)
+    expect route_note(ann, ann.claim_for(2, [taxi(400)])) == ["Waiting for bo, standing in for cy."]
+    expect route_note(ann, ann.claim_for(3, [taxi(250)])) == ["Waiting for bo."]
   })
 }

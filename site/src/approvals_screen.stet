@@ -18,7 +18,7 @@ view ApprovalsScreen(edit show: Pile = :waiting) at "/approvals" in Shell {
   <hgroup>
     <h1>"Approvals"</h1>
     <p>
-      "Days with expenses that need a manager, for which you're the nearest manager who can sign."
+      "Days with expenses that need a manager, for which you're the nearest manager who can sign, or their stand-in."
     </p>
   </hgroup>
   <tabs.Tabs

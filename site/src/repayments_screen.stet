@@ -33,7 +33,7 @@ view RepaymentsScreen(edit with_repaid: Bool = false) at "/repayments" in Shell 
     <p class="alert danger">
       <span>
         "{@stuck.with_noun("report has", "reports have")} a day that no manager can decide. "
-        <a href="/chain">"Change a boss or a limit."</a>
+        <a href="/chain">"Change a boss, a limit or a stand-in."</a>
       </span>
     </p>
   }
