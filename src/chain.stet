@@ -30,7 +30,14 @@ fn member(db: State, id: Str) -> Member {
     has_left: position_of(db.positions, it).has_left,
   })
 
-  Member { id, name: name_of(db, id), authority: Authority { boss_id, limit }, has_left, cover: Cover { stand_in_id }, stand_in }
+  Member {
+    id,
+    name: name_of(db, id),
+    authority: Authority { boss_id, limit },
+    has_left,
+    cover: Cover { stand_in_id },
+    stand_in,
+  }
 }
 
 // Someone who has left is listed only while they're somebody's boss, have a pending day, or are or

@@ -80,3 +80,47 @@ test "finance gives a boss to someone who left with a day that nobody can decide
     expect fay.client.send(Server.chain.everyone()).all(it => it.id != di.id)
   })
 }
+
+test "finance names, changes and removes a stand-in, and the chain shows who it is" with test_tabs {
+  play(() => {
+    (Company { ann, bo, fay, .. }, di, ed) = (usual_company(), hire("di"), hire("ed"))
+    _ = ann.claim_for(2, [dinner(250)])
+    tab = fay.client.open_tab("/chain?person={bo.id}")
+    tab.type("Stand-in", "di")
+    tab.click("Save stand-in")
+    expect tab.texts(css(".stand-ins li")) == ["di stands in for bo"]
+    expect [bo, di, ed].map(it => it.inbox().size) == [0, 1, 0]
+    expect ann.client.open_tab("/").texts(css(".signers small"))
+      == ["Signs up to $300.00", "Stand-in: di", "Signs up to $1,000.00"]
+
+    tab.visit("/chain?person={di.id}")
+    expect not tab.is_visible("Save stand-in")
+
+    tab.click(css(".stand-ins a"))
+    tab.type("Stand-in", "ed")
+    tab.click("Save stand-in")
+    expect [bo, di, ed].map(it => it.inbox().size) == [0, 0, 1]
+
+    tab.click("Remove stand-in")
+    expect not tab.is_visible("Stand-ins") and tab.value("Stand-in") == ""
+    expect [bo, di, ed].map(it => it.inbox().size) == [1, 0, 0]
+  })
+}
+
+test "a stand-in who has left is pointed out, and can be removed after the limit" with test_tabs {
+  play(() => {
+    (Company { ann, bo, cy, fay }, di) = (usual_company(), hire("di"))
+    fay.set_stand_in(bo, di.id)
+    fay.client.send(Server.people.set_disabled(di.id, true))
+    fay.place(bo, boss_id: cy.id)
+    tab = fay.client.open_tab("/chain?person={bo.id}")
+    expect tab.texts(css(".stand-ins li")) == ["di stands in for bo, but has left"]
+    expect tab.value("Stand-in") == "di"
+    expect ann.client.open_tab("/").is_visible("Stand-in: di, who has left")
+    expect tab.is_visible("No days go to bo, so none go to their stand-in.")
+
+    tab.click("Remove stand-in")
+    expect fay.client.send(Server.chain.everyone()).all(it => it.id != di.id)
+    expect not tab.is_visible("Save stand-in")
+  })
+}
