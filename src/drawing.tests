@@ -8,7 +8,7 @@ import ./model { Action, Claim, DraftEdit, Item, Model, Sort, Who }
 
 pub data Step { actor: Who, action: Action }
 
-const steps_per_run = 140
+const steps_per_run = 150
 const officers: List<Who> = [:fay, :gil]
 
 // There are few of each, so a day often comes to just its allowance, a cap or a limit, or a cent
@@ -64,6 +64,7 @@ table Kind | in_draft: Int | if_pending: Int | if_decided: Int | if_being_paid: 
   cancel_payment | 0  | 1  | 1  | 4 | 2
   repay          | 1  | 3  | 3  | 8 | 4
   place          | 0  | 8  | 0  | 0 | 0
+  set_stand_in   | 0  | 7  | 0  | 0 | 1
   set_left       | 0  | 3  | 1  | 1 | 1
   add_rates      | 1  | 3  | 0  | 1 | 0
   remove_rates   | 1  | 1  | 0  | 1 | 0
@@ -119,6 +120,13 @@ fn propose(edit rng: Rng, model: Model, kind: Kind) -> Step? {
       boss = if rng.chance(0.5) { model.posts[who].boss } else { pick(edit rng, bosses) }
       :place(who, boss, pick(edit rng, limits))
     }
+    :set_stand_in => {
+      managers =
+        model.claims.flat_map(it => it.days().flat_map(date => model.managers_for(it, date)))
+      who = pick(edit rng, Who.all + managers + managers)
+      is_removed = rng.chance(if model.posts[who].stand_in is none { 0.05 } else { 0.6 })
+      :set_stand_in(who, if is_removed { none } else { pick(edit rng, Who.all) })
+    }
     :set_left => :set_left(pick(edit rng, [Who.bo, :cy]), rng.chance(0.5))
     :add_rates => {
       daily = pick(edit rng, daily_rates)
@@ -155,7 +163,11 @@ fn propose_for_report(edit rng: Rng, model: Model, kind: Kind) -> Step? {
     :repay => Step { actor: pick(edit rng, payers), action: :repay(at) }
     :decide | :accept_rest => {
       item = try rng.choice(report.items.values())
-      actor = model.signer(report, item.day) else pick(edit rng, Who.all)
+
+      // A manager who is away sometimes tries anyway.
+      nearest = model.managers_for(report, item.day).first()
+      likely = if rng.chance(0.3) { nearest } else { model.signer(report, item.day) }
+      actor = likely else pick(edit rng, Who.all)
       if kind is :accept_rest { return Step { actor, action: :accept_rest(at, item.day) } }
       amounts: List<Amount> = [0, 33.33, item.cost - 0.01, item.cost, item.cost + 0.01]
       reason = if rng.chance(0.7) { Text("Too much for {item.label}") } else { "" }
@@ -220,6 +232,13 @@ type Milestone =
   | night_shared_in_a_report
   | trip_ended_before_check_out
   | started_despite_a_lower_cap
+  | stood_in_above_own_limit
+  | decided_while_away
+  | moved_back_from_a_stand_in
+  | stand_in_has_left
+  | stand_in_is_away
+  | stand_in_is_claimant
+  | stand_in_shared_a_meal
 
 fn has_reached(milestone: Milestone, before: Model, step: Step, after: Model) -> Bool {
   is_allowed = before.allows(step.actor, step.action)
@@ -282,8 +301,36 @@ fn has_reached(milestone: Milestone, before: Model, step: Step, after: Model) ->
     (:started_despite_a_lower_cap, :start_payment(at)) => {
       is_allowed and not before.cap_warnings(before.claims[at]).is_empty()
     }
+    (:stood_in_above_own_limit, :decide(at, item, _, _)) => {
+      is_allowed
+        and not before.managers_for(before.claims[at], item.day).has(step.actor)
+        and (before.posts[step.actor].limit else 0) < item.cost
+    }
+    (:decided_while_away, :decide(at, item, _, _)) => {
+      before.posts[step.actor].stand_in is not none
+        and before.managers_for(before.claims[at], item.day).first() == step.actor
+    }
+    (:moved_back_from_a_stand_in, :set_stand_in(who, none)) => before.claims.any(it => {
+      it.days().any(day => not before.waits_for(who, it, day) and after.waits_for(who, it, day))
+    })
+    (_, :set_stand_in(_, _) | :set_left(_, _)) if is_allowed => after.claims.any(it => {
+      it.days().any(day => skips_stand_in(milestone, after, it, day))
+    })
     (_, :submit(at)) if is_allowed =>
       after.claims[at].items.any((_, item) => is_example(milestone, after, after.claims[at], item))
+    else => false
+  }
+}
+
+// Whether this day passes over its nearest manager's stand-in for that reason.
+fn skips_stand_in(milestone: Milestone, model: Model, report: Claim, day: Int) -> Bool {
+  manager = model.managers_for(report, day).first() else return false
+  stand_in = model.posts[manager].stand_in else return false
+  match milestone {
+    :stand_in_has_left => model.posts[stand_in].has_left
+    :stand_in_is_away => model.posts[stand_in].stand_in is not none
+    :stand_in_is_claimant => stand_in == report.owner
+    :stand_in_shared_a_meal => report.items_on(day).any(it => it.guests.has(stand_in))
     else => false
   }
 }

@@ -49,6 +49,7 @@ pub type Action =
   | cancel_payment(report: Size)
   | repay(report: Size)
   | place(who: Who, boss: Who?, limit: Amount?)
+  | set_stand_in(who: Who, stand_in: Who?)
   | set_left(who: Who, has_left: Bool)
   | add_rates(starts: Int, rates: Rates)
   | remove_rates(starts: Int, rates: Rates)
@@ -64,7 +65,12 @@ pub data Claim {
   is_repaid: Bool = false,
 }
 
-pub data Post { boss: Who? = none, limit: Amount? = none, has_left: Bool = false }
+pub data Post {
+  boss: Who? = none,
+  limit: Amount? = none,
+  has_left: Bool = false,
+  stand_in: Who? = none,
+}
 
 pub data Model {
   posts: Map<Who, Post> = Map.of(Who.all, who => (who, Post {})),
@@ -188,16 +194,35 @@ pub fn Model.is_pending(self, report: Claim, day: Int) -> Bool {
   @totals(report, report.items_on(day)).pending > 0
 }
 
-// Returns none if nothing is pending on that day, or nobody can sign for it.
-pub fn Model.signer(self, report: Claim, day: Int) -> Who? {
-  if not @is_pending(report, day) { return none }
+// Gives the managers whom a pending day could go to if nobody were away, with the nearest first.
+pub fn Model.managers_for(self, report: Claim, day: Int) -> List<Who> {
+  if not @is_pending(report, day) { return [] }
   sent = report.items_on(day).filter(it => not @passes(report, it))
-  @above(report.owner).first_where(who => {
+  @above(report.owner).filter(who => {
     @posts[who] is Post { limit: some(limit), has_left: false, .. }
       and limit >= sent.sum(it => it.cost)
       and not report.items_on(day).any(it => it.guests.has(who))
   })
 }
+
+// Gives who decides a day, and whom they stand in for, if anyone. Returns none if nothing is
+// pending on that day, or nobody can sign for it.
+pub fn Model.route(self, report: Claim, day: Int) -> (Who, Who?)? {
+  for manager in @managers_for(report, day) {
+    stand_in = @posts[manager].stand_in else return some((manager, none))
+    if stand_in == report.owner or report.items_on(day).any(it => it.guests.has(stand_in)) {
+      continue
+    }
+
+    if @posts[stand_in] is Post { has_left: false, stand_in: none, .. } {
+      return some((stand_in, some(manager)))
+    }
+  }
+
+  none
+}
+
+pub fn Model.signer(self, report: Claim, day: Int) -> Who? { @route(report, day).map(it => it.0) }
 
 fn Model.above(self, who: Who) -> List<Who> {
   boss = @posts[who].boss else return []
@@ -242,7 +267,14 @@ pub fn Model.allows(self, actor: Who, action: Action) -> Bool {
       @claims[at].may_be_paid_by(actor) and @status(@claims[at]) is :being_paid
     }
     :place(who, some(boss), _) => actor.is_finance() and boss != who and not @above(boss).has(who)
-    :place(_, none, _) | :set_left(_, _) | :remove_rates(_, _) => actor.is_finance()
+    :set_stand_in(who, some(stand_in)) => {
+      actor.is_finance()
+        and @posts[who].limit is not none
+        and stand_in != who
+        and not @posts[stand_in].has_left
+    }
+    :place(_, none, _) | :set_stand_in(_, none) | :set_left(_, _) | :remove_rates(_, _) =>
+      actor.is_finance()
     :add_rates(starts, _) => actor.is_finance() and not @rates.has(starts)
   }
 }
@@ -301,6 +333,7 @@ pub fn Model.apply(edit self, actor: Who, action: Action) {
     :cancel_payment(at) => @claims[at].being_paid_by = none
     :repay(at) => @claims[at] = Claim { ..@claims[at], being_paid_by: none, is_repaid: true }
     :place(who, boss, limit) => @posts[who] = Post { ..@posts[who], boss, limit }
+    :set_stand_in(who, stand_in) => @posts[who].stand_in = stand_in
     :set_left(who, has_left) => @posts[who].has_left = has_left
     :add_rates(starts, rates) => @rates[starts] = rates
     :remove_rates(starts, _) => _ = @rates.swap_remove(starts)

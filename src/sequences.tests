@@ -10,7 +10,7 @@ import ../share/money { Money }
 import ../share/trip { Expense, Nights }
 import ./account { signed_in }
 import ./approvals { Exception, SeenDay }
-import ./chain { Authority }
+import ./chain { Authority, Cover }
 import ./company { hire, Person }
 import ./drawing { drawn_steps, Step }
 import ./expenses { Entry }
@@ -158,6 +158,11 @@ fn Run.send(edit self, actor: Who, action: Action) {
       now = Authority { boss_id: boss.map(it => @people[it].id), limit }
       _ = client.send(Server.chain.set_authority(@people[who].id, Edit.of(was, now)))
     }
+    :set_stand_in(who, stand_in) => {
+      was = Cover { stand_in_id: @model.posts[who].stand_in.map(it => @people[it].id) }
+      now = Cover { stand_in_id: stand_in.map(it => @people[it].id) }
+      _ = client.send(Server.chain.set_stand_in(@people[who].id, Edit.of(was, now)))
+    }
     :set_left(who, has_left) => {
       client.send(Server.people.set_disabled(@people[who].id, has_left))
       if @model.posts[who].has_left and not has_left { @people[who].client = signed_in(who.name) }
@@ -239,16 +244,19 @@ fn Run.compare_repayments(edit self) {
   }
 }
 
-// Finance has to be able to reach everyone whose boss or limit can still matter.
+// Finance has to be able to reach everyone whose boss, limit or stand-in can still matter.
 fn Run.compare_chain(self) {
   needed = Who.all.filter(who => {
     not @model.posts[who].has_left
-      or @model.posts.any((_, post) => post.boss == who)
+      or @model.posts[who].stand_in is not none
+      or @model.posts.any((_, post) => post.boss == who or post.stand_in == who)
       or @model.claims.any(it => it.owner == who and @model.status(it) is :waiting | :stuck)
   })
 
   listed = @people[:fay].client.send(Server.chain.everyone()).filter(it => it.name != "Admin")
   expect listed.map(it => it.id) == needed.map(who => @people[who].id)
+  expect listed.map(it => it.stand_in?.name)
+    == needed.map(who => @model.posts[who].stand_in.map(it => Text(it.name)))
 }
 
 fn Run.compare_lists(edit self, who: Who) {
@@ -269,10 +277,11 @@ fn Run.compare_lists(edit self, who: Who) {
 
   expect last_decided == last_decided.sorted().reversed()
 
-  is_manager = model.posts[who].limit is not none
+  has_approvals = model.posts[who].limit is not none
+    or model.posts.any((_, post) => post.stand_in == who)
     or model.claims.any(report => report.items.any((_, it) => it.verdict?.manager == who))
   expect client.send(Server.approvals.waiting_count())
-    == if is_manager { some(inbox.size) } else { none }
+    == if has_approvals { some(inbox.size) } else { none }
 }
 
 fn Run.compare_summaries(edit self, listed: [Summary], belongs: fn(Claim) -> Bool) {
@@ -331,6 +340,7 @@ fn Run.compare_day(self, report: Claim, sent: ShownDay) {
   expect sent.spent_from_allowance == items.filter(it => it.sort is :meal).sum(it => it.cost)
   expect sent.totals == @model.totals(report, items)
   expect sent.route?.approver == @model.signer(report, day)?.name
+  expect sent.route?.standing_in_for == @model.route(report, day)?.1?.name
   expect sent.lines.size == items.size
   for item in items {
     line = sent.lines.first_where(it => it.id == @line_ids[item.label]) else panic("a line is lost")
