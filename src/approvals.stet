@@ -45,7 +45,8 @@ export query waiting(user: User, db: State) -> List<Exception> {
   waiting_days(db, user).map(referral => Exception(db, referral))
 }
 
-// This is none for someone who has no signing limit, isn't a stand-in and has never decided anything.
+// This is none for someone who has no signing limit, isn't a stand-in and has never decided
+// anything.
 export query waiting_count(user: User, db: State) -> Int? {
   has_approvals = db.positions.get(user.id)?.limit is not none
     or is_stand_in(db.positions, user.id)

@@ -9,7 +9,6 @@ import ./chain { Cover }
 import ./company { Company, hire, Person, usual_company }
 import ./main { play }
 import ./people
-import ./receipts
 import ./report { dinner, hotel, taxi }
 import ./trips { travelling_company, trip_claim }
 

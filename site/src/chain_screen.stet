@@ -66,8 +66,7 @@ view StandIns(members: List<Member>) {
 view AuthorityEditor(member: Member, members: List<Member>) {
   var draft = Draft.of(member.authority)
   var search = ""
-  live others =
-    members.filter(it => it.id != member.id).map(option_for)
+  live others = members.filter(it => it.id != member.id).map(option_for)
   live above = Server.chain.above(member.id)
 
   <div class="card stack">
@@ -109,7 +108,10 @@ view StandInEditor(member: Member, members: List<Member>) {
   live offered = members.filter(it => it.id != member.id and not it.has_left).map(option_for)
 
   fn remove() {
-    _ = await Server.chain.set_stand_in(member.id, Edit.of(member.cover, Cover { stand_in_id: none }))
+    _ = await Server.chain.set_stand_in(member.id, Edit.of(member.cover, Cover {
+      stand_in_id: none,
+    }))
+
     toasts.show("Removed", kind: :success)
   }
 

@@ -5,6 +5,7 @@ import ./format { dollars }
 
 pub view RouteNote(route: Route, is_draft: Bool, waits_for_reader: Bool) {
   lead = if waits_for_reader { lead_for_approver(route) } else { lead_for_others(route, is_draft) }
+
   if lead.is_empty() { return }
   <p class="route" class.stuck={route.approver is none}>
     <Icon name={icons.corner_right_up}/>
