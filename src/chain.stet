@@ -96,6 +96,19 @@ export mutation set_stand_in(
   id: Text,
   change: Edit<Cover>,
 ) -> Cover {
+  // Only this manager's stand-in changes, so every decision stands.
+  claim if succeeds {
+    position_of(db.positions, id)
+        == Position { ..position_of((old db).positions, id), stand_in_id: result.stand_in_id }
+      and db.positions.differs_only_at((old db).positions, id)
+      and identical(db.reports, (old db).reports)
+  }
+
+  // It's another colleague, who hasn't left.
+  claim if succeeds and result.stand_in_id is some(named) {
+    named != id and db.names.row(named) is not none and db.positions.row(named)?.has_left != true
+  }
+
   if not db.names.has(id) { fail calls.not_found("That person has no account.") }
   saved = position_of(db.positions, id)
   Cover { stand_in_id } = change.over(Cover { stand_in_id: saved.stand_in_id })

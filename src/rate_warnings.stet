@@ -39,6 +39,13 @@ pub fn warnings_for(user: User, periods: [Period], saved: Report) -> List<RateWa
     any warning in result { warning.pool is :fares }
   }
 
+  // Nobody is warned of an allowance that nothing uses.
+  claim every warning in result {
+    warning.pool is not :allowance or any day in saved.days {
+      day.date == warning.date and day.lines.any(line => line.expense.pool() is :allowance)
+    }
+  }
+
   if not access.is_finance(user) or not saved.is_outstanding() { return [] }
   saved.days.filter_map(day => allowance_warning(periods, day)) + cap_warnings(periods, saved)
 }

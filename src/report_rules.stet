@@ -151,6 +151,17 @@ pub fn ReportChange.is_decided_by_approver(self, names: Names, positions: Positi
   })
 }
 
+// So whichever mutation they call, a manager who has a stand-in decides nothing.
+pub proof fn away_manager_decides_nothing(
+  change: ReportChange,
+  names: Names,
+  positions: Positions,
+) {
+  require change.is_decided_by_approver(names, positions)
+  require positions.row(change.user_id)?.stand_in_id is not none
+  claim change.every_changed_decision((_, _, _, _) => false)
+}
+
 // Only finance records a repayment, once, and only when nothing in the report is pending.
 pub fn ReportChange.is_repaid_properly(self, is_finance: Bool) -> Bool {
   @was?.repaid_at == @now?.repaid_at
