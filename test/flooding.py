@@ -1,7 +1,7 @@
 #!/usr/bin/env python3
 """Has one employee save all that they can, and checks that their colleagues can still work."""
 from urllib.error import HTTPError
-from serving import RATES, date, hire, running_server, signed_in
+from serving import RATES, date, hire, name_stand_in, running_server, signed_in
 
 COLLEAGUES = 1_000
 
@@ -70,3 +70,10 @@ with running_server():
 
     claim(cy, 0, 1, [])
     assert bo.call("approvals/waiting")[-1]["employee"] == "cy"
+
+    # All of that moves to a stand-in at once.
+    days = [it["which"] for it in bo.call("approvals/waiting")]
+    di, di_id = hire(admin, "di")
+    name_stand_in(admin, bo_id, di_id)
+    assert [it["which"] for it in di.call("approvals/waiting")] == days
+    assert bo.call("approvals/waiting") == []

@@ -50,6 +50,11 @@ def hire(admin, name, boss_id=None, limit=None, role="employee"):
     return signed_in(name), their_id
 
 
+def name_stand_in(officer, manager_id, stand_in_id):
+    change = {"was": {"stand_in_id": None}, "now": {"stand_in_id": stand_in_id}}
+    officer.call("chain/set_stand_in", id=manager_id, change=change)
+
+
 @contextlib.contextmanager
 def running_server():
     with open(LOG, "a") as log:
