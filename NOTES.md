@@ -40,7 +40,6 @@ Each says what the app does today.
 - Nobody decides a day whose lines that need a manager total more than their limit, counting those
   that are already decided. For a day that they take as a stand-in, that's the limit of the manager
   whom they stand in for, whatever their own.
-- A manager who has a stand-in decides nothing, even as someone else's stand-in.
 - Those lines go together to the nearest manager up the chain whose limit covers them, skipping anyone
   who shared any of that day's meals, and anyone who has left. Only that manager can decide them,
   or only their stand-in if they have one. If the stand-in is the claimant, shared one of those meals,
@@ -51,6 +50,7 @@ Each says what the app does today.
 - Accounts with the same name count as one person in the three rules above, since someone whose address
   changes is invited again. Case, extra spaces and invisible characters don't make a name different.
 - A manager never approves more than a line claims, and gives a reason for approving less.
+- A manager who has a stand-in decides nothing, even as someone else's stand-in.
 - A decision is final.
 - Only its owner changes what a report claims, and only while it's a draft.
 - A report's days are its trip's dates, once each.
@@ -93,6 +93,7 @@ Each says what the app does today.
 - Only someone who has a limit can be given a stand-in, and they have one at most. It can be any
   colleague who hasn't left, even one who is only invited, but not the manager or an account with
   their name. Like a limit, a stand-in is set for one account. One person may stand in for several.
+- Chain lists who stands in for whom, and says if a stand-in has left.
 - A stand-in who leaves stays named until finance changes that, so the manager still decides nothing.
 - A day that a stand-in takes says "Waiting for Di, standing in for Bo", and tells Di whom she stands in
   for. She isn't listed as skipped on it, even if her own limit was too low. A day that she can't take

@@ -1,12 +1,12 @@
 # Per Diem
 
-A web app for travel expenses, written in Stet. Employees list what they spent on each day of a trip, and tick the meals that were provided. A hotel stay or a fare is approved at once if it has a receipt and is within its cap, and so are a day's other lines if they're within its allowance. The rest of a day goes to the nearest manager who can sign for it, who accepts or reduces each of those lines. The employee sees what will be repaid and why, and someone else in finance pays it. They start the payment, which holds the report, then send the money and mark it as repaid. NOTES.md has the rules.
+A web app for travel expenses, written in Stet. Employees list what they spent on each day of a trip, and tick the meals that were provided. A hotel stay or a fare is approved at once if it has a receipt and is within its cap, and so are a day's other lines if they're within its allowance. The rest of a day goes to the nearest manager who can sign for it, who accepts or reduces each of those lines. While a manager is away, finance can name a colleague to stand in for them. The employee sees what will be repaid and why, and someone else in finance pays it. They start the payment, which holds the report, then send the money and mark it as repaid. NOTES.md has the rules.
 
 ## Starting it
 
     ADMIN_EMAIL=you@example.com ADMIN_PASSWORD='a long password' stet run --watch
 
-That needs Node 22.15 or later. Open http://127.0.0.1:8081 and sign in. Set the rates and caps under Allowance, invite colleagues under People, and give them bosses and limits under Chain. People join only by invitation, and with no mail settings each invitation's link is printed. Any admin can demote or disable another.
+That needs Node 22.15 or later. Open http://127.0.0.1:8081 and sign in. Set the rates and caps under Allowance, invite colleagues under People, and give them bosses, limits and stand-ins under Chain. People join only by invitation, and with no mail settings each invitation's link is printed. Any admin can demote or disable another.
 
 ## What's proved
 
@@ -20,11 +20,16 @@ About the sums (src/report.stet, src/shown.stet, src/reports.stet, share/allowan
 - In a report that's sent to the page, the lines add up to their day and the days to the total, in each of those columns.
 
 About the chain (src/routing.stet):
-- A day's approver is the nearest person up the chain whose limit covers all of the day's lines that need a manager, decided or not, who isn't marked as having left, and who isn't the claimant or listed at one of its meals. There's none only if nobody qualifies. That disabling someone marks them is only tested.
+- A day goes to the nearest person up the chain whose limit covers all of the day's lines that need a manager, decided or not, who isn't marked as having left, and who isn't the claimant or listed at one of its meals. That disabling someone marks them is only tested.
+- If that manager has a stand-in, the stand-in is its approver instead. It goes on up the chain if they're the claimant, are listed at one of its meals, are marked as having left or have a stand-in too. There's no approver only if nobody qualifies. The names and reasons that a day shows for this are only tested.
+- Someone who has a stand-in is never a day's approver. An approver's day is within their own limit, or that of a manager above the claimant whom they stand in for.
 - A day never goes to an account that has the claimant's name or a guest's. That case, extra spaces and invisible characters are ignored is only tested. A second account under another name isn't recognized.
 
+About naming a stand-in (src/chain.stet):
+- It changes only that manager's stand-in, and no report. Whoever is named is another account, which isn't marked as having left. That the manager needs a limit, that their namesake is refused, and that a new boss or limit leaves the stand-in in place are only tested.
+
 About deciding (src/approvals.stet):
-- Every day that waits for a manager is in their list. The list's order, and that it has nothing else, are only tested.
+- Every day that waits for a manager or a stand-in is in their list. The list's order, and that it has nothing else, are only tested.
 - A decision is taken if, and only if, it's by the day's approver, on an undecided line that needs a manager, in the revision that they saw, for no more than was claimed, and with a reason if it's for less.
 - It saves the typed amount and reason on the chosen line, and changes no other line. Accepting a whole day approves in full just the lines that were waiting.
 
@@ -32,9 +37,9 @@ About every mutation (src/state.stet, src/report_rules.stet). These are also che
 - A report's days are its trip's dates, once each. The server also checks this of the reports that an earlier release saved, and won't start if one is wrong.
 - Each stay checks out within its trip, and no two stays in a report share a night.
 - Each day is submitted with the rates and caps that finance has set for its date, and no expense is submitted for a day that has none. The rates stay until the report is taken back.
-- Only a day's approver decides its lines, and only those that need a manager, so never for more in all than their limit. No account decides a line of its own claim, and a decision is final.
+- Only a day's approver decides its lines, and only those that need a manager, so never for more in all than their limit, or that of the manager whom they stand in for. A manager who has a stand-in decides nothing. No account decides a line of its own claim, and a decision is final.
 - Only its owner submits a report, takes it back or changes what it claims, and they can only change a draft.
-- Only finance changes the rates or the chain, and no new boss puts someone above themselves.
+- Only finance changes the rates, a boss, a limit or a stand-in, and no new boss puts someone above themselves.
 - Only finance starts, cancels or records a payment, and only when nothing is pending. One payment never replaces another, and a repaid report stays repaid.
 - Nobody takes one of those steps for their own report, or for that of an account with their name.
 - A report is only repaid after its payment has been started. It can't be taken back while it's being paid or afterward, and its trip and days don't change then or in any step, so nor do its amounts.
@@ -45,7 +50,7 @@ About nights in two reports (src/submitting.stet):
 - A draft only passes the check for submitting if none of its nights is in a report that the same account has already submitted. That submitting makes that check, and which night a refusal names, are only tested. An index also checks the rule on each write.
 
 About warnings (src/rate_warnings.stet):
-- If a day of a submitted, unrepaid report is within its allowance, and would be over it at the rates now set for its date, finance's warnings include that day. They also include each stay, and the report's fares, whose cap those rates would lower. Finding those stays, the warnings' amounts, the other days that get one, and that the screens show them are only tested.
+- If a day of a submitted, unrepaid report is within its allowance, and would be over it at the rates now set for its date, finance's warnings include that day. They also include each stay, and the report's fares, whose cap those rates would lower. A day gets no warning about its allowance unless something on it counts against that. Finding those stays, the warnings' amounts, the other days that get one, and that the screens show them are only tested.
 
 About drafts (src/privacy.stet):
 - Anyone who opens someone else's draft, even finance, gets the same answer as if it didn't exist. So do the lookups in src/access.stet for editing, deciding and receipts. That each route asks those first, and that no list or count gives a draft away, are only tested.
@@ -55,14 +60,14 @@ The proofs take Stet's store and sign-in on trust. They stop at the server's rep
 ## What's only checked or tested
 
 - Checked on each write: nobody claims a day in two reports, and only finance sets someone else's name. So are a decision's amount and reason, in case another route ever saves one.
-- Whole histories. src/sequences.tests takes 128 runs of 140 drawn actions on both the server and a plain model, in which six people write up meals, stays and fares, then submit, decide and pay while the chain and the rates change. After each action it compares whether that was allowed, and everyone's lists. A plain `stet test` takes four runs. Deleting a draft, and the limits on a trip's length and last day, have only fixed tests.
+- Whole histories. src/sequences.tests takes 128 runs of 150 drawn actions on both the server and a plain model, in which six people write up meals, stays and fares, then submit, decide and pay while the chain, its stand-ins and the rates change. After each action it compares whether that was allowed, and everyone's lists. A plain `stet test` takes four runs. Deleting a draft, and the limits on a trip's length and last day, have only fixed tests.
 - That a meal which is ticked in one report is deducted in another for the same day. That's checked when the second is submitted, and compared with the model.
 - The limits on what one employee can save. test/flooding.py reaches each of them in a company of 1,000. Nothing limits a manager's list as a whole.
-- Who else sees what. The compiler checks that only the rules and three functions in src/access.stet can open a saved report, besides its indexes. Tests compare what outsiders are sent with and without a secret. The access test notes that it can't judge `waiting_count`, a bare number, so that's compared with the model instead.
-- That data from before payments had a start still opens, and can be paid (test/earlier_data.py). So does data from before there were caps, whose lodging counts against the allowance (test/earlier_lodging.py).
+- Who else sees what. The compiler checks that only the rules and three functions in src/access.stet can open a saved report, besides its indexes. Tests compare what outsiders are sent with and without a secret. The access test notes that it can't judge `waiting_count`, a bare number, so that's compared with the model instead. It also can't make up a call that names a stand-in, so src/stand_ins.tests checks who may.
+- That data from before payments had a start still opens, and can be paid (test/earlier_data.py). So does data from before there were caps, whose lodging counts against the allowance (test/earlier_lodging.py), and from before there were stand-ins (test/earlier_chain.py).
 - The screens, receipts, mail and spreadsheet, and what happens with stale screens, races, lost replies and crashes.
 
-The app takes people's word for which meals were provided and who shared them. It doesn't read receipts, so any picture or PDF counts as one, and it can't tell that one bill or trip was entered as several. Days and nights are claimed once for each account, so someone who has two could claim them in both. A receipt's photo keeps any location that's in it, which the manager and finance can read.
+The app takes people's word for which meals were provided and who shared them. It doesn't read receipts, so any picture or PDF counts as one, and it can't tell that one bill or trip was entered as several. Days and nights are claimed once for each account, so someone who has two could claim them in both. A stand-in is also set for one account, so a manager's second account can still decide. A receipt's photo keeps any location that's in it, which the manager and finance can read.
 
 An officer can still raise the allowance for their own trip or choose their own approver, but someone else then has to pay it. That doesn't stop two officers acting together, or an admin with a second account under another name. An officer can also invite such an account as an employee, and a raised rate or cap gives no warning while it's left in place.
 
@@ -87,4 +92,4 @@ For a hosting service, run `stet release --verify --target x86_64-linux-gnu` and
 
 Rates that were saved before there were caps have caps of $0, so every new stay and fare on their dates needs a manager until finance sets new ones.
 
-A release from before there were caps refuses to start on data that has them. The same goes for one from before payments had a start, once one has been started.
+A release from before there were caps refuses to start on data that has them. The same goes for one from before payments had a start, once one has been started, and for one from before there were stand-ins, once one has been named.
