@@ -10,52 +10,67 @@ That needs Node 22.15 or later. Open http://127.0.0.1:8081 and sign in. Set the 
 
 ## What's proved
 
+Three gaps apply to many of these rules:
+- A rule is about one account, unless it mentions names. Which names count as the same is only tested, and a second account under another name isn't recognized.
+- The proofs take each person's role, and whether they've left, as saved. It's only tested that just an admin gives out roles, and that disabling someone counts as leaving.
+- The proofs stop at the server's reply, so what a screen, a mail or the spreadsheet says is only tested. They take Stet's store and sign-in on trust, and say nothing of a call that panics or runs out of memory, or of a disk that fails.
+
 About the sums (src/report.stet, src/shown.stet, src/reports.stet, share/allowance.stet):
 - Approved, refused and pending amounts add up to the claim, and none is negative, for every line, day and report.
 - A day's allowance is its daily rate less the deduction for each of its provided meals, and never below zero.
-- A stay needs no manager if, and only if, it has a receipt and is within the sum of the nightly caps on its nights' dates.
-- A fare needs none if, and only if, it has a receipt and all of the report's fares are within the fare cap on the date of the earliest.
-- A day's other lines need none if, and only if, together they're within its allowance. Those rules take any line that has nights for a stay. That only lodging has them, and that new lodging always does, are only tested.
-- A line that needs no manager is approved in full. Any other gets exactly what a manager approved. What they took off is refused, and it's pending until they've decided it.
-- In a report that's sent to the page, the lines add up to their day and the days to the total, in each of those columns.
+- A stay is a line that has nights. It needs no manager if, and only if, it has a receipt and is within the sum of those nights' caps. It's only tested that new lodging always has nights, and that nothing else does.
+- A fare needs no manager if, and only if, it has a receipt and the report's fares together are within the fare cap on the date of the earliest.
+- A day's other lines need no manager if, and only if, together they're within its allowance.
+- A line that needs no manager is approved in full. Any other is pending until a manager decides it. What they approve is then approved, and the rest is refused.
+- When a report is opened, its lines add up to their day and its days to its total, for each of those amounts.
 
-About the chain (src/routing.stet):
-- A day goes to the nearest person up the chain whose limit covers all of the day's lines that need a manager, decided or not, who isn't marked as having left, and who isn't the claimant or listed at one of its meals. That disabling someone marks them is only tested.
-- If that manager has a stand-in, the stand-in is its approver instead. It goes on up the chain if they're the claimant, are listed at one of its meals, are marked as having left or have a stand-in too. There's no approver only if nobody qualifies. The names and reasons that a day shows for this are only tested.
-- Someone who has a stand-in is never a day's approver. An approver's day is within their own limit, or that of a manager above the claimant whom they stand in for.
-- A day never goes to an account that has the claimant's name or a guest's. That case, extra spaces and invisible characters are ignored is only tested. A second account under another name isn't recognized.
+About who gets a day (src/routing.stet):
+- A day goes to the nearest manager up the chain whose limit covers its lines that need a manager, counting those already decided. A limit is for one day, so a manager may approve more than that in a whole report.
+- A manager is skipped if they've left, or if they or an account with their name made the claim or is listed at one of that day's meals.
+- If the manager has a stand-in, the day goes to the stand-in, under that manager's limit. It goes on up the chain if the stand-in would be skipped for one of those reasons, or has a stand-in too.
+- No day goes to someone who has a stand-in.
+- A day has no approver only if nobody qualifies.
+
+The names and reasons that a day shows for this are only tested.
 
 About naming a stand-in (src/chain.stet):
-- It changes only that manager's stand-in, and no report. Whoever is named is another account, which isn't marked as having left. That the manager needs a limit, that their namesake is refused, and that a new boss or limit leaves the stand-in in place are only tested.
+- It changes nothing else in the chain, and no report.
+- The stand-in is someone else, who hasn't left.
+
+It's only tested that the manager needs a limit, that an account with the manager's name is refused, and that a new boss or limit leaves the stand-in in place.
 
 About deciding (src/approvals.stet):
 - Every day that waits for a manager or a stand-in is in their list. The list's order, and that it has nothing else, are only tested.
-- A decision is taken if, and only if, it's by the day's approver, on an undecided line that needs a manager, in the revision that they saw, for no more than was claimed, and with a reason if it's for less.
-- It saves the typed amount and reason on the chosen line, and changes no other line. Accepting a whole day approves in full just the lines that were waiting.
+- A day's approver can decide any of its lines that still waits, if the report hasn't changed since they saw it. They can't approve more than was claimed, or less without a reason. Every other decision is refused.
+- A decision saves the typed amount and reason on the chosen line, and changes no other line. "Accept all" approves in full just the lines that were waiting.
 
-About every mutation (src/state.stet, src/report_rules.stet). These are also checked on each write:
+About every change that the server saves (src/state.stet, src/report_rules.stet). These are also checked on each write:
 - A report's days are its trip's dates, once each. The server also checks this of the reports that an earlier release saved, and won't start if one is wrong.
 - Each stay checks out within its trip, and no two stays in a report share a night.
-- Each day is submitted with the rates and caps that finance has set for its date, and no expense is submitted for a day that has none. The rates stay until the report is taken back.
-- Only a day's approver decides its lines, and only those that need a manager, so never for more in all than their limit, or that of the manager whom they stand in for. A manager who has a stand-in decides nothing. No account decides a line of its own claim, and a decision is final.
+- Each day is submitted with the rates and caps that finance has set for its date, and keeps them until the report is taken back. No expense is submitted for a day that has no rates.
+- Only the person whom a day goes to decides its lines, and only those that need a manager. So nobody decides their own claim, or decides anything while they have a stand-in.
+- A decision is final.
 - Only its owner submits a report, takes it back or changes what it claims, and they can only change a draft.
 - Only finance changes the rates, a boss, a limit or a stand-in, and no new boss puts someone above themselves.
-- Only finance starts, cancels or records a payment, and only when nothing is pending. One payment never replaces another, and a repaid report stays repaid.
-- Nobody takes one of those steps for their own report, or for that of an account with their name.
-- A report is only repaid after its payment has been started. It can't be taken back while it's being paid or afterward, and its trip and days don't change then or in any step, so nor do its amounts.
+- Only finance starts, cancels or records a payment, and only when nothing is pending. Nobody does so for their own report, or for that of an account with their name.
+- A report is only repaid after its payment has been started. One payment never replaces another, and a repaid report stays repaid.
+- While a report is being paid, and once it's repaid, it can't be taken back or changed. No step of a payment changes its amounts.
 
 Those say what can't happen. Apart from decisions, it's only tested that a fair request succeeds, and saves what was typed.
 
 About nights in two reports (src/submitting.stet):
-- A draft only passes the check for submitting if none of its nights is in a report that the same account has already submitted. That submitting makes that check, and which night a refusal names, are only tested. An index also checks the rule on each write.
+- The check before submitting refuses a draft that shares a night with another report that its owner has submitted. That submitting makes that check, and which night a refusal names, are only tested. The store also checks the rule on each write.
 
-About warnings (src/rate_warnings.stet):
-- If a day of a submitted, unrepaid report is within its allowance, and would be over it at the rates now set for its date, finance's warnings include that day. They also include each stay, and the report's fares, whose cap those rates would lower. A day gets no warning about its allowance unless something on it counts against that. Finding those stays, the warnings' amounts, the other days that get one, and that the screens show them are only tested.
+About finance's warnings on a report that's submitted and not yet repaid (src/rate_warnings.stet):
+- A day gets a warning if it was within its allowance, and would be over it at the rates now set for its date.
+- So does a stay, or the report's fares, whose cap those rates would lower. Finding the stays is only tested.
+- A day gets no warning about its allowance unless something on it counts against that.
+
+The amounts in a warning, and which other days get one, are only tested.
 
 About drafts (src/privacy.stet):
-- Anyone who opens someone else's draft, even finance, gets the same answer as if it didn't exist. So do the lookups in src/access.stet for editing, deciding and receipts. That each route asks those first, and that no list or count gives a draft away, are only tested.
-
-The proofs take Stet's store and sign-in on trust. They stop at the server's reply, and say nothing of a call that panics or runs out of memory, or of a disk that fails.
+- Anyone who opens someone else's draft, even finance, gets the same answer as if it didn't exist.
+- So do the checks that guard editing, deciding and receipts. That each request goes through those checks, and that no list or count gives a draft away, are only tested.
 
 ## What's only checked or tested
 
