@@ -1,9 +1,13 @@
 // The scenes about "Shared with", where a name may be picked or only typed.
+import calls { Edit }
 import test_tabs { BrowserTab, css }
-import server/scenarios
+import server/scenarios { wait }
+import ../share/allowance { february }
 import ./approvals { deciding }
 import ./company { Company, hire, Person, usual_company }
+import ./expenses { Entry }
 import ./main { play }
+import ./people
 import ./report { dinner }
 
 with scenarios
@@ -72,5 +76,116 @@ test "other text stops the form, which keeps what was entered" with test_tabs {
     tab.click("Save expense")
     expect ann.open(id).days[0].lines.map(it => it.expense) == [dinner(250)]
     expect tab.count(css("dialog")) == 0
+  })
+}
+
+test "a typed name isn't taken for either of two colleagues who have it" with test_tabs {
+  play(() => {
+    var company = usual_company()
+    _ = company.bo.second_account(:employee)
+    (tab, id) = dinner_form(company.ann, is_editing: false)
+    tab.type("Shared with", "bo")
+    tab.press_in("Save expense", "enter")
+    expect company.ann.open(id).days[0].lines == [] and tab.is_visible(choose_from_list)
+  })
+}
+
+test "a typed name is kept, though another tab has changed the guests" with test_tabs {
+  play(() => {
+    Company { ann, cy, .. } = usual_company()
+    (tab, id) = dinner_form(ann, is_editing: true)
+    tab.type("Shared with", "bo")
+    was = Entry { date: february(2), expense: dinner(250) }
+    change = Edit.of(was, Entry { ..was, expense: dinner(250, [cy.id]) })
+    _ = ann.client.send(Server.expenses.update(id, ann.open(id).days[0].lines[0].id, change))
+    wait(2s)
+    tab.press_in("Save expense", "enter")
+    tab.click(each("Keep mine", "Use theirs"))
+    tab.press_in("Save expense", "enter")
+    expect tab.texts(css(".lines .detail")) == ["Dinner with cy, bo"]
+  })
+}
+
+type Guest = bo | cy | di
+
+table Words | text: Str | whole_name_of: Guest? {
+  nothing   | ""        | none
+  spaces    | "  "      | none
+  part      | "b"       | none
+  stranger  | "Zed"     | none
+  two_names | "bo, cy"  | none
+  exact     | "bo"      | :bo
+  capitals  | "CY"      | :cy
+  padded    | " di "    | :di
+}
+
+type Gesture =
+  | write(Words)
+  | pick(Guest)
+  | remove_chip
+  | tab_away
+  | arrow_and_enter
+  | change_kind_and_back
+  | save_with_no_amount
+  | di_leaves
+
+fn chips(tab: BrowserTab) -> List<Text> {
+  tab.texts(css(".chip")).map(chip => chip.replace(" ×", ""))
+}
+
+// The answer comes from what's on the screen, and not from the gestures.
+test "a meal is saved with just those whom the form shows, or isn't saved" (
+  gestures: [Gesture; 4],
+  is_editing: Bool,
+  saves_from_a_field: Bool,
+) with test_tabs {
+  set_time_limit(5m)
+  play(() => {
+    (Company { ann, fay, .. }, di) = (usual_company(), hire("di"))
+    (tab, id) = dinner_form(ann, is_editing)
+    var offered = Set.of(Guest.all)
+    for gesture in gestures {
+      match gesture {
+        :write(words) => tab.type("Shared with", words.text)
+        :pick(guest) => if offered.has(guest) and not chips(tab).has(guest.name) {
+          pick(tab, guest.name)
+        }
+        :remove_chip => if chips(tab).size > 0 {
+          tab.click(css(".chip:first-of-type .chip-remove"))
+        }
+        :tab_away => tab.press_in("Shared with", "tab")
+        :arrow_and_enter => {
+          tab.press_in("Shared with", "down")
+          if tab.count(css("[role=option]")) > 0 { tab.press("enter") }
+        }
+        :change_kind_and_back => for kind in ["other", "lunch"] { tab.type("Kind", kind) }
+        :save_with_no_amount => {
+          tab.type("Amount", "")
+          tab.press("enter")
+          tab.type("Amount", "250")
+        }
+        :di_leaves => {
+          fay.client.send(Server.people.set_disabled(di.id, true))
+          _ = offered.swap_remove(:di)
+          wait(1s)
+        }
+      }
+    }
+
+    (before, left) = (ann.open(id), tab.value("Shared with"))
+    var shown = Set.of(chips(tab))
+    tab.press_in(if saves_from_a_field { "Description" } else { "Save expense" }, "enter")
+
+    named = Words.all.first_where(it => it.text == left)?.whole_name_of
+    if named is some(guest) and offered.has(guest) {
+      shown.add(guest.name)
+    } else if not left.is_blank() {
+      expect ann.open(id) == before and tab.is_visible(choose_from_list)
+      return
+    }
+
+    expect tab.count(css("dialog")) == 0
+    expect ann.open(id).days[0].lines[0].shared_with.map(it => it.name).sorted()
+      == shown.keys().sorted()
   })
 }
