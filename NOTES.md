@@ -44,6 +44,7 @@ Each says what the app does today.
   who shared any of that day's meals, and anyone who has left. Only that manager can decide them,
   or only their stand-in if they have one. If the stand-in is the claimant, shared one of those meals,
   has left or has a stand-in too, the lines go on up the chain.
+- Everyone whom the form shows under "Shared with" is saved as sharing that meal, or nothing is saved.
 - Nobody decides a line of their own claim.
 - Nobody starts, cancels or records the payment of their own report. If finance has nobody else, the
   report waits.
@@ -114,6 +115,9 @@ Each says what the app does today.
   been repaid.
 - A forgotten expense can only be added by taking back the report that claims its day.
 - Only a breakfast, a lunch or a dinner can be shared. Sharing doesn't raise the allowance.
+- Text that's left in "Shared with" lists a colleague if it's the whole name of just one who hasn't
+  left, whatever its case or extra spaces. Someone who is both picked and typed is listed once. Any
+  other text that isn't blank stops the form, which asks for a choice from the list.
 - Nobody confirms who shared a meal, or which meals were provided.
 - A line may have one receipt, a picture or a PDF of up to 10 MB, which is seen by whoever sees the
   line. Each person can store 5 GB of them.

@@ -17,6 +17,7 @@ hgroup .badge { margin-inline-end: .35rem }
 .fields { display: grid; grid-template-columns: repeat(auto-fit, minmax(7rem, 1fr)); gap: 1rem; align-items: start }
 .password { max-width: 26rem }
 .shared-with { display: grid; gap: .35rem }
+.shared-with .field-error { color: var(--destructive) }
 
 /* A report's totals */
 .totals { display: grid; margin-bottom: 1.75rem }

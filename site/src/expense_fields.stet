@@ -18,6 +18,13 @@ pub view ExpenseFields(
 ) {
   live is_meal = @entry.expense.category.value()?.meal is not none
   live is_lodging = @entry.expense.category.value() is some(:lodging)
+  var typed_guest: Text? = none
+
+  fn list_typed_guest() {
+    id = @typed_guest else return
+    ids = @entry.expense.shared_with.value() else []
+    if @is_meal and not ids.has(id) { @entry.expense.shared_with.set(ids + [id]) }
+  }
 
   <Field
     label="Description"
@@ -47,7 +54,7 @@ pub view ExpenseFields(
     </small>
   }
   if @is_meal {
-    <SharedWith ids={edit @entry.expense.shared_with} listed={listed}/>
+    <SharedWith ids={edit @entry.expense.shared_with} typed_id={edit @typed_guest} listed={listed}/>
   }
   <div class="fields">
     <label>
@@ -78,17 +85,28 @@ pub view ExpenseFields(
   }
   <footer>
     <button type="button" on.click={on.cancel()}>"Cancel"</button>
-    <button class="primary">"Save expense"</button>
+    // Enter in a field clicks this too, and the click comes before the form is read.
+    <button class="primary" on.click={list_typed_guest()}>"Save expense"</button>
   </footer>
 }
 
-view SharedWith(edit ids: Draft<List<Text>>, listed: List<Colleague>) {
+// `typed_id` follows the colleague whose whole name is left in the field. Any other text there stops
+// the form.
+view SharedWith(edit ids: Draft<List<Text>>, edit typed_id: Text?, listed: List<Colleague>) {
   live colleagues = Server.expenses.colleagues()
   var search = ""
   live known = listed + (@colleagues else [])
   live chosen =
     (@ids.value() else []).filter_map(id => @known.first_where(it => it.id == id).map(option))
   live matching = @colleagues?.filter(it => text_search.contains(it.name, @search)).map(option)
+  live named = only_one_named(@colleagues else [], @search)
+  live is_unclear = @named is none and not @search.is_blank()
+
+  task follow_typing {
+    restart on @named
+
+    @typed_id = @named
+  }
 
   <div class="shared-with">
     <label for="shared-with">"Shared with"</label>
@@ -96,11 +114,23 @@ view SharedWith(edit ids: Draft<List<Text>>, listed: List<Colleague>) {
       id="shared-with"
       chosen={@chosen}
       options={@matching}
+      form-part={edit @ids}
+      form-problem={if @is_unclear { "Choose a colleague from the list, or clear this field." }}
       on.search={@search = value}
       on.change={@ids.set(value.map(it => it.value))}
     />
     <small class="muted">"Nobody who was at the table can decide this day."</small>
   </div>
 }
+
+// Returns their id. Case and extra spaces don't make a name different.
+fn only_one_named(colleagues: [Colleague], typed: Str) -> Text? {
+  name = single_spaced(typed)
+  [only] = colleagues.filter(it => text_search.equals_no_case(single_spaced(it.name), name))
+    else return none
+  only.id
+}
+
+fn single_spaced(text: Str) -> Text { text.words().list().join(" ") }
 
 fn option(colleague: Colleague) -> Option { Option { value: colleague.id, label: colleague.name } }
