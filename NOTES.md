@@ -88,6 +88,9 @@ Each says what the app does today.
 - Approvals names the employee and the trip once, above that report's days. It says who was skipped
   and why, and only says whom a day waits for if that's someone else. "Accept all" is for the lines
   that wait.
+- For a second after someone else's action has moved an Accept or an "Accept all" on the screen, or
+  brought a new one, a click on it decides nothing, and says that the list has changed. A button that
+  stayed where it was works at once, and so does one that only the manager's own decision moved.
 - A pending day follows the chain as it is now, so a change of boss, limit or stand-in moves it at once.
 - A day that nobody up the chain can decide stays pending, and finance is shown it until they change
   one of those. So the person at the top needs someone above them, such as a board member.

@@ -7,6 +7,7 @@ import ./day_card { DayCard }
 import ./decision_forms { AcceptRestButton, DecisionButtons }
 import ./format { trip_dates }
 import ./layout { Shell }
+import ./shifts { WatchShifts }
 
 type Pile = waiting | decided
 
@@ -15,6 +16,7 @@ view ApprovalsScreen(edit show: Pile = :waiting) at "/approvals" in Shell {
   live decided = await Server.approvals.decided()
 
   <title>"Approvals"</title>
+  <WatchShifts waiting={@waiting}/>
   <hgroup>
     <h1>"Approvals"</h1>
     <p>

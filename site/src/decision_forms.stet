@@ -9,6 +9,7 @@ import ../../src/approvals { Exception, SeenDay }
 import ../../src/shown { ShownLine }
 import ./format { dollars }
 import ./layout { Field, MoneyField }
+import ./shifts { AcceptButton, note_decided }
 
 data Verdict { approved: Amount, reason: Reason }
 
@@ -20,16 +21,19 @@ pub view DecisionButtons(which: SeenDay, line: ShownLine) {
   fn decide(verdict: Verdict) {
     notice: Text = "Approved {dollars(verdict.approved)} for “{@name}”."
     await Server.approvals.decide(@decision.seen, line.id, verdict.approved, verdict.reason)
+    note_decided(which, [line.id])
     toasts.show(notice)
   }
 
-  <button
+  <AcceptButton
+    which={which}
+    line_id={line.id}
     class="small"
     aria-label="Accept {@name}"
-    on.click={await decide(Verdict { approved: line.expense.amount, reason: "" })}
+    on.accept={await decide(Verdict { approved: line.expense.amount, reason: "" })}
   >
     <Icon name={icons.check}/>"Accept"
-  </button>
+  </AcceptButton>
   <button class="small ghost" aria-label="Reduce {@name}" on.click={@is_reducing = true}>
     "Reduce"
   </button>
@@ -65,14 +69,16 @@ pub view AcceptRestButton(exception: Exception) {
   live decision = calls.deciding_on(exception.which)
   live amount = dollars(exception.day.totals.pending)
 
-  <button
+  <AcceptButton
+    which={exception.which}
     class="small primary"
-    on.click={
+    on.accept={
       notice: Text = "Approved {@amount} for {exception.employee}."
       await Server.approvals.accept_rest(@decision.seen)
+      note_decided(exception.which, exception.day.lines.map(line => line.id))
       toasts.show(notice)
     }
   >
     <Icon name={icons.check_check}/>"Accept all {@amount}"
-  </button>
+  </AcceptButton>
 }

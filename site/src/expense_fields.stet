@@ -90,8 +90,8 @@ pub view ExpenseFields(
   </footer>
 }
 
-// `typed_id` follows the colleague whose whole name is left in the field. Any other text there stops
-// the form.
+// `typed_id` follows the colleague whose whole name is left in the field. Any other text there
+// stops the form.
 view SharedWith(edit ids: Draft<List<Text>>, edit typed_id: Text?, listed: List<Colleague>) {
   live colleagues = Server.expenses.colleagues()
   var search = ""
