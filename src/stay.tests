@@ -3,11 +3,12 @@ import tasks
 import test_tabs { css }
 import server/scenarios { kill, start }
 import ../share/allowance { march }
+import ../share/money { Totals }
 import ../share/trip { Expense }
-import ./company { Company }
+import ./company { Company, Person }
 import ./expenses { Entry }
 import ./main { play }
-import ./report { hotel, taxi }
+import ./report { dinner, hotel, taxi, ticket }
 import ./reports
 import ./submitting
 import ./trips { march_trip, spend, travelling_company, trip_draft }
@@ -141,5 +142,68 @@ test "of two reports for one night that are submitted at once, only one is taken
 
     expect replies.count(reply => reply.status() == 200) == 1
     expect replies.count(reply => reply.contains("the night of 2026-03-03")) == 1
+  })
+}
+
+// Writes a draft for March 10 to 12, whose last day has a $12 breakfast and a provided lunch.
+fn ending_with_breakfast(who: Person) -> Text {
+  breakfast = Expense { category: :breakfast, description: "Bagel", amount: 12 }
+  id = trip_draft(who, [(12, breakfast)], first: 10, last: 12)
+  who.client.send(Server.expenses.set_provided(id, march(12), :lunch, true))
+  id
+}
+
+test "a stay can begin on a day that another report claims, whichever is submitted first" {
+  play(() => {
+    Company { ann, cy, fay, .. } = travelling_company()
+    (first, is_over) = (ending_with_breakfast(ann), each(false, true))
+    second = trip_draft(ann, [(12, hotel(if is_over { 320 } else { 280 }, 2))], first: 12, last: 14)
+    for id in each([first, second], [second, first]) {
+      ann.submit(id)
+      if id == first {
+        fay.start_payment(id)
+        fay.mark_repaid(id)
+      }
+    }
+
+    kill()
+    start([])
+    expect ann.open(first).summary.totals == Totals { claimed: 12, approved: 12 }
+    expect ann.open(second).summary.totals
+      == if is_over {
+        Totals { claimed: 320, pending: 320 }
+      } else {
+        Totals { claimed: 280, approved: 280 }
+      }
+
+    expect cy.inbox().map(it => it.which.report_id) == if is_over { [second] } else { List<Text>() }
+  })
+}
+
+test "any other line beside that stay still claims the day, and the stay claims its night" {
+  play(() => {
+    ann = travelling_company().ann
+    ann.submit(ending_with_breakfast(ann))
+    beside =
+      trip_draft(ann, [(12, hotel(280, 2)), (12, each(taxi(20), ticket(100)))], first: 12, last: 14)
+    expect ann.submit(beside) fails e
+      and e.message
+        == "You've already claimed 2026-03-12 in another report. A day's expenses go in one report."
+
+    ann.submit(trip_draft(ann, [(12, hotel(280, 2))], first: 12, last: 14))
+    expect ann.submit(trip_draft(ann, [(12, hotel(100, 1))], first: 12, last: 13)) fails e
+      and e.message == "You've already claimed the night of 2026-03-12 in another report."
+  })
+}
+
+test "two reports' lines for one date each go to a manager on their own" {
+  play(() => {
+    Company { ann, bo, cy, .. } = travelling_company()
+    is_shared = each(false, true)
+    meal = if is_shared { dinner(250, [bo.id]) } else { dinner(250) }
+    ann.submit(trip_draft(ann, [(12, meal)], first: 10, last: 12))
+    ann.submit(trip_draft(ann, [(12, hotel(290, 1))], first: 12, last: 13))
+    expect bo.inbox().map(it => it.day.totals.pending).last() == 290
+    expect [bo, cy].map(it => it.inbox().size) == if is_shared { [1, 1] } else { [2, 0] }
   })
 }

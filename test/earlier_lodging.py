@@ -4,8 +4,9 @@
 In earlier_lodging.zip, Ann has three one-day reports. On March 2, $180 of lodging was approved at
 once. On the 9th, $447 of lodging and a $40 dinner wait for Cy. The 16th is a draft with $180 of lodging."""
 from pathlib import Path
+from urllib.error import HTTPError
 from zipfile import ZipFile
-from serving import running_server, signed_in
+from serving import claim_taxi, running_server, signed_in
 
 Path("data").mkdir(mode=0o700)
 ZipFile(Path(__file__).with_suffix(".zip")).extractall("data")
@@ -60,3 +61,11 @@ with running_server():
     stay = hotel("2026-03-16", 170, nights=1)
     ann.call("expenses/update", id=draft, line_id=line["id"], change={"was": corrected, "now": stay})
     assert outcome(draft) == ("draft", 0, 170)
+
+    # Old lodging still claims its day.
+    try:
+        claim_taxi(ann, "2026-03-02", 20)
+    except HTTPError as refusal:
+        assert b"already claimed 2026-03-02" in refusal.read()
+    else:
+        raise AssertionError("a day was claimed twice")

@@ -55,6 +55,13 @@ def name_stand_in(officer, manager_id, stand_in_id):
     officer.call("chain/set_stand_in", id=manager_id, change=change)
 
 
+def claim_taxi(who, day, amount):
+    report_id = who.call("reports/start", trip={"purpose": "Visit", "destination": "Boston", "first_day": day, "last_day": day})
+    expense = {"category": "transport", "description": "Taxi", "amount": amount}
+    who.call("expenses/add", id=report_id, entry={"date": day, "expense": expense})
+    who.call("submitting/submit", seen=who.call("reports/one", id=report_id)["summary"])
+
+
 @contextlib.contextmanager
 def running_server():
     with open(LOG, "a") as log:

@@ -1,0 +1,26 @@
+#!/usr/bin/env python3
+"""Starts the built server on data from the last release in which a stay claimed its first day.
+
+In earlier_stays.zip, Ann has two reports that each have only a stay of two nights. $280 from
+March 12 was approved at once, and $320 from the 19th waits for Cy."""
+from pathlib import Path
+from zipfile import ZipFile
+from serving import claim_taxi, running_server, signed_in
+
+Path("data").mkdir(mode=0o700)
+ZipFile(Path(__file__).with_suffix(".zip")).extractall("data")
+
+
+def outcomes():
+    return [(it["status"], it["totals"]["approved"], it["totals"]["pending"]) for it in ann.call("reports/mine")]
+
+
+with running_server():
+    ann = signed_in("ann")
+    saved = [("settled", 280, 0), ("waiting", 0, 320)]
+    assert outcomes() == saved
+    for day in ["2026-03-12", "2026-03-19"]:
+        claim_taxi(ann, day, 20)
+
+with running_server():
+    assert outcomes() == saved + [("settled", 20, 0)] * 2
