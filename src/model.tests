@@ -87,7 +87,8 @@ pub fn Claim.days(self) -> List<Int> { List.filled_by(@last - @first + 1, i => @
 
 pub fn Claim.items_on(self, day: Int) -> List<Item> { @items.values().filter(it => it.day == day) }
 
-fn Claim.spent_on(self, day: Int) -> Money { @items_on(day).sum(it => it.cost) }
+// A stay claims its nights, and no day.
+fn Claim.has_day(self, day: Int) -> Bool { @items_on(day).any(it => it.sort is :meal | :fare) }
 
 pub fn Claim.nights(self) -> List<Int> { @items.values().flat_map(it => it.nights()) }
 
@@ -301,15 +302,19 @@ fn Model.is_ready(self, report: Claim) -> Bool {
   submitted = @claims.filter(it => it.owner == report.owner and not it.is_draft())
   if submitted.any(it => it.misses_meal_in(report) or report.misses_meal_in(it)) { return false }
   if submitted.any(it => it.nights().any(night => report.nights().has(night))) { return false }
-  report.is_draft() and report.items.size > 0 and report.items.all((_, item) => {
-    @rates_on(report, item.day) is not none and submitted.all(it => it.spent_on(item.day) == 0)
-  })
+  if submitted.any(it => it.days().any(day => it.has_day(day) and report.has_day(day))) {
+    return false
+  }
+
+  report.is_draft()
+    and report.items.size > 0
+    and report.items.all((_, item) => @rates_on(report, item.day) is not none)
 }
 
 // Whether this claims for a day without deducting a meal that the other says was provided.
 fn Claim.misses_meal_in(self, other: Claim) -> Bool {
   other.provided.any(((day, meal), is_provided) => {
-    is_provided and @spent_on(day) > 0 and @provided.get((day, meal)) != true
+    is_provided and @has_day(day) and @provided.get((day, meal)) != true
   })
 }
 

@@ -15,7 +15,7 @@ import ./company { hire, Person }
 import ./drawing { drawn_steps, Step }
 import ./expenses { Entry }
 import ./main { play }
-import ./model { Action, Claim, DraftEdit, Item, Model, Who }
+import ./model { Action, Claim, DraftEdit, Item, Model, Sort, Who }
 import ./people
 import ./rates
 import ./receipts { bill }
@@ -50,20 +50,33 @@ test "the server agrees with the model, while the chain and the rates change" (s
 }
 
 // What a report says about the day on which two trips meet.
-data Overlap { has_expense: Bool, provided: List<Meal> }
+data Overlap { has_expense: Bool, has_fare: Bool, has_stay: Bool, provided: List<Meal> }
 
-// The runs above seldom tick a meal on such a day.
+// The runs above seldom tick a meal, or begin a stay, on such a day.
 test "the server agrees with the model about two trips that meet" (out: Overlap, back: Overlap)
     with scenarios {
   set_time_limit(5m)
   play(() => {
     var run = Run()
     run.take_step(Step { actor: :fay, action: :add_rates(1, usual_rates) })
-    var actions: List<Action> = [:start(2, 3), :start(3, 4)]
+    var actions: List<Action> = [:start(2, if out.has_stay { 4 } else { 3 }), :start(3, 4)]
     for at, overlap in [out, back] {
       days: List<Int> = if overlap.has_expense { [2 + 2 * at, 3] } else { [2 + 2 * at] }
       for day in days {
         actions.push(:revise(at, :add(Item { label: "{at} {day}", day, cost: 195, guests: [] })))
+      }
+
+      for (is_there, sort) in [(overlap.has_fare, Sort.fare), (overlap.has_stay, Sort.stay(1))] {
+        item = Item {
+          label: "{at} {sort.name}",
+          day: 3,
+          cost: 140,
+          guests: [],
+          sort,
+          has_receipt: true,
+        }
+
+        if is_there { actions.push(:revise(at, :add(item))) }
       }
 
       for meal in Set.of(overlap.provided) { actions.push(:revise(at, :tick(3, meal, true))) }
