@@ -55,7 +55,9 @@ Each says what the app does today.
 - A decision is final.
 - Only its owner changes what a report claims, and only while it's a draft.
 - A report's days are its trip's dates, once each.
-- Nobody claims the same day in two reports.
+- A stay claims its nights, and no day. Every other line claims its day, including a fare and lodging
+  that has no nights.
+- Nobody claims the same day in two reports, so a day's allowance is used in one report only.
 - Nobody claims the same night twice, in one report or in two.
 - A stay's check-out, the day after its last night, is within its trip.
 - Nobody else sees a draft.
@@ -79,7 +81,8 @@ Each says what the app does today.
   saved without nights.
 - A stay that shares a night with another in its report is refused. So is submitting a report that
   shares a night with another submitted report of that account. Both refusals name the first such night.
-- A stay claims only its first day, so another report can have other expenses on its later days.
+- A stay can begin on a day that another report claims, whichever is submitted first. Each report's
+  lines for that date then go to a manager on their own, by that report's amounts and guests alone.
 - A signing limit has to cover whole amounts, and not just the part over a cap or the allowance. A
   manager may reduce a line to less than its cap, or a day to less than its allowance.
 - Reducing one fare doesn't release the others, since their total is of what was claimed.
@@ -112,11 +115,11 @@ Each says what the app does today.
   loses its ticked meals.
 - A report can be written during a trip, but is only submitted once its last day has begun somewhere
   on Earth. It needs at least one expense, and rates for each day that has one.
-- If two trips meet on a day, a meal that either report ticks has to be ticked in the one that has
-  the day's expenses. Otherwise the second can't be submitted.
+- If two trips meet on a day, a meal that either report ticks has to be ticked in the one that claims
+  the day. Otherwise the second can't be submitted. A day that has only a stay needn't tick any.
 - A report can be taken back until a manager has decided a line of it, unless it's being paid or has
   been repaid.
-- A forgotten expense can only be added by taking back the report that claims its day.
+- A forgotten expense, other than a stay, can only be added by taking back any report that claims its day.
 - Only a breakfast, a lunch or a dinner can be shared. Sharing doesn't raise the allowance.
 - Text that's left in "Shared with" lists a colleague if it's the whole name of just one who hasn't
   left, whatever its case or extra spaces. Someone who is both picked and typed is listed once. Any

@@ -92,6 +92,15 @@ pub proof fn nights_are_complete(saved: Report, date: Date) {
   claim saved.nights().has(date) == saved.has_night(date)
 }
 
+// Returns the dates of the days that it claims.
+pub fn Report.claimed_days(self) -> List<Date> {
+  claim every day in @days {
+    if day.claims_its_date() { result.has(day.date) }
+  }
+
+  @days.filter(day => day.claims_its_date()).map(day => day.date)
+}
+
 pub fn Report.find_day(self, date: Date) -> Size {
   @days.find_where(day => day.date == date)
     else fail calls.invalid("That day isn't part of this trip.")
@@ -162,6 +171,13 @@ pub fn Line.has_night(self, date: Date, night: Date) -> Bool {
 
 pub fn Day.spent_from(self, pool: Pool) -> Money {
   @lines.sum(line => if line.expense.pool() == pool { line.expense.amount } else { 0 })
+}
+
+// A stay claims its nights, and no day. Every other line claims its day.
+pub fn Day.claims_its_date(self) -> Bool {
+  claim result or (@spent_from(:allowance) == 0 and not @has_fare())
+
+  @lines.any(line => line.expense.pool() is not :stay)
 }
 
 pub fn Day.has_fare(self) -> Bool { @lines.any(line => line.expense.pool() is :fares) }

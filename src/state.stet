@@ -48,6 +48,10 @@ pub ReportIndexes is store.Indexes<Text, Private<Report>> {
       every night in it.nights() { @claimed_night.has((stored.owner, night)) }
     }
 
+    claim if inside(stored) is some(it) and not it.is_draft() {
+      every date in it.claimed_days() { @claimed_day.has((stored.owner, date)) }
+    }
+
     @owner.add(stored.owner)
     saved = stored.read_for_index(@claimed_day)
     if saved.is_draft() { @draft_owner.add(stored.owner) }
@@ -59,7 +63,6 @@ pub ReportIndexes is store.Indexes<Text, Private<Report>> {
     }
 
     for day in saved.days {
-      if not day.lines.is_empty() { @claimed_day.add_unique((stored.owner, day.date)) }
       for meal in day.provided { @provided_meal.add((stored.owner, day.date, meal.name)) }
     }
 
@@ -67,17 +70,18 @@ pub ReportIndexes is store.Indexes<Text, Private<Report>> {
     var latest = Map<Text, Moment>()
     for made in decisions.sorted_by(it => it.at) { latest[made.manager_id] = made.at }
     for manager_id, at in latest { @last_decided.add((manager_id, at)) }
-    add_nights(edit @claimed_night, stored.owner, saved.nights())
+    add_dates(edit @claimed_day, stored.owner, saved.claimed_days())
+    add_dates(edit @claimed_night, stored.owner, saved.nights())
   }
 }
 
-fn add_nights(edit index: store.Index<(Text, Date)>, owner_id: Text, nights: [Date]) {
-  claim every night in nights { index.has((owner_id, night)) }
+fn add_dates(edit index: store.Index<(Text, Date)>, owner_id: Text, dates: [Date]) {
+  claim every date in dates { index.has((owner_id, date)) }
 
-  for done, night in nights {
-    invariant every i in 0..done { index.has((owner_id, nights[i])) }
+  for done, date in dates {
+    invariant every i in 0..done { index.has((owner_id, dates[i])) }
 
-    index.add_unique((owner_id, night))
+    index.add_unique((owner_id, date))
   }
 }
 

@@ -279,6 +279,15 @@ test "nobody claims a day in two reports" {
   }
 }
 
+test "a stay claims no day, but a fare and lodging that has no nights do" {
+  (expense, is_refused) =
+    each((hotel(100, 1), false), (hotel(100, none), true), (ticket(100), true))
+  var db = State {}
+  set_report(edit db, submitted())
+  second = Report { ..submitted(), days: [day_of([expense])] }
+  expect db.reports.has_conflict("2", Private("ann", second)) == is_refused
+}
+
 test "nobody claims a night in two reports" {
   first = Report { ..draft_with_stays([(2, 2)]), submitted_at: Moment.epoch() }
   second = Report { ..draft_with_stays([(3, 1)]), submitted_at: Moment.epoch() }

@@ -44,8 +44,15 @@ pub fn why_not_submit(db: State, owner_id: Str, draft: Report, now: Moment) -> T
     every night in draft.nights() { not has_submitted_night(db, owner_id, night) }
   }
 
-  claimed = draft.days.filter(day => not day.lines.is_empty())
-  if claimed.is_empty() {
+  // Nor does it use the allowance of a day on which one of those has used any.
+  claim if result is none {
+    every day in draft.days {
+      day.spent_from(:allowance) == 0 or not has_used_allowance(db, owner_id, day.date)
+    }
+  }
+
+  with_expenses = draft.days.filter(day => not day.lines.is_empty())
+  if with_expenses.is_empty() {
     return "Add at least one expense before you submit this report."
   }
 
@@ -61,12 +68,12 @@ pub fn why_not_submit(db: State, owner_id: Str, draft: Report, now: Moment) -> T
     return "You've already claimed the night of {night} in another report."
   }
 
-  for day in claimed {
+  for day in with_expenses {
     if day.rates is none {
       return "Ask finance to set an allowance for {day.date} first."
     }
 
-    if is_claimed(db, owner_id, day.date) {
+    if day.claims_its_date() and is_claimed(db, owner_id, day.date) {
       return "You've already claimed {day.date} in another report. A day's expenses go in one report."
     }
   }
@@ -80,7 +87,19 @@ pub fn why_not_submit(db: State, owner_id: Str, draft: Report, now: Moment) -> T
 }
 
 fn is_claimed(db: State, owner_id: Str, date: Date) -> Bool {
+  claim result or not has_used_allowance(db, owner_id, date)
+
   db.reports.count_by(it => it.claimed_day, (owner_id, date)) > 0
+}
+
+spec fn has_used_allowance(db: State, owner_id: Str, date: Date) -> Bool {
+  any id: Text {
+    db.reports.row(id) is some(row)
+      and row.owner == owner_id
+      and inside(row) is some(saved)
+      and not saved.is_draft()
+      and any day in saved.days { day.date == date and day.spent_from(:allowance) > 0 }
+  }
 }
 
 fn is_night_claimed(db: State, owner_id: Str, night: Date) -> Bool {
@@ -99,14 +118,14 @@ spec fn has_submitted_night(db: State, owner_id: Str, night: Date) -> Bool {
   }
 }
 
-// Two trips can meet on one day, and only the report that has its expenses deducts anything.
+// Two trips can meet on one day, and only the report that claims it deducts anything.
 fn escapes_deduction(db: State, owner_id: Str, day: Day, meal: Meal) -> Bool {
   is_ticked_elsewhere =
     db.reports.count_by(it => it.provided_meal, (owner_id, day.date, meal.name)) > 0
   if day.provided.has(meal) {
     is_claimed(db, owner_id, day.date) and not is_ticked_elsewhere
   } else {
-    is_ticked_elsewhere and not day.lines.is_empty()
+    is_ticked_elsewhere and day.claims_its_date()
   }
 }
 
