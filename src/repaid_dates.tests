@@ -1,0 +1,66 @@
+// The scenes about the date that the spreadsheet gives for a payment.
+import test_tabs { BrowserTab, css, open_blank_tab }
+import time { Date }
+import server/scenarios { wait }
+import ./account { signed_in }
+import ./company { Person, usual_company }
+import ./main { play }
+import ./report { taxi }
+
+with scenarios
+
+const los_angeles = "America/Los_Angeles"
+
+// Her session may have ended in a long wait.
+fn fay_again() -> Person { Person { client: signed_in("fay"), id: "" } }
+
+fn wait_until(at: Str) {
+  wait((time.parse(at) else panic("not a moment")) - Clock.now())
+}
+
+// Returns the id of a report of Ann's that Fay has started to pay.
+fn report_being_paid() -> Text {
+  company = usual_company()
+  id = company.ann.claim_for(2, [taxi(40)])
+  company.fay.start_payment(id)
+  id
+}
+
+fn repayments_in(zone: Str) -> BrowserTab {
+  open_blank_tab(browser: zone).set_time_zone(zone)
+  fay_again().client.open_tab("/repayments", browser: zone)
+}
+
+// Returns the heading of that column, and its cells.
+fn repaid_on(address: Str) -> List<Text> {
+  fay_again().client.get(address).body.lines().map(line => Text(line.split(',').list()[8]))
+}
+
+fn downloaded_from(tab: BrowserTab) -> List<Text> {
+  repaid_on(tab.attribute("Download CSV", "href") else panic("it isn't a link"))
+}
+
+test "a payment at 5 pm in Los Angeles is on that day there, and on the next in London"
+    with test_tabs {
+  play(() => {
+    id = report_being_paid()
+    wait_until("2027-03-01T17:00:00-08:00")
+    fay_again().mark_repaid(id)
+    expect downloaded_from(repayments_in(los_angeles)) == ["Repaid on", "2027-03-01"]
+    expect downloaded_from(repayments_in("Europe/London")) == ["Repaid on", "2027-03-02"]
+    for query in ["", "?zone=", "?zone=Mars/Olympus", "?zone=../../etc/localtime"] {
+      expect repaid_on("/repayments.csv{query}") == ["Repaid on (UTC)", "2027-03-02"]
+    }
+  })
+}
+
+test "a payment just after midnight in summer keeps its date in a winter's download"
+    with test_tabs {
+  play(() => {
+    id = report_being_paid()
+    wait_until("2027-07-01T00:30:00-07:00")
+    fay_again().mark_repaid(id)
+    wait_until("2027-12-15T12:00:00-08:00")
+    expect downloaded_from(repayments_in(los_angeles)) == ["Repaid on", "2027-07-01"]
+  })
+}
