@@ -64,3 +64,36 @@ test "a payment just after midnight in summer keeps its date in a winter's downl
     expect downloaded_from(repayments_in(los_angeles)) == ["Repaid on", "2027-07-01"]
   })
 }
+
+// These have the furthest offsets, odd ones, a southern summer, a "+" and an old name.
+const zones: [Str; 8] = [
+  "America/Los_Angeles", "Europe/London", "Pacific/Kiritimati", "Pacific/Pago_Pago",
+  "Australia/Lord_Howe", "Asia/Calcutta", "Etc/GMT+5", "UTC",
+]
+
+data Later {
+  days: Int where 0 <= it <= 365,
+  hours: Int where 0 <= it <= 23,
+  minutes: Int where 0 <= it <= 59,
+}
+
+test "in any zone and at any time, the spreadsheet has the date that the report's screen shows" (
+  paid: Later,
+) with test_tabs {
+  set_time_limit(2m)
+  play(() => {
+    id = report_being_paid()
+    wait(24h * paid.days + 1h * paid.hours + 1m * paid.minutes)
+    fay_again().mark_repaid(id)
+    for zone in zones {
+      tab = repayments_in(zone)
+      cells = downloaded_from(tab)
+      date = Date.parse(cells[1]) else panic("not a date")
+      month = "JanFebMarAprMayJunJulAugSepOctNovDec"[3 * Int(date.month) - 3..3 * Int(date.month)]
+      tab.visit("/reports/{id}")
+      expect tab.texts(css(".alert")) == ["$40.00 was repaid on {month} {date.day}, {date.year}."]
+      expect cells[0] == "Repaid on"
+      tab.close()
+    }
+  })
+}
