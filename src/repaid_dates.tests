@@ -71,29 +71,30 @@ const zones: [Str; 8] = [
   "Australia/Lord_Howe", "Asia/Calcutta", "Etc/GMT+5", "UTC",
 ]
 
-data Later {
-  days: Int where 0 <= it <= 365,
-  hours: Int where 0 <= it <= 23,
-  minutes: Int where 0 <= it <= 59,
-}
-
-test "in any zone and at any time, the spreadsheet has the date that the report's screen shows" (
-  paid: Later,
-) with test_tabs {
+test "in any zone and season, the spreadsheet has the date that the report's screen shows"
+    with test_tabs {
   set_time_limit(2m)
   play(() => {
-    id = report_being_paid()
-    wait(24h * paid.days + 1h * paid.hours + 1m * paid.minutes)
-    fay_again().mark_repaid(id)
-    for zone in zones {
-      tab = repayments_in(zone)
-      cells = downloaded_from(tab)
-      date = Date.parse(cells[1]) else panic("not a date")
+    ann = usual_company().ann
+    ids = List.filled_by(6, i => ann.claim_for(2 + i, [taxi(40)]))
+
+    // These go once round both the year and the clock, from just before midnight in UTC.
+    wait_until("2027-04-01T23:30:00Z")
+    for id in ids {
+      fay = fay_again()
+      fay.start_payment(id)
+      fay.mark_repaid(id)
+      wait(24h * 60 + 4h)
+    }
+
+    tab = repayments_in(each(zones))
+    cells = downloaded_from(tab)
+    expect cells[0] == "Repaid on" and cells.size == ids.size + 1
+    for i, id in ids {
+      date = Date.parse(cells[i + 1]) else panic("not a date")
       month = "JanFebMarAprMayJunJulAugSepOctNovDec"[3 * Int(date.month) - 3..3 * Int(date.month)]
       tab.visit("/reports/{id}")
       expect tab.texts(css(".alert")) == ["$40.00 was repaid on {month} {date.day}, {date.year}."]
-      expect cells[0] == "Repaid on"
-      tab.close()
     }
   })
 }
