@@ -68,6 +68,7 @@ Each says what the app does today.
 - A report is only repaid after its payment has been started, and can't be taken back or changed in
   between.
 - No step of a payment changes what is claimed, approved, refused or pending.
+- The spreadsheet and the report's screen give an officer the same date for a payment.
 - A repaid report stays repaid, even if an earlier release let its owner record that.
 
 ## Other rules
@@ -147,6 +148,8 @@ Each says what the app does today.
 - A raised rate or cap gives no warning while it's left in place.
 - An officer may pay someone whom they invited.
 - "Ready to repay" and "Reports ready" leave out the reports being paid, which have their own total.
+- The spreadsheet's "Repaid on" is in the time zone of the browser that downloads it. If that isn't
+  known, it's in UTC, and the column is headed "Repaid on (UTC)".
 - The spreadsheet's last column is "Status", in the screen's words.
 - "Recently decided" has the 30 reports in which a manager last decided something, latest first.
 - Someone who has left stays on the Chain screen while they're a boss, have a pending day, or are or

@@ -1,7 +1,8 @@
 // Finance's list of submitted reports, and the steps of paying one.
 import calls { Seen }
 import csv
-import time
+import tzdata
+import zone { Zone }
 import server/backend { Request, Staff, Tx, User }
 import server/http
 import server/sheets
@@ -95,13 +96,21 @@ fn report_being_paid(db: State, staff: Staff, tx: Tx, seen: Seen<Summary>) -> (T
   (owner_id, saved)
 }
 
+// The name of the reader's time zone, such as "America/Los_Angeles".
+pub data Reader is http.Query { zone: Text = "" }
+
 // Sends every submitted report as a spreadsheet.
-pub fn download(staff: Staff, request: Request) -> http.Response {
+pub fn download(staff: Staff, request: Request, reader: Reader) -> http.Response {
+  (date_heading, date_zone) = match tzdata.load(reader.zone) {
+    some(theirs) => ("Repaid on", theirs)
+    none => ("Repaid on (UTC)", Zone.new_utc())
+  }
+
   database.read(request, db => {
     var sheet = csv.Writer.for_people(',', [:words, :words])
     sheet.write_row([
       "Employee", "Trip", "First day", "Last day", "Claimed", "Approved", "Refused", "Pending",
-      "Repaid on", "Status",
+      date_heading, "Status",
     ])
     summaries = map_submitted(
       db,
@@ -109,12 +118,12 @@ pub fn download(staff: Staff, request: Request) -> http.Response {
       true,
       (id, owner_id, saved) => Summary(db, id, owner_id, saved),
     )
-    for summary in summaries { sheet.write_row(cells(summary)) }
+    for summary in summaries { sheet.write_row(cells(summary, date_zone)) }
     sheets.download("repayments.csv", sheet)
   })
 }
 
-fn cells(summary: Summary) -> List<Text> {
+fn cells(summary: Summary, date_zone: Zone) -> List<Text> {
   Summary { employee, trip, totals, repaid_at, status, .. } = summary
   [
     employee,
@@ -125,7 +134,7 @@ fn cells(summary: Summary) -> List<Text> {
     "{totals.approved}",
     "{totals.refused}",
     "{totals.pending}",
-    if repaid_at is some(at) { "{time.date(at)}" } else { "" },
+    if repaid_at is some(at) { "{date_zone.to_local(at).date}" } else { "" },
     status.label,
   ]
 }

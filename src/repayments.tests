@@ -85,8 +85,13 @@ test "the spreadsheet's last column is the status, in the screen's words" {
     rows = fay.client.get("/repayments.csv").body
       .lines()
       .map(line => line.split(',').list()[8..].join(","))
-    expect rows
-      == ["Repaid on,Status", ",Being paid", ",Decided", ",Needs an approver", "2027-03-01,Repaid"]
+    expect rows == [
+      "Repaid on (UTC),Status",
+      ",Being paid",
+      ",Decided",
+      ",Needs an approver",
+      "2027-03-01,Repaid",
+    ]
   })
 }
 

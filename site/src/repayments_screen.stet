@@ -1,5 +1,6 @@
 // Finance's list of submitted reports.
 import icons { Icon }
+import locale
 import ../../src/repayments
 import ./format { dollars }
 import ./layout { Shell }
@@ -19,7 +20,7 @@ view RepaymentsScreen(edit with_repaid: Bool = false) at "/repayments" in Shell 
       <h1>"Repayments"</h1>
       <p>"Start a report's payment before you send the money, and then mark it as repaid."</p>
     </hgroup>
-    <a class="button" href="/repayments.csv" rel="external">
+    <a class="button" href="/repayments.csv?zone={locale.zone_name() else ""}" rel="external">
       <Icon name={icons.download}/>"Download CSV"
     </a>
   </header>
