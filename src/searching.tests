@@ -1,11 +1,14 @@
 // The scenes about Search, in Repayments and in People.
 import test_tabs { BrowserTab, css }
 import server/scenarios
+import ../share/status { Status }
 import ./account { signed_in }
+import ./approvals { deciding }
 import ./company { Company, usual_company }
 import ./main { play }
 import ./people
 import ./report { taxi }
+import ./roles { Role }
 
 with scenarios
 
@@ -58,5 +61,54 @@ test "People finds someone by their mark, as well as by name, address or role" w
     ] {
       expect (words, found(tab, words, "tr:has(.role) td:first-child")) == (words, names)
     }
+  })
+}
+
+// Searches for each badge and amount that the table shows, and for each of `more`. Each has to find
+// just the rows that show all of its words, outside their buttons.
+fn check_search(tab: BrowserTab, more: List<Text>) {
+  shown = rows_without_buttons(tab)
+  amounts = tab.texts(css("tbody td")).filter(cell => cell.contains("$"))
+  for term in Set.of(tab.texts(css("tbody .badge")) + amounts + more) {
+    words = term.lower_ascii().words().list().map(word => Text(word))
+    tab.type("Search", term)
+    expect (term, rows_without_buttons(tab))
+      == (term, shown.filter(row => words.all(word => row.lower_ascii().contains(word))))
+  }
+}
+
+fn rows_without_buttons(tab: BrowserTab) -> List<Text> {
+  cells = tab.texts(css("tbody td:not(:last-child)"))
+  cells.chunks(tab.count(css("thead th")) - 1).map(row => row.join(" "))
+}
+
+test "any status, mark or amount finds just the reports that show it" with test_tabs {
+  play(() => {
+    Company { ann, bo, fay, .. } = usual_company()
+    _ = (ann.claim_for(2, [taxi(220), taxi(31.07)]), ann.claim_for(3, [taxi(1_000_000)]))
+    bo.client.send(deciding(bo.inbox()[0], 150.55))
+    ids = [4, 5, 6].map(day => ann.claim_for(day, [taxi(if day == 5 { 19.99 } else { 80 })]))
+    for id in ids[1..] { fay.start_payment(id) }
+    fay.mark_repaid(ids[2])
+    _ = fay.add_rate(each(3, 5), 100)
+
+    tab = fay.client.open_tab("/repayments?with_repaid=true")
+    expect Status.all.filter(it => not tab.texts(css("tbody .badge")).has(it.label)) == [:draft]
+    check_search(tab, Status.all.flat_map(it => [Text(it.name), Text(it.label)]))
+  })
+}
+
+test "any role or mark finds just the people who show it" with test_tabs {
+  play(() => {
+    (company, admin) = (usual_company(), signed_in("admin"))
+    for name in ["gus", "hal"] {
+      admin.send(Server.people.invite(name, "{name}@example.com", :finance))
+    }
+
+    for id in [company.cy.id, people.id_of(admin, "hal")] {
+      admin.send(Server.people.set_disabled(id, true))
+    }
+
+    check_search(admin.open_tab("/people"), Role.all.map(it => Text(it.name)) + ["true", "false"])
   })
 }
