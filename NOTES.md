@@ -151,6 +151,8 @@ Each says what the app does today.
 - The spreadsheet's "Repaid on" is in the time zone of the browser that downloads it. If that isn't
   known, it's in UTC, and the column is headed "Repaid on (UTC)".
 - The spreadsheet's last column is "Status", in the screen's words.
+- Search, in Repayments and People, finds a row by any status, mark or amount as it's shown, and never
+  by a status word that it doesn't show. Statuses sort by how far a report has got.
 - "Recently decided" has the 30 reports in which a manager last decided something, latest first.
 - Someone who has left stays on the Chain screen while they're a boss, have a pending day, or are or
   have a stand-in.

@@ -112,3 +112,17 @@ test "any role or mark finds just the people who show it" with test_tabs {
     check_search(admin.open_tab("/people"), Role.all.map(it => Text(it.name)) + ["true", "false"])
   })
 }
+
+test "Repayments sorts statuses by how far they've got, and amounts by their value" with test_tabs {
+  play(() => {
+    Company { ann, fay, .. } = usual_company()
+    _ = ann.claim_for(2, [taxi(250)], "Waiting")
+    _ = ann.claim_for(3, [taxi(90)], "Settled")
+    _ = ann.claim_for(4, [taxi(1_250)], "Stuck")
+    tab = fay.client.open_tab("/repayments")
+    tab.click("Status")
+    expect tab.texts(css(".row-link")) == ["Waiting", "Stuck", "Settled"]
+    tab.click("Claimed")
+    expect tab.texts(css(".row-link")) == ["Settled", "Waiting", "Stuck"]
+  })
+}

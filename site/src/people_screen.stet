@@ -1,4 +1,5 @@
 // Finance's list of accounts. For anyone else the query is refused, and they get the error page.
+import fields
 import icons { Icon }
 import extra/data_table
 import widgets/dialog
@@ -8,16 +9,34 @@ import ../../src/people { Person }
 import ../../src/roles { Role }
 import ./layout { Field, Shell }
 
+// Search reads only a row's fields, so its marks are one. It finds each by its case's name.
+data Row { person: Person, marks: List<Mark> }
+
+Row is fields.Fields
+
+table Mark | label: Str | tone: Literal {
+  invited  | "Invited"  | ""
+  disabled | "Disabled" | "danger"
+}
+
+fn Row.new(person: Person) -> Row {
+  var marks = List<Mark>()
+  if person.is_invited { marks.push(:invited) }
+  if person.is_disabled { marks.push(:disabled) }
+  Row { person, marks }
+}
+
 view PeopleScreen() at "/people" in Shell {
   live everyone = await Server.people.list()
   live is_admin = await Server.account.is_admin()
   live columns = [
-    data_table.column("name", "Name"),
-    data_table.column("email", "Email"),
-    data_table.column("role", "Role"),
+    data_table.column("person.name", "Name", also_shows: ["marks"]),
+    data_table.column("person.email", "Email"),
+    data_table.column("person.role", "Role"),
     data_table.actions_column("Actions"),
   ]
-  live table = data_table.table(@everyone, person => person.id, @columns, default_sort: "name")
+  live rows = @everyone.map(person => Row(person))
+  live table = data_table.table(@rows, row => row.person.id, @columns, default_sort: "person.name")
   var is_inviting = false
 
   <title>"People"</title>
@@ -32,8 +51,8 @@ view PeopleScreen() at "/people" in Shell {
   </header>
   <div class="row"><data_table.Search table={@table}/></div>
   <data_table.Table table={@table} label="Accounts">
-    view cell(person, field) {
-      <Cell person={person} field={field} is_admin={@is_admin}/>
+    view cell(row, field) {
+      <Cell person={row.person} marks={row.marks} field={field} is_admin={@is_admin}/>
     }
   </data_table.Table>
   if @table.page_count > 1 { <data_table.Footer table={@table}/> }
@@ -42,15 +61,14 @@ view PeopleScreen() at "/people" in Shell {
   }
 }
 
-view Cell(person: Person, field: Str, is_admin: Bool) {
+view Cell(person: Person, marks: List<Mark>, field: Str, is_admin: Bool) {
   match field {
-    "name" => {
+    "person.name" => {
       "{person.name} "
-      if person.is_invited { <span class="badge">"Invited"</span> }
-      if person.is_disabled { <span class="badge danger">"Disabled"</span> }
+      for mark in marks { <span class="badge {mark.tone}">{mark.label}</span> }
     }
-    "email" => "{person.email}"
-    "role" => <span class="role">{person.role.name}</span>
+    "person.email" => "{person.email}"
+    "person.role" => <span class="role">{person.role.name}</span>
     else => <PersonMenu person={person} is_admin={is_admin}/>
   }
 }

@@ -4,11 +4,13 @@ import locale
 import ../../src/repayments { Listed }
 import ./report_buttons { PaymentButtons }
 
+pub const rates_mark = "Check the rates"
+
 // This goes under the status.
 pub view RowNotes(row: Listed) {
   <div class="payment">
     if row.has_warnings {
-      <span class="badge warning"><Icon name={icons.triangle_alert}/>"Check the rates"</span>
+      <span class="badge warning"><Icon name={icons.triangle_alert}/>{rates_mark}</span>
     }
     if row.summary.payment is some(payment) {
       <small class="detail">
