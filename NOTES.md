@@ -3,11 +3,9 @@
 ## Open questions
 Each says what the app does today.
 
-1. **Does a stand-in take a day that their manager would be skipped for,** because the manager shared
-   its meal or has left? They don't, since they take only the days that would go to that manager. It
-   goes on up the chain. The alternative is that only the stand-in has to be free to decide it.
-2. **Should a stand-in be removed when their manager leaves or loses their limit?** They stay until
-   finance removes them, and take no days meanwhile. If the manager or the limit comes back, so do the days.
+1. **May a manager who shared a meal decide a stay that begins on its date, if that's in another
+   report?** They may, since a stay claims no day, and each report's lines go to a manager on their own.
+   They still decide nothing on that date in the meal's report. The alternative is to skip them in both.
 
 ## Who may see and do what
 - **An employee** writes, submits and takes back their own reports. They see the rates, their
@@ -25,6 +23,8 @@ Each says what the app does today.
 - **A visitor** sees nothing, and can only join by invitation.
 
 ## Rules that always hold
+A day here is one date of one report, unless a rule is about two reports.
+
 - Approved, refused and pending amounts add up to the claim, to the cent, and none is negative.
 - A day's allowance is the daily rate less each provided meal's deduction, and never below zero.
 - A day is submitted with the rates that finance has set for its date, and keeps them unless its
@@ -102,6 +102,10 @@ Each says what the app does today.
   colleague who hasn't left, even one who is only invited, but not the manager or an account with
   their name. Like a limit, a stand-in is set for one account. One person may stand in for several.
 - Chain lists who stands in for whom, and says if a stand-in has left.
+- A stand-in doesn't take a day that their manager would be skipped for. It goes on up the chain.
+- A stand-in stays named when their manager leaves or loses their limit, and takes no days meanwhile.
+- A stand-in's decision has only their own name, so once they're removed nothing shows whom they stood
+  in for, even if an officer named them just to decide her own claim.
 - A stand-in who leaves stays named until finance changes that, so the manager still decides nothing.
 - A day that a stand-in takes says "Waiting for Di, standing in for Bo", and tells Di whom she stands in
   for. She isn't listed as skipped on it, even if her own limit was too low. A day that she can't take
@@ -120,11 +124,14 @@ Each says what the app does today.
   the day. Otherwise the second can't be submitted. A day that has only a stay needn't tick any.
 - A report can be taken back until a manager has decided a line of it, unless it's being paid or has
   been repaid.
-- A forgotten expense, other than a stay, can only be added by taking back any report that claims its day.
+- A forgotten expense, other than a stay, can only be added by taking back any report that claims its
+  day.
 - Only a breakfast, a lunch or a dinner can be shared. Sharing doesn't raise the allowance.
 - Text that's left in "Shared with" lists a colleague if it's the whole name of just one who hasn't
   left, whatever its case or extra spaces. Someone who is both picked and typed is listed once. Any
   other text that isn't blank stops the form, which asks for a choice from the list.
+- "Shared with" doesn't offer a disabled colleague, so once they're enabled again they may decide a meal
+  that they were at.
 - Nobody confirms who shared a meal, or which meals were provided.
 - A line may have one receipt, a picture or a PDF of up to 10 MB, which is seen by whoever sees the
   line. Each person can store 5 GB of them.
@@ -132,6 +139,7 @@ Each says what the app does today.
 - A meal that's both ticked as provided and claimed is pointed out, but not refused.
 - A manager is mailed five minutes after a day comes to them, once for all that came meanwhile. An
   employee is mailed when managers have finished with their report. The mail has only a link.
+- A manager's mail is sent even if nothing waits any more, as when the day was taken back or decided.
 - A report whose payment has been started shows as "Being paid", with who started it and when. A
   second start is refused with that name.
 - Any officer or admin but the owner may finish a payment, or cancel it after confirming that no
@@ -156,6 +164,9 @@ Each says what the app does today.
 - "Recently decided" has the 30 reports in which a manager last decided something, latest first.
 - Someone who has left stays on the Chain screen while they're a boss, have a pending day, or are or
   have a stand-in.
+- Boss lists someone who has left and a new account with their name as two choices that look the same.
+- Inviting an address that's already invited replaces its name and role without saying so, and the
+  account keeps its boss and limit.
 - Nobody can be invited under a current colleague's name, since people pick each other by name. A
   new colleague who takes the name of one who left is skipped wherever that person would be. Every
   admin who comes from ADMIN_EMAIL is called "Admin", so those count as one person too.

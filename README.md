@@ -58,8 +58,11 @@ About every change that the server saves (src/state.stet, src/report_rules.stet)
 
 Those say what can't happen. Apart from decisions, it's only tested that a fair request succeeds, and saves what was typed.
 
-About nights in two reports (src/submitting.stet):
-- The check before submitting refuses a draft that shares a night with another report that its owner has submitted. That submitting makes that check, and which night a refusal names, are only tested. The store also checks the rule on each write.
+About days and nights in two reports (src/submitting.stet):
+- The check before submitting refuses a draft that shares a night with another report that its owner has submitted.
+- It also refuses one that uses the allowance of a date on which such a report has used any.
+
+That submitting makes that check, which night a refusal names, and that a stay may begin on another report's day are only tested. The store also checks both rules on each write.
 
 About finance's warnings on a report that's submitted and not yet repaid (src/rate_warnings.stet):
 - A day gets a warning if it was within its allowance, and would be over it at the rates now set for its date.
@@ -76,10 +79,12 @@ About drafts (src/privacy.stet):
 
 - Checked on each write: nobody claims a day in two reports, and only finance sets someone else's name. So are a decision's amount and reason, in case another route ever saves one.
 - Whole histories. src/sequences.tests takes 128 runs of 150 drawn actions on both the server and a plain model, in which six people write up meals, stays and fares, then submit, decide and pay while the chain, its stand-ins and the rates change. After each action it compares whether that was allowed, and everyone's lists. A plain `stet test` takes four runs. Deleting a draft, and the limits on a trip's length and last day, have only fixed tests.
-- That a meal which is ticked in one report is deducted in another for the same day. That's checked when the second is submitted, and compared with the model.
+- That a meal which is ticked in one report is deducted in another that claims the same day. That's checked when the second is submitted, and compared with the model.
 - The limits on what one employee can save. test/flooding.py reaches each of them in a company of 1,000. Nothing limits a manager's list as a whole.
 - Who else sees what. The compiler checks that only the rules and three functions in src/access.stet can open a saved report, besides its indexes. Tests compare what outsiders are sent with and without a secret. The access test notes that it can't judge `waiting_count`, a bare number, so that's compared with the model instead. It also can't make up a call that names a stand-in, so src/stand_ins.tests checks who may.
-- That data from before payments had a start still opens, and can be paid (test/earlier_data.py). So does data from before there were caps, whose lodging counts against the allowance (test/earlier_lodging.py), and from before there were stand-ins (test/earlier_chain.py).
+- That data from before payments had a start still opens, and can be paid (test/earlier_data.py). So does data from before there were caps, whose lodging counts against the allowance (test/earlier_lodging.py), from before there were stand-ins (test/earlier_chain.py), and from when a stay claimed its first day (test/earlier_stays.py).
+- That a meal is saved with everyone whom its form shows (src/guests.tests), and that a click doesn't accept a claim that someone else has just moved under it (src/accepting.tests). The page keeps both rules, and the server can't tell.
+- That the spreadsheet dates a payment as the screen does (src/repaid_dates.tests). The server uses the time zones that it was built with, so if a country changes its clocks, the two can differ near midnight there until it's built with newer ones.
 - The screens, receipts, mail and spreadsheet, and what happens with stale screens, races, lost replies and crashes.
 
 The app takes people's word for which meals were provided and who shared them. It doesn't read receipts, so any picture or PDF counts as one, and it can't tell that one bill or trip was entered as several. Days and nights are claimed once for each account, so someone who has two could claim them in both. A stand-in is also set for one account, so a manager's second account can still decide. A receipt's photo keeps any location that's in it, which the manager and finance can read.
@@ -105,6 +110,8 @@ For a hosting service, run `stet release --verify --target x86_64-linux-gnu` and
 - ADMIN_EMAIL and ADMIN_PASSWORD add an admin. Use an address that's yours, since its mail can reset the password. If no admin can sign in, a new address adds another.
 - SMTP is the mail relay's HOST:PORT, and SMTP_LOGIN is user:password@HOST if it needs a login. MAIL_FROM is the sender's address, and SITE_URL is where a mail's links lead.
 
+While a manager's mail is held for its five minutes, the log wrongly warns that whatever should handle it "is down, is rejecting it or is falling behind", even with a working relay.
+
 Rates that were saved before there were caps have caps of $0, so every new stay and fare on their dates needs a manager until finance sets new ones.
 
-A release from before there were caps refuses to start on data that has them. The same goes for one from before payments had a start, once one has been started, and for one from before there were stand-ins, once one has been named.
+A release from before there were caps refuses to start on data that has them. The same goes for one from before payments had a start, once one has been started, and for one from before there were stand-ins, once one has been named. One in which a stay claimed its first day refuses to start once two reports have lines on one date.
