@@ -38,6 +38,7 @@ test "Repayments finds a report by its status, its mark or its amount" with test
       ("Check the rates", "Third"),
       ("settled", ""),
       ("stuck", ""),
+      ("Feb 4", "Third"),
       ("ann Chicago", "Third, Second, First"),
     ] {
       expect (words, found(tab, words, ".row-link")) == (words, trips)
@@ -58,6 +59,7 @@ test "People finds someone by their mark, as well as by name, address or role" w
       ("gus", "Gus Invited"),
       ("h@example.com", "Hal Invited"),
       ("Finance", "fay"),
+      ("1", ""),
     ] {
       expect (words, found(tab, words, "tr:has(.role) td:first-child")) == (words, names)
     }
