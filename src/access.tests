@@ -3,7 +3,7 @@ import time { Date }
 import server/access_test { Customer }
 import server/scenarios { anonymous }
 import server/two_worlds
-import ../share/allowance { february, Period, usual_rates }
+import ../share/allowance { march, Period, usual_rates }
 import ../share/trip { Category, Expense, Nights }
 import ./account { joined, signed_in }
 import ./approvals { deciding, SeenDay }
@@ -47,7 +47,7 @@ test "only finance can tell what someone's email address is" with scenarios {
     )
 
     // two_worlds can't make up these calls.
-    admin.send(Server.rates.add(Period { starts: february(1), rates: usual_rates }))
+    admin.send(Server.rates.add(Period { starts: march(1), rates: usual_rates }))
     id = bo.claim_for(2, [taxi(30)])
     bo.take_back(id)
     bo.client.send(Server.receipts.remove(id, bo.open(id).days[0].lines[0].id, Seen.of(none)))
@@ -64,15 +64,15 @@ test "nobody else can tell what's in a draft" with scenarios {
       owner: ann.client,
       outsiders: [bo.client, fay.client],
       () => ann.client.post_call(Server.expenses.add(id, Entry {
-        date: february(2),
+        date: march(2),
         expense: dinner(250),
       })),
       () => ann.client.post_call(Server.expenses.add(id, Entry {
-        date: february(2),
+        date: march(2),
         expense: taxi(30),
       })),
     )
-    for outsider in [bo, fay] { pry(outsider, ann, id, february(2), guess: dinner(250)) }
+    for outsider in [bo, fay] { pry(outsider, ann, id, march(2), guess: dinner(250)) }
   })
 }
 
@@ -86,16 +86,16 @@ test "a manager can't tell what's in the days that didn't come to them" with sce
       owner: ann.client,
       outsiders: [bo.client, cy.client],
       () => ann.client.post_call(Server.expenses.add(id, Entry {
-        date: february(3),
+        date: march(3),
         expense: dinner(80),
       })),
       () => ann.client.post_call(Server.expenses.add(id, Entry {
-        date: february(3),
+        date: march(3),
         expense: taxi(30),
       })),
     )
     ann.submit(id)
-    for outsider in [bo, cy] { pry(outsider, ann, id, february(3), guess: dinner(80)) }
+    for outsider in [bo, cy] { pry(outsider, ann, id, march(3), guess: dinner(80)) }
   })
 }
 
@@ -138,7 +138,7 @@ fn set_up_users(name: Str) -> Customer {
   office.place(Person { client: clerk, id: clerk_id })
   office.place(boss, limit: 300)
   office.place(user, boss_id: boss.id)
-  admin.send(Server.rates.add(Period { starts: february(name.size), rates: usual_rates }))
+  admin.send(Server.rates.add(Period { starts: march(name.size), rates: usual_rates }))
   write_reports(user, name, guests: [clerk_id, leaver_id])
   boss.client.send(deciding(boss.inbox()[0], 100, "{name} had wine"))
   boss.client.send(Server.approvals.accept_rest(Seen.of(boss.inbox()[0].which)))
@@ -165,7 +165,7 @@ fn write_reports(user: Person, name: Str, guests: List<Text>) {
     )
   )
   lines = user.open(id).days[0].lines
-  var entry = Entry { date: february(20), expense: taxi(30) }
+  var entry = Entry { date: march(20), expense: taxi(30) }
   for category in Category.all {
     shared_with = if category.meal is none { [] } else { guests }
     nights: Nights? = if category is :lodging { 1 } else { none }

@@ -1,7 +1,7 @@
 import calls { Edit }
 import tasks
 import server/scenarios { anonymous }
-import ../share/allowance { february }
+import ../share/allowance { march }
 import ../share/money { Totals }
 import ./company { Company, hire, usual_company }
 import ./expenses { Entry }
@@ -76,8 +76,8 @@ test "a manager who saw $210 doesn't accept the $290 that replaced it" {
     shown = bo.inbox()[0]
     ann.take_back(id)
     change = Edit.of(
-      Entry { date: february(2), expense: dinner(210) },
-      Entry { date: february(2), expense: dinner(290) },
+      Entry { date: march(2), expense: dinner(210) },
+      Entry { date: march(2), expense: dinner(290) },
     )
     _ = ann.client.send(Server.expenses.update(id, shown.day.lines[0].id, change))
     ann.submit(id)

@@ -5,11 +5,11 @@ import ../share/allowance { march, Rates, usual_rates }
 import ../share/money { Money, Totals }
 import ../share/trip { Cost, Expense }
 import ./approvals
-import ./company { Company, Person }
+import ./company { Company, Person, usual_company }
 import ./expenses
 import ./main { play }
 import ./report { dinner, hotel, taxi, ticket }
-import ./trips { set_rates, spend, travelling_company, trip_claim, trip_draft }
+import ./trips { set_rates, spend, trip_claim, trip_draft }
 
 with scenarios
 
@@ -20,7 +20,7 @@ fn waiting_for(manager: Person) -> List<(Int, Money)> {
 
 test "of an ordinary trip, only the day that's over its allowance goes to a manager" {
   play(() => {
-    Company { ann, bo, cy, .. } = travelling_company()
+    Company { ann, bo, cy, .. } = usual_company()
     id = trip_draft(ann, [
       (2, ticket(412)),
       (2, dinner(28)),
@@ -38,7 +38,7 @@ test "of an ordinary trip, only the day that's over its allowance goes to a mana
 
 test "a stay passes at exactly its cap, which provided meals don't lower" {
   play(() => {
-    ann = travelling_company().ann
+    ann = usual_company().ann
     id = trip_draft(ann, [(2, dinner(40)), (2, hotel(450, 3))])
     is_provided = each(false, true)
     for day in 2..=5 {
@@ -52,7 +52,7 @@ test "a stay passes at exactly its cap, which provided meals don't lower" {
 
 test "a stay that's a cent over its cap waits, and the same day's dinner can't be reduced" {
   play(() => {
-    Company { ann, cy, .. } = travelling_company()
+    Company { ann, cy, .. } = usual_company()
     id = trip_claim(ann, [(2, dinner(40)), (2, hotel(450.01, 3))])
     expect waiting_for(cy) == [(2, 450.01)]
     shown = cy.inbox()[0]
@@ -68,7 +68,7 @@ test "a stay that's a cent over its cap waits, and the same day's dinner can't b
 
 test "a limit has to cover all of a day's lines that need a manager, even those already decided" {
   play(() => {
-    Company { ann, bo, cy, .. } = travelling_company()
+    Company { ann, bo, cy, .. } = usual_company()
     id = trip_claim(ann, [(2, ticket(412)), (2, hotel(160, 1)), (2, taxi(210))])
     expect ann.open(id).summary.totals == Totals { claimed: 782, approved: 412, pending: 370 }
     shown = cy.inbox()[0]
@@ -82,7 +82,7 @@ test "a limit has to cover all of a day's lines that need a manager, even those 
 
 test "a line that's approved at once needs no limit, but whoever shared it is skipped" {
   play(() => {
-    Company { ann, bo, cy, .. } = travelling_company()
+    Company { ann, bo, cy, .. } = usual_company()
     (other, manager) = if each(true, false) { (taxi(200), bo) } else { (dinner(200, [bo.id]), cy) }
     _ = trip_claim(ann, [(2, ticket(412)), (2, hotel(160, 1)), (2, other)])
     expect waiting_for(manager) == [(2, 160)]
@@ -98,7 +98,7 @@ test "a report's fares are compared with the cap together, whether or not they h
   ]
   (amount, has_receipt, waiting) = cases[each(0..4)]
   play(() => {
-    Company { ann, bo, .. } = travelling_company()
+    Company { ann, bo, .. } = usual_company()
     id = trip_draft(ann, [(2, ticket(280))])
     _ = spend(ann, id, 5, ticket(amount), has_receipt)
     ann.submit(id)
@@ -109,7 +109,7 @@ test "a report's fares are compared with the cap together, whether or not they h
 
 test "a stay that has no receipt waits, though it's within its cap" {
   play(() => {
-    Company { ann, bo, .. } = travelling_company()
+    Company { ann, bo, .. } = usual_company()
     id = trip_draft(ann, [])
     _ = spend(ann, id, 2, hotel(140, 1), has_receipt: false)
     ann.submit(id)
@@ -119,7 +119,7 @@ test "a stay that has no receipt waits, though it's within its cap" {
 
 test "each night has its own date's cap, and fares have that of the earliest" {
   play(() => {
-    Company { ann, fay, .. } = travelling_company()
+    Company { ann, fay, .. } = usual_company()
     set_rates(fay, 3, Rates { ..usual_rates, nightly_cap: 110, fare_cap: 300 })
     set_rates(fay, 4, Rates { ..usual_rates, nightly_cap: 120, fare_cap: 400 })
     set_rates(fay, 5, Rates { ..usual_rates, nightly_cap: 130, fare_cap: 600 })

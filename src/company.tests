@@ -1,7 +1,7 @@
 // The people in most scenes.
 import calls { Edit, Seen }
 import server/scenarios { TestClient }
-import ../share/allowance { february, Period, Rates, usual_rates }
+import ../share/allowance { march, Period, Rates, usual_rates }
 import ../share/money { Amount }
 import ../share/trip { Expense }
 import ./account { signed_in }
@@ -19,7 +19,7 @@ import ./submitting
 pub data Person { client: TestClient, id: Text }
 
 // Ann reports to Bo, who signs for $300. Above him is Cy, with $1,000. Fay works in finance, and
-// has set the allowance to $200 from February 1.
+// has set the usual rates from March 1: $200 a day, $150 a night and $500 for fares.
 pub data Company { ann: Person, bo: Person, cy: Person, fay: Person }
 
 pub fn hire(name: Str, role: Role = :employee) -> Person {
@@ -39,7 +39,7 @@ pub fn Person.second_account(edit self, role: Role) -> Person {
 
 pub fn usual_company() -> Company {
   (ann, bo, cy, fay) = (hire("ann"), hire("bo"), hire("cy"), hire("fay", :finance))
-  fay.client.send(Server.rates.add(Period { starts: february(1), rates: usual_rates }))
+  fay.client.send(Server.rates.add(Period { starts: march(1), rates: usual_rates }))
   fay.place(ann, boss_id: bo.id)
   fay.place(bo, boss_id: cy.id, limit: 300)
   fay.place(cy, limit: 1_000)
@@ -58,18 +58,18 @@ pub fn Person.set_stand_in(self, manager: Person, stand_in_id: Text?) {
   _ = @client.send(Server.chain.set_stand_in(manager.id, change))
 }
 
-// Adds a daily rate from that day of February, with the usual deductions.
+// Adds a daily rate from that day of March, with the usual deductions.
 pub fn Person.add_rate(self, day: Int, daily: Amount) -> Period {
-  period = Period { starts: february(day), rates: Rates { ..usual_rates, daily } }
+  period = Period { starts: march(day), rates: Rates { ..usual_rates, daily } }
   @client.send(Server.rates.add(period))
   period
 }
 
-// Writes a report for one day of February, and returns its id.
+// Writes a report for one day of March, and returns its id.
 pub fn Person.draft(self, day: Int, spent: [Expense], purpose: Str = "Trade fair") -> Text {
   id = @client.send(Server.reports.start(trip_on(day, day, purpose)))
   for expense in spent {
-    _ = @client.send(Server.expenses.add(id, Entry { date: february(day), expense }))
+    _ = @client.send(Server.expenses.add(id, Entry { date: march(day), expense }))
   }
 
   id

@@ -1,6 +1,6 @@
 import test_tabs { css }
 import server/scenarios { kill, start }
-import ../share/allowance { february }
+import ../share/allowance { march }
 import ./company { Company, hire, usual_company }
 import ./main { play }
 import ./report { day_of, dinner, taxi, trip_on }
@@ -13,7 +13,7 @@ test "an expense is added once, even if it's sent again after a restart" {
     ann = hire("ann")
     id = ann.draft(2, [])
     same_call = ann.client.with_header("idempotency-key", "k1")
-    adding = Server.expenses.add(id, Entry { date: february(2), expense: taxi(30) })
+    adding = Server.expenses.add(id, Entry { date: march(2), expense: taxi(30) })
     _ = same_call.send(adding)
     kill()
     start([])
@@ -25,7 +25,7 @@ test "an expense is added once, even if it's sent again after a restart" {
 test "an expense has to be on the trip, and only a meal is shared, with real colleagues" {
   play(() => {
     Company { ann, bo, .. } = usual_company()
-    outside = Entry { date: february(3), expense: taxi(30) }
+    outside = Entry { date: march(3), expense: taxi(30) }
     expect ann.client.send(Server.expenses.add(ann.draft(2, []), outside)) fails e
       and e.message == "That day isn't part of this trip."
     expect ann.draft(2, [Expense { ..taxi(30), shared_with: [bo.id] }]) fails e
@@ -39,15 +39,15 @@ test "an expense has to be on the trip, and only a meal is shared, with real col
 test "a report has at most 500 expenses" {
   var draft = Report { trip: trip_on(1, 1), days: [day_of(List.filled(499, taxi(1)))] }
   line = Line { id: "another", expense: taxi(1) }
-  add_line(edit draft, february(1), line)
-  expect add_line(edit draft, february(1), line) fails e and e.message.contains("at most 500")
+  add_line(edit draft, march(1), line)
+  expect add_line(edit draft, march(1), line) fails e and e.message.contains("at most 500")
 }
 
 test "an employee adds a shared meal, corrects it, and removes it" with test_tabs {
   play(() => {
     ann = usual_company().ann
     tab = ann.client.open_tab("/reports/{ann.draft(2, [taxi(30)])}")
-    tab.click("Add an expense on Tuesday, Feb 2")
+    tab.click("Add an expense on Monday, Mar 2")
     tab.type("Description", "Pizzeria")
     tab.type("Kind", "dinner")
     tab.type("Shared with", "bo")
@@ -80,7 +80,7 @@ test "an expense can be moved to another day of the trip" with test_tabs {
     _ = ann.client.send(Server.reports.change_trip(id, Edit.of(trip_on(2, 2), trip_on(2, 3))))
     tab = ann.client.open_tab("/reports/{id}")
     tab.click("Edit Taxi")
-    tab.type("Day", "2027-02-03")
+    tab.type("Day", "2026-03-03")
     tab.click("Save expense")
     expect tab.texts(css(".spent strong")) == ["$50.00", "$30.00"]
   })

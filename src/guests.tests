@@ -2,7 +2,7 @@
 import calls { Edit }
 import test_tabs { BrowserTab, css }
 import server/scenarios { wait }
-import ../share/allowance { february }
+import ../share/allowance { march }
 import ./approvals { deciding }
 import ./company { Company, hire, Person, usual_company }
 import ./expenses { Entry }
@@ -21,7 +21,7 @@ fn dinner_form(who: Person, is_editing: Bool) -> (BrowserTab, Text) {
   if is_editing {
     tab.click("Edit Steakhouse")
   } else {
-    tab.click("Add an expense on Tuesday, Feb 2")
+    tab.click("Add an expense on Monday, Mar 2")
     tab.type("Description", "Steakhouse")
     tab.type("Amount", "250")
     tab.type("Kind", "dinner")
@@ -95,7 +95,7 @@ test "a typed name is kept, though another tab has changed the guests" with test
     Company { ann, cy, .. } = usual_company()
     (tab, id) = dinner_form(ann, is_editing: true)
     tab.type("Shared with", "bo")
-    was = Entry { date: february(2), expense: dinner(250) }
+    was = Entry { date: march(2), expense: dinner(250) }
     change = Edit.of(was, Entry { ..was, expense: dinner(250, [cy.id]) })
     _ = ann.client.send(Server.expenses.update(id, ann.open(id).days[0].lines[0].id, change))
     wait(2s)

@@ -1,5 +1,5 @@
 // A slow, plain version of the app, written from NOTES.md for sequences.tests to compare it with.
-// It mustn't call the app's code, or one mistake could be in both. Each date is a day of February.
+// It mustn't call the app's code, or one mistake could be in both. Each date is a day of March.
 import ../share/allowance { Meal, Rates }
 import ../share/money { Amount, Money, Totals }
 import ../share/status { Status }

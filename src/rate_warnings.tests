@@ -1,7 +1,7 @@
 import calls { Edit, Seen }
 import test_tabs { css }
 import server/scenarios
-import ../share/allowance { february, march, Rates, usual_rates }
+import ../share/allowance { march, Rates, usual_rates }
 import ./company { Company, hire, usual_company }
 import ./expenses { Entry }
 import ./main { play }
@@ -9,7 +9,7 @@ import ./rates
 import ./repayments { claim_at_a_raised_rate }
 import ./report { dinner, hotel, taxi, ticket, trip_on }
 import ./reports
-import ./trips { set_rates, spend, travelling_company, trip_claim, trip_draft }
+import ./trips { set_rates, spend, trip_claim, trip_draft }
 
 with scenarios
 
@@ -45,7 +45,7 @@ test "only finance is warned, only of a lower rate, and it blocks nothing" {
     expect fay.open(id).warnings == []
     _ = fay.add_rate(5, 120)
     expect fay.open(id).warnings
-      == [RateWarning { date: february(10), pool: :allowance, was: 200, now: 120 }]
+      == [RateWarning { date: march(10), pool: :allowance, was: 200, now: 120 }]
     expect ann.open(id).warnings == []
 
     fay.client.send(Server.repayments.start_payment(seen))
@@ -58,10 +58,7 @@ test "a warning says if the date now has no rates" with test_tabs {
   play(() => {
     Company { ann, fay, .. } = usual_company()
     id = ann.claim_for(2, [taxi(150)])
-    fay.client.send(Server.rates.remove(Seen.of(Period {
-      starts: february(1),
-      rates: usual_rates,
-    })))
+    fay.client.send(Server.rates.remove(Seen.of(Period { starts: march(1), rates: usual_rates })))
 
     expect fay.client.open_tab("/reports/{id}").texts(css(".day .alert"))
       == ["This day's allowance was $200.00, and its date now has no rates."]
@@ -74,13 +71,13 @@ test "a larger deduction counts too, on a day that has both that meal and expens
     Company { ann, fay, .. } = usual_company()
     id = ann.draft(2, [taxi(30)])
     _ = ann.client.send(Server.reports.change_trip(id, Edit.of(trip_on(2, 2), trip_on(2, 4))))
-    _ = ann.client.send(Server.expenses.add(id, Entry { date: february(3), expense: taxi(30) }))
+    _ = ann.client.send(Server.expenses.add(id, Entry { date: march(3), expense: taxi(30) }))
     for day in [3, 4] {
-      ann.client.send(Server.expenses.set_provided(id, february(day), :lunch, true))
+      ann.client.send(Server.expenses.set_provided(id, march(day), :lunch, true))
     }
 
     ann.submit(id)
-    dearer_lunch = Period { starts: february(2), rates: Rates { ..usual_rates, lunch: 20.01 } }
+    dearer_lunch = Period { starts: march(2), rates: Rates { ..usual_rates, lunch: 20.01 } }
     fay.client.send(Server.rates.add(dearer_lunch))
 
     tab = fay.client.open_tab("/reports/{id}")
@@ -91,7 +88,7 @@ test "a larger deduction counts too, on a day that has both that meal and expens
 
 test "a stay keeps its cap when a night's is lowered, and finance is warned" with test_tabs {
   play(() => {
-    Company { ann, cy, fay, .. } = travelling_company()
+    Company { ann, cy, fay, .. } = usual_company()
     id = trip_claim(ann, [(2, hotel(447, 3))])
     set_rates(fay, 4, Rates { ..usual_rates, nightly_cap: 100 })
     expect ann.open(id).summary.totals.approved == 447 and ann.open(id).warnings == []
@@ -110,7 +107,7 @@ test "a stay keeps its cap when a night's is lowered, and finance is warned" wit
 
 test "fares are warned of once, by the cap on the date of the earliest" with test_tabs {
   play(() => {
-    Company { ann, fay, .. } = travelling_company()
+    Company { ann, fay, .. } = usual_company()
     id = trip_claim(ann, [(3, ticket(280)), (5, ticket(220))])
     set_rates(fay, 4, Rates { ..usual_rates, fare_cap: 100 })
     set_rates(fay, 2, Rates { ..usual_rates, fare_cap: 500.01 })
@@ -127,7 +124,7 @@ test "fares are warned of once, by the cap on the date of the earliest" with tes
 
 test "a stay is warned of by the sum of its nights, and one that has no rates counts as $0" {
   play(() => {
-    Company { ann, fay, .. } = travelling_company()
+    Company { ann, fay, .. } = usual_company()
     id = trip_claim(ann, [(2, hotel(447, 3)), (2, ticket(412))])
     set_rates(fay, 3, Rates { ..usual_rates, nightly_cap: 100 })
     set_rates(fay, 4, Rates { ..usual_rates, nightly_cap: 200 })
@@ -143,7 +140,7 @@ test "a stay is warned of by the sum of its nights, and one that has no rates co
 
 test "a day with only a stay or a fare gets no warning about its allowance" with test_tabs {
   play(() => {
-    Company { ann, fay, .. } = travelling_company()
+    Company { ann, fay, .. } = usual_company()
     id = trip_draft(ann, [(2, each(hotel(140, 1), ticket(140)))], last: 3)
     has_dinner = each(false, true)
     if has_dinner { _ = spend(ann, id, 2, dinner(40)) }

@@ -1,6 +1,6 @@
 import test_tabs { css }
 import server/scenarios { anonymous }
-import ../share/allowance { february, usual_rates }
+import ../share/allowance { march, usual_rates }
 import ./account { joined, signed_in }
 import ./main { play }
 
@@ -43,7 +43,7 @@ test "finance sets rates, and an employee sees today's" with test_tabs {
 test "only finance changes the rates, and new ones never overwrite a colleague's" {
   play(() => {
     (admin, ann) = (signed_in("admin"), joined("ann"))
-    period = Period { starts: february(1), rates: usual_rates }
+    period = Period { starts: march(1), rates: usual_rates }
     expect ann.send(Server.rates.add(period)) fails e and e.kind is :forbidden
     admin.send(Server.rates.add(period))
     expect admin.send(Server.rates.add(period)) fails e and e.message.contains("already start")
@@ -55,7 +55,7 @@ test "only finance changes the rates, and new ones never overwrite a colleague's
 test "new rates start from the latest caps" with test_tabs {
   play(() => {
     admin = signed_in("admin")
-    admin.send(Server.rates.add(Period { starts: february(1), rates: usual_rates }))
+    admin.send(Server.rates.add(Period { starts: march(1), rates: usual_rates }))
     tab = admin.open_tab("/allowance")
     tab.click("Set new rates")
     tab.click("Save rates")

@@ -1,7 +1,7 @@
 import tasks
 import test_tabs { css }
 import server/scenarios { anonymous, becomes_true, kill, start, wait }
-import ../share/allowance { february }
+import ../share/allowance { march }
 import ../share/money { Totals }
 import ./account { signed_in }
 import ./approvals { deciding }
@@ -68,7 +68,7 @@ test "the spreadsheet is only for finance, and has each submitted report's total
     _ = (ann.claim_for(2, [dinner(220), taxi(30)]), ann.draft(3, [taxi(7)]))
     bo.client.send(deciding(bo.inbox()[0], 150.55))
     expect fay.client.get("/repayments.csv").body.lines()[1..]
-      == ["ann,Trade fair,2027-02-02,2027-02-02,250.00,150.55,69.45,30.00,,With a manager"]
+      == ["ann,Trade fair,2026-03-02,2026-03-02,250.00,150.55,69.45,30.00,,With a manager"]
     expect bo.client.get("/repayments.csv").status() == 403
     expect anonymous().get("/repayments.csv").status() == 401
   })
@@ -99,7 +99,7 @@ test "the spreadsheet's last column is the status, in the screen's words" {
 pub fn claim_at_a_raised_rate(officer: Person) -> Text {
   raised = officer.add_rate(3, 5_000)
   id = officer.draft(3, [taxi(4_800)])
-  officer.client.send(Server.expenses.set_provided(id, february(3), :lunch, true))
+  officer.client.send(Server.expenses.set_provided(id, march(3), :lunch, true))
   officer.submit(id)
   officer.client.send(Server.rates.remove(Seen.of(raised)))
   id
@@ -211,7 +211,7 @@ test "a cancelled payment frees the report, and the next is for what it then cla
 
     stale = Server.repayments.start_payment(Seen.of(fay.open(id).summary))
     ann.take_back(id)
-    _ = ann.client.send(Server.expenses.add(id, Entry { date: february(2), expense: taxi(12) }))
+    _ = ann.client.send(Server.expenses.add(id, Entry { date: march(2), expense: taxi(12) }))
     ann.submit(id)
     expect fay.client.send(stale) fails e and e.code == "changed_elsewhere"
     expect fay.open(id).summary.totals.approved == 162

@@ -1,8 +1,8 @@
-import ../share/allowance { february, usual_rates }
+import ../share/allowance { march, usual_rates }
 import ../share/trip { Cost, Nights }
 
 pub fn trip_on(first: Int, last: Int, purpose: Str = "Trade fair") -> Trip {
-  Trip { purpose, destination: "Chicago", first_day: february(first), last_day: february(last) }
+  Trip { purpose, destination: "Chicago", first_day: march(first), last_day: march(last) }
 }
 
 pub fn dinner(amount: Cost, shared_with: List<Text> = []) -> Expense {
@@ -24,7 +24,7 @@ pub fn ticket(amount: Cost) -> Expense {
 // Its allowance is $200.
 pub fn day_of(expenses: [Expense]) -> Day {
   lines = List.filled_by(expenses.size, i => Line { id: "{i}", expense: expenses[i] })
-  Day { date: february(1), rates: usual_rates, lines }
+  Day { date: march(1), rates: usual_rates, lines }
 }
 
 // Gives a day's budgets in a report that has no other day.

@@ -8,9 +8,9 @@ with scenarios
 test "a trip has to end after it begins, and within 92 days" {
   expect days_of(trip_on(3, 3), []).size == 1
   expect days_of(trip_on(3, 2), []) fails e and e.message.contains("before it begins")
-  long = Trip { ..trip_on(1, 1), last_day: time.Date.of(2027, 5, 3) else never }
+  long = Trip { ..trip_on(1, 1), last_day: time.Date.of(2026, 5, 31) else never }
   expect days_of(long, []).size == 92
-  expect days_of(Trip { ..long, last_day: long.last_day.with_day(4) }, []) fails _
+  expect days_of(Trip { ..long, last_day: time.Date.of(2026, 6, 1) else never }, []) fails _
 }
 
 test "changing a trip's dates never loses an expense" {
@@ -21,7 +21,7 @@ test "changing a trip's dates never loses an expense" {
     expect ann.open(id).days.map(day => day.lines.size) == [0, 1, 0]
     expect ann.client.send(
       Server.reports.change_trip(id, Edit.of(trip_on(1, 3), trip_on(3, 3)))
-    ) fails e and e.message == "You have expenses on 2027-02-02. Move or remove them first."
+    ) fails e and e.message == "You have expenses on 2026-03-02. Move or remove them first."
   })
 }
 

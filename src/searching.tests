@@ -38,7 +38,7 @@ test "Repayments finds a report by its status, its mark or its amount" with test
       ("Check the rates", "Third"),
       ("settled", ""),
       ("stuck", ""),
-      ("Feb 4", "Third"),
+      ("Mar 4", "Third"),
       ("ann Chicago", "Third, Second, First"),
     ] {
       expect (words, found(tab, words, ".row-link")) == (words, trips)

@@ -5,7 +5,7 @@ import codec
 import sha256
 import sim
 import server/scenarios { kill, start }
-import ../share/allowance { february, Meal, Period, usual_rates }
+import ../share/allowance { march, Meal, Period, usual_rates }
 import ../share/money { Money }
 import ../share/trip { Expense, Nights }
 import ./account { signed_in }
@@ -181,10 +181,10 @@ fn Run.send(edit self, actor: Who, action: Action) {
       if @model.posts[who].has_left and not has_left { @people[who].client = signed_in(who.name) }
     }
     :add_rates(day, amounts) => {
-      client.send(Server.rates.add(Period { starts: february(day), rates: amounts }))
+      client.send(Server.rates.add(Period { starts: march(day), rates: amounts }))
     }
     :remove_rates(day, amounts) => {
-      client.send(Server.rates.remove(Seen.of(Period { starts: february(day), rates: amounts })))
+      client.send(Server.rates.remove(Seen.of(Period { starts: march(day), rates: amounts })))
     }
   }
 }
@@ -214,14 +214,14 @@ fn Run.send_edit(edit self, actor: Who, summary: Summary, change: DraftEdit) {
       client.send(Server.expenses.remove(id, @line_ids[item.label], Seen.of(@entry(item).expense)))
     }
     :tick(day, meal, is_provided) => {
-      client.send(Server.expenses.set_provided(id, february(day), meal, is_provided))
+      client.send(Server.expenses.set_provided(id, march(day), meal, is_provided))
     }
   }
 }
 
 fn Run.seen_day(self, at: Size, day: Int) -> Seen<SeenDay> {
   Summary { id, revision, .. } = @summaries[at]
-  Seen.of(SeenDay { report_id: id, revision, date: february(day) })
+  Seen.of(SeenDay { report_id: id, revision, date: march(day) })
 }
 
 fn Run.entry(self, item: Item) -> Entry {
@@ -231,7 +231,7 @@ fn Run.entry(self, item: Item) -> Entry {
     :stay(nights) => hotel(item.cost, Nights.of(nights))
   }
 
-  Entry { date: february(item.day), expense: Expense { ..expense, description: item.label } }
+  Entry { date: march(item.day), expense: Expense { ..expense, description: item.label } }
 }
 
 // ## Comparing what's shown
@@ -334,7 +334,7 @@ fn Run.compare_report(self, who: Who, at: Size) {
   @compare_offer(who, at, opened.offer)
   expect opened.warnings.map(it => (Int(it.date.day), it.was, it.now))
     == if who.is_finance() { @warnings(report) } else { [] }
-  expect opened.days.map(it => it.date) == report.days().map(february)
+  expect opened.days.map(it => it.date) == report.days().map(march)
   for day in opened.days { @compare_day(report, day) }
 }
 

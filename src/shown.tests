@@ -2,7 +2,7 @@
 import calls { Edit, Seen }
 import test_tabs { css }
 import server/scenarios { becomes_true, wait }
-import ../share/allowance { february, Period, usual_rates }
+import ../share/allowance { march, Period, usual_rates }
 import ./approvals { deciding }
 import ./company { Company, usual_company }
 import ./expenses
@@ -10,7 +10,7 @@ import ./main { play }
 import ./rates
 import ./report { dinner, hotel, taxi, ticket, trip_on }
 import ./reports
-import ./trips { spend, travelling_company, trip_claim, trip_draft }
+import ./trips { spend, trip_claim, trip_draft }
 
 with scenarios
 
@@ -21,18 +21,18 @@ test "an employee starts a report, changes its trip, and deletes it" with test_t
     tab.click("New report")
     tab.type("Purpose", "Audit")
     tab.type("Destination", "Denver")
-    tab.type("First day", "2027-01-31")
-    tab.type("Last day", "2027-01-30")
+    tab.type("First day", "2026-02-28")
+    tab.type("Last day", "2026-02-27")
     tab.click("Start report")
     expect tab.is_visible("A trip can't end before it begins.")
-    tab.type("Last day", "2027-01-31")
+    tab.type("Last day", "2026-02-28")
     tab.click("Start report")
     expect tab.is_visible("Finance hasn't set an allowance for this day.")
 
     tab.click("Edit trip")
-    tab.type("Last day", "2027-02-01")
+    tab.type("Last day", "2026-03-01")
     tab.click("Save")
-    expect tab.texts(css(".day h3")) == ["Sunday, Jan 31", "Monday, Feb 1"]
+    expect tab.texts(css(".day h3")) == ["Saturday, Feb 28", "Sunday, Mar 1"]
 
     tab.click("Delete")
     tab.click("Delete report")
@@ -46,17 +46,17 @@ test "ticking a provided meal lowers the allowance, and can put the day over it"
     _ = ann.draft(2, [dinner(140.25), taxi(30)])
     tab = ann.client.open_tab("/")
     tab.click("Trade fair")
-    tab.click("Breakfast provided on Tuesday, Feb 2")
+    tab.click("Breakfast provided on Monday, Mar 2")
     expect tab.texts(css(".sum span")) == ["Allowance", "$185.00"]
     expect tab.texts(css(".stats dd")) == ["$170.25", "$170.25", "$0.00"]
 
-    tab.click("Lunch provided on Tuesday, Feb 2")
+    tab.click("Lunch provided on Monday, Mar 2")
     expect tab.texts(css(".allowance span"))
       == ["Daily rate", "$200.00", "−$15.00", "−$20.00", "Allowance", "$165.00"]
     expect tab.texts(css(".spent > *")) == ["$5.25 over", "$170.25"]
     expect tab.texts(css(".stats dd")) == ["$170.25", "$0.00", "$170.25"]
 
-    tab.click("Breakfast provided on Tuesday, Feb 2")
+    tab.click("Breakfast provided on Monday, Mar 2")
     expect tab.texts(css(".sum span")) == ["Allowance", "$180.00"]
   })
 }
@@ -88,9 +88,9 @@ test "the list has each of the employee's own reports, with the latest trip firs
     _ = bo.claim_for(3, [taxi(5)])
     tab = ann.client.open_tab("/")
     expect tab.texts(css("tbody td")).chunks(7).map(row => row[1..].join(" | ")) == [
-      "Feb 9, 2027 | Draft | $12.00 | – | – | –",
-      "Feb 4, 2027 | Decided | $200.00 | $200.00 | – | –",
-      "Feb 2, 2027 | With a manager | $200.01 | – | – | $200.01",
+      "Mar 9, 2026 | Draft | $12.00 | – | – | –",
+      "Mar 4, 2026 | Decided | $200.00 | $200.00 | – | –",
+      "Mar 2, 2026 | With a manager | $200.01 | – | – | $200.01",
     ]
   })
 }
@@ -146,13 +146,13 @@ test "a manager sees the oldest day first, with its provided meals and what's le
   play(() => {
     Company { ann, bo, .. } = usual_company()
     id = ann.draft(9, [dinner(120), taxi(30), taxi(15)])
-    ann.client.send(Server.expenses.set_provided(id, february(9), :dinner, true))
+    ann.client.send(Server.expenses.set_provided(id, march(9), :dinner, true))
     ann.submit(id)
     wait(1m)
     _ = ann.claim_for(2, [taxi(201)])
 
     tab = bo.client.open_tab("/approvals")
-    expect tab.texts(css(".day h3")) == ["Tuesday, Feb 9", "Tuesday, Feb 2"]
+    expect tab.texts(css(".day h3")) == ["Monday, Mar 9", "Monday, Mar 2"]
     expect tab.texts(css(".allowance span"))[..5]
       == ["Daily rate", "$200.00", "−$40.00", "Allowance", "$160.00"]
     expect tab.texts(css(".spent .badge")) == ["$5.00 over", "$1.00 over"]
@@ -166,7 +166,7 @@ test "a manager sees the oldest day first, with its provided meals and what's le
 test "each day of a trip has the rates that applied on it" with test_tabs {
   play(() => {
     Company { ann, fay, .. } = usual_company()
-    raised = Period { starts: february(3), rates: Rates { ..usual_rates, daily: 230 } }
+    raised = Period { starts: march(3), rates: Rates { ..usual_rates, daily: 230 } }
     fay.client.send(Server.rates.add(raised))
     id = ann.draft(3, [taxi(220)])
     _ = ann.client.send(Server.reports.change_trip(id, Edit.of(trip_on(3, 3), trip_on(2, 3))))
@@ -203,7 +203,7 @@ test "whatever was approved, every screen that has the line gives the reason" wi
 
 test "everyone sees a stay's nights, check-out and cap, and why it needs a manager" with test_tabs {
   play(() => {
-    Company { ann, cy, fay, .. } = travelling_company()
+    Company { ann, cy, fay, .. } = usual_company()
     id = trip_draft(ann, [(2, dinner(40)), (2, hotel(450.01, 3))])
     cap = "3 nights · Check-out Thursday, Mar 5 · Cap $450.00"
     why = "Needs a manager: it's $0.01 over its cap of $450.00."
@@ -234,7 +234,7 @@ test "everyone sees a stay's nights, check-out and cap, and why it needs a manag
 
 test "a day is only called within its allowance if none of it needs a manager" with test_tabs {
   play(() => {
-    Company { ann, cy, .. } = travelling_company()
+    Company { ann, cy, .. } = usual_company()
     is_over = each(true, false)
     id = trip_claim(ann, [(2, dinner(28)), (2, hotel(if is_over { 470 } else { 450 }, 3))])
     tab = ann.client.open_tab("/reports/{id}")
@@ -253,7 +253,7 @@ test "a day is only called within its allowance if none of it needs a manager" w
 
 test "a manager sees the whole day, and accepts all of just the lines that wait" with test_tabs {
   play(() => {
-    Company { ann, cy, .. } = travelling_company()
+    Company { ann, cy, .. } = usual_company()
     _ = trip_claim(ann, [(2, ticket(412)), (2, hotel(160, 1)), (2, taxi(210)), (3, dinner(20))])
     tab = cy.client.open_tab("/approvals")
     expect tab.texts(css(".what strong")) == ["Flight", "Hotel", "Taxi"]
@@ -275,7 +275,7 @@ test "a manager sees the whole day, and accepts all of just the lines that wait"
 
 test "a fare says what the report's fares total, and if its receipt is missing" with test_tabs {
   play(() => {
-    Company { ann, bo, .. } = travelling_company()
+    Company { ann, bo, .. } = usual_company()
     id = trip_draft(ann, [(2, ticket(280))])
     is_over = each(true, false)
     _ = spend(ann, id, 5, ticket(if is_over { 220.01 } else { 220 }), has_receipt: false)
@@ -301,10 +301,10 @@ test "a fare says what the report's fares total, and if its receipt is missing" 
 
 test "approvals names each trip once, and tells its manager only who was skipped" with test_tabs {
   play(() => {
-    Company { ann, bo, cy, fay } = travelling_company()
+    Company { ann, bo, cy, fay } = usual_company()
     _ = trip_claim(ann, [(2, dinner(250, [bo.id])), (3, taxi(210)), (4, taxi(400)), (4, taxi(5))])
     wait(1m)
-    _ = (ann.claim_for(2, [taxi(500)], "Audit"), bo.claim_for(2, [taxi(250)]))
+    _ = (ann.claim_for(9, [taxi(500)], "Audit"), bo.claim_for(9, [taxi(250)]))
     tab = cy.client.open_tab("/approvals")
     expect tab.texts(css(".claimant h2, .claimant small, .day h3, .route")) == [
       "ann",
@@ -314,12 +314,12 @@ test "approvals names each trip once, and tells its manager only who was skipped
       "Wednesday, Mar 4",
       "Skipped: bo only signs up to $300.00.",
       "ann",
-      "Audit · Chicago · Feb 2, 2027",
-      "Tuesday, Feb 2",
+      "Audit · Chicago · Mar 9, 2026",
+      "Monday, Mar 9",
       "Skipped: bo only signs up to $300.00.",
       "bo",
-      "Trade fair · Chicago · Feb 2, 2027",
-      "Tuesday, Feb 2",
+      "Trade fair · Chicago · Mar 9, 2026",
+      "Monday, Mar 9",
     ]
 
     // A half-decided day that has moved on still says who has it.

@@ -10,7 +10,7 @@ import ./company { Company, hire, Person, usual_company }
 import ./main { play }
 import ./people
 import ./report { dinner, hotel, taxi }
-import ./trips { travelling_company, trip_claim }
+import ./trips { trip_claim }
 
 with scenarios
 
@@ -68,7 +68,7 @@ test "a stand-in is mailed about a new day, and the manager only once they're ba
 
 test "a stand-in sees only the days within their manager's limit, whatever their own" {
   play(() => {
-    (Company { ann, bo, cy, fay }, di) = (travelling_company(), hire("di"))
+    (Company { ann, bo, cy, fay }, di) = (usual_company(), hire("di"))
     fay.set_stand_in(bo, di.id)
     fay.place(di, limit: each(none, some(100), some(5_000)))
     id = trip_claim(ann, [(2, taxi(300)), (3, taxi(300.01)), (4, taxi(20))])
@@ -81,7 +81,7 @@ test "a stand-in sees only the days within their manager's limit, whatever their
 
 test "a stand-in can read a receipt only while its day is theirs" {
   play(() => {
-    (Company { ann, bo, fay, .. }, di) = (travelling_company(), hire("di"))
+    (Company { ann, bo, fay, .. }, di) = (usual_company(), hire("di"))
     id = trip_claim(ann, [(2, hotel(250, 1))])
     address = "/receipts/{id}/{bo.inbox()[0].day.lines[0].id}"
     fay.set_stand_in(bo, di.id)

@@ -1,6 +1,6 @@
 // These tests break each rule in state.stet on purpose. The mutations never do, so nothing else
 // would notice if a rule were weakened or removed. The same works for a rule that you add.
-import ../share/allowance { february, usual_rates }
+import ../share/allowance { march, usual_rates }
 import ../share/money { Amount }
 import ../share/trip { Nights }
 import ./report { Day, day_of, decided_by, dinner, hotel, Line, Payment, ticket, trip_on }
@@ -21,8 +21,8 @@ test "only finance sets someone else's name" {
 }
 
 test "only finance changes the rates" {
-  expect broken_rule(State {}, "fay", db => db.rates.put(february(1), usual_rates)) is none
-  expect broken_rule(State {}, "ann", db => db.rates.put(february(1), usual_rates)) is not none
+  expect broken_rule(State {}, "fay", db => db.rates.put(march(1), usual_rates)) is none
+  expect broken_rule(State {}, "ann", db => db.rates.put(march(1), usual_rates)) is not none
 }
 
 test "only finance changes a boss or a limit" {
@@ -62,8 +62,8 @@ const raised_rates: Rates = Rates { ..usual_rates, daily: 260 }
 // Returns the rule that's broken if this user changes Ann's report from `was` to `now`.
 fn rule_against(user_id: Str, was: Report?, now: Report?) -> Text? {
   var before = State { positions: usual_positions() }
-  before.rates.put(february(1), usual_rates)
-  before.rates.put(february(4), raised_rates)
+  before.rates.put(march(1), usual_rates)
+  before.rates.put(march(4), raised_rates)
   set_report(edit before, was)
   broken_rule(before, user_id, db => set_report(edit db, now))
 }
@@ -211,9 +211,9 @@ test "nobody handles their own payment" {
   }
 }
 
-// Makes a draft for a trip from February 2 to 4, whose days have these dates.
+// Makes a draft for a trip from March 2 to 4, whose days have these dates.
 fn draft_with_days(dates: [Int]) -> Report {
-  Report { trip: trip_on(2, 4), days: dates.map(day => Day { date: february(day) }) }
+  Report { trip: trip_on(2, 4), days: dates.map(day => Day { date: march(day) }) }
 }
 
 test "a report's days are its trip's dates, once each" {
@@ -228,7 +228,7 @@ test "a report's days are its trip's dates, once each" {
   }
 }
 
-// Each stay is given by its day of February and its nights.
+// Each stay is given by its day of March and its nights.
 fn draft_with_stays(stays: [(Int, Nights)]) -> Report {
   var saved = draft_with_days([2, 3, 4])
   for i, (day, nights) in stays {

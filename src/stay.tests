@@ -5,19 +5,19 @@ import server/scenarios { kill, start }
 import ../share/allowance { march }
 import ../share/money { Totals }
 import ../share/trip { Expense }
-import ./company { Company, Person }
+import ./company { Company, Person, usual_company }
 import ./expenses { Entry }
 import ./main { play }
-import ./report { dinner, hotel, taxi, ticket }
+import ./report { dinner, hotel, taxi, ticket, trip_on }
 import ./reports
 import ./submitting
-import ./trips { march_trip, spend, travelling_company, trip_draft }
+import ./trips { spend, trip_draft }
 
 with scenarios
 
 test "a stay has a night or more, checks out within the trip, and shares no night" {
   play(() => {
-    ann = travelling_company().ann
+    ann = usual_company().ann
     id = trip_draft(ann, [(2, hotel(447, 3))])
     before = ann.open(id)
     was = Entry { date: march(2), expense: hotel(447, 3) }
@@ -37,7 +37,7 @@ test "a stay has a night or more, checks out within the trip, and shares no nigh
 
     expect spend(ann, id, 4, hotel(100, 1)) fails e
       and e.message == "Another stay in this report already has the night of 2026-03-04."
-    shorter = Edit.of(march_trip(2, 5), march_trip(2, 4))
+    shorter = Edit.of(trip_on(2, 5), trip_on(2, 4))
     expect ann.client.send(Server.reports.change_trip(id, shorter)) fails e
       and e.message == late.replace("03-05", "03-04")
     expect ann.open(id) == before
@@ -50,7 +50,7 @@ test "a stay has a night or more, checks out within the trip, and shares no nigh
 
 test "a refusal names the first shared night, in whatever order the stays were entered" {
   play(() => {
-    ann = travelling_company().ann
+    ann = usual_company().ann
     id = trip_draft(ann, [(4, hotel(100, 1)), (3, hotel(100, 1))])
     expect spend(ann, id, each(2, 3), hotel(100, 2)) fails e and e.message.contains("2026-03-03")
     expect spend(ann, id, 2, hotel(100, 3)) fails e and e.message.contains("2026-03-03")
@@ -59,7 +59,7 @@ test "a refusal names the first shared night, in whatever order the stays were e
 
 test "new lodging needs nights, and nothing else has any" {
   play(() => {
-    ann = travelling_company().ann
+    ann = usual_company().ann
     id = trip_draft(ann, [])
     expect spend(ann, id, 2, hotel(100, none)) fails e and e.message.contains("one night or more")
     expect spend(ann, id, 2, Expense { ..taxi(30), nights: 1 }) fails e
@@ -74,7 +74,7 @@ test "new lodging needs nights, and nothing else has any" {
 
 test "an employee enters a stay's nights, which go if it becomes another kind" with test_tabs {
   play(() => {
-    ann = travelling_company().ann
+    ann = usual_company().ann
     id = trip_draft(ann, [])
     tab = ann.client.open_tab("/reports/{id}")
     tab.click("Add an expense on Monday, Mar 2")
@@ -102,7 +102,7 @@ test "an employee enters a stay's nights, which go if it becomes another kind" w
 
 test "a night that's in one submitted report is refused in another, even after a restart" {
   play(() => {
-    Company { ann, bo, .. } = travelling_company()
+    Company { ann, bo, .. } = usual_company()
     first = trip_draft(ann, [(2, hotel(447, 3))])
     ann.submit(first)
     second = trip_draft(ann, [(4, hotel(200, 2))], first: 4, last: 6)
@@ -125,7 +125,7 @@ test "a night that's in one submitted report is refused in another, even after a
 
 test "the first shared night is named, even if a day is claimed twice too" {
   play(() => {
-    ann = travelling_company().ann
+    ann = usual_company().ann
     ann.submit(trip_draft(ann, [(2, taxi(30)), (3, hotel(200, 2))]))
     expect ann.submit(trip_draft(ann, [(2, hotel(447, 3))])) fails e
       and e.message.contains("the night of 2026-03-03")
@@ -134,7 +134,7 @@ test "the first shared night is named, even if a day is claimed twice too" {
 
 test "of two reports for one night that are submitted at once, only one is taken" {
   play(() => {
-    ann = travelling_company().ann
+    ann = usual_company().ann
     drafts = [2, 3].map(day => ann.open(trip_draft(ann, [(day, hotel(200, 2))])).summary)
     replies = simulate(only: [], () => {
       tasks.map_index(2, i => ann.client.post_call(Server.submitting.submit(Seen.of(drafts[i]))))
@@ -155,7 +155,7 @@ fn ending_with_breakfast(who: Person) -> Text {
 
 test "a stay can begin on a day that another report claims, whichever is submitted first" {
   play(() => {
-    Company { ann, cy, fay, .. } = travelling_company()
+    Company { ann, cy, fay, .. } = usual_company()
     (first, is_over) = (ending_with_breakfast(ann), each(false, true))
     second = trip_draft(ann, [(12, hotel(if is_over { 320 } else { 280 }, 2))], first: 12, last: 14)
     for id in each([first, second], [second, first]) {
@@ -182,7 +182,7 @@ test "a stay can begin on a day that another report claims, whichever is submitt
 
 test "any other line beside that stay still claims the day, and the stay claims its night" {
   play(() => {
-    ann = travelling_company().ann
+    ann = usual_company().ann
     ann.submit(ending_with_breakfast(ann))
     beside =
       trip_draft(ann, [(12, hotel(280, 2)), (12, each(taxi(20), ticket(100)))], first: 12, last: 14)
@@ -198,7 +198,7 @@ test "any other line beside that stay still claims the day, and the stay claims 
 
 test "two reports' lines for one date each go to a manager on their own" {
   play(() => {
-    Company { ann, bo, cy, .. } = travelling_company()
+    Company { ann, bo, cy, .. } = usual_company()
     is_shared = each(false, true)
     meal = if is_shared { dinner(250, [bo.id]) } else { dinner(250) }
     ann.submit(trip_draft(ann, [(12, meal)], first: 10, last: 12))

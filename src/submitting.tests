@@ -1,7 +1,7 @@
 import calls { Edit }
 import tasks
 import server/scenarios { wait }
-import ../share/allowance { february, Period, Rates, usual_rates }
+import ../share/allowance { march, Period, Rates, usual_rates }
 import ../share/trip { Trip }
 import ./account
 import ./company { Company, usual_company }
@@ -20,20 +20,22 @@ test "a report isn't submitted if it's empty, has no rates, or has changed since
 
     id = ann.draft(2, [taxi(30)])
     seen = Seen.of(ann.open(id).summary)
-    ann.client.send(Server.expenses.set_provided(id, february(2), :lunch, true))
+    ann.client.send(Server.expenses.set_provided(id, march(2), :lunch, true))
     expect ann.client.send(Server.submitting.submit(seen)) fails e and e.code == "changed_elsewhere"
 
-    period = Period { starts: february(1), rates: usual_rates }
+    period = Period { starts: march(1), rates: usual_rates }
     account.signed_in("fay").send(Server.rates.remove(Seen.of(period)))
-    expect ann.submit(id) fails e and e.message.contains("set an allowance for 2027-02-02")
+    expect ann.submit(id) fails e and e.message.contains("set an allowance for 2026-03-02")
   })
 }
 
 test "a trip can be claimed once its last day has begun somewhere" {
   play(() => {
-    (ann, tomorrow) = (usual_company().ann, time.date(Clock.now() + 24h))
-    id = ann.client.send(Server.reports.start(Trip { ..trip_on(28, 28), last_day: tomorrow }))
-    _ = ann.client.send(Server.expenses.add(id, Entry { date: february(28), expense: taxi(30) }))
+    ann = usual_company().ann
+    (yesterday, tomorrow) = (time.date(Clock.now() - 24h), time.date(Clock.now() + 24h))
+    trip = Trip { ..trip_on(2, 2), first_day: yesterday, last_day: tomorrow }
+    id = ann.client.send(Server.reports.start(trip))
+    _ = ann.client.send(Server.expenses.add(id, Entry { date: yesterday, expense: taxi(30) }))
     expect ann.submit(id) fails e and e.message.contains("last day of the trip")
     wait(1h)
     ann.submit(id)
@@ -45,19 +47,19 @@ test "a submitted report keeps its rates and its lines until it's taken back" {
     Company { ann, fay, .. } = usual_company()
     id = ann.claim_for(2, [taxi(150)])
     fay.client.send(Server.rates.add(Period {
-      starts: february(2),
+      starts: march(2),
       rates: Rates { ..usual_rates, daily: 100 },
     }))
 
     expect fay.open(id).summary.totals.approved == 150
 
     (line_id, entry) =
-      (ann.open(id).days[0].lines[0].id, Entry { date: february(2), expense: taxi(150) })
+      (ann.open(id).days[0].lines[0].id, Entry { date: march(2), expense: taxi(150) })
     replies = [
       ann.client.post_call(Server.expenses.add(id, entry)),
       ann.client.post_call(Server.expenses.update(id, line_id, Edit.of(entry, entry))),
       ann.client.post_call(Server.expenses.remove(id, line_id, Seen.of(entry.expense))),
-      ann.client.post_call(Server.expenses.set_provided(id, february(2), :lunch, true)),
+      ann.client.post_call(Server.expenses.set_provided(id, march(2), :lunch, true)),
       ann.client.post_call(Server.reports.change_trip(id, Edit.of(trip_on(2, 2), trip_on(2, 3)))),
       ann.client.post_call(Server.reports.delete(Seen.of(ann.open(id).summary))),
     ]
@@ -82,7 +84,7 @@ test "of two reports for one day that are submitted at once, only one is taken" 
     })
 
     expect replies.count(reply => reply.status() == 200) == 1
-    expect replies.count(reply => reply.contains("already claimed 2027-02-02")) == 1
+    expect replies.count(reply => reply.contains("already claimed 2026-03-02")) == 1
   })
 }
 
@@ -91,14 +93,14 @@ test "a meal that's ticked in one report can't be left out of another for that d
     ann = usual_company().ann
     (ticking, claiming) = (ann.draft(2, [taxi(30)]), ann.draft(3, [taxi(195)]))
     _ = ann.client.send(Server.reports.change_trip(ticking, Edit.of(trip_on(2, 2), trip_on(2, 3))))
-    ann.client.send(Server.expenses.set_provided(ticking, february(3), :breakfast, true))
+    ann.client.send(Server.expenses.set_provided(ticking, march(3), :breakfast, true))
 
     (first, second) = if each(true, false) { (ticking, claiming) } else { (claiming, ticking) }
     ann.submit(first)
-    expect ann.submit(second) fails e and e.message.contains("2027-02-03")
+    expect ann.submit(second) fails e and e.message.contains("2026-03-03")
 
     ann.take_back(first)
-    ann.client.send(Server.expenses.set_provided(claiming, february(3), :breakfast, true))
+    ann.client.send(Server.expenses.set_provided(claiming, march(3), :breakfast, true))
     for id in [first, second] { ann.submit(id) }
     expect ann.open(claiming).summary.totals.pending == 195
   })
