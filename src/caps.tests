@@ -9,7 +9,6 @@ import ./company { Company, Person, usual_company }
 import ./expenses
 import ./main { play }
 import ./report { dinner, hotel, taxi, ticket }
-import ./trips { set_rates, spend, trip_claim, trip_draft }
 
 with scenarios
 
@@ -21,14 +20,16 @@ fn waiting_for(manager: Person) -> List<(Int, Money)> {
 test "of an ordinary trip, only the day that's over its allowance goes to a manager" {
   play(() => {
     Company { ann, bo, cy, .. } = usual_company()
-    id = trip_draft(ann, [
-      (2, ticket(412)),
-      (2, dinner(28)),
-      (2, hotel(447, 3)),
-      (3, dinner(190, [bo.id])),
-      (3, taxi(24)),
-      (4, Expense { category: :lunch, description: "Sandwich", amount: 14 }),
-    ])
+    id = ann.draft(
+      2,
+      [ticket(412), dinner(28), hotel(447, 3)],
+      later: [
+        (3, dinner(190, [bo.id])),
+        (3, taxi(24)),
+        (4, Expense { category: :lunch, description: "Sandwich", amount: 14 }),
+      ],
+      last: 5,
+    )
     ann.client.send(Server.expenses.set_provided(id, march(3), :lunch, true))
     ann.submit(id)
     expect ann.open(id).summary.totals == Totals { claimed: 1_115, approved: 901, pending: 214 }
@@ -39,7 +40,7 @@ test "of an ordinary trip, only the day that's over its allowance goes to a mana
 test "a stay passes at exactly its cap, which provided meals don't lower" {
   play(() => {
     ann = usual_company().ann
-    id = trip_draft(ann, [(2, dinner(40)), (2, hotel(450, 3))])
+    id = ann.draft(2, [dinner(40), hotel(450, 3)], last: 5)
     is_provided = each(false, true)
     for day in 2..=5 {
       ann.client.send(Server.expenses.set_provided(id, march(day), :lunch, is_provided))
@@ -53,7 +54,7 @@ test "a stay passes at exactly its cap, which provided meals don't lower" {
 test "a stay that's a cent over its cap waits, and the same day's dinner can't be reduced" {
   play(() => {
     Company { ann, cy, .. } = usual_company()
-    id = trip_claim(ann, [(2, dinner(40)), (2, hotel(450.01, 3))])
+    id = ann.claim_for(2, [dinner(40), hotel(450.01, 3)], last: 5)
     expect waiting_for(cy) == [(2, 450.01)]
     shown = cy.inbox()[0]
     (seen, lines) = (Seen.of(shown.which), shown.day.lines)
@@ -69,7 +70,7 @@ test "a stay that's a cent over its cap waits, and the same day's dinner can't b
 test "a limit has to cover all of a day's lines that need a manager, even those already decided" {
   play(() => {
     Company { ann, bo, cy, .. } = usual_company()
-    id = trip_claim(ann, [(2, ticket(412)), (2, hotel(160, 1)), (2, taxi(210))])
+    id = ann.claim_for(2, [ticket(412), hotel(160, 1), taxi(210)], last: 5)
     expect ann.open(id).summary.totals == Totals { claimed: 782, approved: 412, pending: 370 }
     shown = cy.inbox()[0]
     cy.client.send(Server.approvals.decide(Seen.of(shown.which), shown.day.lines[2].id, 210, ""))
@@ -84,7 +85,7 @@ test "a line that's approved at once needs no limit, but whoever shared it is sk
   play(() => {
     Company { ann, bo, cy, .. } = usual_company()
     (other, manager) = if each(true, false) { (taxi(200), bo) } else { (dinner(200, [bo.id]), cy) }
-    _ = trip_claim(ann, [(2, ticket(412)), (2, hotel(160, 1)), (2, other)])
+    _ = ann.claim_for(2, [ticket(412), hotel(160, 1), other], last: 5)
     expect waiting_for(manager) == [(2, 160)]
   })
 }
@@ -99,8 +100,8 @@ test "a report's fares are compared with the cap together, whether or not they h
   (amount, has_receipt, waiting) = cases[each(0..4)]
   play(() => {
     Company { ann, bo, .. } = usual_company()
-    id = trip_draft(ann, [(2, ticket(280))])
-    _ = spend(ann, id, 5, ticket(amount), has_receipt)
+    id = ann.draft(2, [ticket(280)], last: 5)
+    _ = ann.spend(id, 5, ticket(amount), has_receipt)
     ann.submit(id)
     expect waiting_for(bo) == waiting
     expect ann.open(id).summary.totals.approved == 280 + amount - waiting.sum(it => it.1)
@@ -110,8 +111,8 @@ test "a report's fares are compared with the cap together, whether or not they h
 test "a stay that has no receipt waits, though it's within its cap" {
   play(() => {
     Company { ann, bo, .. } = usual_company()
-    id = trip_draft(ann, [])
-    _ = spend(ann, id, 2, hotel(140, 1), has_receipt: false)
+    id = ann.draft(2, [], last: 5)
+    _ = ann.spend(id, 2, hotel(140, 1), has_receipt: false)
     ann.submit(id)
     expect waiting_for(bo) == [(2, 140)]
   })
@@ -120,10 +121,10 @@ test "a stay that has no receipt waits, though it's within its cap" {
 test "each night has its own date's cap, and fares have that of the earliest" {
   play(() => {
     Company { ann, fay, .. } = usual_company()
-    set_rates(fay, 3, Rates { ..usual_rates, nightly_cap: 110, fare_cap: 300 })
-    set_rates(fay, 4, Rates { ..usual_rates, nightly_cap: 120, fare_cap: 400 })
-    set_rates(fay, 5, Rates { ..usual_rates, nightly_cap: 130, fare_cap: 600 })
-    id = trip_claim(ann, [(5, ticket(10)), (3, ticket(20)), (3, hotel(30, 2))])
+    fay.add_rates(3, Rates { ..usual_rates, nightly_cap: 110, fare_cap: 300 })
+    fay.add_rates(4, Rates { ..usual_rates, nightly_cap: 120, fare_cap: 400 })
+    fay.add_rates(5, Rates { ..usual_rates, nightly_cap: 130, fare_cap: 600 })
+    id = ann.claim_for(2, [], later: [(5, ticket(10)), (3, ticket(20)), (3, hotel(30, 2))], last: 5)
     expect ann.open(id).days.flat_map(day => day.lines.map(it => (it.budget.spent, it.budget.cap)))
       == [(30, 300), (30, 230), (30, 300)]
   })

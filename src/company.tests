@@ -10,6 +10,7 @@ import ./chain { Authority, Cover }
 import ./expenses { Entry }
 import ./people { invited }
 import ./rates
+import ./receipts { bill }
 import ./repayments
 import ./report { trip_on }
 import ./reports { ShownReport }
@@ -39,7 +40,7 @@ pub fn Person.second_account(edit self, role: Role) -> Person {
 
 pub fn usual_company() -> Company {
   (ann, bo, cy, fay) = (hire("ann"), hire("bo"), hire("cy"), hire("fay", :finance))
-  fay.client.send(Server.rates.add(Period { starts: march(1), rates: usual_rates }))
+  fay.add_rates(1, usual_rates)
   fay.place(ann, boss_id: bo.id)
   fay.place(bo, boss_id: cy.id, limit: 300)
   fay.place(cy, limit: 1_000)
@@ -58,21 +59,41 @@ pub fn Person.set_stand_in(self, manager: Person, stand_in_id: Text?) {
   _ = @client.send(Server.chain.set_stand_in(manager.id, change))
 }
 
-// Adds a daily rate from that day of March, with the usual deductions.
-pub fn Person.add_rate(self, day: Int, daily: Amount) -> Period {
-  period = Period { starts: march(day), rates: Rates { ..usual_rates, daily } }
-  @client.send(Server.rates.add(period))
-  period
+// These apply from that day on.
+pub fn Person.add_rates(self, day: Int, amounts: Rates) {
+  @client.send(Server.rates.add(Period { starts: march(day), rates: amounts }))
 }
 
-// Writes a report for one day of March, and returns its id.
-pub fn Person.draft(self, day: Int, spent: [Expense], purpose: Str = "Trade fair") -> Text {
-  id = @client.send(Server.reports.start(trip_on(day, day, purpose)))
-  for expense in spent {
-    _ = @client.send(Server.expenses.add(id, Entry { date: march(day), expense }))
+// Removes the rates that start on that day.
+pub fn Person.remove_rates(self, day: Int) {
+  saved = @client.send(Server.rates.list()).first_where(it => it.starts == march(day))
+  @client.send(Server.rates.remove(Seen.of(saved else panic("none start then"))))
+}
+
+// Writes a report for a trip that begins on `day`, and returns its id. `spent` is for that day, and
+// `later` has a day for each expense. Without `last`, the trip ends on the same day.
+pub fn Person.draft(
+  self,
+  day: Int,
+  spent: [Expense],
+  purpose: Str = "Trade fair",
+  later: [(Int, Expense)] = [],
+  last: Int? = none,
+) -> Text {
+  id = @client.send(Server.reports.start(trip_on(day, last else day, purpose)))
+  for expense in spent { _ = @spend(id, day, expense) }
+  for (later_day, expense) in later { _ = @spend(id, later_day, expense) }
+  id
+}
+
+// Adds a line to a draft, and returns its id. A stay or a fare gets a receipt.
+pub fn Person.spend(self, id: Str, day: Int, expense: Expense, has_receipt: Bool = true) -> Text {
+  line_id = @client.send(Server.expenses.add(id, Entry { date: march(day), expense }))
+  if has_receipt and expense.category is :lodging | :fare {
+    @client.send(Server.receipts.attach(id, line_id, bill("%PDF-1.4")))
   }
 
-  id
+  line_id
 }
 
 pub fn Person.open(self, id: Str) -> ShownReport { @client.send(Server.reports.one(id)) }
@@ -81,9 +102,16 @@ pub fn Person.submit(self, id: Str) {
   @client.send(Server.submitting.submit(Seen.of(@open(id).summary)))
 }
 
-// Writes a report and submits it.
-pub fn Person.claim_for(self, day: Int, spent: [Expense], purpose: Str = "Trade fair") -> Text {
-  id = @draft(day, spent, purpose)
+// Writes a report as `draft` does, and submits it.
+pub fn Person.claim_for(
+  self,
+  day: Int,
+  spent: [Expense],
+  purpose: Str = "Trade fair",
+  later: [(Int, Expense)] = [],
+  last: Int? = none,
+) -> Text {
+  id = @draft(day, spent, purpose, later, last)
   @submit(id)
   id
 }

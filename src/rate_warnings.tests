@@ -5,11 +5,9 @@ import ../share/allowance { march, Rates, usual_rates }
 import ./company { Company, hire, usual_company }
 import ./expenses { Entry }
 import ./main { play }
-import ./rates
 import ./repayments { claim_at_a_raised_rate }
 import ./report { dinner, hotel, taxi, ticket, trip_on }
 import ./reports
-import ./trips { set_rates, spend, trip_claim, trip_draft }
 
 with scenarios
 
@@ -41,9 +39,9 @@ test "only finance is warned, only of a lower rate, and it blocks nothing" {
     Company { ann, fay, .. } = usual_company()
     id = ann.claim_for(10, [taxi(150)])
     seen = Seen.of(fay.open(id).summary)
-    _ = fay.add_rate(2, 250)
+    fay.add_rates(2, Rates { ..usual_rates, daily: 250 })
     expect fay.open(id).warnings == []
-    _ = fay.add_rate(5, 120)
+    fay.add_rates(5, Rates { ..usual_rates, daily: 120 })
     expect fay.open(id).warnings
       == [RateWarning { date: march(10), pool: :allowance, was: 200, now: 120 }]
     expect ann.open(id).warnings == []
@@ -58,7 +56,7 @@ test "a warning says if the date now has no rates" with test_tabs {
   play(() => {
     Company { ann, fay, .. } = usual_company()
     id = ann.claim_for(2, [taxi(150)])
-    fay.client.send(Server.rates.remove(Seen.of(Period { starts: march(1), rates: usual_rates })))
+    fay.remove_rates(1)
 
     expect fay.client.open_tab("/reports/{id}").texts(css(".day .alert"))
       == ["This day's allowance was $200.00, and its date now has no rates."]
@@ -77,8 +75,7 @@ test "a larger deduction counts too, on a day that has both that meal and expens
     }
 
     ann.submit(id)
-    dearer_lunch = Period { starts: march(2), rates: Rates { ..usual_rates, lunch: 20.01 } }
-    fay.client.send(Server.rates.add(dearer_lunch))
+    fay.add_rates(2, Rates { ..usual_rates, lunch: 20.01 })
 
     tab = fay.client.open_tab("/reports/{id}")
     expect tab.texts(css(".day")).map(day => day.contains("allowance was")) == [false, true, false]
@@ -89,8 +86,8 @@ test "a larger deduction counts too, on a day that has both that meal and expens
 test "a stay keeps its cap when a night's is lowered, and finance is warned" with test_tabs {
   play(() => {
     Company { ann, cy, fay, .. } = usual_company()
-    id = trip_claim(ann, [(2, hotel(447, 3))])
-    set_rates(fay, 4, Rates { ..usual_rates, nightly_cap: 100 })
+    id = ann.claim_for(2, [hotel(447, 3)], last: 5)
+    fay.add_rates(4, Rates { ..usual_rates, nightly_cap: 100 })
     expect ann.open(id).summary.totals.approved == 447 and ann.open(id).warnings == []
     tab = fay.client.open_tab("/repayments")
     expect tab.texts(css("tbody .badge")) == ["Decided", "Check the rates"]
@@ -108,12 +105,12 @@ test "a stay keeps its cap when a night's is lowered, and finance is warned" wit
 test "fares are warned of once, by the cap on the date of the earliest" with test_tabs {
   play(() => {
     Company { ann, fay, .. } = usual_company()
-    id = trip_claim(ann, [(3, ticket(280)), (5, ticket(220))])
-    set_rates(fay, 4, Rates { ..usual_rates, fare_cap: 100 })
-    set_rates(fay, 2, Rates { ..usual_rates, fare_cap: 500.01 })
+    id = ann.claim_for(2, [], later: [(3, ticket(280)), (5, ticket(220))], last: 5)
+    fay.add_rates(4, Rates { ..usual_rates, fare_cap: 100 })
+    fay.add_rates(2, Rates { ..usual_rates, fare_cap: 500.01 })
     expect fay.open(id).warnings == []
 
-    set_rates(fay, 3, Rates { ..usual_rates, fare_cap: 499.99 })
+    fay.add_rates(3, Rates { ..usual_rates, fare_cap: 499.99 })
     expect fay.client.open_tab("/reports/{id}").texts(css(".day .alert"))
       == ["This report's fare cap was $500.00, and would now be $499.99."]
     fay.start_payment(id)
@@ -125,12 +122,12 @@ test "fares are warned of once, by the cap on the date of the earliest" with tes
 test "a stay is warned of by the sum of its nights, and one that has no rates counts as $0" {
   play(() => {
     Company { ann, fay, .. } = usual_company()
-    id = trip_claim(ann, [(2, hotel(447, 3)), (2, ticket(412))])
-    set_rates(fay, 3, Rates { ..usual_rates, nightly_cap: 100 })
-    set_rates(fay, 4, Rates { ..usual_rates, nightly_cap: 200 })
+    id = ann.claim_for(2, [hotel(447, 3), ticket(412)], last: 5)
+    fay.add_rates(3, Rates { ..usual_rates, nightly_cap: 100 })
+    fay.add_rates(4, Rates { ..usual_rates, nightly_cap: 200 })
     expect fay.open(id).warnings == []
 
-    fay.client.send(Server.rates.remove(Seen.of(Period { starts: march(1), rates: usual_rates })))
+    fay.remove_rates(1)
     expect fay.open(id).warnings == [
       RateWarning { date: march(2), pool: :stay, was: 450, now: 300 },
       RateWarning { date: march(2), pool: :fares, was: 500, now: 0 },
@@ -141,11 +138,11 @@ test "a stay is warned of by the sum of its nights, and one that has no rates co
 test "a day with only a stay or a fare gets no warning about its allowance" with test_tabs {
   play(() => {
     Company { ann, fay, .. } = usual_company()
-    id = trip_draft(ann, [(2, each(hotel(140, 1), ticket(140)))], last: 3)
+    id = ann.draft(2, [each(hotel(140, 1), ticket(140))], last: 3)
     has_dinner = each(false, true)
-    if has_dinner { _ = spend(ann, id, 2, dinner(40)) }
+    if has_dinner { _ = ann.spend(id, 2, dinner(40)) }
     ann.submit(id)
-    set_rates(fay, 2, Rates { ..usual_rates, daily: 100 })
+    fay.add_rates(2, Rates { ..usual_rates, daily: 100 })
 
     tab = fay.client.open_tab("/repayments")
     marks = tab.texts(css("tbody .badge"))

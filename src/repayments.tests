@@ -1,7 +1,7 @@
 import tasks
 import test_tabs { css }
 import server/scenarios { anonymous, becomes_true, kill, start, wait }
-import ../share/allowance { march }
+import ../share/allowance { march, Rates, usual_rates }
 import ../share/money { Totals }
 import ./account { signed_in }
 import ./approvals { deciding }
@@ -9,7 +9,6 @@ import ./company { Company, hire, Person, usual_company }
 import ./expenses { Entry }
 import ./main { play }
 import ./people
-import ./rates
 import ./report { dinner, taxi }
 import ./submitting
 
@@ -97,11 +96,11 @@ test "the spreadsheet's last column is the status, in the screen's words" {
 
 // Submits $4,800 for a day with lunch provided, under a rate that's there for just that long.
 pub fn claim_at_a_raised_rate(officer: Person) -> Text {
-  raised = officer.add_rate(3, 5_000)
+  officer.add_rates(3, Rates { ..usual_rates, daily: 5_000 })
   id = officer.draft(3, [taxi(4_800)])
   officer.client.send(Server.expenses.set_provided(id, march(3), :lunch, true))
   officer.submit(id)
-  officer.client.send(Server.rates.remove(Seen.of(raised)))
+  officer.remove_rates(3)
   id
 }
 
@@ -357,7 +356,7 @@ test "a row's buttons have the last column, and cancelling comes second" with te
     Company { ann, fay, .. } = usual_company()
     _ = ann.claim_for(2, [taxi(80)])
     fay.start_payment(ann.claim_for(3, [taxi(150)]))
-    _ = fay.add_rate(3, 100)
+    fay.add_rates(3, Rates { ..usual_rates, daily: 100 })
     tab = fay.client.open_tab("/repayments")
     expect tab.texts(css("td:last-child button"))
       == ["Mark as repaid", "Cancel payment", "Start payment"]

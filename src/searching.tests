@@ -1,6 +1,7 @@
 // The scenes about Search, in Repayments and in People.
 import test_tabs { BrowserTab, css }
 import server/scenarios
+import ../share/allowance { Rates, usual_rates }
 import ../share/status { Status }
 import ./account { signed_in }
 import ./approvals { deciding }
@@ -24,7 +25,7 @@ test "Repayments finds a report by its status, its mark or its amount" with test
     _ = ann.claim_for(2, [taxi(25.50)], "First")
     _ = ann.claim_for(3, [taxi(250)], "Second")
     _ = ann.claim_for(4, [taxi(1_250)], "Third")
-    _ = fay.add_rate(4, 100)
+    fay.add_rates(4, Rates { ..usual_rates, daily: 100 })
     tab = fay.client.open_tab("/repayments")
     for (words, trips) in [
       ("Decided", "First"),
@@ -92,7 +93,7 @@ test "any status, mark or amount finds just the reports that show it" with test_
     ids = [4, 5, 6].map(day => ann.claim_for(day, [taxi(if day == 5 { 19.99 } else { 80 })]))
     for id in ids[1..] { fay.start_payment(id) }
     fay.mark_repaid(ids[2])
-    _ = fay.add_rate(each(3, 5), 100)
+    fay.add_rates(each(3, 5), Rates { ..usual_rates, daily: 100 })
 
     tab = fay.client.open_tab("/repayments?with_repaid=true")
     expect Status.all.filter(it => not tab.texts(css("tbody .badge")).has(it.label)) == [:draft]

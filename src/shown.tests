@@ -2,15 +2,13 @@
 import calls { Edit, Seen }
 import test_tabs { css }
 import server/scenarios { becomes_true, wait }
-import ../share/allowance { march, Period, usual_rates }
+import ../share/allowance { march, Rates, usual_rates }
 import ./approvals { deciding }
 import ./company { Company, usual_company }
 import ./expenses
 import ./main { play }
-import ./rates
 import ./report { dinner, hotel, taxi, ticket, trip_on }
 import ./reports
-import ./trips { spend, trip_claim, trip_draft }
 
 with scenarios
 
@@ -166,8 +164,7 @@ test "a manager sees the oldest day first, with its provided meals and what's le
 test "each day of a trip has the rates that applied on it" with test_tabs {
   play(() => {
     Company { ann, fay, .. } = usual_company()
-    raised = Period { starts: march(3), rates: Rates { ..usual_rates, daily: 230 } }
-    fay.client.send(Server.rates.add(raised))
+    fay.add_rates(3, Rates { ..usual_rates, daily: 230 })
     id = ann.draft(3, [taxi(220)])
     _ = ann.client.send(Server.reports.change_trip(id, Edit.of(trip_on(3, 3), trip_on(2, 3))))
     ann.submit(id)
@@ -204,7 +201,7 @@ test "whatever was approved, every screen that has the line gives the reason" wi
 test "everyone sees a stay's nights, check-out and cap, and why it needs a manager" with test_tabs {
   play(() => {
     Company { ann, cy, fay, .. } = usual_company()
-    id = trip_draft(ann, [(2, dinner(40)), (2, hotel(450.01, 3))])
+    id = ann.draft(2, [dinner(40), hotel(450.01, 3)], last: 5)
     cap = "3 nights · Check-out Thursday, Mar 5 · Cap $450.00"
     why = "Needs a manager: it's $0.01 over its cap of $450.00."
     anns = ann.client.open_tab("/reports/{id}")
@@ -236,7 +233,7 @@ test "a day is only called within its allowance if none of it needs a manager" w
   play(() => {
     Company { ann, cy, .. } = usual_company()
     is_over = each(true, false)
-    id = trip_claim(ann, [(2, dinner(28)), (2, hotel(if is_over { 470 } else { 450 }, 3))])
+    id = ann.claim_for(2, [dinner(28), hotel(if is_over { 470 } else { 450 }, 3)], last: 5)
     tab = ann.client.open_tab("/reports/{id}")
     if is_over {
       expect tab.texts(css(".stats dd")) == ["$498.00", "$28.00", "$0.00", "$470.00"]
@@ -254,7 +251,7 @@ test "a day is only called within its allowance if none of it needs a manager" w
 test "a manager sees the whole day, and accepts all of just the lines that wait" with test_tabs {
   play(() => {
     Company { ann, cy, .. } = usual_company()
-    _ = trip_claim(ann, [(2, ticket(412)), (2, hotel(160, 1)), (2, taxi(210)), (3, dinner(20))])
+    _ = ann.claim_for(2, [ticket(412), hotel(160, 1), taxi(210)], later: [(3, dinner(20))], last: 5)
     tab = cy.client.open_tab("/approvals")
     expect tab.texts(css(".what strong")) == ["Flight", "Hotel", "Taxi"]
     expect tab.texts(css(".cap, .why")) == [
@@ -276,9 +273,9 @@ test "a manager sees the whole day, and accepts all of just the lines that wait"
 test "a fare says what the report's fares total, and if its receipt is missing" with test_tabs {
   play(() => {
     Company { ann, bo, .. } = usual_company()
-    id = trip_draft(ann, [(2, ticket(280))])
+    id = ann.draft(2, [ticket(280)], last: 5)
     is_over = each(true, false)
-    _ = spend(ann, id, 5, ticket(if is_over { 220.01 } else { 220 }), has_receipt: false)
+    _ = ann.spend(id, 5, ticket(if is_over { 220.01 } else { 220 }), has_receipt: false)
     ann.submit(id)
     tab = bo.client.open_tab("/approvals")
     if is_over {
@@ -302,7 +299,12 @@ test "a fare says what the report's fares total, and if its receipt is missing" 
 test "approvals names each trip once, and tells its manager only who was skipped" with test_tabs {
   play(() => {
     Company { ann, bo, cy, fay } = usual_company()
-    _ = trip_claim(ann, [(2, dinner(250, [bo.id])), (3, taxi(210)), (4, taxi(400)), (4, taxi(5))])
+    _ = ann.claim_for(
+      2,
+      [dinner(250, [bo.id])],
+      later: [(3, taxi(210)), (4, taxi(400)), (4, taxi(5))],
+      last: 5,
+    )
     wait(1m)
     _ = (ann.claim_for(9, [taxi(500)], "Audit"), bo.claim_for(9, [taxi(250)]))
     tab = cy.client.open_tab("/approvals")

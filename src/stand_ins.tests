@@ -10,7 +10,6 @@ import ./company { Company, hire, Person, usual_company }
 import ./main { play }
 import ./people
 import ./report { dinner, hotel, taxi }
-import ./trips { trip_claim }
 
 with scenarios
 
@@ -71,7 +70,7 @@ test "a stand-in sees only the days within their manager's limit, whatever their
     (Company { ann, bo, cy, fay }, di) = (usual_company(), hire("di"))
     fay.set_stand_in(bo, di.id)
     fay.place(di, limit: each(none, some(100), some(5_000)))
-    id = trip_claim(ann, [(2, taxi(300)), (3, taxi(300.01)), (4, taxi(20))])
+    id = ann.claim_for(2, [taxi(300)], later: [(3, taxi(300.01)), (4, taxi(20))], last: 5)
     expect waiting_for([bo, di, cy]) == [[], [2], [3]]
     expect di.open(id) fails e and e.kind is :not_found
     expect di.client.send(deciding(cy.inbox()[0], 300)) fails e and e.kind is :not_found
@@ -82,7 +81,7 @@ test "a stand-in sees only the days within their manager's limit, whatever their
 test "a stand-in can read a receipt only while its day is theirs" {
   play(() => {
     (Company { ann, bo, fay, .. }, di) = (usual_company(), hire("di"))
-    id = trip_claim(ann, [(2, hotel(250, 1))])
+    id = ann.claim_for(2, [hotel(250, 1)], last: 5)
     address = "/receipts/{id}/{bo.inbox()[0].day.lines[0].id}"
     fay.set_stand_in(bo, di.id)
     expect [bo, di].map(it => it.client.get(address).status()) == [404, 200]

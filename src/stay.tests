@@ -11,14 +11,13 @@ import ./main { play }
 import ./report { dinner, hotel, taxi, ticket, trip_on }
 import ./reports
 import ./submitting
-import ./trips { spend, trip_draft }
 
 with scenarios
 
 test "a stay has a night or more, checks out within the trip, and shares no night" {
   play(() => {
     ann = usual_company().ann
-    id = trip_draft(ann, [(2, hotel(447, 3))])
+    id = ann.draft(2, [hotel(447, 3)], last: 5)
     before = ann.open(id)
     was = Entry { date: march(2), expense: hotel(447, 3) }
     line_id = before.days[0].lines[0].id
@@ -35,7 +34,7 @@ test "a stay has a night or more, checks out within the trip, and shares no nigh
         and e.message == refusal
     }
 
-    expect spend(ann, id, 4, hotel(100, 1)) fails e
+    expect ann.spend(id, 4, hotel(100, 1)) fails e
       and e.message == "Another stay in this report already has the night of 2026-03-04."
     shorter = Edit.of(trip_on(2, 5), trip_on(2, 4))
     expect ann.client.send(Server.reports.change_trip(id, shorter)) fails e
@@ -44,30 +43,30 @@ test "a stay has a night or more, checks out within the trip, and shares no nigh
 
     two_nights = Edit.of(was, Entry { ..was, expense: hotel(447, 2) })
     _ = ann.client.send(Server.expenses.update(id, line_id, two_nights))
-    _ = spend(ann, id, 4, hotel(100, 1))
+    _ = ann.spend(id, 4, hotel(100, 1))
   })
 }
 
 test "a refusal names the first shared night, in whatever order the stays were entered" {
   play(() => {
     ann = usual_company().ann
-    id = trip_draft(ann, [(4, hotel(100, 1)), (3, hotel(100, 1))])
-    expect spend(ann, id, each(2, 3), hotel(100, 2)) fails e and e.message.contains("2026-03-03")
-    expect spend(ann, id, 2, hotel(100, 3)) fails e and e.message.contains("2026-03-03")
+    id = ann.draft(2, [], later: [(4, hotel(100, 1)), (3, hotel(100, 1))], last: 5)
+    expect ann.spend(id, each(2, 3), hotel(100, 2)) fails e and e.message.contains("2026-03-03")
+    expect ann.spend(id, 2, hotel(100, 3)) fails e and e.message.contains("2026-03-03")
   })
 }
 
 test "new lodging needs nights, and nothing else has any" {
   play(() => {
     ann = usual_company().ann
-    id = trip_draft(ann, [])
-    expect spend(ann, id, 2, hotel(100, none)) fails e and e.message.contains("one night or more")
-    expect spend(ann, id, 2, Expense { ..taxi(30), nights: 1 }) fails e
+    id = ann.draft(2, [], last: 5)
+    expect ann.spend(id, 2, hotel(100, none)) fails e and e.message.contains("one night or more")
+    expect ann.spend(id, 2, Expense { ..taxi(30), nights: 1 }) fails e
       and e.message == "Only lodging has nights."
 
     was = Entry { date: march(2), expense: taxi(30) }
     change = Edit.of(was, Entry { ..was, expense: hotel(30, none) })
-    expect ann.client.send(Server.expenses.update(id, spend(ann, id, 2, taxi(30)), change)) fails e
+    expect ann.client.send(Server.expenses.update(id, ann.spend(id, 2, taxi(30)), change)) fails e
       and e.message.contains("one night or more")
   })
 }
@@ -75,7 +74,7 @@ test "new lodging needs nights, and nothing else has any" {
 test "an employee enters a stay's nights, which go if it becomes another kind" with test_tabs {
   play(() => {
     ann = usual_company().ann
-    id = trip_draft(ann, [])
+    id = ann.draft(2, [], last: 5)
     tab = ann.client.open_tab("/reports/{id}")
     tab.click("Add an expense on Monday, Mar 2")
     expect not tab.is_visible("Nights")
@@ -103,18 +102,18 @@ test "an employee enters a stay's nights, which go if it becomes another kind" w
 test "a night that's in one submitted report is refused in another, even after a restart" {
   play(() => {
     Company { ann, bo, .. } = usual_company()
-    first = trip_draft(ann, [(2, hotel(447, 3))])
+    first = ann.draft(2, [hotel(447, 3)], last: 5)
     ann.submit(first)
-    second = trip_draft(ann, [(4, hotel(200, 2))], first: 4, last: 6)
+    second = ann.draft(4, [hotel(200, 2)], last: 6)
     refusal = "You've already claimed the night of 2026-03-04 in another report."
     expect ann.submit(second) fails e and e.message == refusal
     kill()
     start([])
     expect ann.submit(second) fails e and e.message == refusal
-    bo.submit(trip_draft(bo, [(2, hotel(447, 3))]))
+    bo.submit(bo.draft(2, [hotel(447, 3)], last: 5))
 
     if each(true, false) {
-      ann.submit(trip_draft(ann, [(5, hotel(100, 1))], first: 4, last: 6))
+      ann.submit(ann.draft(4, [], later: [(5, hotel(100, 1))], last: 6))
     } else {
       ann.take_back(first)
       ann.submit(second)
@@ -126,8 +125,8 @@ test "a night that's in one submitted report is refused in another, even after a
 test "the first shared night is named, even if a day is claimed twice too" {
   play(() => {
     ann = usual_company().ann
-    ann.submit(trip_draft(ann, [(2, taxi(30)), (3, hotel(200, 2))]))
-    expect ann.submit(trip_draft(ann, [(2, hotel(447, 3))])) fails e
+    ann.submit(ann.draft(2, [taxi(30)], later: [(3, hotel(200, 2))], last: 5))
+    expect ann.submit(ann.draft(2, [hotel(447, 3)], last: 5)) fails e
       and e.message.contains("the night of 2026-03-03")
   })
 }
@@ -135,7 +134,8 @@ test "the first shared night is named, even if a day is claimed twice too" {
 test "of two reports for one night that are submitted at once, only one is taken" {
   play(() => {
     ann = usual_company().ann
-    drafts = [2, 3].map(day => ann.open(trip_draft(ann, [(day, hotel(200, 2))])).summary)
+    drafts =
+      [2, 3].map(day => ann.open(ann.draft(2, [], later: [(day, hotel(200, 2))], last: 5)).summary)
     replies = simulate(only: [], () => {
       tasks.map_index(2, i => ann.client.post_call(Server.submitting.submit(Seen.of(drafts[i]))))
     })
@@ -148,7 +148,7 @@ test "of two reports for one night that are submitted at once, only one is taken
 // Writes a draft for March 10 to 12, whose last day has a $12 breakfast and a provided lunch.
 fn ending_with_breakfast(who: Person) -> Text {
   breakfast = Expense { category: :breakfast, description: "Bagel", amount: 12 }
-  id = trip_draft(who, [(12, breakfast)], first: 10, last: 12)
+  id = who.draft(10, [], later: [(12, breakfast)], last: 12)
   who.client.send(Server.expenses.set_provided(id, march(12), :lunch, true))
   id
 }
@@ -157,7 +157,7 @@ test "a stay can begin on a day that another report claims, whichever is submitt
   play(() => {
     Company { ann, cy, fay, .. } = usual_company()
     (first, is_over) = (ending_with_breakfast(ann), each(false, true))
-    second = trip_draft(ann, [(12, hotel(if is_over { 320 } else { 280 }, 2))], first: 12, last: 14)
+    second = ann.draft(12, [hotel(if is_over { 320 } else { 280 }, 2)], last: 14)
     for id in each([first, second], [second, first]) {
       ann.submit(id)
       if id == first {
@@ -184,14 +184,13 @@ test "any other line beside that stay still claims the day, and the stay claims 
   play(() => {
     ann = usual_company().ann
     ann.submit(ending_with_breakfast(ann))
-    beside =
-      trip_draft(ann, [(12, hotel(280, 2)), (12, each(taxi(20), ticket(100)))], first: 12, last: 14)
+    beside = ann.draft(12, [hotel(280, 2), each(taxi(20), ticket(100))], last: 14)
     expect ann.submit(beside) fails e
       and e.message
         == "You've already claimed 2026-03-12 in another report. A day's expenses go in one report."
 
-    ann.submit(trip_draft(ann, [(12, hotel(280, 2))], first: 12, last: 14))
-    expect ann.submit(trip_draft(ann, [(12, hotel(100, 1))], first: 12, last: 13)) fails e
+    ann.submit(ann.draft(12, [hotel(280, 2)], last: 14))
+    expect ann.submit(ann.draft(12, [hotel(100, 1)], last: 13)) fails e
       and e.message == "You've already claimed the night of 2026-03-12 in another report."
   })
 }
@@ -201,8 +200,8 @@ test "two reports' lines for one date each go to a manager on their own" {
     Company { ann, bo, cy, .. } = usual_company()
     is_shared = each(false, true)
     meal = if is_shared { dinner(250, [bo.id]) } else { dinner(250) }
-    ann.submit(trip_draft(ann, [(12, meal)], first: 10, last: 12))
-    ann.submit(trip_draft(ann, [(12, hotel(290, 1))], first: 12, last: 13))
+    ann.submit(ann.draft(10, [], later: [(12, meal)], last: 12))
+    ann.submit(ann.draft(12, [hotel(290, 1)], last: 13))
     expect bo.inbox().map(it => it.day.totals.pending).last() == 290
     expect [bo, cy].map(it => it.inbox().size) == if is_shared { [1, 1] } else { [2, 0] }
   })

@@ -3,11 +3,9 @@ import tasks
 import server/scenarios { wait }
 import ../share/allowance { march, Period, Rates, usual_rates }
 import ../share/trip { Trip }
-import ./account
 import ./company { Company, usual_company }
 import ./expenses { Entry }
 import ./main { play }
-import ./rates
 import ./report { taxi, trip_on }
 import ./reports
 
@@ -15,7 +13,7 @@ with scenarios
 
 test "a report isn't submitted if it's empty, has no rates, or has changed since it was seen" {
   play(() => {
-    ann = usual_company().ann
+    Company { ann, fay, .. } = usual_company()
     expect ann.submit(ann.draft(2, [])) fails e and e.message.contains("at least one expense")
 
     id = ann.draft(2, [taxi(30)])
@@ -23,8 +21,7 @@ test "a report isn't submitted if it's empty, has no rates, or has changed since
     ann.client.send(Server.expenses.set_provided(id, march(2), :lunch, true))
     expect ann.client.send(Server.submitting.submit(seen)) fails e and e.code == "changed_elsewhere"
 
-    period = Period { starts: march(1), rates: usual_rates }
-    account.signed_in("fay").send(Server.rates.remove(Seen.of(period)))
+    fay.remove_rates(1)
     expect ann.submit(id) fails e and e.message.contains("set an allowance for 2026-03-02")
   })
 }
@@ -46,11 +43,7 @@ test "a submitted report keeps its rates and its lines until it's taken back" {
   play(() => {
     Company { ann, fay, .. } = usual_company()
     id = ann.claim_for(2, [taxi(150)])
-    fay.client.send(Server.rates.add(Period {
-      starts: march(2),
-      rates: Rates { ..usual_rates, daily: 100 },
-    }))
-
+    fay.add_rates(2, Rates { ..usual_rates, daily: 100 })
     expect fay.open(id).summary.totals.approved == 150
 
     (line_id, entry) =
