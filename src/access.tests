@@ -6,15 +6,14 @@ import server/two_worlds
 import ../share/allowance { march, Period, usual_rates }
 import ../share/trip { Category, Expense, Nights }
 import ./account { joined, signed_in }
-import ./approvals { deciding, SeenDay }
+import ./approvals { SeenDay }
 import ./company { Company, hire, Person, usual_company }
 import ./expenses { Entry }
 import ./main { play }
 import ./people { invited }
 import ./rates
 import ./receipts { attaching, bill }
-import ./report { dinner, hotel, taxi, trip_on }
-import ./reports
+import ./report { dinner, hotel, taxi }
 
 // This fails if a user can see or change what's another's, or use what's only for staff. It finds
 // each export by itself. What's meant for everyone is listed here. It knows a leak by a name, so it
@@ -81,7 +80,7 @@ test "a manager can't tell what's in the days that didn't come to them" with sce
   two_worlds.run(play, worlds => {
     Company { ann, bo, cy, .. } = usual_company()
     id = ann.draft(2, [dinner(250)])
-    _ = ann.client.send(Server.reports.change_trip(id, Edit.of(trip_on(2, 2), trip_on(2, 3))))
+    ann.change_trip(id, 2, 3)
     _ = worlds.secretly_either(
       owner: ann.client,
       outsiders: [bo.client, cy.client],
@@ -138,10 +137,10 @@ fn set_up_users(name: Str) -> Customer {
   office.place(Person { client: clerk, id: clerk_id })
   office.place(boss, limit: 300)
   office.place(user, boss_id: boss.id)
-  admin.send(Server.rates.add(Period { starts: march(name.size), rates: usual_rates }))
+  office.add_rates(name.size, usual_rates)
   write_reports(user, name, guests: [clerk_id, leaver_id])
-  boss.client.send(deciding(boss.inbox()[0], 100, "{name} had wine"))
-  boss.client.send(Server.approvals.accept_rest(Seen.of(boss.inbox()[0].which)))
+  boss.decide(boss.inbox()[0], 100, "{name} had wine")
+  boss.accept_rest(boss.inbox()[0])
   expect boss.client.send(Server.approvals.decided()).size == 2
   Customer {
     people: [user.client, boss.client],
@@ -158,23 +157,16 @@ fn set_up_users(name: Str) -> Customer {
 
 fn write_reports(user: Person, name: Str, guests: List<Text>) {
   id = user.draft(20, [taxi(30), taxi(40)], "{name}'s draft")
-  _ = user.client.send(
-    Server.reports.change_trip(
-      id,
-      Edit.of(trip_on(20, 20, "{name}'s draft"), trip_on(20, 21, "{name}'s draft")),
-    )
-  )
+  user.change_trip(id, 20, 21)
   lines = user.open(id).days[0].lines
-  var entry = Entry { date: march(20), expense: taxi(30) }
   for category in Category.all {
     shared_with = if category.meal is none { [] } else { guests }
     nights: Nights? = if category is :lodging { 1 } else { none }
-    edited = Entry { ..entry, expense: Expense { ..taxi(30), category, shared_with, nights } }
-    entry = user.client.send(Server.expenses.update(id, lines[0].id, Edit.of(entry, edited)))
+    user.correct(id, lines[0].id, 20, Expense { ..taxi(30), category, shared_with, nights })
   }
 
-  _ = user.client.send(Server.expenses.add(id, Entry { ..entry, expense: dinner(30, guests) }))
-  _ = user.client.send(Server.expenses.add(id, Entry { ..entry, expense: hotel(30, 1) }))
+  _ = user.spend(id, 20, dinner(30, guests))
+  _ = user.spend(id, 20, hotel(30, 1), has_receipt: false)
   user.client.send(Server.expenses.remove(id, lines[1].id, Seen.of(taxi(40))))
   user.client.send(Server.receipts.remove(id, lines[0].id, Seen.of(none)))
   user.client.send(attaching(user, id, "%PDF-1.4 {name}"))

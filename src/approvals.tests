@@ -1,10 +1,7 @@
-import calls { Edit }
 import tasks
 import server/scenarios { anonymous }
-import ../share/allowance { march }
 import ../share/money { Totals }
-import ./company { Company, hire, usual_company }
-import ./expenses { Entry }
+import ./company { Company, deciding, hire, usual_company }
 import ./main { play }
 import ./people
 import ./report { dinner, taxi }
@@ -12,30 +9,20 @@ import ./submitting
 
 with scenarios
 
-// Makes the call that decides this day's first line.
-pub fn deciding(
-  shown: Exception,
-  approved: Amount,
-  reason: Str = "No wine",
-) -> calls.ExportCall<()> {
-  Server.approvals.decide(Seen.of(shown.which), shown.day.lines[0].id, approved, reason)
-}
-
 test "a manager reduces one line and accepts the rest, and that's final" {
   play(() => {
     Company { ann, bo, .. } = usual_company()
     id = ann.claim_for(2, [dinner(220), taxi(30)])
     shown = bo.inbox()[0]
-    expect bo.client.send(deciding(shown, 220.01)) fails e and e.message.contains("more than")
-    expect bo.client.send(deciding(shown, 100, " ")) fails e and e.message.contains("Say why")
-    bo.client.send(deciding(shown, 150.55))
+    expect bo.decide(shown, 220.01) fails e and e.message.contains("more than")
+    expect bo.decide(shown, 100, " ") fails e and e.message.contains("Say why")
+    bo.decide(shown, 150.55)
     expect ann.open(id).summary.totals
       == Totals { claimed: 250, approved: 150.55, refused: 69.45, pending: 30 }
 
-    expect bo.client.send(deciding(shown, 220)) fails e
-      and e.message.contains("already been decided")
+    expect bo.decide(shown, 220) fails e and e.message.contains("already been decided")
     expect ann.take_back(id) fails e and e.message.contains("can't be taken back")
-    bo.client.send(Server.approvals.accept_rest(Seen.of(shown.which)))
+    bo.accept_rest(shown)
     expect ann.open(id).summary.totals == Totals { claimed: 250, approved: 180.55, refused: 69.45 }
     expect bo.inbox().is_empty()
   })
@@ -50,11 +37,10 @@ test "only the nearest manager who may sign can see a day or decide it" {
       == [[2], [3], [], []]
 
     (bos, cys) = (bo.inbox()[0], cy.inbox()[0])
-    expect cy.client.send(deciding(bos, 250)) fails e and e.kind is :not_found
-    expect fay.client.send(deciding(bos, 250)) fails e and e.kind is :not_found
-    expect bo.client.send(deciding(cys, 250)) fails e and e.kind is :not_found
-    expect bo.client.send(deciding(Exception { ..cys, which: bos.which }, 250)) fails e
-      and e.kind is :not_found
+    expect cy.decide(bos, 250) fails e and e.kind is :not_found
+    expect fay.decide(bos, 250) fails e and e.kind is :not_found
+    expect bo.decide(cys, 250) fails e and e.kind is :not_found
+    expect bo.decide(Exception { ..cys, which: bos.which }, 250) fails e and e.kind is :not_found
     expect anonymous().send(deciding(bos, 250)) fails e and e.kind is :signed_out
     expect bo.open(bos.which.report_id) fails e and e.kind is :not_found
   })
@@ -64,8 +50,7 @@ test "a manager can't decide their own claim, though their limit covers it" {
   play(() => {
     Company { bo, cy, .. } = usual_company()
     _ = bo.claim_for(2, [dinner(250)])
-    expect bo.client.send(deciding(cy.inbox()[0], 250)) fails e
-      and e.message == "You can't decide your own claim."
+    expect bo.decide(cy.inbox()[0], 250) fails e and e.message == "You can't decide your own claim."
   })
 }
 
@@ -75,14 +60,9 @@ test "a manager who saw $210 doesn't accept the $290 that replaced it" {
     id = ann.claim_for(2, [dinner(210)])
     shown = bo.inbox()[0]
     ann.take_back(id)
-    change = Edit.of(
-      Entry { date: march(2), expense: dinner(210) },
-      Entry { date: march(2), expense: dinner(290) },
-    )
-    _ = ann.client.send(Server.expenses.update(id, shown.day.lines[0].id, change))
+    ann.correct(id, shown.day.lines[0].id, 2, dinner(290))
     ann.submit(id)
-    expect bo.client.send(Server.approvals.accept_rest(Seen.of(shown.which))) fails e
-      and e.code == "changed_elsewhere"
+    expect bo.accept_rest(shown) fails e and e.code == "changed_elsewhere"
   })
 }
 
@@ -90,16 +70,16 @@ test "a half-decided day moves up when its manager's limit is cut, or they leave
   play(() => {
     Company { ann, bo, cy, fay } = usual_company()
     id = ann.claim_for(2, [dinner(220), taxi(30)])
-    bo.client.send(deciding(bo.inbox()[0], 0))
-    accepting = Server.approvals.accept_rest(Seen.of(bo.inbox()[0].which))
+    bo.decide(bo.inbox()[0], 0)
+    shown = bo.inbox()[0]
     if each(true, false) {
       fay.place(bo, boss_id: cy.id, limit: 100)
-      expect bo.client.send(accepting) fails e and e.message.contains("isn't waiting for you")
+      expect bo.accept_rest(shown) fails e and e.message.contains("isn't waiting for you")
     } else {
-      fay.client.send(Server.people.set_disabled(bo.id, true))
+      fay.disable(bo.id)
     }
 
-    cy.client.send(accepting)
+    cy.accept_rest(shown)
     expect ann.open(id).summary.totals == Totals { claimed: 250, approved: 30, refused: 220 }
   })
 }
@@ -136,8 +116,7 @@ test "a decision is saved once, even if the server crashes or its disk fails" {
 test "a manager who is invited again still can't decide a meal that they shared" {
   play(() => {
     Company { ann, cy, fay, .. } = usual_company()
-    fay.client.send(Server.people.invite("di", "typo@example.com", :employee))
-    first_id = people.id_of(fay.client, "typo")
+    first_id = fay.invite("di", "typo")
     _ = ann.claim_for(2, [dinner(250, [first_id])])
     fay.client.send(Server.people.withdraw(first_id))
 
@@ -145,17 +124,17 @@ test "a manager who is invited again still can't decide a meal that they shared"
     fay.place(di, boss_id: cy.id, limit: 500)
     fay.place(ann, boss_id: di.id)
     expect [di, cy].map(it => it.inbox().size) == [0, 1]
-    expect di.client.send(deciding(cy.inbox()[0], 250)) fails e and e.kind is :not_found
+    expect di.decide(cy.inbox()[0], 250) fails e and e.kind is :not_found
   })
 }
 
 test "a boss who has two accounts is skipped, whichever of them is listed at the meal" {
   play(() => {
     Company { ann, bo, fay, .. } = usual_company()
-    fay.client.send(Server.people.set_disabled(bo.id, true))
-    fay.client.send(Server.people.invite("bo", "bo2@example.com", :employee))
-    fay.client.send(Server.people.set_disabled(bo.id, false))
-    id = ann.claim_for(2, [dinner(250, [people.id_of(fay.client, "bo2")])])
+    fay.disable(bo.id)
+    second_id = fay.invite("bo", "bo2")
+    fay.enable(bo.id)
+    id = ann.claim_for(2, [dinner(250, [second_id])])
     expect ann.open(id).days[0].route?.approver == "cy"
   })
 }
@@ -170,7 +149,7 @@ test "a day that was just decided is listed, though 30 newer reports were decide
       for day in 2..=16 { _ = claimant.claim_for(day, [dinner(250)]) }
     }
 
-    for shown in bo.inbox().reversed() { bo.client.send(deciding(shown, 250)) }
+    for shown in bo.inbox().reversed() { bo.decide(shown, 250) }
     recent = bo.client.send(Server.approvals.decided())
     expect recent.size == 30 and recent[0].which.report_id == oldest
   })

@@ -1,12 +1,9 @@
 // Which of a trip's lines need a manager, and who gets them.
-import calls { Seen }
 import server/scenarios
-import ../share/allowance { march, Rates, usual_rates }
+import ../share/allowance { Rates, usual_rates }
 import ../share/money { Money, Totals }
 import ../share/trip { Cost, Expense }
-import ./approvals
 import ./company { Company, Person, usual_company }
-import ./expenses
 import ./main { play }
 import ./report { dinner, hotel, taxi, ticket }
 
@@ -30,7 +27,7 @@ test "of an ordinary trip, only the day that's over its allowance goes to a mana
       ],
       last: 5,
     )
-    ann.client.send(Server.expenses.set_provided(id, march(3), :lunch, true))
+    ann.tick(id, 3, :lunch)
     ann.submit(id)
     expect ann.open(id).summary.totals == Totals { claimed: 1_115, approved: 901, pending: 214 }
     expect waiting_for(cy) == [(3, 214)] and waiting_for(bo) == []
@@ -42,10 +39,7 @@ test "a stay passes at exactly its cap, which provided meals don't lower" {
     ann = usual_company().ann
     id = ann.draft(2, [dinner(40), hotel(450, 3)], last: 5)
     is_provided = each(false, true)
-    for day in 2..=5 {
-      ann.client.send(Server.expenses.set_provided(id, march(day), :lunch, is_provided))
-    }
-
+    for day in 2..=5 { ann.tick(id, day, :lunch, is_provided) }
     ann.submit(id)
     expect ann.open(id).summary.totals == Totals { claimed: 490, approved: 490 }
   })
@@ -57,11 +51,9 @@ test "a stay that's a cent over its cap waits, and the same day's dinner can't b
     id = ann.claim_for(2, [dinner(40), hotel(450.01, 3)], last: 5)
     expect waiting_for(cy) == [(2, 450.01)]
     shown = cy.inbox()[0]
-    (seen, lines) = (Seen.of(shown.which), shown.day.lines)
-    expect cy.client.send(
-      Server.approvals.decide(seen, lines[0].id, each(0, 40), "No wine")
-    ) fails e and e.message == "That expense was approved at once, so it can't be changed."
-    cy.client.send(Server.approvals.decide(seen, lines[1].id, 450, "Over the cap"))
+    expect cy.decide(shown, each(0, 40)) fails e
+      and e.message == "That expense was approved at once, so it can't be changed."
+    cy.decide(shown, 450, "Over the cap", line_at: 1)
     expect ann.open(id).summary.totals == Totals { claimed: 490.01, approved: 490, refused: 0.01 }
     expect ann.open(id).summary.status is :settled
   })
@@ -73,10 +65,10 @@ test "a limit has to cover all of a day's lines that need a manager, even those 
     id = ann.claim_for(2, [ticket(412), hotel(160, 1), taxi(210)], last: 5)
     expect ann.open(id).summary.totals == Totals { claimed: 782, approved: 412, pending: 370 }
     shown = cy.inbox()[0]
-    cy.client.send(Server.approvals.decide(Seen.of(shown.which), shown.day.lines[2].id, 210, ""))
+    cy.decide(shown, 210, "", line_at: 2)
     expect waiting_for(cy) == [(2, 160)] and waiting_for(bo) == []
 
-    cy.client.send(Server.approvals.accept_rest(Seen.of(shown.which)))
+    cy.accept_rest(shown)
     expect ann.open(id).days[0].lines.map(it => it.decision is none) == [true, false, false]
   })
 }

@@ -1,10 +1,8 @@
 import tasks
 import test_tabs { css }
 import server/scenarios
-import ./approvals { deciding }
 import ./company { Company, hire, usual_company }
 import ./main { play }
-import ./people
 import ./report { dinner }
 
 with scenarios
@@ -59,10 +57,10 @@ test "of two changes at once that would make a circle, one is refused" {
 test "a disabled boss has left until they're enabled, even if their limit is edited" {
   play(() => {
     Company { ann, bo, cy, fay } = usual_company()
-    fay.client.send(Server.people.set_disabled(bo.id, true))
+    fay.disable(bo.id)
     fay.place(bo, boss_id: cy.id, limit: 400)
     expect ann.client.send(Server.chain.above_me()).map(it => it.has_left) == [true, false]
-    fay.client.send(Server.people.set_disabled(bo.id, false))
+    fay.enable(bo.id)
     expect ann.client.send(Server.chain.above_me()).map(it => it.has_left) == [false, false]
   })
 }
@@ -71,12 +69,12 @@ test "finance gives a boss to someone who left with a day that nobody can decide
   play(() => {
     (Company { bo, fay, .. }, di) = (usual_company(), hire("di"))
     _ = di.claim_for(2, [dinner(250)])
-    fay.client.send(Server.people.set_disabled(di.id, true))
+    fay.disable(di.id)
     tab = fay.client.open_tab("/chain?person={di.id}")
     tab.type("Boss", "bo")
     tab.click("Save")
 
-    bo.client.send(deciding(bo.inbox()[0], 250))
+    bo.decide(bo.inbox()[0], 250)
     expect fay.client.send(Server.chain.everyone()).all(it => it.id != di.id)
   })
 }
@@ -111,7 +109,7 @@ test "a stand-in who has left is pointed out, and can be removed after the limit
   play(() => {
     (Company { ann, bo, cy, fay }, di) = (usual_company(), hire("di"))
     fay.set_stand_in(bo, di.id)
-    fay.client.send(Server.people.set_disabled(di.id, true))
+    fay.disable(di.id)
     fay.place(bo, boss_id: cy.id)
     tab = fay.client.open_tab("/chain?person={bo.id}")
     expect tab.texts(css(".stand-ins li")) == ["di stands in for bo, but has left"]

@@ -4,7 +4,6 @@ import ../share/allowance { march }
 import ./company { Company, hire, usual_company }
 import ./main { play }
 import ./report { day_of, dinner, taxi, trip_on }
-import ./reports
 
 with scenarios
 
@@ -25,8 +24,7 @@ test "an expense is added once, even if it's sent again after a restart" {
 test "an expense has to be on the trip, and only a meal is shared, with real colleagues" {
   play(() => {
     Company { ann, bo, .. } = usual_company()
-    outside = Entry { date: march(3), expense: taxi(30) }
-    expect ann.client.send(Server.expenses.add(ann.draft(2, []), outside)) fails e
+    expect ann.spend(ann.draft(2, []), 3, taxi(30)) fails e
       and e.message == "That day isn't part of this trip."
     expect ann.draft(2, [Expense { ..taxi(30), shared_with: [bo.id] }]) fails e
       and e.message == "Only a meal can be shared."
@@ -77,7 +75,7 @@ test "an expense can be moved to another day of the trip" with test_tabs {
   play(() => {
     ann = usual_company().ann
     id = ann.draft(2, [taxi(30), dinner(50)])
-    _ = ann.client.send(Server.reports.change_trip(id, Edit.of(trip_on(2, 2), trip_on(2, 3))))
+    ann.change_trip(id, 2, 3)
     tab = ann.client.open_tab("/reports/{id}")
     tab.click("Edit Taxi")
     tab.type("Day", "2026-03-03")

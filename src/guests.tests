@@ -1,13 +1,8 @@
 // The scenes about "Shared with", where a name may be picked or only typed.
-import calls { Edit }
 import test_tabs { BrowserTab, css }
 import server/scenarios { wait }
-import ../share/allowance { march }
-import ./approvals { deciding }
 import ./company { Company, hire, Person, usual_company }
-import ./expenses { Entry }
 import ./main { play }
-import ./people
 import ./report { dinner }
 
 with scenarios
@@ -46,7 +41,7 @@ test "a manager whose whole name is typed, but not picked, doesn't decide that m
     expect tab.texts(css(".lines .detail")) == ["Dinner with bo"]
     tab.click("Submit")
     expect tab.has_text(css(".route"), "Waiting for cy.") and bo.inbox().is_empty()
-    expect bo.client.send(deciding(cy.inbox()[0], 250)) fails e and e.kind is :not_found
+    expect bo.decide(cy.inbox()[0], 250) fails e and e.kind is :not_found
   })
 }
 
@@ -95,9 +90,7 @@ test "a typed name is kept, though another tab has changed the guests" with test
     Company { ann, cy, .. } = usual_company()
     (tab, id) = dinner_form(ann, is_editing: true)
     tab.type("Shared with", "bo")
-    was = Entry { date: march(2), expense: dinner(250) }
-    change = Edit.of(was, Entry { ..was, expense: dinner(250, [cy.id]) })
-    _ = ann.client.send(Server.expenses.update(id, ann.open(id).days[0].lines[0].id, change))
+    ann.correct(id, ann.open(id).days[0].lines[0].id, 2, dinner(250, [cy.id]))
     wait(2s)
     tab.press_in("Save expense", "enter")
     tab.click(each("Keep mine", "Use theirs"))
@@ -165,7 +158,7 @@ test "a meal is saved with just those whom the form shows, or isn't saved" (
           tab.type("Amount", "250")
         }
         :di_leaves => {
-          fay.client.send(Server.people.set_disabled(di.id, true))
+          fay.disable(di.id)
           _ = offered.swap_remove(:di)
           wait(1s)
         }

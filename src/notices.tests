@@ -1,8 +1,6 @@
 import server/scenarios { Checkpoint, checkpoint, last_as_reply, wait }
-import ./approvals { deciding }
 import ./company { Company, usual_company }
 import ./main { play }
-import ./people
 import ./report { dinner, taxi }
 
 with scenarios
@@ -20,7 +18,7 @@ test "a manager is mailed about an exception, and the employee once it's decided
     expect mail_counts(since) == [0, 0, 0]
     id = ann.claim_for(2, [dinner(250, [bo.id])])
     expect mail_counts(since) == [0, 0, 1]
-    cy.client.send(deciding(cy.inbox()[0], 250))
+    cy.decide(cy.inbox()[0], 250)
     expect mail_counts(since) == [1, 0, 1]
     expect last_as_reply(since.outgoing_calls("MAIL ann@example.com")).contains("/reports/{id}")
   })
@@ -33,11 +31,7 @@ test "a manager is mailed when a change to the chain brings them a day" {
     expect mail_counts(since) == [0, 1, 0]
     fay.place(bo, boss_id: cy.id, limit: 400)
     expect mail_counts(since) == [0, 1, 0]
-    if each(true, false) {
-      fay.place(bo, boss_id: cy.id, limit: 100)
-    } else {
-      fay.client.send(Server.people.set_disabled(bo.id, true))
-    }
+    if each(true, false) { fay.place(bo, boss_id: cy.id, limit: 100) } else { fay.disable(bo.id) }
 
     expect mail_counts(since) == [0, 1, 1]
   })
@@ -46,12 +40,12 @@ test "a manager is mailed when a change to the chain brings them a day" {
 test "a manager is mailed when a guest turns out not to be them" {
   play(() => {
     (Company { ann, bo, fay, .. }, since) = (usual_company(), checkpoint())
-    fay.client.send(Server.people.set_disabled(bo.id, true))
-    fay.client.send(Server.people.invite("bo", "bob@example.com", :employee))
-    fay.client.send(Server.people.set_disabled(bo.id, false))
-    _ = ann.claim_for(2, [dinner(250, [people.id_of(fay.client, "bob")])])
+    fay.disable(bo.id)
+    guest_id = fay.invite("bo", "bob")
+    fay.enable(bo.id)
+    _ = ann.claim_for(2, [dinner(250, [guest_id])])
     expect mail_counts(since) == [0, 0, 1]
-    fay.client.send(Server.people.invite("bob", "bob@example.com", :employee))
+    _ = fay.invite("bob", "bob")
     expect mail_counts(since) == [0, 1, 1]
   })
 }

@@ -1,6 +1,7 @@
-import test_tabs { open_tab }
+import test_tabs
 import server/scenarios { TestClient, anonymous, checkpoint }
 import ./account { mailed_code, signed_in }
+import ./company { hire, signed_in_officer }
 import ./main { play }
 import ./people
 import ./reset
@@ -45,21 +46,20 @@ test "an admin invites someone to finance, demotes them, and disables them"
 
 test "finance can't give a role, or change their equals or an admin" with scenarios {
   play(() => {
-    ((ann, _), _) = (invited("ann", :finance), invited("bo", :finance))
-    inviting = Server.people.invite("cy", "cy@example.com", :finance)
-    expect ann.send(inviting) fails e and e.kind is :forbidden
-    for person in ann.send(Server.people.list()) {
-      expect ann.send(Server.people.set_disabled(person.id, true)) fails e and e.kind is :forbidden
+    (ann, _) = (hire("ann", :finance), hire("bo", :finance))
+    expect ann.invite("cy", "cy", :finance) fails e and e.kind is :forbidden
+    for person in ann.client.send(Server.people.list()) {
+      expect ann.disable(person.id) fails e and e.kind is :forbidden
     }
   })
 }
 
 test "an admin can disable another, even the first, but not themselves" with scenarios {
   play(() => {
-    ((ann, ann_id), first) = (invited("ann", :admin), signed_in("admin"))
-    ann.send(Server.people.set_disabled(id_of(ann, "admin"), true))
-    expect first.send(Server.people.list()) fails e and e.kind is :signed_out
-    expect ann.send(Server.people.set_disabled(ann_id, true)) fails e and e.kind is :forbidden
+    (ann, first) = (hire("ann", :admin), signed_in_officer("admin"))
+    ann.disable(first.id)
+    expect first.client.send(Server.people.list()) fails e and e.kind is :signed_out
+    expect ann.disable(ann.id) fails e and e.kind is :forbidden
   })
 }
 

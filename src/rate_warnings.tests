@@ -1,13 +1,11 @@
-import calls { Edit, Seen }
+import calls { Seen }
 import test_tabs { css }
 import server/scenarios
 import ../share/allowance { march, Rates, usual_rates }
 import ./company { Company, hire, usual_company }
-import ./expenses { Entry }
 import ./main { play }
 import ./repayments { claim_at_a_raised_rate }
-import ./report { dinner, hotel, taxi, ticket, trip_on }
-import ./reports
+import ./report { dinner, hotel, taxi, ticket }
 
 with scenarios
 
@@ -68,11 +66,9 @@ test "a larger deduction counts too, on a day that has both that meal and expens
   play(() => {
     Company { ann, fay, .. } = usual_company()
     id = ann.draft(2, [taxi(30)])
-    _ = ann.client.send(Server.reports.change_trip(id, Edit.of(trip_on(2, 2), trip_on(2, 4))))
-    _ = ann.client.send(Server.expenses.add(id, Entry { date: march(3), expense: taxi(30) }))
-    for day in [3, 4] {
-      ann.client.send(Server.expenses.set_provided(id, march(day), :lunch, true))
-    }
+    ann.change_trip(id, 2, 4)
+    _ = ann.spend(id, 3, taxi(30))
+    for day in [3, 4] { ann.tick(id, day, :lunch) }
 
     ann.submit(id)
     fay.add_rates(2, Rates { ..usual_rates, lunch: 20.01 })

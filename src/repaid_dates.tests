@@ -2,8 +2,7 @@
 import test_tabs { BrowserTab, css, open_blank_tab }
 import time { Date }
 import server/scenarios { wait }
-import ./account { signed_in }
-import ./company { Person, usual_company }
+import ./company { Person, signed_in_officer, usual_company }
 import ./main { play }
 import ./report { taxi }
 
@@ -12,7 +11,7 @@ with scenarios
 const los_angeles = "America/Los_Angeles"
 
 // Her session may have ended in a long wait.
-fn fay_again() -> Person { Person { client: signed_in("fay"), id: "" } }
+fn fay_again() -> Person { signed_in_officer("fay") }
 
 fn wait_until(at: Str) {
   wait((time.parse(at) else panic("not a moment")) - Clock.now())

@@ -1,14 +1,10 @@
 import tasks
 import test_tabs { css }
 import server/scenarios { anonymous, becomes_true, kill, start, wait }
-import ../share/allowance { march, Rates, usual_rates }
+import ../share/allowance { Rates, usual_rates }
 import ../share/money { Totals }
-import ./account { signed_in }
-import ./approvals { deciding }
-import ./company { Company, hire, Person, usual_company }
-import ./expenses { Entry }
+import ./company { Company, hire, Person, signed_in_officer, usual_company }
 import ./main { play }
-import ./people
 import ./report { dinner, taxi }
 import ./submitting
 
@@ -18,9 +14,9 @@ test "finance sees what's ready to repay, and marks it as repaid" with test_tabs
   play(() => {
     Company { ann, bo, cy, fay } = usual_company()
     _ = ann.claim_for(2, [dinner(250)], "Audit")
-    bo.client.send(deciding(bo.inbox()[0], 210.10))
+    bo.decide(bo.inbox()[0], 210.10)
     _ = ann.claim_for(3, [dinner(220), taxi(30)])
-    bo.client.send(deciding(bo.inbox()[0], 220))
+    bo.decide(bo.inbox()[0], 220)
     _ = (bo.claim_for(4, [taxi(40)]), cy.claim_for(5, [dinner(500)]), ann.draft(6, [taxi(7)]))
 
     tab = fay.client.open_tab("/repayments")
@@ -65,7 +61,7 @@ test "the spreadsheet is only for finance, and has each submitted report's total
   play(() => {
     Company { ann, bo, fay, .. } = usual_company()
     _ = (ann.claim_for(2, [dinner(220), taxi(30)]), ann.draft(3, [taxi(7)]))
-    bo.client.send(deciding(bo.inbox()[0], 150.55))
+    bo.decide(bo.inbox()[0], 150.55)
     expect fay.client.get("/repayments.csv").body.lines()[1..]
       == ["ann,Trade fair,2026-03-02,2026-03-02,250.00,150.55,69.45,30.00,,With a manager"]
     expect bo.client.get("/repayments.csv").status() == 403
@@ -98,7 +94,7 @@ test "the spreadsheet's last column is the status, in the screen's words" {
 pub fn claim_at_a_raised_rate(officer: Person) -> Text {
   officer.add_rates(3, Rates { ..usual_rates, daily: 5_000 })
   id = officer.draft(3, [taxi(4_800)])
-  officer.client.send(Server.expenses.set_provided(id, march(3), :lunch, true))
+  officer.tick(id, 3, :lunch)
   officer.submit(id)
   officer.remove_rates(3)
   id
@@ -130,7 +126,7 @@ test "an officer can't repay what she claimed from her other account" {
 test "an admin is told that someone else has to pay their report, and an officer can"
     with test_tabs {
   play(() => {
-    (fay, admin) = (usual_company().fay, Person { client: signed_in("admin"), id: "" })
+    (fay, admin) = (usual_company().fay, signed_in_officer("admin"))
     id = admin.claim_for(2, [taxi(60)])
     tab = admin.client.open_tab("/reports/{id}")
     expect tab.texts(css(".alert"))
@@ -210,7 +206,7 @@ test "a cancelled payment frees the report, and the next is for what it then cla
 
     stale = Server.repayments.start_payment(Seen.of(fay.open(id).summary))
     ann.take_back(id)
-    _ = ann.client.send(Server.expenses.add(id, Entry { date: march(2), expense: taxi(12) }))
+    _ = ann.spend(id, 2, taxi(12))
     ann.submit(id)
     expect fay.client.send(stale) fails e and e.code == "changed_elsewhere"
     expect fay.open(id).summary.totals.approved == 162
@@ -223,7 +219,7 @@ test "no step of a payment changes a reduced report's amounts" {
     Company { ann, bo, fay, .. } = usual_company()
     id = ann.claim_for(2, [dinner(250)])
     expect fay.start_payment(id) fails e and e.message.contains("until all of it is decided")
-    bo.client.send(deciding(bo.inbox()[0], 220))
+    bo.decide(bo.inbox()[0], 220)
     expect fay.mark_repaid(id) fails e and e.message.contains("hasn't been started")
 
     reduced = Totals { claimed: 250, approved: 220, refused: 30, pending: 0 }
@@ -244,7 +240,7 @@ test "a second start names who is paying, and another officer finishes once they
     stale = Server.repayments.start_payment(Seen.of(gil.open(id).summary))
     fay.start_payment(id)
     expect gil.client.send(stale) fails e and e.message == "fay is already paying this report."
-    signed_in("admin").send(Server.people.set_disabled(fay.id, true))
+    signed_in_officer("admin").disable(fay.id)
     expect gil.open(id).summary.payment?.officer == "fay"
     if each(true, false) { gil.mark_repaid(id) } else { gil.cancel_payment(id) }
     expect gil.open(id).summary.payment is none

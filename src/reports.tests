@@ -17,11 +17,10 @@ test "changing a trip's dates never loses an expense" {
   play(() => {
     ann = hire("ann")
     id = ann.draft(2, [taxi(30)])
-    _ = ann.client.send(Server.reports.change_trip(id, Edit.of(trip_on(2, 2), trip_on(1, 3))))
+    ann.change_trip(id, 1, 3)
     expect ann.open(id).days.map(day => day.lines.size) == [0, 1, 0]
-    expect ann.client.send(
-      Server.reports.change_trip(id, Edit.of(trip_on(1, 3), trip_on(3, 3)))
-    ) fails e and e.message == "You have expenses on 2026-03-02. Move or remove them first."
+    expect ann.change_trip(id, 3, 3) fails e
+      and e.message == "You have expenses on 2026-03-02. Move or remove them first."
   })
 }
 

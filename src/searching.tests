@@ -3,11 +3,8 @@ import test_tabs { BrowserTab, css }
 import server/scenarios
 import ../share/allowance { Rates, usual_rates }
 import ../share/status { Status }
-import ./account { signed_in }
-import ./approvals { deciding }
-import ./company { Company, usual_company }
+import ./company { Company, signed_in_officer, usual_company }
 import ./main { play }
-import ./people
 import ./report { taxi }
 import ./roles { Role }
 
@@ -49,11 +46,10 @@ test "Repayments finds a report by its status, its mark or its amount" with test
 
 test "People finds someone by their mark, as well as by name, address or role" with test_tabs {
   play(() => {
-    (company, admin) = (usual_company(), signed_in("admin"))
-    admin.send(Server.people.invite("Gus", "g@example.com", :employee))
-    admin.send(Server.people.invite("Hal", "h@example.com", :employee))
-    admin.send(Server.people.set_disabled(company.cy.id, true))
-    tab = admin.open_tab("/people")
+    (company, admin) = (usual_company(), signed_in_officer("admin"))
+    _ = (admin.invite("Gus", "g"), admin.invite("Hal", "h"))
+    admin.disable(company.cy.id)
+    tab = admin.client.open_tab("/people")
     for (words, names) in [
       ("Invited", "Gus Invited, Hal Invited"),
       ("Disabled", "cy Disabled"),
@@ -89,7 +85,7 @@ test "any status, mark or amount finds just the reports that show it" with test_
   play(() => {
     Company { ann, bo, fay, .. } = usual_company()
     _ = (ann.claim_for(2, [taxi(220), taxi(31.07)]), ann.claim_for(3, [taxi(1_000_000)]))
-    bo.client.send(deciding(bo.inbox()[0], 150.55))
+    bo.decide(bo.inbox()[0], 150.55)
     ids = [4, 5, 6].map(day => ann.claim_for(day, [taxi(if day == 5 { 19.99 } else { 80 })]))
     for id in ids[1..] { fay.start_payment(id) }
     fay.mark_repaid(ids[2])
@@ -103,16 +99,13 @@ test "any status, mark or amount finds just the reports that show it" with test_
 
 test "any role or mark finds just the people who show it" with test_tabs {
   play(() => {
-    (company, admin) = (usual_company(), signed_in("admin"))
-    for name in ["gus", "hal"] {
-      admin.send(Server.people.invite(name, "{name}@example.com", :finance))
-    }
-
-    for id in [company.cy.id, people.id_of(admin, "hal")] {
-      admin.send(Server.people.set_disabled(id, true))
-    }
-
-    check_search(admin.open_tab("/people"), Role.all.map(it => Text(it.name)) + ["true", "false"])
+    (company, admin) = (usual_company(), signed_in_officer("admin"))
+    _ = admin.invite("gus", "gus", :finance)
+    for id in [company.cy.id, admin.invite("hal", "hal", :finance)] { admin.disable(id) }
+    check_search(
+      admin.client.open_tab("/people"),
+      Role.all.map(it => Text(it.name)) + ["true", "false"],
+    )
   })
 }
 

@@ -1,14 +1,10 @@
 // These read back what the screens say about a report.
-import calls { Edit, Seen }
 import test_tabs { css }
 import server/scenarios { becomes_true, wait }
-import ../share/allowance { march, Rates, usual_rates }
-import ./approvals { deciding }
+import ../share/allowance { Rates, usual_rates }
 import ./company { Company, usual_company }
-import ./expenses
 import ./main { play }
-import ./report { dinner, hotel, taxi, ticket, trip_on }
-import ./reports
+import ./report { dinner, hotel, taxi, ticket }
 
 with scenarios
 
@@ -144,7 +140,7 @@ test "a manager sees the oldest day first, with its provided meals and what's le
   play(() => {
     Company { ann, bo, .. } = usual_company()
     id = ann.draft(9, [dinner(120), taxi(30), taxi(15)])
-    ann.client.send(Server.expenses.set_provided(id, march(9), :dinner, true))
+    ann.tick(id, 9, :dinner)
     ann.submit(id)
     wait(1m)
     _ = ann.claim_for(2, [taxi(201)])
@@ -166,7 +162,7 @@ test "each day of a trip has the rates that applied on it" with test_tabs {
     Company { ann, fay, .. } = usual_company()
     fay.add_rates(3, Rates { ..usual_rates, daily: 230 })
     id = ann.draft(3, [taxi(220)])
-    _ = ann.client.send(Server.reports.change_trip(id, Edit.of(trip_on(3, 3), trip_on(2, 3))))
+    ann.change_trip(id, 2, 3)
     ann.submit(id)
     tab = ann.client.open_tab("/reports/{id}")
     expect tab.texts(css(".sum span")) == ["Allowance", "$200.00", "Allowance", "$230.00"]
@@ -178,7 +174,7 @@ test "the employee sees a manager's reason, even if nothing was taken off" with 
   play(() => {
     Company { ann, bo, .. } = usual_company()
     id = ann.claim_for(2, [dinner(250)])
-    bo.client.send(deciding(bo.inbox()[0], 250, "Just this once"))
+    bo.decide(bo.inbox()[0], 250, "Just this once")
     expect ann.client.open_tab("/reports/{id}").texts(css(".decision"))
       == ["bo accepted this on Mar 1, 2027: Just this once"]
   })
@@ -188,7 +184,7 @@ test "whatever was approved, every screen that has the line gives the reason" wi
   play(() => {
     Company { ann, bo, fay, .. } = usual_company()
     address: Text = "/reports/{ann.claim_for(2, [dinner(250)])}"
-    bo.client.send(deciding(bo.inbox()[0], each(0, 0.01, 249.99, 250), "Ask first"))
+    bo.decide(bo.inbox()[0], each(0, 0.01, 249.99, 250), "Ask first")
     tabs = [
       ann.client.open_tab(address),
       fay.client.open_tab(address),
@@ -239,7 +235,7 @@ test "a day is only called within its allowance if none of it needs a manager" w
       expect tab.texts(css(".stats dd")) == ["$498.00", "$28.00", "$0.00", "$470.00"]
       expect tab.has_text(css(".route"), "Waiting for cy.")
       expect tab.texts(css(".spent .badge")) == []
-      cy.client.send(Server.approvals.accept_rest(Seen.of(cy.inbox()[0].which)))
+      cy.accept_rest(cy.inbox()[0])
       tab.reload()
       expect tab.is_visible("Decided") and tab.texts(css(".spent .badge")) == []
     } else {
@@ -325,8 +321,8 @@ test "approvals names each trip once, and tells its manager only who was skipped
     ]
 
     // A half-decided day that has moved on still says who has it.
-    cy.client.send(deciding(cy.inbox()[0], 250))
-    cy.client.send(deciding(cy.inbox()[0], 400))
+    cy.decide(cy.inbox()[0], 250)
+    cy.decide(cy.inbox()[0], 400)
     fay.place(bo, boss_id: cy.id, limit: 405)
     tab.visit("/approvals?show=decided")
     expect tab.texts(css(".claimant h2, .day h3, .route"))

@@ -1,15 +1,14 @@
 // Scenes in which a colleague stands in for a manager who is away.
-import calls { Edit, Seen }
+import calls { Edit }
 import tasks
 import test_tabs { css }
 import server/scenarios { becomes_true, checkpoint, kill, start, wait }
 import ../share/money { Totals }
-import ./approvals { deciding }
 import ./chain { Cover }
-import ./company { Company, hire, Person, usual_company }
+import ./company { Company, deciding, hire, Person, usual_company }
 import ./main { play }
-import ./people
 import ./report { dinner, hotel, taxi }
+import ./approvals
 
 with scenarios
 
@@ -39,11 +38,9 @@ test "a waiting day moves to a stand-in, who is mailed and decides it in her own
     expect di.client.send(Server.approvals.waiting_count()) == 1
     expect ["bo", "di"].map(name => since.outgoing_calls("MAIL {name}@example.com").size) == [0, 1]
 
-    expect bo.client.send(deciding(bos, 250)) fails e
-      and e.message.contains("isn't waiting for you")
-    expect bo.client.send(Server.approvals.accept_rest(Seen.of(bos.which))) fails e
-      and e.kind is :not_found
-    di.client.send(deciding(di.inbox()[0], 220, "Take the train"))
+    expect bo.decide(bos, 250) fails e and e.message.contains("isn't waiting for you")
+    expect bo.accept_rest(bos) fails e and e.kind is :not_found
+    di.decide(di.inbox()[0], 220, "Take the train")
     opened = ann.open(id)
     expect opened.summary.totals == Totals { claimed: 250, approved: 220, refused: 30 }
     expect opened.days[0].lines[0].decision?.manager == "di"
@@ -73,8 +70,8 @@ test "a stand-in sees only the days within their manager's limit, whatever their
     id = ann.claim_for(2, [taxi(300)], later: [(3, taxi(300.01)), (4, taxi(20))], last: 5)
     expect waiting_for([bo, di, cy]) == [[], [2], [3]]
     expect di.open(id) fails e and e.kind is :not_found
-    expect di.client.send(deciding(cy.inbox()[0], 300)) fails e and e.kind is :not_found
-    di.client.send(deciding(di.inbox()[0], 300))
+    expect di.decide(cy.inbox()[0], 300) fails e and e.kind is :not_found
+    di.decide(di.inbox()[0], 300)
   })
 }
 
@@ -96,13 +93,11 @@ test "the rest of a day goes back to the manager, and the stand-in's decision st
     fay.set_stand_in(bo, di.id)
     id = ann.claim_for(2, [taxi(150), taxi(100)])
     shown = di.inbox()[0]
-    di.client.send(deciding(shown, 150))
+    di.decide(shown, 150)
     fay.set_stand_in(bo, none)
 
     expect waiting_for([bo, di]) == [[2], []]
-    expect di.client.send(
-      Server.approvals.decide(Seen.of(shown.which), shown.day.lines[1].id, 100, "")
-    ) fails e and e.kind is :not_found
+    expect di.decide(shown, 100, "", line_at: 1) fails e and e.kind is :not_found
     expect ann.open(id).summary.totals == Totals { claimed: 250, approved: 150, pending: 100 }
     expect di.client.send(Server.approvals.decided()).map(it => it.which) == [shown.which]
     expect di.client.send(Server.approvals.waiting_count()) == 0
@@ -112,7 +107,7 @@ test "the rest of a day goes back to the manager, and the stand-in's decision st
 test "only finance names a stand-in, who is another current colleague, and only for a manager" {
   play(() => {
     (Company { ann, bo, fay, .. }, di, ed) = (usual_company(), hire("di"), hire("ed"))
-    fay.client.send(Server.people.set_disabled(ed.id, true))
+    fay.disable(ed.id)
     _ = ann.claim_for(2, [taxi(250)])
     before = fay.client.send(Server.chain.everyone())
 
@@ -141,15 +136,11 @@ test "a stand-in stays named while their manager has no limit or has left, and t
     (Company { ann, bo, cy, fay }, di) = (usual_company(), hire("di"))
     fay.set_stand_in(bo, di.id)
     _ = ann.claim_for(2, [taxi(250)])
-    if each(true, false) {
-      fay.place(bo, boss_id: cy.id)
-    } else {
-      fay.client.send(Server.people.set_disabled(bo.id, true))
-    }
+    if each(true, false) { fay.place(bo, boss_id: cy.id) } else { fay.disable(bo.id) }
 
     expect waiting_for([di, cy]) == [[], [2]]
     fay.place(bo, boss_id: cy.id, limit: 300)
-    fay.client.send(Server.people.set_disabled(bo.id, false))
+    fay.enable(bo.id)
     expect waiting_for([di, cy]) == [[2], []]
   })
 }
@@ -230,7 +221,7 @@ test "a day goes on up if its stand-in leaves, or has a stand-in too" with test_
     id = ann.claim_for(2, [taxi(250)])
     (has_left, since) = (each(true, false), checkpoint())
     if has_left {
-      fay.client.send(Server.people.set_disabled(di.id, true))
+      fay.disable(di.id)
     } else {
       fay.place(di, limit: 100)
       fay.set_stand_in(di, ed.id)
@@ -265,7 +256,7 @@ test "a day needs an approver if the last stand-in leaves, until she's removed" 
     expect di.client.open_tab("/approvals").texts(css(".route"))
       == ["You're standing in for cy. Skipped: bo only signs up to $300.00."]
 
-    fay.client.send(Server.people.set_disabled(di.id, true))
+    fay.disable(di.id)
     tab = ann.client.open_tab("/reports/{id}")
     expect tab.is_visible("Needs an approver") and cy.inbox().is_empty()
     expect tab.has_text(

@@ -2,14 +2,11 @@ import calls { Edit, Seen }
 import tasks
 import test_tabs { css }
 import server/scenarios { kill, start }
-import ../share/allowance { march }
 import ../share/money { Totals }
 import ../share/trip { Expense }
 import ./company { Company, Person, usual_company }
-import ./expenses { Entry }
 import ./main { play }
-import ./report { dinner, hotel, taxi, ticket, trip_on }
-import ./reports
+import ./report { dinner, hotel, taxi, ticket }
 import ./submitting
 
 with scenarios
@@ -19,7 +16,6 @@ test "a stay has a night or more, checks out within the trip, and shares no nigh
     ann = usual_company().ann
     id = ann.draft(2, [hotel(447, 3)], last: 5)
     before = ann.open(id)
-    was = Entry { date: march(2), expense: hotel(447, 3) }
     line_id = before.days[0].lines[0].id
     late = "The stay from 2026-03-02 would check out after the trip ends on 2026-03-05."
     edits: List<(Int, Nights?, Text)> = [
@@ -29,20 +25,15 @@ test "a stay has a night or more, checks out within the trip, and shares no nigh
       (3, 3, late.replace("03-02", "03-03")),
     ]
     for (day, nights, refusal) in edits {
-      change = Edit.of(was, Entry { date: march(day), expense: hotel(447, nights) })
-      expect ann.client.send(Server.expenses.update(id, line_id, change)) fails e
-        and e.message == refusal
+      expect ann.correct(id, line_id, day, hotel(447, nights)) fails e and e.message == refusal
     }
 
     expect ann.spend(id, 4, hotel(100, 1)) fails e
       and e.message == "Another stay in this report already has the night of 2026-03-04."
-    shorter = Edit.of(trip_on(2, 5), trip_on(2, 4))
-    expect ann.client.send(Server.reports.change_trip(id, shorter)) fails e
-      and e.message == late.replace("03-05", "03-04")
+    expect ann.change_trip(id, 2, 4) fails e and e.message == late.replace("03-05", "03-04")
     expect ann.open(id) == before
 
-    two_nights = Edit.of(was, Entry { ..was, expense: hotel(447, 2) })
-    _ = ann.client.send(Server.expenses.update(id, line_id, two_nights))
+    ann.correct(id, line_id, 2, hotel(447, 2))
     _ = ann.spend(id, 4, hotel(100, 1))
   })
 }
@@ -64,9 +55,7 @@ test "new lodging needs nights, and nothing else has any" {
     expect ann.spend(id, 2, Expense { ..taxi(30), nights: 1 }) fails e
       and e.message == "Only lodging has nights."
 
-    was = Entry { date: march(2), expense: taxi(30) }
-    change = Edit.of(was, Entry { ..was, expense: hotel(30, none) })
-    expect ann.client.send(Server.expenses.update(id, ann.spend(id, 2, taxi(30)), change)) fails e
+    expect ann.correct(id, ann.spend(id, 2, taxi(30)), 2, hotel(30, none)) fails e
       and e.message.contains("one night or more")
   })
 }
@@ -149,7 +138,7 @@ test "of two reports for one night that are submitted at once, only one is taken
 fn ending_with_breakfast(who: Person) -> Text {
   breakfast = Expense { category: :breakfast, description: "Bagel", amount: 12 }
   id = who.draft(10, [], later: [(12, breakfast)], last: 12)
-  who.client.send(Server.expenses.set_provided(id, march(12), :lunch, true))
+  who.tick(id, 12, :lunch)
   id
 }
 

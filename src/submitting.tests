@@ -1,7 +1,7 @@
 import calls { Edit }
 import tasks
 import server/scenarios { wait }
-import ../share/allowance { march, Period, Rates, usual_rates }
+import ../share/allowance { march, Rates, usual_rates }
 import ../share/trip { Trip }
 import ./company { Company, usual_company }
 import ./expenses { Entry }
@@ -18,7 +18,7 @@ test "a report isn't submitted if it's empty, has no rates, or has changed since
 
     id = ann.draft(2, [taxi(30)])
     seen = Seen.of(ann.open(id).summary)
-    ann.client.send(Server.expenses.set_provided(id, march(2), :lunch, true))
+    ann.tick(id, 2, :lunch)
     expect ann.client.send(Server.submitting.submit(seen)) fails e and e.code == "changed_elsewhere"
 
     fay.remove_rates(1)
@@ -85,15 +85,15 @@ test "a meal that's ticked in one report can't be left out of another for that d
   play(() => {
     ann = usual_company().ann
     (ticking, claiming) = (ann.draft(2, [taxi(30)]), ann.draft(3, [taxi(195)]))
-    _ = ann.client.send(Server.reports.change_trip(ticking, Edit.of(trip_on(2, 2), trip_on(2, 3))))
-    ann.client.send(Server.expenses.set_provided(ticking, march(3), :breakfast, true))
+    ann.change_trip(ticking, 2, 3)
+    ann.tick(ticking, 3, :breakfast)
 
     (first, second) = if each(true, false) { (ticking, claiming) } else { (claiming, ticking) }
     ann.submit(first)
     expect ann.submit(second) fails e and e.message.contains("2026-03-03")
 
     ann.take_back(first)
-    ann.client.send(Server.expenses.set_provided(claiming, march(3), :breakfast, true))
+    ann.tick(claiming, 3, :breakfast)
     for id in [first, second] { ann.submit(id) }
     expect ann.open(claiming).summary.totals.pending == 195
   })
