@@ -32,7 +32,7 @@ fn click_where(tab: BrowserTab, box: BoundingBox) {
 }
 
 // `becomes_true` looks too seldom to time a click from.
-fn wait_until(is_shown: fn() -> Bool) {
+fn wait_for_screen(is_shown: fn() -> Bool) {
   for _ in 0..200 {
     if is_shown() { return }
     wait(20ms)
@@ -54,7 +54,7 @@ test "a click that was meant for Ann's claim doesn't accept Di's, which took its
 
     if each(true, false) { point_at_middle(tab, aimed_at) }
     ann.take_back(anns)
-    wait_until(() => tab.texts(css(".claimant h2")) == ["di"])
+    wait_for_screen(() => tab.texts(css(".claimant h2")) == ["di"])
     wait(each(100ms, 800ms))
     click_where(tab, aimed_at)
     expect di.open(dis).summary.totals.pending == 299
@@ -72,7 +72,7 @@ fn two_taxis(who: Person, day: Int, name: Str) -> Text {
 }
 
 // Returns the descriptions of the lines that they've decided.
-fn decided_by(manager: Person) -> List<Text> {
+fn lines_decided_by(manager: Person) -> List<Text> {
   days = manager.inbox() + manager.client.send(Server.approvals.decided())
   lines = days.flat_map(it => it.day.lines).filter(line => line.decision is not none)
   lines.map(line => Text(line.expense.description))
@@ -109,12 +109,12 @@ test "whatever others do, a click accepts what it was aimed at, or nothing" with
       }
     }
 
-    wait_until(() => tab.screen() != before)
+    wait_for_screen(() => tab.screen() != before)
     wait(800ms)
     has_stayed =
       tab.is_visible("Accept {target}") and tab.bounding_box("Accept {target}") == aimed_at
     click_where(tab, aimed_at)
-    expect decided_by(bo) == if has_stayed { [target] } else { List<Text>() }
+    expect lines_decided_by(bo) == if has_stayed { [target] } else { List<Text>() }
   })
 }
 
@@ -134,7 +134,7 @@ test "a manager's own decision doesn't hold up their next, unless more changed w
     if taken_back is some(at) { ann.take_back(ids[at]) }
     wait(1.1s)
     tab.click(css(".exception:first-of-type .day footer button"))
-    expect decided_by(bo).sorted().join(", ") == match taken_back {
+    expect lines_decided_by(bo).sorted().join(", ") == match taken_back {
       none => "A 1, A 2, B 1, B 2"
       some(0) => ""
       else => "A 1, A 2"
@@ -155,9 +155,9 @@ test "a claim that moves just after Back isn't accepted either" with test_tabs {
     tab.back()
     expect tab.texts(css(".claimant h2")) == ["ann", "di"]
     tab.set_network(:ok)
-    wait_until(() => tab.texts(css(".claimant h2")) == ["di"])
+    wait_for_screen(() => tab.texts(css(".claimant h2")) == ["di"])
     wait(800ms)
     click_where(tab, aimed_at)
-    expect decided_by(bo) == [] and tab.is_visible(list_changed)
+    expect lines_decided_by(bo) == [] and tab.is_visible(list_changed)
   })
 }

@@ -10,7 +10,7 @@ import ./report { dinner, hotel, taxi, ticket }
 with scenarios
 
 // Gives each day of March that waits for this manager, with what's pending on it.
-fn waiting_for(manager: Person) -> List<(Int, Money)> {
+fn pending_with(manager: Person) -> List<(Int, Money)> {
   manager.inbox().map(it => (Int(it.day.date.day), it.day.totals.pending))
 }
 
@@ -30,7 +30,7 @@ test "of an ordinary trip, only the day that's over its allowance goes to a mana
     ann.tick(id, 3, :lunch)
     ann.submit(id)
     expect ann.open(id).summary.totals == Totals { claimed: 1_115, approved: 901, pending: 214 }
-    expect waiting_for(cy) == [(3, 214)] and waiting_for(bo) == []
+    expect pending_with(cy) == [(3, 214)] and pending_with(bo) == []
   })
 }
 
@@ -49,7 +49,7 @@ test "a stay that's a cent over its cap waits, and the same day's dinner can't b
   play(() => {
     Company { ann, cy, .. } = usual_company()
     id = ann.claim_for(2, [dinner(40), hotel(450.01, 3)], last: 5)
-    expect waiting_for(cy) == [(2, 450.01)]
+    expect pending_with(cy) == [(2, 450.01)]
     shown = cy.inbox()[0]
     expect cy.decide(shown, each(0, 40)) fails e
       and e.message == "That expense was approved at once, so it can't be changed."
@@ -66,7 +66,7 @@ test "a limit has to cover all of a day's lines that need a manager, even those 
     expect ann.open(id).summary.totals == Totals { claimed: 782, approved: 412, pending: 370 }
     shown = cy.inbox()[0]
     cy.decide(shown, 210, "", line_at: 2)
-    expect waiting_for(cy) == [(2, 160)] and waiting_for(bo) == []
+    expect pending_with(cy) == [(2, 160)] and pending_with(bo) == []
 
     cy.accept_rest(shown)
     expect ann.open(id).days[0].lines.map(it => it.decision is none) == [true, false, false]
@@ -78,7 +78,7 @@ test "a line that's approved at once needs no limit, but whoever shared it is sk
     Company { ann, bo, cy, .. } = usual_company()
     (other, manager) = if each(true, false) { (taxi(200), bo) } else { (dinner(200, [bo.id]), cy) }
     _ = ann.claim_for(2, [ticket(412), hotel(160, 1), other], last: 5)
-    expect waiting_for(manager) == [(2, 160)]
+    expect pending_with(manager) == [(2, 160)]
   })
 }
 
@@ -95,7 +95,7 @@ test "a report's fares are compared with the cap together, whether or not they h
     id = ann.draft(2, [ticket(280)], last: 5)
     _ = ann.spend(id, 5, ticket(amount), has_receipt)
     ann.submit(id)
-    expect waiting_for(bo) == waiting
+    expect pending_with(bo) == waiting
     expect ann.open(id).summary.totals.approved == 280 + amount - waiting.sum(it => it.1)
   })
 }
@@ -106,7 +106,7 @@ test "a stay that has no receipt waits, though it's within its cap" {
     id = ann.draft(2, [], last: 5)
     _ = ann.spend(id, 2, hotel(140, 1), has_receipt: false)
     ann.submit(id)
-    expect waiting_for(bo) == [(2, 140)]
+    expect pending_with(bo) == [(2, 140)]
   })
 }
 

@@ -32,7 +32,7 @@ pub fn budgets_of(day: Day) -> Budgets { Report { trip: trip_on(1, 1), days: [da
 
 fn totals_of(day: Day) -> Totals { day.totals(budgets_of(day)) }
 
-pub fn decided_by(manager_id: Str, approved: Amount) -> Decision {
+pub fn decision_of(manager_id: Str, approved: Amount) -> Decision {
   Decision { manager_id, approved, reason: "No wine", at: Moment.epoch() }
 }
 
@@ -50,7 +50,7 @@ test "a provided meal can make a day an exception" {
 
 test "a report adds up its days, and a cheap day doesn't pay for a dear one" {
   var dear = day_of([dinner(180.10), taxi(30.05)])
-  dear.lines[0].decision = decided_by("bo", 120.03)
+  dear.lines[0].decision = decision_of("bo", 120.03)
   report = Report {
     trip: trip_on(1, 2),
     days: [day_of([taxi(10.50)]), dear],

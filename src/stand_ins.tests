@@ -17,7 +17,7 @@ fn first_cover(stand_in_id: Str) -> Edit<Cover> {
 }
 
 // Returns the days of the month that wait for each of these people.
-fn waiting_for(readers: [Person]) -> List<List<Int>> {
+fn inbox_days(readers: [Person]) -> List<List<Int>> {
   readers.map(reader => reader.inbox().map(it => Int(it.day.date.day)))
 }
 
@@ -29,12 +29,12 @@ test "a waiting day moves to a stand-in, who is mailed and decides it in her own
     (bos, since) = (bo.inbox()[0], checkpoint())
     expect di.client.send(Server.approvals.waiting_count()) is none
     fay.set_stand_in(bo, di.id)
-    expect waiting_for([bo, di]) == [[], [2]]
+    expect inbox_days([bo, di]) == [[], [2]]
 
     kill()
     start([])
     wait(6m)
-    expect waiting_for([bo, di]) == [[], [2]]
+    expect inbox_days([bo, di]) == [[], [2]]
     expect di.client.send(Server.approvals.waiting_count()) == 1
     expect ["bo", "di"].map(name => since.outgoing_calls("MAIL {name}@example.com").size) == [0, 1]
 
@@ -68,7 +68,7 @@ test "a stand-in sees only the days within their manager's limit, whatever their
     fay.set_stand_in(bo, di.id)
     fay.place(di, limit: each(none, some(100), some(5_000)))
     id = ann.claim_for(2, [taxi(300)], later: [(3, taxi(300.01)), (4, taxi(20))], last: 5)
-    expect waiting_for([bo, di, cy]) == [[], [2], [3]]
+    expect inbox_days([bo, di, cy]) == [[], [2], [3]]
     expect di.open(id) fails e and e.kind is :not_found
     expect di.decide(cy.inbox()[0], 300) fails e and e.kind is :not_found
     di.decide(di.inbox()[0], 300)
@@ -96,7 +96,7 @@ test "the rest of a day goes back to the manager, and the stand-in's decision st
     di.decide(shown, 150)
     fay.set_stand_in(bo, none)
 
-    expect waiting_for([bo, di]) == [[2], []]
+    expect inbox_days([bo, di]) == [[2], []]
     expect di.decide(shown, 100, "", line_at: 1) fails e and e.kind is :not_found
     expect ann.open(id).summary.totals == Totals { claimed: 250, approved: 150, pending: 100 }
     expect di.client.send(Server.approvals.decided()).map(it => it.which) == [shown.which]
@@ -118,7 +118,7 @@ test "only finance names a stand-in, who is another current colleague, and only 
     expect fay.set_stand_in(bo, "nobody") fails e
       and e.message == "Choose a stand-in from the list."
     expect fay.set_stand_in(ann, di.id) fails e and e.message.contains("ann has no signing limit")
-    expect fay.client.send(Server.chain.everyone()) == before and waiting_for([bo]) == [[2]]
+    expect fay.client.send(Server.chain.everyone()) == before and inbox_days([bo]) == [[2]]
   })
 }
 
@@ -138,10 +138,10 @@ test "a stand-in stays named while their manager has no limit or has left, and t
     _ = ann.claim_for(2, [taxi(250)])
     if each(true, false) { fay.place(bo, boss_id: cy.id) } else { fay.disable(bo.id) }
 
-    expect waiting_for([di, cy]) == [[], [2]]
+    expect inbox_days([di, cy]) == [[], [2]]
     fay.place(bo, boss_id: cy.id, limit: 300)
     fay.enable(bo.id)
-    expect waiting_for([di, cy]) == [[2], []]
+    expect inbox_days([di, cy]) == [[2], []]
   })
 }
 
@@ -229,7 +229,7 @@ test "a day goes on up if its stand-in leaves, or has a stand-in too" with test_
     }
 
     why = if has_left { "bo's stand-in has left." } else { "bo's stand-in has a stand-in too." }
-    expect waiting_for([bo, ed, cy]) == [[], [], [2]]
+    expect inbox_days([bo, ed, cy]) == [[], [], [2]]
     expect route_note(ann, id) == ["Waiting for cy. {why}"]
     expect cy.client.open_tab("/approvals").texts(css(".route")) == ["Skipped: {why}"]
     wait(6m)

@@ -3,7 +3,7 @@
 import ../share/allowance { march, usual_rates }
 import ../share/money { Amount }
 import ../share/trip { Nights }
-import ./report { Day, day_of, decided_by, dinner, hotel, Line, Payment, ticket, trip_on }
+import ./report { Day, day_of, decision_of, dinner, hotel, Line, Payment, ticket, trip_on }
 import ./routing { Position, usual_positions, with_stand_ins }
 
 // Returns the name of the rule that this edit breaks, if any. Fay works in finance.
@@ -107,7 +107,7 @@ test "only its owner submits a report or takes it back" {
 
 fn decided(manager_id: Str, approved: Amount = 100) -> Report {
   var changed = submitted()
-  changed.days[0].lines[0].decision = decided_by(manager_id, approved)
+  changed.days[0].lines[0].decision = decision_of(manager_id, approved)
   changed
 }
 
@@ -148,7 +148,7 @@ test "no manager decides a line that needs none, even on a day that's theirs" {
   was = Report { ..submitted(), days: [day_of([dinner(40), ticket(250)])] }
   for (line_at, broken) in [(0, some("only its approver decides an exception")), (1, none)] {
     var now = copy was
-    now.days[0].lines[line_at].decision = decided_by("bo", 10)
+    now.days[0].lines[line_at].decision = decision_of("bo", 10)
     expect rule_against("bo", was, now) == broken
   }
 }
