@@ -82,7 +82,7 @@ About drafts (src/privacy.stet):
 - That a meal which is ticked in one report is deducted in another that claims the same day. That's checked when the second is submitted, and compared with the model.
 - The limits on what one employee can save. test/flooding.py reaches each of them in a company of 1,000. Nothing limits a manager's list as a whole.
 - Who else sees what. The compiler checks that only the rules and three functions in src/access.stet can open a saved report, besides its indexes. Tests compare what outsiders are sent with and without a secret. The access test notes that it can't judge `waiting_count`, a bare number, so that's compared with the model instead. It also can't make up a call that names a stand-in, so src/stand_ins.tests checks who may.
-- That data from before payments had a start still opens, and can be paid (test/earlier_data.py). So does data from before there were caps, whose lodging counts against the allowance (test/earlier_lodging.py), from before there were stand-ins (test/earlier_chain.py), and from when a stay claimed its first day (test/earlier_stays.py).
+- That data from before payments had a start still opens, and can be paid (test/earlier_payments.py). So does data from before there were caps, whose lodging counts against the allowance (test/earlier_lodging.py), from before there were stand-ins (test/earlier_chain.py), and from when a stay claimed its first day (test/earlier_stays.py).
 - That a meal is saved with everyone whom its form shows (src/guests.tests), and that a click doesn't accept a claim that someone else has just moved under it (src/accepting.tests). The page keeps both rules, and the server can't tell.
 - That the spreadsheet dates a payment as the screen does (src/repaid_dates.tests). The server uses the time zones that it was built with, so if a country changes its clocks, the two can differ near midnight there until it's built with newer ones.
 - The screens, receipts, mail and spreadsheet, and what happens with stale screens, races, lost replies and crashes.

@@ -3,16 +3,13 @@
 
 In earlier_stays.zip, Ann has two reports that each have only a stay of two nights. $280 from
 March 12 was approved at once, and $320 from the 19th waits for Cy."""
-from pathlib import Path
-from zipfile import ZipFile
-from serving import claim_taxi, running_server, signed_in
+from serving import entry, outcome, running_server, signed_in, unpack_data
 
-Path("data").mkdir(mode=0o700)
-ZipFile(Path(__file__).with_suffix(".zip")).extractall("data")
+unpack_data("earlier_stays.zip")
 
 
 def outcomes():
-    return [(it["status"], it["totals"]["approved"], it["totals"]["pending"]) for it in ann.call("reports/mine")]
+    return [outcome(it) for it in ann.call("reports/mine")]
 
 
 with running_server():
@@ -20,7 +17,7 @@ with running_server():
     saved = [("settled", 280, 0), ("waiting", 0, 320)]
     assert outcomes() == saved
     for day in ["2026-03-12", "2026-03-19"]:
-        claim_taxi(ann, day, 20)
+        ann.claim([entry(day, "transport", 20)])
 
 with running_server():
     assert outcomes() == saved + [("settled", 20, 0)] * 2

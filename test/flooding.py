@@ -1,7 +1,7 @@
 #!/usr/bin/env python3
 """Has one employee save all that they can, and checks that their colleagues can still work."""
 from urllib.error import HTTPError
-from serving import RATES, date, hire, name_stand_in, running_server, signed_in
+from serving import RATES, date, entry, hire, name_stand_in, running_server, signed_in
 
 COLLEAGUES = 1_000
 
@@ -17,32 +17,25 @@ def count_until_refused(tries, attempt):
     return tries
 
 
-def start(employee, day):
-    trip = {"purpose": "Tour", "destination": "Asia", "first_day": date(day), "last_day": date(day)}
-    return employee.call("reports/start", trip=trip)
-
-
 def dinner(day, guests, amount=250):
-    expense = {"category": "dinner", "description": "Banquet", "amount": amount, "shared_with": guests}
-    return {"date": date(day), "expense": expense}
+    return entry(date(day), "dinner", amount, shared_with=guests)
 
 
 def add_guests_later(employee, day, dinners, guests):
     """Returns how many of a draft's dinners could be edited to list these guests."""
-    report_id = start(employee, day)
+    report_id = employee.start_report(date(day))
     change = {"was": dinner(day, []), "now": dinner(day, guests)}
-    lines = [employee.call("expenses/add", id=report_id, entry=change["was"]) for _ in range(dinners)]
+    lines = [employee.add_line(report_id, change["was"]) for _ in range(dinners)]
     return count_until_refused(
         dinners, lambda at: employee.call("expenses/update", id=report_id, line_id=lines[at], change=change)
     )
 
 
-def claim(employee, day, dinners, guests, amount=250):
+def claim_what_fits(employee, day, dinners, guests):
     """Submits a report with as many of these dinners as fit, and returns how many did."""
-    report_id = start(employee, day)
-    entry = dinner(day, guests, amount)
-    added = count_until_refused(dinners, lambda _: employee.call("expenses/add", id=report_id, entry=entry))
-    employee.call("submitting/submit", seen=employee.call("reports/one", id=report_id)["summary"])
+    report_id = employee.start_report(date(day))
+    added = count_until_refused(dinners, lambda _: employee.add_line(report_id, dinner(day, guests)))
+    employee.submit(report_id)
     return added
 
 
@@ -57,18 +50,18 @@ with running_server():
 
     # Every list that an employee can add to has an end.
     limits = {
-        "guests": claim(ann, 0, 10, guests) * len(guests),
+        "guests": claim_what_fits(ann, 0, 10, guests) * len(guests),
         "guests by editing": add_guests_later(cy, 1, 10, guests) * len(guests),
-        "lines": claim(ann, 1, 600, guests[:4]),
-        "pending": 2 + count_until_refused(150, lambda day: claim(ann, 2 + day, 10, guests)),
-        "drafts": count_until_refused(150, lambda day: start(bo, day)),
+        "lines": claim_what_fits(ann, 1, 600, guests[:4]),
+        "pending": 2 + count_until_refused(150, lambda day: claim_what_fits(ann, 2 + day, 10, guests)),
+        "drafts": count_until_refused(150, lambda day: bo.start_report(date(day))),
     }
     assert list(limits.values()) == [2_000, 2_000, 500, 50, 50], limits
 
     # A day within the allowance needs no manager, so it's still taken.
-    claim(ann, 200, 1, [], amount=20)
+    ann.claim([dinner(200, [], amount=20)])
 
-    claim(cy, 0, 1, [])
+    cy.claim([dinner(0, [])])
     assert bo.call("approvals/waiting")[-1]["employee"] == "cy"
 
     # All of that moves to a stand-in at once.

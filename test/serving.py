@@ -1,6 +1,7 @@
 """Starts the built server for the scripts in this folder, and calls it as the page would."""
 import contextlib, datetime, json, os, re, subprocess, time, urllib.request, uuid
 from pathlib import Path
+from zipfile import ZipFile
 
 URL = os.environ["URL"]
 PASSWORD = "a long test password"
@@ -17,6 +18,33 @@ class Browser:
 
     def call(self, export, **arguments):
         return self.post(export, "application/json", json.dumps(arguments))
+
+    def start_report(self, first_day, last_day=None):
+        trip = {"purpose": "Tour", "destination": "Asia", "first_day": first_day, "last_day": last_day or first_day}
+        return self.call("reports/start", trip=trip)
+
+    def add_line(self, report_id, line):
+        return self.call("expenses/add", id=report_id, entry=line)
+
+    def summary(self, report_id):
+        return self.call("reports/one", id=report_id)["summary"]
+
+    def submit(self, report_id):
+        self.call("submitting/submit", seen=self.summary(report_id))
+
+    def claim(self, lines, last_day=None):
+        """Submits a report that begins on its first line's day, and returns its id. A stay or a fare gets a receipt."""
+        report_id = self.start_report(lines[0]["date"], last_day)
+        for line in lines:
+            line_id = self.add_line(report_id, line)
+            if line["expense"]["category"] in ("lodging", "fare"):
+                self.attach_receipt(report_id, line_id)
+        self.submit(report_id)
+        return report_id
+
+    def inbox_amounts(self):
+        """Returns what's pending on each day that waits for this person."""
+        return [it["day"]["totals"]["pending"] for it in self.call("approvals/waiting")]
 
     def attach_receipt(self, report_id, line_id):
         arguments = json.dumps({"id": report_id, "line_id": line_id, "file": 1})
@@ -55,11 +83,18 @@ def name_stand_in(officer, manager_id, stand_in_id):
     officer.call("chain/set_stand_in", id=manager_id, change=change)
 
 
-def claim_taxi(who, day, amount):
-    report_id = who.call("reports/start", trip={"purpose": "Visit", "destination": "Boston", "first_day": day, "last_day": day})
-    expense = {"category": "transport", "description": "Taxi", "amount": amount}
-    who.call("expenses/add", id=report_id, entry={"date": day, "expense": expense})
-    who.call("submitting/submit", seen=who.call("reports/one", id=report_id)["summary"])
+def entry(day, category, amount, description="Expense", **more):
+    return {"date": day, "expense": {"category": category, "description": description, "amount": amount, **more}}
+
+
+def outcome(summary):
+    return summary["status"], summary["totals"]["approved"], summary["totals"]["pending"]
+
+
+def unpack_data(zip_name):
+    """Makes the data that an earlier release saved, which is in this folder, the server's."""
+    Path("data").mkdir(mode=0o700)
+    ZipFile(Path(__file__).with_name(zip_name)).extractall("data")
 
 
 @contextlib.contextmanager

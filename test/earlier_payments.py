@@ -1,14 +1,11 @@
 #!/usr/bin/env python3
 """Starts the built server on data from the last release in which a payment had no start.
 
-In earlier_data.zip, Fay has repaid her own $90, and Ann's $150 is decided."""
-from pathlib import Path
+In earlier_payments.zip, Fay has repaid her own $90, and Ann's $150 is decided."""
 from urllib.error import HTTPError
-from zipfile import ZipFile
-from serving import running_server, signed_in
+from serving import running_server, signed_in, unpack_data
 
-Path("data").mkdir(mode=0o700)
-ZipFile(Path(__file__).with_suffix(".zip")).extractall("data")
+unpack_data("earlier_payments.zip")
 
 with running_server():
     fay = signed_in("fay")
@@ -25,5 +22,5 @@ with running_server():
         assert b"hasn't been started" in refusal.read()
 
     fay.call("repayments/start_payment", seen=anns)
-    fay.call("repayments/mark_repaid", seen=fay.call("reports/one", id=anns["id"])["summary"])
+    fay.call("repayments/mark_repaid", seen=fay.summary(anns["id"]))
     assert fay.call("repayments/list", with_repaid=False) == []
