@@ -99,6 +99,34 @@ test "a typed name is kept, though another tab has changed the guests" with test
   })
 }
 
+test "a guest who has left stays on their meal, but can't be added to another" with test_tabs {
+  play(() => {
+    Company { ann, bo, cy, fay } = usual_company()
+    id = ann.draft(2, [dinner(250, [bo.id])])
+    fay.disable(bo.id)
+    tab = ann.client.open_tab("/reports/{id}")
+    tab.click("Edit Steakhouse")
+    tab.type("Amount", "240")
+    tab.click("Save expense")
+    expect tab.texts(css(".lines .detail, .amount")) == ["Dinner with bo", "$240.00"]
+
+    before = ann.open(id)
+    tab.click("Add an expense on Monday, Mar 2")
+    tab.type("Description", "Sandwich")
+    tab.type("Amount", "14")
+    tab.type("Kind", "lunch")
+    tab.press_in("Shared with", "down")
+    expect tab.texts(css("[role=option]")) == ["Admin", "cy", "fay"]
+    tab.type("Shared with", "bo")
+    tab.press_in("Save expense", "enter")
+    expect ann.open(id) == before and tab.is_visible(choose_from_list)
+
+    fay.enable(bo.id)
+    ann.submit(id)
+    expect cy.inbox().map(it => it.day.totals.pending) == [240]
+  })
+}
+
 type Guest = bo | cy | di
 
 table Words | text: Str | whole_name_of: Guest? {

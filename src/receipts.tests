@@ -2,7 +2,7 @@ import test_tabs { css }
 import server/scenarios { wait }
 import ./company { Company, Person, usual_company }
 import ./main { play }
-import ./report { dinner }
+import ./report { dinner, ticket }
 
 with scenarios
 
@@ -61,5 +61,17 @@ test "a removal that arrives late doesn't delete a newer receipt" with test_tabs
     wait(10s)
     line_id = ann.open(id).days[0].lines[0].id
     expect ann.client.get("/receipts/{id}/{line_id}").body == "%PDF-1.4 sharp"
+  })
+}
+
+test "a fare keeps its receipt through an edit of both its amount and its day" {
+  play(() => {
+    ann = usual_company().ann
+    id = ann.draft(2, [], last: 5)
+    line_id = ann.spend(id, 2, ticket(400))
+    ann.correct(id, line_id, 3, ticket(500))
+    expect ann.client.get("/receipts/{id}/{line_id}").body == "%PDF-1.4"
+    expect ann.open(id).days.map(day => day.lines.map(it => (it.expense.amount, it.needs_manager)))
+      == [[], [(500, false)], [], []]
   })
 }

@@ -90,6 +90,16 @@ test "the spreadsheet's last column is the status, in the screen's words" {
   })
 }
 
+test "a purpose that looks like a formula is one cell of plain text in the spreadsheet" {
+  play(() => {
+    Company { ann, fay, .. } = usual_company()
+    _ = ann.claim_for(2, [taxi(40)], `=1+1, "big"`)
+    expect fay.client.get("/repayments.csv").body.lines()[1..] == [
+      `"ann","'=1+1, ""big""","2026-03-02","2026-03-02","40.00","40.00","0.00","0.00","","Decided"`,
+    ]
+  })
+}
+
 // Submits $4,800 for a day with lunch provided, under a rate that's there for just that long.
 pub fn claim_at_a_raised_rate(officer: Person) -> Text {
   officer.add_rates(3, Rates { ..usual_rates, daily: 5_000 })

@@ -2,7 +2,7 @@
 import test_tabs { css }
 import server/scenarios { becomes_true }
 import ../share/allowance { Rates, usual_rates }
-import ./company { Company, usual_company }
+import ./company { Company, hire, usual_company }
 import ./main { play }
 import ./report { dinner, hotel, taxi }
 
@@ -133,5 +133,40 @@ test "a day is only called within its allowance if none of it needs a manager" w
     } else {
       expect tab.texts(css(".spent .badge")) == ["Within allowance"]
     }
+  })
+}
+
+test "a day that nobody can decide marks its report, and doesn't hold up the others"
+    with test_tabs {
+  play(() => {
+    Company { ann, bo, cy, fay } = usual_company()
+    id = ann.claim_for(2, [taxi(250)], later: [(3, taxi(1_000.01)), (4, taxi(20))], last: 4)
+    tab = ann.client.open_tab("/reports/{id}")
+    expect tab.is_visible("Needs an approver")
+    expect tab.texts(css(".stats dd")) == ["$1,270.01", "$20.00", "$0.00", "$1,250.01"]
+
+    expect bo.inbox().map(it => it.day.date.day) == [2] and cy.inbox().is_empty()
+    bo.accept_rest(bo.inbox()[0])
+    tab.reload()
+    expect tab.is_visible("Needs an approver")
+    expect tab.texts(css(".stats dd")) == ["$1,270.01", "$270.00", "$0.00", "$1,000.01"]
+
+    fay.place(cy, limit: 1_000.01)
+    tab.reload()
+    expect tab.is_visible("With a manager") and cy.inbox().map(it => it.day.date.day) == [3]
+  })
+}
+
+test "a day gives each skipped boss's own reason, with the nearest first" with test_tabs {
+  play(() => {
+    (Company { ann, bo, cy, fay }, di) = (usual_company(), hire("di"))
+    fay.place(di, boss_id: bo.id)
+    fay.place(ann, boss_id: di.id)
+    id = ann.claim_for(2, [taxi(250)])
+    fay.disable(bo.id)
+    expect ann.client.open_tab("/reports/{id}").texts(css(".route"))
+      == ["Waiting for cy. di has no signing limit. bo has left."]
+    expect cy.client.open_tab("/approvals").texts(css(".route"))
+      == ["Skipped: di has no signing limit. bo has left."]
   })
 }

@@ -1,5 +1,5 @@
 import server/scenarios
-import ./company { hire }
+import ./company { hire, usual_company }
 import ./main { play }
 import ./report { taxi, trip_on }
 
@@ -33,5 +33,16 @@ test "nobody else can open or delete a draft, not even finance" {
     expect other.client.send(deleting) fails e and e.kind is :not_found
     ann.client.send(deleting)
     expect ann.client.send(Server.reports.mine()).is_empty()
+  })
+}
+
+test "a day that's left out of a trip comes back with no ticks, and the others keep theirs" {
+  play(() => {
+    ann = usual_company().ann
+    id = ann.draft(2, [], last: 5)
+    for day in [4, 5] { ann.tick(id, day, :lunch) }
+    ann.change_trip(id, 2, 4)
+    ann.change_trip(id, 2, 5)
+    expect ann.open(id).days.map(day => day.allowance) == [200, 200, 180, 200]
   })
 }

@@ -1,6 +1,7 @@
 // The scenes about "My reports": the list, and starting a report from it.
 import test_tabs { css }
 import server/scenarios
+import ../share/allowance { Rates, usual_rates }
 import ./company { Company, usual_company }
 import ./main { play }
 import ./report { taxi }
@@ -44,5 +45,28 @@ test "the list has each of the employee's own reports, with the latest trip firs
       "Mar 4, 2026 | Decided | $200.00 | $200.00 | – | –",
       "Mar 2, 2026 | With a manager | $200.01 | – | – | $200.01",
     ]
+  })
+}
+
+test "an officer's own list has none of what Repayments adds to the same row" with test_tabs {
+  play(() => {
+    fay = usual_company().fay
+    _ = fay.claim_for(2, [taxi(90)])
+    fay.add_rates(2, Rates { ..usual_rates, daily: 100 })
+
+    tab = fay.client.open_tab("/")
+    expect tab.texts(css("thead th"))
+      == ["Trip", "Dates", "Status", "Claimed", "Approved", "Refused", "Pending"]
+    expect tab.texts(css("tbody td"))[1..]
+      == ["Mar 2, 2026", "Decided", "$90.00", "$90.00", "–", "–"]
+    expect not tab.is_visible("Search") and tab.count(css("tbody button")) == 0
+
+    tab.visit("/repayments")
+    expect tab.texts(css("thead th")) == [
+      "Trip", "Employee", "Dates", "Status", "Claimed", "Approved", "Refused", "Pending", "Payment",
+    ]
+    expect tab.texts(css("tbody .badge")) == ["Decided", "Check the rates"]
+    expect tab.texts(css("tbody td:last-child")) == ["Someone else has to pay yours."]
+    expect tab.is_visible("Search") and tab.count(css("tbody button")) == 0
   })
 }
