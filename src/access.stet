@@ -109,7 +109,7 @@ pub spec fn waiting_day(db: State, user_id: Str, report_id: Str, date: Date) -> 
 // Returns this report's days that wait for the user, or in which they've decided a line.
 pub fn referrals(db: State, user: User, report_id: Str) -> List<Referral> {
   claim every it in result {
-    (it.day.is_exception(it.budgets)
+    (it.day.is_pending(it.budgets)
         and approver(db.names, db.positions, it.owner_id, it.day, it.budgets) == user.id)
       or any line in it.day.lines { line.decision?.manager_id == user.id }
   }
@@ -158,7 +158,7 @@ pub fn report_to_decide(db: State, user: User, id: Str, date: Date) -> (Text, Re
       and identical(inside(row), some(found))
       and found.days.find_where(day => day.date == date) == at
       and not found.is_draft()
-      and found.days[at].is_exception(found.budgets(found.days[at]))
+      and found.days[at].is_pending(found.budgets(found.days[at]))
       and approver(db.names, db.positions, owner_id, found.days[at], found.budgets(found.days[at]))
         == user.id
   }

@@ -45,7 +45,7 @@ test "a day passes at exactly its allowance, and one more cent holds all of it b
 
 test "a provided meal can make a day an exception" {
   day = Day { ..day_of([taxi(190)]), provided: [:breakfast] }
-  expect day.is_exception(budgets_of(day))
+  expect day.is_pending(budgets_of(day))
 }
 
 test "a report adds up its days, and a cheap day doesn't pay for a dear one" {

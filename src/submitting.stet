@@ -73,7 +73,7 @@ pub fn why_not_submit(db: State, owner_id: Str, draft: Report, now: Moment) -> T
       return "Ask finance to set an allowance for {day.date} first."
     }
 
-    if day.claims_its_date() and is_claimed(db, owner_id, day.date) {
+    if day.claims_its_date() and is_day_claimed(db, owner_id, day.date) {
       return "You've already claimed {day.date} in another report. A day's expenses go in one report."
     }
   }
@@ -86,7 +86,7 @@ pub fn why_not_submit(db: State, owner_id: Str, draft: Report, now: Moment) -> T
   none
 }
 
-fn is_claimed(db: State, owner_id: Str, date: Date) -> Bool {
+fn is_day_claimed(db: State, owner_id: Str, date: Date) -> Bool {
   claim result or not has_used_allowance(db, owner_id, date)
 
   db.reports.count_by(it => it.claimed_day, (owner_id, date)) > 0
@@ -123,7 +123,7 @@ fn escapes_deduction(db: State, owner_id: Str, day: Day, meal: Meal) -> Bool {
   is_ticked_elsewhere =
     db.reports.count_by(it => it.provided_meal, (owner_id, day.date, meal.name)) > 0
   if day.provided.has(meal) {
-    is_claimed(db, owner_id, day.date) and not is_ticked_elsewhere
+    is_day_claimed(db, owner_id, day.date) and not is_ticked_elsewhere
   } else {
     is_ticked_elsewhere and day.claims_its_date()
   }

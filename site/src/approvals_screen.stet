@@ -3,11 +3,11 @@ import avatar { Avatar }
 import widgets/tabs
 import ../../share/trip { Trip }
 import ../../src/approvals { Exception }
+import ./accept_button { WatchAcceptButtons }
 import ./day_card { DayCard }
 import ./decision_forms { AcceptRestButton, DecisionButtons }
 import ./format { trip_dates }
 import ./layout { Shell }
-import ./shifts { WatchShifts }
 
 type Pile = waiting | decided
 
@@ -16,7 +16,7 @@ view ApprovalsScreen(edit show: Pile = :waiting) at "/approvals" in Shell {
   live decided = await Server.approvals.decided()
 
   <title>"Approvals"</title>
-  <WatchShifts waiting={@waiting}/>
+  <WatchAcceptButtons waiting={@waiting}/>
   <hgroup>
     <h1>"Approvals"</h1>
     <p>

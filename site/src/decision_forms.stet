@@ -7,9 +7,9 @@ import ../../share/money { Amount }
 import ../../share/trip { Expense, Reason }
 import ../../src/approvals { Exception, SeenDay }
 import ../../src/shown { ShownLine }
+import ./accept_button { AcceptButton, note_decided }
 import ./format { dollars }
 import ./layout { Field, MoneyField }
-import ./shifts { AcceptButton, note_decided }
 
 data Verdict { approved: Amount, reason: Reason }
 

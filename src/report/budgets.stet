@@ -130,10 +130,6 @@ pub fn Report.fares(self) -> Budget {
   }
 }
 
-pub fn Day.is_exception(self, budgets: Budgets) -> Bool {
-  @lines.any(line => line.needs_manager(budgets))
-}
-
 // What a manager's limit has to cover. It includes the lines that are already decided.
 pub fn Day.to_sign_for(self, budgets: Budgets) -> Money {
   @lines.sum(line => if line.needs_manager(budgets) { line.expense.amount } else { 0 })

@@ -1,6 +1,7 @@
-// Someone else's action can move a claim under the pointer just before a click, and a decision is
-// final. So for a second after that, its Accept decides nothing. This measures the buttons, since
-// even a change further down can move one, by making the page too short for how far it's scrolled.
+// The button behind Accept and "Accept all". Someone else's action can move a claim under the
+// pointer just before a click, and a decision is final. So for a second after that, its button
+// decides nothing. This measures the buttons, since even a change further down can move one, by
+// making the page too short for how far it's scrolled.
 import browser
 import calls
 import ../../src/approvals { Exception, SeenDay }
@@ -8,10 +9,10 @@ import ../../src/approvals { Exception, SeenDay }
 const time_to_notice = 1s
 
 // What one change to the list did to its buttons, each of which is known by its `claim_key`.
-data Shift { removed: List<Text>, added: List<Text>, moved: Set<Text> }
+data ListChange { removed: List<Text>, added: List<Text>, moved: Set<Text> }
 
 // These outlast the screen, which starts over if Back has shown it with a list that's out of date.
-var recent = Deque<Shift>()
+var recent = Deque<ListChange>()
 var decided_here = Set<Text>()
 
 // "Accept all" has no `line_id`.
@@ -21,9 +22,9 @@ pub view AcceptButton(which: SeenDay, line_id: Str = "", on.accept, children: vi
   // Stet drops some such clicks itself, and `pointerup` then says that it's the list that changed.
   <button
     data-claim={@claim_id}
-    on.pointerup={check_not_shifted(@claim_id)}
+    on.pointerup={check_not_moved(@claim_id)}
     on.click={
-      check_not_shifted(@claim_id)
+      check_not_moved(@claim_id)
       await on.accept()
     }
     ...
@@ -36,28 +37,28 @@ fn claim_key(which: SeenDay, line_id: Str = "") -> Text {
   "{which.report_id} {which.revision} {which.date} {line_id}"
 }
 
-pub view WatchShifts(waiting: List<Exception>) {
+pub view WatchAcceptButtons(waiting: List<Exception>) {
   // This task is stopped just before a change is drawn.
   task watch_changes {
     restart on waiting
 
-    on_exit(() => record_shift(button_tops()))
+    on_exit(() => record_change(button_tops()))
     await until false
   }
 
   // If the screen starts over, it's too late to measure the old one, so every button counts as new.
   task watch_leaving {
-    on_exit(() => record_shift(Map()))
+    on_exit(() => record_change(Map()))
     await until false
   }
 }
 
-action record_shift(before: Map<Text, F64>) {
+action record_change(before: Map<Text, F64>) {
   overlap if running
 
   await next_draw()
   after = button_tops()
-  @recent.push_back(Shift {
+  @recent.push_back(ListChange {
     removed: before.keys().filter(key => not after.has(key)),
     added: after.keys().filter(key => not before.has(key)),
     moved: Set.of(after.keys().filter(key => before.get(key) != after.get(key))),
@@ -86,17 +87,17 @@ pub fn note_decided(which: SeenDay, line_ids: [Text]) {
   for id in line_ids { @decided_here.add(claim_key(which, id)) }
 }
 
-fn check_not_shifted(key: Str) {
-  for shift in @recent {
-    if shift.moved.has(key) and not is_own(shift) {
+fn check_not_moved(key: Str) {
+  for change in @recent {
+    if change.moved.has(key) and not is_own(change) {
       fail calls.invalid("The list has changed, so nothing was decided. Check it and try again.")
     }
   }
 }
 
 // Whether all that it did was to take away what the manager had decided.
-fn is_own(shift: Shift) -> Bool {
-  shift.added.is_empty()
-    and not shift.removed.is_empty()
-    and shift.removed.all(key => @decided_here.has(key))
+fn is_own(change: ListChange) -> Bool {
+  change.added.is_empty()
+    and not change.removed.is_empty()
+    and change.removed.all(key => @decided_here.has(key))
 }
