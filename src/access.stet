@@ -6,7 +6,7 @@ import server/backend { Staff, Tx, User }
 import server/private_rows { Private }
 import ../share/trip { Trip }
 import ./names { accounts_of }
-import ./report { Budgets, Day, Report }
+import ./report { BudgetedDay, Day, KeptDay, Report }
 import ./roles { Role }
 import ./routing { approver }
 import ./state { inside, State }
@@ -75,43 +75,35 @@ pub fn report_to_pay(db: State, staff: Staff, tx: Tx, id: Str) -> (Text, Report)
 // ## A manager's days
 
 // All that a manager sees of someone else's report.
-pub data Referral {
-  report_id: Text,
-  owner_id: Text,
-  revision: Int,
-  trip: Trip,
-  day: Day,
-  budgets: Budgets,
-}
+pub data Referral { report_id: Text, owner_id: Text, revision: Int, trip: Trip, kept: KeptDay }
 
-pub fn waits_for(db: State, user: User, owner_id: Str, day: Day, budgets: Budgets) -> Bool {
-  day.is_pending(budgets) and approver(db.names, db.positions, owner_id, day, budgets) == user.id
+pub fn Referral.day(self) -> BudgetedDay { @kept.budgeted() }
+
+pub fn waits_for(db: State, user: User, owner_id: Str, day: BudgetedDay) -> Bool {
+  day.is_pending() and approver(db.names, db.positions, owner_id, day) == user.id
 }
 
 // This is none unless the day is submitted and pending, and this user is its approver.
 pub spec fn waiting_day(db: State, user_id: Str, report_id: Str, date: Date) -> Referral? {
   row = try db.reports.row(report_id)
   saved = try inside(row)
-  day = saved.days[try saved.days.find_where(it => it.date == date)]
-  budgets = saved.budgets(day)
-  if saved.is_draft() or not day.is_pending(budgets) { return none }
-  if approver(db.names, db.positions, row.owner, day, budgets) != user_id { return none }
+  day = saved.budgeted(saved.days[try saved.days.find_where(it => it.date == date)])
+  if saved.is_draft() or not day.is_pending() { return none }
+  if approver(db.names, db.positions, row.owner, day) != user_id { return none }
   Referral {
     report_id,
     owner_id: row.owner,
     revision: saved.revision,
     trip: saved.trip,
-    day,
-    budgets,
+    kept: day.kept(),
   }
 }
 
 // Returns this report's days that wait for the user, or in which they've decided a line.
 pub fn referrals(db: State, user: User, report_id: Str) -> List<Referral> {
   claim every it in result {
-    (it.day.is_pending(it.budgets)
-        and approver(db.names, db.positions, it.owner_id, it.day, it.budgets) == user.id)
-      or any line in it.day.lines { line.decision?.manager_id == user.id }
+    (it.day().is_pending() and approver(db.names, db.positions, it.owner_id, it.day()) == user.id)
+      or any line in it.day().saved.lines { line.decision?.manager_id == user.id }
   }
 
   // No day that waits for them is left out.
@@ -124,12 +116,12 @@ pub fn referrals(db: State, user: User, report_id: Str) -> List<Referral> {
   if saved.is_draft() { return [] }
 
   days = saved.days.filter(day => {
-    waits_for(db, user, stored.owner, day, saved.budgets(day))
+    waits_for(db, user, stored.owner, saved.budgeted(day))
       or day.lines.any(line => line.decision?.manager_id == user.id)
   })
 
   prove every day in saved.days {
-    if waits_for(db, user, stored.owner, day, saved.budgets(day)) { days.has(day) }
+    if waits_for(db, user, stored.owner, saved.budgeted(day)) { days.has(day) }
   }
 
   days.map(day => Referral {
@@ -137,15 +129,14 @@ pub fn referrals(db: State, user: User, report_id: Str) -> List<Referral> {
     owner_id: stored.owner,
     revision: saved.revision,
     trip: saved.trip,
-    day,
-    budgets: saved.budgets(day),
+    kept: saved.budgeted(day).kept(),
   })
 }
 
 // Returns the days of this report that the user may see, for whatever reason.
 pub fn visible_days(db: State, user: User, id: Str) -> List<Day> {
   stored = db.reports.get(id) else return []
-  read_whole(user, stored)?.days else referrals(db, user, id).map(referral => referral.day)
+  read_whole(user, stored)?.days else referrals(db, user, id).map(it => it.day().saved)
 }
 
 // Returns the owner's id, the report, and the position of the day that waits for the user. The rest
@@ -158,9 +149,8 @@ pub fn report_to_decide(db: State, user: User, id: Str, date: Date) -> (Text, Re
       and identical(inside(row), some(found))
       and found.days.find_where(day => day.date == date) == at
       and not found.is_draft()
-      and found.days[at].is_pending(found.budgets(found.days[at]))
-      and approver(db.names, db.positions, owner_id, found.days[at], found.budgets(found.days[at]))
-        == user.id
+      and found.budgeted(found.days[at]).is_pending()
+      and approver(db.names, db.positions, owner_id, found.budgeted(found.days[at])) == user.id
   }
 
   stored = db.reports.get(id) else fail not_waiting()
@@ -168,7 +158,7 @@ pub fn report_to_decide(db: State, user: User, id: Str, date: Date) -> (Text, Re
   saved = stored.read(private_rows.read_as(stored.owner)) else never
   day_at = saved.days.find_where(day => day.date == date) else fail not_waiting()
   day = saved.days[day_at]
-  if saved.is_draft() or not waits_for(db, user, stored.owner, day, saved.budgets(day)) {
+  if saved.is_draft() or not waits_for(db, user, stored.owner, saved.budgeted(day)) {
     fail not_waiting()
   }
 

@@ -8,7 +8,7 @@ import ../share/trip { Reason, Trip }
 import ./access { Referral, waiting_day }
 import ./account { name_of }
 import ./notices
-import ./report { Budgets, Day, Decision, Line, Report }
+import ./report { BudgetedDay, Day, Decision, Line, Report }
 import ./report_rules { is_same_claim }
 import ./routing { approver, is_stand_in }
 import ./shown { ShownDay }
@@ -22,12 +22,13 @@ pub data SeenDay { report_id: Text, revision: Int, date: Date }
 pub data Exception { which: SeenDay, employee: Text, trip: Trip, day: ShownDay }
 
 fn Exception.new(db: State, referral: Referral) -> Exception {
-  Referral { report_id, owner_id, revision, trip, day, budgets } = referral
+  Referral { report_id, owner_id, revision, trip, .. } = referral
+  day = referral.day()
   Exception {
-    which: SeenDay { report_id, revision, date: day.date },
+    which: SeenDay { report_id, revision, date: day.saved.date },
     employee: name_of(db, owner_id),
     trip,
-    day: ShownDay(db, owner_id, day, budgets),
+    day: ShownDay(db, owner_id, day),
   }
 }
 
@@ -36,9 +37,7 @@ export query waiting(user: User, db: State) -> List<Exception> {
   // Every day that they could decide is listed, as it's saved.
   claim succeeds and every which: SeenDay {
     if day_to_decide(db, user.id, which) is some(due) {
-      any it in result {
-        it.which == which and it.day.totals == due.day.totals(due.budgets)
-      }
+      any it in result { it.which == which and it.day.totals == due.day().totals() }
     }
   }
 
@@ -56,8 +55,7 @@ export query waiting_count(user: User, db: State) -> Int? {
 
 fn waiting_days(db: State, user: User) -> List<Referral> {
   claim every it in result {
-    it.day.is_pending(it.budgets)
-      and approver(db.names, db.positions, it.owner_id, it.day, it.budgets) == user.id
+    it.day().is_pending() and approver(db.names, db.positions, it.owner_id, it.day()) == user.id
   }
 
   claim has_all_waiting(db, user.id, result)
@@ -75,7 +73,7 @@ fn waiting_days(db: State, user: User) -> List<Referral> {
   }
 
   prove has_all_waiting(db, user.id, referrals)
-  referrals.filter(it => access.waits_for(db, user, it.owner_id, it.day, it.budgets))
+  referrals.filter(it => access.waits_for(db, user, it.owner_id, it.day()))
 }
 
 spec fn has_all_waiting(db: State, user_id: Str, listed: [Referral]) -> Bool {
@@ -90,7 +88,7 @@ spec fn has_all_waiting(db: State, user_id: Str, listed: [Referral]) -> Bool {
 export query decided(user: User, db: State) -> List<Exception> {
   referrals = recently_decided(db, user).flat_map(id => access.referrals(db, user, id))
   referrals
-    .filter(it => not access.waits_for(db, user, it.owner_id, it.day, it.budgets))
+    .filter(it => not access.waits_for(db, user, it.owner_id, it.day()))
     .map(it => Exception(db, it))
 }
 
@@ -110,8 +108,8 @@ export mutation decide(
 ) {
   claim succeeds
     == (day_to_decide(old db, user.id, seen.value) is some(due)
-      and due.day.lines.first_where(line => line.id == line_id) is some(line)
-      and line.needs_manager(due.budgets)
+      and due.day().saved.lines.first_where(line => line.id == line_id) is some(line)
+      and due.day().needs_manager(line)
       and line.decision is none
       and (approved == line.expense.amount
         or (approved < line.expense.amount and not reason.is_blank())))
@@ -132,7 +130,7 @@ export mutation decide(
   lines = saved.days[day_at].lines
   line_at = lines.find_where(line => line.id == line_id)
     else fail calls.not_found("That expense isn't on this day.")
-  check_decision(lines[line_at], saved.budgets(saved.days[day_at]), approved, reason)
+  check_decision(saved.budgeted(saved.days[day_at]), lines[line_at], approved, reason)
 
   decision = Decision { manager_id: user.id, approved, reason, at: tx.now }
   decisions = List.filled_by(lines.size, i => if i == line_at { some(decision) } else { none })
@@ -146,8 +144,8 @@ export mutation accept_rest(user: User, edit db: State, edit tx: Tx, seen: Seen<
     changes_only(old db, db, seen.value)
       and day_to_decide(old db, user.id, seen.value) is some(due)
       and saved_day(db, seen.value) is some(now)
-      and every i, line in due.day.lines {
-        if line.needs_manager(due.budgets) {
+      and every i, line in due.day().saved.lines {
+        if due.day().needs_manager(line) {
           now.lines[i].decision?.approved == (line.decision?.approved else line.expense.amount)
         } else {
           now.lines[i].decision == line.decision
@@ -156,9 +154,9 @@ export mutation accept_rest(user: User, edit db: State, edit tx: Tx, seen: Seen<
   }
 
   (owner_id, saved, day_at) = open_unchanged(db, user, seen)
-  budgets = saved.budgets(saved.days[day_at])
-  decisions = saved.days[day_at].lines.map(line => {
-    if not line.needs_manager(budgets) { return none }
+  day = saved.budgeted(saved.days[day_at])
+  decisions = day.saved.lines.map(line => {
+    if not day.needs_manager(line) { return none }
     some(Decision { manager_id: user.id, approved: line.expense.amount, reason: "", at: tx.now })
   })
 
@@ -186,8 +184,8 @@ spec fn changes_only(before: State, after: State, which: SeenDay) -> Bool {
     and every i, day in was.days { i == day_at or now.days[i] == day }
 }
 
-fn check_decision(line: Line, budgets: Budgets, approved: Amount, reason: Str) {
-  if not line.needs_manager(budgets) {
+fn check_decision(day: BudgetedDay, line: Line, approved: Amount, reason: Str) {
+  if not day.needs_manager(line) {
     fail calls.invalid("That expense was approved at once, so it can't be changed.")
   }
 

@@ -30,9 +30,9 @@ Notices is jobs.Queue {
 
 pub fn tell_approvers(db: State, edit tx: Tx, owner_id: Str, submitted: Report) {
   for day in submitted.days {
-    budgets = submitted.budgets(day)
-    if not day.is_pending(budgets) { continue }
-    if approver(db.names, db.positions, owner_id, day, budgets) is some(id) {
+    budgeted = submitted.budgeted(day)
+    if not budgeted.is_pending() { continue }
+    if approver(db.names, db.positions, owner_id, budgeted) is some(id) {
       tell_manager(edit tx, id)
     }
   }
@@ -43,10 +43,10 @@ pub fn tell_new_approvers(db: State, edit tx: Tx, officer: User, earlier: State)
   for stored in db.reports.all_by(it => it.pending_since).values() {
     submitted = access.read_whole(officer, stored) else continue
     for day in submitted.days {
-      budgets = submitted.budgets(day)
-      if not day.is_pending(budgets) { continue }
-      id = approver(db.names, db.positions, stored.owner, day, budgets) else continue
-      if approver(earlier.names, earlier.positions, stored.owner, day, budgets) != id {
+      budgeted = submitted.budgeted(day)
+      if not budgeted.is_pending() { continue }
+      id = approver(db.names, db.positions, stored.owner, budgeted) else continue
+      if approver(earlier.names, earlier.positions, stored.owner, budgeted) != id {
         tell_manager(edit tx, id)
       }
     }

@@ -27,10 +27,12 @@ pub fn day_of(expenses: [Expense]) -> Day {
   Day { date: march(1), rates: usual_rates, lines }
 }
 
-// Gives a day's budgets in a report that has no other day.
-pub fn budgets_of(day: Day) -> Budgets { Report { trip: trip_on(1, 1), days: [day] }.budgets(day) }
+// Budgets a day in a report that has no other.
+pub fn on_its_own(day: Day) -> BudgetedDay {
+  Report { trip: trip_on(1, 1), days: [day] }.budgeted(day)
+}
 
-fn totals_of(day: Day) -> Totals { day.totals(budgets_of(day)) }
+fn totals_of(day: Day) -> Totals { on_its_own(day).totals() }
 
 pub fn decision_of(manager_id: Str, approved: Amount) -> Decision {
   Decision { manager_id, approved, reason: "No wine", at: Moment.epoch() }
@@ -45,7 +47,7 @@ test "a day passes at exactly its allowance, and one more cent holds all of it b
 
 test "a provided meal can make a day an exception" {
   day = Day { ..day_of([taxi(190)]), provided: [:breakfast] }
-  expect day.is_pending(budgets_of(day))
+  expect on_its_own(day).is_pending()
 }
 
 test "a report adds up its days, and a cheap day doesn't pay for a dear one" {

@@ -145,8 +145,9 @@ pub fn ReportChange.is_decided_by_approver(self, names: Names, positions: Positi
     @was is some(was)
       and not was.is_draft()
       and was.days.get(day_at) is some(day)
-      and day.lines.get(line_at)?.needs_manager(was.budgets(day)) == true
-      and approver(names, positions, @owner_id, day, was.budgets(day)) == @user_id
+      and day.lines.get(line_at) is some(line)
+      and was.budgeted(day).needs_manager(line)
+      and approver(names, positions, @owner_id, was.budgeted(day)) == @user_id
       and decision?.manager_id == @user_id
   })
 }

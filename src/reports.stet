@@ -44,7 +44,7 @@ export query one(user: User, db: State, id: Text) -> ShownReport {
   (owner_id, saved) = access.whole_report(db, user, id)
   ShownReport {
     summary: Summary(db, id, owner_id, saved),
-    days: saved.days.map(day => ShownDay(db, owner_id, day, saved.budgets(day))),
+    days: saved.days.map(day => ShownDay(db, owner_id, saved.budgeted(day))),
     may_take_back: access.is_owner(user, owner_id) and why_not_take_back(saved) is none,
     offer: offer_to(db, user, owner_id, saved),
     warnings: warnings_for(user, db.periods(), saved),

@@ -2,7 +2,7 @@
 import server/store
 import ../share/money { Amount }
 import ./names { accounts_of, is_same_person, Names }
-import ./report { Budgets, Day }
+import ./report { BudgetedDay }
 
 // Someone's place in the chain. Anyone who has a limit is a manager.
 pub data Position {
@@ -94,21 +94,15 @@ spec fn is_chain(positions: Positions, id: Str, chain: [Superior]) -> Bool {
 }
 
 // Returns none if the day would go to this manager, were they not away.
-pub fn obstacle(
-  names: Names,
-  superior: Superior,
-  claimant_id: Str,
-  day: Day,
-  budgets: Budgets,
-) -> Obstacle? {
-  claim (result is none) == may_sign(names, superior, claimant_id, day, budgets)
+pub fn obstacle(names: Names, superior: Superior, claimant_id: Str, day: BudgetedDay) -> Obstacle? {
+  claim (result is none) == may_sign(names, superior, claimant_id, day)
 
   if personal_obstacle(names, superior.id, superior.position, claimant_id, day) is some(found) {
     return found
   }
 
   limit = superior.position.limit else return :no_limit
-  if limit < day.to_sign_for(budgets) { :limit_too_low(limit) } else { none }
+  if limit < day.to_sign_for() { :limit_too_low(limit) } else { none }
 }
 
 // Returns none if this manager has no stand-in. A stand-in's own limit doesn't matter.
@@ -117,7 +111,7 @@ pub fn stand_in_obstacle(
   positions: Positions,
   superior: Superior,
   claimant_id: Str,
-  day: Day,
+  day: BudgetedDay,
 ) -> Obstacle? {
   claim (result is none) == is_covered(names, positions, superior, claimant_id, day)
 
@@ -133,35 +127,29 @@ fn personal_obstacle(
   id: Str,
   position: Position,
   claimant_id: Str,
-  day: Day,
+  day: BudgetedDay,
 ) -> Obstacle? {
   accounts = accounts_of(names, id)
   if accounts.has(claimant_id) { return :own_claim }
   if position.has_left { return :has_left }
-  if day.lines.any(line => line.expense.shared_with.any(guest_id => accounts.has(guest_id))) {
+  if day.saved.lines.any(line => line.expense.shared_with.any(guest_id => accounts.has(guest_id))) {
     return :shared_meal
   }
 
   none
 }
 
-spec fn is_impartial(names: Names, id: Str, claimant_id: Str, day: Day) -> Bool {
-  not is_same_person(names, id, claimant_id) and every line in day.lines {
+spec fn is_impartial(names: Names, id: Str, claimant_id: Str, day: BudgetedDay) -> Bool {
+  not is_same_person(names, id, claimant_id) and every line in day.saved.lines {
     every guest_id in line.expense.shared_with { not is_same_person(names, id, guest_id) }
   }
 }
 
-spec fn may_sign(
-  names: Names,
-  superior: Superior,
-  claimant_id: Str,
-  day: Day,
-  budgets: Budgets,
-) -> Bool {
+spec fn may_sign(names: Names, superior: Superior, claimant_id: Str, day: BudgetedDay) -> Bool {
   is_impartial(names, superior.id, claimant_id, day)
     and not superior.position.has_left
     and superior.position.limit is some(limit)
-    and day.lines.sum(line => if line.needs_manager(budgets) { line.expense.amount } else { 0 })
+    and day.saved.lines.sum(line => if day.needs_manager(line) { line.expense.amount } else { 0 })
       <= limit
 }
 
@@ -171,7 +159,7 @@ spec fn is_covered(
   positions: Positions,
   superior: Superior,
   claimant_id: Str,
-  day: Day,
+  day: BudgetedDay,
 ) -> Bool {
   id = superior.position.stand_in_id else return true
   is_impartial(names, id, claimant_id, day)
@@ -180,26 +168,17 @@ spec fn is_covered(
 }
 
 // Returns the id of the one person who may decide this day, or none if nobody can.
-pub fn approver(
-  names: Names,
-  positions: Positions,
-  claimant_id: Str,
-  day: Day,
-  budgets: Budgets,
-) -> Text? {
+pub fn approver(names: Names, positions: Positions, claimant_id: Str, day: BudgetedDay) -> Text? {
   // It's the nearest one who may sign, or their stand-in if they have one.
   spec chain = chain_above(positions, claimant_id)
-  claim (result is none) == every superior in chain {
-    not takes_day(names, positions, superior, claimant_id, day, budgets)
-  }
+  claim (result is none)
+    == every superior in chain { not takes_day(names, positions, superior, claimant_id, day) }
 
   claim if result is some(id) {
     any i in 0..chain.size {
       (chain[i].position.stand_in_id else chain[i].id) == id
-        and takes_day(names, positions, chain[i], claimant_id, day, budgets)
-        and every j in 0..i {
-          not takes_day(names, positions, chain[j], claimant_id, day, budgets)
-        }
+        and takes_day(names, positions, chain[i], claimant_id, day)
+        and every j in 0..i { not takes_day(names, positions, chain[j], claimant_id, day) }
     }
   }
 
@@ -207,7 +186,7 @@ pub fn approver(
   // stand-in.
   claim result != claimant_id
   claim if result is some(id) {
-    (every line in day.lines { not line.expense.shared_with.has(id) })
+    (every line in day.saved.lines { not line.expense.shared_with.has(id) })
       and positions.row(id)?.stand_in_id is none
   }
 
@@ -216,19 +195,19 @@ pub fn approver(
     any manager in chain {
       (manager.id == id or positions.row(manager.id)?.stand_in_id == id)
         and positions.row(manager.id)?.limit is some(limit)
-        and day.to_sign_for(budgets) <= limit
+        and day.to_sign_for() <= limit
     }
   }
 
   // Nor can they with another account: a day never goes to someone whose name is on it.
   claim if result is some(id) and names.row(id) is some(name) {
-    names.row(claimant_id) != name and every line in day.lines {
+    names.row(claimant_id) != name and every line in day.saved.lines {
       every guest_id in line.expense.shared_with { names.row(guest_id) != name }
     }
   }
 
   manager = try chain_above(positions, claimant_id).first_where(superior => {
-    obstacle(names, superior, claimant_id, day, budgets) is none
+    obstacle(names, superior, claimant_id, day) is none
       and stand_in_obstacle(names, positions, superior, claimant_id, day) is none
   })
 
@@ -240,9 +219,8 @@ spec fn takes_day(
   positions: Positions,
   superior: Superior,
   claimant_id: Str,
-  day: Day,
-  budgets: Budgets,
+  day: BudgetedDay,
 ) -> Bool {
-  may_sign(names, superior, claimant_id, day, budgets)
+  may_sign(names, superior, claimant_id, day)
     and is_covered(names, positions, superior, claimant_id, day)
 }

@@ -1,5 +1,5 @@
 import ../share/trip { Expense }
-import ./report { budgets_of, day_of, dinner, taxi }
+import ./report { day_of, dinner, on_its_own, taxi }
 
 // Ann reports to Bo, who signs for $300. Above him are Cy, with $1,000, and Di, with $5,000.
 pub fn usual_positions() -> Positions {
@@ -12,8 +12,7 @@ pub fn usual_positions() -> Positions {
 }
 
 fn approver_of(names: Names, positions: Positions, claimant_id: Str, expenses: [Expense]) -> Text? {
-  day = day_of(expenses)
-  approver(names, positions, claimant_id, day, budgets_of(day))
+  approver(names, positions, claimant_id, on_its_own(day_of(expenses)))
 }
 
 fn anns_approver(expenses: [Expense]) -> Text? {

@@ -6,7 +6,7 @@ import ../share/money { Money, Totals }
 import ../share/status { Status }
 import ../share/trip { Expense, Trip }
 import ./account { name_of }
-import ./report { Budgets, Day, Line, Report }
+import ./report { BudgetedDay, Line, Report }
 import ./routing { approver, chain_above, obstacle, Obstacle, stand_in_obstacle }
 import ./state { State }
 
@@ -85,27 +85,25 @@ fn status_of(db: State, owner_id: Str, saved: Report) -> Status {
   if saved.is_draft() { return :draft }
   if saved.repaid_at is not none { return :repaid }
   if saved.payment is not none { return :being_paid }
-  waiting = saved.days.filter(day => day.is_pending(saved.budgets(day)))
+  waiting = saved.days.filter(day => saved.budgeted(day).is_pending())
   if waiting.is_empty() { return :settled }
-  if waiting.any(
-    day => approver(db.names, db.positions, owner_id, day, saved.budgets(day)) is none
-  ) {
+  if waiting.any(day => approver(db.names, db.positions, owner_id, saved.budgeted(day)) is none) {
     :stuck
   } else {
     :waiting
   }
 }
 
-pub fn ShownDay.new(db: State, owner_id: Str, day: Day, budgets: Budgets) -> ShownDay {
-  claim result.allowance == day.allowance() and result.totals == day.totals(budgets)
-  claim result.spent_from_allowance == budgets.allowance.spent
-  claim result.lines.size == day.lines.size
-  claim every i, line in day.lines {
+pub fn ShownDay.new(db: State, owner_id: Str, day: BudgetedDay) -> ShownDay {
+  claim result.allowance == day.saved.allowance() and result.totals == day.totals()
+  claim result.spent_from_allowance == day.budgets.allowance.spent
+  claim result.lines.size == day.saved.lines.size
+  claim every i, line in day.saved.lines {
     sent = result.lines[i]
     sent.id == line.id
       and sent.expense == line.expense
-      and sent.budget == budgets.of(line.expense.pool())
-      and sent.needs_manager == line.needs_manager(budgets)
+      and sent.budget == day.budgets.of(line.expense.pool())
+      and sent.needs_manager == day.needs_manager(line)
       and sent.totals == line.totals(sent.needs_manager)
   }
 
@@ -116,25 +114,25 @@ pub fn ShownDay.new(db: State, owner_id: Str, day: Day, budgets: Budgets) -> Sho
   claim result.lines.sum(line => line.totals.pending) == result.totals.pending
 
   ShownDay {
-    date: day.date,
-    rates: day.rates,
-    provided: day.provided,
-    allowance: day.allowance(),
-    spent_from_allowance: budgets.allowance.spent,
-    totals: day.totals(budgets),
-    lines: day.lines.map(line => ShownLine(db, line, budgets)),
-    route: if day.is_pending(budgets) { Route(db, owner_id, day, budgets) } else { none },
+    date: day.saved.date,
+    rates: day.saved.rates,
+    provided: day.saved.provided,
+    allowance: day.saved.allowance(),
+    spent_from_allowance: day.budgets.allowance.spent,
+    totals: day.totals(),
+    lines: day.saved.lines.map(line => ShownLine(db, day, line)),
+    route: if day.is_pending() { Route(db, owner_id, day) } else { none },
   }
 }
 
-fn ShownLine.new(db: State, line: Line, budgets: Budgets) -> ShownLine {
-  needs_manager = line.needs_manager(budgets)
+fn ShownLine.new(db: State, day: BudgetedDay, line: Line) -> ShownLine {
+  needs_manager = day.needs_manager(line)
   ShownLine {
     id: line.id,
     expense: line.expense,
     shared_with: line.expense.shared_with.map(id => Colleague { id, name: name_of(db, id) }),
     receipt_hash: line.receipt?.file.sha256,
-    budget: budgets.of(line.expense.pool()),
+    budget: day.budgets.of(line.expense.pool()),
     needs_manager,
     totals: line.totals(needs_manager),
     decision: line.decision.map(made => ShownDecision {
@@ -145,12 +143,12 @@ fn ShownLine.new(db: State, line: Line, budgets: Budgets) -> ShownLine {
   }
 }
 
-fn Route.new(db: State, owner_id: Str, day: Day, budgets: Budgets) -> Route {
-  approver_id = approver(db.names, db.positions, owner_id, day, budgets)
+fn Route.new(db: State, owner_id: Str, day: BudgetedDay) -> Route {
+  approver_id = approver(db.names, db.positions, owner_id, day)
   var skipped = List<Skip>(), standing_in_for: Text? = none
   for superior in chain_above(db.positions, owner_id) {
     name = name_of(db, superior.id)
-    if obstacle(db.names, superior, owner_id, day, budgets) is some(reason) {
+    if obstacle(db.names, superior, owner_id, day) is some(reason) {
       // Someone whose own limit is too low may still get the day, by standing in for their boss.
       if superior.id != approver_id { skipped.push(Skip { name, obstacle: reason }) }
     } else if stand_in_obstacle(db.names, db.positions, superior, owner_id, day) is some(reason) {

@@ -40,7 +40,7 @@ pub ReportIndexes is store.Indexes<Text, Private<Report>> {
   fn add_keys(edit self, _id: Text, stored: Private<Report>) {
     claim if inside(stored) is some(it)
         and it.submitted_at is some(at)
-        and it.days.any(day => day.is_pending(it.budgets(day))) {
+        and it.days.any(day => it.budgeted(day).is_pending()) {
       @pending_since.has(at)
     }
 
@@ -95,7 +95,7 @@ pub fn State.pending_ids(self) -> List<Text> {
   claim every id: Text {
     if inside(@reports.row(id)) is some(it)
         and not it.is_draft()
-        and it.days.any(day => day.is_pending(it.budgets(day))) {
+        and it.days.any(day => it.budgeted(day).is_pending()) {
       result.has(id)
     }
   }

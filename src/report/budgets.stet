@@ -13,12 +13,31 @@ pub fn Budgets.of(self, pool: Pool) -> Budget {
   }
 }
 
-pub fn Line.needs_manager(self, budgets: Budgets) -> Bool {
-  pool = @expense.pool()
-  budgets.of(pool).is_over() or (pool is not :allowance and @receipt is none)
+// A day means little without its budgets, so the other modules get the two as one. Only
+// `Report.budgeted` puts them together. It borrows the day, since a list makes one for every day.
+pub type BudgetedDay { pub readonly saved: read Day, pub readonly budgets: Budgets }
+
+pub fn BudgetedDay.needs_manager(self, line: Line) -> Bool {
+  pool = line.expense.pool()
+  @budgets.of(pool).is_over() or (pool is not :allowance and line.receipt is none)
 }
 
-pub fn Report.budgets(self, day: Day) -> Budgets {
+// What a manager's limit has to cover. It includes the lines that are already decided.
+pub fn BudgetedDay.to_sign_for(self) -> Money {
+  @saved.lines.sum(line => if @needs_manager(line) { line.expense.amount } else { 0 })
+}
+
+// A copy of a budgeted day, which can outlast its report.
+pub type KeptDay { saved: Day, budgets: Budgets }
+
+pub fn BudgetedDay.kept(self) -> KeptDay { KeptDay { saved: @saved, budgets: @budgets } }
+
+pub fn KeptDay.budgeted(self) -> BudgetedDay { BudgetedDay { saved: @saved, budgets: @budgets } }
+
+pub fn Report.budgeted(self, day: Day) -> BudgetedDay {
+  from day
+  claim identical(result.saved, day)
+
   // A stay passes if, and only if, it has a receipt and is within the sum of its nights' caps.
   claim if stays_fit(self) and @days.has(day) {
     every line in day.lines {
@@ -31,7 +50,7 @@ pub fn Report.budgets(self, day: Day) -> Budgets {
           }
         })
 
-        line.needs_manager(result) == (line.receipt is none or line.expense.amount > cap)
+        result.needs_manager(line) == (line.receipt is none or line.expense.amount > cap)
       }
     }
   }
@@ -43,7 +62,7 @@ pub fn Report.budgets(self, day: Day) -> Budgets {
         @days.sum(it => it.lines.sum(line => if is_fare(line) { line.expense.amount } else { 0 }))
       every line in day.lines {
         if is_fare(line) {
-          line.needs_manager(result)
+          result.needs_manager(line)
             == (line.receipt is none or total > (earliest.rates?.fare_cap else 0))
         }
       }
@@ -53,7 +72,7 @@ pub fn Report.budgets(self, day: Day) -> Budgets {
   // The other lines pass if, and only if, together they're within the allowance.
   claim every line in day.lines {
     if is_other(line) {
-      line.needs_manager(result)
+      result.needs_manager(line)
         == (day.lines.sum(it => if is_other(it) { it.expense.amount } else { 0 }) > day.allowance())
     }
   }
@@ -67,11 +86,13 @@ pub fn Report.budgets(self, day: Day) -> Budgets {
     }
   }
 
-  Budgets {
+  budgets = Budgets {
     allowance: Budget { spent: day.spent_from(:allowance), cap: day.allowance() },
     stay: @stay_from(day) else Budget {},
     fares: if day.has_fare() { @fares() } else { Budget {} },
   }
+
+  BudgetedDay { saved: day, budgets }
 }
 
 spec fn is_fare(line: Line) -> Bool {
@@ -128,9 +149,4 @@ pub fn Report.fares(self) -> Budget {
     spent: @days.sum(day => day.spent_from(:fares)),
     cap: @days.first_where(day => day.has_fare())?.rates?.fare_cap else 0,
   }
-}
-
-// What a manager's limit has to cover. It includes the lines that are already decided.
-pub fn Day.to_sign_for(self, budgets: Budgets) -> Money {
-  @lines.sum(line => if line.needs_manager(budgets) { line.expense.amount } else { 0 })
 }

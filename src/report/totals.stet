@@ -26,38 +26,38 @@ pub fn Line.totals(self, needs_manager: Bool) -> Totals {
   Totals { claimed, approved: decision.approved, refused: claimed - decision.approved }
 }
 
-pub fn Day.totals(self, budgets: Budgets) -> Totals {
-  claim adds_up(result) and result.claimed == @lines.sum(line => line.expense.amount)
+pub fn BudgetedDay.totals(self) -> Totals {
+  claim adds_up(result) and result.claimed == @saved.lines.sum(line => line.expense.amount)
 
   // A line that needs no manager is approved in full. Any other gets just what a manager approved.
   // What they took off is refused, and it's pending until they've decided it.
-  claim result.approved == @lines.sum(line => {
-    if line.needs_manager(budgets) { line.decision?.approved else 0 } else { line.expense.amount }
+  claim result.approved == @saved.lines.sum(line => {
+    if @needs_manager(line) { line.decision?.approved else 0 } else { line.expense.amount }
   })
 
-  claim result.refused == @lines.sum(line => {
-    if line.needs_manager(budgets) and line.decision is some(made) {
+  claim result.refused == @saved.lines.sum(line => {
+    if @needs_manager(line) and line.decision is some(made) {
       line.expense.amount - made.approved
     } else {
       0
     }
   })
 
-  claim result.pending == @lines.sum(line => {
-    if line.needs_manager(budgets) and line.decision is none { line.expense.amount } else { 0 }
+  claim result.pending == @saved.lines.sum(line => {
+    if @needs_manager(line) and line.decision is none { line.expense.amount } else { 0 }
   })
 
-  sum(@lines.map(line => line.totals(line.needs_manager(budgets))))
+  sum(@saved.lines.map(line => line.totals(@needs_manager(line))))
 }
 
 pub fn Report.totals(self) -> Totals {
   claim adds_up(result)
   claim result.claimed == @days.sum(day => day.lines.sum(line => line.expense.amount))
-  claim result.approved == @days.sum(day => day.totals(@budgets(day)).approved)
-  claim result.refused == @days.sum(day => day.totals(@budgets(day)).refused)
-  claim result.pending == @days.sum(day => day.totals(@budgets(day)).pending)
+  claim result.approved == @days.sum(day => @budgeted(day).totals().approved)
+  claim result.refused == @days.sum(day => @budgeted(day).totals().refused)
+  claim result.pending == @days.sum(day => @budgeted(day).totals().pending)
 
-  sum(@days.map(day => day.totals(@budgets(day))))
+  sum(@days.map(day => @budgeted(day).totals()))
 }
 
 fn sum(parts: [Totals]) -> Totals {
@@ -71,13 +71,13 @@ fn sum(parts: [Totals]) -> Totals {
   }
 }
 
-pub fn Day.is_pending(self, budgets: Budgets) -> Bool {
-  claim result == (@totals(budgets).pending > 0)
+pub fn BudgetedDay.is_pending(self) -> Bool {
+  claim result == (@totals().pending > 0)
 
-  @lines.any(line => line.decision is none and line.needs_manager(budgets))
+  @saved.lines.any(line => line.decision is none and @needs_manager(line))
 }
 
-pub fn Report.has_pending_day(self) -> Bool { @days.any(day => day.is_pending(@budgets(day))) }
+pub fn Report.has_pending_day(self) -> Bool { @days.any(day => @budgeted(day).is_pending()) }
 
 pub fn Report.is_settled(self) -> Bool {
   claim result == (@submitted_at is not none and @totals().pending == 0)
