@@ -75,12 +75,19 @@ pub fn report_to_pay(db: State, staff: Staff, tx: Tx, id: Str) -> (Text, Report)
 // ## A manager's days
 
 // All that a manager sees of someone else's report.
-pub data Referral { report_id: Text, owner_id: Text, revision: Int, trip: Trip, kept: KeptDay }
+pub data Referral {
+  report_id: Text,
+  owner_id: Text,
+  revision: Int,
+  trip: Trip,
+  kept: KeptDay,
+  is_waiting: Bool,  // for this manager. Otherwise they see it because they've decided a line.
+}
 
 pub fn Referral.day(self) -> BudgetedDay { @kept.budgeted() }
 
-pub fn waits_for(db: State, user: User, owner_id: Str, day: BudgetedDay) -> Bool {
-  day.is_pending() and approver(db.names, db.positions, owner_id, day) == user.id
+fn waits_for(db: State, user: User, owner_id: Str, day: BudgetedDay) -> Bool {
+  db.pending_route(owner_id, day)?.approver_id == user.id
 }
 
 // This is none unless the day is submitted and pending, and this user is its approver.
@@ -96,14 +103,20 @@ pub spec fn waiting_day(db: State, user_id: Str, report_id: Str, date: Date) -> 
     revision: saved.revision,
     trip: saved.trip,
     kept: day.kept(),
+    is_waiting: true,
   }
 }
 
 // Returns this report's days that wait for the user, or in which they've decided a line.
 pub fn referrals(db: State, user: User, report_id: Str) -> List<Referral> {
   claim every it in result {
-    (it.day().is_pending() and approver(db.names, db.positions, it.owner_id, it.day()) == user.id)
-      or any line in it.day().saved.lines { line.decision?.manager_id == user.id }
+    it.is_waiting or any line in it.day().saved.lines { line.decision?.manager_id == user.id }
+  }
+
+  claim every it in result {
+    it.is_waiting
+      == (it.day().is_pending()
+        and approver(db.names, db.positions, it.owner_id, it.day()) == user.id)
   }
 
   // No day that waits for them is left out.
@@ -115,21 +128,21 @@ pub fn referrals(db: State, user: User, report_id: Str) -> List<Referral> {
   saved = stored.read(private_rows.read_as(stored.owner)) else never
   if saved.is_draft() { return [] }
 
-  days = saved.days.filter(day => {
-    waits_for(db, user, stored.owner, saved.budgeted(day))
-      or day.lines.any(line => line.decision?.manager_id == user.id)
-  })
+  saved.days.filter_map(day => {
+    budgeted = saved.budgeted(day)
+    is_waiting = waits_for(db, user, stored.owner, budgeted)
+    if not is_waiting and not day.lines.any(line => line.decision?.manager_id == user.id) {
+      return none
+    }
 
-  prove every day in saved.days {
-    if waits_for(db, user, stored.owner, saved.budgeted(day)) { days.has(day) }
-  }
-
-  days.map(day => Referral {
-    report_id,
-    owner_id: stored.owner,
-    revision: saved.revision,
-    trip: saved.trip,
-    kept: saved.budgeted(day).kept(),
+    some(Referral {
+      report_id,
+      owner_id: stored.owner,
+      revision: saved.revision,
+      trip: saved.trip,
+      kept: budgeted.kept(),
+      is_waiting,
+    })
   })
 }
 

@@ -73,7 +73,7 @@ fn waiting_days(db: State, user: User) -> List<Referral> {
   }
 
   prove has_all_waiting(db, user.id, referrals)
-  referrals.filter(it => access.waits_for(db, user, it.owner_id, it.day()))
+  referrals.filter(it => it.is_waiting)
 }
 
 spec fn has_all_waiting(db: State, user_id: Str, listed: [Referral]) -> Bool {
@@ -87,9 +87,7 @@ spec fn has_all_waiting(db: State, user_id: Str, listed: [Referral]) -> Bool {
 // Gives first the report in which they last decided something.
 export query decided(user: User, db: State) -> List<Exception> {
   referrals = recently_decided(db, user).flat_map(id => access.referrals(db, user, id))
-  referrals
-    .filter(it => not access.waits_for(db, user, it.owner_id, it.day()))
-    .map(it => Exception(db, it))
+  referrals.filter(it => not it.is_waiting).map(it => Exception(db, it))
 }
 
 fn recently_decided(db: State, user: User) -> List<Text> {

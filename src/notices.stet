@@ -9,7 +9,6 @@ import server/mail
 import ./access
 import ./mail_settings { Mailer }
 import ./report { Report }
-import ./routing { approver }
 import ./state { database, State }
 
 // A manager's mail is held this long, so that an employee can't flood them by submitting again.
@@ -30,11 +29,8 @@ Notices is jobs.Queue {
 
 pub fn tell_approvers(db: State, edit tx: Tx, owner_id: Str, submitted: Report) {
   for day in submitted.days {
-    budgeted = submitted.budgeted(day)
-    if not budgeted.is_pending() { continue }
-    if approver(db.names, db.positions, owner_id, budgeted) is some(id) {
-      tell_manager(edit tx, id)
-    }
+    id = db.pending_route(owner_id, submitted.budgeted(day))?.approver_id else continue
+    tell_manager(edit tx, id)
   }
 }
 
@@ -44,9 +40,8 @@ pub fn tell_new_approvers(db: State, edit tx: Tx, officer: User, earlier: State)
     submitted = access.read_whole(officer, stored) else continue
     for day in submitted.days {
       budgeted = submitted.budgeted(day)
-      if not budgeted.is_pending() { continue }
-      id = approver(db.names, db.positions, stored.owner, budgeted) else continue
-      if approver(earlier.names, earlier.positions, stored.owner, budgeted) != id {
+      id = db.pending_route(stored.owner, budgeted)?.approver_id else continue
+      if earlier.pending_route(stored.owner, budgeted)?.approver_id != id {
         tell_manager(edit tx, id)
       }
     }

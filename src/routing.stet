@@ -4,6 +4,8 @@ import ../share/money { Amount }
 import ./names { accounts_of, is_same_person, Names }
 import ./report { BudgetedDay }
 
+// ## The chain
+
 // Someone's place in the chain. Anyone who has a limit is a manager.
 pub data Position {
   boss_id: Text? = none,
@@ -23,15 +25,6 @@ pub PositionIndexes is store.Indexes<Text, Position> {
 }
 
 pub data Superior { id: Text, position: Position }
-
-// Why someone up the chain, or their stand-in, is passed over.
-pub type Obstacle =
-  | own_claim
-  | has_left
-  | shared_meal
-  | no_limit
-  | limit_too_low(Amount)
-  | has_stand_in
 
 pub fn position_of(positions: Positions, id: Str) -> Position { positions.get(id) else Position {} }
 
@@ -93,8 +86,71 @@ spec fn is_chain(positions: Positions, id: Str, chain: [Superior]) -> Bool {
   }
 }
 
+// ## A day's route
+
+// Why someone up the chain, or their stand-in, is passed over.
+pub type Obstacle =
+  | own_claim
+  | has_left
+  | shared_meal
+  | no_limit
+  | limit_too_low(Amount)
+  | has_stand_in
+
+// With `is_stand_in`, the obstacle is that of this manager's stand-in.
+pub data Skip { manager_id: Text, obstacle: Obstacle, is_stand_in: Bool = false }
+
+// Who may decide a day, if anyone may, and who was passed over on the way, with the nearest first.
+pub data Route { approver_id: Text? = none, standing_in_for_id: Text? = none, skipped: List<Skip> }
+
+// This is the only walk up the chain for a day. `approver` has the claims about where it ends.
+pub fn Route.new(names: Names, positions: Positions, claimant_id: Str, day: BudgetedDay) -> Route {
+  chain = chain_above(positions, claimant_id)
+  var skipped = List<Skip>()
+  for at, manager in chain {
+    invariant every i in 0..at { not takes_day(names, positions, chain[i], claimant_id, day) }
+
+    skip = why_skipped(names, positions, manager, claimant_id, day)
+      else return route_to(manager, skipped)
+    skipped.push(skip)
+  }
+
+  Route { skipped }
+}
+
+fn route_to(manager: Superior, take skipped: List<Skip>) -> Route {
+  stand_in_id = manager.position.stand_in_id else return Route { approver_id: manager.id, skipped }
+
+  // Someone whose own limit is too low may still get the day, by standing in for their boss.
+  skipped.retain(skip => skip.manager_id != stand_in_id)
+  Route { approver_id: stand_in_id, standing_in_for_id: manager.id, skipped }
+}
+
+// Returns none if this manager takes the day, or has a stand-in who does.
+fn why_skipped(
+  names: Names,
+  positions: Positions,
+  manager: Superior,
+  claimant_id: Str,
+  day: BudgetedDay,
+) -> Skip? {
+  claim (result is none) == takes_day(names, positions, manager, claimant_id, day)
+
+  if manager_obstacle(names, manager, claimant_id, day) is some(obstacle) {
+    return Skip { manager_id: manager.id, obstacle }
+  }
+
+  obstacle = try stand_in_obstacle(names, positions, manager, claimant_id, day)
+  Skip { manager_id: manager.id, obstacle, is_stand_in: true }
+}
+
 // Returns none if the day would go to this manager, were they not away.
-pub fn obstacle(names: Names, superior: Superior, claimant_id: Str, day: BudgetedDay) -> Obstacle? {
+fn manager_obstacle(
+  names: Names,
+  superior: Superior,
+  claimant_id: Str,
+  day: BudgetedDay,
+) -> Obstacle? {
   claim (result is none) == may_sign(names, superior, claimant_id, day)
 
   if personal_obstacle(names, superior.id, superior.position, claimant_id, day) is some(found) {
@@ -106,7 +162,7 @@ pub fn obstacle(names: Names, superior: Superior, claimant_id: Str, day: Budgete
 }
 
 // Returns none if this manager has no stand-in. A stand-in's own limit doesn't matter.
-pub fn stand_in_obstacle(
+fn stand_in_obstacle(
   names: Names,
   positions: Positions,
   superior: Superior,
@@ -139,35 +195,10 @@ fn personal_obstacle(
   none
 }
 
-spec fn is_impartial(names: Names, id: Str, claimant_id: Str, day: BudgetedDay) -> Bool {
-  not is_same_person(names, id, claimant_id) and every line in day.saved.lines {
-    every guest_id in line.expense.shared_with { not is_same_person(names, id, guest_id) }
-  }
-}
+// ## What's proved of a route
 
-spec fn may_sign(names: Names, superior: Superior, claimant_id: Str, day: BudgetedDay) -> Bool {
-  is_impartial(names, superior.id, claimant_id, day)
-    and not superior.position.has_left
-    and superior.position.limit is some(limit)
-    and day.saved.lines.sum(line => if day.needs_manager(line) { line.expense.amount } else { 0 })
-      <= limit
-}
-
-// Whether this manager has no stand-in, or has one who can take the day.
-spec fn is_covered(
-  names: Names,
-  positions: Positions,
-  superior: Superior,
-  claimant_id: Str,
-  day: BudgetedDay,
-) -> Bool {
-  id = superior.position.stand_in_id else return true
-  is_impartial(names, id, claimant_id, day)
-    and positions.row(id)?.has_left != true
-    and positions.row(id)?.stand_in_id is none
-}
-
-// Returns the id of the one person who may decide this day, or none if nobody can.
+// Returns the id of the one person who may decide this day, or none if nobody can. State's rules
+// and the other claims use this.
 pub fn approver(names: Names, positions: Positions, claimant_id: Str, day: BudgetedDay) -> Text? {
   // It's the nearest one who may sign, or their stand-in if they have one.
   spec chain = chain_above(positions, claimant_id)
@@ -206,12 +237,7 @@ pub fn approver(names: Names, positions: Positions, claimant_id: Str, day: Budge
     }
   }
 
-  manager = try chain_above(positions, claimant_id).first_where(superior => {
-    obstacle(names, superior, claimant_id, day) is none
-      and stand_in_obstacle(names, positions, superior, claimant_id, day) is none
-  })
-
-  manager.position.stand_in_id else manager.id
+  Route(names, positions, claimant_id, day).approver_id
 }
 
 spec fn takes_day(
@@ -223,4 +249,32 @@ spec fn takes_day(
 ) -> Bool {
   may_sign(names, superior, claimant_id, day)
     and is_covered(names, positions, superior, claimant_id, day)
+}
+
+spec fn is_impartial(names: Names, id: Str, claimant_id: Str, day: BudgetedDay) -> Bool {
+  not is_same_person(names, id, claimant_id) and every line in day.saved.lines {
+    every guest_id in line.expense.shared_with { not is_same_person(names, id, guest_id) }
+  }
+}
+
+spec fn may_sign(names: Names, superior: Superior, claimant_id: Str, day: BudgetedDay) -> Bool {
+  is_impartial(names, superior.id, claimant_id, day)
+    and not superior.position.has_left
+    and superior.position.limit is some(limit)
+    and day.saved.lines.sum(line => if day.needs_manager(line) { line.expense.amount } else { 0 })
+      <= limit
+}
+
+// Whether this manager has no stand-in, or has one who can take the day.
+spec fn is_covered(
+  names: Names,
+  positions: Positions,
+  superior: Superior,
+  claimant_id: Str,
+  day: BudgetedDay,
+) -> Bool {
+  id = superior.position.stand_in_id else return true
+  is_impartial(names, id, claimant_id, day)
+    and positions.row(id)?.has_left != true
+    and positions.row(id)?.stand_in_id is none
 }

@@ -7,7 +7,7 @@ import ../share/status { Status }
 import ../share/trip { Expense, Trip }
 import ./account { name_of }
 import ./report { BudgetedDay, Line, Report }
-import ./routing { approver, chain_above, obstacle, Obstacle, stand_in_obstacle }
+import ./routing { Obstacle, Route }
 import ./state { State }
 
 pub data ShownPayment { officer: Text, started_at: Moment }
@@ -41,10 +41,10 @@ pub data ShownLine {
 }
 
 // `name` is the manager's, even if the obstacle is their stand-in's.
-pub data Skip { name: Text, obstacle: Obstacle, is_stand_in: Bool = false }
+pub data ShownSkip { name: Text, obstacle: Obstacle, is_stand_in: Bool = false }
 
 // The name of whoever is to decide a day, and the people below them who were passed over.
-pub data Route { approver: Text?, standing_in_for: Text?, skipped: List<Skip> }
+pub data ShownRoute { approver: Text?, standing_in_for: Text?, skipped: List<ShownSkip> }
 
 pub data ShownDay {
   key date: Date,
@@ -54,7 +54,7 @@ pub data ShownDay {
   spent_from_allowance: Money,
   totals: Totals,
   lines: List<ShownLine>,
-  route: Route?,  // This is none if nothing is pending.
+  route: ShownRoute?,  // This is none if nothing is pending.
 }
 
 pub fn Summary.new(db: State, id: Str, owner_id: Str, saved: Report) -> Summary {
@@ -85,13 +85,14 @@ fn status_of(db: State, owner_id: Str, saved: Report) -> Status {
   if saved.is_draft() { return :draft }
   if saved.repaid_at is not none { return :repaid }
   if saved.payment is not none { return :being_paid }
-  waiting = saved.days.filter(day => saved.budgeted(day).is_pending())
-  if waiting.is_empty() { return :settled }
-  if waiting.any(day => approver(db.names, db.positions, owner_id, saved.budgeted(day)) is none) {
-    :stuck
-  } else {
-    :waiting
+  var status = Status.settled
+  for day in saved.days {
+    route = db.pending_route(owner_id, saved.budgeted(day)) else continue
+    if route.approver_id is none { return :stuck }
+    status = :waiting
   }
+
+  status
 }
 
 pub fn ShownDay.new(db: State, owner_id: Str, day: BudgetedDay) -> ShownDay {
@@ -121,7 +122,7 @@ pub fn ShownDay.new(db: State, owner_id: Str, day: BudgetedDay) -> ShownDay {
     spent_from_allowance: day.budgets.allowance.spent,
     totals: day.totals(),
     lines: day.saved.lines.map(line => ShownLine(db, day, line)),
-    route: if day.is_pending() { Route(db, owner_id, day) } else { none },
+    route: db.pending_route(owner_id, day).map(route => ShownRoute(db, route)),
   }
 }
 
@@ -143,21 +144,14 @@ fn ShownLine.new(db: State, day: BudgetedDay, line: Line) -> ShownLine {
   }
 }
 
-fn Route.new(db: State, owner_id: Str, day: BudgetedDay) -> Route {
-  approver_id = approver(db.names, db.positions, owner_id, day)
-  var skipped = List<Skip>(), standing_in_for: Text? = none
-  for superior in chain_above(db.positions, owner_id) {
-    name = name_of(db, superior.id)
-    if obstacle(db.names, superior, owner_id, day) is some(reason) {
-      // Someone whose own limit is too low may still get the day, by standing in for their boss.
-      if superior.id != approver_id { skipped.push(Skip { name, obstacle: reason }) }
-    } else if stand_in_obstacle(db.names, db.positions, superior, owner_id, day) is some(reason) {
-      skipped.push(Skip { name, obstacle: reason, is_stand_in: true })
-    } else {
-      if superior.position.stand_in_id is not none { standing_in_for = name }
-      break
-    }
+fn ShownRoute.new(db: State, route: Route) -> ShownRoute {
+  ShownRoute {
+    approver: route.approver_id.map(id => name_of(db, id)),
+    standing_in_for: route.standing_in_for_id.map(id => name_of(db, id)),
+    skipped: route.skipped.map(skip => ShownSkip {
+      name: name_of(db, skip.manager_id),
+      obstacle: skip.obstacle,
+      is_stand_in: skip.is_stand_in,
+    }),
   }
-
-  Route { approver: approver_id.map(id => name_of(db, id)), standing_in_for, skipped }
 }

@@ -8,10 +8,10 @@ import server/saved_state
 import server/store
 import ../share/allowance { Period, Rates }
 import ./names { Names }
-import ./report { Report }
+import ./report { BudgetedDay, Report }
 import ./report_rules { has_rates_from, ReportChange }
 import ./roles { Role }
-import ./routing { Positions }
+import ./routing { Positions, Route }
 
 pub type State {
   pub names: Names = store.Table(),  // Show these to others, and not email addresses.
@@ -88,6 +88,17 @@ fn add_dates(edit index: store.Index<(Text, Date)>, owner_id: Text, dates: [Date
 // Saves an owner's change to their report, or a step of its payment.
 pub fn State.revise(edit self, owner_id: Str, id: Str, changed: Report) {
   @reports.put(id, Private(owner_id, Report { ..changed, revision: changed.revision + 1 }))
+}
+
+// Returns none unless the day is pending, and otherwise whom it waits for. The lists, the statuses
+// and the mail all ask this.
+pub fn State.pending_route(self, owner_id: Str, day: BudgetedDay) -> Route? {
+  claim (result is not none) == day.is_pending()
+  claim if result is some(route) {
+    route.approver_id == routing.approver(@names, @positions, owner_id, day)
+  }
+
+  if day.is_pending() { Route(@names, @positions, owner_id, day) } else { none }
 }
 
 // Returns the ids of the submitted reports that have a pending day, with the longest wait first.
