@@ -6,6 +6,8 @@ import ./report { Day, Decision, Line, Report }
 import ./routing { approver, Positions }
 import ./stay { Stay }
 
+// ## What a report may hold
+
 // A repeated date would get two allowances, and could split a bill to stay under a limit.
 pub fn has_trip_dates(saved: Report) -> Bool {
   claim if result {
@@ -83,21 +85,12 @@ pub fn has_rates_from(periods: [Period], days: [Day]) -> Bool {
   })
 }
 
+// ## How a report may change
+
 // `was` is none for a report that's being added, and `now` for one that's being removed.
 pub data ReportChange { user_id: Text, owner_id: Text, was: Report?, now: Report? }
 
-// A proof starts from any saved row at all, so this lets off one that was already wrong. There's
-// none, since a server tests every row as if it were new before it first serves them.
-pub fn ReportChange.keeps_trip_dates(self) -> Bool {
-  now = @now else return true
-  has_trip_dates(now) or (@was is some(was) and not has_trip_dates(was))
-}
-
-// So does this.
-pub fn ReportChange.keeps_proper_stays(self) -> Bool {
-  now = @now else return true
-  has_proper_stays(now) or (@was is some(was) and not has_proper_stays(was))
-}
+// ### Drafts
 
 // Only its owner changes what a report claims, and only while it's a draft.
 pub fn ReportChange.keeps_claim(self) -> Bool {
@@ -129,6 +122,8 @@ pub fn ReportChange.newly_submitted(self) -> read Report? {
 pub fn ReportChange.is_submitted_by_owner(self) -> Bool {
   @user_id == @owner_id or @was?.submitted_at == @now?.submitted_at
 }
+
+// ### Decisions
 
 pub fn ReportChange.owner_decides_nothing(self) -> Bool {
   @user_id != @owner_id or @every_changed_decision((_, _, _, _) => false)
@@ -162,6 +157,28 @@ pub proof fn away_manager_decides_nothing(
   require positions.row(change.user_id)?.stand_in_id is not none
   claim change.every_changed_decision((_, _, _, _) => false)
 }
+
+// `is_allowed` gets the positions of a day and of its line, and that line's decision before and
+// after. Lines are matched by position, since `keeps_claim` holds them in place once they're
+// submitted.
+fn ReportChange.every_changed_decision(
+  self,
+  is_allowed: fn(Size, Size, Decision?, Decision?) -> Bool,
+) -> Bool {
+  now = @now else return true
+  every i in 0..now.days.size {
+    every j in 0..now.days[i].lines.size {
+      decision_at(@was, i, j) == now.days[i].lines[j].decision
+        or is_allowed(i, j, decision_at(@was, i, j), now.days[i].lines[j].decision)
+    }
+  }
+}
+
+fn decision_at(saved: Report?, day_at: Size, line_at: Size) -> Decision? {
+  saved?.days.get(day_at)?.lines.get(line_at)?.decision
+}
+
+// ### Payments
 
 // Only finance records a repayment, once, and only when nothing in the report is pending.
 pub fn ReportChange.is_repaid_properly(self, is_finance: Bool) -> Bool {
@@ -197,24 +214,4 @@ fn ReportChange.is_payment_step(self) -> Bool {
 
 pub fn ReportChange.owner_handles_no_payment(self, names: Names) -> Bool {
   not @is_payment_step() or not accounts_of(names, @user_id).has(@owner_id)
-}
-
-// `is_allowed` gets the positions of a day and of its line, and that line's decision before and
-// after. Lines are matched by position, since `keeps_claim` holds them in place once they're
-// submitted.
-fn ReportChange.every_changed_decision(
-  self,
-  is_allowed: fn(Size, Size, Decision?, Decision?) -> Bool,
-) -> Bool {
-  now = @now else return true
-  every i in 0..now.days.size {
-    every j in 0..now.days[i].lines.size {
-      decision_at(@was, i, j) == now.days[i].lines[j].decision
-        or is_allowed(i, j, decision_at(@was, i, j), now.days[i].lines[j].decision)
-    }
-  }
-}
-
-fn decision_at(saved: Report?, day_at: Size, line_at: Size) -> Decision? {
-  saved?.days.get(day_at)?.lines.get(line_at)?.decision
 }

@@ -9,7 +9,7 @@ import server/store
 import ../share/allowance { Period, Rates }
 import ./names { Names }
 import ./report { BudgetedDay, Report }
-import ./report_rules { has_rates_from, ReportChange }
+import ./report_rules { has_proper_stays, has_rates_from, has_trip_dates, ReportChange }
 import ./roles { Role }
 import ./routing { Positions, Route }
 
@@ -149,12 +149,14 @@ pub State is saved_state.Stored {
   keeps_files = true
   staff_role = Role.finance.rank()  // The lowest rank for an export that takes `Staff`.
 
-  // This runs after every change, and if a rule is broken, nothing is saved. Each `proved require`
-  // shows that no mutation can break its rule.
+  // This runs after every change, and if a rule is broken, nothing is saved. A `proved require`,
+  // here or in `Write.keep`, also shows that no mutation can break its rule. The groups can't be
+  // functions: one with no such line of its own would have to prove its rules of any two States.
   fn rules(before: State, after: State, edit tx: saved_state.Tx) {
     State { names, positions, rates, reports } = after
-    is_finance = tx.role >= Role.finance.rank()
+    (write, is_finance) = (Write { before, after }, tx.role >= Role.finance.rank())
 
+    // ### Names, rates and the chain
     only_own_name = names.all_changes(before.names, (member_id, _, _) => member_id == tx.user_id)
     tx.guard_rule("only finance sets someone else's name", only_own_name or is_finance)
 
@@ -174,6 +176,7 @@ pub State is saved_state.Stored {
     kept_no_circle = tx.keeps_rule("nobody is their own boss", no_circle)
     proved require kept_no_circle
 
+    // ### Drafts
     same_owner = reports.all_changes(before.reports, (_, was, now) => {
       was is none or now is none or was?.owner == now?.owner
     })
@@ -181,112 +184,85 @@ pub State is saved_state.Stored {
     kept_owner = tx.keeps_rule("a report never changes hands", same_owner)
     proved require kept_owner
 
-    same_claim = reports.all_changes(before.reports, (_, was, now) => {
-      opened(tx.user_id, was, now).keeps_claim()
+    write.keep(edit tx, "only its owner changes a claim, and only in a draft", it => {
+      it.keeps_claim()
     })
 
-    kept_claim = tx.keeps_rule("only its owner changes a claim, and only in a draft", same_claim)
-    proved require kept_claim
-
-    by_owner = reports.all_changes(before.reports, (_, was, now) => {
-      opened(tx.user_id, was, now).is_submitted_by_owner()
+    write.keep(edit tx, "only its owner submits a report or takes it back", it => {
+      it.is_submitted_by_owner()
     })
 
-    kept_by_owner = tx.keeps_rule("only its owner submits a report or takes it back", by_owner)
-    proved require kept_by_owner
-
-    // A draft's rates decide nothing, and `keeps_claim` holds these in place once it's submitted.
-    right_rates = reports.all_changes(before.reports, (_, was, now) => {
-      change = opened(tx.user_id, was, now)
-      submitted = change.newly_submitted() else return true
+    write.keep(edit tx, "a day is submitted with finance's rates for its date", it => {
+      // A draft's rates decide nothing, and `keeps_claim` holds these in place once it's submitted.
+      submitted = it.newly_submitted() else return true
       has_rates_from(before.periods(), submitted.days)
     })
 
-    kept_right_rates =
-      tx.keeps_rule("a day is submitted with finance's rates for its date", right_rates)
-    proved require kept_right_rates
-
-    not_own = reports.all_changes(before.reports, (_, was, now) => {
-      opened(tx.user_id, was, now).owner_decides_nothing()
+    // ### Decisions
+    write.keep(edit tx, "nobody decides their own claim", it => it.owner_decides_nothing())
+    write.keep(edit tx, "a decision is final", it => it.keeps_decisions())
+    write.keep(edit tx, "only its approver decides an exception", it => {
+      it.is_decided_by_approver(before.names, before.positions)
     })
 
-    kept_not_own = tx.keeps_rule("nobody decides their own claim", not_own)
-    proved require kept_not_own
-
-    final = reports.all_changes(before.reports, (_, was, now) => {
-      opened(tx.user_id, was, now).keeps_decisions()
+    // ### Payments
+    write.keep(edit tx, "only finance repays, once, when nothing is pending", it => {
+      it.is_repaid_properly(is_finance)
     })
 
-    kept_final = tx.keeps_rule("a decision is final", final)
-    proved require kept_final
-
-    by_approver = reports.all_changes(before.reports, (_, was, now) => {
-      opened(tx.user_id, was, now).is_decided_by_approver(before.names, before.positions)
+    write.keep(edit tx, "what's being paid isn't changed or taken back", it => {
+      it.keeps_what_is_paid()
     })
 
-    kept_by_approver = tx.keeps_rule("only its approver decides an exception", by_approver)
-    proved require kept_by_approver
-
-    repaid_once = reports.all_changes(before.reports, (_, was, now) => {
-      opened(tx.user_id, was, now).is_repaid_properly(is_finance)
+    write.keep(edit tx, "only finance pays a decided report, one payment at a time", it => {
+      it.is_started_or_cancelled_properly(is_finance)
     })
 
-    kept_repaid_once =
-      tx.keeps_rule("only finance repays, once, when nothing is pending", repaid_once)
-    proved require kept_repaid_once
-
-    held = reports.all_changes(before.reports, (_, was, now) => {
-      opened(tx.user_id, was, now).keeps_what_is_paid()
+    write.keep(edit tx, "a payment is started before it's recorded", it => {
+      it.is_started_before_repaid()
     })
 
-    kept_held = tx.keeps_rule("what's being paid isn't changed or taken back", held)
-    proved require kept_held
-
-    started_once = reports.all_changes(before.reports, (_, was, now) => {
-      opened(tx.user_id, was, now).is_started_or_cancelled_properly(is_finance)
+    write.keep(edit tx, "nobody handles their own payment", it => {
+      it.owner_handles_no_payment(before.names)
     })
-
-    kept_started_once =
-      tx.keeps_rule("only finance pays a decided report, one payment at a time", started_once)
-    proved require kept_started_once
-
-    started_first = reports.all_changes(before.reports, (_, was, now) => {
-      opened(tx.user_id, was, now).is_started_before_repaid()
-    })
-
-    kept_started_first = tx.keeps_rule("a payment is started before it's recorded", started_first)
-    proved require kept_started_first
-
-    paid_by_another = reports.all_changes(before.reports, (_, was, now) => {
-      opened(tx.user_id, was, now).owner_handles_no_payment(before.names)
-    })
-
-    kept_paid_by_another = tx.keeps_rule("nobody handles their own payment", paid_by_another)
-    proved require kept_paid_by_another
   }
 
   // This runs after every change too, and at a start, on the rows that another release saved.
   fn invariants(before: State, after: State, edit checks: saved_state.Checks) {
-    trip_dates = after.reports.all_changes(before.reports, (_, was, now) => {
-      opened("", was, now).keeps_trip_dates()
-    })
+    write = Write { before, after }
 
+    trip_dates = write.leaves_true(has_trip_dates)
     kept_dates = checks.keeps_rule("a report's days are its trip's dates, once each", trip_dates)
     proved require kept_dates
 
-    proper_stays = after.reports.all_changes(before.reports, (_, was, now) => {
-      opened("", was, now).keeps_proper_stays()
-    })
-
+    proper_stays = write.leaves_true(has_proper_stays)
     kept_stays =
       checks.keeps_rule("a report's stays end within its trip, and share no night", proper_stays)
     proved require kept_stays
   }
 }
 
-fn opened(user_id: Str, was: Private<Report>?, now: Private<Report>?) -> ReportChange {
-  owner_id = was?.owner else now?.owner else ""
-  ReportChange { user_id, owner_id, was: inside(was), now: inside(now) }
+// The State on each side of one change.
+data Write { before: read State, after: read State }
+
+// Holds each report that was added, edited or removed to this rule.
+fn Write.keep(self, edit tx: saved_state.Tx, rule: Literal, is_allowed: fn(ReportChange) -> Bool) {
+  holds = @after.reports.all_changes(@before.reports, (_, was, now) => {
+    owner_id = was?.owner else now?.owner else ""
+    is_allowed(ReportChange { user_id: tx.user_id, owner_id, was: inside(was), now: inside(now) })
+  })
+
+  is_kept = tx.keeps_rule(rule, holds)
+  proved require is_kept
+}
+
+// A proof starts from any saved row at all, so this lets off a report that was already wrong.
+// There's none, since a server tests every row as if it were new before it first serves them.
+fn Write.leaves_true(self, is_right: fn(Report) -> Bool) -> Bool {
+  @after.reports.all_changes(@before.reports, (_, was, now) => {
+    saved = inside(now) else return true
+    is_right(saved) or (inside(was) is some(earlier) and not is_right(earlier))
+  })
 }
 
 // This looks inside anyone's report, so main.stet lets only the rules call it. Claims may too.
