@@ -74,12 +74,14 @@ pub fn report_to_pay(db: State, staff: Staff, tx: Tx, id: Str) -> (Text, Report)
 
 // ## A manager's days
 
-// All that a manager sees of someone else's report.
+// All that a manager sees of someone else's report. `date` repeats the day's, since the proof of
+// `approvals.waiting` can't follow it through `Report.budgeted`.
 pub data Referral {
   report_id: Text,
   owner_id: Text,
   revision: Int,
   trip: Trip,
+  date: Date,
   kept: KeptDay,
   is_waiting: Bool,  // for this manager. Otherwise they see it because they've decided a line.
 }
@@ -102,6 +104,7 @@ pub spec fn waiting_day(db: State, user_id: Str, report_id: Str, date: Date) -> 
     owner_id: row.owner,
     revision: saved.revision,
     trip: saved.trip,
+    date,
     kept: day.kept(),
     is_waiting: true,
   }
@@ -140,6 +143,7 @@ pub fn referrals(db: State, user: User, report_id: Str) -> List<Referral> {
       owner_id: stored.owner,
       revision: saved.revision,
       trip: saved.trip,
+      date: day.date,
       kept: budgeted.kept(),
       is_waiting,
     })

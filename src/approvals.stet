@@ -22,13 +22,12 @@ pub data SeenDay { report_id: Text, revision: Int, date: Date }
 pub data Exception { which: SeenDay, employee: Text, trip: Trip, day: ShownDay }
 
 fn Exception.new(db: State, referral: Referral) -> Exception {
-  Referral { report_id, owner_id, revision, trip, .. } = referral
-  day = referral.day()
+  Referral { report_id, owner_id, revision, trip, date, .. } = referral
   Exception {
-    which: SeenDay { report_id, revision, date: day.saved.date },
+    which: SeenDay { report_id, revision, date },
     employee: name_of(db, owner_id),
     trip,
-    day: ShownDay(db, owner_id, day),
+    day: ShownDay(db, owner_id, referral.day()),
   }
 }
 

@@ -85,14 +85,12 @@ fn status_of(db: State, owner_id: Str, saved: Report) -> Status {
   if saved.is_draft() { return :draft }
   if saved.repaid_at is not none { return :repaid }
   if saved.payment is not none { return :being_paid }
-  var status = Status.settled
-  for day in saved.days {
-    route = db.pending_route(owner_id, saved.budgeted(day)) else continue
-    if route.approver_id is none { return :stuck }
-    status = :waiting
-  }
+  if saved.is_settled() { return :settled }
+  is_stuck = saved.days.any(day => {
+    db.pending_route(owner_id, saved.budgeted(day)) is some(route) and route.approver_id is none
+  })
 
-  status
+  if is_stuck { :stuck } else { :waiting }
 }
 
 pub fn ShownDay.new(db: State, owner_id: Str, day: BudgetedDay) -> ShownDay {
