@@ -5,7 +5,7 @@ import server/scenarios { anonymous }
 import server/two_worlds
 import ../share/allowance { march, Period, usual_rates }
 import ../share/trip { Category, Expense, Nights }
-import ./account { joined, signed_in }
+import ./account { signed_in }
 import ./approvals { SeenDay }
 import ./company { Company, hire, Person, usual_company }
 import ./expenses { Entry }
@@ -117,16 +117,15 @@ fn pry(outsider: Person, owner: Person, id: Str, date: Date, guess: Expense) {
   expect replies.all(reply => reply.status() == 404)
 }
 
-// List what a lower role may use after `except`, so that a route that's added later is refused too.
+// What finance may use comes after `except`, so that any other route there has to refuse them.
 const only_for_admins = """
   /_calls/people/* except /_calls/people/list /_calls/people/invite /_calls/people/withdraw
   /_calls/people/set_disabled
   """
 
-// This is called for each of two users, on one server. If the test can't make an export work, it
-// prints a line to add here, and a release waits for that.
+// This is called for each of two users, on one server. It gives each export something to work on.
 fn set_up_users(name: Str) -> Customer {
-  (user, signed_out, admin) = (hire(name), joined("old-{name}"), signed_in("admin"))
+  (user, signed_out, admin) = (hire(name), hire("old-{name}").client, signed_in("admin"))
   expect signed_out.post("/_calls/sign_out", "").status() == 204
   ((clerk, clerk_id), (leaver, leaver_id)) =
     (invited("clerk-{name}", :finance), invited("left-{name}", :finance))

@@ -1,8 +1,8 @@
 // Scenes run the real main on a simulated network, disk and clock. company.tests has their people.
 import server/scenarios
-import ./account { joined }  // so that stet eval has it
+import ./company { hire, usual_company }  // so that stet eval has them
 
-// Starts the server and runs a scene. Put any settings that the server needs here, as in "LIMIT=5".
+// Starts the server, with an admin and a mail relay, and runs a scene.
 pub fn play(scene: fn()) {
   settings: [Str] = [
     "ADMIN_EMAIL=admin@example.com",

@@ -1,14 +1,15 @@
 import test_tabs { css }
 import server/scenarios { anonymous }
 import ../share/allowance { march, usual_rates }
-import ./account { joined, signed_in }
+import ./account { signed_in }
+import ./company { hire }
 import ./main { play }
 
 with scenarios
 
 test "finance sets rates, and an employee sees today's" with test_tabs {
   play(() => {
-    (office, ann) = (signed_in("admin").open_tab("/allowance"), joined("ann"))
+    (office, ann) = (signed_in("admin").open_tab("/allowance"), hire("ann").client)
     expect office.is_visible("Finance hasn't set an allowance for today.")
     for (starts, daily) in [("2027-06-01", "230"), ("2027-01-01", "200.50")] {
       office.click("Set new rates")
@@ -42,7 +43,7 @@ test "finance sets rates, and an employee sees today's" with test_tabs {
 
 test "only finance changes the rates, and new ones never overwrite a colleague's" {
   play(() => {
-    (admin, ann) = (signed_in("admin"), joined("ann"))
+    (admin, ann) = (signed_in("admin"), hire("ann").client)
     period = Period { starts: march(1), rates: usual_rates }
     expect ann.send(Server.rates.add(period)) fails e and e.kind is :forbidden
     admin.send(Server.rates.add(period))

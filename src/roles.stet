@@ -4,7 +4,7 @@ import calls
 
 pub type Role = employee | finance | admin
 
-// The gap is for roles that you add later, since a saved rank can't change its meaning.
+// Accounts are saved with these numbers, so they can't be renumbered to close the gap.
 pub table Role.rank(self) -> Int {
   :employee => 0
   :finance  => 1

@@ -1,5 +1,5 @@
 // These tests break each rule in state.stet on purpose. The mutations never do, so nothing else
-// would notice if a rule were weakened or removed. The same works for a rule that you add.
+// would notice if a rule were weakened or removed.
 import ../share/allowance { march, usual_rates }
 import ../share/money { Amount }
 import ../share/trip { Nights }
