@@ -4,11 +4,10 @@ import locale
 import ../../src/repayments
 import ./format { dollars }
 import ./layout { Shell }
-import ./report_table { ReportTable }
+import ./repayments_table { RepaymentsTable }
 
 view RepaymentsScreen(edit with_repaid: Bool = false) at "/repayments" in Shell {
   live listed = await Server.repayments.list(@with_repaid)
-  live by_id = Map.of(@listed, it => (it.summary.id, it))
   live submitted = @listed.map(it => it.summary)
   live ready = @submitted.filter(summary => summary.status is :settled)
   live being_paid = @submitted.filter(summary => summary.status is :being_paid)
@@ -38,12 +37,7 @@ view RepaymentsScreen(edit with_repaid: Bool = false) at "/repayments" in Shell 
       </span>
     </p>
   }
-  <ReportTable
-    summaries={@submitted}
-    payments={@by_id}
-    is_everyones={true}
-    empty="No reports are waiting to be repaid."
-  >
+  <RepaymentsTable reports={@listed}>
     <label><input type="checkbox" role="switch" checked={edit @with_repaid}/>"Show repaid"</label>
-  </ReportTable>
+  </RepaymentsTable>
 }

@@ -3,7 +3,7 @@ import icons { Icon }
 import ../../src/chain
 import ../../src/reports
 import ./layout { Shell }
-import ./report_table { ReportTable }
+import ./own_reports_table { OwnReportsTable }
 import ./signers { Signers }
 import ./trip_forms { NewTrip }
 
@@ -22,7 +22,7 @@ view ReportsScreen() at "/" in Shell {
       <Icon name={icons.plus}/>"New report"
     </button>
   </header>
-  <ReportTable summaries={@mine} empty="Back from a trip? Start a report to claim your expenses."/>
+  <OwnReportsTable summaries={@mine}/>
   <section>
     <h2>"Who signs for you"</h2>
     <p class="muted">
