@@ -1,8 +1,8 @@
 // The people in most scenes, and the steps that they take. Each step is sent as the page would send
 // it, and fails if it's refused. A day is a number, which means that day of March 2026.
 //
-// `Server.FILE.NAME(…)` makes the call that the page would. A client's `send` sends it and returns
-// the result, and `post_call` returns the whole reply.
+// `Server.FILE.NAME(…)` makes the call that the page would. A client's `send` sends it and
+// returns the result, and `post_call` returns the whole reply.
 import calls { Edit, Seen }
 import server/scenarios { TestClient }
 import ../share/allowance { march, Meal, Period, Rates, usual_rates }

@@ -11,7 +11,8 @@ Row is fields.Fields
 pub view OwnReportsTable(summaries: List<Summary>) {
   live columns = ReportColumn.all.filter(it => it is not :employee).map(it => it.for_table())
   live rows = summaries.map(summary => Row { summary })
-  live table = data_table.table(@rows, row => row.summary.id, @columns, default_sort: latest_trip_first)
+  live table =
+    data_table.table(@rows, row => row.summary.id, @columns, default_sort: latest_trip_first)
 
   <data_table.Table
     table={@table}

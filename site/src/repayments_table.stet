@@ -46,7 +46,8 @@ pub view RepaymentsTable(reports: List<Listed>, children: view()) {
   live columns =
     ReportColumn.all.map(searched_as_drawn) + [data_table.actions_column("Payment", width: 140)]
   live rows = reports.map(listed => Row(listed))
-  live table = data_table.table(@rows, row => row.summary.id, @columns, default_sort: latest_trip_first)
+  live table =
+    data_table.table(@rows, row => row.summary.id, @columns, default_sort: latest_trip_first)
 
   <div class="row"><data_table.Search table={@table}/>children()</div>
   <data_table.Table

@@ -7,14 +7,14 @@ import ./status_badge { StatusBadge }
 
 // A table sorts by `field`, so each of its rows has to have a `summary`.
 pub table ReportColumn | label: Str | field: Str {
-  trip     | "Trip"     | "summary.trip.purpose"
-  employee | "Employee" | "summary.employee"
-  dates    | "Dates"    | "summary.trip.first_day"
-  status   | "Status"   | "summary.status"
-  claimed  | "Claimed"  | "summary.totals.claimed"
-  approved | "Approved" | "summary.totals.approved"
-  refused  | "Refused"  | "summary.totals.refused"
-  pending  | "Pending"  | "summary.totals.pending"
+  trip                 | "Trip"     | "summary.trip.purpose"
+  employee             | "Employee" | "summary.employee"
+  dates                | "Dates"    | "summary.trip.first_day"
+  status               | "Status"   | "summary.status"
+  claimed              | "Claimed"  | "summary.totals.claimed"
+  approved             | "Approved" | "summary.totals.approved"
+  refused              | "Refused"  | "summary.totals.refused"
+  pending              | "Pending"  | "summary.totals.pending"
 }
 
 pub const latest_trip_first: Text = "-{ReportColumn.dates.field}"

@@ -13,8 +13,8 @@ pub fn Budgets.of(self, pool: Pool) -> Budget {
   }
 }
 
-// A day means little without its budgets, so the other modules get the two as one. Only
-// `Report.budgeted` puts them together. It borrows the day, since a list makes one for every day.
+// A day means little without its budgets, so the other modules get the two as one, from
+// `Report.budgeted`. It borrows the day, so that going through many reports copies no lines.
 pub type BudgetedDay { pub readonly saved: read Day, pub readonly budgets: Budgets }
 
 pub fn BudgetedDay.needs_manager(self, line: Line) -> Bool {
